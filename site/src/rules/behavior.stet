@@ -1,0 +1,36 @@
+// The ways in which one shop's checkout code differs from another's.
+import ./messages { IdempotencyKey, Tag }
+
+pub table Keys | label: Str {
+  no_key       | "No key"
+  per_request  | "A new key for every request"
+  per_click    | "One key for each click on Pay"
+  per_order    | "One key for the whole order"
+}
+
+// There's no case for calling the payment failed, since a timeout doesn't show that it did.
+pub table OnTimeout | label: Str {
+  retry             | "Send the charge again"
+  ask               | "Ask the gateway first"
+  wait              | "Wait for news"
+}
+
+pub table OnNews | label: Str {
+  last_wins      | "Believe whatever came last"
+  keep_result    | "Keep a final result"
+}
+
+pub data Behavior {
+  keys: Keys = :no_key,
+  on_timeout: OnTimeout = :retry,
+  on_news: OnNews = :last_wins,
+}
+
+pub fn Keys.key_for(self, tag: Tag) -> IdempotencyKey? {
+  match self {
+    :no_key => none
+    :per_request => some(:request(tag))
+    :per_click => some(:click(tag.click))
+    :per_order => some(:order)
+  }
+}

@@ -1,0 +1,172 @@
+// The shop has one order to be paid for. Each function here sees only the shop's own records and
+// one message, and returns what it sends.
+import ./behavior { Behavior }
+import ./messages { Charge, IdempotencyKey, Message, Status, Tag }
+import ./money { Amount }
+
+// How many requests the shop sends for one click before it leaves the outcome unknown.
+pub const max_attempts = 4
+
+pub type Progress = waiting | timed_out | answered | refused | not_found
+
+// A lookup has the amount of the request that it asks about, in case that has to be sent again.
+pub data Request {
+  tag: Tag,
+  is_lookup: Bool,
+  idempotency_key: IdempotencyKey?,
+  amount: Amount,
+  progress: Progress,
+}
+
+// What the shop believes about its order.
+pub type Belief = unpaid | waiting | unknown | pending | paid | declined
+
+// Why the shop sends nothing more for a click.
+pub type Stop = order_paid | has_result | out_of_attempts
+
+pub type Shop {
+  pub readonly behavior: Behavior,
+  pub readonly total: Amount,
+  pub readonly clicks: Int,
+  pub readonly requests: List<Request>,
+  // These are copies of the gateway's records, as messages gave them.
+  pub readonly charges: List<Charge>,
+}
+
+pub fn Shop.new(behavior: Behavior, total: Amount) -> Shop {
+  Shop { behavior, total, clicks: 0, requests: [], charges: [] }
+}
+
+pub fn Shop.belief(self) -> Belief {
+  // The order counts as declined only if a message said so, and no request's outcome is in doubt.
+  claim if result == :declined {
+    @charges.any(charge => charge.status == :declined)
+      and @charges.all(charge => charge.status == :declined)
+      and @requests.all(request => not @is_in_doubt(request))
+  }
+
+  claim (result == :paid) == @charges.any(charge => charge.status == :paid)
+
+  if @has_heard(:paid) { return :paid }
+  if @has_heard(:pending) { return :pending }
+  if @requests.any(request => @is_in_doubt(request) and request.progress == :timed_out) {
+    return :unknown
+  }
+
+  if @requests.any(request => @is_in_doubt(request)) { return :waiting }
+  if @has_heard(:declined) { :declined } else { :unpaid }
+}
+
+fn Shop.has_heard(self, status: Status) -> Bool { @charges.any(charge => charge.status == status) }
+
+// Whether a request may have created a charge that the shop hasn't heard of.
+pub fn Shop.is_in_doubt(self, request: Request) -> Bool {
+  not request.is_lookup
+    and request.progress is :waiting | :timed_out
+    and not @charges.any(charge => accounts_for(charge, request))
+}
+
+// A key has at most one charge, so news of that charge answers for every request with the key.
+fn accounts_for(charge: Charge, request: Request) -> Bool {
+  charge.origin == request.tag
+    or (request.idempotency_key is not none and charge.idempotency_key == request.idempotency_key)
+}
+
+pub fn Shop.request(self, tag: Tag) -> Request? {
+  @requests.first_where(request => request.tag == tag)
+}
+
+pub fn Shop.is_waiting_for(self, tag: Tag) -> Bool { @request(tag)?.progress == some(:waiting) }
+
+pub fn Shop.copy_of(self, number: Size) -> Charge? {
+  @charges.first_where(charge => charge.number == number)
+}
+
+// The customer clicks Pay, with a cart worth `total`. An order that's known to be paid is closed.
+pub fn Shop.take_click(edit self, total: Amount) -> List<Message> {
+  @clicks += 1
+  if @belief() == :paid { return [] }
+  @total = total
+  [@send_charge(Tag { click: @clicks, attempt: 1 }, total)]
+}
+
+pub fn Shop.time_out(edit self, tag: Tag) -> List<Message> {
+  // A timeout teaches the shop nothing about any charge, and can't make the order count as failed.
+  claim @charges == old @charges
+  claim if @belief() == :declined { old @belief() == :declined }
+
+  request = @request(tag) else return []
+  if request.progress != :waiting { return [] }
+  @mark(tag, :timed_out)
+  if @reason_to_stop(tag) is not none { return [] }
+
+  match @behavior.on_timeout {
+    :retry => [@send_charge(next_attempt(tag), request.amount)]
+    :ask => [@send_lookup(next_attempt(tag), request.amount)]
+    :wait => []
+  }
+}
+
+pub fn Shop.reason_to_stop(self, tag: Tag) -> Stop? {
+  if @belief() == :paid { return some(:order_paid) }
+  if @charges.any(charge => charge.origin.click == tag.click and charge.status != :pending) {
+    return some(:has_result)
+  }
+
+  if tag.attempt >= max_attempts { some(:out_of_attempts) } else { none }
+}
+
+// A reply counts even if it comes after its request has timed out.
+pub fn Shop.hear_reply(edit self, tag: Tag, charge: Charge) {
+  @mark(tag, :answered)
+  @hear_news(charge)
+}
+
+pub fn Shop.hear_refusal(edit self, tag: Tag) { @mark(tag, :refused) }
+
+// The gateway had no charge when the lookup reached it. The first request may still be on its way,
+// so that stays in doubt, but the shop takes this as its cue to send the charge again.
+pub fn Shop.hear_not_found(edit self, tag: Tag) -> List<Message> {
+  lookup = @request(tag) else return []
+  was_waiting = lookup.progress == :waiting
+  @mark(tag, :not_found)
+  knows_better = @charges.any(charge => charge.origin.click == tag.click)
+  if not was_waiting or knows_better or @reason_to_stop(tag) is not none { return [] }
+  [@send_charge(next_attempt(tag), lookup.amount)]
+}
+
+pub fn Shop.hear_news(edit self, news: Charge) {
+  // A shop that keeps final results never loses one, in whatever order its news arrives.
+  claim if @behavior.on_news == :keep_result {
+    every charge in old @charges { charge.status == :pending or @charges.has(charge) }
+  }
+
+  at = @charges.find_where(charge => charge.number == news.number) else return @charges.push(news)
+  if @behavior.on_news == :last_wins or @charges[at].status == :pending { @charges[at] = news }
+}
+
+fn Shop.mark(edit self, tag: Tag, progress: Progress) {
+  if @requests.find_where(request => request.tag == tag) is some(at) {
+    @requests[at].progress = progress
+  }
+}
+
+fn Shop.send_charge(edit self, tag: Tag, amount: Amount) -> Message {
+  idempotency_key = @behavior.keys.key_for(tag)
+  @requests.push(Request { tag, is_lookup: false, idempotency_key, amount, progress: :waiting })
+  Message { tag, body: :charge_request(idempotency_key, amount) }
+}
+
+fn Shop.send_lookup(edit self, tag: Tag, amount: Amount) -> Message {
+  @requests.push(Request {
+    tag,
+    is_lookup: true,
+    idempotency_key: none,
+    amount,
+    progress: :waiting,
+  })
+
+  Message { tag, body: :lookup }
+}
+
+fn next_attempt(tag: Tag) -> Tag { Tag { click: tag.click, attempt: tag.attempt + 1 } }
