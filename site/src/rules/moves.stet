@@ -1,0 +1,49 @@
+// The things that can happen next in an exchange. A move names a message by its kind and its tag,
+// and not by its place, so the same moves can be played against a shop that behaves differently.
+import ./messages { Message, Party, Tag }
+import ./money { Amount }
+
+pub table Kind | from: Party | to: Party {
+  request      | :shop       | :gateway
+  reply        | :gateway    | :shop
+  early_notice | :gateway    | :shop
+  final_notice | :gateway    | :shop
+  debit        | :gateway    | :bank
+  bank_answer  | :bank       | :gateway
+}
+
+pub data Label { kind: Kind, tag: Tag }
+
+pub fn label_of(message: Message) -> Label {
+  kind: Kind = match message.body {
+    :charge_request(_, _) | :lookup => :request
+    :reply(_) | :refusal(_) | :not_found => :reply
+    :notification(charge) => if charge.status == :pending { :early_notice } else { :final_notice }
+    :debit(_, _) => :debit
+    :bank_answer(_) => :bank_answer
+  }
+
+  Label { kind, tag: message.tag }
+}
+
+// The gateway's moves and the bank's name a charge by the request that created it.
+pub type Move =
+  | pay
+  | pay_for(Amount)
+  | deliver(Label)
+  | lose(Label)
+  | decline(Tag)
+  | shop_timeout(Tag)
+  | gateway_timeout(Tag)
+  | notify_again(Tag)
+
+// The party that acts or receives a message. A message that's lost reaches nobody.
+pub fn Move.actor(self) -> Party? {
+  match self {
+    :pay | :pay_for(_) | :shop_timeout(_) => some(:shop)
+    :gateway_timeout(_) | :notify_again(_) => some(:gateway)
+    :decline(_) => some(:bank)
+    :deliver(label) => some(label.kind.to)
+    :lose(_) => none
+  }
+}

@@ -1,0 +1,50 @@
+const a1 = Tag { click: 1, attempt: 1 }
+
+fn play_all(edit world: World, moves: [Move]) {
+  for move in moves { expect world.play(move) is not none }
+}
+
+fn finish(edit world: World) {
+  while world.next_by_itself() is some(move) { play_all(edit world, [move]) }
+}
+
+fn at_the_bank(behavior: Behavior) -> World {
+  var world = World(behavior, 49.00)
+  play_all(edit world, [:pay, :deliver(Label { kind: :request, tag: a1 })])
+  world
+}
+
+test "when nothing goes wrong, every shop is paid once and knows it" (behavior: Behavior) {
+  var world = World(behavior, 49.00)
+  finish(edit world)
+  expect world.bank.taken() == 49.00 and world.shop.belief() == :paid
+}
+
+test "a declined card takes nothing, and the shop hears of it" (behavior: Behavior) {
+  var world = at_the_bank(behavior)
+  play_all(edit world, [:decline(a1)])
+  expect world.shop.belief() == :waiting
+  finish(edit world)
+  expect world.bank.taken() == 0.0 and world.shop.belief() == :declined
+}
+
+test "a gateway that misses the bank's answer asks again, and the money moves once" {
+  var world = at_the_bank(Behavior {})
+  play_all(edit world, [
+    :deliver(Label { kind: :debit, tag: a1 }),
+    :lose(Label { kind: :bank_answer, tag: a1 }),
+    :gateway_timeout(a1),
+  ])
+  expect world.gateway.charges[0].status == :pending
+  finish(edit world)
+  expect world.bank.taken() == 49.00 and world.gateway.charges[0].status == :paid
+}
+
+test "a move that has nothing to act on can't be played" {
+  var world = World(Behavior {}, 49.00)
+  expect world.play(:deliver(Label { kind: :reply, tag: a1 })) is none
+  expect world.play(:shop_timeout(a1)) is none
+  expect world.play(:notify_again(a1)) is none
+  for _ in 0..max_clicks { play_all(edit world, [:pay]) }
+  expect world.play(:pay) is none
+}
