@@ -17,6 +17,48 @@ pub type World {
   // These are in the order in which they were sent.
   pub readonly in_flight: List<Message>,
 }
+  // Nobody ever records a charge as paid, or as declined, unless that's what the bank did.
+  claim every charge in @shop.charges { is_borne_out(charge, @bank.ledger) }
+  claim every charge in @gateway.charges { is_borne_out(charge, @bank.ledger) }
+  // The bank handles only the gateway's charges, each for its own amount.
+  claim every entry in @bank.ledger { is_on_record(entry.number, entry.amount, @gateway.charges) }
+  // If the shop has one key for the whole order, the customer is never charged twice.
+  claim if @shop.behavior.keys == :per_order { @bank.ledger.size <= 1 }
+  // These two are what keep the others true from one move to the next.
+  claim if @shop.behavior.keys == :per_order {
+    every charge in @gateway.charges { charge.idempotency_key == some(:order) }
+  }
+  claim every message in @in_flight {
+    is_faithful(message, @shop.behavior, @gateway.charges, @bank.ledger)
+  }
+
+spec fn is_borne_out(charge: Charge, ledger: [Entry]) -> Bool {
+  charge.status == :pending or ledger.has(Entry {
+    number: charge.number,
+    amount: charge.amount,
+    is_paid: charge.status == :paid,
+  })
+}
+
+spec fn is_on_record(number: Size, amount: Amount, charges: [Charge]) -> Bool {
+  number < charges.size and charges[number].amount == amount
+}
+
+spec fn is_faithful(
+  message: Message,
+  behavior: Behavior,
+  charges: [Charge],
+  ledger: [Entry],
+) -> Bool {
+  match message.body {
+    :charge_request(idempotency_key, _) =>
+      behavior.keys != :per_order or idempotency_key == some(:order)
+    :reply(charge) | :notification(charge) => is_borne_out(charge, ledger)
+    :debit(number, amount) => is_on_record(number, amount, charges)
+    :bank_answer(entry) => ledger.has(entry)
+    :lookup | :refusal(_) | :not_found => true
+  }
+}
 
 // `taken` is the message that a move delivered or lost.
 pub data Effect { taken: Message?, sent: List<Message> }
@@ -114,4 +156,22 @@ fn World.time_out_gateway(self, origin: Tag) -> Effect? {
 
 fn World.notify_again(self, origin: Tag) -> Effect? {
   Effect { taken: none, sent: [gateway.notification(try @gateway.charge_from(origin))] }
+}
+
+// Take two worlds in which a party has the same records, and let it make the same move or receive
+// the same message in both. It ends up with the same records, however else the worlds differ.
+pub proof fn nobody_sees_past_their_messages(a: World, b: World, move: Move) {
+  claim if after(a, move) is some((a_after, a_taken))
+      and after(b, move) is some((b_after, b_taken))
+      and a_taken == b_taken {
+    (a.shop != b.shop or a_after.shop == b_after.shop)
+      and (a.gateway != b.gateway or a_after.gateway == b_after.gateway)
+      and (a.bank != b.bank or a_after.bank == b_after.bank)
+  }
+}
+
+// The world after a move, and the message that the move took from the network.
+fn after(take world: World, move: Move) -> (World, Message?)? {
+  effect = try world.play(move)
+  (world, effect.taken)
 }
