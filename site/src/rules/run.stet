@@ -1,0 +1,46 @@
+// Plays a script against one shop, and keeps the world as it was after each step.
+import ./behavior { Behavior }
+import ./messages { Message }
+import ./money { Amount }
+import ./moves { Move }
+import ./world { World }
+
+pub data Step { move: Move, taken: Message?, sent: List<Message>, after: World }
+
+// `skipped` counts the script's moves that had nothing to act on, as when this shop never sent the
+// request that another did.
+pub type Run { start: World, pub readonly steps: List<Step>, pub readonly skipped: Int }
+
+// After the script, the exchange goes on to its end with nothing more going wrong. So every run has
+// an outcome, however little of it has been written.
+pub fn Run.new(behavior: Behavior, total: Amount, script: [Move]) -> Run {
+  var run = Run { start: World(behavior, total), steps: [], skipped: 0 }
+  for move in script {
+    if not run.add(move) { run.skipped += 1 }
+  }
+
+  while run.end().next_by_itself() is some(move) {
+    if not run.add(move) { panic("the next move by itself can always be played") }
+  }
+
+  run
+}
+
+fn Run.add(edit self, move: Move) -> Bool {
+  var world = copy @end()
+  effect = world.play(move) else return false
+  @steps.push(Step { move, taken: effect.taken, sent: effect.sent, after: world })
+  true
+}
+
+// The world after this many steps. Steps are numbered from 1, so that's also just after that step.
+pub fn Run.at(self, position: Int) -> read World {
+  if position == 0 { @start } else { @steps[position - 1].after }
+}
+
+pub fn Run.end(self) -> read World { @at(@steps.size) }
+
+// The script that keeps the steps up to `position`, and then goes on with `move`.
+pub fn Run.branch(self, position: Int, move: Move) -> List<Move> {
+  @steps[..position].map(step => step.move) + [move]
+}
