@@ -1,0 +1,41 @@
+import json
+import ./money { Dollars }
+
+fn taken(example: Example, behavior: Behavior) -> Dollars {
+  example.scenario().run_with(behavior).end().bank.taken()
+}
+
+test "each example plays as it's written, and goes wrong" (example: Example) {
+  case = example.scenario()
+  run = case.run_with(case.behavior)
+  expect run.skipped == 0
+  expect run.end().bank.times_charged() == if example == :clean { 1 } else { 2 }
+}
+
+test "one key for the order mends them all" (example: Example, behavior: Behavior) {
+  expect taken(example, Behavior { ..behavior, keys: :per_order }) == 49.00
+}
+
+test "the lesser changes mend only what they're aimed at" {
+  expect taken(:lost_reply, Behavior { keys: :per_click }) == 49.00
+  expect taken(:lost_reply, Behavior { keys: :per_request }) == 98.00
+  expect taken(:lost_reply, Behavior { on_timeout: :ask }) == 49.00
+  expect taken(:lost_reply, Behavior { on_news: :keep_result }) == 98.00
+  expect taken(:out_of_order, Behavior { on_news: :keep_result }) == 49.00
+  expect taken(:double_click, Behavior { on_timeout: :wait }) == 98.00
+  expect taken(:slow_request, Behavior { on_timeout: :ask, keys: :per_click }) == 49.00
+  expect taken(:changed_cart, Behavior { keys: :per_click }) == 113.00
+}
+
+test "a scenario reads back as it was written" (case: Scenario) {
+  expect json.try_decode<Scenario>(json.encode(case)) == case
+}
+
+test "a change back to how the shop already behaves is no change" {
+  var case = Example.lost_reply.scenario()
+  case.change_to(Behavior {})
+  expect case.changed is none
+  case.change_to(Behavior { keys: :per_order })
+  case.set_behavior(Behavior { keys: :per_order })
+  expect case.changed is none
+}
