@@ -1,0 +1,44 @@
+import ./behavior { Behavior }
+import ./examples { Example }
+import ./messages { Tag }
+import ./scripts { run_from }
+
+fn first_of(example: Example) -> (Int, Disagreement)? {
+  case = example.scenario()
+  run = case.run_with(case.behavior)
+  position = try first_in(run)
+  (position, try find(run.at(position)))
+}
+
+test "each example's first disagreement is where it was meant to be" {
+  expect first_of(:lost_reply) is some((5, :shop_behind(Charge { status: :paid, .. })))
+  expect first_of(:double_click) is some((4, :extra_charges(2)))
+  expect first_of(:out_of_order) is some((7, :shop_behind(Charge { status: :paid, .. })))
+  expect first_of(:slow_request) is some((5, :shop_behind(Charge { status: :pending, .. })))
+  expect first_of(:silent_bank) is some((4, :gateway_behind(Entry { is_paid: true, .. })))
+  expect first_of(:changed_cart) is some((5, :shop_behind(_)))
+}
+
+test "a charge for the old total disagrees with the new one" {
+  run = Example.changed_cart.scenario().run_with(Behavior { keys: :per_order })
+  expect find(run.end()) is some(:wrong_amount(Charge { number: 0, .. }))
+}
+
+test "news that's on its way is no disagreement, whether it's good or bad" (behavior: Behavior) {
+  clean = Run(behavior, 49.00, [])
+  expect first_in(clean) is none
+  expect not do_records_match(clean.at(4)) and do_records_match(clean.end())
+  declined = clean.branch(2, :decline(Tag { click: 1, attempt: 1 }))
+  expect first_in(Run(behavior, 49.00, declined)) is none
+}
+
+test "at the end, agreement means that the shop knows just what the bank took" (
+  behavior: Behavior,
+  picks: [u8; 16],
+) {
+  end = copy run_from(behavior, picks).end()
+  is_paid = end.shop.belief() == :paid
+  is_right = end.bank.taken() == (if is_paid { end.shop.total } else { 0.0 })
+    and end.bank.times_charged() <= 1
+  expect (find(end) is none) == (is_right and do_records_match(end))
+}
