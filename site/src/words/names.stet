@@ -1,0 +1,78 @@
+// What things are called, wherever the page mentions them.
+import ../rules/messages { Charge, IdempotencyKey, Message, Status, Tag }
+import ../rules/money { price }
+import ../rules/shop { Belief }
+
+// The style sheet gives each tone a color.
+pub type Tone = plain | busy | good | doubt | bad
+
+pub data Badge { text: Text, tone: Tone }
+
+// "B2" is the second request that came of the second click on Pay.
+pub fn tag_name(tag: Tag) -> Text { "{click_name(tag.click)}{tag.attempt}" }
+
+fn click_name(click: Int) -> Text { "{Char(u8('A') + u8(click - 1))}" }
+
+pub fn charge_name(number: Int) -> Text { "ch_{number + 1}" }
+
+pub fn key_name(idempotency_key: IdempotencyKey?) -> Text {
+  match idempotency_key {
+    none => "no key"
+    some(:order) => "key-order"
+    some(:click(click)) => "key-{click_name(click)}"
+    some(:request(tag)) => "key-{tag_name(tag)}"
+  }
+}
+
+pub table status_badge(status: Status) -> Badge {
+  :pending  => Badge { text: "pending", tone: :busy }
+  :paid     => Badge { text: "paid", tone: :good }
+  :declined => Badge { text: "declined", tone: :plain }
+}
+
+pub table belief_badge(belief: Belief) -> Badge {
+  :unpaid   => Badge { text: "unpaid", tone: :plain }
+  :waiting  => Badge { text: "waiting", tone: :busy }
+  :unknown  => Badge { text: "unknown", tone: :doubt }
+  :pending  => status_badge(:pending)
+  :paid     => status_badge(:paid)
+  :declined => status_badge(:declined)
+}
+
+// The words above and below a message's arrow.
+pub data Caption { title: Text, detail: Text }
+
+pub fn caption(message: Message) -> Caption {
+  tag = tag_name(message.tag)
+  (title, detail) = match message.body {
+    :charge_request(idempotency_key, amount) =>
+      ("Request {tag}", "{price(amount)}, {key_name(idempotency_key)}")
+    :lookup => ("Lookup {tag}", "any charge yet?")
+    :reply(charge) => ("Reply to {tag}", news_of(charge.number, charge.status))
+    :refusal(_) => ("Reply to {tag}", "refused")
+    :not_found => ("Reply to {tag}", "nothing found")
+    :notification(charge) => ("Notification", news_of(charge.number, charge.status))
+    :debit(number, amount) => ("Debit", "{charge_name(number)}, {price(amount)}")
+    :bank_answer(entry) => ("Bank’s answer", news_of(entry.number, entry.status()))
+  }
+
+  Caption { title, detail }
+}
+
+fn news_of(number: Int, status: Status) -> Text { "{charge_name(number)} {status.name}" }
+
+// A message as the start of a sentence.
+pub fn subject(message: Message) -> Text {
+  match message.body {
+    :charge_request(_, _) | :lookup => caption(message).title
+    :reply(_) | :refusal(_) | :not_found => "The reply to {tag_name(message.tag)}"
+    :notification(charge) => "The notification that {state_of(charge)}"
+    :debit(number, _) => "The debit for {charge_name(number)}"
+    :bank_answer(entry) => "The bank’s answer about {charge_name(entry.number)}"
+  }
+}
+
+pub fn state_of(charge: Charge) -> Text { "{charge_name(charge.number)} is {charge.status.name}" }
+
+expect tag_name(Tag { click: 2, attempt: 3 }) == "B3"
+expect key_name(some(:click(6))) == "key-F"

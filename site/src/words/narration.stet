@@ -1,0 +1,224 @@
+// Says what happened at a step. It reads that off the records before and after, and the messages
+// that were sent, so it doesn't have a second copy of the rules.
+import ../rules/messages { Charge, Message, Tag }
+import ../rules/money { price }
+import ../rules/moves { label_of }
+import ../rules/run { Run, Step }
+import ../rules/shop { Shop }
+import ../rules/world { World }
+import ./names {
+  Badge, belief_badge, charge_name, key_name, state_of, status_badge, subject, tag_name,
+}
+
+// `badge` goes on the actor's line in the diagram. A routine step is left out of an explanation.
+pub data Line { sentence: Text, badge: Badge, is_routine: Bool = false }
+
+pub fn tell(run: Run, number: Int) -> Line {
+  before = run.at(number - 1)
+  step = run.steps[number - 1]
+
+  match step.move {
+    :pay | :pay_for(_) => click(before, step)
+    :shop_timeout(tag) => shop_timeout(tag, step)
+    :gateway_timeout(origin) => Line {
+      sentence: "The gateway gets no answer about {charge_name(charge_from(before, origin).number)} in time. That isn’t a failure, so it keeps the charge pending and asks the bank again.",
+      badge: Badge { text: "timed out", tone: :doubt },
+    }
+    :notify_again(origin) => Line {
+      sentence: "The gateway notifies the shop again that {state_of(charge_from(before, origin))}.",
+      badge: Badge { text: "notifies again", tone: :plain },
+    }
+    :lose(_) => loss(message_of(step))
+    :deliver(_) | :decline(_) => arrival(before, step, message_of(step))
+  }
+}
+
+fn message_of(step: Step) -> Message { step.taken else panic("this move takes a message") }
+
+fn charge_from(world: World, origin: Tag) -> Charge {
+  world.gateway.charge_from(origin) else panic("this request created a charge")
+}
+
+fn click(before: World, step: Step) -> Line {
+  again = if before.shop.clicks == 0 { "" } else { " again" }
+  deed = match step.move {
+    :pay_for(total) => "The customer changes the cart to {price(total)} and clicks Pay{again}."
+    else => "The customer clicks Pay{again}."
+  }
+
+  response = match step.sent.first() {
+    some(request) => "The shop sends {request_in_full(request)}."
+    none => "The shop knows that the order is paid, and sends nothing."
+  }
+
+  Line { sentence: "{deed} {response}", badge: Badge { text: "Pay{again}", tone: :plain } }
+}
+
+fn request_in_full(request: Message) -> Text {
+  :charge_request(idempotency_key, amount) =
+    request.body else return "lookup {tag_name(request.tag)} to ask the gateway what happened"
+  "request {tag_name(request.tag)} for {price(amount)}, with {key_name(idempotency_key)}"
+}
+
+fn shop_timeout(tag: Tag, step: Step) -> Line {
+  response = match (step.sent.first(), step.after.shop.reason_to_stop(tag)) {
+    (some(request), _) =>
+      "That doesn’t show that it failed. The shop sends {request_in_full(request)}."
+    (none, some(:order_paid)) => "It already knows that the order is paid, so it sends nothing."
+    (none, some(:has_result)) => "It has heard the result by another message, so it sends nothing."
+    (none, some(:out_of_attempts)) => "It stops trying, but doesn’t count that as a failure."
+    (none, none) => "That doesn’t show that it failed, so the shop waits for news."
+  }
+
+  Line {
+    sentence: "The shop gets no reply to {tag_name(tag)} in time. {response}",
+    badge: Badge { text: "{tag_name(tag)} timed out", tone: :doubt },
+  }
+}
+
+fn loss(message: Message) -> Line {
+  Line {
+    sentence: "{subject(message)} is lost on its way to the {label_of(message).kind.to.name}. Nobody is told.",
+    badge: Badge { text: "lost", tone: :bad },
+  }
+}
+
+fn arrival(before: World, step: Step, message: Message) -> Line {
+  shop = step.after.shop
+
+  match message.body {
+    :charge_request(_, _) => charge_request(before, step, message)
+    :lookup => lookup(message.tag, step.sent[0])
+    :debit(number, _) => debit(before, step.after, number)
+    :bank_answer(entry) => bank_answer(step, entry.number)
+    :reply(charge) => news(before.shop, shop, "reply to {tag_name(message.tag)}", charge)
+    :notification(charge) => {
+      line = news(before.shop, shop, "notification", charge)
+      is_first_word = charge.status == :pending and before.shop.copy_of(charge.number) is none
+      Line { ..line, is_routine: line.is_routine or is_first_word }
+    }
+    :refusal(_) => at_shop(shop, "The shop learns that {tag_name(message.tag)} was refused.")
+    :not_found => {
+      response = step.sent.first().map(request => request_in_full(request)) else "nothing more"
+      at_shop(
+        shop,
+        "The shop hears that the gateway had no charge when it asked, and sends {response}.",
+      )
+    }
+  }
+}
+
+fn charge_request(before: World, step: Step, request: Message) -> Line {
+  :charge_request(idempotency_key, amount) = request.body else panic("this is a request to charge")
+  (tag, key) = (tag_name(request.tag), key_name(idempotency_key))
+
+  match step.sent[0].body {
+    :refusal(first_amount) => Line {
+      sentence: "The gateway receives {tag} for {price(amount)}, but {key} was first used for {price(first_amount)}. It refuses the request.",
+      badge: Badge { text: "{tag} refused", tone: :doubt },
+    }
+    :reply(first) => Line {
+      sentence: "The gateway receives {tag} and recognizes {key}. It opens no new charge, and replies that {state_of(first)}.",
+      badge: Badge { text: "a repeat", tone: :good },
+    }
+    else => {
+      name = charge_name(before.gateway.charges.size)
+      why = if idempotency_key is none { "It has no key" } else { "Its key, {key}, is new" }
+      is_extra = before.gateway.charges.any(charge => charge.status != :declined)
+      Line {
+        sentence: if is_extra {
+          "The gateway receives {tag}. {why}, so nothing marks it as a repeat. The gateway opens another charge, {name}."
+        } else {
+          "The gateway receives {tag}, opens charge {name} and asks the bank for {price(amount)}."
+        },
+        badge: Badge { text: "opens {name}", tone: if is_extra { :bad } else { :busy } },
+      }
+    }
+  }
+}
+
+fn lookup(tag: Tag, answer: Message) -> Line {
+  finding = if answer.body is :reply(charge) {
+    state_of(charge)
+  } else {
+    "it has no charge for that click"
+  }
+
+  Line {
+    sentence: "The gateway receives lookup {tag_name(tag)}, and replies that {finding}.",
+    badge: Badge { text: "looks it up", tone: :plain },
+  }
+}
+
+fn debit(before: World, after: World, number: Size) -> Line {
+  name = charge_name(number)
+  if before.bank.entry_for(number) is not none {
+    return Line {
+      sentence: "The bank has already decided {name}. It repeats its answer, and moves no money.",
+      badge: Badge { text: "same answer", tone: :plain },
+    }
+  }
+
+  entry = after.bank.entry_for(number) else panic("the bank has just decided")
+  if not entry.is_paid {
+    return Line { sentence: "The bank declines {name}.", badge: status_badge(:declined) }
+  }
+
+  is_extra = before.bank.times_charged() > 0
+  in_all = if is_extra { " The customer has now paid {price(after.bank.taken())}." } else { "" }
+  Line {
+    sentence: "The bank takes {price(entry.amount)} for {name}.{in_all}",
+    badge: Badge { text: "takes {price(entry.amount)}", tone: if is_extra { :bad } else { :good } },
+  }
+}
+
+fn bank_answer(step: Step, number: Size) -> Line {
+  charge = step.after.gateway.charges[number]
+
+  Line {
+    sentence: if step.sent.is_empty() {
+      "The gateway hears again that {state_of(charge)}, and does nothing."
+    } else {
+      "The gateway learns that {state_of(charge)}. It sends the shop a reply and a notification."
+    },
+    badge: Badge {
+      ..status_badge(charge.status),
+      text: "{charge_name(number)} {charge.status.name}",
+    },
+    is_routine: true,
+  }
+}
+
+fn news(before: Shop, after: Shop, source: Str, charge: Charge) -> Line {
+  known = before.copy_of(charge.number)?.status
+  told = "{source} tells the shop that {state_of(charge)}"
+  article = if source == "notification" { "A" } else { "The" }
+  if known == charge.status {
+    return Line { ..at_shop(after, "{article} {told}, which it already knew."), is_routine: true }
+  }
+
+  if known is some(result) and charge.status == :pending {
+    if after.copy_of(charge.number) != charge {
+      return at_shop(
+        after,
+        "An old {told}. The shop has a final result, and keeps “{result.name}”.",
+      )
+    }
+
+    return Line {
+      sentence: "An old {told}. The shop believes whatever came last, and overwrites “{result.name}”.",
+      badge: Badge { ..order_badge(after), tone: :bad },
+    }
+  }
+
+  is_change = after.belief() != before.belief()
+  change = if is_change { " It marks the order {after.belief().name}." } else { "" }
+  at_shop(after, "{article} {told}.{change}")
+}
+
+fn at_shop(shop: Shop, sentence: Str) -> Line { Line { sentence, badge: order_badge(shop) } }
+
+fn order_badge(shop: Shop) -> Badge {
+  belief = belief_badge(shop.belief())
+  Badge { ..belief, text: "order {belief.text}" }
+}
