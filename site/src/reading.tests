@@ -1,0 +1,12 @@
+// Reads the page back, for the page tests.
+import test_tabs { BrowserTab, css }
+
+pub fn records(tab: BrowserTab, party: Str) -> List<Text> {
+  tab.texts(css(".party.{party} .record"))
+}
+
+pub fn summaries(tab: BrowserTab) -> List<Text> { tab.texts(css(".party .summary")) }
+
+pub fn step(tab: BrowserTab) -> Text { tab.texts(css(".this-step h2")).join("|") }
+
+pub fn sentence(tab: BrowserTab) -> Text { tab.texts(css(".sentence")).join("|") }

@@ -1,0 +1,53 @@
+.parties {
+  display: grid;
+  grid-template-columns: repeat(3, minmax(0, 1fr));
+  border-bottom: 1px solid var(--border);
+}
+
+.party { padding: 0.75rem 0.875rem 0.5rem; }
+.party + .party { border-left: 1px solid var(--border); }
+
+header {
+  display: flex;
+  flex-wrap: wrap;
+  align-items: center;
+  justify-content: space-between;
+  gap: 0 0.5rem;
+  margin-bottom: 0.4rem;
+}
+
+h2 { display: flex; align-items: center; gap: 0.4rem; margin: 0; font: 650 1rem var(--font-sans); }
+.summary { margin: 0; color: var(--tone); font-weight: 650; font-size: 0.875rem; }
+
+ul {
+  height: calc(clamp(2, var(--records), 6) * 1.625rem);
+  margin: 0 -0.4rem;
+  padding: 0;
+  overflow-y: auto;
+  list-style: none;
+  font-size: 0.8125rem;
+}
+
+li {
+  display: flex;
+  align-items: center;
+  gap: 0 0.4rem;
+  min-height: 1.625rem;
+  margin: 0;
+  padding: 0 0.4rem;
+  border-radius: 0.35rem;
+}
+
+code { min-width: 4ch; padding: 0; background: none; font-weight: 700; }
+.detail { flex: 1; color: var(--muted-foreground); }
+.nothing { color: var(--muted-foreground); font-style: italic; }
+.fresh { background: var(--highlight); }
+
+@media (width < 46rem) {
+  .party { padding: 0.5rem; }
+  header { display: block; }
+  .summary { min-height: 2.4em; font-size: 0.75rem; line-height: 1.2; }
+  ul { height: calc(clamp(2, var(--records), 4) * 2.4rem); font-size: 0.6875rem; }
+  li { flex-wrap: wrap; align-content: center; justify-content: space-between; min-height: 2.4rem; }
+  .detail { order: 1; flex-basis: 100%; }
+}

@@ -1,0 +1,48 @@
+// Each party's records, in a column above its line in the diagram.
+import icons { Icon }
+import ../rules/messages { Party }
+import ../rules/run { Run }
+import ../words/records { column_of }
+import ./chip { Chip }
+
+pub view Columns(run: Run, position: Int) {
+  // Records are never removed, so leaving room for the last step's keeps the diagram still.
+  live most_records = Party.all.map(party => column_of(run.end(), party).records.size).max() else 0
+
+  <div class="parties" style.--records={@most_records}>
+    for party in Party.all key party {
+      <PartyColumn party={party} run={run} position={position}/>
+    }
+  </div>
+}
+
+view PartyColumn(party: Party, run: Run, position: Int) {
+  live column = column_of(run.at(position), party)
+  live earlier = column_of(run.at(max(position - 1, 0)), party)
+
+  <section class="party {party.name}" aria-label="{party.title}’s records">
+    <header>
+      <h2>
+        match party {
+          :shop => <Icon name={icons.store}/>
+          :gateway => <Icon name={icons.arrow_left_right}/>
+          :bank => <Icon name={icons.landmark}/>
+        }
+        {party.title}
+      </h2>
+      <p class="summary" data-tone={@column.summary.tone}>{@column.summary.text}</p>
+    </header>
+    <ul>
+      for record in @column.records key record.name {
+        <li class="record" class.fresh={not @earlier.records.has(record)}>
+          <code>{record.name}</code>
+          " "
+          <span class="detail">{record.detail}</span>
+          " "
+          <Chip badge={record.badge}/>
+        </li>
+      }
+      if @column.records.is_empty() { <li class="nothing">"Nothing on record"</li> }
+    </ul>
+  </section>
+}

@@ -1,0 +1,17 @@
+// What has just happened, in words.
+import ../desk
+import ../words/narration { tell }
+
+pub view ThisStep() {
+  <section class="panel this-step" aria-label="This step">
+    <div aria-live="polite">
+      if desk.position == 0 {
+        <h2>"Before step 1"</h2>
+        <p class="sentence">"The customer is at the checkout. Nothing has been sent yet."</p>
+      } else {
+        <h2>"Step {desk.position} of {desk.last}"</h2>
+        <p class="sentence">{tell(desk.run, desk.position).sentence}</p>
+      }
+    </div>
+  </section>
+}
