@@ -1,5 +1,6 @@
 import ./desk
 import ./views/columns { Columns }
+import ./views/diagram { Diagram }
 import ./views/this_step { ThisStep }
 import ./views/transport { Transport }
 
@@ -14,6 +15,7 @@ view Page() {
     <main>
       <div class="stage">
         <Columns run={desk.run} position={desk.position}/>
+        <Diagram run={desk.run} position={desk.position} on.choose={desk.go_to(value)}/>
         <Transport/>
       </div>
       <aside><ThisStep/></aside>

@@ -1,0 +1,50 @@
+import test_tabs { BrowserTab, css, open_tab, wait }
+import ./reading { step }
+
+with test_tabs
+
+test "the diagram has each message where it arrives, and each deed on its party's line" {
+  tab = open_tab("/")
+  expect tab.texts(css(".caption"))[..5] == [
+    "Request A1 $49.00, no key", "Debit ch_1, $49.00", "Bank’s answer ch_1 paid",
+    "Reply to A1, lost ch_1 paid", "Request A2 $49.00, no key",
+  ]
+  expect tab.texts(css(".deed[data-lane=gateway]"))
+    == ["opens ch_1", "ch_1 paid", "opens ch_2", "ch_2 paid"]
+  expect tab.texts(css(".deed[data-lane=bank]")) == ["takes $49.00", "takes $49.00"]
+}
+
+test "a row goes to its step, where the messages in flight are marked" {
+  tab = open_tab("/")
+  expect tab.count(css(".trail")) == 0
+  tab.click(css("#diagram li:nth-child(4) button"))
+  expect step(tab) == "Step 4 of 14"
+  expect tab.count(css(".trail")) == 3 and tab.count(css(".notice .trail")) == 2
+}
+
+fn middle_of_row(tab: BrowserTab, number: Int) -> F64 {
+  row = tab.bounding_box(css("#diagram li:nth-child({number})"))
+  row.y + row.height / 2.0
+}
+
+test "the lost reply's wire runs from the gateway at step 4 toward the shop at step 5" {
+  tab = open_tab("/")
+  wire = tab.bounding_box(css(".wire.lost"))
+  gateway = tab.bounding_box(css("#diagram li:nth-child(4) .deed"))
+  cross = tab.bounding_box(css(".wire.lost .across"))
+  expect (wire.y - middle_of_row(tab, 4)).abs() < 1.0
+  expect (wire.y + wire.height - middle_of_row(tab, 5)).abs() < 1.0
+  expect (wire.x + wire.width - gateway.x).abs() < 1.0
+  expect cross.x > wire.x + 10.0
+}
+
+test "the current step is kept in sight in a short window" {
+  number = each(1, 7, 14)
+  tab = open_tab("/")
+  tab.resize(1280, 600)
+  tab.type("Step", "2")
+  tab.type("Step", "{number}")
+  wait(1s)
+  frame = tab.bounding_box(css("#diagram"))
+  expect frame.y < middle_of_row(tab, number) < frame.y + frame.height
+}

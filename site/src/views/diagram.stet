@@ -1,0 +1,98 @@
+// The exchange as a sequence diagram, with a row for each step. The style sheet does the geometry.
+import page
+import ../rules/messages { Party }
+import ../rules/moves { label_of }
+import ../rules/run { Run }
+import ../words/names { caption }
+import ../words/narration { tell }
+import ./wires { Wire, wires_of }
+
+pub view Diagram(run: Run, position: Int, on.choose: Int) {
+  live wires = wires_of(run)
+  live track_count = (@wires.map(wire => wire.track).max() else 0) + 1
+
+  task follow_the_step {
+    restart on position, run.steps.size
+
+    await next_draw()
+    reveal_current_row()
+  }
+
+  <div id="diagram" class="diagram">
+    <div class="sheet" style.--tracks={@track_count}>
+      for party in Party.all key party { <div class="lifeline" data-lane={party}></div> }
+      for index, wire in @wires key index { <Arrow wire={wire} position={position}/> }
+      <ol aria-label="The exchange">
+        for number in 1..=run.steps.size {
+          <Row run={run} number={number} position={position} on.choose={on.choose(number)}/>
+        }
+      </ol>
+    </div>
+  </div>
+}
+
+// This scrolls the diagram alone, since `scroll_into_view` would move a phone's whole page too. It
+// leaves a row's height to spare, so that the next step shows.
+fn reveal_current_row() {
+  frame = page.rect("#diagram") else return
+  sheet = page.rect("#diagram .sheet") else return
+  row = page.rect("#diagram [aria-current=step]") else return Window.scroll("diagram", 0, 0)
+  row_top = row.y - sheet.y
+  lowest = row_top + 2.0 * row.height - frame.height
+  top = min(max(frame.y - sheet.y, lowest), row_top - row.height)
+  Window.scroll("diagram", 0, top.to_int_clamped(0, 1_000_000))
+}
+
+view Arrow(wire: Wire, position: Int) {
+  live kind = wire.kind()
+
+  <div
+    class="wire"
+    class.ahead={position < wire.ends_at}
+    class.current={position == wire.ends_at}
+    class.lost={wire.is_lost}
+    class.notice={wire.message.body is :notification(_)}
+    data-from={@kind.from}
+    data-to={@kind.to}
+    style.--sent={wire.sent_at}
+    style.--ends={wire.ends_at}
+    style.--track={wire.track}
+  >
+    <div class="down"></div>
+    <div class="across"></div>
+    if wire.sent_at <= position < wire.ends_at {
+      <div class="trail" style.--now={position}></div>
+    }
+  </div>
+}
+
+view Row(run: Run, number: Int, position: Int, on.choose) {
+  live step = run.steps[number - 1]
+  live line = tell(run, number)
+
+  <li class.ahead={number > position}>
+    <button
+      class="plain"
+      aria-label="Step {number}: {@line.sentence}"
+      aria-current={if number == position { "step" } else { "false" }}
+      on.click={on.choose()}
+    >
+      <span class="count">"{number}"</span>
+      if @step.taken is some(message) {
+        kind = label_of(message).kind
+        words = caption(message)
+        is_lost = @step.move is :lose(_)
+        <span class="caption" class.lost={is_lost} data-from={kind.from} data-to={kind.to}>
+          <b>
+            {words.title} if is_lost { ", lost" }
+          </b>
+          " "
+          <span>{words.detail}</span>
+        </span>
+      }
+      if @step.move.actor() is some(actor) {
+        <span class="deed" data-lane={actor} data-tone={@line.badge.tone}>{@line.badge.text}</span>
+      }
+    </button>
+  </li>
+}
