@@ -3,6 +3,7 @@ import ./views/columns { Columns }
 import ./views/diagram { Diagram }
 import ./views/this_step { ThisStep }
 import ./views/transport { Transport }
+import ./views/verdict { Verdict }
 
 view Page() {
   <div class="app">
@@ -18,7 +19,10 @@ view Page() {
         <Diagram run={desk.run} position={desk.position} on.choose={desk.go_to(value)}/>
         <Transport/>
       </div>
-      <aside><ThisStep/></aside>
+      <aside>
+        <Verdict/>
+        <ThisStep/>
+      </aside>
     </main>
   </div>
 }

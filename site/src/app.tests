@@ -1,5 +1,5 @@
 import test_tabs { css, open_tab, wait }
-import ./reading { records, sentence, step, summaries }
+import ./reading { agreement, records, sentence, step, summaries, verdict }
 
 with test_tabs
 
@@ -42,4 +42,19 @@ test "Play starts over from the end, stops when a step is chosen, and ends by it
   tab.click("Play")
   wait(1m)
   expect step(tab) == "Step 14 of 14" and tab.is_visible("Play")
+}
+
+test "rewinding goes to the step where the records part, and says how they differ" {
+  tab = open_tab("/")
+  expect verdict(tab) == "Charged twice"
+  expect tab.is_visible("The bank took $98.00 for an order of $49.00. The shop has it as paid.")
+  expect agreement(tab) == "The shop has one order, but the gateway has 2 charges for it."
+  tab.click("Rewind to the first disagreement")
+  expect step(tab) == "Step 5 of 14" and tab.count(css("[aria-current=step] .flag")) == 1
+  expect agreement(tab)
+    == "First disagreement. The gateway has ch_1 as paid, but the shop has never heard of it."
+  tab.click("Step back")
+  expect agreement(tab) == "The records differ for now, while an answer is awaited."
+  tab.click("Go to the start")
+  expect agreement(tab) == "The records agree."
 }

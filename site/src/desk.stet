@@ -1,4 +1,5 @@
 // The case that's open, and how far into it the page is looking.
+import ./rules/disagreement
 import ./rules/examples { Example }
 
 pub var scenario = Example.lost_reply.scenario()
@@ -11,6 +12,7 @@ pub var is_playing = false
 pub live run = @scenario.run_with(@scenario.behavior)
 pub live last = @run.steps.size
 pub live position = min(@chosen_position else @last, @last)
+pub live first_disagreement = disagreement.first_in(@run)
 
 pub fn go_to(step: Int) {
   @is_playing = false

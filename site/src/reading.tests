@@ -10,3 +10,7 @@ pub fn summaries(tab: BrowserTab) -> List<Text> { tab.texts(css(".party .summary
 pub fn step(tab: BrowserTab) -> Text { tab.texts(css(".this-step h2")).join("|") }
 
 pub fn sentence(tab: BrowserTab) -> Text { tab.texts(css(".sentence")).join("|") }
+
+pub fn verdict(tab: BrowserTab) -> Text { tab.texts(css(".verdict h2")).join("|") }
+
+pub fn agreement(tab: BrowserTab) -> Text { tab.texts(css(".agreement")).join("|") }

@@ -148,6 +148,24 @@ li.ahead .deed { border-color: var(--border); background: var(--card); color: co
 .caption span { color: var(--muted-foreground); }
 .caption.lost > * { color: var(--bad); }
 
+/* The flag goes in whichever gap the row's caption has left free. */
+.flag {
+  position: absolute;
+  z-index: 2;
+  top: 50%;
+  left: calc((var(--gateway) + var(--bank)) / 2);
+  translate: -50% -50%;
+  padding: 0.15rem 0.55rem;
+  border-radius: 0.3rem;
+  background: var(--bad);
+  color: var(--card);
+  font-size: 0.72rem;
+  font-weight: 700;
+  white-space: nowrap;
+}
+
+.caption:is([data-from="bank"], [data-to="bank"]) ~ .flag { left: calc((var(--shop) + var(--gateway)) / 2); }
+
 @media (prefers-reduced-motion: no-preference) {
   .trail { transition: height 0.35s ease-out; }
   .wire.current .across { animation: arrive 0.4s ease-out; }

@@ -1,5 +1,6 @@
 // The exchange as a sequence diagram, with a row for each step. The style sheet does the geometry.
 import page
+import ../rules/disagreement
 import ../rules/messages { Party }
 import ../rules/moves { label_of }
 import ../rules/run { Run }
@@ -10,6 +11,7 @@ import ./wires { Wire, wires_of }
 pub view Diagram(run: Run, position: Int, on.choose: Int) {
   live wires = wires_of(run)
   live track_count = (@wires.map(wire => wire.track).max() else 0) + 1
+  live first_disagreement = disagreement.first_in(run)
 
   task follow_the_step {
     restart on position, run.steps.size
@@ -24,7 +26,13 @@ pub view Diagram(run: Run, position: Int, on.choose: Int) {
       for index, wire in @wires key index { <Arrow wire={wire} position={position}/> }
       <ol aria-label="The exchange">
         for number in 1..=run.steps.size {
-          <Row run={run} number={number} position={position} on.choose={on.choose(number)}/>
+          <Row
+            run={run}
+            number={number}
+            position={position}
+            is_flagged={@first_disagreement == number}
+            on.choose={on.choose(number)}
+          />
         }
       </ol>
     </div>
@@ -66,7 +74,7 @@ view Arrow(wire: Wire, position: Int) {
   </div>
 }
 
-view Row(run: Run, number: Int, position: Int, on.choose) {
+view Row(run: Run, number: Int, position: Int, is_flagged: Bool, on.choose) {
   live step = run.steps[number - 1]
   live line = tell(run, number)
 
@@ -93,6 +101,7 @@ view Row(run: Run, number: Int, position: Int, on.choose) {
       if @step.move.actor() is some(actor) {
         <span class="deed" data-lane={actor} data-tone={@line.badge.tone}>{@line.badge.text}</span>
       }
+      if is_flagged { <span class="flag">"First disagreement"</span> }
     </button>
   </li>
 }

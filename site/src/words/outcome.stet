@@ -1,0 +1,87 @@
+// How a run ended, and why.
+import ../rules/messages { Charge }
+import ../rules/money { price }
+import ../rules/world { World }
+import ./names { Badge, charge_name, key_name, tag_name }
+
+pub data Outcome { verdict: Badge, money: Text, belief: Text, reason: Text }
+
+pub fn outcome_of(end: World) -> Outcome {
+  taken = if end.bank.times_charged() == 0 { "nothing" } else { price(end.bank.taken()) }
+
+  Outcome {
+    verdict: verdict(end),
+    money: "The bank took {taken} for an order of {price(end.shop.total)}.",
+    belief: belief(end),
+    reason: reason(end),
+  }
+}
+
+// One charge is good news only if it's for the right amount and the shop knows of it.
+pub fn verdict(end: World) -> Badge {
+  shop = end.shop
+
+  match end.bank.times_charged() {
+    0 if shop.belief() == :declined => Badge { text: "Not charged", tone: :plain }
+    0 => Badge { text: "Not charged, shop unsure", tone: :doubt }
+    1 if end.bank.taken() != shop.total => Badge { text: "Charged once, wrong total", tone: :doubt }
+    1 if shop.belief() != :paid => Badge { text: "Charged once, shop unsure", tone: :doubt }
+    1 => Badge { text: "Charged once", tone: :good }
+    2 => Badge { text: "Charged twice", tone: :bad }
+    times => Badge { text: "Charged {times} times", tone: :bad }
+  }
+}
+
+fn belief(end: World) -> Text {
+  known = end.shop.charges.count(charge => charge.status == :paid)
+
+  match end.shop.belief() {
+    :paid if known < end.bank.times_charged() =>
+      "The shop has it as paid, but knows of only {known} of the payments."
+    :paid => "The shop has it as paid."
+    :declined => "The shop knows that the payment was declined."
+    :pending => "The shop still has it as pending."
+    :unknown | :waiting | :unpaid => "The shop never finds out what happened."
+  }
+}
+
+fn reason(end: World) -> Text {
+  charges = end.gateway.charges
+  paid = charges.filter(charge => charge.status == :paid)
+  if paid is [first, second, ..] { return why_another(first, second) }
+
+  repeats = end.gateway.repeats
+  if (repeats.first_where(repeat => repeat.is_refused) else repeats.first()) is some(repeat) {
+    first = charges[repeat.number]
+    shared = "{tag_name(repeat.tag)} had the same key as {tag_name(first.origin)}"
+    if repeat.is_refused {
+      return "{shared} but another amount, so the gateway refused it."
+    }
+
+    return "{shared}, so the gateway answered with {charge_name(first.number)} and opened no other charge."
+  }
+
+  sent = end.shop.requests.count(request => not request.is_lookup)
+  match charges.size {
+    0 => "No request to charge ever reached the gateway."
+    1 if sent == 1 => "The shop sent only one request to charge."
+    1 => "Only {tag_name(charges[0].origin)} of the shop’s {sent} requests to charge reached the gateway."
+    count => "The gateway opened {count} charges, and the bank declined {count - paid.size}."
+  }
+}
+
+fn why_another(first: Charge, second: Charge) -> Text {
+  source = if first.origin.click == second.origin.click {
+    "one click on Pay"
+  } else {
+    "separate clicks on Pay"
+  }
+
+  keys = if first.idempotency_key is none {
+    "neither had a key"
+  } else {
+    "their keys were {key_name(first.idempotency_key)} and {key_name(second.idempotency_key)}"
+  }
+
+  "{tag_name(first.origin)} and {tag_name(second.origin)} came from {source}, and {keys}. So the gateway took them for two payments."
+}

@@ -1,0 +1,68 @@
+import ../rules/behavior { Behavior }
+import ../rules/examples { Example }
+import ../rules/messages { Tag }
+import ../rules/moves { Label, Move }
+import ../rules/run { Run }
+
+const a1 = Tag { click: 1, attempt: 1 }
+
+fn told(run: Run) -> List<Text> {
+  outcome = outcome_of(run.end())
+  [outcome.verdict.text, outcome.money, outcome.belief, outcome.reason]
+}
+
+fn after(behavior: Behavior, script: [Move]) -> List<Text> { told(Run(behavior, 49.00, script)) }
+
+test "two charges are put down to the keys that let them through" {
+  expect told(Example.changed_cart.scenario().run_with(Behavior { keys: :per_click })) == [
+    "Charged twice",
+    "The bank took $113.00 for an order of $64.00.",
+    "The shop has it as paid.",
+    "A1 and B1 came from separate clicks on Pay, and their keys were key-A and key-B. So the gateway took them for two payments.",
+  ]
+  expect after(Behavior {}, [:pay, :pay, :pay])[0] == "Charged 3 times"
+}
+
+test "a refusal leaves one charge, but that isn't called a success" {
+  expect told(Example.changed_cart.scenario().run_with(Behavior { keys: :per_order })) == [
+    "Charged once, wrong total",
+    "The bank took $49.00 for an order of $64.00.",
+    "The shop has it as paid.",
+    "B1 had the same key as A1 but another amount, so the gateway refused it.",
+  ]
+}
+
+test "a lost request leaves a shop that waits unsure, and one that retries paid" {
+  script: List<Move> = [:pay, :lose(Label { kind: :request, tag: a1 })]
+  expect after(Behavior { on_timeout: :wait }, script) == [
+    "Not charged, shop unsure",
+    "The bank took nothing for an order of $49.00.",
+    "The shop never finds out what happened.",
+    "No request to charge ever reached the gateway.",
+  ]
+  expect after(Behavior {}, script)[3]
+    == "Only A2 of the shop’s 2 requests to charge reached the gateway."
+}
+
+test "a shop can miss a payment, or the second of two" {
+  paid: List<Move> = [
+    :deliver(Label { kind: :request, tag: a1 }),
+    :deliver(Label { kind: :debit, tag: a1 }),
+    :deliver(Label { kind: :bank_answer, tag: a1 }),
+    :lose(Label { kind: :reply, tag: a1 }),
+    :lose(Label { kind: :final_notice, tag: a1 }),
+  ]
+  unheard = after(Behavior { on_timeout: :wait }, [Move.pay] + paid)
+  expect unheard[0] == "Charged once, shop unsure"
+    and unheard[2] == "The shop still has it as pending."
+  expect after(Behavior {}, [Move.pay] + paid)[2]
+    == "The shop has it as paid, but knows of only 1 of the payments."
+}
+
+test "a declined charge isn't counted as money taken" {
+  opening: List<Move> = [:pay, :deliver(Label { kind: :request, tag: a1 })]
+  expect after(Behavior {}, opening + [Move.decline(a1)])[0] == "Not charged"
+  retried = after(Behavior {}, opening + [Move.shop_timeout(a1), :decline(a1)])
+  expect retried[0] == "Charged once"
+  expect retried[3] == "The gateway opened 2 charges, and the bank declined 1."
+}
