@@ -37,6 +37,8 @@ body { background: var(--paper); }
 .masthead em { color: var(--bad); }
 .masthead > p { flex: 1 1 16rem; margin: 0; color: var(--muted-foreground); font-size: 0.875rem; }
 
+.toolbar { --gap: 0.25rem; }
+
 main, aside { display: flex; flex-direction: column; gap: 0.75rem; }
 
 .stage, .panel { border: 1px solid var(--border); border-radius: 0.75rem; background: var(--card); }
@@ -50,6 +52,8 @@ main, aside { display: flex; flex-direction: column; gap: 0.75rem; }
   letter-spacing: 0.06em;
   text-transform: uppercase;
 }
+
+.hint { margin: 0.6rem 0 0; color: var(--muted-foreground); font-size: 0.8125rem; line-height: 1.35; }
 
 /* On a wide screen the page fills the window, and its parts scroll by themselves. */
 @media screen and (width >= 66rem) {

@@ -1,7 +1,9 @@
 import ./desk
+import ./views/builder { Builder }
 import ./views/columns { Columns }
 import ./views/diagram { Diagram }
 import ./views/this_step { ThisStep }
+import ./views/toolbar { Toolbar }
 import ./views/transport { Transport }
 import ./views/verdict { Verdict }
 
@@ -12,6 +14,7 @@ view Page() {
       <p>
         "Step through a checkout, and see what the shop, the gateway and the bank each believe."
       </p>
+      <Toolbar/>
     </header>
     <main>
       <div class="stage">
@@ -22,6 +25,7 @@ view Page() {
       <aside>
         <Verdict/>
         <ThisStep/>
+        <Builder/>
       </aside>
     </main>
   </div>

@@ -1,27 +1,39 @@
 // The case that's open, and how far into it the page is looking.
+import extra/undo
 import ./rules/disagreement
 import ./rules/examples { Example }
+import ./rules/moves { Move }
+import ./rules/scenario { Scenario, max_moves }
 
-pub var scenario = Example.lost_reply.scenario()
+// Undo brings back the step that an edit was made at, as well as the case.
+pub data Snapshot { case: Scenario, position: Int? }
+
+pub var case = Example.lost_reply.scenario()
+pub var history = undo.History<Snapshot>.new()
 
 // None stands for the last step, however many steps there come to be.
 var chosen_position: Int? = none
 
 pub var is_playing = false
 
-pub live run = @scenario.run_with(@scenario.behavior)
+pub live run = @case.run_with(@case.behavior)
 pub live last = @run.steps.size
 pub live position = min(@chosen_position else @last, @last)
+pub live now = @run.at(@position)
+pub live next_move = @run.steps.get(@position)?.move
 pub live first_disagreement = disagreement.first_in(@run)
+pub live has_room = @position < max_moves
 
 pub fn go_to(step: Int) {
-  @is_playing = false
+  pause()
   move_to(step)
 }
 
 fn move_to(step: Int) {
   @chosen_position = if step >= @last { none } else { max(step, 0) }
 }
+
+pub fn pause() { @is_playing = false }
 
 pub fn play_or_pause() {
   if not @is_playing and @position == @last { move_to(1) }
@@ -37,4 +49,38 @@ task play {
   }
 
   @is_playing = false
+}
+
+// Makes `move` the next step. If it already is, the steps after it are kept.
+pub fn choose(move: Move) {
+  next = @position + 1
+  if @next_move != move {
+    revise(Scenario { ..@case, script: @run.branch(@position, move) })
+  }
+
+  go_to(next)
+}
+
+fn revise(revised: Scenario) {
+  pause()
+  if revised == @case { return }
+  @history.record(snapshot())
+  @case = revised
+}
+
+pub fn undo_edit() {
+  var shown = snapshot()
+  if @history.undo(edit shown) { restore(shown) }
+}
+
+pub fn redo_edit() {
+  var shown = snapshot()
+  if @history.redo(edit shown) { restore(shown) }
+}
+
+fn snapshot() -> Snapshot { Snapshot { case: @case, position: @chosen_position } }
+
+fn restore(earlier: Snapshot) {
+  pause()
+  (@case, @chosen_position) = (earlier.case, earlier.position)
 }

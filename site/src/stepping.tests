@@ -39,12 +39,12 @@ test "the lost reply's wire runs from the gateway at step 4 toward the shop at s
 }
 
 test "the current step is kept in sight in a short window" {
-  number = each(1, 7, 14)
   tab = open_tab("/")
   tab.resize(1280, 600)
-  tab.type("Step", "2")
-  tab.type("Step", "{number}")
-  wait(1s)
   frame = tab.bounding_box(css("#diagram"))
-  expect frame.y < middle_of_row(tab, number) < frame.y + frame.height
+  for number in [1, 14, 7] {
+    tab.type("Step", "{number}")
+    wait(100ms)
+    expect frame.y < middle_of_row(tab, number) < frame.y + frame.height
+  }
 }

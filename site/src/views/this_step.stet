@@ -4,7 +4,7 @@ import ../words/agreement { agreement_at }
 import ../words/narration { tell }
 
 pub view ThisStep() {
-  live agreement = agreement_at(desk.run.at(desk.position))
+  live agreement = agreement_at(desk.now)
 
   <section class="panel this-step" aria-label="This step">
     <div aria-live="polite">

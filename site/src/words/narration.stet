@@ -42,7 +42,8 @@ fn charge_from(world: World, origin: Tag) -> Charge {
 fn click(before: World, step: Step) -> Line {
   again = if before.shop.clicks == 0 { "" } else { " again" }
   deed = match step.move {
-    :pay_for(total) => "The customer changes the cart to {price(total)} and clicks Pay{again}."
+    :pay_for(total) if total != before.shop.total =>
+      "The customer changes the cart to {price(total)} and clicks Pay{again}."
     else => "The customer clicks Pay{again}."
   }
 
