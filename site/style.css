@@ -43,6 +43,7 @@ main, aside { display: flex; flex-direction: column; gap: 0.75rem; }
 
 .stage, .panel { border: 1px solid var(--border); border-radius: 0.75rem; background: var(--card); }
 .stage { display: flex; flex-direction: column; overflow: clip; }
+.stage > [role="tabpanel"] { display: flex; flex: 1; flex-direction: column; min-height: 0; margin: 0; padding: 0; }
 .panel { padding: 0.875rem 1rem; }
 
 .panel h2 {
@@ -62,7 +63,7 @@ main, aside { display: flex; flex-direction: column; gap: 0.75rem; }
   main {
     display: grid;
     flex: 1;
-    grid-template: minmax(0, 1fr) / minmax(0, 1fr) 23rem;
+    grid-template: minmax(0, 1fr) / minmax(0, 1fr) 25rem;
     min-height: 0;
   }
 

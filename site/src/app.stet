@@ -1,7 +1,10 @@
+import widgets/tabs
 import ./desk
 import ./views/builder { Builder }
+import ./views/changes { Changes }
 import ./views/columns { Columns }
 import ./views/diagram { Diagram }
+import ./views/sheets { Sheets }
 import ./views/this_step { ThisStep }
 import ./views/toolbar { Toolbar }
 import ./views/transport { Transport }
@@ -18,14 +21,17 @@ view Page() {
     </header>
     <main>
       <div class="stage">
-        <Columns run={desk.run} position={desk.position}/>
-        <Diagram run={desk.run} position={desk.position} on.choose={desk.go_to(value)}/>
-        <Transport/>
+        <Sheets/>
+        <tabs.Panel id="sheets">
+          <Columns run={desk.run} position={desk.position}/>
+          <Diagram run={desk.run} position={desk.position} on.choose={desk.go_to(value)}/>
+          <Transport/>
+        </tabs.Panel>
       </div>
       <aside>
         <Verdict/>
         <ThisStep/>
-        <Builder/>
+        if desk.sheet == :original { <Builder/> } else { <Changes/> }
       </aside>
     </main>
   </div>

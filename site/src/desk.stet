@@ -1,14 +1,21 @@
 // The case that's open, and how far into it the page is looking.
 import extra/undo
+import ./rules/behavior { Behavior }
 import ./rules/disagreement
 import ./rules/examples { Example }
 import ./rules/moves { Move }
 import ./rules/scenario { Scenario, max_moves }
 
-// Undo brings back the step that an edit was made at, as well as the case.
-pub data Snapshot { case: Scenario, position: Int? }
+pub table Sheet | title: Str {
+  original      | "As it happened"
+  changed       | "With a change"
+}
+
+// Undo brings back the place where an edit was made, as well as the case.
+pub data Snapshot { case: Scenario, sheet: Sheet, position: Int? }
 
 pub var case = Example.lost_reply.scenario()
+pub var sheet = Sheet.original
 pub var history = undo.History<Snapshot>.new()
 
 // None stands for the last step, however many steps there come to be.
@@ -16,13 +23,21 @@ var chosen_position: Int? = none
 
 pub var is_playing = false
 
-pub live run = @case.run_with(@case.behavior)
+pub live changed_behavior = @case.changed else @case.behavior
+pub live original_run = @case.run_with(@case.behavior)
+pub live changed_run = @case.run_with(@changed_behavior)
+pub live run = if @sheet == :original { @original_run } else { @changed_run }
 pub live last = @run.steps.size
 pub live position = min(@chosen_position else @last, @last)
 pub live now = @run.at(@position)
 pub live next_move = @run.steps.get(@position)?.move
 pub live first_disagreement = disagreement.first_in(@run)
 pub live has_room = @position < max_moves
+
+pub fn show(chosen: Sheet) {
+  pause()
+  @sheet = chosen
+}
 
 pub fn go_to(step: Int) {
   pause()
@@ -61,6 +76,12 @@ pub fn choose(move: Move) {
   go_to(next)
 }
 
+pub fn change_shop(behavior: Behavior) {
+  var revised = copy @case
+  revised.change_to(behavior)
+  revise(revised)
+}
+
 fn revise(revised: Scenario) {
   pause()
   if revised == @case { return }
@@ -78,9 +99,11 @@ pub fn redo_edit() {
   if @history.redo(edit shown) { restore(shown) }
 }
 
-fn snapshot() -> Snapshot { Snapshot { case: @case, position: @chosen_position } }
+fn snapshot() -> Snapshot {
+  Snapshot { case: @case, sheet: @sheet, position: @chosen_position }
+}
 
 fn restore(earlier: Snapshot) {
   pause()
-  (@case, @chosen_position) = (earlier.case, earlier.position)
+  (@case, @sheet, @chosen_position) = (earlier.case, earlier.sheet, earlier.position)
 }

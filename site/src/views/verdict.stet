@@ -9,12 +9,26 @@ pub view Verdict() {
   <section class="panel verdict" aria-label="How it ends" data-tone={@outcome.verdict.tone}>
     <h2>{@outcome.verdict.text}</h2>
     <p>"{@outcome.money} {@outcome.belief}"</p>
-    match desk.first_disagreement {
-      some(step) => <button class="primary" on.click={desk.go_to(step)}>
-        <Icon name={icons.rewind}/>
-        "Rewind to the first disagreement"
-      </button>
-      none => <p class="muted">"The records never disagree in this exchange."</p>
+    if desk.first_disagreement is none {
+      <p class="muted">"The records never disagree in this exchange."</p>
     }
+    <NextThing/>
   </section>
+}
+
+// One button leads through the job, from rewinding to changing the shop.
+view NextThing() {
+  if desk.sheet == :original and desk.first_disagreement is some(step) {
+    is_there = desk.position == step
+    <button
+      class="primary"
+      on.click={if is_there { desk.show(:changed) } else { desk.go_to(step) }}
+    >
+      if is_there {
+        <Icon name={icons.wrench}/>"Change the shop’s behavior"
+      } else {
+        <Icon name={icons.rewind}/>"Rewind to the first disagreement"
+      }
+    </button>
+  }
 }

@@ -1,0 +1,41 @@
+import test_tabs { BrowserTab, css, open_tab, role }
+import ./reading { records, step, summaries, verdict }
+
+with test_tabs
+
+fn previews(tab: BrowserTab) -> List<Text> {
+  tab.texts(css(".changes .chip")).map(text => text.replace("Charged ", ""))
+}
+
+test "she rewinds, gives the shop a key, and the retry is recognized" {
+  tab = open_tab("/")
+  tab.click("Rewind to the first disagreement")
+  tab.click(role(:button, "Change the shop’s behavior"))
+  expect verdict(tab) == "Charged twice" and tab.is_checked("No key")
+  tab.click("One key for each click on Pay")
+  expect step(tab) == "Step 5 of 10" and verdict(tab) == "Charged once"
+  tab.click("Go to the end")
+  expect records(tab, "gateway") == ["ch_1 $49.00, key-A paid", "A2 same key as ch_1 repeat"]
+  expect summaries(tab) == ["$49.00 order paid", "1 charge", "$49.00 taken"]
+
+  tab.click("As it happened")
+  expect step(tab) == "Step 14 of 14" and verdict(tab) == "Charged twice"
+}
+
+test "each choice says how it would end, along with the others that are chosen" {
+  tab = open_tab("/")
+  tab.click("With a change")
+  expect previews(tab)
+    == ["twice", "twice", "once", "once", "twice", "once", "once", "twice", "twice"]
+  tab.click("Wait for news")
+  expect previews(tab) == ["once", "once", "once", "once", "twice", "once", "once", "once", "once"]
+}
+
+test "Undo takes back a change, and shows where it was made" {
+  tab = open_tab("/")
+  tab.click("With a change")
+  tab.click("Ask the gateway first")
+  tab.click("As it happened")
+  tab.click("Undo")
+  expect tab.is_checked("Send the charge again") and verdict(tab) == "Charged twice"
+}

@@ -1,0 +1,66 @@
+// Lets someone change the shop's behavior, and shows beside each choice how it would end.
+import ../desk
+import ../rules/behavior { Behavior, Keys, OnNews, OnTimeout }
+import ../words/outcome { verdict }
+import ./chip { Chip }
+
+pub view Changes() {
+  live was = desk.case.behavior
+  live chosen = desk.changed_behavior
+
+  <section class="panel changes" aria-label="Change the shop’s behavior">
+    <h2>"Change the shop’s behavior"</h2>
+    <fieldset>
+      <legend>"Idempotency key " <small>"lets the gateway recognize a repeat"</small></legend>
+      for keys in Keys.all key keys {
+        <Choice
+          group="keys"
+          label={keys.label}
+          behavior={Behavior { ..@chosen, keys }}
+          is_original={keys == @was.keys}
+        />
+      }
+    </fieldset>
+    <fieldset>
+      <legend>"After a timeout"</legend>
+      for on_timeout in OnTimeout.all key on_timeout {
+        <Choice
+          group="timeout"
+          label={on_timeout.label}
+          behavior={Behavior { ..@chosen, on_timeout }}
+          is_original={on_timeout == @was.on_timeout}
+        />
+      }
+    </fieldset>
+    <fieldset>
+      <legend>"When news arrives out of order"</legend>
+      for on_news in OnNews.all key on_news {
+        <Choice
+          group="news"
+          label={on_news.label}
+          behavior={Behavior { ..@chosen, on_news }}
+          is_original={on_news == @was.on_news}
+        />
+      }
+    </fieldset>
+    <p class="hint">
+      "The same clicks, delays and losses are replayed from step 1, since a key helps only if the first request has it too."
+    </p>
+  </section>
+}
+
+view Choice(group: HtmlName, label: Str, behavior: Behavior, is_original: Bool) {
+  <label>
+    <input
+      type="radio"
+      name={group}
+      aria-label={label}
+      checked={behavior == desk.changed_behavior}
+      on.change={desk.change_shop(behavior)}
+    />
+    <span class="words">
+      {label} if is_original { <small>" (as it was)"</small> }
+    </span>
+    <Chip badge={verdict(desk.case.run_with(behavior).end())}/>
+  </label>
+}
