@@ -46,6 +46,8 @@ main, aside { display: flex; flex-direction: column; gap: 0.75rem; }
 .stage > [role="tabpanel"] { display: flex; flex: 1; flex-direction: column; min-height: 0; margin: 0; padding: 0; }
 .panel { padding: 0.875rem 1rem; }
 
+h1, h2, h3 { font-family: var(--font-heading); }
+
 .panel h2 {
   margin: 0 0 0.4rem;
   color: var(--muted-foreground);

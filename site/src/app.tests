@@ -6,7 +6,7 @@ with test_tabs
 test "the page opens on an order that has become two charges" {
   tab = open_tab("/")
   expect step(tab) == "Step 14 of 14"
-  expect summaries(tab) == ["$49.00 order paid", "2 charges", "$98.00 taken"]
+  expect summaries(tab) == ["$49.00, order paid", "2 charges", "$98.00 taken"]
   expect records(tab, "shop") == [
     "A1 $49.00, no key timed out",
     "A2 $49.00, no key answered",
@@ -20,7 +20,7 @@ test "the page opens on an order that has become two charges" {
 test "each column shows only what its party knows at that step" {
   tab = open_tab("/")
   tab.click("Go to the start")
-  expect summaries(tab) == ["$49.00 order unpaid", "0 charges", "$0.00 taken"]
+  expect summaries(tab) == ["$49.00, order unpaid", "0 charges", "$0.00 taken"]
   expect tab.count(css(".nothing")) == 3 and tab.is_disabled("Step back")
   tab.type("Step", "3")
   expect sentence(tab) == "The bank takes $49.00 for ch_1."
@@ -28,7 +28,7 @@ test "each column shows only what its party knows at that step" {
   expect records(tab, "gateway") == ["ch_1 $49.00, no key pending"]
   expect tab.texts(css(".fresh")) == ["ch_1 $49.00 paid"]
   for _ in 0..3 { tab.click("Step forward") }
-  expect summaries(tab) == ["$49.00 order unknown", "1 charge", "$49.00 taken"]
+  expect summaries(tab) == ["$49.00, outcome unknown", "1 charge", "$49.00 taken"]
 }
 
 test "Play starts over from the end, stops when a step is chosen, and ends by itself" {

@@ -44,7 +44,7 @@ test "the bank can decline" {
   expect sentence(tab) == "The bank declines ch_1." and verdict(tab) == "Not charged"
   expect tab.is_visible("The records never disagree in this exchange.")
   tab.click("Go to the end")
-  expect summaries(tab) == ["$49.00 order declined", "1 charge", "$0.00 taken"]
+  expect summaries(tab) == ["$49.00, card declined", "1 charge", "$0.00 taken"]
 }
 
 test "a lost message changes nobody's records" {
@@ -71,5 +71,5 @@ test "a changed cart needs a real total, and a canceled one changes nothing" {
   tab.click("Click Pay with this total")
   expect records(tab, "shop") == ["A1 $49.00, no key waiting", "B1 $1,250.50, no key waiting"]
   tab.click("Go to the end")
-  expect summaries(tab) == ["$1,250.50 order paid", "2 charges", "$1,299.50 taken"]
+  expect summaries(tab) == ["$1,250.50, order paid", "2 charges", "$1,299.50 taken"]
 }

@@ -15,8 +15,8 @@ test "she rewinds, gives the shop a key, and the retry is recognized" {
   tab.click("One key for each click on Pay")
   expect step(tab) == "Step 5 of 10" and verdict(tab) == "Charged once"
   tab.click("Go to the end")
-  expect records(tab, "gateway") == ["ch_1 $49.00, key-A paid", "A2 same key as ch_1 repeat"]
-  expect summaries(tab) == ["$49.00 order paid", "1 charge", "$49.00 taken"]
+  expect records(tab, "gateway") == ["ch_1 $49.00, key_A paid", "A2 same key as ch_1 repeat"]
+  expect summaries(tab) == ["$49.00, order paid", "1 charge", "$49.00 taken"]
 
   tab.click("As it happened")
   expect step(tab) == "Step 14 of 14" and verdict(tab) == "Charged twice"

@@ -15,5 +15,6 @@ li {
 li > span { display: grid; flex: 1; }
 li b { font-weight: 600; }
 li small { color: var(--muted-foreground); font-size: 0.75rem; }
-.actions { display: flex; flex-wrap: wrap; gap: 0.35rem; margin-top: 0.6rem; }
+.actions { display: grid; grid-template-columns: 1fr 1fr; gap: 0.35rem; margin-top: 0.6rem; }
+.actions button { height: auto; padding: 0.35rem; font-size: 0.78rem; line-height: 1.15; white-space: normal; }
 .next { box-shadow: inset 0 0 0 2px var(--primary); color: var(--primary-text); }

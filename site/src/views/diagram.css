@@ -6,10 +6,10 @@
 
 .sheet {
   /* A lane is where a party's line is. A deed is the label on that line, and wires end at its edge. */
-  --shop: 6.25rem;
+  --shop: 6.5rem;
   --gateway: 53cqw;
   --bank: calc(100cqw - 5rem);
-  --deed: 7.25rem;
+  --deed: 7.75rem;
   --row: 2.5rem;
   --top: 0.4rem;
   --first-track: 1.15rem;

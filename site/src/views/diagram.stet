@@ -40,14 +40,14 @@ pub view Diagram(run: Run, position: Int, on.choose: Int) {
 }
 
 // This scrolls the diagram alone, since `scroll_into_view` would move a phone's whole page too. It
-// leaves a row's height to spare, so that the next step shows.
+// leaves room for the steps just before and after.
 fn reveal_current_row() {
   frame = page.rect("#diagram") else return
   sheet = page.rect("#diagram .sheet") else return
   row = page.rect("#diagram [aria-current=step]") else return Window.scroll("diagram", 0, 0)
   row_top = row.y - sheet.y
   lowest = row_top + 2.0 * row.height - frame.height
-  top = min(max(frame.y - sheet.y, lowest), row_top - row.height)
+  top = min(max(frame.y - sheet.y, lowest), row_top - min(4.0 * row.height, frame.height / 3.0))
   Window.scroll("diagram", 0, top.to_int_clamped(0, 1_000_000))
 }
 

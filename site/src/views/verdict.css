@@ -1,5 +1,8 @@
 .verdict { display: grid; gap: 0.5rem; border-color: color-mix(in srgb, var(--tone) 30%, transparent); background: var(--tint); }
 
+header { display: flex; align-items: baseline; justify-content: space-between; gap: 0.5rem; }
+small { color: var(--tone); white-space: nowrap; }
+
 .verdict h2 {
   margin: 0;
   color: var(--tone);

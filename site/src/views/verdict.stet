@@ -7,7 +7,10 @@ pub view Verdict() {
   live outcome = outcome_of(desk.run.end())
 
   <section class="panel verdict" aria-label="How it ends" data-tone={@outcome.verdict.tone}>
-    <h2>{@outcome.verdict.text}</h2>
+    <header>
+      <h2>{@outcome.verdict.text}</h2>
+      <small>"How it ends"</small>
+    </header>
     <p>"{@outcome.money} {@outcome.belief}"</p>
     if desk.first_disagreement is none {
       <p class="muted">"The records never disagree in this exchange."</p>

@@ -18,9 +18,9 @@ pub fn charge_name(number: Int) -> Text { "ch_{number + 1}" }
 pub fn key_name(idempotency_key: IdempotencyKey?) -> Text {
   match idempotency_key {
     none => "no key"
-    some(:order) => "key-order"
-    some(:click(click)) => "key-{click_name(click)}"
-    some(:request(tag)) => "key-{tag_name(tag)}"
+    some(:order) => "key_order"
+    some(:click(click)) => "key_{click_name(click)}"
+    some(:request(tag)) => "key_{tag_name(tag)}"
   }
 }
 
@@ -31,12 +31,12 @@ pub table status_badge(status: Status) -> Badge {
 }
 
 pub table belief_badge(belief: Belief) -> Badge {
-  :unpaid   => Badge { text: "unpaid", tone: :plain }
-  :waiting  => Badge { text: "waiting", tone: :busy }
-  :unknown  => Badge { text: "unknown", tone: :doubt }
-  :pending  => status_badge(:pending)
-  :paid     => status_badge(:paid)
-  :declined => status_badge(:declined)
+  :unpaid   => Badge { text: "order unpaid", tone: :plain }
+  :waiting  => Badge { text: "awaiting reply", tone: :busy }
+  :unknown  => Badge { text: "outcome unknown", tone: :doubt }
+  :pending  => Badge { text: "order pending", tone: :busy }
+  :paid     => Badge { text: "order paid", tone: :good }
+  :declined => Badge { text: "card declined", tone: :plain }
 }
 
 // The words above and below a message's arrow.
@@ -75,4 +75,4 @@ pub fn subject(message: Message) -> Text {
 pub fn state_of(charge: Charge) -> Text { "{charge_name(charge.number)} is {charge.status.name}" }
 
 expect tag_name(Tag { click: 2, attempt: 3 }) == "B3"
-expect key_name(some(:click(6))) == "key-F"
+expect key_name(some(:click(6))) == "key_F"

@@ -208,7 +208,7 @@ fn news(before: Shop, after: Shop, source: Str, charge: Charge) -> Line {
 
     return Line {
       sentence: "An old {told}. The shop believes whatever came last, and overwrites “{result.name}”.",
-      badge: Badge { ..order_badge(after), tone: :bad },
+      badge: Badge { ..belief_badge(after.belief()), tone: :bad },
     }
   }
 
@@ -217,9 +217,6 @@ fn news(before: Shop, after: Shop, source: Str, charge: Charge) -> Line {
   at_shop(after, "{article} {told}.{change}")
 }
 
-fn at_shop(shop: Shop, sentence: Str) -> Line { Line { sentence, badge: order_badge(shop) } }
-
-fn order_badge(shop: Shop) -> Badge {
-  belief = belief_badge(shop.belief())
-  Badge { ..belief, text: "order {belief.text}" }
+fn at_shop(shop: Shop, sentence: Str) -> Line {
+  Line { sentence, badge: belief_badge(shop.belief()) }
 }

@@ -27,9 +27,9 @@ test "the lost reply is told step by step" {
 
 test "a repeat and a refusal each name the key" {
   expect story(:lost_reply, Behavior { keys: :per_click })[6]
-    == "The gateway receives A2 and recognizes key-A. It opens no new charge, and replies that ch_1 is paid."
+    == "The gateway receives A2 and recognizes key_A. It opens no new charge, and replies that ch_1 is paid."
   expect story(:changed_cart, Behavior { keys: :per_order }).has(
-    "The gateway receives B1 for $64.00, but key-order was first used for $49.00. It refuses the request."
+    "The gateway receives B1 for $64.00, but key_order was first used for $49.00. It refuses the request."
   )
 }
 

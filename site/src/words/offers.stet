@@ -13,7 +13,7 @@ pub fn offer(world: World, move: Move) -> Text {
     :pay_for(_) => "Customer changes the cart"
     :shop_timeout(tag) => "Shop times out on {tag_name(tag)}"
     :gateway_timeout(origin) => "Gateway times out on {name_of_charge(world, origin)}"
-    :notify_again(origin) => "Gateway notifies again of {name_of_charge(world, origin)}"
+    :notify_again(origin) => "Notify again about {name_of_charge(world, origin)}"
   }
 }
 

@@ -18,7 +18,7 @@ test "two charges are put down to the keys that let them through" {
     "Charged twice",
     "The bank took $113.00 for an order of $64.00.",
     "The shop has it as paid.",
-    "A1 and B1 came from separate clicks on Pay, and their keys were key-A and key-B. So the gateway took them for two payments.",
+    "A1 and B1 came from separate clicks on Pay, and their keys were key_A and key_B. So the gateway took them for two payments.",
   ]
   expect after(Behavior {}, [:pay, :pay, :pay])[0] == "Charged 3 times"
 }

@@ -27,7 +27,7 @@ fn shop_column(shop: Shop) -> Column {
   })
 
   Column {
-    summary: Badge { ..belief, text: "{price(shop.total)} order {belief.text}" },
+    summary: Badge { ..belief, text: "{price(shop.total)}, {belief.text}" },
     records: shop.requests.map(request => request_record(request)) + charges,
   }
 }
