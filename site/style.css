@@ -71,3 +71,10 @@ h1, h2, h3 { font-family: var(--font-heading); }
 
   aside { overflow-y: auto; }
 }
+
+@media print {
+  body { background: none; }
+  main { display: block; }
+  .stage { border: 0; }
+  aside, .toolbar, .masthead > p, [role="tablist"] { display: none; }
+}

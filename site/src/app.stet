@@ -1,9 +1,11 @@
 import widgets/tabs
+import widgets/toasts
 import ./desk
 import ./views/builder { Builder }
 import ./views/changes { Changes }
 import ./views/columns { Columns }
 import ./views/diagram { Diagram }
+import ./views/outcomes { Handout, Outcomes }
 import ./views/sheets { Sheets }
 import ./views/this_step { ThisStep }
 import ./views/toolbar { Toolbar }
@@ -23,16 +25,25 @@ view Page() {
       <div class="stage">
         <Sheets/>
         <tabs.Panel id="sheets">
-          <Columns run={desk.run} position={desk.position}/>
-          <Diagram run={desk.run} position={desk.position} on.choose={desk.go_to(value)}/>
-          <Transport/>
+          if desk.sheet == :both { <Outcomes/> } else { <Exchange/> }
         </tabs.Panel>
       </div>
       <aside>
-        <Verdict/>
-        <ThisStep/>
+        if desk.sheet == :both {
+          <Handout/>
+        } else {
+          <Verdict/>
+          <ThisStep/>
+        }
         if desk.sheet == :original { <Builder/> } else { <Changes/> }
       </aside>
     </main>
+    <toasts.ToastList/>
   </div>
+}
+
+view Exchange() {
+  <Columns run={desk.run} position={desk.position}/>
+  <Diagram run={desk.run} position={desk.position} on.choose={desk.go_to(value)}/>
+  <Transport/>
 }

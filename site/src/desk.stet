@@ -9,6 +9,7 @@ import ./rules/scenario { Scenario, max_moves }
 pub table Sheet | title: Str {
   original      | "As it happened"
   changed       | "With a change"
+  both          | "Both outcomes"
 }
 
 // Undo brings back the place where an edit was made, as well as the case.

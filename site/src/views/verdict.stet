@@ -19,19 +19,21 @@ pub view Verdict() {
   </section>
 }
 
-// One button leads through the job, from rewinding to changing the shop.
+// One button leads through the job: rewind, change the shop, and explain.
 view NextThing() {
-  if desk.sheet == :original and desk.first_disagreement is some(step) {
+  if desk.sheet == :changed {
+    <button class="primary" disabled={desk.case.changed is none} on.click={desk.show(:both)}>
+      <Icon name={icons.list_ordered}/>
+      "Explain both outcomes"
+    </button>
+  } else if desk.first_disagreement is some(step) {
     is_there = desk.position == step
     <button
       class="primary"
       on.click={if is_there { desk.show(:changed) } else { desk.go_to(step) }}
     >
-      if is_there {
-        <Icon name={icons.wrench}/>"Change the shop’s behavior"
-      } else {
-        <Icon name={icons.rewind}/>"Rewind to the first disagreement"
-      }
+      <Icon name={if is_there { icons.wrench } else { icons.rewind }}/>
+      if is_there { "Change the shop’s behavior" } else { "Rewind to the first disagreement" }
     </button>
   }
 }
