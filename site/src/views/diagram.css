@@ -1,5 +1,6 @@
 .diagram {
   flex: 1;
+  min-height: 220px;
   overflow: hidden auto;
   container-type: inline-size;
 }
@@ -10,7 +11,6 @@
   --gateway: 53cqw;
   --bank: calc(100cqw - 5rem);
   --deed: 7.75rem;
-  --row: 2.5rem;
   --top: 0.4rem;
   --first-track: 1.15rem;
   --track-gap: min(0.65rem, 3.25rem / var(--tracks));

@@ -1,5 +1,4 @@
 // The exchange as a sequence diagram, with a row for each step. The style sheet does the geometry.
-import page
 import ../rules/disagreement
 import ../rules/messages { Party }
 import ../rules/moves { label_of }
@@ -8,20 +7,26 @@ import ../words/names { caption }
 import ../words/narration { tell }
 import ./wires { Wire, wires_of }
 
+const row_height = 40
+
+// How many earlier steps stay in sight above the current one.
+const rows_above = 4
+
 pub view Diagram(run: Run, position: Int, on.choose: Int) {
   live wires = wires_of(run)
   live track_count = (@wires.map(wire => wire.track).max() else 0) + 1
   live first_disagreement = disagreement.first_in(run)
 
+  // This scrolls the diagram alone, where `scroll_into_view` would move a phone's whole page.
   task follow_the_step {
     restart on position, run.steps.size
 
     await next_draw()
-    reveal_current_row()
+    Window.scroll("diagram", 0, max(position - 1 - rows_above, 0) * row_height)
   }
 
   <div id="diagram" class="diagram">
-    <div class="sheet" style.--tracks={@track_count}>
+    <div class="sheet" style.--row="{row_height}px" style.--tracks={@track_count}>
       for party in Party.all key party { <div class="lifeline" data-lane={party}></div> }
       for index, wire in @wires key index { <Arrow wire={wire} position={position}/> }
       <ol aria-label="The exchange">
@@ -37,18 +42,6 @@ pub view Diagram(run: Run, position: Int, on.choose: Int) {
       </ol>
     </div>
   </div>
-}
-
-// This scrolls the diagram alone, since `scroll_into_view` would move a phone's whole page too. It
-// leaves room for the steps just before and after.
-fn reveal_current_row() {
-  frame = page.rect("#diagram") else return
-  sheet = page.rect("#diagram .sheet") else return
-  row = page.rect("#diagram [aria-current=step]") else return Window.scroll("diagram", 0, 0)
-  row_top = row.y - sheet.y
-  lowest = row_top + 2.0 * row.height - frame.height
-  top = min(max(frame.y - sheet.y, lowest), row_top - min(4.0 * row.height, frame.height / 3.0))
-  Window.scroll("diagram", 0, top.to_int_clamped(0, 1_000_000))
 }
 
 view Arrow(wire: Wire, position: Int) {
