@@ -37,8 +37,6 @@ body { background: var(--paper); }
 .masthead em { color: var(--bad); }
 .masthead > p { flex: 1 1 16rem; margin: 0; color: var(--muted-foreground); font-size: 0.875rem; }
 
-.toolbar { --gap: 0.25rem; }
-
 main, aside { display: flex; flex-direction: column; gap: 0.75rem; }
 
 .stage, .panel { border: 1px solid var(--border); border-radius: 0.75rem; background: var(--card); }

@@ -3,8 +3,9 @@ import extra/undo
 import ./rules/behavior { Behavior }
 import ./rules/disagreement
 import ./rules/examples { Example }
+import ./rules/money { Amount }
 import ./rules/moves { Move }
-import ./rules/scenario { Scenario, max_moves }
+import ./rules/scenario { Scenario, Title, max_moves }
 
 pub table Sheet | title: Str {
   original      | "As it happened"
@@ -81,6 +82,24 @@ pub fn change_shop(behavior: Behavior) {
   var revised = copy @case
   revised.change_to(behavior)
   revise(revised)
+}
+
+pub fn set_details(title: Title, total: Amount, behavior: Behavior) {
+  var revised = Scenario {
+    ..@case,
+    title: if title.is_blank() { "Untitled case" } else { title.trim() },
+    total,
+  }
+
+  revised.set_behavior(behavior)
+  revise(revised)
+}
+
+// An exchange opens at its end, to show how it came out, unless it has yet to be built.
+pub fn open(opened: Scenario) {
+  revise(opened)
+  @sheet = :original
+  @chosen_position = if opened.script.is_empty() { 1 } else { none }
 }
 
 fn revise(revised: Scenario) {

@@ -1,5 +1,5 @@
 // Reads the page back, for the page tests.
-import test_tabs { BrowserTab, css }
+import test_tabs { BrowserTab, css, role }
 
 pub fn records(tab: BrowserTab, party: Str) -> List<Text> {
   tab.texts(css(".party.{party} .record"))
@@ -14,3 +14,10 @@ pub fn sentence(tab: BrowserTab) -> Text { tab.texts(css(".sentence")).join("|")
 pub fn verdict(tab: BrowserTab) -> Text { tab.texts(css(".verdict h2")).join("|") }
 
 pub fn agreement(tab: BrowserTab) -> Text { tab.texts(css(".agreement")).join("|") }
+
+pub fn title(tab: BrowserTab) -> Text { tab.texts(css(".sheets h2")).join("|") }
+
+pub fn open_case(tab: BrowserTab, name: Str) {
+  tab.click("Open a case")
+  tab.click(role(:menuitem, name))
+}

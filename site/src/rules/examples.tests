@@ -39,3 +39,10 @@ test "a change back to how the shop already behaves is no change" {
   case.set_behavior(Behavior { keys: :per_order })
   expect case.changed is none
 }
+
+test "a shop that never retried keeps no moves about a retry" {
+  var case = Example.lost_reply.scenario()
+  before = copy case.script
+  case.set_behavior(Behavior { on_timeout: :wait })
+  expect case.script == before[..6]
+}

@@ -30,7 +30,11 @@ pub fn Scenario.change_to(edit self, behavior: Behavior) {
   @changed = if behavior == @behavior { none } else { behavior }
 }
 
+// The moves that this shop gives no cause for are dropped. Otherwise they'd be out of sight in the
+// exchange as it happened, and still turn up in the changed one.
 pub fn Scenario.set_behavior(edit self, behavior: Behavior) {
+  run = @run_with(behavior)
+  @script = run.steps[..@script.size - run.skipped].map(step => step.move)
   @behavior = behavior
   if @changed == behavior { @changed = none }
 }

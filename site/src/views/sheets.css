@@ -9,3 +9,7 @@
 
 h2 { min-width: 0; margin: 0.3rem 0; font-size: 1.15rem; overflow-wrap: anywhere; }
 .sheets :global([role="tablist"]) { margin: 0 0 -1px auto; }
+
+@media print {
+  button { display: none; }
+}

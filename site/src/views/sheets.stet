@@ -1,10 +1,23 @@
 // The top of the stage, which names the case and switches between its versions.
+import icons { Icon }
 import widgets/tabs
 import ../desk { Sheet }
+import ./details { DetailsDialog }
 
 pub view Sheets() {
+  var is_editing = false
+
   <header class="sheets">
     <h2>{desk.case.title}</h2>
+    <button
+      class="ghost small"
+      on.click={
+        desk.pause()
+        @is_editing = true
+      }
+    >
+      <Icon name={icons.pencil}/>"Case details"
+    </button>
     <tabs.Tabs
       id="sheets"
       aria-label="Versions"
@@ -15,4 +28,5 @@ pub view Sheets() {
       view label(sheet) { {sheet.title} }
     </tabs.Tabs>
   </header>
+  if @is_editing { <DetailsDialog on.close={@is_editing = false}/> }
 }

@@ -1,6 +1,8 @@
 // The buttons that act on the case as a whole.
 import icons { Icon }
+import widgets/menus
 import ../desk
+import ../rules/examples { Example }
 
 pub view Toolbar() {
   <div class="row toolbar">
@@ -20,5 +22,13 @@ pub view Toolbar() {
     >
       <Icon name={icons.redo_2}/>
     </button>
+    <menus.Menu>
+      view label() { "Open a case" <Icon name={icons.chevron_down}/> }
+      for example in Example.all key example {
+        <menus.MenuItem aria-label={example.title} on.click={desk.open(example.scenario())}>
+          <span class="example"><b>{example.title}</b> " " <small>{example.hint}</small></span>
+        </menus.MenuItem>
+      }
+    </menus.Menu>
   </div>
 }
