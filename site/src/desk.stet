@@ -1,8 +1,11 @@
 // The case that's open, and how far into it the page is looking.
+import router
 import extra/undo
+import widgets/toasts
+import ./keeping
 import ./rules/behavior { Behavior }
 import ./rules/disagreement
-import ./rules/examples { Example }
+import ./rules/link
 import ./rules/money { Amount }
 import ./rules/moves { Move }
 import ./rules/scenario { Scenario, Title, max_moves }
@@ -16,7 +19,7 @@ pub table Sheet | title: Str {
 // Undo brings back the place where an edit was made, as well as the case.
 pub data Snapshot { case: Scenario, sheet: Sheet, position: Int? }
 
-pub var case = Example.lost_reply.scenario()
+pub var case = keeping.first_case()
 pub var sheet = Sheet.original
 pub var history = undo.History<Snapshot>.new()
 
@@ -102,11 +105,24 @@ pub fn open(opened: Scenario) {
   @chosen_position = if opened.script.is_empty() { 1 } else { none }
 }
 
+// A link that's pasted into a tab that is already open changes only the address.
+task follow_links {
+  restart on router.url
+
+  if router.fragment().is_empty() { return }
+  match link.parse(router.fragment()) {
+    some(linked) => if linked != @case { open(linked) }
+    none =>
+      toasts.show("That link is damaged, so its case wasn’t opened.", kind: :error, duration: 0s)
+  }
+}
+
 fn revise(revised: Scenario) {
   pause()
   if revised == @case { return }
   @history.record(snapshot())
   @case = revised
+  keeping.keep(revised)
 }
 
 pub fn undo_edit() {
@@ -126,4 +142,5 @@ fn snapshot() -> Snapshot {
 fn restore(earlier: Snapshot) {
   pause()
   (@case, @sheet, @chosen_position) = (earlier.case, earlier.sheet, earlier.position)
+  keeping.keep(earlier.case)
 }

@@ -1,7 +1,10 @@
 // The buttons that act on the case as a whole.
+import browser
 import icons { Icon }
 import widgets/menus
+import widgets/toasts
 import ../desk
+import ../keeping
 import ../rules/examples { Example }
 
 pub view Toolbar() {
@@ -22,6 +25,7 @@ pub view Toolbar() {
     >
       <Icon name={icons.redo_2}/>
     </button>
+    <button class="ghost" on.click={copy_link()}><Icon name={icons.link}/>"Copy link"</button>
     <menus.Menu>
       view label() { "Open a case" <Icon name={icons.chevron_down}/> }
       for example in Example.all key example {
@@ -31,4 +35,15 @@ pub view Toolbar() {
       }
     </menus.Menu>
   </div>
+}
+
+action copy_link() {
+  skip if running
+
+  keeping.put_in_address(desk.case)
+  if await Clipboard.write(window.location.href) {
+    toasts.show("The link is copied. It holds this whole case.", kind: :success)
+  } else {
+    toasts.show("This browser wouldn’t copy it. Copy the page’s address instead.", kind: :error)
+  }
 }

@@ -1,0 +1,53 @@
+import test_tabs { css, open_tab }
+import ./reading { open_case, title, verdict }
+
+with test_tabs
+
+test "a case outlasts a reload and a closed tab, and so does an Undo" {
+  tab = open_tab("/")
+  open_case(tab, "The double click")
+  open_case(tab, "The silent bank")
+  tab.click("Undo")
+  tab.reload()
+  expect title(tab) == "The double click"
+  tab.close()
+  expect title(open_tab("/")) == "The double click"
+}
+
+test "two tabs each keep their own case" {
+  (first, second) = (open_tab("/"), open_tab("/"))
+  open_case(first, "The double click")
+  open_case(second, "The silent bank")
+  expect title(first) == "The double click"
+  first.reload()
+  expect title(first) == "The double click" and title(second) == "The silent bank"
+}
+
+test "a copied link opens the case and its change in another browser" {
+  tab = open_tab("/")
+  open_case(tab, "The slow request")
+  tab.click("With a change")
+  tab.click("One key for the whole order")
+  tab.click("Copy link")
+  address = tab.copied() else ""
+  expect address.starts_with("http")
+  merchant = open_tab("/#{address.cut('#').1 else ""}", browser: "merchant")
+  expect title(merchant) == "The slow request" and verdict(merchant) == "Charged twice"
+  merchant.click("Both outcomes")
+  expect merchant.texts(css(".account h3")) == ["Charged twice", "Charged once"]
+}
+
+test "a link that's pasted into an open tab can be undone" {
+  tab = open_tab("/")
+  tab.visit("/#{link.write(Example.double_click.scenario())}")
+  expect title(tab) == "The double click"
+  tab.click("Undo")
+  expect title(tab) == "The lost reply"
+}
+
+test "a damaged link says so, and damaged storage is passed over" {
+  tab = open_tab("/#eyJ0aXRsZ")
+  expect tab.is_visible("That link is damaged, so its case wasn’t opened.")
+  tab.store(:local, "case", "nonsense")
+  expect title(open_tab("/")) == "The lost reply"
+}
