@@ -1,6 +1,9 @@
 import widgets/tabs
 import widgets/toasts
+import widgets/tooltips
+import ./commands
 import ./desk
+import ./rules/messages { Party }
 import ./views/builder { Builder }
 import ./views/changes { Changes }
 import ./views/columns { Columns }
@@ -13,7 +16,7 @@ import ./views/transport { Transport }
 import ./views/verdict { Verdict }
 
 view Page() {
-  <div class="app">
+  <div class="app" on.keydown={commands.press(event)}>
     <header class="masthead">
       <h1>"Was it charged " <em>"twice"</em> "?"</h1>
       <p>
@@ -39,11 +42,20 @@ view Page() {
       </aside>
     </main>
     <toasts.ToastList/>
+    <tooltips.Tooltips/>
   </div>
 }
 
 view Exchange() {
-  <Columns run={desk.run} position={desk.position}/>
-  <Diagram run={desk.run} position={desk.position} on.choose={desk.go_to(value)}/>
+  // The party whose own view of the exchange is being shown, if any.
+  var viewpoint: Party? = none
+
+  <Columns run={desk.run} position={desk.position} viewpoint={edit @viewpoint}/>
+  <Diagram
+    run={desk.run}
+    position={desk.position}
+    viewpoint={@viewpoint}
+    on.choose={desk.go_to(value)}
+  />
   <Transport/>
 }

@@ -1,5 +1,5 @@
 import test_tabs { BrowserTab, css, open_tab, wait }
-import ./reading { step }
+import ./reading { step, summaries }
 
 with test_tabs
 
@@ -47,4 +47,18 @@ test "the current step is kept in sight in a short window" {
     wait(100ms)
     expect frame.y < middle_of_row(tab, number) < frame.y + frame.height
   }
+}
+
+test "from the shop's viewpoint, there's no sign that the bank has taken anything" {
+  tab = open_tab("/")
+  tab.type("Step", "7")
+  tab.click("See only what the shop sees")
+  expect tab.texts(css(".deed")) == ["Pay", "A1 timed out"] and tab.count(css(".caption")) == 0
+  expect tab.count(css(".wire")) == 2 and tab.count(css(".wire.leaving")) == 2
+  expect summaries(tab) == ["$49.00, outcome unknown"]
+
+  tab.click("See only what the bank sees")
+  expect tab.texts(css(".caption")) == ["Debit ch_1, $49.00"] and summaries(tab) == ["$49.00 taken"]
+  tab.click("See only what the bank sees")
+  expect summaries(tab).size == 3
 }

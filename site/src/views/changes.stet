@@ -8,7 +8,12 @@ pub view Changes() {
   live was = desk.case.behavior
   live chosen = desk.changed_behavior
 
-  <section class="panel changes" aria-label="Change the shop’s behavior">
+  // The arrow keys belong to the radio buttons here, so the page's shortcuts don't hear them.
+  <section
+    class="panel changes"
+    aria-label="Change the shop’s behavior"
+    on.keydown={if event.key.starts_with("Arrow") { event.stop_propagation() }}
+  >
     <h2>"Change the shop’s behavior"</h2>
     <fieldset>
       <legend>"Idempotency key " <small>"lets the gateway recognize a repeat"</small></legend>

@@ -4,20 +4,19 @@
   border-bottom: 1px solid var(--border);
 }
 
-.party { padding: 0.75rem 0.875rem 0.5rem; }
+.party { padding: 0.5rem 0.875rem; }
 .party + .party { border-left: 1px solid var(--border); }
 
 header {
   display: flex;
   flex-wrap: wrap;
   align-items: center;
-  justify-content: space-between;
-  gap: 0 0.5rem;
-  margin-bottom: 0.4rem;
+  gap: 0 0.2rem;
+  margin-bottom: 0.25rem;
 }
 
 h2 { display: flex; align-items: center; gap: 0.4rem; margin: 0; font: 650 1rem var(--font-sans); }
-.summary { margin: 0; color: var(--tone); font-weight: 650; font-size: 0.875rem; }
+.summary { margin: 0 0 0 auto; color: var(--tone); font-weight: 650; font-size: 0.875rem; }
 
 ul {
   height: calc(clamp(2, var(--records), 6) * 1.625rem);
@@ -42,11 +41,16 @@ code { min-width: 4ch; padding: 0; background: none; font-weight: 700; }
 .detail { flex: 1; color: var(--muted-foreground); }
 .nothing { color: var(--muted-foreground); font-style: italic; }
 .fresh { background: var(--highlight); }
+button { color: var(--muted-foreground); }
+button[aria-pressed="true"] { background: var(--primary); color: var(--primary-foreground); }
+.unseen { background: repeating-linear-gradient(135deg, var(--muted) 0 6px, transparent 6px 12px); }
+.unseen :is(ul, .summary) { visibility: hidden; }
 
 @media (width < 46rem) {
   .party { padding: 0.5rem; }
-  header { display: block; }
-  .summary { min-height: 2.4em; font-size: 0.75rem; line-height: 1.2; }
+  h2 { gap: 0.2rem; font-size: 0.8rem; }
+  button { width: 1.5rem; min-width: 0; height: 1.5rem; min-height: 0; margin-left: auto; }
+  .summary { flex-basis: 100%; min-height: 2.4em; font-size: 0.75rem; line-height: 1.2; }
   ul { height: calc(clamp(2, var(--records), 4) * 2.4rem); font-size: 0.6875rem; }
   li { flex-wrap: wrap; align-content: center; justify-content: space-between; min-height: 2.4rem; }
   .detail { order: 1; flex-basis: 100%; }

@@ -5,22 +5,28 @@ import ../rules/run { Run }
 import ../words/records { column_of }
 import ./chip { Chip }
 
-pub view Columns(run: Run, position: Int) {
+pub view Columns(run: Run, position: Int, edit viewpoint: Party?) {
   // Records are never removed, so leaving room for the last step's keeps the diagram still.
   live most_records = Party.all.map(party => column_of(run.end(), party).records.size).max() else 0
 
   <div class="parties" style.--records={@most_records}>
     for party in Party.all key party {
-      <PartyColumn party={party} run={run} position={position}/>
+      <PartyColumn party={party} run={run} position={position} viewpoint={edit @viewpoint}/>
     }
   </div>
 }
 
-view PartyColumn(party: Party, run: Run, position: Int) {
+view PartyColumn(party: Party, run: Run, position: Int, edit viewpoint: Party?) {
   live column = column_of(run.at(position), party)
   live earlier = column_of(run.at(max(position - 1, 0)), party)
+  live is_chosen = @viewpoint == party
+  live invitation = "See only what the {party.name} sees"
 
-  <section class="party {party.name}" aria-label="{party.title}’s records">
+  <section
+    class="party {party.name}"
+    class.unseen={@viewpoint is not none and not @is_chosen}
+    aria-label="{party.title}’s records"
+  >
     <header>
       <h2>
         match party {
@@ -30,6 +36,15 @@ view PartyColumn(party: Party, run: Run, position: Int) {
         }
         {party.title}
       </h2>
+      <button
+        class="ghost icon small"
+        aria-label={@invitation}
+        data-tip={@invitation}
+        aria-pressed={@is_chosen}
+        on.click={@viewpoint = if @is_chosen { none } else { party }}
+      >
+        <Icon name={icons.eye}/>
+      </button>
       <p class="summary" data-tone={@column.summary.tone}>{@column.summary.text}</p>
     </header>
     <ul>

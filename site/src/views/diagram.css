@@ -166,6 +166,10 @@ li.ahead .deed { border-color: var(--border); background: var(--card); color: co
 
 .caption:is([data-from="bank"], [data-to="bank"]) ~ .flag { left: calc((var(--shop) + var(--gateway)) / 2); }
 
+/* From one party's viewpoint, what it has sent fades into the network. */
+.leaving :is(.across, .trail) { display: none; }
+.wire.leaving .down { height: 1.5rem; opacity: 1; mask: linear-gradient(black 30%, transparent); }
+
 @media (prefers-reduced-motion: no-preference) {
   .trail { transition: height 0.35s ease-out; }
   .wire.current .across { animation: arrive 0.4s ease-out; }

@@ -12,7 +12,7 @@ const row_height = 40
 // How many earlier steps stay in sight above the current one.
 const rows_above = 4
 
-pub view Diagram(run: Run, position: Int, on.choose: Int) {
+pub view Diagram(run: Run, position: Int, viewpoint: Party?, on.choose: Int) {
   live wires = wires_of(run)
   live track_count = (@wires.map(wire => wire.track).max() else 0) + 1
   live first_disagreement = disagreement.first_in(run)
@@ -28,13 +28,16 @@ pub view Diagram(run: Run, position: Int, on.choose: Int) {
   <div id="diagram" class="diagram">
     <div class="sheet" style.--row="{row_height}px" style.--tracks={@track_count}>
       for party in Party.all key party { <div class="lifeline" data-lane={party}></div> }
-      for index, wire in @wires key index { <Arrow wire={wire} position={position}/> }
+      for index, wire in @wires key index {
+        <Arrow wire={wire} position={position} viewpoint={viewpoint}/>
+      }
       <ol aria-label="The exchange">
         for number in 1..=run.steps.size {
           <Row
             run={run}
             number={number}
             position={position}
+            viewpoint={viewpoint}
             is_flagged={@first_disagreement == number}
             on.choose={on.choose(number)}
           />
@@ -44,14 +47,21 @@ pub view Diagram(run: Run, position: Int, on.choose: Int) {
   </div>
 }
 
-view Arrow(wire: Wire, position: Int) {
+view Arrow(wire: Wire, position: Int, viewpoint: Party?) {
   live kind = wire.kind()
+
+  // A sender sees a message leave, and no more. Its receiver sees it only once it has arrived.
+  live is_received = viewpoint == @kind.to and not wire.is_lost and wire.ends_at <= position
+  live is_leaving = viewpoint == @kind.from and wire.sent_at <= position
+
+  if viewpoint is not none and not @is_received and not @is_leaving { return }
 
   <div
     class="wire"
     class.ahead={position < wire.ends_at}
     class.current={position == wire.ends_at}
-    class.lost={wire.is_lost}
+    class.lost={wire.is_lost and viewpoint is none}
+    class.leaving={@is_leaving}
     class.notice={wire.message.body is :notification(_)}
     data-from={@kind.from}
     data-to={@kind.to}
@@ -67,19 +77,20 @@ view Arrow(wire: Wire, position: Int) {
   </div>
 }
 
-view Row(run: Run, number: Int, position: Int, is_flagged: Bool, on.choose) {
+view Row(run: Run, number: Int, position: Int, viewpoint: Party?, is_flagged: Bool, on.choose) {
   live step = run.steps[number - 1]
   live line = tell(run, number)
+  live is_unseen = viewpoint is not none and (@step.move.actor() != viewpoint or number > position)
 
   <li class.ahead={number > position}>
     <button
       class="plain"
-      aria-label="Step {number}: {@line.sentence}"
+      aria-label={if @is_unseen { "Step {number}" } else { "Step {number}: {@line.sentence}" }}
       aria-current={if number == position { "step" } else { "false" }}
       on.click={on.choose()}
     >
       <span class="count">"{number}"</span>
-      if @step.taken is some(message) {
+      if not @is_unseen and @step.taken is some(message) {
         kind = label_of(message).kind
         words = caption(message)
         is_lost = @step.move is :lose(_)
@@ -91,10 +102,10 @@ view Row(run: Run, number: Int, position: Int, is_flagged: Bool, on.choose) {
           <span>{words.detail}</span>
         </span>
       }
-      if @step.move.actor() is some(actor) {
+      if not @is_unseen and @step.move.actor() is some(actor) {
         <span class="deed" data-lane={actor} data-tone={@line.badge.tone}>{@line.badge.text}</span>
       }
-      if is_flagged { <span class="flag">"First disagreement"</span> }
+      if is_flagged and viewpoint is none { <span class="flag">"First disagreement"</span> }
     </button>
   </li>
 }

@@ -6,8 +6,11 @@ import widgets/toasts
 import ../desk
 import ../keeping
 import ../rules/examples { Example }
+import ./help { HelpDialog }
 
 pub view Toolbar() {
+  var shows_help = false
+
   <div class="row toolbar">
     <button
       class="ghost icon"
@@ -25,6 +28,10 @@ pub view Toolbar() {
     >
       <Icon name={icons.redo_2}/>
     </button>
+    <button class="ghost" aria-label="How to read it" on.click={@shows_help = true}>
+      <Icon name={icons.circle_help}/>
+      <span class="wide-only">"How to read it"</span>
+    </button>
     <button class="ghost" on.click={copy_link()}><Icon name={icons.link}/>"Copy link"</button>
     <menus.Menu>
       view label() { "Open a case" <Icon name={icons.chevron_down}/> }
@@ -35,6 +42,7 @@ pub view Toolbar() {
       }
     </menus.Menu>
   </div>
+  if @shows_help { <HelpDialog on.close={@shows_help = false}/> }
 }
 
 action copy_link() {

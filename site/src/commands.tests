@@ -1,0 +1,38 @@
+import test_tabs { css, open_tab, role }
+import ./reading { step }
+
+with test_tabs
+
+test "the keys step, rewind and undo" {
+  tab = open_tab("/")
+  tab.press("right")
+  tab.press("left")
+  expect step(tab) == "Step 13 of 14"
+  tab.press("d")
+  expect step(tab) == "Step 5 of 14"
+  tab.click("Deliver: Notification, ch_1 paid")
+  tab.press("left")
+  expect step(tab).starts_with("Step 5 of")
+  tab.press("control+z")
+  expect step(tab) == "Step 5 of 14"
+}
+
+test "an arrow key does just one thing on the slider, the tabs and the radio buttons" {
+  tab = open_tab("/")
+  tab.press_in("Step", "left")
+  expect step(tab) == "Step 13 of 14"
+  tab.type("Step", "5")
+  tab.press_in(role(:tab, "As it happened"), "right")
+  expect step(tab) == "Step 5 of 14" and tab.is_checked("No key")
+  tab.press_in("No key", "right")
+  expect step(tab) == "Step 5 of 14" and tab.is_checked("A new key for every request")
+}
+
+test "the help lists the keys, which do nothing while it's open" {
+  tab = open_tab("/")
+  tab.click("How to read it")
+  expect tab.has_text(css("dialog"), "Go to the first disagreement")
+  tab.press("d")
+  tab.click("Close")
+  expect step(tab) == "Step 14 of 14"
+}
