@@ -56,6 +56,12 @@ h1, h2, h3 { font-family: var(--font-heading); }
 
 .hint { margin: 0.6rem 0 0; color: var(--muted-foreground); font-size: 0.8125rem; line-height: 1.35; }
 
+/* On a narrow screen the verdict comes first, and the step's sentence is right below its buttons. */
+@media screen and (width < 66rem) {
+  aside { display: contents; }
+  .verdict, .handout { order: -1; }
+}
+
 /* On a wide screen the page fills the window, and its parts scroll by themselves. */
 @media screen and (width >= 66rem) {
   .app { display: flex; flex-direction: column; height: 100dvh; min-height: 36rem; }

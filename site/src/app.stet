@@ -19,9 +19,7 @@ view Page() {
   <div class="app" on.keydown={commands.press(event)}>
     <header class="masthead">
       <h1>"Was it charged " <em>"twice"</em> "?"</h1>
-      <p>
-        "Step through a checkout, and see what the shop, the gateway and the bank each believe."
-      </p>
+      <p>"Step through a checkout, and see what each party believes."</p>
       <Toolbar/>
     </header>
     <main>

@@ -8,7 +8,7 @@ pub table Example | title: Str                   | hint: Str {
   lost_reply      | "The lost reply"             | "The charge works, but the shop never hears."
   double_click    | "The double click"           | "Nothing is lost. The customer is just impatient."
   out_of_order    | "Notifications out of order" | "Old news turns a paid order back to pending."
-  slow_request    | "The slow request"           | "The shop asks before it retries, and that isn't enough."
+  slow_request    | "The slow request"           | "The shop asks before it retries, and that isn’t enough."
   silent_bank     | "The silent bank"            | "There is a key, but the retry has a new one."
   changed_cart    | "The changed cart"           | "The second try is for another amount."
   clean           | "A new exchange"             | "Nothing goes wrong until you make it."

@@ -18,3 +18,4 @@ label {
 
 label:hover { background: var(--muted); }
 .words { flex: 1; }
+.words small { display: inline-block; }

@@ -64,7 +64,7 @@ view Choice(group: HtmlName, label: Str, behavior: Behavior, is_original: Bool) 
       on.change={desk.change_shop(behavior)}
     />
     <span class="words">
-      {label} if is_original { <small>" (as it was)"</small> }
+      {label} if is_original { " " <small>"(as it was)"</small> }
     </span>
     <Chip badge={verdict(desk.case.run_with(behavior).end())}/>
   </label>

@@ -1,6 +1,6 @@
 .parties {
   display: grid;
-  grid-template-columns: repeat(3, minmax(0, 1fr));
+  grid-template-columns: minmax(0, 1.15fr) minmax(0, 1.05fr) minmax(0, 0.9fr);
   border-bottom: 1px solid var(--border);
 }
 
@@ -16,10 +16,19 @@ header {
 }
 
 h2 { display: flex; align-items: center; gap: 0.4rem; margin: 0; font: 650 1rem var(--font-sans); }
-.summary { margin: 0 0 0 auto; color: var(--tone); font-weight: 650; font-size: 0.875rem; }
+
+.summary {
+  flex: 1 1 0;
+  margin: 0;
+  color: var(--tone);
+  font-size: 0.875rem;
+  font-weight: 650;
+  line-height: 1;
+  text-align: right;
+}
 
 ul {
-  height: calc(clamp(2, var(--records), 6) * 1.625rem);
+  height: clamp(3.25rem, var(--records) * 1.625rem, 26svh);
   margin: 0 -0.4rem;
   padding: 0;
   overflow-y: auto;
@@ -47,11 +56,12 @@ button[aria-pressed="true"] { background: var(--primary); color: var(--primary-f
 .unseen :is(ul, .summary) { visibility: hidden; }
 
 @media (width < 46rem) {
+  .parties { grid-template-columns: repeat(3, minmax(0, 1fr)); }
   .party { padding: 0.5rem; }
   h2 { gap: 0.2rem; font-size: 0.8rem; }
   button { width: 1.5rem; min-width: 0; height: 1.5rem; min-height: 0; margin-left: auto; }
-  .summary { flex-basis: 100%; min-height: 2.4em; font-size: 0.75rem; line-height: 1.2; }
-  ul { height: calc(clamp(2, var(--records), 4) * 2.4rem); font-size: 0.6875rem; }
+  .summary { flex-basis: 100%; min-height: 2.4em; font-size: 0.75rem; line-height: 1.2; text-align: left; }
+  ul { height: clamp(4.8rem, var(--records) * 2.4rem, 26svh); font-size: 0.6875rem; }
   li { flex-wrap: wrap; align-content: center; justify-content: space-between; min-height: 2.4rem; }
   .detail { order: 1; flex-basis: 100%; }
 }

@@ -180,7 +180,7 @@ li.ahead .deed { border-color: var(--border); background: var(--card); color: co
 }
 
 @media (width < 66rem) {
-  .diagram { flex: none; height: 46dvh; }
+  .diagram { flex: none; height: 36svh; }
 }
 
 /* A phone has no room for the deeds' words, so each becomes a dot. */

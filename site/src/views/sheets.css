@@ -10,6 +10,12 @@
 h2 { min-width: 0; margin: 0.3rem 0; font-size: 1.15rem; overflow-wrap: anywhere; }
 .sheets :global([role="tablist"]) { margin: 0 0 -1px auto; }
 
+@media (width < 46rem) {
+  .sheets :global([role="tablist"]) { flex-basis: 100%; justify-content: space-between; gap: 0; }
+  .sheets :global([role="tab"]) { font-size: 0.85rem; }
+  button { margin-left: auto; }
+}
+
 @media print {
   button { display: none; }
 }

@@ -1,5 +1,5 @@
-/* There's room for the longest sentence, so that the buttons below don't move from step to step. */
-.sentence { min-height: 5.4em; margin: 0; font: 1.125rem/1.35 var(--font-heading); }
+/* There's room for three lines, so that the buttons below seldom move from step to step. */
+.sentence { min-height: 4.05em; margin: 0; font: 1.125rem/1.35 var(--font-heading); }
 
 .agreement {
   min-height: 2.7em;

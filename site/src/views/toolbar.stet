@@ -32,7 +32,10 @@ pub view Toolbar() {
       <Icon name={icons.circle_help}/>
       <span class="wide-only">"How to read it"</span>
     </button>
-    <button class="ghost" on.click={copy_link()}><Icon name={icons.link}/>"Copy link"</button>
+    <button class="ghost" aria-label="Copy link" on.click={copy_link()}>
+      <Icon name={icons.link}/>
+      <span class="wide-only">"Copy link"</span>
+    </button>
     <menus.Menu>
       view label() { "Open a case" <Icon name={icons.chevron_down}/> }
       for example in Example.all key example {

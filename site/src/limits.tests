@@ -1,0 +1,37 @@
+import test_tabs { css, open_tab }
+import ./reading { step }
+import ./rules/link
+import ./rules/messages { Tag }
+import ./rules/moves { Label, Move }
+import ./rules/scenario { Scenario, max_moves }
+
+with test_tabs
+
+test "every version fits a phone, with the largest total and a long title" {
+  case = Scenario { title: "W".repeat(80), total: 999_999.99, script: [:pay, :pay] }
+  tab = open_tab("/#{link.write(case)}")
+  tab.resize(360, 740)
+  for version in ["As it happened", "With a change", "Both outcomes"] {
+    tab.click(version)
+    expect not tab.overflows_horizontally(css("html"))
+    expect not tab.overflows_horizontally(css("[role=tablist]"))
+  }
+}
+
+test "an exchange stops growing at its limit, and says so" {
+  a1 = Tag { click: 1, attempt: 1 }
+  opening: List<Move> = [:pay, :deliver(Label { kind: :request, tag: a1 })]
+  script = opening + List.filled(max_moves - 3, Move.gateway_timeout(a1))
+  tab = open_tab("/#{link.write(Scenario { title: "Long", script })}")
+  tab.type("Step", "{max_moves - 1}")
+  tab.click("Customer clicks Pay again")
+  expect step(tab).starts_with("Step 150 of") and tab.count(css(".builder button")) == 0
+  expect tab.has_text(css(".builder"), "The exchange is as long as it can be.")
+}
+
+test "random clicking never breaks the page" {
+  set_time_limit(120s)
+  tab = open_tab("/")
+  tab.type("Step", each("1", "4", "7"))
+  tab.run_random_steps(60)
+}
