@@ -85,6 +85,24 @@ pub fn World.play(edit self, move: Move) -> Effect? {
     @shop.charges == old @shop.charges and identical(@gateway, old @gateway)
   }
 
+  claim if move is :shop_timeout(_) | :gateway_timeout(_) and @shop.belief() == :declined {
+    old @shop.belief() == :declined
+  }
+
+  // The gateway never forgets a charge or its key, and the bank never takes back an entry.
+  claim every i, charge in old @gateway.charges {
+    i < @gateway.charges.size
+      and @gateway.charges[i] == Charge { ..charge, status: @gateway.charges[i].status }
+  }
+
+  claim every entry in old @bank.ledger { @bank.ledger.has(entry) }
+
+  // A charge is opened only by a request that has arrived, and has that request's key and amount.
+  claim @gateway.charges.size == old @gateway.charges.size
+    or (@gateway.charges.size == old @gateway.charges.size + 1
+      and @gateway.charges.last() is some(opened)
+      and result?.taken?.body == some(:charge_request(opened.idempotency_key, opened.amount)))
+
   effect = try match move {
     :pay => @click(copy @shop.total)
     :pay_for(total) => @click(total)
