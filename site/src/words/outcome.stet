@@ -49,6 +49,9 @@ fn reason(end: World) -> Text {
   charges = end.gateway.charges
   paid = charges.filter(charge => charge.status == :paid)
   if paid is [first, second, ..] { return why_another(first, second) }
+  if charges.size > 1 {
+    return "The gateway opened {charges.size} charges, and the bank declined {charges.size - paid.size}."
+  }
 
   repeats = end.gateway.repeats
   if (repeats.first_where(repeat => repeat.is_refused) else repeats.first()) is some(repeat) {
@@ -61,13 +64,10 @@ fn reason(end: World) -> Text {
     return "{shared}, so the gateway answered with {charge_name(first.number)} and opened no other charge."
   }
 
+  only = charges.first() else return "No request to charge ever reached the gateway."
   sent = end.shop.requests.count(request => not request.is_lookup)
-  match charges.size {
-    0 => "No request to charge ever reached the gateway."
-    1 if sent == 1 => "The shop sent only one request to charge."
-    1 => "Only {tag_name(charges[0].origin)} of the shop’s {sent} requests to charge reached the gateway."
-    count => "The gateway opened {count} charges, and the bank declined {count - paid.size}."
-  }
+  if sent == 1 { return "The shop sent only one request to charge." }
+  "Only {tag_name(only.origin)} of the shop’s {sent} requests to charge reached the gateway."
 }
 
 fn why_another(first: Charge, second: Charge) -> Text {

@@ -66,3 +66,15 @@ test "a declined charge isn't counted as money taken" {
   expect retried[0] == "Charged once"
   expect retried[3] == "The gateway opened 2 charges, and the bank declined 1."
 }
+
+test "a key gets no credit when it was the bank that stopped a second payment" {
+  script: List<Move> = [
+    :pay,
+    :deliver(Label { kind: :request, tag: a1 }),
+    :shop_timeout(a1),
+    :pay,
+    :decline(a1),
+  ]
+  expect after(Behavior { keys: :per_click }, script)[3]
+    == "The gateway opened 2 charges, and the bank declined 1."
+}
