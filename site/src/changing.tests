@@ -14,6 +14,7 @@ test "she rewinds, gives the shop a key, and the retry is recognized" {
   expect verdict(tab) == "Charged twice" and tab.is_checked("No key")
   tab.click("One key for each click on Pay")
   expect step(tab) == "Step 5 of 10" and verdict(tab) == "Charged once"
+  expect tab.has_text(css(".changes label", showing: "No key"), "(as it was)")
   tab.click("Go to the end")
   expect records(tab, "gateway") == ["ch_1 $49.00, key_A paid", "A2 same key as ch_1 repeat"]
   expect summaries(tab) == ["$49.00, order paid", "1 charge", "$49.00 taken"]
@@ -28,6 +29,11 @@ test "each choice says how it would end, along with the others that are chosen" 
   expect previews(tab)
     == ["twice", "twice", "once", "once", "twice", "once", "once", "twice", "twice"]
   tab.click("Wait for news")
+  expect tab.texts(css(".changes .words")).filter(words => words.ends_with("(as it was)")) == [
+    "No key (as it was)",
+    "Send the charge again (as it was)",
+    "Believe whatever came last (as it was)",
+  ]
   expect previews(tab) == ["once", "once", "once", "once", "twice", "once", "once", "once", "once"]
 }
 

@@ -20,6 +20,7 @@ test "a row goes to its step, where the messages in flight are marked" {
   tab.click(css("#diagram li:nth-child(4) button"))
   expect step(tab) == "Step 4 of 14"
   expect tab.count(css(".trail")) == 3 and tab.count(css(".notice .trail")) == 2
+  expect tab.count(css("#diagram li.ahead")) == 10 and tab.count(css(".wire:not(.ahead)")) == 3
 }
 
 fn middle_of_row(tab: BrowserTab, number: Int) -> F64 {
@@ -36,6 +37,10 @@ test "the lost reply's wire runs from the gateway at step 4 toward the shop at s
   expect (wire.y + wire.height - middle_of_row(tab, 5)).abs() < 1.0
   expect (wire.x + wire.width - gateway.x).abs() < 1.0
   expect cross.x > wire.x + 10.0
+
+  // A notification is waiting on each side of it, and the three don't hide each other.
+  turns = tab.bounding_boxes(css(".wire[data-to=shop] .down")).map(box => box.x)
+  expect turns[0] - 5.0 > turns[1] > turns[2] + 5.0
 }
 
 test "the current step is kept in sight in a short window" {

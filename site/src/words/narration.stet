@@ -92,9 +92,9 @@ fn arrival(before: World, step: Step, message: Message) -> Line {
     :lookup => lookup(message.tag, step.sent[0])
     :debit(number, _) => debit(before, step.after, number)
     :bank_answer(entry) => bank_answer(step, entry.number)
-    :reply(charge) => news(before.shop, shop, "reply to {tag_name(message.tag)}", charge)
+    :reply(charge) => news(before.shop, shop, subject(message), charge)
     :notification(charge) => {
-      line = news(before.shop, shop, "notification", charge)
+      line = news(before.shop, shop, "A notification", charge)
       is_first_word = charge.status == :pending and before.shop.copy_of(charge.number) is none
       Line { ..line, is_routine: line.is_routine or is_first_word }
     }
@@ -193,28 +193,27 @@ fn bank_answer(step: Step, number: Size) -> Line {
 fn news(before: Shop, after: Shop, source: Str, charge: Charge) -> Line {
   known = before.copy_of(charge.number)?.status
   told = "{source} tells the shop that {state_of(charge)}"
-  article = if source == "notification" { "A" } else { "The" }
   if known == charge.status {
-    return Line { ..at_shop(after, "{article} {told}, which it already knew."), is_routine: true }
+    return Line { ..at_shop(after, "{told}, which it already knew."), is_routine: true }
   }
 
   if known is some(result) and charge.status == :pending {
     if after.copy_of(charge.number) != charge {
       return at_shop(
         after,
-        "An old {told}. The shop has a final result, and keeps “{result.name}”.",
+        "{told}, which is old news. The shop has a final result, and keeps “{result.name}”.",
       )
     }
 
     return Line {
-      sentence: "An old {told}. The shop believes whatever came last, and overwrites “{result.name}”.",
+      sentence: "{told}, which is old news. The shop believes whatever came last, and overwrites “{result.name}”.",
       badge: Badge { ..belief_badge(after.belief()), tone: :bad },
     }
   }
 
   is_change = after.belief() != before.belief()
   change = if is_change { " It marks the order {after.belief().name}." } else { "" }
-  at_shop(after, "{article} {told}.{change}")
+  at_shop(after, "{told}.{change}")
 }
 
 fn at_shop(shop: Shop, sentence: Str) -> Line {
