@@ -1,4 +1,4 @@
-// The three parties and the network between them. This is the only code that sees them all.
+// The three parties and the network between them. Only this code can change more than one.
 import ./bank { Bank }
 import ./behavior { Behavior }
 import ./gateway { Gateway }
@@ -96,6 +96,11 @@ pub fn World.play(edit self, move: Move) -> Effect? {
   }
 
   claim every entry in old @bank.ledger { @bank.ledger.has(entry) }
+
+  // Nor does a shop that keeps final results lose one, whichever message brings it older news.
+  claim if @shop.behavior.on_news == :keep_result {
+    every charge in old @shop.charges { charge.status == :pending or @shop.charges.has(charge) }
+  }
 
   // A charge is opened only by a request that has arrived, and has that request's key and amount.
   claim @gateway.charges.size == old @gateway.charges.size
