@@ -69,7 +69,7 @@ h1, h2, h3 { font-family: var(--font-heading); }
   main {
     display: grid;
     flex: 1;
-    grid-template: minmax(0, 1fr) / minmax(0, 1fr) 25rem;
+    grid-template: minmax(0, 1fr) / minmax(0, 1fr) clamp(21rem, 31vw, 25rem);
     min-height: 0;
   }
 
