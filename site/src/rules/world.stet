@@ -20,6 +20,8 @@ pub type World {
   // Nobody ever records a charge as paid, or as declined, unless that's what the bank did.
   claim every charge in @shop.charges { is_borne_out(charge, @bank.ledger) }
   claim every charge in @gateway.charges { is_borne_out(charge, @bank.ledger) }
+  // The shop is never ahead of the gateway, from which it has all its news.
+  claim every charge in @shop.charges { is_copy(charge, @gateway.charges) }
   // The bank handles only the gateway's charges, each for its own amount.
   claim every entry in @bank.ledger { is_on_record(entry.number, entry.amount, @gateway.charges) }
   // If the shop has one key for the whole order, the customer is never charged twice.
@@ -40,6 +42,13 @@ spec fn is_borne_out(charge: Charge, ledger: [Entry]) -> Bool {
   })
 }
 
+// It's the gateway's record, either as that stands or as it was while it was pending.
+spec fn is_copy(charge: Charge, charges: [Charge]) -> Bool {
+  charge.number < charges.size
+    and (charge == charges[charge.number]
+      or charge == Charge { ..charges[charge.number], status: :pending })
+}
+
 spec fn is_on_record(number: Size, amount: Amount, charges: [Charge]) -> Bool {
   number < charges.size and charges[number].amount == amount
 }
@@ -53,7 +62,7 @@ spec fn is_faithful(
   match message.body {
     :charge_request(idempotency_key, _) =>
       behavior.keys != :per_order or idempotency_key == some(:order)
-    :reply(charge) | :notification(charge) => is_borne_out(charge, ledger)
+    :reply(charge) | :notification(charge) => is_copy(charge, charges)
     :debit(number, amount) => is_on_record(number, amount, charges)
     :bank_answer(entry) => ledger.has(entry)
     :lookup | :refusal(_) | :not_found => true
@@ -64,6 +73,10 @@ spec fn is_faithful(
 pub data Effect { taken: Message?, sent: List<Message> }
 
 pub fn World.new(behavior: Behavior, total: Amount) -> World {
+  claim result.shop.behavior == behavior and result.shop.total == total and result.shop.clicks == 0
+  claim result.shop.requests.is_empty() and result.gateway.charges.is_empty()
+  claim result.in_flight.is_empty()
+
   World { shop: Shop(behavior, total), gateway: Gateway(), bank: Bank(), in_flight: [] }
 }
 
@@ -75,9 +88,24 @@ pub fn World.play(edit self, move: Move) -> Effect? {
   claim move.actor() == some(:bank) or identical(@bank, old @bank)
   claim if result is none { identical(self, old self) }
 
-  // What it receives is a message that was on its way to it.
-  claim if move is :deliver(label) and result is some(effect) {
-    effect.taken is some(message) and (old @in_flight).has(message) and label_of(message) == label
+  // What it receives is the oldest message on its way that has the move's label. If there is one,
+  // nothing stops the move, and a move that names no message takes none.
+  spec at = (old @in_flight).find_where(message => label_of(message) == label_in(move))
+  claim if label_in(move) is not none { (result is none) == (at is none) }
+  claim if result is some(effect) { effect.taken == at.map(index => (old @in_flight)[index]) }
+
+  // The network only carries messages. It loses that one, gains what was sent, and alters none.
+  claim if result is some(effect) {
+    match at {
+      some(index) =>
+        @in_flight == (old @in_flight)[..index] + (old @in_flight)[index + 1..] + effect.sent
+      none => @in_flight == old @in_flight + effect.sent
+    }
+  }
+
+  // Nobody sends in another's name, and a loss sends nothing.
+  claim if result is some(effect) {
+    every message in effect.sent { label_of(message).kind.from == move.actor() }
   }
 
   // A timeout changes nobody's record of any charge.
@@ -121,6 +149,15 @@ pub fn World.play(edit self, move: Move) -> Effect? {
 
   @in_flight += effect.sent
   effect
+}
+
+// The label of the message that a move needs.
+spec fn label_in(move: Move) -> Label? {
+  match move {
+    :deliver(label) | :lose(label) => label
+    :decline(tag) => Label { kind: :debit, tag }
+    else => none
+  }
 }
 
 // What happens next if nothing more goes wrong. The oldest message arrives, and a party times out
@@ -182,19 +219,33 @@ fn World.notify_again(self, origin: Tag) -> Effect? {
 }
 
 // Take two worlds in which a party has the same records, and let it make the same move or receive
-// the same message in both. It ends up with the same records, however else the worlds differ.
+// the same message in both. However else the worlds differ, it can't tell them apart.
 pub proof fn nobody_sees_past_their_messages(a: World, b: World, move: Move) {
-  claim if after(a, move) is some((a_after, a_taken))
-      and after(b, move) is some((b_after, b_taken))
-      and a_taken == b_taken {
+  spec is_same_to_actor = match move.actor() {
+    some(:shop) => a.shop == b.shop
+    some(:gateway) => a.gateway == b.gateway
+    some(:bank) => a.bank == b.bank
+    none => true
+  }
+
+  // It ends up with the same records, and sends the same messages.
+  claim if after(a, move) is some((a_after, a_effect))
+      and after(b, move) is some((b_after, b_effect))
+      and a_effect.taken == b_effect.taken {
     (a.shop != b.shop or a_after.shop == b_after.shop)
       and (a.gateway != b.gateway or a_after.gateway == b_after.gateway)
       and (a.bank != b.bank or a_after.bank == b_after.bank)
+      and (not is_same_to_actor or a_effect.sent == b_effect.sent)
+  }
+
+  // Whether it can act at all gives nothing away either.
+  claim if is_same_to_actor and label_in(move) is none {
+    (after(a, move) is none) == (after(b, move) is none)
   }
 }
 
-// The world after a move, and the message that the move took from the network.
-fn after(take world: World, move: Move) -> (World, Message?)? {
+// The world after a move, and what the move took from the network and sent.
+fn after(take world: World, move: Move) -> (World, Effect)? {
   effect = try world.play(move)
-  (world, effect.taken)
+  (world, effect)
 }

@@ -1,4 +1,8 @@
+import ./messages { Body }
+
 const a1 = Tag { click: 1, attempt: 1 }
+const a2 = Tag { click: 1, attempt: 2 }
+const b1 = Tag { click: 2, attempt: 1 }
 
 fn play_all(edit world: World, moves: [Move]) {
   for move in moves { expect world.play(move) is not none }
@@ -47,4 +51,22 @@ test "a move that has nothing to act on can't be played" {
   expect world.play(:notify_again(a1)) is none
   for _ in 0..max_clicks { play_all(edit world, [:pay]) }
   expect world.play(:pay) is none
+}
+
+fn answer_to(edit world: World, move: Move) -> List<Body> {
+  effect = world.play(move) else panic("this move can be played")
+  effect.sent.map(message => message.body)
+}
+
+test "until the bank's answer reaches the gateway, all that it can say is pending" {
+  decision = each(Move.deliver(Label { kind: :debit, tag: a1 }), Move.decline(a1))
+  var world = at_the_bank(Behavior { keys: :per_order, on_timeout: :ask })
+  play_all(edit world, [decision, :shop_timeout(a1), :pay])
+  pending = copy world.gateway.charges[0]
+  expect pending.status == :pending and world.bank.ledger.size == 1
+
+  expect answer_to(edit world, :deliver(Label { kind: :request, tag: a2 })) == [:reply(pending)]
+  expect answer_to(edit world, :deliver(Label { kind: :request, tag: b1 })) == [:reply(pending)]
+  expect answer_to(edit world, :notify_again(a1)) == [:notification(pending)]
+  expect answer_to(edit world, :gateway_timeout(a1)) == [:debit(0, 49.00)]
 }
