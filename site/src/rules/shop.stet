@@ -32,6 +32,22 @@ pub type Shop {
   // These are copies of the gateway's records, as messages gave them.
   pub readonly charges: List<Charge>,
 }
+  claim @clicks >= 0
+  claim every request in @requests {
+    1 <= request.tag.click <= @clicks and 1 <= request.tag.attempt <= max_attempts
+  }
+  // Every try for a click is for the same amount, whatever has happened to the cart since.
+  claim every a in @requests {
+    every b in @requests { a.tag.click != b.tag.click or a.amount == b.amount }
+  }
+  // A click's tries are made one at a time, so no two have the same tag.
+  claim every i, earlier in @requests {
+    every j, later in @requests {
+      if i < j and earlier.tag.click == later.tag.click {
+        earlier.tag.attempt < later.tag.attempt and earlier.progress != :waiting
+      }
+    }
+  }
 
 pub fn Shop.new(behavior: Behavior, total: Amount) -> Shop {
   Shop { behavior, total, clicks: 0, requests: [], charges: [] }
@@ -84,6 +100,13 @@ pub fn Shop.copy_of(self, number: Size) -> Charge? {
 
 // The customer clicks Pay, with a cart worth `total`. An order that's known to be paid is closed.
 pub fn Shop.take_click(edit self, total: Amount) -> List<Message> {
+  spec first = Tag { click: old @clicks + 1, attempt: 1 }
+  claim if old @belief() == :paid {
+    result.is_empty() and @total == old @total
+  } else {
+    result == [request_for(first, total, @behavior)] and @total == total
+  }
+
   @clicks += 1
   if @belief() == :paid { return [] }
   @total = total
@@ -94,6 +117,17 @@ pub fn Shop.time_out(edit self, tag: Tag) -> List<Message> {
   // A timeout teaches the shop nothing about any charge, and can't make the order count as failed.
   claim @charges == old @charges
   claim if @belief() == :declined { old @belief() == :declined }
+
+  // The next try is for the amount of the one that timed out.
+  claim if old @request(tag) is some(tried) and tried.progress == :waiting and old @may_go_on(tag) {
+    match @behavior.on_timeout {
+      :retry => result == [request_for(try_after(tag), tried.amount, @behavior)]
+      :ask => result == [Message { tag: try_after(tag), body: :lookup }]
+      :wait => result.is_empty()
+    }
+  } else {
+    result.is_empty()
+  }
 
   request = @request(tag) else return []
   if request.progress != :waiting { return [] }
@@ -127,6 +161,15 @@ pub fn Shop.hear_refusal(edit self, tag: Tag) { @mark(tag, :refused) }
 // The gateway had no charge when the lookup reached it. The first request may still be on its way,
 // so that stays in doubt, but the shop takes this as its cue to send the charge again.
 pub fn Shop.hear_not_found(edit self, tag: Tag) -> List<Message> {
+  claim if old @request(tag) is some(tried)
+      and tried.progress == :waiting
+      and old @may_go_on(tag)
+      and @charges.all(charge => charge.origin.click != tag.click) {
+    result == [request_for(try_after(tag), tried.amount, @behavior)]
+  } else {
+    result.is_empty()
+  }
+
   lookup = @request(tag) else return []
   was_waiting = lookup.progress == :waiting
   @mark(tag, :not_found)
@@ -146,18 +189,24 @@ pub fn Shop.hear_news(edit self, news: Charge) {
 }
 
 fn Shop.mark(edit self, tag: Tag, progress: Progress) {
+  proved require progress != :waiting
+
   if @requests.find_where(request => request.tag == tag) is some(at) {
     @requests[at].progress = progress
   }
 }
 
 fn Shop.send_charge(edit self, tag: Tag, amount: Amount) -> Message {
+  proved require @is_next_try(tag, amount)
+
   idempotency_key = @behavior.keys.key_for(tag)
   @requests.push(Request { tag, is_lookup: false, idempotency_key, amount, progress: :waiting })
   Message { tag, body: :charge_request(idempotency_key, amount) }
 }
 
 fn Shop.send_lookup(edit self, tag: Tag, amount: Amount) -> Message {
+  proved require @is_next_try(tag, amount)
+
   @requests.push(Request {
     tag,
     is_lookup: true,
@@ -170,3 +219,27 @@ fn Shop.send_lookup(edit self, tag: Tag, amount: Amount) -> Message {
 }
 
 fn next_attempt(tag: Tag) -> Tag { Tag { click: tag.click, attempt: tag.attempt + 1 } }
+
+// The claims have their own words for what the shop should do, so that a slip can't change both.
+spec fn request_for(tag: Tag, amount: Amount, behavior: Behavior) -> Message {
+  Message { tag, body: :charge_request(behavior.keys.key_for(tag), amount) }
+}
+
+spec fn try_after(tag: Tag) -> Tag { Tag { ..tag, attempt: tag.attempt + 1 } }
+
+// It has tries left, and has heard neither that the order is paid nor how this click ended.
+spec fn Shop.may_go_on(self, tag: Tag) -> Bool {
+  tag.attempt < 4 and every charge in @charges {
+    charge.status == :pending or (charge.status == :declined and charge.origin.click != tag.click)
+  }
+}
+
+spec fn Shop.is_next_try(self, tag: Tag, amount: Amount) -> Bool {
+  1 <= tag.click <= @clicks and 1 <= tag.attempt <= max_attempts and every earlier in @requests {
+    if earlier.tag.click == tag.click {
+      earlier.tag.attempt < tag.attempt
+        and earlier.progress != :waiting
+        and earlier.amount == amount
+    }
+  }
+}

@@ -77,3 +77,19 @@ test "a shop that knows it was paid sends nothing more" (behavior: Behavior) {
   expect shop.time_out(a1).is_empty() and shop.take_click(64.00).is_empty()
   expect shop.total == 49.00
 }
+
+test "a retry is for the amount that timed out, though the cart has changed since" {
+  var shop = after_click(Behavior { keys: :per_click })
+  _ = shop.take_click(64.00)
+  expect shop.time_out(a1) == [Message { tag: a2, body: :charge_request(some(:click(1)), 49.00) }]
+  expect shop.total == 64.00
+}
+
+test "so is the one that follows a lookup, whenever the cart changed" {
+  var shop = after_click(Behavior { on_timeout: :ask })
+  is_change_early = each(true, false)
+  if is_change_early { _ = shop.take_click(64.00) }
+  _ = shop.time_out(a1)
+  if not is_change_early { _ = shop.take_click(64.00) }
+  expect shop.hear_not_found(a2) == [Message { tag: a3, body: :charge_request(none, 49.00) }]
+}

@@ -2,10 +2,10 @@
 import ./bank { Bank }
 import ./behavior { Behavior }
 import ./gateway { Gateway }
-import ./messages { Charge, Entry, Message, Tag }
+import ./messages { Charge, Entry, IdempotencyKey, Message, Tag }
 import ./money { Amount }
 import ./moves { Label, Move, label_of }
-import ./shop { Shop }
+import ./shop { Request, Shop }
 
 // Clicks on Pay are named by letters, from A to F.
 pub const max_clicks = 6
@@ -24,15 +24,17 @@ pub type World {
   claim every charge in @shop.charges { is_copy(charge, @gateway.charges) }
   // The bank handles only the gateway's charges, each for its own amount.
   claim every entry in @bank.ledger { is_on_record(entry.number, entry.amount, @gateway.charges) }
+  // Each charge is for the amount that the shop asked for when the customer made that click.
+  claim every charge in @gateway.charges {
+    was_requested(charge.origin, charge.idempotency_key, charge.amount, @shop.requests)
+  }
   // If the shop has one key for the whole order, the customer is never charged twice.
   claim if @shop.behavior.keys == :per_order { @bank.ledger.size <= 1 }
   // These two are what keep the others true from one move to the next.
   claim if @shop.behavior.keys == :per_order {
     every charge in @gateway.charges { charge.idempotency_key == some(:order) }
   }
-  claim every message in @in_flight {
-    is_faithful(message, @shop.behavior, @gateway.charges, @bank.ledger)
-  }
+  claim every message in @in_flight { is_faithful(message, @shop, @gateway.charges, @bank.ledger) }
 
 spec fn is_borne_out(charge: Charge, ledger: [Entry]) -> Bool {
   charge.status == :pending or ledger.has(Entry {
@@ -53,15 +55,25 @@ spec fn is_on_record(number: Size, amount: Amount, charges: [Charge]) -> Bool {
   number < charges.size and charges[number].amount == amount
 }
 
-spec fn is_faithful(
-  message: Message,
-  behavior: Behavior,
-  charges: [Charge],
-  ledger: [Entry],
+spec fn was_requested(
+  tag: Tag,
+  idempotency_key: IdempotencyKey?,
+  amount: Amount,
+  requests: [Request],
 ) -> Bool {
+  any request in requests {
+    request.tag == tag
+      and not request.is_lookup
+      and request.idempotency_key == idempotency_key
+      and request.amount == amount
+  }
+}
+
+spec fn is_faithful(message: Message, shop: Shop, charges: [Charge], ledger: [Entry]) -> Bool {
   match message.body {
-    :charge_request(idempotency_key, _) =>
-      behavior.keys != :per_order or idempotency_key == some(:order)
+    :charge_request(idempotency_key, amount) => was_requested(
+      message.tag, idempotency_key, amount, shop.requests,
+    ) and (shop.behavior.keys != :per_order or idempotency_key == some(:order))
     :reply(charge) | :notification(charge) => is_copy(charge, charges)
     :debit(number, amount) => is_on_record(number, amount, charges)
     :bank_answer(entry) => ledger.has(entry)
@@ -128,6 +140,22 @@ pub fn World.play(edit self, move: Move) -> Effect? {
   // Nor does a shop that keeps final results lose one, whichever message brings it older news.
   claim if @shop.behavior.on_news == :keep_result {
     every charge in old @shop.charges { charge.status == :pending or @shop.charges.has(charge) }
+  }
+
+  // Only a click on Pay counts as one or changes the cart, and a click's requests keep its total.
+  claim if move is :pay | :pay_for(_) and result is not none {
+    @shop.clicks == old @shop.clicks + 1 and every request in @shop.requests {
+      if request.tag.click == @shop.clicks {
+        request.amount == if move is :pay_for(total) { total } else { old @shop.total }
+      }
+    }
+  } else {
+    @shop.clicks == old @shop.clicks and @shop.total == old @shop.total
+  }
+
+  claim every i, request in old @shop.requests {
+    i < @shop.requests.size
+      and @shop.requests[i] == Request { ..request, progress: @shop.requests[i].progress }
   }
 
   // A charge is opened only by a request that has arrived, and has that request's key and amount.
