@@ -34,3 +34,11 @@ pub fn Keys.key_for(self, tag: Tag) -> IdempotencyKey? {
     :per_order => some(:order)
   }
 }
+
+// The gateway only compares keys, so this is all that each choice means.
+pub proof fn which_requests_share_a_key(keys: Keys, a: Tag, b: Tag) {
+  claim (keys.key_for(a) is none) == (keys == :no_key)
+  claim if keys == :per_request { (keys.key_for(a) == keys.key_for(b)) == (a == b) }
+  claim if keys == :per_click { (keys.key_for(a) == keys.key_for(b)) == (a.click == b.click) }
+  claim if keys == :per_order { keys.key_for(a) == keys.key_for(b) }
+}

@@ -1,5 +1,6 @@
 import json
 import ./money { Dollars }
+import ./run { Run }
 
 fn taken(example: Example, behavior: Behavior) -> Dollars {
   example.scenario().run_with(behavior).end().bank.taken()
@@ -14,6 +15,22 @@ test "each example plays as it's written, and goes wrong" (example: Example) {
 
 test "one key for the order mends them all" (example: Example, behavior: Behavior) {
   expect taken(example, Behavior { ..behavior, keys: :per_order }) == 49.00
+}
+
+test "with one key for each click, retries that all arrive add no charge to either click" {
+  b1 = Tag { click: 2, attempt: 1 }
+  script: List<Move> = [
+    :pay,
+    :pay_for(64.00),
+    :shop_timeout(a1),
+    :shop_timeout(b1),
+    :shop_timeout(a2),
+  ]
+  end = copy Run(Behavior { keys: :per_click }, 49.00, script).end()
+  expect end.gateway.charges.map(charge => charge.origin) == [a1, b1]
+  expect end.gateway.repeats.map(repeat => (repeat.number, repeat.is_refused))
+    == [(0, false), (1, false), (0, false)]
+  expect end.bank.taken() == 113.00
 }
 
 test "the lesser changes mend only what they're aimed at" {

@@ -36,6 +36,9 @@ pub type Shop {
   claim every request in @requests {
     1 <= request.tag.click <= @clicks and 1 <= request.tag.attempt <= max_attempts
   }
+  claim every request in @requests {
+    request.is_lookup or request.idempotency_key == @behavior.keys.key_for(request.tag)
+  }
   // Every try for a click is for the same amount, whatever has happened to the cart since.
   claim every a in @requests {
     every b in @requests { a.tag.click != b.tag.click or a.amount == b.amount }

@@ -30,11 +30,17 @@ pub type World {
   }
   // If the shop has one key for the whole order, the customer is never charged twice.
   claim if @shop.behavior.keys == :per_order { @bank.ledger.size <= 1 }
-  // These two are what keep the others true from one move to the next.
-  claim if @shop.behavior.keys == :per_order {
-    every charge in @gateway.charges { charge.idempotency_key == some(:order) }
+  // If it has one for each click, no click opens two charges.
+  claim if @shop.behavior.keys == :per_click {
+    every a in @gateway.charges {
+      every b in @gateway.charges { a.origin.click != b.origin.click or a.number == b.number }
+    }
   }
-  claim every message in @in_flight { is_faithful(message, @shop, @gateway.charges, @bank.ledger) }
+  // These two are what keep the others true from one move to the next.
+  claim every charge in @gateway.charges {
+    charge.idempotency_key == @shop.behavior.keys.key_for(charge.origin)
+  }
+  claim every message in @in_flight { is_faithful(message, @shop.requests, @gateway.charges, @bank.ledger) }
 
 spec fn is_borne_out(charge: Charge, ledger: [Entry]) -> Bool {
   charge.status == :pending or ledger.has(Entry {
@@ -69,11 +75,11 @@ spec fn was_requested(
   }
 }
 
-spec fn is_faithful(message: Message, shop: Shop, charges: [Charge], ledger: [Entry]) -> Bool {
+spec fn is_faithful(message: Message, requests: [Request], charges: [Charge], ledger: [Entry]) -> Bool {
   match message.body {
     :charge_request(idempotency_key, amount) => was_requested(
-      message.tag, idempotency_key, amount, shop.requests,
-    ) and (shop.behavior.keys != :per_order or idempotency_key == some(:order))
+      message.tag, idempotency_key, amount, requests,
+    )
     :reply(charge) | :notification(charge) => is_copy(charge, charges)
     :debit(number, amount) => is_on_record(number, amount, charges)
     :bank_answer(entry) => ledger.has(entry)
@@ -98,6 +104,7 @@ pub fn World.play(edit self, move: Move) -> Effect? {
   claim move.actor() == some(:shop) or identical(@shop, old @shop)
   claim move.actor() == some(:gateway) or identical(@gateway, old @gateway)
   claim move.actor() == some(:bank) or identical(@bank, old @bank)
+  claim @shop.behavior == old @shop.behavior
   claim if result is none { identical(self, old self) }
 
   // What it receives is the oldest message on its way that has the move's label. If there is one,
@@ -244,6 +251,18 @@ fn World.time_out_gateway(self, origin: Tag) -> Effect? {
 
 fn World.notify_again(self, origin: Tag) -> Effect? {
   Effect { taken: none, sent: [gateway.notification(try @gateway.charge_from(origin))] }
+}
+
+// However often it retries, a shop with one key for each click costs its customer no more payments
+// than they made clicks.
+pub proof fn a_click_is_paid_for_at_most_once(world: World) {
+  require world.shop.behavior.keys == :per_click
+
+  claim world.bank.times_charged() <= world.shop.clicks
+
+  charges = world.gateway.charges
+  pigeonhole_in_range(charges, charge => charge.origin.click, 1, world.shop.clicks + 1)
+  pigeonhole_in_range(world.bank.ledger, entry => entry.number, 0, charges.size)
 }
 
 // Take two worlds in which a party has the same records, and let it make the same move or receive
