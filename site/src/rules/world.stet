@@ -2,10 +2,10 @@
 import ./bank { Bank }
 import ./behavior { Behavior }
 import ./gateway { Gateway }
-import ./messages { Charge, Entry, IdempotencyKey, Message, Tag }
+import ./messages { Body, Charge, Entry, IdempotencyKey, Message, Status, Tag }
 import ./money { Amount }
 import ./moves { Label, Move, label_of }
-import ./shop { Request, Shop }
+import ./shop { Progress, Request, Shop }
 
 // Clicks on Pay are named by letters, from A to F.
 pub const max_clicks = 6
@@ -36,11 +36,15 @@ pub type World {
       every b in @gateway.charges { a.origin.click != b.origin.click or a.number == b.number }
     }
   }
+  // A request is refused only where one key is used for two clicks, and so perhaps for two carts.
+  claim @shop.behavior.keys == :per_order or @gateway.repeats.all(repeat => not repeat.is_refused)
   // These two are what keep the others true from one move to the next.
   claim every charge in @gateway.charges {
     charge.idempotency_key == @shop.behavior.keys.key_for(charge.origin)
   }
-  claim every message in @in_flight { is_faithful(message, @shop.requests, @gateway.charges, @bank.ledger) }
+  claim every message in @in_flight {
+    is_faithful(message, @shop.requests, @gateway.charges, @bank.ledger)
+  }
 
 spec fn is_borne_out(charge: Charge, ledger: [Entry]) -> Bool {
   charge.status == :pending or ledger.has(Entry {
@@ -75,11 +79,15 @@ spec fn was_requested(
   }
 }
 
-spec fn is_faithful(message: Message, requests: [Request], charges: [Charge], ledger: [Entry]) -> Bool {
+spec fn is_faithful(
+  message: Message,
+  requests: [Request],
+  charges: [Charge],
+  ledger: [Entry],
+) -> Bool {
   match message.body {
-    :charge_request(idempotency_key, amount) => was_requested(
-      message.tag, idempotency_key, amount, requests,
-    )
+    :charge_request(idempotency_key, amount) =>
+      was_requested(message.tag, idempotency_key, amount, requests)
     :reply(charge) | :notification(charge) => is_copy(charge, charges)
     :debit(number, amount) => is_on_record(number, amount, charges)
     :bank_answer(entry) => ledger.has(entry)
@@ -295,4 +303,80 @@ pub proof fn nobody_sees_past_their_messages(a: World, b: World, move: Move) {
 fn after(take world: World, move: Move) -> (World, Effect)? {
   effect = try world.play(move)
   (world, effect)
+}
+
+// Parties that ignored their messages would keep most of the claims above. These say that each one
+// is acted on, and what's sent in answer.
+pub proof fn every_message_is_acted_on(world: World, move: Move) {
+  claim if move.actor() is not none
+      and after(world, move) is some((next, effect))
+      and effect.taken is some(message) {
+    tag = message.tag
+    match message.body {
+      :charge_request(idempotency_key, amount) => is_charged_once_by_key(
+        world.gateway.charges, next.gateway.charges, tag, idempotency_key, amount, effect.sent,
+      )
+      :lookup => match world.gateway.charges.last_where(
+        charge => charge.origin.click == tag.click
+      ) {
+        some(charge) => effect.sent == [Message { tag, body: :reply(charge) }]
+        none => effect.sent == [Message { tag, body: :not_found }]
+      }
+      :debit(number, amount) => {
+        decision = Entry { number, amount, is_paid: move is :deliver(_) }
+        entry = world.bank.ledger.first_where(known => known.number == number) else decision
+        next.bank.ledger.has(entry) and effect.sent == [Message { tag, body: :bank_answer(entry) }]
+      }
+      :bank_answer(entry) => {
+        charge = next.gateway.charges[entry.number]
+        charge.status == (if entry.is_paid { Status.paid } else { Status.declined })
+          and if world.gateway.charges[entry.number].status == :pending {
+            effect.sent == [
+              Message { tag: charge.origin, body: :reply(charge) },
+              Message { tag: charge.origin, body: :notification(charge) },
+            ]
+          } else {
+            effect.sent.is_empty()
+          }
+      }
+      :reply(charge) => is_marked(next.shop, tag, :answered) and has_learned(next.shop, charge)
+      :notification(charge) => has_learned(next.shop, charge)
+      :refusal(_) => is_marked(next.shop, tag, :refused) and next.shop.charges == world.shop.charges
+      :not_found =>
+        is_marked(next.shop, tag, :not_found) and next.shop.charges == world.shop.charges
+    }
+  }
+}
+
+spec fn is_charged_once_by_key(
+  before: [Charge],
+  charges: [Charge],
+  tag: Tag,
+  idempotency_key: IdempotencyKey?,
+  amount: Amount,
+  sent: [Message],
+) -> Bool {
+  if idempotency_key is not none
+      and before.first_where(charge => charge.idempotency_key == idempotency_key) is some(first) {
+    body: Body = if first.amount == amount { :reply(first) } else { :refusal(first.amount) }
+    return charges == before and sent == [Message { tag, body }]
+  }
+
+  opened = Charge { number: before.size, origin: tag, idempotency_key, amount, status: :pending }
+  charges == before + [opened]
+    and sent == [
+      Message { tag, body: :notification(opened) },
+      Message { tag, body: :debit(opened.number, amount) },
+    ]
+}
+
+spec fn is_marked(shop: Shop, tag: Tag, progress: Progress) -> Bool {
+  every request in shop.requests { request.tag != tag or request.progress == progress }
+}
+
+// The only news that a shop may pass over is about a charge whose final result it's keeping.
+spec fn has_learned(shop: Shop, news: Charge) -> Bool {
+  shop.charges.has(news)
+    or (shop.behavior.on_news == :keep_result
+      and shop.charges.any(known => known.number == news.number and known.status != :pending))
 }

@@ -70,3 +70,12 @@ test "until the bank's answer reaches the gateway, all that it can say is pendin
   expect answer_to(edit world, :notify_again(a1)) == [:notification(pending)]
   expect answer_to(edit world, :gateway_timeout(a1)) == [:debit(0, 49.00)]
 }
+
+test "a refusal gets to the shop, and the bank never hears of the request" {
+  var world = at_the_bank(Behavior { keys: :per_order })
+  play_all(edit world, [:pay_for(64.00)])
+  expect answer_to(edit world, :deliver(Label { kind: :request, tag: b1 })) == [:refusal(49.00)]
+  finish(edit world)
+  expect world.shop.requests.map(request => request.progress) == [:answered, :refused]
+  expect world.bank.ledger == [Entry { number: 0, amount: 49.00, is_paid: true }]
+}
