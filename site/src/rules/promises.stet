@@ -1,0 +1,123 @@
+// The rules about the world that compare two of them, or that follow from its claims. None of this
+// is built into the page.
+part of world
+
+// However often it retries, a shop with one key for each click costs its customer no more payments
+// than they made clicks.
+pub proof fn a_click_is_paid_for_at_most_once(world: World) {
+  require world.shop.behavior.keys == :per_click
+
+  claim world.bank.times_charged() <= world.shop.clicks
+
+  charges = world.gateway.charges
+  pigeonhole_in_range(charges, charge => charge.origin.click, 1, world.shop.clicks + 1)
+  pigeonhole_in_range(world.bank.ledger, entry => entry.number, 0, charges.size)
+}
+
+// Take two worlds in which a party has the same records, and let it make the same move or receive
+// the same message in both. However else the worlds differ, it can't tell them apart.
+pub proof fn nobody_sees_past_their_messages(a: World, b: World, move: Move) {
+  spec is_same_to_actor = match move.actor() {
+    some(:shop) => a.shop == b.shop
+    some(:gateway) => a.gateway == b.gateway
+    some(:bank) => a.bank == b.bank
+    none => true
+  }
+
+  // It ends up with the same records, and sends the same messages.
+  claim if after(a, move) is some((a_after, a_effect))
+      and after(b, move) is some((b_after, b_effect))
+      and a_effect.taken == b_effect.taken {
+    (a.shop != b.shop or a_after.shop == b_after.shop)
+      and (a.gateway != b.gateway or a_after.gateway == b_after.gateway)
+      and (a.bank != b.bank or a_after.bank == b_after.bank)
+      and (not is_same_to_actor or a_effect.sent == b_effect.sent)
+  }
+
+  // Whether it can act at all gives nothing away either.
+  claim if is_same_to_actor and label_in(move) is none {
+    (after(a, move) is none) == (after(b, move) is none)
+  }
+}
+
+// The world after a move, and what the move took from the network and sent.
+fn after(take world: World, move: Move) -> (World, Effect)? {
+  effect = try world.play(move)
+  (world, effect)
+}
+
+// Parties that ignored their messages would keep most of the claims above. These say that each one
+// is acted on, and what's sent in answer.
+pub proof fn every_message_is_acted_on(world: World, move: Move) {
+  claim if move.actor() is not none
+      and after(world, move) is some((next, effect))
+      and effect.taken is some(message) {
+    tag = message.tag
+    match message.body {
+      :charge_request(idempotency_key, amount) => is_charged_once_by_key(
+        world.gateway.charges, next.gateway.charges, tag, idempotency_key, amount, effect.sent,
+      )
+      :lookup => match world.gateway.charges.last_where(
+        charge => charge.origin.click == tag.click
+      ) {
+        some(charge) => effect.sent == [Message { tag, body: :reply(charge) }]
+        none => effect.sent == [Message { tag, body: :not_found }]
+      }
+      :debit(number, amount) => {
+        decision = Entry { number, amount, is_paid: move is :deliver(_) }
+        entry = world.bank.ledger.first_where(known => known.number == number) else decision
+        next.bank.ledger.has(entry) and effect.sent == [Message { tag, body: :bank_answer(entry) }]
+      }
+      :bank_answer(entry) => {
+        charge = next.gateway.charges[entry.number]
+        charge.status == (if entry.is_paid { Status.paid } else { Status.declined })
+          and if world.gateway.charges[entry.number].status == :pending {
+            effect.sent == [
+              Message { tag: charge.origin, body: :reply(charge) },
+              Message { tag: charge.origin, body: :notification(charge) },
+            ]
+          } else {
+            effect.sent.is_empty()
+          }
+      }
+      :reply(charge) => is_marked(next.shop, tag, :answered) and has_learned(next.shop, charge)
+      :notification(charge) => has_learned(next.shop, charge)
+      :refusal(_) => is_marked(next.shop, tag, :refused) and next.shop.charges == world.shop.charges
+      :not_found =>
+        is_marked(next.shop, tag, :not_found) and next.shop.charges == world.shop.charges
+    }
+  }
+}
+
+spec fn is_charged_once_by_key(
+  before: [Charge],
+  charges: [Charge],
+  tag: Tag,
+  idempotency_key: IdempotencyKey?,
+  amount: Amount,
+  sent: [Message],
+) -> Bool {
+  if idempotency_key is not none
+      and before.first_where(charge => charge.idempotency_key == idempotency_key) is some(first) {
+    body: Body = if first.amount == amount { :reply(first) } else { :refusal(first.amount) }
+    return charges == before and sent == [Message { tag, body }]
+  }
+
+  opened = Charge { number: before.size, origin: tag, idempotency_key, amount, status: :pending }
+  charges == before + [opened]
+    and sent == [
+      Message { tag, body: :notification(opened) },
+      Message { tag, body: :debit(opened.number, amount) },
+    ]
+}
+
+spec fn is_marked(shop: Shop, tag: Tag, progress: Progress) -> Bool {
+  every request in shop.requests { request.tag != tag or request.progress == progress }
+}
+
+// The only news that a shop may pass over is about a charge whose final result it's keeping.
+spec fn has_learned(shop: Shop, news: Charge) -> Bool {
+  shop.charges.has(news)
+    or (shop.behavior.on_news == :keep_result
+      and shop.charges.any(known => known.number == news.number and known.status != :pending))
+}
