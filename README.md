@@ -37,6 +37,7 @@ The rest is only tested:
 - **A change applies from step 1,** and not from the step that was rewound to, since a key helps only if the first request has it.
 - **A replay matches messages by name.** If the reply to A2, the second try after the first click, was lost, it's lost again whether A2 is now a retry or a lookup. A step with nothing to act on is skipped. A message that the original never had at that point waits until the steps that were built have all played.
 - **The shop has no setting that calls a timeout a failure.** It says "outcome unknown". It can still retry without a key, which is how most of the examples go wrong.
+- **A shop that believes whatever came last can forget a decline,** just as it can forget a payment. If it then times out and retries with no key or a new one, the card can be charged after the order was shown as declined.
 - **A key never expires, and a repeat of a declined charge is declined too.** So a shop with one key for the order can't try a declined card again.
 - The bank knows a repeated debit by the charge's number, so the gateway's own retries are safe. There are no refunds, and amounts are in dollars.
 - A shop sends at most four requests for a click, and sends nothing for a click once it believes that it's paid. An exchange can have six clicks, and can be edited up to step 150.

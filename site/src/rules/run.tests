@@ -1,5 +1,5 @@
 import ./behavior { Keys, OnNews }
-import ./messages { Tag }
+import ./messages { Status, Tag }
 import ./moves { Label }
 import ./scripts { offered, run_from, script_from }
 
@@ -39,15 +39,46 @@ test "even a script of nonsense ends" (behavior: Behavior, script: List<Move>) {
   expect Run(behavior, 49.00, script).end().in_flight.is_empty()
 }
 
-// The harm in calling an order failed is that its customer has paid, or is still about to.
+// The harm in calling an order failed is that its customer has paid, or is still about to. Only a
+// shop that lets old news overwrite the decline can go on to charge, and only by a new request.
 fn expect_no_false_failure(world: World) {
   if world.shop.belief() is not (:declined | :unpaid) { return }
-  var rest = copy world
-  while rest.next_by_itself() is some(move) { _ = rest.play(move) }
+  var rest = copy world, has_forgotten = false
+  while rest.next_by_itself() is some(move) {
+    _ = rest.play(move)
+    has_forgotten =
+      has_forgotten or world.shop.charges.any(known => not rest.shop.charges.has(known))
+    if not has_forgotten { expect rest.gateway.charges == world.gateway.charges }
+  }
+
   expect rest.bank.times_charged() == 0
+    or (has_forgotten and world.shop.behavior.on_news == :last_wins)
+  expect rest.gateway.charges.all(
+    charge => charge.status != :paid or world.shop.request(charge.origin) is none
+  )
 }
 
-test "an order that looks failed is never charged" (behavior: Behavior, picks: [u8; 30]) {
+test "old news can undo a decline, and then a retry is charged" (on_news: OnNews) {
+  script: List<Move> = [
+    :pay,
+    :deliver(Label { kind: :request, tag: a1 }),
+    :decline(a1),
+    :deliver(Label { kind: :bank_answer, tag: a1 }),
+    :lose(Label { kind: :reply, tag: a1 }),
+    :deliver(Label { kind: :final_notice, tag: a1 }),
+  ]
+  run = Run(Behavior { on_news }, 49.00, script)
+  expect run.at(6).shop.belief() == :declined
+  expect_no_false_failure(run.at(6))
+  expect run.end().gateway.charges.map(charge => (charge.origin.attempt, charge.status))
+    == if on_news == :last_wins {
+      [(1, Status.declined), (2, Status.paid)]
+    } else {
+      [(1, Status.declined)]
+    }
+}
+
+test "an order that looks failed isn't charged" (behavior: Behavior, picks: [u8; 30]) {
   for step in run_from(behavior, picks).steps { expect_no_false_failure(step.after) }
 }
 
