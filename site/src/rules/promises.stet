@@ -14,6 +14,84 @@ pub proof fn a_click_is_paid_for_at_most_once(world: World) {
   pigeonhole_in_range(world.bank.ledger, entry => entry.number, 0, charges.size)
 }
 
+// The harm in calling an order failed is that its customer has paid, or is still about to. However
+// many timeouts there have been, neither is so.
+pub proof fn an_order_that_looks_failed_has_failed(world: World) {
+  require world.shop.belief() is :declined | :unpaid
+
+  claim every entry in world.bank.ledger { not entry.is_paid }
+  claim every charge in world.gateway.charges { charge.status == :declined }
+
+  // A request that's still on its way will be taken for a repeat.
+  claim every message in world.in_flight {
+    if message.body is :charge_request(idempotency_key, _) {
+      idempotency_key is not none
+        and any charge in world.gateway.charges { charge.idempotency_key == idempotency_key }
+    }
+  }
+}
+
+// "Unpaid" could pass for a failure too, so no timeout or refusal leads back to it.
+pub proof fn only_an_order_that_was_never_sent_is_unpaid(world: World) {
+  claim (world.shop.belief() == :unpaid) == world.shop.requests.is_empty()
+}
+
+// Only another click, or old news that the shop lets overwrite a result, reopens a declined order.
+pub proof fn a_declined_order_stays_declined(world: World, move: Move) {
+  require world.shop.belief() == :declined and move is not (:pay | :pay_for(_))
+
+  claim if after(world, move) is some((next, _)) {
+    next.gateway.charges == world.gateway.charges
+      and every entry in next.bank.ledger { not entry.is_paid }
+  }
+
+  claim if after(world, move) is some((next, effect)) and next.shop.belief() != :declined {
+    world.shop.behavior.on_news == :last_wins
+      and effect.taken?.body is some(:reply(news) | :notification(news))
+      and news.status == :pending
+  }
+
+  an_order_that_looks_failed_has_failed(world)
+
+  // The shop has heard how each click ended, unless they all share a key.
+  prove every request in world.shop.requests {
+    world.shop.behavior.keys == :per_order
+      or any charge in world.shop.charges { charge.origin.click == request.tag.click }
+  }
+
+  prove every charge in world.gateway.charges { world.shop.charges.has(charge) }
+  prove every charge in world.shop.charges { charge == world.gateway.charges[charge.number] }
+  (next, effect) = after(world, move) else return
+  prove next.gateway.charges == world.gateway.charges
+  prove every entry in next.bank.ledger { next.gateway.charges[entry.number].status == :declined }
+  if world.shop.behavior.on_news == :last_wins
+      and effect.taken?.body is some(:reply(news) | :notification(news))
+      and news.status == :pending {
+    return
+  }
+
+  prove if effect.taken?.body is some(:reply(news) | :notification(news)) {
+    is_copy(news, world.gateway.charges)
+      and world.shop.charges.has(world.gateway.charges[news.number])
+  }
+
+  prove if effect.taken?.body is some(:reply(news) | :notification(news)) {
+    world.shop.charges.find_where(charge => charge.number == news.number) is some(at)
+      and world.shop.charges[at] == world.gateway.charges[news.number]
+      and world.shop.charges[at].status == :declined
+  }
+
+  prove next.shop.charges == world.shop.charges
+  prove if world.shop.behavior.keys == :per_order {
+    any charge in next.shop.charges { charge.idempotency_key == some(:order) }
+  }
+
+  prove world.shop.behavior.keys == :per_order
+    or next.shop.requests.size == world.shop.requests.size
+  prove every i in 0..world.shop.requests.size { not next.shop.is_in_doubt(next.shop.requests[i]) }
+  prove every request in next.shop.requests { not next.shop.is_in_doubt(request) }
+}
+
 // Take two worlds in which a party has the same records, and let it make the same move or receive
 // the same message in both. However else the worlds differ, it can't tell them apart.
 pub proof fn nobody_sees_past_their_messages(a: World, b: World, move: Move) {

@@ -39,6 +39,12 @@ pub type Shop {
   claim every request in @requests {
     request.is_lookup or request.idempotency_key == @behavior.keys.key_for(request.tag)
   }
+  // A lookup asks about a request to charge.
+  claim every lookup in @requests {
+    any request in @requests {
+      request.tag.click == lookup.tag.click and not request.is_lookup
+    }
+  }
   // Every try for a click is for the same amount, whatever has happened to the cart since.
   claim every a in @requests {
     every b in @requests { a.tag.click != b.tag.click or a.amount == b.amount }
@@ -86,7 +92,7 @@ pub fn Shop.is_in_doubt(self, request: Request) -> Bool {
 }
 
 // A key has at most one charge, so news of that charge answers for every request with the key.
-fn accounts_for(charge: Charge, request: Request) -> Bool {
+pub fn accounts_for(charge: Charge, request: Request) -> Bool {
   charge.origin == request.tag
     or (request.idempotency_key is not none and charge.idempotency_key == request.idempotency_key)
 }
@@ -164,6 +170,7 @@ pub fn Shop.hear_refusal(edit self, tag: Tag) { @mark(tag, :refused) }
 // The gateway had no charge when the lookup reached it. The first request may still be on its way,
 // so that stays in doubt, but the shop takes this as its cue to send the charge again.
 pub fn Shop.hear_not_found(edit self, tag: Tag) -> List<Message> {
+  claim every request in @requests { request.tag != tag or request.progress == :not_found }
   claim if old @request(tag) is some(tried)
       and tried.progress == :waiting
       and old @may_go_on(tag)
@@ -193,6 +200,7 @@ pub fn Shop.hear_news(edit self, news: Charge) {
 
 fn Shop.mark(edit self, tag: Tag, progress: Progress) {
   proved require progress != :waiting
+  claim every request in @requests { request.tag != tag or request.progress == progress }
 
   if @requests.find_where(request => request.tag == tag) is some(at) {
     @requests[at].progress = progress
@@ -209,6 +217,7 @@ fn Shop.send_charge(edit self, tag: Tag, amount: Amount) -> Message {
 
 fn Shop.send_lookup(edit self, tag: Tag, amount: Amount) -> Message {
   proved require @is_next_try(tag, amount)
+  proved require any request in @requests { request.tag.click == tag.click }
 
   @requests.push(Request {
     tag,

@@ -5,7 +5,7 @@ import ./gateway { Gateway }
 import ./messages { Body, Charge, Entry, IdempotencyKey, Message, Status, Tag }
 import ./money { Amount }
 import ./moves { Label, Move, label_of }
-import ./shop { Progress, Request, Shop }
+import ./shop { Progress, Request, Shop, accounts_for }
 
 part promises
 
@@ -40,12 +40,30 @@ pub type World {
   }
   // A request is refused only where one key is used for two clicks, and so perhaps for two carts.
   claim @shop.behavior.keys == :per_order or @gateway.repeats.all(repeat => not repeat.is_refused)
-  // These two are what keep the others true from one move to the next.
+  // A request opens at most one charge, even if it has no key.
+  claim every a in @gateway.charges {
+    every b in @gateway.charges { a.origin != b.origin or a.number == b.number }
+  }
+  // The shop stops doubting a request only when an answer has told it what came of it.
+  claim every request in @shop.requests {
+    is_rightly_marked(request, @shop.charges, @gateway.charges)
+  }
+  // The rest are what keep the others true from one move to the next.
   claim every charge in @gateway.charges {
     charge.idempotency_key == @shop.behavior.keys.key_for(charge.origin)
   }
+  claim every message in @in_flight { is_faithful(message, @gateway.charges, @bank.ledger) }
   claim every message in @in_flight {
-    is_faithful(message, @shop.requests, @gateway.charges, @bank.ledger)
+    any request in @shop.requests {
+      request.tag == message.tag and fits(message.body, request, @gateway.charges)
+    }
+  }
+  claim every i, a in @in_flight {
+    every j, b in @in_flight {
+      if a.body is :charge_request(_, _) and b.body is :charge_request(_, _) {
+        i == j or a.tag != b.tag
+      }
+    }
   }
 
 spec fn is_borne_out(charge: Charge, ledger: [Entry]) -> Bool {
@@ -81,19 +99,42 @@ spec fn was_requested(
   }
 }
 
-spec fn is_faithful(
-  message: Message,
-  requests: [Request],
-  charges: [Charge],
-  ledger: [Entry],
-) -> Bool {
+spec fn is_rightly_marked(request: Request, known: [Charge], charges: [Charge]) -> Bool {
+  request.is_lookup or match request.progress {
+    :waiting | :timed_out => true
+    :answered => any charge in known { accounts_for(charge, request) }
+    :refused => clashes(request, charges)
+    :not_found => false
+  }
+}
+
+// Its key has been used for another amount.
+spec fn clashes(request: Request, charges: [Charge]) -> Bool {
+  request.idempotency_key is not none and any charge in charges {
+    charge.idempotency_key == request.idempotency_key and charge.amount != request.amount
+  }
+}
+
+spec fn is_faithful(message: Message, charges: [Charge], ledger: [Entry]) -> Bool {
   match message.body {
-    :charge_request(idempotency_key, amount) =>
-      was_requested(message.tag, idempotency_key, amount, requests)
+    :charge_request(_, _) => every charge in charges { charge.origin != message.tag }
     :reply(charge) | :notification(charge) => is_copy(charge, charges)
     :debit(number, amount) => is_on_record(number, amount, charges)
     :bank_answer(entry) => ledger.has(entry)
     :lookup | :refusal(_) | :not_found => true
+  }
+}
+
+// Whether a message could be this request, or follow from it.
+spec fn fits(body: Body, request: Request, charges: [Charge]) -> Bool {
+  match body {
+    :charge_request(idempotency_key, amount) => not request.is_lookup
+      and request.idempotency_key == idempotency_key
+      and request.amount == amount
+    :lookup | :not_found => request.is_lookup
+    :reply(charge) => request.is_lookup or accounts_for(charge, request)
+    :refusal(_) => clashes(request, charges)
+    :notification(_) | :debit(_, _) | :bank_answer(_) => true
   }
 }
 
@@ -196,6 +237,17 @@ pub fn World.play(edit self, move: Move) -> Effect? {
   effect
 }
 
+// Whether the world's claims would still hold with this message in flight. The helpers below claim
+// it of what they send, which keeps the proof of `play` short.
+spec fn World.can_carry(self, message: Message) -> Bool {
+  is_faithful(message, @gateway.charges, @bank.ledger)
+    and (any request in @shop.requests {
+      request.tag == message.tag and fits(message.body, request, @gateway.charges)
+    })
+    and (message.body is not :charge_request(_, _)
+      or every other in @in_flight { other.tag != message.tag })
+}
+
 // The label of the message that a move needs.
 spec fn label_in(move: Move) -> Label? {
   match move {
@@ -219,6 +271,10 @@ pub fn World.next_by_itself(self) -> Move? {
 }
 
 fn World.click(edit self, total: Amount) -> Effect? {
+  claim if result is some(effect) {
+    every message in effect.sent { @can_carry(message) }
+  }
+
   if @shop.clicks >= max_clicks { return none }
   Effect { taken: none, sent: @shop.take_click(total) }
 }
@@ -230,6 +286,10 @@ fn World.take_from_network(edit self, label: Label) -> Message? {
 
 // Hands a message to the party that it's for, which is shown nothing else.
 fn World.deliver(edit self, label: Label, bank_approves: Bool) -> Effect? {
+  claim if result is some(effect) {
+    every message in effect.sent { @can_carry(message) }
+  }
+
   message = try @take_from_network(label)
   tag = message.tag
   var sent = List<Message>()
@@ -248,6 +308,10 @@ fn World.deliver(edit self, label: Label, bank_approves: Bool) -> Effect? {
 }
 
 fn World.time_out_shop(edit self, tag: Tag) -> Effect? {
+  claim if result is some(effect) {
+    every message in effect.sent { @can_carry(message) }
+  }
+
   if not @shop.is_waiting_for(tag) { return none }
   Effect { taken: none, sent: @shop.time_out(tag) }
 }
