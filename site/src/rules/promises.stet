@@ -118,10 +118,9 @@ pub proof fn nobody_sees_past_their_messages(a: World, b: World, move: Move) {
   }
 }
 
-// The world after a move, and what the move took from the network and sent.
-fn after(take world: World, move: Move) -> (World, Effect)? {
-  effect = try world.play(move)
-  (world, effect)
+// An exchange that isn't over is never stuck.
+pub proof fn the_next_move_can_be_played(world: World) {
+  claim if world.next_by_itself() is some(move) { after(world, move) is not none }
 }
 
 // Parties that ignored their messages would keep most of the claims above. These say that each one

@@ -3,17 +3,25 @@ import ./behavior { Behavior }
 import ./messages { Message }
 import ./money { Amount }
 import ./moves { Move }
-import ./world { World }
+import ./world { Effect, World, after }
 
 pub data Step { move: Move, taken: Message?, sent: List<Message>, after: World }
 
 // `skipped` counts the script's moves that had nothing to act on, as when this shop never sent the
 // request that another did.
 pub type Run { start: World, pub readonly steps: List<Step>, pub readonly skipped: Int }
+  // Each step is one move from the step before, so the rules for a move hold of all that's shown.
+  claim every i, step in @steps {
+    after(if i == 0 { @start } else { @steps[i - 1].after }, step.move)
+      == some((step.after, Effect { taken: step.taken, sent: step.sent }))
+  }
 
 // After the script, the exchange goes on to its end with nothing more going wrong. So every run has
 // an outcome, however little of it has been written.
 pub fn Run.new(behavior: Behavior, total: Amount, script: [Move]) -> Run {
+  claim result.at(0) == World(behavior, total)
+  claim result.end().is_over()
+
   var run = Run { start: World(behavior, total), steps: [], skipped: 0 }
   for move in script {
     if not run.add(move) { run.skipped += 1 }

@@ -27,6 +27,22 @@ test "a move that another shop gives no cause for is skipped" {
   expect Run(Behavior { on_timeout: :wait }, 49.00, script).skipped == 1
 }
 
+test "a replay has every move of the script that it can play, in order, before any other" (
+  first: Behavior,
+  second: Behavior,
+  picks: [u8; 30],
+) {
+  script = script_from(first, picks)
+  var world = World(second, 49.00), played = List<Move>()
+  for move in script {
+    if world.play(move) is not none { played.push(move) }
+  }
+
+  run = Run(second, 49.00, script)
+  expect run.steps[..played.size].map(step => step.move) == played
+  expect run.at(played.size) == world and run.skipped == script.size - played.size
+}
+
 test "any script ends, with any shop" (first: Behavior, second: Behavior, picks: [u8; 30]) {
   end = copy Run(second, 49.00, script_from(first, picks)).end()
   expect end.in_flight.is_empty()

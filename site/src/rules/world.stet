@@ -248,6 +248,13 @@ spec fn World.can_carry(self, message: Message) -> Bool {
       or every other in @in_flight { other.tag != message.tag })
 }
 
+// The world after a move, and what the move took from the network and sent. It's for
+// claims, which can't make a call that edits.
+pub fn after(take world: World, move: Move) -> (World, Effect)? {
+  effect = try world.play(move)
+  (world, effect)
+}
+
 // The label of the message that a move needs.
 spec fn label_in(move: Move) -> Label? {
   match move {
@@ -257,9 +264,18 @@ spec fn label_in(move: Move) -> Label? {
   }
 }
 
+pub spec fn World.is_over(self) -> Bool {
+  @shop.clicks > 0
+    and @in_flight.is_empty()
+    and (every charge in @gateway.charges { charge.status != :pending })
+    and every request in @shop.requests { request.progress != :waiting }
+}
+
 // What happens next if nothing more goes wrong. The oldest message arrives, and a party times out
 // only when there's nothing left that could answer it.
 pub fn World.next_by_itself(self) -> Move? {
+  claim (result is none) == @is_over()
+
   if @shop.clicks == 0 { return some(:pay) }
   if @in_flight.first() is some(message) { return some(:deliver(label_of(message))) }
   if @gateway.charges.first_where(charge => charge.status == :pending) is some(charge) {
