@@ -3,7 +3,7 @@ import ./behavior { Behavior }
 import ./messages { Message }
 import ./money { Amount }
 import ./moves { Move }
-import ./world { Effect, World, after }
+import ./world { Effect, World, after, the_next_move_leaves_less_to_do, work_left }
 
 pub data Step { move: Move, taken: Message?, sent: List<Message>, after: World }
 
@@ -21,6 +21,7 @@ pub type Run { start: World, pub readonly steps: List<Step>, pub readonly skippe
 pub fn Run.new(behavior: Behavior, total: Amount, script: [Move]) -> Run {
   claim result.at(0) == World(behavior, total)
   claim result.end().is_over()
+  claim terminates
 
   var run = Run { start: World(behavior, total), steps: [], skipped: 0 }
   for move in script {
@@ -28,6 +29,9 @@ pub fn Run.new(behavior: Behavior, total: Amount, script: [Move]) -> Run {
   }
 
   while run.end().next_by_itself() is some(move) {
+    decreases work_left(run.end())
+
+    proof the_next_move_leaves_less_to_do(run.end())
     if not run.add(move) { panic("the next move by itself can always be played") }
   }
 

@@ -126,6 +126,7 @@ pub fn Shop.time_out(edit self, tag: Tag) -> List<Message> {
   // A timeout teaches the shop nothing about any charge, and can't make the order count as failed.
   claim @charges == old @charges
   claim if @belief() == :declined { old @belief() == :declined }
+  claim if old @is_waiting_for(tag) { tries_left(@requests) < tries_left(old @requests) }
 
   // The next try is for the amount of the one that timed out.
   claim if old @request(tag) is some(tried) and tried.progress == :waiting and old @may_go_on(tag) {
@@ -171,6 +172,7 @@ pub fn Shop.hear_refusal(edit self, tag: Tag) { @mark(tag, :refused) }
 // so that stays in doubt, but the shop takes this as its cue to send the charge again.
 pub fn Shop.hear_not_found(edit self, tag: Tag) -> List<Message> {
   claim every request in @requests { request.tag != tag or request.progress == :not_found }
+  claim tries_left(@requests) + result.size <= tries_left(old @requests)
   claim if old @request(tag) is some(tried)
       and tried.progress == :waiting
       and old @may_go_on(tag)
@@ -201,6 +203,9 @@ pub fn Shop.hear_news(edit self, news: Charge) {
 fn Shop.mark(edit self, tag: Tag, progress: Progress) {
   proved require progress != :waiting
   claim every request in @requests { request.tag != tag or request.progress == progress }
+  claim tries_left(@requests)
+    == tries_left(old @requests)
+      - if old @is_waiting_for(tag) { max_attempts + 1 - tag.attempt } else { 0 }
 
   if @requests.find_where(request => request.tag == tag) is some(at) {
     @requests[at].progress = progress
@@ -254,4 +259,15 @@ spec fn Shop.is_next_try(self, tag: Tag, amount: Amount) -> Bool {
         and earlier.amount == amount
     }
   }
+}
+
+// The requests that are awaited, and the tries that could still follow them.
+pub spec fn tries_left(requests: [Request]) -> Int {
+  claim result >= 0
+
+  requests.sum(request => if request.progress == :waiting {
+    max(max_attempts + 1 - request.tag.attempt, 0)
+  } else {
+    0
+  })
 }

@@ -5,9 +5,10 @@ import ./gateway { Gateway }
 import ./messages { Body, Charge, Entry, IdempotencyKey, Message, Status, Tag }
 import ./money { Amount }
 import ./moves { Label, Move, label_of }
-import ./shop { Progress, Request, Shop, accounts_for }
+import ./shop { Progress, Request, Shop, accounts_for, tries_left }
 
 part promises
+part ending
 
 // Clicks on Pay are named by letters, from A to F.
 pub const max_clicks = 6

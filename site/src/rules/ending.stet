@@ -1,0 +1,134 @@
+// Why every exchange comes to an end. None of this is built into the page.
+part of world
+
+// Each move that happens by itself leaves less to do.
+pub proof fn the_next_move_leaves_less_to_do(world: World) {
+  claim if world.next_by_itself() is some(move) and after(world, move) is some((next, _)) {
+    work_left(next) < work_left(world)
+  }
+
+  move = world.next_by_itself() else return
+  (next, effect) = after(world, move) else return
+  match move {
+    :deliver(_) => {
+      prove effect.taken == world.in_flight[0]
+      prove next.in_flight == world.in_flight[1..] + effect.sent
+      prove on_the_way(next.in_flight)
+        == on_the_way(world.in_flight) - weight(world.in_flight[0]) + on_the_way(effect.sent)
+      a_delivery_weighs_more_than_its_answer(world, move, next, effect, world.in_flight[0])
+      prove will_settle(world.in_flight[0], world.gateway.charges)
+        or every i, message in world.in_flight {
+          if will_settle(message, world.gateway.charges) {
+            will_settle(next.in_flight[i - 1], next.gateway.charges)
+          }
+        }
+
+      prove work_left(next) < work_left(world)
+    }
+    :gateway_timeout(_) => {
+      prove next.in_flight.size == 1 and will_settle(next.in_flight[0], next.gateway.charges)
+      prove on_the_way(next.in_flight) == 2
+      prove work_left(next) < work_left(world)
+    }
+    :shop_timeout(_) => {
+      prove 30 * tries_left(next.shop.requests) + on_the_way(effect.sent)
+        < 30 * tries_left(world.shop.requests)
+      prove work_left(next) < work_left(world)
+    }
+    else => {
+      prove world.shop.requests.is_empty()
+      prove world.in_flight.is_empty()
+      prove 30 * tries_left(next.shop.requests) + on_the_way(next.in_flight) <= 140
+      prove work_left(next) < work_left(world)
+    }
+  }
+}
+
+proof fn a_delivery_weighs_more_than_its_answer(
+  world: World,
+  move: Move,
+  next: World,
+  effect: Effect,
+  message: Message,
+) {
+  require move is :deliver(_)
+    and after(world, move) == some((next, effect))
+    and effect.taken == message
+
+  spec saved = 30 * tries_left(world.shop.requests)
+    - 30 * tries_left(next.shop.requests)
+    + unsettled(world.gateway.charges)
+    - unsettled(next.gateway.charges)
+    + weight(message)
+    - on_the_way(effect.sent)
+  claim saved > 0
+
+  // If a charge was counting on this message, then it's settled, or the next one is on its way.
+  claim if will_settle(message, world.gateway.charges) {
+    saved > 3 or (effect.sent.size == 1 and will_settle(effect.sent[0], next.gateway.charges))
+  }
+
+  every_message_is_acted_on(world, move)
+  match message.body {
+    :charge_request(_, _) => prove saved > 0
+    :lookup => prove saved > 0
+    :debit(_, _) => prove saved > 0
+    :bank_answer(entry) => {
+      prove next.shop == world.shop
+      if will_settle(message, world.gateway.charges) {
+        prove unsettled(next.gateway.charges) == unsettled(world.gateway.charges) - 10
+        prove on_the_way(effect.sent) == 2
+      } else {
+        prove next.gateway == world.gateway
+      }
+
+      prove saved > 0
+    }
+    :not_found => {
+      prove next.gateway == world.gateway
+      prove 30 * tries_left(next.shop.requests) + on_the_way(effect.sent)
+        <= 30 * tries_left(world.shop.requests)
+    }
+    else => {
+      prove next.gateway == world.gateway and effect.sent.is_empty()
+      prove 30 * tries_left(next.shop.requests) <= 30 * tries_left(world.shop.requests)
+    }
+  }
+}
+
+// Each thing weighs more than all that it can lead to.
+pub spec fn work_left(world: World) -> Int {
+  claim result >= 0
+
+  will_time_out = every message in world.in_flight {
+    not will_settle(message, world.gateway.charges)
+  }
+
+  (if world.shop.clicks == 0 { 200 } else { 0 })
+    + 30 * tries_left(world.shop.requests)
+    + on_the_way(world.in_flight)
+    + unsettled(world.gateway.charges)
+    + if will_time_out { 3 } else { 0 }
+}
+
+spec fn unsettled(charges: [Charge]) -> Int {
+  10 * charges.count(charge => charge.status == :pending)
+}
+
+spec fn on_the_way(messages: [Message]) -> Int { messages.sum(weight) }
+
+spec fn weight(message: Message) -> Int {
+  match message.body {
+    :charge_request(_, _) => 20
+    :lookup | :debit(_, _) => 2
+    else => 1
+  }
+}
+
+spec fn will_settle(message: Message, charges: [Charge]) -> Bool {
+  match message.body {
+    :debit(number, _) | :bank_answer(Entry { number, .. }) =>
+      number < charges.size and charges[number].status == :pending
+    else => false
+  }
+}
