@@ -16,6 +16,15 @@ pub type Disagreement =
 
 // The gravest disagreement that there is at this moment.
 pub fn find(world: World) -> Disagreement? {
+  // Once nothing is on its way or awaited, no difference between the records is overlooked.
+  claim if result is none and world.is_over() { is_all_known(world) }
+
+  // A second charge, or one for the wrong total, is never put down to lag.
+  claim if result is none { is_one_right_charge(world) }
+
+  // Nor is a disagreement ever made up.
+  claim if is_one_right_charge(world) and is_all_known(world) { result is none }
+
   standing = world.gateway.charges.filter(charge => charge.status != :declined)
   if standing.size > 1 { return some(:extra_charges(standing.size)) }
   if standing.first_where(charge => charge.amount != world.shop.total) is some(charge) {
@@ -31,10 +40,20 @@ pub fn find(world: World) -> Disagreement? {
 
 // The number of the first step after which there's a disagreement.
 pub fn first_in(run: Run) -> Int? {
+  claim if result is some(step) {
+    1 <= step <= run.steps.size and find(run.at(step)) is not none
+  }
+
+  claim every step in 1..=run.steps.size {
+    (result is some(first) and step >= first) or find(run.at(step)) is none
+  }
+
   (try run.steps.find_where(step => find(step.after) is not none)) + 1
 }
 
 pub fn do_records_match(world: World) -> Bool {
+  claim result == is_all_known(world)
+
   world.gateway.charges.all(charge => {
     at_bank = world.bank.entry_for(charge.number).map(entry => entry.status()) else :pending
     charge.status == at_bank and world.shop.copy_of(charge.number) == charge
@@ -52,4 +71,18 @@ fn is_shop_behind(world: World, charge: Charge) -> Bool {
     message => message.body == :reply(charge) and world.shop.is_waiting_for(message.tag)
   )
   world.shop.copy_of(charge.number) != charge and not is_reply_owed and not is_reply_coming
+}
+
+// The shop has each of the gateway's records, and the gateway has heard each of the bank's.
+spec fn is_all_known(world: World) -> Bool {
+  (every charge in world.gateway.charges { world.shop.charges.has(charge) })
+    and every entry in world.bank.ledger { world.gateway.charges[entry.number].status != :pending }
+}
+
+// Apart from those that were declined, there's at most one charge, and it's for the order's total.
+spec fn is_one_right_charge(world: World) -> Bool {
+  world.gateway.charges.count(charge => charge.status != :declined) <= 1
+    and every charge in world.gateway.charges {
+      charge.status == :declined or charge.amount == world.shop.total
+    }
 }

@@ -2,14 +2,34 @@
 // is built into the page.
 part of world
 
-// However often it retries, a shop with one key for each click costs its customer no more payments
-// than they made clicks.
+// Nobody records a charge as paid, or as declined, unless that's what the bank did.
+pub proof fn no_record_contradicts_the_bank(world: World) {
+  claim every charge in world.shop.charges { is_borne_out(charge, world.bank.ledger) }
+  claim every charge in world.gateway.charges { is_borne_out(charge, world.bank.ledger) }
+}
+
+// If the shop has one key for the whole order, the customer is never charged twice.
+pub proof fn an_order_is_paid_for_at_most_once(world: World) {
+  require world.shop.behavior.keys == :per_order
+
+  claim world.gateway.charges.size <= 1 and world.bank.ledger.size <= 1
+
+  prove every charge in world.gateway.charges { charge.idempotency_key == some(:order) }
+}
+
+// However often it retries, a shop with one key for each click opens at most one charge for each
+// click. So its customer makes no more payments than clicks.
 pub proof fn a_click_is_paid_for_at_most_once(world: World) {
   require world.shop.behavior.keys == :per_click
+
+  claim every a in world.gateway.charges {
+    every b in world.gateway.charges { a.origin.click != b.origin.click or a.number == b.number }
+  }
 
   claim world.bank.times_charged() <= world.shop.clicks
 
   charges = world.gateway.charges
+  prove every charge in charges { charge.idempotency_key == some(:click(charge.origin.click)) }
   pigeonhole_in_range(charges, charge => charge.origin.click, 1, world.shop.clicks + 1)
   pigeonhole_in_range(world.bank.ledger, entry => entry.number, 0, charges.size)
 }

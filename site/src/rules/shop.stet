@@ -32,6 +32,9 @@ pub type Shop {
   // These are copies of the gateway's records, as messages gave them.
   pub readonly charges: List<Charge>,
 }
+  claim every i, a in @charges {
+    every j, b in @charges { i == j or a.number != b.number }
+  }
   claim @clicks >= 0
   claim every request in @requests {
     1 <= request.tag.click <= @clicks and 1 <= request.tag.attempt <= max_attempts
@@ -191,6 +194,12 @@ pub fn Shop.hear_not_found(edit self, tag: Tag) -> List<Message> {
 }
 
 pub fn Shop.hear_news(edit self, news: Charge) {
+  // News changes only the record of the charge that it's about.
+  claim every charge in @charges { charge == news or (old @charges).has(charge) }
+  claim every charge in old @charges {
+    @charges.has(charge) or (charge.number == news.number and @charges.has(news))
+  }
+
   // A shop that keeps final results never loses one, in whatever order its news arrives.
   claim if @behavior.on_news == :keep_result {
     every charge in old @charges { charge.status == :pending or @charges.has(charge) }

@@ -13,6 +13,7 @@ part ending
 // Clicks on Pay are named by letters, from A to F.
 pub const max_clicks = 6
 
+// What follows from these claims, such as which keys prevent a second charge, is in promises.stet.
 pub type World {
   pub readonly shop: Shop,
   pub readonly gateway: Gateway,
@@ -20,8 +21,8 @@ pub type World {
   // These are in the order in which they were sent.
   pub readonly in_flight: List<Message>,
 }
-  // Nobody ever records a charge as paid, or as declined, unless that's what the bank did.
-  claim every charge in @shop.charges { is_borne_out(charge, @bank.ledger) }
+  claim @shop.clicks <= max_clicks
+  // The gateway never records a charge as paid, or as declined, unless that's what the bank did.
   claim every charge in @gateway.charges { is_borne_out(charge, @bank.ledger) }
   // The shop is never ahead of the gateway, from which it has all its news.
   claim every charge in @shop.charges { is_copy(charge, @gateway.charges) }
@@ -30,14 +31,6 @@ pub type World {
   // Each charge is for the amount that the shop asked for when the customer made that click.
   claim every charge in @gateway.charges {
     was_requested(charge.origin, charge.idempotency_key, charge.amount, @shop.requests)
-  }
-  // If the shop has one key for the whole order, the customer is never charged twice.
-  claim if @shop.behavior.keys == :per_order { @bank.ledger.size <= 1 }
-  // If it has one for each click, no click opens two charges.
-  claim if @shop.behavior.keys == :per_click {
-    every a in @gateway.charges {
-      every b in @gateway.charges { a.origin.click != b.origin.click or a.number == b.number }
-    }
   }
   // A request is refused only where one key is used for two clicks, and so perhaps for two carts.
   claim @shop.behavior.keys == :per_order or @gateway.repeats.all(repeat => not repeat.is_refused)
@@ -50,9 +43,6 @@ pub type World {
     is_rightly_marked(request, @shop.charges, @gateway.charges)
   }
   // The rest are what keep the others true from one move to the next.
-  claim every charge in @gateway.charges {
-    charge.idempotency_key == @shop.behavior.keys.key_for(charge.origin)
-  }
   claim every message in @in_flight { is_faithful(message, @gateway.charges, @bank.ledger) }
   claim every message in @in_flight {
     any request in @shop.requests {
@@ -309,6 +299,10 @@ fn World.deliver(edit self, label: Label, bank_approves: Bool) -> Effect? {
 
   message = try @take_from_network(label)
   tag = message.tag
+  prove every request in @shop.requests {
+    request.tag != tag or fits(message.body, request, @gateway.charges)
+  }
+
   var sent = List<Message>()
   match message.body {
     :charge_request(idempotency_key, amount) => sent = @gateway.charge(tag, idempotency_key, amount)
@@ -319,6 +313,19 @@ fn World.deliver(edit self, label: Label, bank_approves: Bool) -> Effect? {
     :refusal(_) => @shop.hear_refusal(tag)
     :not_found => sent = @shop.hear_not_found(tag)
     :notification(charge) => @shop.hear_news(charge)
+  }
+
+  // Each of the shop's records still answers for the same requests.
+  prove every charge in old @shop.charges {
+    any kept in @shop.charges {
+      kept.origin == charge.origin and kept.idempotency_key == charge.idempotency_key
+    }
+  }
+
+  prove every request in @shop.requests {
+    is_rightly_marked(request, @shop.charges, @gateway.charges)
+  } by {
+    cases message.body
   }
 
   Effect { taken: message, sent }

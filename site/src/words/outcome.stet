@@ -19,6 +19,17 @@ pub fn outcome_of(end: World) -> Outcome {
 
 // One charge is good news only if it's for the right amount and the shop knows of it.
 pub fn verdict(end: World) -> Badge {
+  spec payments = end.bank.ledger.filter(entry => entry.is_paid)
+  claim (result.tone == :bad) == (payments.size > 1)
+  claim if payments.size == 2 { result.text == "Charged twice" }
+  claim (result.text == "Not charged" or result.text == "Not charged, shop unsure")
+    == payments.is_empty()
+  claim (result.tone == :good)
+    == (payments.size == 1
+      and payments[0].amount == end.shop.total
+      and end.shop.charges.any(charge => charge.status == :paid))
+  claim (result.text == "Charged once") == (result.tone == :good)
+
   shop = end.shop
 
   match end.bank.times_charged() {

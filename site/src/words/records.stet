@@ -11,6 +11,11 @@ pub data Record { name: Text, detail: Text, badge: Badge }
 pub data Column { summary: Badge, records: List<Record> }
 
 pub fn column_of(world: World, party: Party) -> Column {
+  // Each of these is given one party's records, so no column can show what another knows.
+  claim if party == :shop { result == shop_column(world.shop) }
+  claim if party == :gateway { result == gateway_column(world.gateway) }
+  claim if party == :bank { result == bank_column(world.bank) }
+
   match party {
     :shop => shop_column(world.shop)
     :gateway => gateway_column(world.gateway)
