@@ -1,7 +1,7 @@
 // What someone who is building an exchange can make happen next.
 import ./messages { Message }
 import ./moves { Move, label_of }
-import ./world { World, max_clicks }
+import ./world { World, after, max_clicks }
 
 // The messages in flight, with just one of each label. The oldest is the one that a move would
 // take.
@@ -44,4 +44,8 @@ pub fn actions(world: World) -> List<Move> {
   found
 }
 
-pub fn can_click(world: World) -> Bool { world.shop.clicks < max_clicks }
+pub fn can_click(world: World) -> Bool {
+  claim result == (after(world, :pay) is not none)
+
+  world.shop.clicks < max_clicks
+}

@@ -138,6 +138,33 @@ pub proof fn nobody_sees_past_their_messages(a: World, b: World, move: Move) {
   }
 }
 
+// A timeout can happen only to a party that's waiting. The shop records it as just that, and the
+// gateway asks the bank again.
+pub proof fn a_timeout_is_only_a_timeout(world: World, tag: Tag) {
+  claim match after(world, :shop_timeout(tag)) {
+    some((next, _)) => is_marked(world.shop, tag, :waiting)
+      and is_marked(next.shop, tag, :timed_out)
+      and every request in world.shop.requests { request.tag == tag or next.shop.requests.has(request) }
+    none => every request in world.shop.requests { request.tag != tag or request.progress != :waiting }
+  }
+
+  claim every charge in world.gateway.charges {
+    match after(world, :gateway_timeout(charge.origin)) {
+      some((_, effect)) => charge.status == :pending
+        and effect.sent == [Message { tag: charge.origin, body: :debit(charge.number, charge.amount) }]
+      none => charge.status != :pending
+    }
+  }
+}
+
+pub proof fn notifying_again_sends_the_record_as_it_stands(world: World) {
+  claim every charge in world.gateway.charges {
+    after(world, :notify_again(charge.origin)) is some((next, effect))
+      and next.gateway == world.gateway
+      and effect.sent == [Message { tag: charge.origin, body: :notification(charge) }]
+  }
+}
+
 // An exchange that isn't over is never stuck.
 pub proof fn the_next_move_can_be_played(world: World) {
   claim if world.next_by_itself() is some(move) { after(world, move) is not none }

@@ -155,6 +155,12 @@ pub fn Shop.time_out(edit self, tag: Tag) -> List<Message> {
 }
 
 pub fn Shop.reason_to_stop(self, tag: Tag) -> Stop? {
+  claim (result is none) == @may_go_on(tag)
+  claim (result == some(:order_paid)) == @charges.any(charge => charge.status == :paid)
+  claim if result == some(:has_result) {
+    @charges.any(charge => charge.origin.click == tag.click and charge.status == :declined)
+  }
+
   if @belief() == :paid { return some(:order_paid) }
   if @charges.any(charge => charge.origin.click == tag.click and charge.status != :pending) {
     return some(:has_result)
