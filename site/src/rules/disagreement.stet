@@ -25,6 +25,20 @@ pub fn find(world: World) -> Disagreement? {
   // Nor is a disagreement ever made up.
   claim if is_one_right_charge(world) and is_all_known(world) { result is none }
 
+  // What it reports is so.
+  claim match result {
+    some(:extra_charges(count)) =>
+      count > 1 and count == world.gateway.charges.count(charge => charge.status != :declined)
+    some(:wrong_amount(charge)) => world.gateway.charges.has(charge)
+      and charge.status != :declined
+      and charge.amount != world.shop.total
+    some(:gateway_behind(entry)) =>
+      world.bank.ledger.has(entry) and world.gateway.charges[entry.number].status == :pending
+    some(:shop_behind(charge)) =>
+      world.gateway.charges.has(charge) and not world.shop.charges.has(charge)
+    none => true
+  }
+
   standing = world.gateway.charges.filter(charge => charge.status != :declined)
   if standing.size > 1 { return some(:extra_charges(standing.size)) }
   if standing.first_where(charge => charge.amount != world.shop.total) is some(charge) {

@@ -1,7 +1,7 @@
 import ./behavior { Behavior }
 import ./examples { Example }
-import ./messages { Tag }
-import ./scripts { run_from }
+import ./moves { Move }
+import ./scripts { a1, a2, b1, deliver, lose, run_from, world_after }
 
 fn first_of(example: Example) -> (Int, Disagreement)? {
   case = example.scenario()
@@ -28,8 +28,55 @@ test "news that's on its way is no disagreement, whether it's good or bad" (beha
   clean = Run(behavior, 49.00, [])
   expect first_in(clean) is none
   expect not do_records_match(clean.at(4)) and do_records_match(clean.end())
-  declined = clean.branch(2, :decline(Tag { click: 1, attempt: 1 }))
+  declined = clean.branch(2, :decline(a1))
   expect first_in(Run(behavior, 49.00, declined)) is none
+}
+
+const paid: List<Move> = [
+  :pay,
+  deliver(:request, a1),
+  deliver(:debit, a1),
+  deliver(:bank_answer, a1),
+]
+
+test "a reply excuses the shop only while it's awaited, whichever request it answers" {
+  keyed = Behavior { keys: :per_click }
+  expect find(world_after(keyed, paid)) is none
+  given_up = paid + [Move.shop_timeout(a1)]
+  expect find(world_after(keyed, given_up)) is some(:shop_behind(_))
+  expect find(world_after(keyed, given_up + [deliver(:request, a2)])) is none
+}
+
+test "a reply that's out of date excuses nothing" {
+  script: List<Move> = [
+    :pay,
+    deliver(:request, a1),
+    :shop_timeout(a1),
+    deliver(:request, a2),
+    deliver(:debit, a1),
+    deliver(:bank_answer, a1),
+  ]
+  expect find(world_after(Behavior { keys: :per_click }, script[..5])) is none
+  expect find(world_after(Behavior { keys: :per_click }, script))
+    is some(:shop_behind(Charge { status: :paid, .. }))
+}
+
+test "nor does the bank's answer about another charge" {
+  script: List<Move> = [
+    :pay,
+    deliver(:request, a1),
+    :decline(a1),
+    :gateway_timeout(a1),
+    deliver(:debit, a1),
+    deliver(:bank_answer, a1),
+    deliver(:reply, a1),
+    :pay,
+    deliver(:request, b1),
+    deliver(:debit, b1),
+    lose(:bank_answer, b1),
+  ]
+  expect find(world_after(Behavior {}, script[..10])) is none
+  expect find(world_after(Behavior {}, script)) is some(:gateway_behind(Entry { number: 1, .. }))
 }
 
 test "at the end, agreement means that the shop knows just what the bank took" (

@@ -1,9 +1,25 @@
-// Builds scripts for other tests, from numbers that pick among the moves that the page offers.
+// Builds scripts for other tests, by hand or from numbers that pick among the moves that the page offers.
 import ./behavior { Behavior }
 import ./choices
-import ./moves { Move }
+import ./messages { Tag }
+import ./moves { Kind, Label, Move }
 import ./run { Run }
 import ./world { World }
+
+pub const a1 = Tag { click: 1, attempt: 1 }
+pub const a2 = Tag { click: 1, attempt: 2 }
+pub const b1 = Tag { click: 2, attempt: 1 }
+
+pub fn deliver(kind: Kind, tag: Tag) -> Move { :deliver(Label { kind, tag }) }
+
+pub fn lose(kind: Kind, tag: Tag) -> Move { :lose(Label { kind, tag }) }
+
+// The world just after these moves, all of which have to be played.
+pub fn world_after(behavior: Behavior, script: [Move]) -> World {
+  var world = World(behavior, 49.00)
+  for move in script { expect world.play(move) is not none }
+  world
+}
 
 pub fn offered(world: World) -> List<Move> {
   var moves = choices.distinct_messages(world).flat_map(message => choices.fates_of(world, message))
