@@ -1,7 +1,7 @@
 import ./behavior { Behavior }
 import ./examples { Example }
 import ./moves { Move }
-import ./scripts { a1, a2, b1, deliver, lose, run_from, world_after }
+import ./scripts { a1, a2, b1, deliver, lose, run_from, taking, world_after }
 
 fn first_of(example: Example) -> (Int, Disagreement)? {
   case = example.scenario()
@@ -32,17 +32,10 @@ test "news that's on its way is no disagreement, whether it's good or bad" (beha
   expect first_in(Run(behavior, 49.00, declined)) is none
 }
 
-const paid: List<Move> = [
-  :pay,
-  deliver(:request, a1),
-  deliver(:debit, a1),
-  deliver(:bank_answer, a1),
-]
-
 test "a reply excuses the shop only while it's awaited, whichever request it answers" {
   keyed = Behavior { keys: :per_click }
-  expect find(world_after(keyed, paid)) is none
-  given_up = paid + [Move.shop_timeout(a1)]
+  expect find(world_after(keyed, taking(a1))) is none
+  given_up = taking(a1) + [Move.shop_timeout(a1)]
   expect find(world_after(keyed, given_up)) is some(:shop_behind(_))
   expect find(world_after(keyed, given_up + [deliver(:request, a2)])) is none
 }

@@ -14,6 +14,16 @@ pub fn deliver(kind: Kind, tag: Tag) -> Move { :deliver(Label { kind, tag }) }
 
 pub fn lose(kind: Kind, tag: Tag) -> Move { :lose(Label { kind, tag }) }
 
+// A click, up to the point where the gateway has heard that it's paid and the shop hasn't.
+pub fn taking(tag: Tag) -> List<Move> {
+  [:pay, deliver(:request, tag), deliver(:debit, tag), deliver(:bank_answer, tag)]
+}
+
+// The same, for a click that's declined.
+pub fn declining(tag: Tag) -> List<Move> {
+  [:pay, deliver(:request, tag), :decline(tag), deliver(:bank_answer, tag)]
+}
+
 // The world just after these moves, all of which have to be played.
 pub fn world_after(behavior: Behavior, script: [Move]) -> World {
   var world = World(behavior, 49.00)

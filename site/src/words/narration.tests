@@ -1,7 +1,9 @@
 import ../rules/behavior { Behavior }
 import ../rules/examples { Example }
 import ../rules/moves { Move }
-import ../rules/scripts { run_from }
+import ../rules/scripts { a1, a2, b1, declining, deliver, lose, run_from, taking }
+import ./agreement { agreement_at }
+import ./names { caption }
 
 fn sentences(run: Run) -> List<Text> {
   List.filled_by(run.steps.size, index => tell(run, index + 1).sentence)
@@ -75,4 +77,97 @@ test "no timeout is told as a failure" {
   expect silent[6]
     == "The gateway gets no answer about ch_1 in time. That isn’t a failure, so it keeps the charge pending and asks the bank again."
   expect silent.has("The bank has already decided ch_1. It repeats its answer, and moves no money.")
+}
+
+// The line for the last move of `opening` and then `rest`.
+fn line_after(behavior: Behavior, opening: [Move], rest: [Move]) -> Line {
+  run = Run(behavior, 49.00, opening + rest)
+  expect run.skipped == 0
+  tell(run, opening.size + rest.size)
+}
+
+fn said(opening: [Move], rest: [Move]) -> Text { line_after(Behavior {}, opening, rest).sentence }
+
+test "a changed cart is told, and the two payments are added up" {
+  expect said([:pay], [:pay_for(64.00)])
+    == "The customer changes the cart to $64.00 and clicks Pay again. The shop sends request B1 for $64.00, with no key."
+  expect said([:pay], [:pay_for(49.00)]).starts_with("The customer clicks Pay again.")
+  expect said([:pay, :pay_for(64.00)], [:shop_timeout(a1)])
+    .ends_with("The shop sends request A2 for $49.00, with no key.")
+  expect story(:changed_cart, Behavior {})
+    .has("The bank takes $64.00 for ch_2. The customer has now paid $113.00.")
+}
+
+test "a charge that follows a declined one isn't told as a second payment" {
+  expect said(declining(a1), taking(b1)[..2])
+    == "The gateway receives B1, opens charge ch_2 and asks the bank for $49.00."
+  expect said(declining(a1), taking(b1)[..3]) == "The bank takes $49.00 for ch_2."
+}
+
+test "a timeout that comes after the result says why nothing is sent" {
+  late: List<Move> = [deliver(:final_notice, a1), :shop_timeout(a1)]
+  expect said(taking(a1), late)
+    == "The shop gets no reply to A1 in time. It already knows that the order is paid, so it sends nothing."
+  expect said(declining(a1), late)
+    == "The shop gets no reply to A1 in time. It has heard the result by another message, so it sends nothing."
+}
+
+test "the gateway is told as saying only what it knows" {
+  asking: List<Move> = [:shop_timeout(a1), deliver(:request, a2)]
+  expect line_after(Behavior { on_timeout: :ask }, taking(a1)[..3], asking) == Line {
+    sentence: "The gateway receives lookup A2, and replies that ch_1 is pending.",
+    badge: Badge { text: "looks it up", tone: :plain },
+  }
+
+  expect said(taking(a1), [:notify_again(a1)])
+    == "The gateway notifies the shop again that ch_1 is paid."
+  twice: List<Move> = [:gateway_timeout(a1), deliver(:debit, a1), deliver(:bank_answer, a1)]
+  expect said(declining(a1)[..3], twice + [deliver(:bank_answer, a1)])
+    == "The gateway hears again that ch_1 is declined, and does nothing."
+}
+
+test "a loss names where it was going, and a refusal isn't a decline" {
+  expect said(taking(a1)[..2], [lose(:debit, a1)])
+    == "The debit for ch_1 is lost on its way to the bank. Nobody is told."
+
+  refusal: List<Move> = [:pay_for(64.00), deliver(:request, b1), deliver(:reply, b1)]
+  expect line_after(
+    Behavior { keys: :per_order },
+    taking(a1)[..2] + [Move.shop_timeout(a1)],
+    refusal,
+  )
+    == Line {
+      sentence: "The shop learns that B1 was refused.",
+      badge: Badge { text: "outcome unknown", tone: :doubt },
+    }
+}
+
+test "a decline that the gateway has missed is told as a decline" {
+  run = Run(Behavior {}, 49.00, declining(a1)[..3] + [lose(:bank_answer, a1)])
+  expect agreement_at(run.at(4)).text
+    == "The bank has ch_1 as declined, but the gateway has it as pending."
+  expect caption(run.steps[2].sent[0]).detail == "ch_1 declined"
+}
+
+// The page may speak of failure only to deny it.
+const denials: List<Text> = [
+  "That doesn’t show that it failed",
+  "That isn’t a failure",
+  "doesn’t count that as a failure",
+]
+
+test "nothing is called failed, or declined or paid before the bank has said so" (
+  behavior: Behavior,
+  picks: [u8; 20],
+) {
+  run = run_from(behavior, picks)
+  for index, step in run.steps {
+    line = tell(run, index + 1)
+    var words = "{line.sentence} {line.badge.text} {agreement_at(step.after).text}"
+    for message in step.sent { words.add(" {caption(message).detail}") }
+    for denial in denials { words = words.replace(denial, "") }
+    expect not words.contains("fail")
+    expect not words.contains("decline") or step.after.bank.ledger.any(entry => not entry.is_paid)
+    expect not words.replace("unpaid", "").contains("paid") or step.after.bank.times_charged() > 0
+  }
 }
