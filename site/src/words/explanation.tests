@@ -20,7 +20,7 @@ test "an explanation is written out with its points numbered" {
     """
 }
 
-test "no step that's left out sends a request, opens a charge or moves money" (
+test "no step that's left out sends a request, opens a charge, moves money or undoes a result" (
   behavior: Behavior,
   picks: [u8; 30],
 ) {
@@ -32,5 +32,14 @@ test "no step that's left out sends a request, opens a charge or moves money" (
     after = run.at(step)
     expect after.bank == before.bank and after.gateway.charges.size == before.gateway.charges.size
     expect after.shop.requests.size == before.shop.requests.size
+    expect before.shop.charges.all(
+      known => known.status == :pending or after.shop.charges.has(known)
+    )
   }
+}
+
+test describe {
+  Behavior {}                                       => "The shop sends no idempotency key, retries after a timeout and believes whatever news came last."
+  Behavior { keys: :per_request, on_timeout: :ask } => "The shop makes a new idempotency key for every request, asks the gateway after a timeout and believes whatever news came last."
+  Behavior { keys: :per_order, on_timeout: :wait, on_news: :keep_result } => "The shop uses one idempotency key for the whole order, waits after a timeout and keeps a final result when older news arrives."
 }

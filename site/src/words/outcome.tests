@@ -3,8 +3,7 @@ import ../rules/examples { Example }
 import ../rules/messages { Tag }
 import ../rules/moves { Label, Move }
 import ../rules/run { Run }
-
-const a1 = Tag { click: 1, attempt: 1 }
+import ../rules/scripts { a1, b1, declining, lose, taking }
 
 fn told(run: Run) -> List<Text> {
   outcome = outcome_of(run.end())
@@ -77,4 +76,38 @@ test "a key gets no credit when it was the bank that stopped a second payment" {
   ]
   expect after(Behavior { keys: :per_click }, script)[3]
     == "The gateway opened 2 charges, and the bank declined 1."
+}
+
+test "a decline is the verdict only if the shop has heard of it" {
+  expect after(Behavior {}, declining(a1)) == [
+    "Not charged",
+    "The bank took nothing for an order of $49.00.",
+    "The shop knows that the payment was declined.",
+    "The shop sent only one request to charge.",
+  ]
+  unheard = declining(a1) + [lose(:reply, a1), lose(:final_notice, a1)]
+  expect after(Behavior { on_timeout: :wait }, unheard)[0] == "Not charged, shop unsure"
+  expect after(Behavior {}, declining(a1) + declining(b1))[3]
+    == "The gateway opened 2 charges, and the bank declined 2."
+}
+
+test "a declined charge is neither blamed for two payments nor counted as one of them" {
+  c1 = Tag { click: 3, attempt: 1 }
+  script = declining(a1) + taking(b1) + taking(c1) + [lose(:reply, c1), lose(:final_notice, c1)]
+  expect after(Behavior { on_timeout: :wait }, script) == [
+    "Charged twice",
+    "The bank took $98.00 for an order of $49.00.",
+    "The shop has it as paid, but knows of only 1 of the payments.",
+    "B1 and C1 came from separate clicks on Pay, and neither had a key. So the gateway took them for two payments.",
+  ]
+}
+
+test "a wrong total is put down to the refusal, and not to an earlier repeat" {
+  expect after(Behavior { keys: :per_order }, [:pay, :shop_timeout(a1), :pay_for(64.00)])[3]
+    == "B1 had the same key as A1 but another amount, so the gateway refused it."
+}
+
+test "a lookup isn't counted as a request to charge" {
+  expect after(Behavior { on_timeout: :ask }, taking(a1) + [Move.shop_timeout(a1)])[3]
+    == "The shop sent only one request to charge."
 }
