@@ -1,5 +1,5 @@
 import test_tabs { BrowserTab, css, open_tab, role }
-import ./reading { records, step, summaries, verdict }
+import ./reading { agreement, open_case, records, step, summaries, verdict }
 
 with test_tabs
 
@@ -44,4 +44,25 @@ test "Undo takes back a change, and shows where it was made" {
   tab.click("As it happened")
   tab.click("Undo")
   expect tab.is_checked("Send the charge again") and verdict(tab) == "Charged twice"
+}
+
+test "the changed exchange has the case's total, and its own first disagreement" {
+  tab = open_tab("/")
+  open_case(tab, "The double click")
+  tab.click("Case details")
+  tab.type("Order total in dollars", "19.99")
+  tab.click("Save")
+  tab.click("With a change")
+  expect not tab.is_visible("The records never disagree in this exchange.")
+  tab.click("One key for the whole order")
+  expect summaries(tab) == ["$19.99, order paid", "1 charge", "$19.99 taken"]
+  expect agreement(tab) == "The records agree."
+  expect tab.is_visible("The records never disagree in this exchange.")
+}
+
+test "another case opens as it happened, and not with a change" {
+  tab = open_tab("/")
+  tab.click("With a change")
+  open_case(tab, "The double click")
+  expect tab.is_visible(css(".builder")) and not tab.is_visible(css(".changes"))
 }

@@ -1,4 +1,4 @@
-import test_tabs { css, open_tab, role }
+import test_tabs { css, open_tab, role, wait }
 import ./reading { step }
 
 with test_tabs
@@ -15,6 +15,20 @@ test "the keys step, rewind and undo" {
   expect step(tab).starts_with("Step 5 of")
   tab.press("control+z")
   expect step(tab) == "Step 5 of 14"
+}
+
+test "the keys redo, play and pause" {
+  tab = open_tab("/")
+  tab.type("Step", "4")
+  tab.click("Deliver: Reply to A1, ch_1 paid")
+  tab.press("control+z")
+  tab.press("control+shift+z")
+  expect step(tab) == "Step 5 of 7"
+  tab.press("p")
+  wait(3s)
+  tab.press("p")
+  wait(10s)
+  expect step(tab) == "Step 6 of 7"
 }
 
 test "an arrow key does just one thing on the slider, the tabs and the radio buttons" {

@@ -67,3 +67,19 @@ test "from the shop's viewpoint, there's no sign that the bank has taken anythin
   tab.click("See only what the bank sees")
   expect summaries(tab).size == 3
 }
+
+test "the gateway can't see that its reply was lost, or what it has yet to send" {
+  tab = open_tab("/")
+  tab.type("Step", "6")
+  tab.click("See only what the gateway sees")
+
+  // It has received a request and the bank's answer, and sent a debit, a reply and two notices.
+  expect tab.count(css(".wire")) == 6 and tab.count(css(".wire.leaving")) == 4
+  expect tab.count(css(".lost")) == 0 and tab.count(css(".flag")) == 0
+  expect tab.texts(css(".deed")) == ["opens ch_1", "ch_1 paid"]
+
+  // Nor does a screen reader hear of another's step, or of one that's still to come.
+  for number in [3, 5, 7] {
+    expect tab.name_of(css("#diagram li:nth-child({number}) button")) == "Step {number}"
+  }
+}
