@@ -13,8 +13,6 @@ pub proof fn an_order_is_paid_for_at_most_once(world: World) {
   require world.shop.behavior.keys == :per_order
 
   claim world.gateway.charges.size <= 1 and world.bank.ledger.size <= 1
-
-  prove every charge in world.gateway.charges { charge.idempotency_key == some(:order) }
 }
 
 // However often it retries, a shop with one key for each click opens at most one charge for each
@@ -29,7 +27,6 @@ pub proof fn a_click_is_paid_for_at_most_once(world: World) {
   claim world.bank.times_charged() <= world.shop.clicks
 
   charges = world.gateway.charges
-  prove every charge in charges { charge.idempotency_key == some(:click(charge.origin.click)) }
   pigeonhole_in_range(charges, charge => charge.origin.click, 1, world.shop.clicks + 1)
   pigeonhole_in_range(world.bank.ledger, entry => entry.number, 0, charges.size)
 }
@@ -144,14 +141,19 @@ pub proof fn a_timeout_is_only_a_timeout(world: World, tag: Tag) {
   claim match after(world, :shop_timeout(tag)) {
     some((next, _)) => is_marked(world.shop, tag, :waiting)
       and is_marked(next.shop, tag, :timed_out)
-      and every request in world.shop.requests { request.tag == tag or next.shop.requests.has(request) }
-    none => every request in world.shop.requests { request.tag != tag or request.progress != :waiting }
+      and every request in world.shop.requests {
+        request.tag == tag or next.shop.requests.has(request)
+      }
+    none => every request in world.shop.requests {
+      request.tag != tag or request.progress != :waiting
+    }
   }
 
   claim every charge in world.gateway.charges {
     match after(world, :gateway_timeout(charge.origin)) {
       some((_, effect)) => charge.status == :pending
-        and effect.sent == [Message { tag: charge.origin, body: :debit(charge.number, charge.amount) }]
+        and effect.sent
+          == [Message { tag: charge.origin, body: :debit(charge.number, charge.amount) }]
       none => charge.status != :pending
     }
   }

@@ -1,4 +1,5 @@
-// Builds scripts for other tests, by hand or from numbers that pick among the moves that the page offers.
+// Builds scripts for other tests, by hand or from numbers that pick among the moves that the page
+// offers.
 import ./behavior { Behavior }
 import ./choices
 import ./messages { Tag }

@@ -324,8 +324,6 @@ fn World.deliver(edit self, label: Label, bank_approves: Bool) -> Effect? {
 
   prove every request in @shop.requests {
     is_rightly_marked(request, @shop.charges, @gateway.charges)
-  } by {
-    cases message.body
   }
 
   Effect { taken: message, sent }
