@@ -31,14 +31,13 @@ pub proof fn the_next_move_leaves_less_to_do(world: World) {
       prove work_left(next) < work_left(world)
     }
     :shop_timeout(_) => {
-      prove 30 * tries_left(next.shop.requests) + on_the_way(effect.sent)
-        < 30 * tries_left(world.shop.requests)
+      prove awaited(next.shop) + on_the_way(effect.sent) < awaited(world.shop)
       prove work_left(next) < work_left(world)
     }
     else => {
       prove world.shop.requests.is_empty()
       prove world.in_flight.is_empty()
-      prove 30 * tries_left(next.shop.requests) + on_the_way(next.in_flight) <= 140
+      prove awaited(next.shop) + on_the_way(next.in_flight) <= 140
       prove work_left(next) < work_left(world)
     }
   }
@@ -55,8 +54,8 @@ proof fn a_delivery_weighs_more_than_its_answer(
     and after(world, move) == some((next, effect))
     and effect.taken == message
 
-  spec saved = 30 * tries_left(world.shop.requests)
-    - 30 * tries_left(next.shop.requests)
+  spec saved = awaited(world.shop)
+    - awaited(next.shop)
     + unsettled(world.gateway.charges)
     - unsettled(next.gateway.charges)
     + weight(message)
@@ -86,12 +85,11 @@ proof fn a_delivery_weighs_more_than_its_answer(
     }
     :not_found => {
       prove next.gateway == world.gateway
-      prove 30 * tries_left(next.shop.requests) + on_the_way(effect.sent)
-        <= 30 * tries_left(world.shop.requests)
+      prove awaited(next.shop) + on_the_way(effect.sent) <= awaited(world.shop)
     }
     else => {
       prove next.gateway == world.gateway and effect.sent.is_empty()
-      prove 30 * tries_left(next.shop.requests) <= 30 * tries_left(world.shop.requests)
+      prove awaited(next.shop) <= awaited(world.shop)
     }
   }
 }
@@ -100,16 +98,20 @@ proof fn a_delivery_weighs_more_than_its_answer(
 pub spec fn work_left(world: World) -> Int {
   claim result >= 0
 
+  // The gateway's timeout adds a debit, so it's paid for in advance while nothing else can settle a
+  // charge.
   will_time_out = every message in world.in_flight {
     not will_settle(message, world.gateway.charges)
   }
 
   (if world.shop.clicks == 0 { 200 } else { 0 })
-    + 30 * tries_left(world.shop.requests)
+    + awaited(world.shop)
     + on_the_way(world.in_flight)
     + unsettled(world.gateway.charges)
     + if will_time_out { 3 } else { 0 }
 }
+
+spec fn awaited(shop: Shop) -> Int { 30 * tries_left(shop.requests) }
 
 spec fn unsettled(charges: [Charge]) -> Int {
   10 * charges.count(charge => charge.status == :pending)
@@ -125,6 +127,7 @@ spec fn weight(message: Message) -> Int {
   }
 }
 
+// Whether it's part of asking the bank about a charge that's still pending.
 spec fn will_settle(message: Message, charges: [Charge]) -> Bool {
   match message.body {
     :debit(number, _) | :bank_answer(Entry { number, .. }) =>
