@@ -159,6 +159,18 @@ pub proof fn a_timeout_is_only_a_timeout(world: World, tag: Tag) {
   }
 }
 
+// So what the shop's own claims say about its retries is true of the network too.
+pub proof fn the_shop_sends_just_the_requests_that_it_records(world: World, move: Move) {
+  require move.actor() == some(:shop)
+
+  claim if after(world, move) is some((next, effect)) {
+    next.shop.requests.size == world.shop.requests.size + effect.sent.size
+      and every i, message in effect.sent {
+        message.tag == next.shop.requests[world.shop.requests.size + i].tag
+      }
+  }
+}
+
 pub proof fn notifying_again_sends_the_record_as_it_stands(world: World) {
   claim every charge in world.gateway.charges {
     after(world, :notify_again(charge.origin)) is some((next, effect))
