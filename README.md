@@ -8,28 +8,39 @@ A web page for showing a merchant how one order became two charges. It steps thr
 ## Using it
 
 1. **Build the exchange.** Open one of six examples, or a new exchange. At any step, choose what happens next: deliver or lose a message, time out, decline the card, click Pay again or change the cart. The rest plays out with nothing more going wrong. *Case details* sets the total and how the shop behaved.
-2. **Step through it,** with the buttons, the slider or the arrow keys. The eye beside a party hides what that party can't see.
+2. **Step through it,** with the buttons, the slider or the arrow keys. The eye beside a party hides, in the columns and the diagram, what that party can't see.
 3. **Rewind to the first disagreement, and change the shop:** its idempotency keys, what it does after a timeout, and how it treats old news. Each choice shows how it would end.
 4. **Read both outcomes** as numbered points, and copy or print them. *Copy link* gives an address that holds the whole case.
 
 ## The rules, and what's proved
 
-These are proved for every order of deliveries, losses, timeouts and clicks.
+These are proved for every order of deliveries, losses, timeouts and clicks, and for every step of a replay.
 
 - **Requests with the same key create at most one charge.** The gateway answers a repeat with the first charge, and refuses it if the amount differs. A request with a new key, or with none, creates exactly one.
-- **A party's records change only through its own actions and the messages that reach it.** Given the same records and the same message, it ends up with the same records, whatever the others know. A lost message changes nobody's.
-- **A timeout never counts as proof of failure.** It changes nobody's record of a charge, and can't make the shop call its order declined.
-- Nobody records a charge as paid or declined unless that's what the bank did.
-- A shop with one key for the whole order never has its customer charged twice.
-- A shop that keeps final results never loses one to older news.
+  - A shop with one key for the whole order never has its customer charged twice.
+  - A shop with one key for each click opens at most one charge for each click, so there are never more payments than clicks.
+  - Every retry, after a timeout or after a lookup that finds nothing, is for the total that the cart had at its click. So is any charge that it opens.
+- **A party knows only its own actions and the messages that reach it.** Given the same records and the same message, it ends up with the same records and sends the same messages, whatever the others know.
+  - The network alters no message and makes none up. A lost message changes nobody's records.
+  - Nobody records a charge as paid or declined unless that's what the bank did, and the shop never has a result before the gateway does.
+  - Each message that arrives is acted on, and any answer to it is sent. A refusal that reaches the shop is recorded as one.
+  - A shop that keeps final results never loses one to older news.
+- **A timeout never counts as proof of failure.** It changes nobody's record of a charge, and can't make the shop call its order declined or unpaid.
+  - If the shop calls its order declined, no money has been taken, no charge is pending, and no request on its way can open one. That lasts until another click, or until the shop lets old news overwrite the decline.
+  - The shop tries again just when its behavior says to, with that behavior's key, and sends at most four requests for a click.
+- Every exchange comes to an end, with nothing in flight, pending at the gateway or awaited.
+- The verdict is "Charged twice" when the bank has taken two payments. It's a plain "Charged once" just when there's one, for the order's total, and the shop has it as paid.
+- A disagreement that's reported is a real difference, and the step that's found for the rewind is the first that has one. Leaving out declined charges, a second charge or one for the wrong total always counts. So does any difference that's left at the end.
+- Each column is made from its own party's records alone.
 
-The rest is only tested:
+The proofs stop at plain values, and say nothing of a call that panics. The rest is only tested:
 
-- An order that the shop calls declined has had no money taken for it by any request, and every exchange comes to an end. Generated exchanges check both.
-- Which key and amount the shop puts on a request (apart from the order's key), and when it retries.
-- That each answer, such as a refusal, is put on the network and gets to the shop.
-- Finding the first disagreement, the verdict, the totals and every sentence.
-- All that's drawn, and undo, saving and links. Page tests read these back and compare them with answers worked out by hand.
+- Which differences in the middle of an exchange are excused as lag, and which disagreement is named when there are several.
+- That a replay has the case's total and plays its script's moves in order, and that the page offers every move that can happen. Generated exchanges check both.
+- The shop's word for an order that's still open (waiting, unknown or pending), the other verdicts' wording, the sums of money, and every sentence and label.
+- All that's drawn, including what the eye hides, and undo, saving and links. Page tests read these back and compare them with answers worked out by hand.
+
+No rule relies on a check at run time. A case from a link or from storage is checked against the limits on its total, title and length as it's read.
 
 ## What the brief left open
 
@@ -47,10 +58,12 @@ The rest is only tested:
 
 | In site/src | What it has |
 |-|-|
-| rules/ | The three parties, the network (world.stet), replays and disagreements. All the claims are here |
-| words/ | Plain functions that turn records and steps into sentences |
+| rules/ | The three parties, the network (world.stet), replays and disagreements, with their claims. promises.stet has the rules that follow from those, and ending.stet the proof that an exchange ends |
+| words/ | Plain functions that turn records and steps into sentences. The verdict's claims and the columns' are here |
 | desk.stet, keeping.stet, commands.stet | The page's state, where it's saved, and its shortcuts |
 | views/ | The views, each with its own style sheet |
+
+proofs/found has the proofs that took a long search. `stet prove` keeps it up to date, so commit what it changes.
 
 It uses Stet's look, icons, tabs, menus, dialogs, toasts, tooltips, shortcuts and extra/undo. It leaves out these parts:
 
