@@ -40,8 +40,8 @@ pub fn offered(world: World) -> List<Move> {
 }
 
 // Generated numbers tend to be small, so each one is stirred by its place.
-pub fn script_from(behavior: Behavior, picks: [u8]) -> List<Move> {
-  var world = World(behavior, 49.00), script = List<Move>()
+pub fn script_from(behavior: Behavior, picks: [u8], opening: [Move] = []) -> List<Move> {
+  var world = world_after(behavior, opening), script: List<Move> = copy opening
   for at, pick in picks {
     moves = offered(world)
     if moves.is_empty() { break }
