@@ -1,8 +1,8 @@
 // Plays a script against one shop, and keeps the world as it was after each step.
 import ./behavior { Behavior }
-import ./messages { Message }
+import ./messages { Message, Tag }
 import ./money { Amount }
-import ./moves { Move }
+import ./moves { Label, Move }
 import ./world { Effect, World, after, the_next_move_leaves_less_to_do, work_left }
 
 pub data Step { move: Move, taken: Message?, sent: List<Message>, after: World }
@@ -17,25 +17,36 @@ pub type Run { start: World, pub readonly steps: List<Step>, pub readonly skippe
   }
 
 // After the script, the exchange goes on to its end with nothing more going wrong. So every run has
-// an outcome, however little of it has been written.
-pub fn Run.new(behavior: Behavior, total: Amount, script: [Move]) -> Run {
+// an outcome, however little of it has been written. But a decline that had nothing to act on is
+// still owed, as is one for each request in `declined`, and happens if its debit turns up.
+pub fn Run.new(behavior: Behavior, total: Amount, script: [Move], declined: [Tag] = []) -> Run {
   claim result.at(0) == World(behavior, total)
   claim result.end().is_over()
   claim terminates
 
   var run = Run { start: World(behavior, total), steps: [], skipped: 0 }
+  var owed = List<Move>()
   for move in script {
-    if not run.add(move) { run.skipped += 1 }
+    if run.add(move) { continue }
+    run.skipped += 1
+    if move is :decline(_) { owed.push(move) }
   }
 
-  while run.end().next_by_itself() is some(move) {
-    decreases work_left(run.end())
+  owed += declined.map(tag => Move.decline(tag))
+  while run.end().next_by_itself() is some(usual) {
+    decreases (owed.size, work_left(run.end()))
 
     proof the_next_move_leaves_less_to_do(run.end())
-    if not run.add(move) { panic("the next move by itself can always be played") }
+    at = owed.find_where(mishap => spoils(mishap, usual))
+    move = if at is some(index) { owed.remove(index) } else { usual }
+    if not run.add(move) { panic("the next move by itself can be played, or spoiled") }
   }
 
   run
+}
+
+fn spoils(mishap: Move, usual: Move) -> Bool {
+  mishap is :decline(tag) and usual == :deliver(Label { kind: :debit, tag })
 }
 
 fn Run.add(edit self, move: Move) -> Bool {

@@ -1,9 +1,11 @@
 // All that someone enters about a case. Everything else on the page is worked out from it.
 import json { Json }
 import ./behavior { Behavior }
+import ./messages { Charge, Tag }
 import ./money { Amount }
 import ./moves { Move }
 import ./run { Run }
+import ./shop { max_attempts }
 
 // A script comes from a link too, so this keeps a made-up one from freezing the page.
 pub const max_moves = 150
@@ -24,17 +26,36 @@ pub data Scenario {
 pub Scenario is Json
 
 // Plays the same script against a shop that behaves in this way from the very first request.
-pub fn Scenario.run_with(self, behavior: Behavior) -> Run { Run(behavior, @total, @script) }
+pub fn Scenario.run_with(self, behavior: Behavior) -> Run {
+  original = Run(@behavior, @total, @script)
+  if behavior == @behavior { return original }
+  Run(behavior, @total, @script, declined: hopeless_tries(original.end().gateway.charges))
+}
+
+// If the bank had nothing but declines for a click, it would have declined any other try for it.
+fn hopeless_tries(charges: [Charge]) -> List<Tag> {
+  var tries = List<Tag>()
+  for click in Set.of(charges.map(charge => charge.origin.click)) {
+    if charges.all(charge => charge.origin.click != click or charge.status == :declined) {
+      for attempt in 1..=max_attempts { tries.push(Tag { click, attempt }) }
+    }
+  }
+
+  tries
+}
 
 pub fn Scenario.change_to(edit self, behavior: Behavior) {
   @changed = if behavior == @behavior { none } else { behavior }
 }
 
 // The moves that this shop gives no cause for are dropped. Otherwise they'd be out of sight in the
-// exchange as it happened, and still turn up in the changed one.
+// exchange as it happened, and still turn up in the changed one. A decline that now comes after the
+// script's end is written into it, so far as there's room.
 pub fn Scenario.set_behavior(edit self, behavior: Behavior) {
   run = @run_with(behavior)
-  @script = run.steps[..@script.size - run.skipped].map(step => step.move)
+  last_mishap = run.steps.find_last_where(step => step.move is :decline(_)) else -1
+  kept = max(@script.size - run.skipped, last_mishap + 1)
+  @script = run.steps[..min(kept, max_moves)].map(step => step.move)
   @behavior = behavior
   if @changed == behavior { @changed = none }
 }
