@@ -21,6 +21,15 @@ test "a card that was declined is declined for a shop that asks first too" {
   }
 }
 
+test "the lost reply to a lookup is lost again when the lookup becomes a retry" {
+  script = second_try() + [lose(:reply, a2)]
+  case = Scenario { title: "", behavior: Behavior { on_timeout: :ask }, script }
+  for run in replays(case, Behavior { on_timeout: :retry }) {
+    moves = run.steps.map(step => step.move)
+    expect moves.has(lose(:reply, a2)) and not moves.has(deliver(:reply, a2))
+  }
+}
+
 // Shops differ most after a timeout, so every generated case has one.
 fn case_from(behavior: Behavior, picks: [u8; 10]) -> Scenario {
   var opening: List<Move> = [:pay, :shop_timeout(a1)]
