@@ -65,3 +65,24 @@ test "no change to the shop changes what the bank says of the card" (
     }
   }
 }
+
+test "a change to the shop loses what never arrived, and nothing that wasn't lost" (
+  behavior: Behavior,
+  picks: [u8; 10],
+) {
+  case = case_from(behavior, picks)
+  happened = case.run_with(behavior).steps.map(step => step.move)
+  for run in with_every_shop(case) {
+    for step in run.steps {
+      if step.move is :deliver(label) and happened.has(:lose(label)) {
+        expect happened.has(step.move)
+          or (label.kind == :debit and happened.has(:decline(label.tag)))
+      }
+
+      if step.move is :lose(_) {
+        expect run.steps.count(other => other.move == step.move)
+          <= happened.count(move => move == step.move)
+      }
+    }
+  }
+}
