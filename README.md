@@ -46,7 +46,7 @@ No rule relies on a check at run time. A case from a link or from storage is che
 
 - **A disagreement** is two records of a charge that differ, when no awaited reply is on its way to set them right. One party always hears first, so ordinary lag doesn't count. A second charge for the order counts too, and so does one for the wrong total.
 - **A change applies from step 1,** and not from the step that was rewound to, since a key helps only if the first request has it.
-- **A replay matches messages by name.** If the reply to A2, the second try after the first click, was lost, it's lost again whether A2 is now a retry or a lookup. A step with nothing to act on is skipped. A message that the original never had at that point waits until the steps that were built have all played.
+- **A replay matches messages by name.** If the reply to A2, the second try after the first click, was lost, it's lost again whether A2 is now a retry or a lookup. A step with nothing to act on is skipped, but a loss or a decline still happens if its message turns up later. A message that the original never had at that point waits until the steps that were built have all played.
 - **A change to the shop doesn't change the card.** A request gets the same answer from the bank in both versions. One that opens a charge only after the change is declined if the bank had nothing but declines for its click, and is paid otherwise.
 - **The shop has no setting that calls a timeout a failure.** It says "outcome unknown". It can still retry without a key, which is how most of the examples go wrong.
 - **A shop that believes whatever came last can forget a decline,** just as it can forget a payment. If it then times out and retries with no key or a new one, the card can be charged after the order was shown as declined.

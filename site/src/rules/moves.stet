@@ -47,3 +47,12 @@ pub fn Move.actor(self) -> Party? {
     :lose(_) => none
   }
 }
+
+// The delivery that a loss or a decline takes the place of.
+pub fn Move.spoils(self) -> Move? {
+  match self {
+    :lose(label) => some(:deliver(label))
+    :decline(tag) => some(:deliver(Label { kind: :debit, tag }))
+    else => none
+  }
+}

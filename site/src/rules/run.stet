@@ -2,7 +2,7 @@
 import ./behavior { Behavior }
 import ./messages { Message, Tag }
 import ./money { Amount }
-import ./moves { Label, Move }
+import ./moves { Move }
 import ./world { Effect, World, after, the_next_move_leaves_less_to_do, work_left }
 
 pub data Step { move: Move, taken: Message?, sent: List<Message>, after: World }
@@ -17,8 +17,9 @@ pub type Run { start: World, pub readonly steps: List<Step>, pub readonly skippe
   }
 
 // After the script, the exchange goes on to its end with nothing more going wrong. So every run has
-// an outcome, however little of it has been written. But a decline that had nothing to act on is
-// still owed, as is one for each request in `declined`, and happens if its debit turns up.
+// an outcome, however little of it has been written. But a loss or a decline that had nothing to
+// act on is still owed, as is a decline for each request in `declined`, and happens if its message
+// turns up.
 pub fn Run.new(behavior: Behavior, total: Amount, script: [Move], declined: [Tag] = []) -> Run {
   claim result.at(0) == World(behavior, total)
   claim result.end().is_over()
@@ -29,7 +30,7 @@ pub fn Run.new(behavior: Behavior, total: Amount, script: [Move], declined: [Tag
   for move in script {
     if run.add(move) { continue }
     run.skipped += 1
-    if move is :decline(_) { owed.push(move) }
+    if move.spoils() is not none { owed.push(move) }
   }
 
   owed += declined.map(tag => Move.decline(tag))
@@ -37,16 +38,12 @@ pub fn Run.new(behavior: Behavior, total: Amount, script: [Move], declined: [Tag
     decreases (owed.size, work_left(run.end()))
 
     proof the_next_move_leaves_less_to_do(run.end())
-    at = owed.find_where(mishap => spoils(mishap, usual))
+    at = owed.find_where(mishap => mishap.spoils() == usual)
     move = if at is some(index) { owed.remove(index) } else { usual }
     if not run.add(move) { panic("the next move by itself can be played, or spoiled") }
   }
 
   run
-}
-
-fn spoils(mishap: Move, usual: Move) -> Bool {
-  mishap is :decline(tag) and usual == :deliver(Label { kind: :debit, tag })
 }
 
 fn Run.add(edit self, move: Move) -> Bool {

@@ -49,11 +49,11 @@ pub fn Scenario.change_to(edit self, behavior: Behavior) {
 }
 
 // The moves that this shop gives no cause for are dropped. Otherwise they'd be out of sight in the
-// exchange as it happened, and still turn up in the changed one. A decline that now comes after the
-// script's end is written into it, so far as there's room.
+// exchange as it happened, and still turn up in the changed one. A loss or a decline that now comes
+// after the script's end is written into it, so far as there's room.
 pub fn Scenario.set_behavior(edit self, behavior: Behavior) {
   run = @run_with(behavior)
-  last_mishap = run.steps.find_last_where(step => step.move is :decline(_)) else -1
+  last_mishap = run.steps.find_last_where(step => step.move.spoils() is not none) else -1
   kept = max(@script.size - run.skipped, last_mishap + 1)
   @script = run.steps[..min(kept, max_moves)].map(step => step.move)
   @behavior = behavior
