@@ -112,6 +112,22 @@ test "a timeout that comes after the result says why nothing is sent" {
     == "The shop gets no reply to A1 in time. It has heard the result by another message, so it sends nothing."
 }
 
+test "the first try's decline isn't told as the result of a second that has timed out" {
+  script: List<Move> = [
+    :shop_timeout(a1),
+    deliver(:request, a1),
+    :decline(a1),
+    deliver(:bank_answer, a1),
+    deliver(:reply, a1),
+    deliver(:request, a2),
+    deliver(:debit, a2),
+    :shop_timeout(a2),
+  ]
+  expect said([:pay], script[..7]) == "The bank takes $49.00 for ch_2."
+  expect said([:pay], script)
+    == "The shop gets no reply to A2 in time. It has heard that one try for this click was declined, so it sends nothing, though it doesn’t know how they all ended."
+}
+
 test "the gateway is told as saying only what it knows" {
   asking: List<Move> = [:shop_timeout(a1), deliver(:request, a2)]
   expect line_after(Behavior { on_timeout: :ask }, taking(a1)[..3], asking) == Line {
