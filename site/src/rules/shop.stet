@@ -157,9 +157,14 @@ pub fn Shop.time_out(edit self, tag: Tag) -> List<Message> {
 pub fn Shop.reason_to_stop(self, tag: Tag) -> Stop? {
   claim (result is none) == @may_go_on(tag)
   claim (result == some(:order_paid)) == @charges.any(charge => charge.status == :paid)
-  claim if result == some(:has_result) {
+
+  // The shop has a click's result only when messages have told it how every try ended.
+  spec has_a_decline =
     @charges.any(charge => charge.origin.click == tag.click and charge.status == :declined)
-  }
+  spec has_heard_all = @charges.all(
+    charge => charge.origin.click != tag.click or charge.status != :pending
+  ) and @requests.all(request => request.tag.click != tag.click or not @is_in_doubt(request))
+  claim (result == some(:has_result)) == (@belief() != :paid and has_a_decline and has_heard_all)
 
   if @belief() == :paid { return some(:order_paid) }
   if @charges.any(charge => charge.origin.click == tag.click and charge.status != :pending) {
