@@ -22,7 +22,7 @@ pub data Request {
 pub type Belief = unpaid | waiting | unknown | pending | paid | declined
 
 // Why the shop sends nothing more for a click.
-pub type Stop = order_paid | has_result | out_of_attempts
+pub type Stop = order_paid | has_result | one_try_declined | out_of_attempts
 
 pub type Shop {
   pub readonly behavior: Behavior,
@@ -165,10 +165,14 @@ pub fn Shop.reason_to_stop(self, tag: Tag) -> Stop? {
     charge => charge.origin.click != tag.click or charge.status != :pending
   ) and @requests.all(request => request.tag.click != tag.click or not @is_in_doubt(request))
   claim (result == some(:has_result)) == (@belief() != :paid and has_a_decline and has_heard_all)
+  claim (result == some(:one_try_declined))
+    == (@belief() != :paid and has_a_decline and not has_heard_all)
 
   if @belief() == :paid { return some(:order_paid) }
   if @charges.any(charge => charge.origin.click == tag.click and charge.status != :pending) {
-    return some(:has_result)
+    is_open = @charges.any(charge => charge.origin.click == tag.click and charge.status == :pending)
+      or @requests.any(request => request.tag.click == tag.click and @is_in_doubt(request))
+    return some(if is_open { :one_try_declined } else { :has_result })
   }
 
   if tag.attempt >= max_attempts { some(:out_of_attempts) } else { none }
