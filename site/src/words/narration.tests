@@ -142,6 +142,13 @@ test "the gateway is told as saying only what it knows" {
     == "The gateway hears again that ch_1 is declined, and does nothing."
 }
 
+test "a lookup that finds nothing doesn't deny the charge from an earlier click" {
+  b2 = Tag { click: 2, attempt: 2 }
+  asking: List<Move> = [:pay, :shop_timeout(b1), deliver(:request, b2), deliver(:reply, b2)]
+  expect line_after(Behavior { on_timeout: :ask }, taking(a1), asking).sentence
+    == "The shop hears that the gateway had no charge for that click when it asked, and sends request B3 for $49.00, with no key."
+}
+
 test "a loss names where it was going, and a refusal isn't a decline" {
   expect said(taking(a1)[..2], [lose(:debit, a1)])
     == "The debit for ch_1 is lost on its way to the bank. Nobody is told."
