@@ -1,7 +1,7 @@
-import ../rules/behavior { Behavior }
+import ../rules/behavior { Behavior, Keys }
 import ../rules/examples { Example }
 import ../rules/moves { Move }
-import ../rules/scripts { a1, a2, b1, declining, deliver, lose, run_from, taking }
+import ../rules/scripts { a1, a2, b1, declining, deliver, lose, run_from, script_from, taking }
 import ./agreement { agreement_at }
 import ./names { caption }
 
@@ -192,5 +192,24 @@ test "nothing is called failed, or declined or paid before the bank has said so"
     expect not words.contains("fail")
     expect not words.contains("decline") or step.after.bank.ledger.any(entry => not entry.is_paid)
     expect not words.replace("unpaid", "").contains("paid") or step.after.bank.times_charged() > 0
+  }
+}
+
+test "the gateway is said to have no charge only so far as that's true" (
+  keys: Keys,
+  picks: [u8; 20],
+) {
+  behavior = Behavior { keys, on_timeout: :ask }
+  opening = taking(a1) + [Move.pay, :shop_timeout(b1)]
+  run = Run(behavior, 49.00, script_from(behavior, picks, opening: opening))
+  for index, step in run.steps {
+    sentence = tell(run, index + 1).sentence
+    if not sentence.contains("no charge") { continue }
+    tag = message_of(step).tag
+    asked = run.steps.first_where(other => other.move == deliver(:request, tag))
+      else panic("the gateway was asked")
+    expect asked.after.gateway.charges.all(
+      charge => sentence.contains("no charge for that click") and charge.origin.click != tag.click
+    )
   }
 }
