@@ -104,7 +104,7 @@ fn arrival(before: World, step: Step, message: Message) -> Line {
       response = step.sent.first().map(request => request_in_full(request)) else "nothing more"
       at_shop(
         shop,
-        "The shop hears that the gateway had no charge when it asked, and sends {response}.",
+        "The shop hears that the gateway had no charge for that click when it asked, and sends {response}.",
       )
     }
   }

@@ -59,7 +59,7 @@ test "a lookup that overtakes its request is told as that, and a new key is name
   expect story(:slow_request, Behavior { on_timeout: :ask, keys: :per_request })[1..6] == [
     "The shop gets no reply to A1 in time. That doesn’t show that it failed. The shop sends lookup A2 to ask the gateway what happened.",
     "The gateway receives lookup A2, and replies that it has no charge for that click.",
-    "The shop hears that the gateway had no charge when it asked, and sends request A3 for $49.00, with key_A3.",
+    "The shop hears that the gateway had no charge for that click when it asked, and sends request A3 for $49.00, with key_A3.",
     "The gateway receives A1, opens charge ch_1 and asks the bank for $49.00.",
     "The gateway receives A3. Its key, key_A3, is new, so nothing marks it as a repeat. The gateway opens another charge, ch_2.",
   ]
