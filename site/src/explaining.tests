@@ -1,5 +1,9 @@
 import test_tabs { BrowserTab, css, open_tab }
 import ./reading { sentence, step }
+import ./rules/behavior { Behavior }
+import ./rules/link
+import ./rules/scenario { Scenario }
+import ./rules/scripts { a1, deliver }
 
 with test_tabs
 
@@ -23,6 +27,22 @@ test "both outcomes are explained, and what differs between them is marked" {
   expect tab.texts(css(".original li:nth-child(8) .point"))
     == ["The bank takes $49.00 for ch_2. The customer has now paid $98.00."]
   expect tab.count(css("li:nth-child(4) .parting")) == 2
+}
+
+test "a step that happens in both isn't marked, though only one explanation lists it" {
+  case = Scenario {
+    title: "A slow bank",
+    behavior: Behavior { on_timeout: :wait },
+    changed: Behavior { on_timeout: :retry },
+    script: [:pay, deliver(:request, a1), deliver(:early_notice, a1), :shop_timeout(a1)],
+  }
+
+  tab = open_tab("/#{link.write(case)}")
+  tab.click("Both outcomes")
+  learning = "The gateway learns that ch_1 is paid. It sends the shop a reply and a notification."
+  expect tab.texts(css(".original .point")).has(learning)
+  expect not tab.texts(css(".changed .point")).has(learning)
+  expect tab.texts(css(".original .differs button")) == ["step 4"]
 }
 
 test "a point leads to its step, in its own version" {
