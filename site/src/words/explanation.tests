@@ -38,6 +38,20 @@ test "no step that's left out sends a request, opens a charge, moves money or un
   }
 }
 
+test "two outcomes are compared by all that happens in them, listed or not" (
+  behavior: Behavior,
+  picks: [u8; 12],
+  other_picks: [u8; 12],
+) {
+  (run, other) = (run_from(behavior, picks), run_from(behavior, other_picks))
+  explanation = explain(run)
+  told = List.filled_by(run.steps.size, index => tell(run, index + 1).sentence)
+  for step in 1..=other.steps.size {
+    sentence = tell(other, step).sentence
+    expect explanation.says(sentence) == told.has(sentence)
+  }
+}
+
 test describe {
   Behavior {}                                       => "The shop sends no idempotency key, retries after a timeout and believes whatever news came last."
   Behavior { keys: :per_request, on_timeout: :ask } => "The shop makes a new idempotency key for every request, asks the gateway after a timeout and believes whatever news came last."
