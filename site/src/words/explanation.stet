@@ -9,11 +9,12 @@ import ./outcome { Outcome, outcome_of }
 // `disagreement` is given at the step where the records first part.
 pub data Point { step: Int, sentence: Text, disagreement: Text? }
 
-pub data Explanation { shop: Text, points: List<Point>, outcome: Outcome }
+// `routine` has the sentences of the steps that are left out of the points.
+pub data Explanation { shop: Text, points: List<Point>, routine: List<Text>, outcome: Outcome }
 
 pub fn explain(run: Run) -> Explanation {
   first = disagreement.first_in(run)
-  var points = List<Point>()
+  var points = List<Point>(), routine = List<Text>()
   for step in 1..=run.steps.size {
     line = tell(run, step)
     if first == step {
@@ -22,16 +23,24 @@ pub fn explain(run: Run) -> Explanation {
         sentence: line.sentence,
         disagreement: agreement_at(run.at(step)).text,
       })
-    } else if not line.is_routine {
+    } else if line.is_routine {
+      routine.push(line.sentence)
+    } else {
       points.push(Point { step, sentence: line.sentence, disagreement: none })
     }
   }
 
-  Explanation { shop: describe(run.end().shop.behavior), points, outcome: outcome_of(run.end()) }
+  Explanation {
+    shop: describe(run.end().shop.behavior),
+    points,
+    routine,
+    outcome: outcome_of(run.end()),
+  }
 }
 
+// Whether this happens in the run, even if it's too routine to be listed.
 pub fn Explanation.says(self, sentence: Str) -> Bool {
-  @points.any(point => point.sentence == sentence)
+  @points.any(point => point.sentence == sentence) or @routine.has(sentence)
 }
 
 // As plain text, to paste into a ticket.
