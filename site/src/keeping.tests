@@ -1,5 +1,5 @@
 import test_tabs { css, open_tab }
-import ./reading { open_case, title, verdict }
+import ./reading { open_case, rename, title, verdict }
 
 with test_tabs
 
@@ -50,4 +50,32 @@ test "a damaged link says so, and damaged storage is passed over" {
   expect tab.is_visible("That link is damaged, so its case wasn’t opened.")
   tab.store(:local, "case", "nonsense")
   expect title(open_tab("/")) == "The lost reply"
+}
+
+test "a tab that was opened at the bare address keeps its case when another tab is edited" {
+  yesterday = open_tab("/")
+  open_case(yesterday, "The double click")
+  yesterday.close()
+  first = open_tab("/")
+  open_case(open_tab("/"), "The silent bank")
+  first.reload()
+  expect title(first) == "The double click"
+}
+
+test "so does a tab that a damaged link was pasted into" {
+  first = open_tab("/")
+  open_case(first, "The double click")
+  first.visit("/#eyJ0aXRsZ")
+  open_case(open_tab("/"), "The silent bank")
+  first.reload()
+  expect title(first) == "The double click"
+}
+
+test "a case that's replaced by an example can be got back, even after a reload" {
+  tab = open_tab("/")
+  rename(tab, "Order 1042")
+  open_case(tab, "The double click")
+  tab.reload()
+  tab.back()
+  expect title(tab) == "Order 1042"
 }

@@ -21,3 +21,9 @@ pub fn open_case(tab: BrowserTab, name: Str) {
   tab.click("Open a case")
   tab.click(role(:menuitem, name))
 }
+
+pub fn rename(tab: BrowserTab, name: Str) {
+  tab.click("Case details")
+  tab.type("Title", name)
+  tab.click("Save")
+}
