@@ -79,3 +79,32 @@ test "a case that's replaced by an example can be got back, even after a reload"
   tab.back()
   expect title(tab) == "Order 1042"
 }
+
+type Deed = rename | open_example | paste_link | paste_damaged_link | edit_elsewhere | reload
+
+test "a tab's address always holds its case, and Back reaches each one that it has left" (
+  deeds: [Deed; 6],
+) {
+  (tab, other) = (open_tab("/"), open_tab("/"))
+  var shown = "The lost reply", left = List<Text>()
+  for index, deed in deeds {
+    example = Example.all[index + 1]
+    match deed {
+      :rename => rename(tab, "Order {index}")
+      :open_example => open_case(tab, example.title)
+      :paste_link => tab.visit("/#{link.write(example.scenario())}")
+      :paste_damaged_link => tab.visit("/#eyJ0aXRsZ")
+      :edit_elsewhere => rename(other, "Another order {index}")
+      :reload => tab.reload()
+    }
+
+    if deed == :rename { shown = "Order {index}" }
+    if deed is :open_example | :paste_link { left.push(replace(edit shown, example.title)) }
+    expect title(tab) == shown
+    expect link.parse(tab.address().cut('#').1 else "")?.title == shown
+  }
+
+  for earlier in reverse left {
+    while title(tab) != earlier { tab.back() }
+  }
+}
