@@ -98,23 +98,33 @@ pub fn set_details(title: Title, total: Amount, behavior: Behavior) {
   revise(revised)
 }
 
-// An exchange opens at its end, to show how it came out, unless it has yet to be built.
 pub fn open(opened: Scenario) {
+  if opened != @case { keeping.go_on_to(opened) }
+  switch_to(opened)
+}
+
+// An exchange opens at its end, to show how it came out, unless it has yet to be built.
+fn switch_to(opened: Scenario) {
   revise(opened)
   @sheet = :original
   @chosen_position = if opened.script.is_empty() { 1 } else { none }
 }
 
-// A link that's pasted into a tab that is already open changes only the address.
+// A link that's pasted into a tab that is already open changes only the address. An address with no
+// case in it is given this tab's, or a reload would bring another tab's in its place.
 task follow_links {
   restart on router.url
 
-  if router.fragment().is_empty() { return }
-  match link.parse(router.fragment()) {
-    some(linked) => if linked != @case { open(linked) }
-    none =>
-      toasts.show("That link is damaged, so its case wasn’t opened.", kind: :error, duration: 0s)
+  if link.parse(router.fragment()) is some(linked) {
+    if linked != @case { switch_to(linked) }
+    return
   }
+
+  if not router.fragment().is_empty() {
+    toasts.show("That link is damaged, so its case wasn’t opened.", kind: :error, duration: 0s)
+  }
+
+  keeping.put_in_address(@case)
 }
 
 fn revise(revised: Scenario) {

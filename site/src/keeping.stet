@@ -16,3 +16,6 @@ pub fn keep(case: Scenario) {
 }
 
 pub fn put_in_address(case: Scenario) { router.replace("#{link.write(case)}") }
+
+// Leaves the case that's open in the tab's history, where Back finds it even after a reload.
+pub fn go_on_to(case: Scenario) { router.step("#{link.write(case)}") }

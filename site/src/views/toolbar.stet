@@ -4,7 +4,6 @@ import icons { Icon }
 import widgets/menus
 import widgets/toasts
 import ../desk
-import ../keeping
 import ../rules/examples { Example }
 import ./help { HelpDialog }
 
@@ -51,7 +50,6 @@ pub view Toolbar() {
 action copy_link() {
   skip if running
 
-  keeping.put_in_address(desk.case)
   if await Clipboard.write(window.location.href) {
     toasts.show("The link is copied. It holds this whole case.", kind: :success)
   } else {
