@@ -1,4 +1,4 @@
-import test_tabs { css, open_tab }
+import test_tabs { css, open_tab, role }
 import ./reading { open_case, rename, title, verdict }
 
 with test_tabs
@@ -82,9 +82,8 @@ test "a case that's replaced by an example can be got back, even after a reload"
 
 type Deed = rename | open_example | paste_link | paste_damaged_link | edit_elsewhere | reload
 
-test "a tab's address always holds its case, and Back reaches each one that it has left" (
-  deeds: [Deed; 6],
-) {
+test "a tab's address always holds its case, and Back reaches each one that it has left" {
+  deeds = [Deed.all[each(0..Deed.all.size)], Deed.all[each(0..Deed.all.size)]]
   (tab, other) = (open_tab("/"), open_tab("/"))
   var shown = "The lost reply", left = List<Text>()
   for index, deed in deeds {
@@ -106,5 +105,18 @@ test "a tab's address always holds its case, and Back reaches each one that it h
 
   for earlier in reverse left {
     while title(tab) != earlier { tab.back() }
+  }
+}
+
+test "examples that are opened one after another from the keyboard are each a step back" {
+  tab = open_tab("/")
+  for name in ["The double click", "The silent bank"] {
+    tab.press_in("Open a case", "enter")
+    tab.press_in(role(:menuitem, name), "enter")
+  }
+
+  for name in ["The double click", "The lost reply"] {
+    tab.back()
+    expect title(tab) == name
   }
 }
