@@ -74,3 +74,13 @@ test "details that are unfinished or canceled change nothing" {
   tab.click("Save")
   expect title(tab) == "Untitled case"
 }
+
+test "one case's details aren't saved over another that Back has brought up" {
+  tab = open_tab("/")
+  open_case(tab, "The double click")
+  tab.click("Case details")
+  tab.back()
+  if tab.is_visible("Save") { tab.click("Save") }
+  expect title(tab) == "The lost reply"
+  expect records(tab, "gateway") == ["ch_1 $49.00, no key paid", "ch_2 $49.00, no key paid"]
+}

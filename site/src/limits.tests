@@ -18,10 +18,14 @@ test "every version fits a phone, with the largest total and a long title" {
   }
 }
 
-test "an exchange stops growing at its limit, and says so" {
+fn long_script(size: Int) -> List<Move> {
   a1 = Tag { click: 1, attempt: 1 }
   opening: List<Move> = [:pay, :deliver(Label { kind: :request, tag: a1 })]
-  script = opening + List.filled(max_moves - 3, Move.gateway_timeout(a1))
+  opening + List.filled(size - 2, Move.gateway_timeout(a1))
+}
+
+test "an exchange stops growing at its limit, and says so" {
+  script = long_script(max_moves - 1)
   tab = open_tab("/#{link.write(Scenario { title: "Long", script })}")
   tab.type("Step", "{max_moves - 1}")
   tab.click("Customer clicks Pay again")
@@ -34,4 +38,14 @@ test "random clicking never breaks the page" {
   tab = open_tab("/")
   tab.type("Step", each("1", "4", "7"))
   tab.run_random_steps(60)
+}
+
+test "a changed cart isn't added to a full exchange that has been pasted in meanwhile" {
+  tab = open_tab("/")
+  tab.click("Customer changes the cart…")
+  tab.type("New total in dollars", "64")
+  tab.visit("/#{link.write(Scenario { title: "Full", script: long_script(max_moves) })}")
+  if tab.is_visible("Click Pay with this total") { tab.click("Click Pay with this total") }
+  expect tab.has_text(css(".builder"), "The exchange is as long as it can be.")
+  expect not tab.is_visible(css("dialog"))
 }
