@@ -1,5 +1,7 @@
 import test_tabs { css, open_tab, wait }
 import ./reading { agreement, open_case, records, step, summaries, title, verdict }
+import ./rules/link
+import ./rules/examples
 
 with test_tabs
 
@@ -83,4 +85,19 @@ test "one case's details aren't saved over another that Back has brought up" {
   if tab.is_visible("Save") { tab.click("Save") }
   expect title(tab) == "The lost reply"
   expect records(tab, "gateway") == ["ch_1 $49.00, no key paid", "ch_2 $49.00, no key paid"]
+}
+
+test "a form stays open just as long as the case that it was opened for" {
+  tab = open_tab("/")
+  for name in ["The double click", "The silent bank"] { open_case(tab, name) }
+  tab.back()
+  tab.click(each("Case details", "Customer changes the cart…"))
+  match each(0..4) {
+    0 => tab.back()
+    1 => tab.forward()
+    2 => tab.visit("/#{link.write(examples.Example.slow_request.scenario())}")
+    else => tab.visit("/#damaged")
+  }
+
+  expect tab.is_visible(css("dialog form")) == (title(tab) == "The double click")
 }
