@@ -11,6 +11,13 @@ import ../words/offers { offer }
 pub view Builder() {
   var is_changing_cart = false
 
+  // Back or a pasted link can change the case, even under a dialog.
+  task close_with_the_case {
+    restart on desk.case
+
+    @is_changing_cart = false
+  }
+
   <section class="panel builder" aria-label="What happens next" tabindex="-1">
     <h2>"What happens next?"</h2>
     if desk.has_room {

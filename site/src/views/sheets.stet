@@ -7,6 +7,13 @@ import ./details { DetailsDialog }
 pub view Sheets() {
   var is_editing = false
 
+  // Back or a pasted link can change the case, even under a dialog.
+  task close_with_the_case {
+    restart on desk.case
+
+    @is_editing = false
+  }
+
   <header class="sheets">
     <h2>{desk.case.title}</h2>
     <button
