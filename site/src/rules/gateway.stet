@@ -36,6 +36,14 @@ pub fn Gateway.charge(
     }
   }
 
+  // It's also recorded as a repeat of that charge, which an outcome's reason is read from.
+  claim every first in old @charges {
+    if idempotency_key is not none and first.idempotency_key == idempotency_key {
+      @repeats
+        == old @repeats + [Repeat { tag, number: first.number, is_refused: first.amount != amount }]
+    }
+  }
+
   // Any other request creates exactly one charge, which keeps its key.
   spec is_new =
     idempotency_key is none or (old @charges).all(first => first.idempotency_key != idempotency_key)
@@ -47,7 +55,9 @@ pub fn Gateway.charge(
     status: :pending,
   }
 
-  claim if is_new { @charges == old @charges + [created] }
+  claim if is_new {
+    @charges == old @charges + [created] and @repeats == old @repeats
+  }
 
   if idempotency_key is not none
       and @charges.first_where(charge => charge.idempotency_key == idempotency_key) is some(first) {

@@ -66,12 +66,11 @@ pub fn Shop.new(behavior: Behavior, total: Amount) -> Shop {
 }
 
 pub fn Shop.belief(self) -> Belief {
-  // The order counts as declined only if a message said so, and no request's outcome is in doubt.
-  claim if result == :declined {
-    @charges.any(charge => charge.status == :declined)
+  // The order counts as declined just when a message said so, and no request's outcome is in doubt.
+  claim (result == :declined)
+    == (@charges.any(charge => charge.status == :declined)
       and @charges.all(charge => charge.status == :declined)
-      and @requests.all(request => not @is_in_doubt(request))
-  }
+      and @requests.all(request => not @is_in_doubt(request)))
 
   claim (result == :paid) == @charges.any(charge => charge.status == :paid)
 
