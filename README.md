@@ -5,6 +5,14 @@ A web page for showing a merchant how one order became two charges. It steps thr
     stet run    # serves it at http://127.0.0.1:8080
     stet prove --thorough && stet test --thorough --scripts
 
+## Questions for the owner
+
+1. **How fast is a message that only the changed shop sends?** It now waits until the built steps have played, and that can decide the verdict. Lose A1, let the retry be paid, and click Pay again at the very end: "Ask the gateway first" shows "Charged twice", because its A3 is held past the second click. Delivering such messages at once would show "Charged once", but would credit the change with a speed that nobody saw.
+2. **Should a shop be able to charge a card after it has shown the order as declined?** One that believes whatever came last can, if an old "pending" overwrites the decline and it then retries with no key or a new one. That's kept, as a fault that the page is there to show. The alternative is that old news overwrites only a payment.
+3. **Is an order paid when its charge is for an old total?** The shop says "$64.00, order paid" on hearing of a $49.00 charge, even once its request for $64.00 has been refused. Only the verdict and the disagreement point that out. The shop could have a word of its own for it.
+4. **Should the eye hide the side panel too?** The panel still tells every step and the outcome, as the engineer's own notes. Hiding it would suit showing the page to a merchant, but nothing could be built meanwhile.
+5. **Is one remembered case enough?** Once its tab is closed and another case is edited, a case survives only as a link or in the browser's history. The alternative is a list of saved cases.
+
 ## Using it
 
 1. **Build the exchange.** Open one of six examples, or a new exchange. At any step, choose what happens next: deliver or lose a message, time out, decline the card, click Pay again or change the cart. The rest plays out with nothing more going wrong. *Case details* sets the total and how the shop behaved.
@@ -16,7 +24,7 @@ A web page for showing a merchant how one order became two charges. It steps thr
 
 These are proved for every order of deliveries, losses, timeouts and clicks, and for every step of a replay.
 
-- **Requests with the same key create at most one charge.** The gateway answers a repeat with the first charge, and refuses it if the amount differs. A request with a new key, or with none, creates exactly one.
+- **Requests with the same key create at most one charge.** The gateway answers a repeat with the first charge, refuses it if the amount differs, and records which it did. A request with a new key, or with none, creates exactly one.
   - A shop with one key for the whole order never has its customer charged twice.
   - A shop with one key for each click opens at most one charge for each click, so there are never more payments than clicks.
   - Every retry, after a timeout or after a lookup that finds nothing, is for the total that the cart had at its click. So is any charge that it opens.
@@ -27,7 +35,8 @@ These are proved for every order of deliveries, losses, timeouts and clicks, and
   - A shop that keeps final results never loses one to older news.
 - **A timeout never counts as proof of failure.** It changes nobody's record of a charge, and can't make the shop call its order declined or unpaid.
   - If the shop calls its order declined, no money has been taken, no charge is pending, and no request on its way can open one. That lasts until another click, or until the shop lets old news overwrite the decline.
-  - The shop tries again just when its behavior says to, with that behavior's key, and sends at most four requests for a click.
+  - The shop tries again just when its behavior says to, with that behavior's key, unless it has heard that the order is paid or that a try for that click was declined. It sends at most four requests for a click.
+  - The shop counts a click's result as known only when it has heard how every try for that click ended.
 - Every exchange comes to an end, with nothing in flight, pending at the gateway or awaited.
 - The verdict is "Charged twice" when the bank has taken two payments. It's a plain "Charged once" just when there's one, for the order's total, and the shop has it as paid.
 - A disagreement that's reported is a real difference, and the step that's found for the rewind is the first that has one. Leaving out declined charges, a second charge or one for the wrong total always counts. So does any difference that's left at the end.
@@ -36,7 +45,7 @@ These are proved for every order of deliveries, losses, timeouts and clicks, and
 The proofs stop at plain values, and say nothing of a call that panics. The rest is only tested:
 
 - Which differences in the middle of an exchange are excused as lag, and which disagreement is named when there are several.
-- That a replay has the case's total and plays its script's moves in order, and that the page offers every move that can happen. Generated exchanges check both.
+- That a replay has the case's total, plays its script's moves in order and keeps its losses and declines, and that the page offers every move that can happen. Generated exchanges check these.
 - The shop's word for an order that's still open (waiting, unknown or pending), the other verdicts' wording, the sums of money, and every sentence and label.
 - All that's drawn, including what the eye hides, and undo, saving and links. Page tests read these back and compare them with answers worked out by hand.
 
@@ -49,7 +58,6 @@ No rule relies on a check at run time. A case from a link or from storage is che
 - **A replay matches messages by name.** If the reply to A2, the second try after the first click, was lost, it's lost again whether A2 is now a retry or a lookup. A step with nothing to act on is skipped, but a loss or a decline still happens if its message turns up later. A message that the original never had at that point waits until the steps that were built have all played.
 - **A change to the shop doesn't change the card.** A request gets the same answer from the bank in both versions. One that opens a charge only after the change is declined if the bank had nothing but declines for its click, and is paid otherwise.
 - **The shop has no setting that calls a timeout a failure.** It says "outcome unknown". It can still retry without a key, which is how most of the examples go wrong.
-- **A shop that believes whatever came last can forget a decline,** just as it can forget a payment. If it then times out and retries with no key or a new one, the card can be charged after the order was shown as declined.
 - **A key never expires, and a repeat of a declined charge is declined too.** So a shop with one key for the order can't try a declined card again.
 - The bank knows a repeated debit by the charge's number, so the gateway's own retries are safe. There are no refunds, and amounts are in dollars.
 - A shop sends at most four requests for a click, and sends nothing more for it once it believes that the order is paid, or hears that one of the click's tries was declined. An exchange can have six clicks, and can be edited up to step 150.

@@ -49,7 +49,7 @@ pub view Changes() {
       }
     </fieldset>
     <p class="hint">
-      "The same clicks, delays and losses are replayed from step 1, since a key helps only if the first request has it too."
+      "The same clicks, delays, losses and declines replay from step 1, since the first request needs the key too. Any new message waits until the built steps have played."
     </p>
   </section>
 }
