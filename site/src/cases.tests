@@ -1,7 +1,7 @@
 import test_tabs { css, open_tab, wait }
 import ./reading { agreement, open_case, records, step, summaries, title, verdict }
+import ./rules/examples { Example }
 import ./rules/link
-import ./rules/examples
 
 with test_tabs
 
@@ -95,7 +95,7 @@ test "a form stays open just as long as the case that it was opened for" {
   match each(0..4) {
     0 => tab.back()
     1 => tab.forward()
-    2 => tab.visit("/#{link.write(examples.Example.slow_request.scenario())}")
+    2 => tab.visit("/#{link.write(Example.slow_request.scenario())}")
     else => tab.visit("/#damaged")
   }
 
