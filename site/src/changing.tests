@@ -1,5 +1,5 @@
 import test_tabs { BrowserTab, css, open_tab, role }
-import ./reading { agreement, open_case, records, step, summaries, verdict }
+import ./reading { agreement, open_case, records, sentence, step, summaries, verdict }
 
 with test_tabs
 
@@ -65,4 +65,36 @@ test "another case opens as it happened, and not with a change" {
   tab.click("With a change")
   open_case(tab, "The double click")
   expect tab.is_visible(css(".builder")) and not tab.is_visible(css(".changes"))
+}
+
+// The first request is lost, the retry is paid, and only then does the customer click again.
+fn with_a_late_click() -> BrowserTab {
+  tab = open_tab("/")
+  open_case(tab, "A new exchange")
+  tab.click("Lose: Request A1, $49.00, no key")
+  tab.click("Go to the end")
+  tab.click("Customer clicks Pay again")
+  expect step(tab) == "Step 10 of 10" and verdict(tab) == "Charged once"
+  tab
+}
+
+test "asking first isn't blamed for a click that came after the shop's answer" {
+  tab = with_a_late_click()
+  tab.click("With a change")
+  expect previews(tab) == List.filled(9, Text("once"))
+  tab.click("Ask the gateway first")
+  expect step(tab) == "Step 12 of 12" and verdict(tab) == "Charged once"
+  tab.click("Both outcomes")
+  expect tab.texts(css(".account h3")) == ["Charged once", "Charged once"]
+}
+
+test "nor is it when that's how the shop really behaved" {
+  tab = with_a_late_click()
+  tab.click("Case details")
+  tab.type("What it did after a timeout", "Ask the gateway first")
+  tab.click("Save")
+  if each(false, true) { tab.reload() }
+  expect step(tab) == "Step 12 of 12" and verdict(tab) == "Charged once"
+  expect sentence(tab)
+    == "The customer clicks Pay again. The shop knows that the order is paid, and sends nothing."
 }

@@ -1,5 +1,6 @@
 import ./behavior { Keys, OnTimeout }
-import ./scripts { a1, a2, deliver, lose, script_from }
+import ./messages { Status }
+import ./scripts { a1, a2, b1, deliver, lose, script_from }
 
 // The first request is lost, and the shop's second try gets through.
 fn second_try() -> List<Move> {
@@ -84,5 +85,76 @@ test "a change to the shop loses what never arrived, and nothing that wasn't los
           <= happened.count(move => move == step.move)
       }
     }
+  }
+}
+
+// Builds a case as the page does, with each move as the step that has its number.
+fn built(behavior: Behavior, moves: [(Int, Move)]) -> Scenario {
+  var case = Scenario { title: "", behavior }
+  for (number, move) in moves {
+    case.script = case.run_with(behavior).branch(number - 1, move)
+  }
+
+  expect case.run_with(behavior).skipped == 0
+  case
+}
+
+fn move_at(run: Run, number: Int) -> Move { run.steps[number - 1].move }
+
+fn payments(run: Run) -> Int { run.end().bank.times_charged() }
+
+fn is_idle_click(run: Run, number: Int) -> Bool {
+  move_at(run, number) is :pay | :pay_for(_) and run.steps[number - 1].sent.is_empty()
+}
+
+const a3 = Tag { click: 1, attempt: 3 }
+const asking = Behavior { on_timeout: :ask }
+
+test "a customer who waited for the retry's answer waits for a shop that asks first too" {
+  case =
+    built(Behavior {}, [(2, lose(:request, a1)), (each(9, 10), each(Move.pay, :pay_for(64.00)))])
+  expect payments(case.run_with(case.behavior)) == 1
+  for run in replays(case, asking) {
+    expect payments(run) == 1 and run.steps.size == 12
+    expect move_at(run, 6) == deliver(:request, a3) and is_idle_click(run, 12)
+  }
+}
+
+test "a customer who didn't wait clicks as early in a replay" {
+  case = built(Behavior {}, [(2, lose(:request, a1)), (5, :pay)])
+  expect payments(case.run_with(case.behavior)) == 2
+  for run in replays(case, asking) {
+    expect payments(run) == 2 and run.steps.size == 18 and move_at(run, 5) == :pay
+  }
+}
+
+test "a card is declined while the customer waits" {
+  case = built(Behavior {}, [(2, lose(:request, a1)), (6, :decline(a2)), (10, :pay)])
+  for run in replays(case, asking) {
+    expect move_at(run, 8) == :decline(a3) and move_at(run, 12) == :pay and run.steps.size == 18
+    expect run.end().gateway.charges.map(charge => (charge.origin, charge.status))
+      == [(a3, Status.declined), (b1, Status.paid)]
+  }
+}
+
+test "a slow request stays slow while the customer waits" {
+  case = built(Behavior { on_timeout: :wait }, [(2, :shop_timeout(a1)), (3, :pay)])
+  expect payments(case.run_with(case.behavior)) == 2
+  for run in replays(case, Behavior {}) {
+    expect run.at(8).shop.belief() == :paid and is_idle_click(run, 9)
+    expect move_at(run, 10) == deliver(:request, a1) and payments(run) == 2
+  }
+
+  for run in replays(case, Behavior { keys: :per_click }) {
+    expect run.end().gateway.repeats.map(repeat => repeat.tag) == [a1]
+    expect payments(run) == 1 and run.steps.size == 11
+  }
+}
+
+test "a reply is lost while the customer waits" {
+  case = built(asking, [(2, lose(:request, a1)), (5, lose(:reply, a2)), (15, :pay)])
+  expect payments(case.run_with(asking)) == 1 and case.run_with(asking).steps.size == 15
+  for run in replays(case, Behavior {}) {
+    expect move_at(run, 13) == lose(:reply, a2) and is_idle_click(run, 17) and payments(run) == 2
   }
 }
