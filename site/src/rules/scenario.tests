@@ -1,6 +1,8 @@
 import ./behavior { Keys, OnTimeout }
 import ./messages { Status }
+import ./moves { label_of }
 import ./scripts { a1, a2, b1, deliver, lose, script_from }
+import ./world { World, after, max_clicks }
 
 // The first request is lost, and the shop's second try gets through.
 fn second_try() -> List<Move> {
@@ -48,12 +50,8 @@ fn with_every_shop(case: Scenario) -> List<Run> {
 
 // A charge gets the answer that its request got. If that request opened no charge as it happened,
 // it's declined just when the bank had nothing but declines for its click.
-test "no change to the shop changes what the bank says of the card" (
-  behavior: Behavior,
-  picks: [u8; 10],
-) {
-  case = case_from(behavior, picks)
-  happened = copy case.run_with(behavior).end().gateway.charges
+fn expect_the_same_card(case: Scenario) {
+  happened = copy case.run_with(case.behavior).end().gateway.charges
   for run in with_every_shop(case) {
     for charge in run.end().gateway.charges {
       of_click = happened.filter(other => other.origin.click == charge.origin.click)
@@ -67,12 +65,15 @@ test "no change to the shop changes what the bank says of the card" (
   }
 }
 
-test "a change to the shop loses what never arrived, and nothing that wasn't lost" (
+test "no change to the shop changes what the bank says of the card" (
   behavior: Behavior,
   picks: [u8; 10],
 ) {
-  case = case_from(behavior, picks)
-  happened = case.run_with(behavior).steps.map(step => step.move)
+  expect_the_same_card(case_from(behavior, picks))
+}
+
+fn expect_the_same_losses(case: Scenario) {
+  happened = case.run_with(case.behavior).steps.map(step => step.move)
   for run in with_every_shop(case) {
     for step in run.steps {
       if step.move is :deliver(label) and happened.has(:lose(label)) {
@@ -86,6 +87,13 @@ test "a change to the shop loses what never arrived, and nothing that wasn't los
       }
     }
   }
+}
+
+test "a change to the shop loses what never arrived, and nothing that wasn't lost" (
+  behavior: Behavior,
+  picks: [u8; 10],
+) {
+  expect_the_same_losses(case_from(behavior, picks))
 }
 
 // Builds a case as the page does, with each move as the step that has its number.
@@ -157,4 +165,86 @@ test "a reply is lost while the customer waits" {
   for run in replays(case, Behavior {}) {
     expect move_at(run, 13) == lose(:reply, a2) and is_idle_click(run, 17) and payments(run) == 2
   }
+}
+
+fn is_awaiting(world: World) -> Bool {
+  world.shop.requests.any(request => request.progress == :waiting)
+}
+
+// Few of case_from's customers wait. Here one does, twice, with anything happening before and
+// after.
+fn patient_case(behavior: Behavior, picks: [u8; 9]) -> Scenario {
+  var script: List<Move> = [:pay, :shop_timeout(a1)]
+  if picks[0] % 2 == 0 { script.insert(1, lose(:request, a1)) }
+  for click in [Move.pay, :pay_for(64.00)] {
+    some_picks = if click == :pay { picks[..3] } else { picks[3..6] }
+    script = script_from(behavior, some_picks, opening: script)
+    run = Run(behavior, 49.00, script)
+    var position = script.size
+    while is_awaiting(run.at(position)) { position += 1 }
+    if run.end().shop.clicks < max_clicks { script = run.branch(position, click) }
+  }
+
+  Scenario { title: "", behavior, script: script_from(behavior, picks[6..], opening: script) }
+}
+
+// The case's script has to play as it's written, so that each of its moves is a step as it
+// happened.
+fn expect_a_fair_replay(case: Scenario, run: Run) {
+  happened = case.run_with(case.behavior)
+  var position = 0
+  for index, move in case.script {
+    if index > 0 and move is :pay | :pay_for(_) and not is_awaiting(happened.at(index)) {
+      held = happened.steps[index..].filter_map(step => step.taken.map(label_of))
+      while run.at(position).in_flight.map(label_of).first_where(label => not held.has(label))
+          is some(oldest) {
+        expect run.steps[position].taken.map(label_of) == oldest
+        position += 1
+      }
+    }
+
+    if after(run.at(position), move) is none { continue }
+    expect run.steps[position].move == move
+    position += 1
+  }
+}
+
+test "a replay has its built steps in order, and before a patient click just what isn't held" (
+  behavior: Behavior,
+  picks: [u8; 9],
+) {
+  case = patient_case(behavior, picks)
+  for run in with_every_shop(case) { expect_a_fair_replay(case, run) }
+}
+
+test "a click that came when all was over overtakes nothing, whatever the shop" (
+  behavior: Behavior,
+  picks: [u8; 6],
+) {
+  opening: List<Move> = [:pay, lose(:request, a1), :shop_timeout(a1)]
+  before = Run(behavior, 49.00, script_from(behavior, picks, opening: opening))
+  clicks = before.end().shop.clicks
+  case = Scenario { title: "", behavior, script: before.branch(before.steps.size, :pay) }
+  for run in with_every_shop(case) {
+    for index, step in run.steps {
+      if step.after.shop.clicks > clicks and run.at(index).shop.clicks == clicks {
+        expect run.at(index).in_flight.is_empty()
+      }
+    }
+  }
+}
+
+test "waiting undoes no loss and no decline" (behavior: Behavior, picks: [u8; 9]) {
+  case = patient_case(behavior, picks)
+  expect_the_same_card(case)
+  expect_the_same_losses(case)
+}
+
+test "a corrected shop has the steps that the change showed" (
+  behavior: Behavior,
+  corrected: Behavior,
+  picks: [u8; 9],
+) {
+  runs = replays(patient_case(behavior, picks), corrected)
+  expect runs[0].steps == runs[1].steps
 }
