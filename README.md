@@ -7,11 +7,10 @@ A web page for showing a merchant how one order became two charges. It steps thr
 
 ## Questions for the owner
 
-1. **How fast is a message that only the changed shop sends?** It now waits until the built steps have played, and that can decide the verdict. Lose A1, let the retry be paid, and click Pay again at the very end: "Ask the gateway first" shows "Charged twice", because its A3 is held past the second click. Delivering such messages at once would show "Charged once", but would credit the change with a speed that nobody saw.
-2. **Should a shop be able to charge a card after it has shown the order as declined?** One that believes whatever came last can, if an old "pending" overwrites the decline and it then retries with no key or a new one. That's kept, as a fault that the page is there to show. The alternative is that old news overwrites only a payment.
-3. **Is an order paid when its charge is for an old total?** The shop says "$64.00, order paid" on hearing of a $49.00 charge, even once its request for $64.00 has been refused. Only the verdict and the disagreement point that out. The shop could have a word of its own for it.
-4. **Should the eye hide the side panel too?** The panel still tells every step and the outcome, as the engineer's own notes. Hiding it would suit showing the page to a merchant, but nothing could be built meanwhile.
-5. **Is one remembered case enough?** Once its tab is closed and another case is edited, a case survives only as a link or in the browser's history. The alternative is a list of saved cases.
+1. **Should a shop be able to charge a card after it has shown the order as declined?** One that believes whatever came last can, if an old "pending" overwrites the decline and it then retries with no key or a new one. That's kept, as a fault that the page is there to show. The alternative is that old news overwrites only a payment.
+2. **Is an order paid when its charge is for an old total?** The shop says "$64.00, order paid" on hearing of a $49.00 charge, even once its request for $64.00 has been refused. Only the verdict and the disagreement point that out. The shop could have a word of its own for it.
+3. **Should the eye hide the side panel too?** The panel still tells every step and the outcome, as the engineer's own notes. Hiding it would suit showing the page to a merchant, but nothing could be built meanwhile.
+4. **Is one remembered case enough?** Once its tab is closed and another case is edited, a case survives only as a link or in the browser's history. The alternative is a list of saved cases.
 
 ## Using it
 
@@ -45,7 +44,7 @@ These are proved for every order of deliveries, losses, timeouts and clicks, and
 The proofs stop at plain values, and say nothing of a call that panics. The rest is only tested:
 
 - Which differences in the middle of an exchange are excused as lag, and which disagreement is named when there are several.
-- That a replay has the case's total, plays its script's moves in order and keeps its losses and declines, and that the page offers every move that can happen. Generated exchanges check these.
+- That a replay has the case's total, plays its script's moves in order, waits just where the customer did and keeps its losses and declines, and that the page offers every move that can happen. Generated exchanges check these.
 - The shop's word for an order that's still open (waiting, unknown or pending), the other verdicts' wording, the sums of money, and every sentence and label.
 - All that's drawn, including what the eye hides, and undo, saving and links. Page tests read these back and compare them with answers worked out by hand.
 
@@ -55,7 +54,12 @@ No rule relies on a check at run time. A case from a link or from storage is che
 
 - **A disagreement** is two records of a charge that differ, when no awaited reply is on its way to set them right. One party always hears first, so ordinary lag doesn't count. A second charge for the order counts too, and so does one for the wrong total.
 - **A change applies from step 1,** and not from the step that was rewound to, since a key helps only if the first request has it.
-- **A replay matches messages by name.** If the reply to A2, the second try after the first click, was lost, it's lost again whether A2 is now a retry or a lookup. A step with nothing to act on is skipped, but a loss or a decline still happens if its message turns up later. A message that the original never had at that point waits until the steps that were built have all played.
+- **A replay matches messages by name.** If the reply to A2, the second try after the first click, was lost, it's lost again whether A2 is now a retry or a lookup. A step with nothing to act on is skipped, but a loss or a decline still happens if its message turns up later. A message that the original never had at that point waits until the steps that were built have all played, or until a click that the customer waited to make.
+- **A customer who waited for the shop waits in a replay too.** That's each click after the first, with or without a changed cart, that came while none of the shop's requests or lookups was "waiting", as it happened.
+  - Just before that click, the replay delivers the messages in flight, oldest first, and those that they cause, until only held ones are left. Losses and declines apply as they do at a replay's end, and no timeout is added.
+  - A message is held if, as it happened, any step after that click, built or not, delivers, declines or loses one of the same name. So a slow message stays slow.
+  - The previews, both outcomes and a shop that's corrected in *Case details* all follow this rule.
+  - **Its limit is that a case has no clock.** A customer who waited is taken to wait for any number of new messages, but never for a timeout. One who clicked while the shop was waiting is taken to wait for none, so a shop that needs more messages can still look worse there.
 - **A change to the shop doesn't change the card.** A request gets the same answer from the bank in both versions. One that opens a charge only after the change is declined if the bank had nothing but declines for its click, and is paid otherwise.
 - **The shop has no setting that calls a timeout a failure.** It says "outcome unknown". It can still retry without a key, which is how most of the examples go wrong.
 - **A key never expires, and a repeat of a declined charge is declined too.** So a shop with one key for the order can't try a declined card again.

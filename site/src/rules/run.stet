@@ -2,48 +2,89 @@
 import ./behavior { Behavior }
 import ./messages { Message, Tag }
 import ./money { Amount }
-import ./moves { Move }
+import ./moves { Label, Move, label_of }
 import ./world { Effect, World, after, the_next_move_leaves_less_to_do, work_left }
 
 pub data Step { move: Move, taken: Message?, sent: List<Message>, after: World }
 
 // `skipped` counts the script's moves that had nothing to act on, as when this shop never sent the
-// request that another did.
-pub type Run { start: World, pub readonly steps: List<Step>, pub readonly skipped: Int }
+// request that another did. `added` counts the steps that were played while the customer waited.
+pub type Run {
+  start: World,
+  pub readonly steps: List<Step>,
+  pub readonly skipped: Int,
+  pub readonly added: Int,
+}
   // Each step is one move from the step before, so the rules for a move hold of all that's shown.
   claim every i, step in @steps {
     after(if i == 0 { @start } else { @steps[i - 1].after }, step.move)
       == some((step.after, Effect { taken: step.taken, sent: step.sent }))
   }
 
-// After the script, the exchange goes on to its end with nothing more going wrong. So every run has
-// an outcome, however little of it has been written. But a loss or a decline that had nothing to
-// act on is still owed, as is a decline for each request in `declined`, and happens if its message
-// turns up.
-pub fn Run.new(behavior: Behavior, total: Amount, script: [Move], declined: [Tag] = []) -> Run {
+// The customer waited for the shop before this click. The messages in `held` were slower still.
+pub data Wait { click: Int, held: List<Label> }
+
+// The losses and declines that happen if their messages turn up: the script's that had nothing to
+// act on, and then the declines that the card is due.
+data Owed { from_script: List<Move>, from_card: List<Move> }
+
+// After the script, the exchange goes on to its end with nothing more going wrong than is owed. So
+// every run has an outcome, however little of it has been written. Each request in `declined` is
+// owed a decline.
+pub fn Run.new(
+  behavior: Behavior,
+  total: Amount,
+  script: [Move],
+  declined: [Tag] = [],
+  waits: [Wait] = [],
+) -> Run {
   claim result.at(0) == World(behavior, total)
   claim result.end().is_over()
   claim terminates
 
-  var run = Run { start: World(behavior, total), steps: [], skipped: 0 }
-  var owed = List<Move>()
+  var run = Run { start: World(behavior, total), steps: [], skipped: 0, added: 0 }
+  var owed = Owed { from_script: [], from_card: declined.map(tag => Move.decline(tag)) }
   for move in script {
+    if move is :pay | :pay_for(_)
+        and waits.first_where(wait => wait.click == run.end().shop.clicks + 1) is some(wait) {
+      run.deliver_all_but(wait.held, edit owed)
+    }
+
     if run.add(move) { continue }
     run.skipped += 1
-    if move.spoils() is not none { owed.push(move) }
+    if move.spoils() is not none { owed.from_script.push(move) }
   }
 
-  owed += declined.map(tag => Move.decline(tag))
   while run.end().next_by_itself() is some(usual) {
-    decreases (owed.size, work_left(run.end()))
+    decreases (owed.from_script.size + owed.from_card.size, work_left(run.end()))
 
     proof the_next_move_leaves_less_to_do(run.end())
-    at = owed.find_where(mishap => mishap.spoils() == usual)
-    move = if at is some(index) { owed.remove(index) } else { usual }
-    if not run.add(move) { panic("the next move by itself can be played, or spoiled") }
+    if not run.add(owed.in_place_of(usual) else usual) {
+      panic("the next move by itself can be played, or spoiled")
+    }
   }
 
   run
+}
+
+fn Run.deliver_all_but(edit self, held: [Label], edit owed: Owed) {
+  while @end().in_flight.first_where(message => not held.has(label_of(message))) is some(oldest) {
+    usual = Move.deliver(label_of(oldest))
+    if not @add(owed.in_place_of(usual) else usual) {
+      panic("a message in flight can be delivered, or spoiled")
+    }
+
+    @added += 1
+  }
+}
+
+// Takes out the first loss or decline that's owed to this delivery.
+fn Owed.in_place_of(edit self, usual: Move) -> Move? {
+  if @from_script.find_where(mishap => mishap.spoils() == usual) is some(at) {
+    return @from_script.remove(at)
+  }
+
+  @from_card.remove(try @from_card.find_where(mishap => mishap.spoils() == usual))
 }
 
 fn Run.add(edit self, move: Move) -> Bool {
@@ -59,6 +100,20 @@ pub fn Run.at(self, position: Int) -> read World {
 }
 
 pub fn Run.end(self) -> read World { @at(@steps.size) }
+
+// Each click after the first that came while the shop wasn't waiting for any reply.
+pub fn Run.waits(self) -> List<Wait> {
+  var found = List<Wait>()
+  for index, step in @steps {
+    shop = @at(index).shop
+    if step.move is not (:pay | :pay_for(_)) or shop.clicks == 0 { continue }
+    if shop.requests.any(request => request.progress == :waiting) { continue }
+    held = @steps[index + 1..].filter_map(later => later.taken.map(label_of))
+    found.push(Wait { click: shop.clicks + 1, held })
+  }
+
+  found
+}
 
 // The script that keeps the steps up to `position`, and then goes on with `move`.
 pub fn Run.branch(self, position: Int, move: Move) -> List<Move> {

@@ -25,11 +25,13 @@ pub data Scenario {
 
 pub Scenario is Json
 
-// Plays the same script against a shop that behaves in this way from the very first request.
+// Plays the same script against a shop that behaves in this way from the very first request. A
+// customer who waited for the shop waits for this one too.
 pub fn Scenario.run_with(self, behavior: Behavior) -> Run {
   original = Run(@behavior, @total, @script)
   if behavior == @behavior { return original }
-  Run(behavior, @total, @script, declined: hopeless_tries(original.end().gateway.charges))
+  declined = hopeless_tries(original.end().gateway.charges)
+  Run(behavior, @total, @script, declined: declined, waits: original.waits())
 }
 
 // If the bank had nothing but declines for a click, it would have declined any other try for it.
@@ -49,12 +51,13 @@ pub fn Scenario.change_to(edit self, behavior: Behavior) {
 }
 
 // The moves that this shop gives no cause for are dropped. Otherwise they'd be out of sight in the
-// exchange as it happened, and still turn up in the changed one. A loss or a decline that now comes
-// after the script's end is written into it, so far as there's room.
+// exchange as it happened, and still turn up in the changed one. The steps that the customer now
+// waits for are written into the script, and so is a loss or a decline that now comes after its
+// end, so far as there's room.
 pub fn Scenario.set_behavior(edit self, behavior: Behavior) {
   run = @run_with(behavior)
   last_mishap = run.steps.find_last_where(step => step.move.spoils() is not none) else -1
-  kept = max(@script.size - run.skipped, last_mishap + 1)
+  kept = max(@script.size - run.skipped + run.added, last_mishap + 1)
   @script = run.steps[..min(kept, max_moves)].map(step => step.move)
   @behavior = behavior
   if @changed == behavior { @changed = none }
