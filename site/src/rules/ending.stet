@@ -43,6 +43,20 @@ pub proof fn the_next_move_leaves_less_to_do(world: World) {
   }
 }
 
+// So does a delivery out of turn, as long as nobody times out.
+pub proof fn any_delivery_leaves_less_to_deliver(world: World, label: Label) {
+  claim if after(world, :deliver(label)) is some((next, _)) {
+    left_to_deliver(next) < left_to_deliver(world)
+  }
+
+  (next, effect) = after(world, :deliver(label)) else return
+  at = world.in_flight.find_where(message => label_of(message) == label) else return
+  prove next.in_flight == world.in_flight[..at] + world.in_flight[at + 1..] + effect.sent
+  prove on_the_way(next.in_flight)
+    == on_the_way(world.in_flight) - weight(world.in_flight[at]) + on_the_way(effect.sent)
+  a_delivery_weighs_more_than_its_answer(world, :deliver(label), next, effect, world.in_flight[at])
+}
+
 proof fn a_delivery_weighs_more_than_its_answer(
   world: World,
   move: Move,
@@ -109,6 +123,12 @@ pub spec fn work_left(world: World) -> Int {
     + on_the_way(world.in_flight)
     + unsettled(world.gateway.charges)
     + if will_time_out { 3 } else { 0 }
+}
+
+pub spec fn left_to_deliver(world: World) -> Int {
+  claim result >= 0
+
+  awaited(world.shop) + on_the_way(world.in_flight) + unsettled(world.gateway.charges)
 }
 
 spec fn awaited(shop: Shop) -> Int { 30 * tries_left(shop.requests) }

@@ -3,7 +3,10 @@ import ./behavior { Behavior }
 import ./messages { Message, Tag }
 import ./money { Amount }
 import ./moves { Label, Move, label_of }
-import ./world { Effect, World, after, the_next_move_leaves_less_to_do, work_left }
+import ./world {
+  Effect, World, after, any_delivery_leaves_less_to_deliver, left_to_deliver,
+  the_next_move_leaves_less_to_do, work_left,
+}
 
 pub data Step { move: Move, taken: Message?, sent: List<Message>, after: World }
 
@@ -68,7 +71,18 @@ pub fn Run.new(
 }
 
 fn Run.deliver_all_but(edit self, held: [Label], edit owed: Owed) {
+  claim every message in @end().in_flight { held.has(label_of(message)) }
+
+  // Each new step takes a message that isn't held, so none is a timeout or a click.
+  claim @steps.size >= old @steps.size and @steps[..old @steps.size] == old @steps
+  claim every step in @steps[old @steps.size..] {
+    step.taken is some(message) and not held.has(label_of(message))
+  }
+
   while @end().in_flight.first_where(message => not held.has(label_of(message))) is some(oldest) {
+    decreases (owed.from_script.size + owed.from_card.size, left_to_deliver(@end()))
+
+    proof any_delivery_leaves_less_to_deliver(@end(), label_of(oldest))
     usual = Move.deliver(label_of(oldest))
     if not @add(owed.in_place_of(usual) else usual) {
       panic("a message in flight can be delivered, or spoiled")
