@@ -1,9 +1,10 @@
 import test_tabs { css, open_tab }
-import ./reading { step }
+import ./reading { records, step }
+import ./rules/behavior { Behavior }
 import ./rules/link
-import ./rules/messages { Tag }
 import ./rules/moves { Label, Move }
 import ./rules/scenario { Scenario, max_moves }
+import ./rules/scripts { a1, b1, declining }
 
 with test_tabs
 
@@ -19,7 +20,6 @@ test "every version fits a phone, with the largest total and a long title" {
 }
 
 fn long_script(size: Int) -> List<Move> {
-  a1 = Tag { click: 1, attempt: 1 }
   opening: List<Move> = [:pay, :deliver(Label { kind: :request, tag: a1 })]
   opening + List.filled(size - 2, Move.gateway_timeout(a1))
 }
@@ -48,4 +48,15 @@ test "a changed cart isn't added to a full exchange that has been pasted in mean
   if tab.is_visible("Click Pay with this total") { tab.click("Click Pay with this total") }
   expect tab.has_text(css(".builder"), "The exchange is as long as it can be.")
   expect not tab.is_visible(css("dialog"))
+}
+
+test "correcting the shop in a full exchange doesn't undo its last decline" {
+  slow = long_script(max_moves - 4) + [Move.shop_timeout(a1)] + declining(b1)[..3]
+  case = Scenario { title: "Full", behavior: Behavior { on_timeout: :wait }, script: slow }
+  tab = open_tab("/#{link.write(case)}")
+  expect records(tab, "bank") == ["ch_2 $49.00 declined", "ch_1 $49.00 paid"]
+  tab.click("Case details")
+  tab.type("What it did after a timeout", "Send the charge again")
+  tab.click("Save")
+  expect records(tab, "bank").any(record => record.ends_with("declined"))
 }
