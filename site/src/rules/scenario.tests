@@ -173,9 +173,8 @@ fn is_awaiting(world: World) -> Bool {
 
 // Few of case_from's customers wait. Here one does, twice, with anything happening before and
 // after.
-fn patient_case(behavior: Behavior, picks: [u8; 9]) -> Scenario {
-  var script: List<Move> = [:pay, :shop_timeout(a1)]
-  if picks[0] % 2 == 0 { script.insert(1, lose(:request, a1)) }
+fn patient_script(behavior: Behavior, opening: [Move], picks: [u8; 9]) -> List<Move> {
+  var script: List<Move> = copy opening
   for click in [Move.pay, :pay_for(64.00)] {
     some_picks = if click == :pay { picks[..3] } else { picks[3..6] }
     script = script_from(behavior, some_picks, opening: script)
@@ -185,7 +184,13 @@ fn patient_case(behavior: Behavior, picks: [u8; 9]) -> Scenario {
     if run.end().shop.clicks < max_clicks { script = run.branch(position, click) }
   }
 
-  Scenario { title: "", behavior, script: script_from(behavior, picks[6..], opening: script) }
+  script_from(behavior, picks[6..], opening: script)
+}
+
+fn patient_case(behavior: Behavior, picks: [u8; 9]) -> Scenario {
+  var opening: List<Move> = [:pay, :shop_timeout(a1)]
+  if picks[0] % 2 == 0 { opening.insert(1, lose(:request, a1)) }
+  Scenario { title: "", behavior, script: patient_script(behavior, opening, picks) }
 }
 
 // The case's script has to play as it's written, so that each of its moves is a step as it
@@ -247,4 +252,25 @@ test "a corrected shop has the steps that the change showed" (
 ) {
   runs = replays(patient_case(behavior, picks), corrected)
   expect runs[0].steps == runs[1].steps
+}
+
+test "near the limit, a correction is made in full or, if it has no room, not at all" (
+  behavior: Behavior,
+  corrected: Behavior,
+  picks: [u8; 9],
+  slack: u8,
+) {
+  var opening: List<Move> = [:pay, deliver(:request, a1)]
+  for _ in 0..(70 - slack % 12) { opening += [lose(:debit, a1), :gateway_timeout(a1)] }
+  script = patient_script(behavior, opening + [Move.shop_timeout(a1)], picks)
+  case = Scenario { title: "", behavior, script: script[..min(script.size, max_moves)] }
+  shown = case.run_with(corrected)
+  var revised = copy case
+  revised.set_behavior(corrected)
+  if revised.behavior == corrected {
+    expect revised.run_with(corrected).steps.map(step => step.move)
+      == shown.steps.map(step => step.move)
+  } else {
+    expect revised == case and shown.steps.size > max_moves
+  }
 }
