@@ -64,7 +64,7 @@ No rule relies on a check at run time. A case from a link or from storage is che
 - **The shop has no setting that calls a timeout a failure.** It says "outcome unknown". It can still retry without a key, which is how most of the examples go wrong.
 - **A key never expires, and a repeat of a declined charge is declined too.** So a shop with one key for the order can't try a declined card again.
 - The bank knows a repeated debit by the charge's number, so the gateway's own retries are safe. There are no refunds, and amounts are in dollars.
-- A shop sends at most four requests for a click, and sends nothing more for it once it believes that the order is paid, or hears that one of the click's tries was declined. An exchange can have six clicks, and can be edited up to step 150.
+- A shop sends at most four requests for a click, and sends nothing more for it once it believes that the order is paid, or hears that one of the click's tries was declined. An exchange can have six clicks, and can be edited up to step 150. *Case details* refuses to correct the shop if a built step, a loss or a decline would then come after that.
 - Each tab keeps its case in its address, and Back returns to the one that was open before an example or a link. The bare address opens the case that was last edited in that browser.
 
 ## The code

@@ -87,15 +87,17 @@ pub fn change_shop(behavior: Behavior) {
   revise(revised)
 }
 
-pub fn set_details(title: Title, total: Amount, behavior: Behavior) {
+// Returns false, and changes nothing, if the exchange would be too long with this shop.
+pub fn set_details(title: Title, total: Amount, behavior: Behavior) -> Bool {
   var revised = Scenario {
     ..@case,
     title: if title.is_blank() { "Untitled case" } else { title.trim() },
     total,
   }
 
-  revised.set_behavior(behavior)
+  if not revised.set_behavior(behavior) { return false }
   revise(revised)
+  true
 }
 
 pub fn open(opened: Scenario) {

@@ -59,4 +59,10 @@ test "correcting the shop in a full exchange doesn't undo its last decline" {
   tab.type("What it did after a timeout", "Send the charge again")
   tab.click("Save")
   expect records(tab, "bank").any(record => record.ends_with("declined"))
+  expect tab.has_text(css("dialog [role=alert]"), "past step 150, so nothing was saved")
+
+  tab.type("What it did after a timeout", "Wait for news")
+  expect not tab.is_visible(css("dialog [role=alert]"))
+  tab.click("Save")
+  expect not tab.is_visible(css("dialog")) and tab.is_disabled("Undo")
 }

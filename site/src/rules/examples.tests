@@ -53,13 +53,13 @@ test "a change back to how the shop already behaves is no change" {
   case.change_to(Behavior {})
   expect case.changed is none
   case.change_to(Behavior { keys: :per_order })
-  case.set_behavior(Behavior { keys: :per_order })
+  expect case.set_behavior(Behavior { keys: :per_order })
   expect case.changed is none
 }
 
 test "a shop that never retried keeps no moves about a retry" {
   var case = Example.lost_reply.scenario()
   before = copy case.script
-  case.set_behavior(Behavior { on_timeout: :wait })
+  expect case.set_behavior(Behavior { on_timeout: :wait })
   expect case.script == before[..6]
 }

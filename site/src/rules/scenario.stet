@@ -53,12 +53,15 @@ pub fn Scenario.change_to(edit self, behavior: Behavior) {
 // The moves that this shop gives no cause for are dropped. Otherwise they'd be out of sight in the
 // exchange as it happened, and still turn up in the changed one. The steps that the customer now
 // waits for are written into the script, and so is a loss or a decline that now comes after its
-// end, so far as there's room.
-pub fn Scenario.set_behavior(edit self, behavior: Behavior) {
+// end. Returns false if they don't all fit, since cutting them off could undo a loss or a decline.
+pub fn Scenario.set_behavior(edit self, behavior: Behavior) -> Bool {
+  claim if result { @behavior == behavior } else { identical(self, old self) }
+
   run = @run_with(behavior)
   last_mishap = run.steps.find_last_where(step => step.move.spoils() is not none) else -1
   kept = max(@script.size - run.skipped + run.added, last_mishap + 1)
-  @script = run.steps[..min(kept, max_moves)].map(step => step.move)
+  @script = Script.of(run.steps[..kept].map(step => step.move)) else return behavior == @behavior
   @behavior = behavior
   if @changed == behavior { @changed = none }
+  true
 }

@@ -12,7 +12,7 @@ fn second_try() -> List<Move> {
 // There are two ways to give a case another shop: as a change, and by correcting its details.
 fn replays(case: Scenario, behavior: Behavior) -> List<Run> {
   var corrected = copy case
-  corrected.set_behavior(behavior)
+  expect corrected.set_behavior(behavior)
   [case.run_with(behavior), corrected.run_with(behavior)]
 }
 
@@ -266,8 +266,7 @@ test "near the limit, a correction is made in full or, if it has no room, not at
   case = Scenario { title: "", behavior, script: script[..min(script.size, max_moves)] }
   shown = case.run_with(corrected)
   var revised = copy case
-  revised.set_behavior(corrected)
-  if revised.behavior == corrected {
+  if revised.set_behavior(corrected) {
     expect revised.run_with(corrected).steps.map(step => step.move)
       == shown.steps.map(step => step.move)
   } else {

@@ -3,16 +3,20 @@ import widgets/dialog
 import ../desk
 import ../rules/behavior { Behavior, Keys, OnNews, OnTimeout }
 import ../rules/money { Amount }
-import ../rules/scenario { Title }
+import ../rules/scenario { Title, max_moves }
 
 pub view DetailsDialog(on.close) {
   var title: Title = desk.case.title
   var total: Amount? = desk.case.total
   var behavior: Behavior = desk.case.behavior
+  var refused: Behavior? = none
 
   fn save() {
-    desk.set_details(@title, @total else return, @behavior)
-    on.close()
+    if desk.set_details(@title, @total else return, @behavior) {
+      on.close()
+    } else {
+      @refused = @behavior
+    }
   }
 
   <dialog.Dialog aria-label="Case details" on.close={on.close()}>
@@ -44,6 +48,11 @@ pub view DetailsDialog(on.close) {
           }
         </select>
       </label>
+      if @refused == @behavior {
+        <p class="alert danger" role="alert">
+          "With this shop, the steps that were built would run past step {max_moves}, so nothing was saved. Shorten the exchange first."
+        </p>
+      }
       <footer>
         <button type="button" on.click={on.close()}>"Cancel"</button>
         <button class="primary">"Save"</button>
