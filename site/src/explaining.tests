@@ -1,5 +1,5 @@
 import test_tabs { BrowserTab, css, open_tab }
-import ./reading { sentence, step }
+import ./reading { open_case, sentence, step, verdict }
 import ./rules/behavior { Behavior }
 import ./rules/link
 import ./rules/scenario { Scenario }
@@ -72,4 +72,19 @@ test "until there's a change, there's one outcome and a prompt" {
   expect tab.texts(css(".account h3")) == ["Charged twice", "Charged once"]
   tab.click("Send the charge again")
   expect tab.is_visible(css(".no-change"))
+}
+
+test "a shop that has heard of a decline is told as doubting only the lost request" {
+  tab = open_tab("/")
+  open_case(tab, "A new exchange")
+  tab.click("Lose: Request A1, $49.00, no key")
+  tab.type("Step", "5")
+  tab.click("Decline: Debit, ch_1, $49.00")
+  tab.type("Step", "8")
+  expect sentence(tab)
+    == "The reply to A2 tells the shop that ch_1 is declined. It still doesn’t know how A1 ended."
+  expect verdict(tab) == "Not charged, shop unsure"
+  tab.click("Both outcomes")
+  expect tab.texts(css(".conclusion"))[0]
+    .ends_with("The shop knows that ch_1 was declined, but never finds out how A1 ended.")
 }

@@ -213,3 +213,24 @@ test "the gateway is said to have no charge only so far as that's true" (
     )
   }
 }
+
+test "a decline that leaves a request in doubt says which" {
+  retried: List<Move> = [:pay, lose(:request, a1), :shop_timeout(a1), deliver(:request, a2)]
+  told: List<Move> = [
+    deliver(:early_notice, a2),
+    :decline(a2),
+    deliver(:bank_answer, a2),
+    deliver(:reply, a2),
+  ]
+  expect said(retried, told)
+    == "The reply to A2 tells the shop that ch_1 is declined. It still doesn’t know how A1 ended."
+  expect said(retried + [Move.pay], told).ends_with("It still doesn’t know how A1 and B1 ended.")
+}
+
+test "requests that are still awaited are in doubt too, and are named in the order sent" {
+  opening = declining(a1) + [deliver(:early_notice, a1), :pay]
+  expect said(opening, [deliver(:reply, a1)])
+    == "The reply to A1 tells the shop that ch_1 is declined. It still doesn’t know how B1 ended."
+  expect said(opening, [:shop_timeout(a1), :shop_timeout(b1), deliver(:reply, a1)])
+    .ends_with("It still doesn’t know how B1, A2 and B2 ended.")
+}

@@ -3,7 +3,7 @@ import ../rules/examples { Example }
 import ../rules/messages { Tag }
 import ../rules/moves { Label, Move }
 import ../rules/run { Run }
-import ../rules/scripts { a1, b1, declining, lose, taking }
+import ../rules/scripts { a1, a2, b1, declining, deliver, lose, taking }
 
 fn told(run: Run) -> List<Text> {
   outcome = outcome_of(run.end())
@@ -110,4 +110,32 @@ test "a wrong total is put down to the refusal, and not to an earlier repeat" {
 test "a lookup isn't counted as a request to charge" {
   expect after(Behavior { on_timeout: :ask }, taking(a1) + [Move.shop_timeout(a1)])[3]
     == "The shop sent only one request to charge."
+}
+
+test "a shop that heard of a decline is said to know it, and to doubt the rest" {
+  a3 = Tag { click: 1, attempt: 3 }
+  lost: List<Move> = [
+    :pay,
+    lose(:request, a1),
+    :shop_timeout(a1),
+    lose(:request, a2),
+    :shop_timeout(a2),
+  ]
+  expect after(Behavior {}, lost + declining(a3)[1..])[..3] == [
+    "Not charged, shop unsure",
+    "The bank took nothing for an order of $49.00.",
+    "The shop knows that ch_1 was declined, but never finds out how A1 and A2 ended.",
+  ]
+  expect after(
+    Behavior { on_timeout: :ask },
+    lost[..3] + [deliver(:request, a2), deliver(:reply, a2)] + declining(a3)[1..],
+  )[2] == "The shop knows that ch_1 was declined, but never finds out how A1 ended."
+}
+
+test "declines are named by number, and only those that the shop has heard of" {
+  (c1, d1) = (Tag { click: 3, attempt: 1 }, Tag { click: 4, attempt: 1 })
+  unheard = [lose(:early_notice, c1), lose(:reply, c1), lose(:final_notice, c1)]
+  script = declining(a1) + declining(b1) + [deliver(:early_notice, b1)] + declining(c1) + unheard
+  expect after(Behavior { on_timeout: :wait }, script + [Move.pay, lose(:request, d1)])[2]
+    == "The shop knows that ch_1 and ch_2 were declined, but never finds out how C1 and D1 ended."
 }
