@@ -1,5 +1,9 @@
 import ../rules/examples { Example }
-import ../rules/scripts { run_from }
+import ../rules/messages { Tag }
+import ../rules/moves { Label, Move }
+import ../rules/scripts { offered, run_from }
+import ../rules/world { World }
+import ./names { charge_name, tag_name }
 
 test "an explanation is written out with its points numbered" {
   run = Example.lost_reply.scenario().run_with(Behavior { keys: :per_click })
@@ -56,4 +60,67 @@ test describe {
   Behavior {}                                       => "The shop sends no idempotency key, retries after a timeout and believes whatever news came last."
   Behavior { keys: :per_request, on_timeout: :ask } => "The shop makes a new idempotency key for every request, asks the gateway after a timeout and believes whatever news came last."
   Behavior { keys: :per_order, on_timeout: :wait, on_news: :keep_result } => "The shop uses one idempotency key for the whole order, waits after a timeout and keeps a final result when older news arrives."
+}
+
+// Every card is declined, so that news of a payment never settles what the shop is in doubt about.
+fn unlucky_run(behavior: Behavior, picks: [u8]) -> Run {
+  var world = World(behavior, 49.00), script = List<Move>()
+  for at, pick in picks {
+    moves = offered(world).filter(move => move is not :deliver(Label { kind: :debit, .. }))
+    if moves.is_empty() { break }
+    move = moves[(Int(pick) + at * at) % moves.size]
+    expect world.play(move) is not none
+    script.push(move)
+  }
+
+  every_try = List.filled_by(24, index => Tag { click: index / 4 + 1, attempt: index % 4 + 1 })
+  Run(behavior, 49.00, script, declined: every_try)
+}
+
+// The requests to charge that the shop has sent by this step, and that nothing has told it about.
+fn unanswered(run: Run, number: Int) -> List<Text> {
+  steps = run.steps[..number]
+  heard = steps.filter(step => step.move.actor() == some(:shop)).filter_map(step => step.taken)
+  steps.flat_map(step => step.sent).filter_map(request => {
+    :charge_request(key, _) = request.body else return none
+    is_answered = heard.any(message => match message.body {
+      :reply(charge) | :notification(charge) =>
+        charge.origin == request.tag or (key is not none and charge.idempotency_key == key)
+      else => message.tag == request.tag
+    })
+
+    if is_answered { none } else { some(tag_name(request.tag)) }
+  })
+}
+
+// The items of the list that a sentence has between these words.
+fn named(sentence: Str, before: Str, after: Str) -> List<Text> {
+  rest = sentence.cut_text(before).1 else return []
+  rest.cut_text(after).0.replace(" and ", ", ").split_text(", ").list().map(name => Text(name))
+}
+
+test "the shop is said to know its declines and to doubt its unanswered requests, and no others" (
+  behavior: Behavior,
+  picks: [u8; 24],
+) {
+  run = unlucky_run(behavior, picks)
+  for number in 1..=run.steps.size {
+    sentence = tell(run, number).sentence
+    (was, now) = (run.at(number - 1).shop.belief(), run.at(number).shop.belief())
+    is_left_open = sentence.contains("tells the shop") and now != was and now is :unknown | :waiting
+    expect named(sentence, "still doesn’t know how ", " ended.")
+      == if is_left_open { unanswered(run, number) } else { [] }
+    expect not is_left_open or not sentence.contains("marks the order")
+  }
+
+  shop = run.end().shop
+  ending = explain(run).outcome.belief
+  expect (ending == "The shop never finds out what happened.") == shop.charges.is_empty()
+  if shop.charges.is_empty() or shop.belief() != :unknown { return }
+  declined = List
+    .filled_by(24, number => number)
+    .filter(number => shop.copy_of(number)?.status == some(:declined))
+  verb = if declined.size == 1 { " was declined" } else { " were declined" }
+  expect named(ending, "The shop knows that ", verb) == declined.map(number => charge_name(number))
+  expect named(ending, ", but never finds out how ", " ended.") == unanswered(run, run.steps.size)
 }
