@@ -62,6 +62,7 @@ No rule relies on a check at run time. A case from a link or from storage is che
   - **Its limit is that a case has no clock.** A customer who waited is taken to wait for any number of new messages, but never for a timeout. One who clicked while the shop was waiting is taken to wait for none, so a shop that needs more messages can still look worse there.
 - **A change to the shop doesn't change the card.** A request gets the same answer from the bank in both versions. One that opens a charge only after the change is declined if the bank had nothing but declines for its click, and is paid otherwise.
 - **The shop has no setting that calls a timeout a failure.** It says "outcome unknown". It can still retry without a key, which is how most of the examples go wrong.
+- **A shop that has heard of a decline can still be in doubt.** The page then names each request to charge that it has no result for, in the order sent, and at the end each charge that it has as declined, by number. Both come from the shop's own records.
 - **A key never expires, and a repeat of a declined charge is declined too.** So a shop with one key for the order can't try a declined card again.
 - The bank knows a repeated debit by the charge's number, so the gateway's own retries are safe. There are no refunds, and amounts are in dollars.
 - A shop sends at most four requests for a click, and sends nothing more for it once it believes that the order is paid, or hears that one of the click's tries was declined. An exchange can have six clicks, and can be edited up to step 150. *Case details* refuses to correct the shop if a built step, a loss or a decline would then come after that.

@@ -1,7 +1,7 @@
 // What things are called, wherever the page mentions them.
 import ../rules/messages { Charge, IdempotencyKey, Message, Status, Tag }
 import ../rules/money { price }
-import ../rules/shop { Belief }
+import ../rules/shop { Belief, Shop }
 
 // The style sheet gives each tone a color.
 pub type Tone = plain | busy | good | doubt | bad
@@ -74,5 +74,16 @@ pub fn subject(message: Message) -> Text {
 
 pub fn state_of(charge: Charge) -> Text { "{charge_name(charge.number)} is {charge.status.name}" }
 
+pub fn listed(names: [Text]) -> Text {
+  if names.size <= 2 { return names.join(" and ") }
+  "{names[..names.size - 1].join(", ")} and {names[names.size - 1]}"
+}
+
+// The requests to charge whose outcome the shop doesn't know, in the order sent.
+pub fn doubts_of(shop: Shop) -> Text {
+  listed(shop.requests.filter(request => shop.is_in_doubt(request)).map(request => tag_name(request.tag)))
+}
+
+expect listed(["A1", "A2", "B1"]) == "A1, A2 and B1"
 expect tag_name(Tag { click: 2, attempt: 3 }) == "B3"
 expect key_name(some(:click(6))) == "key_F"

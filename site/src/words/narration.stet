@@ -7,7 +7,7 @@ import ../rules/run { Run, Step }
 import ../rules/shop { Shop }
 import ../rules/world { World }
 import ./names {
-  Badge, belief_badge, charge_name, key_name, state_of, status_badge, subject, tag_name,
+  Badge, belief_badge, charge_name, doubts_of, key_name, state_of, status_badge, subject, tag_name,
 }
 
 // `badge` goes on the actor's line in the diagram. A routine step is left out of an explanation.
@@ -212,9 +212,13 @@ fn news(before: Shop, after: Shop, source: Str, charge: Charge) -> Line {
     }
   }
 
-  is_change = after.belief() != before.belief()
-  change = if is_change { " It marks the order {after.belief().name}." } else { "" }
-  at_shop(after, "{told}.{change}")
+  if after.belief() == before.belief() { return at_shop(after, "{told}.") }
+  change = match after.belief() {
+    :unknown | :waiting => "It still doesn’t know how {doubts_of(after)} ended."
+    else => "It marks the order {after.belief().name}."
+  }
+
+  at_shop(after, "{told}. {change}")
 }
 
 fn at_shop(shop: Shop, sentence: Str) -> Line {

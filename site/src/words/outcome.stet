@@ -2,7 +2,7 @@
 import ../rules/messages { Charge }
 import ../rules/money { price }
 import ../rules/world { World }
-import ./names { Badge, charge_name, key_name, tag_name }
+import ./names { Badge, charge_name, doubts_of, key_name, listed, tag_name }
 
 pub data Outcome { verdict: Badge, money: Text, belief: Text, reason: Text }
 
@@ -45,6 +45,8 @@ pub fn verdict(end: World) -> Badge {
 
 fn belief(end: World) -> Text {
   known = end.shop.charges.count(charge => charge.status == :paid)
+  declined =
+    end.shop.charges.filter(charge => charge.status == :declined).map(charge => charge.number)
 
   match end.shop.belief() {
     :paid if known < end.bank.times_charged() =>
@@ -52,6 +54,11 @@ fn belief(end: World) -> Text {
     :paid => "The shop has it as paid."
     :declined => "The shop knows that the payment was declined."
     :pending => "The shop still has it as pending."
+    :unknown if not declined.is_empty() => {
+      names = listed(declined.sorted().map(number => charge_name(number)))
+      verb = if declined.size == 1 { "was" } else { "were" }
+      "The shop knows that {names} {verb} declined, but never finds out how {doubts_of(end.shop)} ended."
+    }
     :unknown | :waiting | :unpaid => "The shop never finds out what happened."
   }
 }
