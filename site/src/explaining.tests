@@ -85,6 +85,7 @@ test "a shop that has heard of a decline is told as doubting only the lost reque
     == "The reply to A2 tells the shop that ch_1 is declined. It still doesn’t know how A1 ended."
   expect verdict(tab) == "Not charged, shop unsure"
   tab.click("Both outcomes")
-  expect tab.texts(css(".conclusion"))[0]
-    .ends_with("The shop knows that ch_1 was declined, but never finds out how A1 ended.")
+  expect tab.texts(css(".conclusion")) == [
+    "The shop sent 2 requests to charge, and only A2 reached the gateway. The bank took nothing for an order of $49.00. The shop knows that ch_1 was declined, but never finds out how A1 ended.",
+  ]
 }

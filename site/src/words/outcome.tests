@@ -40,7 +40,7 @@ test "a lost request leaves a shop that waits unsure, and one that retries paid"
     "No request to charge ever reached the gateway.",
   ]
   expect after(Behavior {}, script)[3]
-    == "Only A2 of the shop’s 2 requests to charge reached the gateway."
+    == "The shop sent 2 requests to charge, and only A2 reached the gateway."
 }
 
 test "a shop can miss a payment, or the second of two" {
@@ -121,10 +121,11 @@ test "a shop that heard of a decline is said to know it, and to doubt the rest" 
     lose(:request, a2),
     :shop_timeout(a2),
   ]
-  expect after(Behavior {}, lost + declining(a3)[1..])[..3] == [
+  expect after(Behavior {}, lost + declining(a3)[1..]) == [
     "Not charged, shop unsure",
     "The bank took nothing for an order of $49.00.",
     "The shop knows that ch_1 was declined, but never finds out how A1 and A2 ended.",
+    "The shop sent 3 requests to charge, and only A3 reached the gateway.",
   ]
   expect after(
     Behavior { on_timeout: :ask },
