@@ -3,7 +3,7 @@ import ../rules/examples { Example }
 import ../rules/messages { Tag }
 import ../rules/moves { Label, Move }
 import ../rules/run { Run }
-import ../rules/scripts { a1, a2, b1, declining, deliver, lose, taking }
+import ../rules/scripts { a1, a2, b1, declining, deliver, lose, script_from, taking }
 
 fn told(run: Run) -> List<Text> {
   outcome = outcome_of(run.end())
@@ -139,4 +139,23 @@ test "declines are named by number, and only those that the shop has heard of" {
   script = declining(a1) + declining(b1) + [deliver(:early_notice, b1)] + declining(c1) + unheard
   expect after(Behavior { on_timeout: :wait }, script + [Move.pay, lose(:request, d1)])[2]
     == "The shop knows that ch_1 and ch_2 were declined, but never finds out how C1 and D1 ended."
+}
+
+test "when one request of several gets through, the count comes first and then its name" (
+  behavior: Behavior,
+  picks: [u8; 6],
+) {
+  opening: List<Move> = [:pay, lose(:request, a1), :shop_timeout(a1)]
+  run = Run(behavior, 49.00, script_from(behavior, picks, opening: opening))
+  sent =
+    run.steps.flat_map(step => step.sent).filter(message => message.body is :charge_request(_, _))
+  arrived =
+    sent.filter(request => run.steps.any(step => step.move == deliver(:request, request.tag)))
+  reason = outcome_of(run.end()).reason
+  if arrived is [only] {
+    expect reason
+      == "The shop sent {sent.size} requests to charge, and only {tag_name(only.tag)} reached the gateway."
+  } else {
+    expect not reason.contains("and only")
+  }
 }
