@@ -85,7 +85,7 @@ fn reason(end: World) -> Text {
   only = charges.first() else return "No request to charge ever reached the gateway."
   sent = end.shop.requests.count(request => not request.is_lookup)
   if sent == 1 { return "The shop sent only one request to charge." }
-  "Only {tag_name(only.origin)} of the shop’s {sent} requests to charge reached the gateway."
+  "The shop sent {sent} requests to charge, and only {tag_name(only.origin)} reached the gateway."
 }
 
 fn why_another(first: Charge, second: Charge) -> Text {
