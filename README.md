@@ -5,16 +5,9 @@ A web page for showing a merchant how one order became two charges. It steps thr
     stet run    # serves it at http://127.0.0.1:8080
     stet prove --thorough && stet test --thorough --scripts
 
-## Questions for the owner
-
-1. **Should a shop be able to charge a card after it has shown the order as declined?** One that believes whatever came last can, if an old "pending" overwrites the decline and it then retries with no key or a new one. That's kept, as a fault that the page is there to show. The alternative is that old news overwrites only a payment.
-2. **Is an order paid when its charge is for an old total?** The shop says "$64.00, order paid" on hearing of a $49.00 charge, even once its request for $64.00 has been refused. Only the verdict and the disagreement point that out. The shop could have a word of its own for it.
-3. **Should the eye hide the side panel too?** The panel still tells every step and the outcome, as the engineer's own notes. Hiding it would suit showing the page to a merchant, but nothing could be built meanwhile.
-4. **Is one remembered case enough?** Once its tab is closed and another case is edited, a case survives only as a link or in the browser's history. The alternative is a list of saved cases.
-
 ## Using it
 
-1. **Build the exchange.** Open one of six examples, or a new exchange. At any step, choose what happens next: deliver or lose a message, time out, decline the card, click Pay again or change the cart. The rest plays out with nothing more going wrong. *Case details* sets the total and how the shop behaved.
+1. **Build the exchange.** Open one of six examples, or a new exchange. At any step, choose what happens next: deliver or lose a message, time out, decline the card, click Pay again or change the cart. The rest plays out with nothing more going wrong. *Case details* sets the total and how the shop behaved. It refuses a shop with which a built step, a loss or a decline would come after step 150.
 2. **Step through it,** with the buttons, the slider or the arrow keys. The eye beside a party hides, in the columns and the diagram, what that party can't see.
 3. **Rewind to the first disagreement, and change the shop:** its idempotency keys, what it does after a timeout, and how it treats old news. Each choice shows how it would end.
 4. **Read both outcomes** as numbered points, and copy or print them. *Copy link* gives an address that holds the whole case.
@@ -52,6 +45,8 @@ No rule relies on a check at run time. A case from a link or from storage is che
 
 ## What the brief left open
 
+The owner has settled all of these.
+
 - **A disagreement** is two records of a charge that differ, when no awaited reply is on its way to set them right. One party always hears first, so ordinary lag doesn't count. A second charge for the order counts too, and so does one for the wrong total.
 - **A change applies from step 1,** and not from the step that was rewound to, since a key helps only if the first request has it.
 - **A replay matches messages by name.** If the reply to A2, the second try after the first click, was lost, it's lost again whether A2 is now a retry or a lookup. A step with nothing to act on is skipped, but a loss or a decline still happens if its message turns up later. A message that the original never had at that point waits until the steps that were built have all played, or until a click that the customer waited to make.
@@ -63,10 +58,13 @@ No rule relies on a check at run time. A case from a link or from storage is che
 - **A change to the shop doesn't change the card.** A request gets the same answer from the bank in both versions. One that opens a charge only after the change is declined if the bank had nothing but declines for its click, and is paid otherwise.
 - **The shop has no setting that calls a timeout a failure.** It says "outcome unknown". It can still retry without a key, which is how most of the examples go wrong.
 - **A shop that has heard of a decline can still be in doubt.** The page then names each request to charge that it has no result for, in the order sent, and at the end each charge that it has as declined, by number. Both come from the shop's own records.
+- **Old news can overwrite a decline.** A shop that believes whatever came last can then retry, with no key or a new one, and charge a card after it has shown the order as declined. That's a fault that the page is there to show.
+- **A shop calls its order paid on a charge for an old total.** It says "$64.00, order paid" on hearing of a $49.00 charge, even once its request for $64.00 has been refused. The verdict and the disagreement point that out.
 - **A key never expires, and a repeat of a declined charge is declined too.** So a shop with one key for the order can't try a declined card again.
 - The bank knows a repeated debit by the charge's number, so the gateway's own retries are safe. There are no refunds, and amounts are in dollars.
-- A shop sends at most four requests for a click, and sends nothing more for it once it believes that the order is paid, or hears that one of the click's tries was declined. An exchange can have six clicks, and can be edited up to step 150. *Case details* refuses to correct the shop if a built step, a loss or a decline would then come after that.
-- Each tab keeps its case in its address, and Back returns to the one that was open before an example or a link. The bare address opens the case that was last edited in that browser.
+- A shop sends at most four requests for a click, and sends nothing more for it once it believes that the order is paid, or hears that one of the click's tries was declined. An exchange can have six clicks, and can be edited up to step 150.
+- The eye leaves the side panel alone. The panel tells every step and the outcome, as the engineer's own notes.
+- Each tab keeps its case in its address, and Back returns to the one that was open before an example or a link. The bare address opens the case that was last edited in that browser. Just that one case is remembered, so any other survives only as a link or in the browser's history.
 
 ## The code
 
