@@ -30,6 +30,7 @@ These are proved for every order of deliveries, losses, timeouts and clicks, and
   - The shop tries again just when its behavior says to, with that behavior's key, unless it has heard that the order is paid or that a try for that click was declined. It sends at most four requests for a click.
   - The shop counts a click's result as known only when it has heard how every try for that click ended.
 - Every exchange comes to an end, with nothing in flight, pending at the gateway or awaited.
+- When a replay waits before a click, it plays only messages that aren't held, adds no timeout, and leaves only held ones in flight. Finding those clicks and the held messages is only tested.
 - The verdict is "Charged twice" when the bank has taken two payments. It's a plain "Charged once" just when there's one, for the order's total, and the shop has it as paid.
 - A disagreement that's reported is a real difference, and the step that's found for the rewind is the first that has one. Leaving out declined charges, a second charge or one for the wrong total always counts. So does any difference that's left at the end.
 - Each column is made from its own party's records alone.

@@ -84,6 +84,7 @@ test "asking first isn't blamed for a click that came after the shop's answer" {
   expect previews(tab) == List.filled(9, Text("once"))
   tab.click("Ask the gateway first")
   expect step(tab) == "Step 12 of 12" and verdict(tab) == "Charged once"
+  expect tab.has_text(css(".changes .hint"), "A customer who waited for the shop waits here too")
   tab.click("Both outcomes")
   expect tab.texts(css(".account h3")) == ["Charged once", "Charged once"]
 }

@@ -60,6 +60,8 @@ pub fn Scenario.set_behavior(edit self, behavior: Behavior) -> Bool {
   run = @run_with(behavior)
   last_mishap = run.steps.find_last_where(step => step.move.spoils() is not none) else -1
   kept = max(@script.size - run.skipped + run.added, last_mishap + 1)
+
+  // If the shop is the same, the script that it has will do.
   @script = Script.of(run.steps[..kept].map(step => step.move)) else return behavior == @behavior
   @behavior = behavior
   if @changed == behavior { @changed = none }

@@ -81,7 +81,9 @@ pub fn listed(names: [Text]) -> Text {
 
 // The requests to charge whose outcome the shop doesn't know, in the order sent.
 pub fn doubts_of(shop: Shop) -> Text {
-  listed(shop.requests.filter(request => shop.is_in_doubt(request)).map(request => tag_name(request.tag)))
+  listed(
+    shop.requests.filter(request => shop.is_in_doubt(request)).map(request => tag_name(request.tag))
+  )
 }
 
 expect listed(["A1", "A2", "B1"]) == "A1, A2 and B1"
