@@ -51,9 +51,6 @@ pub proof fn any_delivery_leaves_less_to_deliver(world: World, label: Label) {
 
   (next, effect) = after(world, :deliver(label)) else return
   at = world.in_flight.find_where(message => label_of(message) == label) else return
-  prove next.in_flight == world.in_flight[..at] + world.in_flight[at + 1..] + effect.sent
-  prove on_the_way(next.in_flight)
-    == on_the_way(world.in_flight) - weight(world.in_flight[at]) + on_the_way(effect.sent)
   a_delivery_weighs_more_than_its_answer(world, :deliver(label), next, effect, world.in_flight[at])
 }
 
