@@ -62,10 +62,28 @@ The owner has settled all of these.
 - **Old news can overwrite a decline.** A shop that believes whatever came last can then retry, with no key or a new one, and charge a card after it has shown the order as declined. That's a fault that the page is there to show.
 - **A shop calls its order paid on a charge for an old total.** It says "$64.00, order paid" on hearing of a $49.00 charge, even once its request for $64.00 has been refused. The verdict and the disagreement point that out.
 - **A key never expires, and a repeat of a declined charge is declined too.** So a shop with one key for the order can't try a declined card again.
-- The bank knows a repeated debit by the charge's number, so the gateway's own retries are safe. There are no refunds, and amounts are in dollars.
+- The bank knows a repeated debit by the charge's number, so the gateway's own retries are safe. Amounts are in dollars.
 - A shop sends at most four requests for a click, and sends nothing more for it once it believes that the order is paid, or hears that one of the click's tries was declined. An exchange can have six clicks, and can be edited up to step 150.
 - The eye leaves the side panel alone. The panel tells every step and the outcome, as the engineer's own notes.
 - Each tab keeps its case in its address, and Back returns to the one that was open before an example or a link. The bare address opens the case that was last edited in that browser. Just that one case is remembered, so any other survives only as a link or in the browser's history.
+
+## Refunds
+
+A shop's fourth behavior is what it does when it hears of an extra payment: "Do nothing" or "Refund it". A link or a saved case that doesn't say has "Do nothing".
+
+- **The shop asks** in the step where news leaves it with two charges recorded as paid, neither of which it has asked to refund. It keeps the one for the order's total, or the lower number if both or neither are, and asks for the other back in full. Refund requests are R1, R2 and so on, in the order sent. Each names its charge, and has no key.
+- **The gateway** marks the charge "refunding" and sends the bank a credit, which it sends again if it times out. The bank can't decline: it gives the money back, marks it "refunded" and answers. The gateway then marks it "refunded", replies to the request that started the refund, and notifies. Any later request for that refund is recorded as a repeat, and answered at once with the charge's state. A refund frees no key.
+- **When a refund request times out,** a shop that waits for news sends nothing. The others ask again, up to four requests for a charge, unless they have it as refunded.
+- **A shop that keeps final results moves only forward:** pending, paid, refunding, refunded. The other believes whatever came last, but old news never makes it ask for the same refund again.
+- **In a disagreement,** a refunded charge no longer counts as a second charge or a wrong total. A refunding one does.
+- **A replay names a refund's messages after refund requests,** so it never takes one for a charge's message. A waiting refund request doesn't count in deciding whether the customer waited.
+- **Once the bank has given something back, the verdict gains the first ending that fits:** ", partly refunded" if the bank still holds several payments; ", refunded, wrong total" if the one that it holds isn't for the order's total; ", refunded, shop unsure" if the shop's record of any payment is missing or differs from the gateway's; and otherwise ", refunded". The first is red, and the others have the color of doubt. The outcome says how much was given back, and names the charges that the shop has as refunded and then its other refunds, by number.
+
+These must always hold:
+
+- The bank gives back only a payment that it took, at most once, and never the last one that it holds for the order.
+- Nobody has a charge as refunded before the bank has given the money back, and a timeout never counts as a failed refund.
+- A refund never hides that the customer was charged twice.
 
 ## The code
 
