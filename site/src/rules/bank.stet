@@ -3,13 +3,14 @@
 import ./messages { Entry, Message, Tag }
 import ./money { Amount, Dollars }
 
-pub type Bank { pub readonly ledger: List<Entry> }
+// A refund leaves its payment in the ledger, and adds the charge's number to `refunded`.
+pub type Bank { pub readonly ledger: List<Entry>, pub readonly refunded: List<Size> }
   // The bank decides each charge once.
   claim every i, a in @ledger {
     every j, b in @ledger { i == j or a.number != b.number }
   }
 
-pub fn Bank.new() -> Bank { Bank { ledger: [] } }
+pub fn Bank.new() -> Bank { Bank { ledger: [], refunded: [] } }
 
 // A debit that has been seen before gets the same answer again, whatever `approves` says.
 pub fn Bank.debit(edit self, tag: Tag, number: Size, amount: Amount, approves: Bool) -> Message {
@@ -25,6 +26,13 @@ pub fn Bank.debit(edit self, tag: Tag, number: Size, amount: Amount, approves: B
   Message { tag, body: :bank_answer(decision) }
 }
 
+// A credit can't be declined. One that has been seen before gets the same answer, and no more
+// money.
+pub fn Bank.credit(edit self, tag: Tag, number: Size) -> Message {
+  if not @refunded.has(number) { @refunded.push(number) }
+  Message { tag, body: :credit_answer(number) }
+}
+
 pub fn Bank.entry_for(self, number: Size) -> Entry? {
   @ledger.first_where(entry => entry.number == number)
 }
@@ -35,6 +43,10 @@ pub fn Bank.taken(self) -> Dollars {
   @ledger.filter(entry => entry.is_paid).sum(entry => Dollars(entry.amount))
 }
 
+pub fn Bank.given_back(self) -> Dollars {
+  @ledger.filter(entry => @refunded.has(entry.number)).sum(entry => Dollars(entry.amount))
+}
+
 test "a repeated debit takes nothing more, and a declined one takes nothing" {
   tag = Tag { click: 1, attempt: 1 }
   var bank = Bank()
@@ -42,5 +54,19 @@ test "a repeated debit takes nothing more, and a declined one takes nothing" {
   expect bank.debit(tag, 0, 49.00, false) == first
   _ = bank.debit(tag, 1, 20.00, false)
   _ = bank.debit(tag, 2, 15.50, true)
+  expect bank.times_charged() == 2 and bank.taken() == 64.50
+}
+
+test "a repeated credit gives nothing more, and a late debit doesn't take the money again" {
+  (tag, refund) = (Tag { click: 1, attempt: 1 }, messages.refund_tag(1))
+  var bank = Bank()
+  _ = bank.debit(tag, 0, 49.00, true)
+  paid = bank.debit(tag, 1, 15.50, true)
+  for _ in 0..2 {
+    expect bank.credit(refund, 1) == Message { tag: refund, body: :credit_answer(1) }
+  }
+
+  expect bank.debit(tag, 1, 15.50, true) == paid
+  expect bank.refunded == [1] and bank.given_back() == 15.50
   expect bank.times_charged() == 2 and bank.taken() == 64.50
 }

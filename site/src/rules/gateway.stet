@@ -3,7 +3,8 @@
 import ./messages { Charge, Entry, IdempotencyKey, Message, Tag }
 import ./money { Amount }
 
-// A request whose key had been used before, for the charge with this number.
+// A request whose key had been used before, or whose refund had been asked for before, for the
+// charge with this number.
 pub data Repeat { tag: Tag, number: Size, is_refused: Bool }
 
 pub type Gateway { pub readonly charges: List<Charge>, pub readonly repeats: List<Repeat> }
@@ -79,6 +80,26 @@ pub fn Gateway.hear_from_bank(edit self, entry: Entry) -> List<Message> {
   [Message { tag: charge.origin, body: :reply(charge) }, notification(charge)]
 }
 
+// The first request for a charge's refund starts it. Any other is told how the charge stands.
+pub fn Gateway.refund(edit self, tag: Tag, number: Size) -> Message {
+  if @charges[number].refund is not none {
+    @repeats.push(Repeat { tag, number, is_refused: false })
+    return Message { tag, body: :reply(@charges[number]) }
+  }
+
+  charge = Charge { ..@charges[number], status: :refunding, refund: tag }
+  @charges[number] = charge
+  credit(charge)
+}
+
+// Only the bank's answer to a credit ends a refund.
+pub fn Gateway.hear_of_credit(edit self, number: Size) -> List<Message> {
+  if @charges[number].status != :refunding { return [] }
+  charge = Charge { ..@charges[number], status: :refunded }
+  @charges[number] = charge
+  [Message { tag: charge.latest_request(), body: :reply(charge) }, notification(charge)]
+}
+
 // Tells the shop about the latest charge that came from the same click as its lookup.
 pub fn Gateway.look_up(self, tag: Tag) -> Message {
   match @charges.last_where(charge => charge.origin.click == tag.click) {
@@ -96,6 +117,10 @@ pub fn debit(charge: Charge) -> Message {
   Message { tag: charge.origin, body: :debit(charge.number, charge.amount) }
 }
 
+pub fn credit(charge: Charge) -> Message {
+  Message { tag: charge.latest_request(), body: :credit(charge.number, charge.amount) }
+}
+
 pub fn notification(charge: Charge) -> Message {
-  Message { tag: charge.origin, body: :notification(charge) }
+  Message { tag: charge.latest_request(), body: :notification(charge) }
 }

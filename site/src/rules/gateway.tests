@@ -1,3 +1,5 @@
+import ./scripts { r1, r2 }
+
 const a1 = Tag { click: 1, attempt: 1 }
 const a2 = Tag { click: 1, attempt: 2 }
 const b1 = Tag { click: 2, attempt: 1 }
@@ -45,4 +47,43 @@ test "a lookup finds only a charge from its own click" {
   _ = gateway.charge(a1, none, 49.00)
   expect gateway.look_up(a2).body == :reply(gateway.charges[0])
   expect gateway.look_up(Tag { click: 2, attempt: 2 }).body == :not_found
+}
+
+const payment = Entry { number: 0, amount: 49.00, is_paid: true }
+
+fn refunding() -> Gateway {
+  var gateway = Gateway()
+  _ = gateway.charge(a1, some(:click(1)), 49.00)
+  _ = gateway.hear_from_bank(payment)
+  expect gateway.refund(r1, 0) == Message { tag: r1, body: :credit(0, 49.00) }
+  gateway
+}
+
+test "a refund is answered when the bank has made it, and a repeat at once" {
+  var gateway = refunding()
+  expect gateway.refund(r2, 0).body is :reply(Charge { status: :refunding, .. })
+  expect gateway.repeats == [Repeat { tag: r2, number: 0, is_refused: false }]
+
+  refunded = Charge { ..gateway.charges[0], status: :refunded }
+  expect gateway.hear_of_credit(0) == [
+    Message { tag: r1, body: :reply(refunded) },
+    Message { tag: r1, body: :notification(refunded) },
+  ]
+  expect gateway.hear_of_credit(0).is_empty()
+  expect gateway.refund(r2, 0) == Message { tag: r2, body: :reply(refunded) }
+}
+
+test "a late answer to the debit neither ends a refund nor undoes it" {
+  var gateway = refunding()
+  if each(false, true) { _ = gateway.hear_of_credit(0) }
+  before = copy gateway
+  expect gateway.hear_from_bank(payment).is_empty() and gateway == before
+}
+
+test "a refund frees no key" {
+  var gateway = refunding()
+  _ = gateway.hear_of_credit(0)
+  expect gateway.charge(a2, some(:click(1)), 49.00)
+    is [Message { body: :reply(Charge { number: 0, status: :refunded, .. }), .. }]
+  expect gateway.charges.size == 1
 }

@@ -9,6 +9,7 @@ pub table Kind | from: Party | to: Party {
   early_notice | :gateway    | :shop
   final_notice | :gateway    | :shop
   debit        | :gateway    | :bank
+  credit       | :gateway    | :bank
   bank_answer  | :bank       | :gateway
 }
 
@@ -16,11 +17,12 @@ pub data Label { kind: Kind, tag: Tag }
 
 pub fn label_of(message: Message) -> Label {
   kind: Kind = match message.body {
-    :charge_request(_, _) | :lookup => :request
+    :charge_request(_, _) | :lookup | :refund_request(_) => :request
     :reply(_) | :refusal(_) | :not_found => :reply
-    :notification(charge) => if charge.status == :pending { :early_notice } else { :final_notice }
+    :notification(charge) => if charge.status.awaits_bank { :early_notice } else { :final_notice }
     :debit(_, _) => :debit
-    :bank_answer(_) => :bank_answer
+    :credit(_, _) => :credit
+    :bank_answer(_) | :credit_answer(_) => :bank_answer
   }
 
   Label { kind, tag: message.tag }

@@ -218,6 +218,33 @@ pub proof fn every_message_is_acted_on(world: World, move: Move) {
             effect.sent.is_empty()
           }
       }
+      :refund_request(number) => {
+        charge = world.gateway.charges[number]
+        if charge.status == :paid {
+          next.gateway.charges[number] == Charge { ..charge, status: :refunding, refund: tag }
+            and effect.sent == [Message { tag, body: :credit(number, charge.amount) }]
+        } else {
+          next.gateway.charges == world.gateway.charges
+            and next.gateway.repeats
+              == world.gateway.repeats + [Repeat { tag, number, is_refused: false }]
+            and effect.sent == [Message { tag, body: :reply(charge) }]
+        }
+      }
+      :credit(number, _) => next.bank.refunded.has(number)
+        and effect.sent == [Message { tag, body: :credit_answer(number) }]
+      :credit_answer(number) => {
+        charge = next.gateway.charges[number]
+        charge.status == :refunded
+          and charge.refund == tag
+          and if world.gateway.charges[number].status == :refunding {
+            effect.sent == [
+              Message { tag, body: :reply(charge) },
+              Message { tag, body: :notification(charge) },
+            ]
+          } else {
+            effect.sent.is_empty()
+          }
+      }
       :reply(charge) => is_marked(next.shop, tag, :answered) and has_learned(next.shop, charge)
       :notification(charge) => has_learned(next.shop, charge)
       :refusal(_) => is_marked(next.shop, tag, :refused) and next.shop.charges == world.shop.charges

@@ -2,7 +2,7 @@
 // offers.
 import ./behavior { Behavior }
 import ./choices
-import ./messages { Tag }
+import ./messages { Tag, refund_tag }
 import ./moves { Kind, Label, Move }
 import ./run { Run }
 import ./world { World }
@@ -10,6 +10,8 @@ import ./world { World }
 pub const a1 = Tag { click: 1, attempt: 1 }
 pub const a2 = Tag { click: 1, attempt: 2 }
 pub const b1 = Tag { click: 2, attempt: 1 }
+pub const r1 = refund_tag(1)
+pub const r2 = refund_tag(2)
 
 pub fn deliver(kind: Kind, tag: Tag) -> Move { :deliver(Label { kind, tag }) }
 

@@ -1,7 +1,7 @@
 // The three parties and the network between them. Only this code can change more than one.
 import ./bank { Bank }
 import ./behavior { Behavior }
-import ./gateway { Gateway }
+import ./gateway { Gateway, Repeat }
 import ./messages { Body, Charge, Entry, IdempotencyKey, Message, Status, Tag }
 import ./money { Amount }
 import ./moves { Label, Move, label_of }
@@ -112,6 +112,8 @@ spec fn is_faithful(message: Message, charges: [Charge], ledger: [Entry]) -> Boo
     :reply(charge) | :notification(charge) => is_copy(charge, charges)
     :debit(number, amount) => is_on_record(number, amount, charges)
     :bank_answer(entry) => ledger.has(entry)
+    :credit(number, amount) => is_on_record(number, amount, charges)
+    :refund_request(number) | :credit_answer(number) => number < charges.size
     :lookup | :refusal(_) | :not_found => true
   }
 }
@@ -126,6 +128,7 @@ spec fn fits(body: Body, request: Request, charges: [Charge]) -> Bool {
     :reply(charge) => request.is_lookup or accounts_for(charge, request)
     :refusal(_) => clashes(request, charges)
     :notification(_) | :debit(_, _) | :bank_answer(_) => true
+    :refund_request(_) | :credit(_, _) | :credit_answer(_) => false
   }
 }
 
@@ -309,6 +312,9 @@ fn World.deliver(edit self, label: Label, bank_approves: Bool) -> Effect? {
     :lookup => sent = [@gateway.look_up(tag)]
     :bank_answer(entry) => sent = @gateway.hear_from_bank(entry)
     :debit(number, amount) => sent = [@bank.debit(tag, number, amount, bank_approves)]
+    :refund_request(number) => sent = [@gateway.refund(tag, number)]
+    :credit(number, _) => sent = [@bank.credit(tag, number)]
+    :credit_answer(number) => sent = @gateway.hear_of_credit(number)
     :reply(charge) => @shop.hear_reply(tag, charge)
     :refusal(_) => @shop.hear_refusal(tag)
     :not_found => sent = @shop.hear_not_found(tag)

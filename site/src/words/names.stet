@@ -8,8 +8,11 @@ pub type Tone = plain | busy | good | doubt | bad
 
 pub data Badge { text: Text, tone: Tone }
 
-// "B2" is the second request that came of the second click on Pay.
-pub fn tag_name(tag: Tag) -> Text { "{click_name(tag.click)}{tag.attempt}" }
+// "B2" is the second request that came of the second click on Pay, and "R2" the second for a
+// refund.
+pub fn tag_name(tag: Tag) -> Text {
+  if tag.is_refund() { "R{tag.attempt}" } else { "{click_name(tag.click)}{tag.attempt}" }
+}
 
 fn click_name(click: Int) -> Text { "{Char(u8('A') + u8(click - 1))}" }
 
@@ -25,9 +28,11 @@ pub fn key_name(idempotency_key: IdempotencyKey?) -> Text {
 }
 
 pub table status_badge(status: Status) -> Badge {
-  :pending  => Badge { text: "pending", tone: :busy }
-  :paid     => Badge { text: "paid", tone: :good }
-  :declined => Badge { text: "declined", tone: :plain }
+  :pending   => Badge { text: "pending", tone: :busy }
+  :paid      => Badge { text: "paid", tone: :good }
+  :declined  => Badge { text: "declined", tone: :plain }
+  :refunding => Badge { text: "refunding", tone: :busy }
+  :refunded  => Badge { text: "refunded", tone: :plain }
 }
 
 pub table belief_badge(belief: Belief) -> Badge {
@@ -54,6 +59,9 @@ pub fn caption(message: Message) -> Caption {
     :notification(charge) => ("Notification", news_of(charge.number, charge.status))
     :debit(number, amount) => ("Debit", "{charge_name(number)}, {price(amount)}")
     :bank_answer(entry) => ("Bank’s answer", news_of(entry.number, entry.status()))
+    :refund_request(number) => ("Request {tag}", "refund {charge_name(number)}")
+    :credit(number, amount) => ("Credit", "{charge_name(number)}, {price(amount)}")
+    :credit_answer(number) => ("Bank’s answer", news_of(number, :refunded))
   }
 
   Caption { title, detail }
@@ -64,11 +72,13 @@ fn news_of(number: Int, status: Status) -> Text { "{charge_name(number)} {status
 // A message as the start of a sentence.
 pub fn subject(message: Message) -> Text {
   match message.body {
-    :charge_request(_, _) | :lookup => caption(message).title
+    :charge_request(_, _) | :lookup | :refund_request(_) => caption(message).title
     :reply(_) | :refusal(_) | :not_found => "The reply to {tag_name(message.tag)}"
     :notification(charge) => "The notification that {state_of(charge)}"
     :debit(number, _) => "The debit for {charge_name(number)}"
     :bank_answer(entry) => "The bank’s answer about {charge_name(entry.number)}"
+    :credit(number, _) => "The credit for {charge_name(number)}"
+    :credit_answer(number) => "The bank’s answer to the credit for {charge_name(number)}"
   }
 }
 
@@ -88,4 +98,5 @@ pub fn doubts_of(shop: Shop) -> Text {
 
 expect listed(["A1", "A2", "B1"]) == "A1, A2 and B1"
 expect tag_name(Tag { click: 2, attempt: 3 }) == "B3"
+expect tag_name(messages.refund_tag(12)) == "R12"
 expect key_name(some(:click(6))) == "key_F"

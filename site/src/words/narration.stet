@@ -1,7 +1,7 @@
 // Says what happened at a step. It reads that off the records before and after, and the messages
 // that were sent, so it doesn't have a second copy of the rules.
-import ../rules/messages { Charge, Message, Tag }
-import ../rules/money { price }
+import ../rules/messages { Charge, Message, Status, Tag }
+import ../rules/money { Amount, price }
 import ../rules/moves { label_of }
 import ../rules/run { Run, Step }
 import ../rules/shop { Shop }
@@ -92,7 +92,11 @@ fn arrival(before: World, step: Step, message: Message) -> Line {
     :charge_request(_, _) => charge_request(before, step, message)
     :lookup => lookup(message.tag, step.sent[0])
     :debit(number, _) => debit(before, step.after, number)
-    :bank_answer(entry) => bank_answer(step, entry.number)
+    :bank_answer(entry) => bank_answer(step, entry.number, entry.status())
+    :refund_request(number) =>
+      refund_request(message.tag, before.gateway.charges[number], step.sent[0])
+    :credit(number, amount) => credit(before, number, amount)
+    :credit_answer(number) => bank_answer(step, number, :refunded)
     :reply(charge) => news(before.shop, shop, subject(message), charge)
     :notification(charge) => {
       line = news(before.shop, shop, "A notification", charge)
@@ -174,11 +178,43 @@ fn debit(before: World, after: World, number: Size) -> Line {
   }
 }
 
-fn bank_answer(step: Step, number: Size) -> Line {
+fn refund_request(tag: Tag, charge: Charge, answer: Message) -> Line {
+  name = charge_name(charge.number)
+  if answer.body is :reply(_) {
+    return Line {
+      sentence: "The gateway receives {tag_name(tag)}, and has already been asked to refund {name}. It starts no new refund, and replies that {state_of(charge)}.",
+      badge: Badge { text: "a repeat", tone: :good },
+    }
+  }
+
+  Line {
+    sentence: "The gateway receives {tag_name(tag)}, marks {name} refunding and sends the bank a credit for {price(charge.amount)}.",
+    badge: Badge { text: "{name} refunding", tone: :busy },
+  }
+}
+
+fn credit(before: World, number: Size, amount: Amount) -> Line {
+  name = charge_name(number)
+  if before.bank.refunded.has(number) {
+    return Line {
+      sentence: "The bank has already refunded {name}. It repeats its answer, and gives nothing more.",
+      badge: Badge { text: "same answer", tone: :plain },
+    }
+  }
+
+  Line {
+    sentence: "The bank gives back {price(amount)} for {name}.",
+    badge: Badge { text: "refunds {name}", tone: :good },
+  }
+}
+
+fn bank_answer(step: Step, number: Size, answer: Status) -> Line {
   charge = step.after.gateway.charges[number]
 
   Line {
-    sentence: if step.sent.is_empty() {
+    sentence: if answer != charge.status {
+      "The gateway hears again that {charge_name(number)} was {answer.name}, which is old news. It keeps “{charge.status.name}”."
+    } else if step.sent.is_empty() {
       "The gateway hears again that {state_of(charge)}, and does nothing."
     } else {
       "The gateway learns that {state_of(charge)}. It sends the shop a reply and a notification."
