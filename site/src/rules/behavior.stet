@@ -20,10 +20,16 @@ pub table OnNews | label: Str {
   keep_result    | "Keep a final result"
 }
 
+pub table OnExtra | label: Str {
+  nothing         | "Do nothing"
+  refund          | "Refund it"
+}
+
 pub data Behavior {
   keys: Keys = :no_key,
   on_timeout: OnTimeout = :retry,
   on_news: OnNews = :last_wins,
+  on_extra: OnExtra = :nothing,
 }
 
 pub fn Keys.key_for(self, tag: Tag) -> IdempotencyKey? {

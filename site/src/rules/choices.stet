@@ -30,14 +30,13 @@ pub fn actions(world: World) -> List<Move> {
     if request.progress == :waiting { found.push(:shop_timeout(request.tag)) }
   }
 
+  for refund in world.shop.refunds {
+    if refund.progress == :waiting { found.push(:shop_timeout(refund.tag)) }
+  }
+
   for charge in world.gateway.charges {
-    found.push(
-      if charge.status == :pending {
-        :gateway_timeout(charge.origin)
-      } else {
-        :notify_again(charge.origin)
-      }
-    )
+    tag = charge.latest_request()
+    found.push(if charge.status.awaits_bank { :gateway_timeout(tag) } else { :notify_again(tag) })
   }
 
   if can_click(world) { found.push(:pay) }

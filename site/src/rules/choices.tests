@@ -1,14 +1,14 @@
 import ./behavior { Behavior }
 import ./moves { Kind, Label }
-import ./scripts { offered, run_from }
+import ./scripts { offered, refund_run, run_from }
 
-// Every move that can be played, found by trying them all. Two are left out for being no different
-// from another choice: declining what the bank has decided, and notifying that nothing has
-// happened.
+// Every move that can be played, found by trying them all. Three are left out for being no
+// different from another choice: declining what the bank has decided, notifying that nothing has
+// happened, and notifying of a refund by the name of its charge.
 fn possible(world: World) -> List<Move> {
   var moves: List<Move> = [:pay, :pay_for(64.00)]
-  for request in world.shop.requests {
-    tag = request.tag
+  for tag in world.shop.requests.map(request => request.tag)
+      + world.shop.refunds.map(refund => refund.tag) {
     for kind in Kind.all {
       moves += [:deliver(Label { kind, tag }), :lose(Label { kind, tag })]
     }
@@ -21,7 +21,8 @@ fn possible(world: World) -> List<Move> {
       moves.push(:decline(charge.origin))
     }
 
-    if charge.status != :pending { moves.push(:notify_again(charge.origin)) }
+    if charge.status is :paid | :declined { moves.push(:notify_again(charge.origin)) }
+    if charge.status == :refunded and charge.refund is some(tag) { moves.push(:notify_again(tag)) }
   }
 
   moves.filter(move => after(world, move) is not none)
@@ -31,7 +32,7 @@ test "whatever can happen next is offered once, and nothing else is" (
   behavior: Behavior,
   picks: [u8; 20],
 ) {
-  for step in run_from(behavior, picks).steps {
+  for step in run_from(behavior, picks).steps + refund_run(behavior, picks).steps {
     (shown, expected) = (offered(step.after), possible(step.after))
     expect shown.size == expected.size and expected.all(move => shown.has(move))
   }

@@ -108,8 +108,9 @@ pub fn Gateway.look_up(self, tag: Tag) -> Message {
   }
 }
 
-pub fn Gateway.charge_from(self, origin: Tag) -> Charge? {
-  @charges.first_where(charge => charge.origin == origin)
+// The charge that this request created, or whose refund it started.
+pub fn Gateway.charge_from(self, tag: Tag) -> Charge? {
+  @charges.first_where(charge => charge.origin == tag or charge.refund == tag)
 }
 
 // A debit has its charge's number, so the bank knows it if the gateway has to send it again.

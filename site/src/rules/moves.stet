@@ -28,7 +28,8 @@ pub fn label_of(message: Message) -> Label {
   Label { kind, tag: message.tag }
 }
 
-// The gateway's moves and the bank's name a charge by the request that created it.
+// The gateway's moves and the bank's name a charge by the request that created it, and its refund
+// by the request that started that.
 pub type Move =
   | pay
   | pay_for(Amount)

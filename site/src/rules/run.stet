@@ -115,7 +115,8 @@ pub fn Run.at(self, position: Int) -> read World {
 
 pub fn Run.end(self) -> read World { @at(@steps.size) }
 
-// Each click after the first that came while the shop wasn't waiting for any reply.
+// Each click after the first that came while the shop wasn't waiting for any reply, other than one
+// about a refund.
 pub fn Run.waits(self) -> List<Wait> {
   var found = List<Wait>()
   for index, step in @steps {

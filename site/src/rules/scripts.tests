@@ -1,6 +1,6 @@
 // Builds scripts for other tests, by hand or from numbers that pick among the moves that the page
 // offers.
-import ./behavior { Behavior }
+import ./behavior { Behavior, Keys }
 import ./choices
 import ./messages { Tag, refund_tag }
 import ./moves { Kind, Label, Move }
@@ -53,6 +53,24 @@ pub fn script_from(behavior: Behavior, picks: [u8], opening: [Move] = []) -> Lis
   }
 
   script
+}
+
+// Few generated exchanges get as far as a refund. These have just sent R1, and a third request to
+// charge and all the notifications are still on their way.
+pub fn refund_script(behavior: Behavior, picks: [u8]) -> List<Move> {
+  third = Move.pay_for(if picks.size > 0 and picks[0] % 2 == 1 { 64.00 } else { 49.00 })
+  opening = taking(a1) + taking(b1) + [third, deliver(:reply, a1), deliver(:reply, b1)]
+  script_from(behavior, picks, opening: opening)
+}
+
+// The nearest shop that can be paid twice, and refunds.
+pub fn refunding(behavior: Behavior) -> Behavior {
+  keys = if behavior.keys == :per_order { Keys.per_click } else { behavior.keys }
+  Behavior { ..behavior, keys, on_extra: :refund }
+}
+
+pub fn refund_run(behavior: Behavior, picks: [u8]) -> Run {
+  Run(refunding(behavior), 49.00, refund_script(refunding(behavior), picks))
 }
 
 pub fn run_from(behavior: Behavior, picks: [u8]) -> Run {

@@ -1,10 +1,11 @@
 // The shop has one order to be paid for. Each function here sees only the shop's own records and
 // one message, and returns what it sends.
 import ./behavior { Behavior }
-import ./messages { Charge, IdempotencyKey, Message, Status, Tag }
+import ./messages { Charge, IdempotencyKey, Message, Status, Tag, refund_tag }
 import ./money { Amount }
 
-// How many requests the shop sends for one click before it leaves the outcome unknown.
+// How many requests the shop sends for one click, or one refund, before it leaves the outcome
+// unknown.
 pub const max_attempts = 4
 
 pub type Progress = waiting | timed_out | answered | refused | not_found
@@ -18,17 +19,21 @@ pub data Request {
   progress: Progress,
 }
 
+// A request to refund the charge with this number. `attempt` counts the requests for that charge.
+pub data Refund { tag: Tag, number: Size, attempt: Int, progress: Progress }
+
 // What the shop believes about its order.
 pub type Belief = unpaid | waiting | unknown | pending | paid | declined
 
-// Why the shop sends nothing more for a click.
-pub type Stop = order_paid | has_result | one_try_declined | out_of_attempts
+// Why the shop sends nothing more for a click or a refund.
+pub type Stop = order_paid | has_result | one_try_declined | one_try_paid | out_of_attempts
 
 pub type Shop {
   pub readonly behavior: Behavior,
   pub readonly total: Amount,
   pub readonly clicks: Int,
   pub readonly requests: List<Request>,
+  pub readonly refunds: List<Refund>,
   // These are copies of the gateway's records, as messages gave them.
   pub readonly charges: List<Charge>,
 }
@@ -62,7 +67,7 @@ pub type Shop {
   }
 
 pub fn Shop.new(behavior: Behavior, total: Amount) -> Shop {
-  Shop { behavior, total, clicks: 0, requests: [], charges: [] }
+  Shop { behavior, total, clicks: 0, requests: [], refunds: [], charges: [] }
 }
 
 pub fn Shop.belief(self) -> Belief {
@@ -75,7 +80,7 @@ pub fn Shop.belief(self) -> Belief {
   claim (result == :paid) == @charges.any(charge => charge.status == :paid)
 
   if @has_heard(:paid) { return :paid }
-  if @has_heard(:pending) { return :pending }
+  if @charges.any(charge => charge.status != :declined) { return :pending }
   if @requests.any(request => @is_in_doubt(request) and request.progress == :timed_out) {
     return :unknown
   }
@@ -103,7 +108,19 @@ pub fn Shop.request(self, tag: Tag) -> Request? {
   @requests.first_where(request => request.tag == tag)
 }
 
-pub fn Shop.is_waiting_for(self, tag: Tag) -> Bool { @request(tag)?.progress == some(:waiting) }
+pub fn Shop.refund(self, tag: Tag) -> Refund? { @refunds.first_where(refund => refund.tag == tag) }
+
+pub fn Shop.is_waiting_for(self, tag: Tag) -> Bool {
+  @request(tag)?.progress == some(:waiting) or @refund(tag)?.progress == some(:waiting)
+}
+
+pub fn Shop.has_asked_to_refund(self, number: Size) -> Bool {
+  @refunds.any(refund => refund.number == number)
+}
+
+pub fn Shop.has_as_refunded(self, number: Size) -> Bool {
+  @charges.any(charge => charge.number == number and charge.status == :refunded)
+}
 
 pub fn Shop.copy_of(self, number: Size) -> Charge? {
   @charges.first_where(charge => charge.number == number)
@@ -153,6 +170,19 @@ pub fn Shop.time_out(edit self, tag: Tag) -> List<Message> {
   }
 }
 
+pub fn Shop.time_out_refund(edit self, tag: Tag) -> List<Message> {
+  refund = @refund(tag) else return []
+  if refund.progress != :waiting { return [] }
+  @mark_refund(tag, :timed_out)
+  if @behavior.on_timeout == :wait or @reason_to_stop_asking(refund) is not none { return [] }
+  [@send_refund(refund.number, refund.attempt + 1)]
+}
+
+pub fn Shop.reason_to_stop_asking(self, refund: Refund) -> Stop? {
+  if @has_as_refunded(refund.number) { return some(:has_result) }
+  if refund.attempt >= max_attempts { some(:out_of_attempts) } else { none }
+}
+
 pub fn Shop.reason_to_stop(self, tag: Tag) -> Stop? {
   claim (result is none) == @may_go_on(tag)
   claim (result == some(:order_paid)) == @charges.any(charge => charge.status == :paid)
@@ -171,15 +201,18 @@ pub fn Shop.reason_to_stop(self, tag: Tag) -> Stop? {
   if @charges.any(charge => charge.origin.click == tag.click and charge.status != :pending) {
     is_open = @charges.any(charge => charge.origin.click == tag.click and charge.status == :pending)
       or @requests.any(request => request.tag.click == tag.click and @is_in_doubt(request))
-    return some(if is_open { :one_try_declined } else { :has_result })
+    if not is_open { return some(:has_result) }
+    is_declined =
+      @charges.any(charge => charge.origin.click == tag.click and charge.status == :declined)
+    return some(if is_declined { :one_try_declined } else { :one_try_paid })
   }
 
   if tag.attempt >= max_attempts { some(:out_of_attempts) } else { none }
 }
 
 // A reply counts even if it comes after its request has timed out.
-pub fn Shop.hear_reply(edit self, tag: Tag, charge: Charge) {
-  @mark(tag, :answered)
+pub fn Shop.hear_reply(edit self, tag: Tag, charge: Charge) -> List<Message> {
+  if tag.is_refund() { @mark_refund(tag, :answered) } else { @mark(tag, :answered) }
   @hear_news(charge)
 }
 
@@ -207,20 +240,44 @@ pub fn Shop.hear_not_found(edit self, tag: Tag) -> List<Message> {
   [@send_charge(next_attempt(tag), lookup.amount)]
 }
 
-pub fn Shop.hear_news(edit self, news: Charge) {
+pub fn Shop.hear_news(edit self, news: Charge) -> List<Message> {
+  @record(news)
+  extra = @extra_payment(news) else return []
+  [@send_refund(extra, 1)]
+}
+
+// If this news has left the shop with two payments to choose from, the number of the one to refund.
+fn Shop.extra_payment(self, news: Charge) -> Size? {
+  if @behavior.on_extra == :nothing or not (@charges.has(news) and @means_to_keep(news)) {
+    return none
+  }
+
+  other =
+    try @charges.first_where(charge => charge.number != news.number and @means_to_keep(charge))
+  (lower, higher) = if news.number < other.number { (news, other) } else { (other, news) }
+  if higher.amount == @total and lower.amount != @total { lower.number } else { higher.number }
+}
+
+fn Shop.means_to_keep(self, charge: Charge) -> Bool {
+  charge.status == :paid and not @has_asked_to_refund(charge.number)
+}
+
+fn Shop.record(edit self, news: Charge) {
   // News changes only the record of the charge that it's about.
   claim every charge in @charges { charge == news or (old @charges).has(charge) }
   claim every charge in old @charges {
     @charges.has(charge) or (charge.number == news.number and @charges.has(news))
   }
 
-  // A shop that keeps final results never loses one, in whatever order its news arrives.
+  // A shop that keeps final results moves only forward, in whatever order its news arrives.
   claim if @behavior.on_news == :keep_result {
-    every charge in old @charges { charge.status == :pending or @charges.has(charge) }
+    every charge in old @charges { is_kept_or_advanced(charge, @charges) }
   }
 
   at = @charges.find_where(charge => charge.number == news.number) else return @charges.push(news)
-  if @behavior.on_news == :last_wins or @charges[at].status == :pending { @charges[at] = news }
+  if @behavior.on_news == :last_wins or news.status.stage > @charges[at].status.stage {
+    @charges[at] = news
+  }
 }
 
 fn Shop.mark(edit self, tag: Tag, progress: Progress) {
@@ -233,6 +290,18 @@ fn Shop.mark(edit self, tag: Tag, progress: Progress) {
   if @requests.find_where(request => request.tag == tag) is some(at) {
     @requests[at].progress = progress
   }
+}
+
+fn Shop.mark_refund(edit self, tag: Tag, progress: Progress) {
+  if @refunds.find_where(refund => refund.tag == tag) is some(at) {
+    @refunds[at].progress = progress
+  }
+}
+
+fn Shop.send_refund(edit self, number: Size, attempt: Int) -> Message {
+  tag = refund_tag(@refunds.size + 1)
+  @refunds.push(Refund { tag, number, attempt, progress: :waiting })
+  Message { tag, body: :refund_request(number) }
 }
 
 fn Shop.send_charge(edit self, tag: Tag, amount: Amount) -> Message {
@@ -271,6 +340,22 @@ spec fn try_after(tag: Tag) -> Tag { Tag { ..tag, attempt: tag.attempt + 1 } }
 spec fn Shop.may_go_on(self, tag: Tag) -> Bool {
   tag.attempt < 4 and every charge in @charges {
     charge.status == :pending or (charge.status == :declined and charge.origin.click != tag.click)
+  }
+}
+
+// The record is still there, or has given way to a later one: pending, paid, refunding, refunded.
+pub spec fn is_kept_or_advanced(charge: Charge, charges: [Charge]) -> Bool {
+  any now in charges {
+    now == charge or (now.number == charge.number and comes_after(now.status, charge.status))
+  }
+}
+
+pub spec fn comes_after(later: Status, earlier: Status) -> Bool {
+  match earlier {
+    :pending => later != :pending
+    :paid | :declined => later is :refunding | :refunded
+    :refunding => later == :refunded
+    :refunded => false
   }
 }
 

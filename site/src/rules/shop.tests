@@ -1,4 +1,5 @@
-import ./behavior { Keys, OnNews }
+import ./behavior { Keys, OnNews, OnTimeout }
+import ./scripts { r1, r2 }
 
 const a1 = Tag { click: 1, attempt: 1 }
 const a2 = Tag { click: 1, attempt: 2 }
@@ -38,12 +39,12 @@ test "a shop that runs out of attempts still doesn't call the order failed" (beh
 test "a declined retry says nothing about the first request, unless they share a key" {
   var keyless = after_click(Behavior {})
   _ = keyless.time_out(a1)
-  keyless.hear_reply(a2, charge_of(a2, :declined))
+  _ = keyless.hear_reply(a2, charge_of(a2, :declined))
   expect keyless.belief() == :unknown
 
   var keyed = after_click(Behavior { keys: :per_order })
   _ = keyed.time_out(a1)
-  keyed.hear_reply(a2, charge_of(a2, :declined, idempotency_key: some(:order)))
+  _ = keyed.hear_reply(a2, charge_of(a2, :declined, idempotency_key: some(:order)))
   expect keyed.belief() == :declined
 }
 
@@ -60,20 +61,20 @@ test "an answer of nothing found is ignored if it's late, or if news has overtak
   var overtaken = copy late
   _ = late.time_out(a2)
   expect late.hear_not_found(a2).is_empty()
-  overtaken.hear_news(charge_of(a1, :pending))
+  _ = overtaken.hear_news(charge_of(a1, :pending))
   expect overtaken.hear_not_found(a2).is_empty()
 }
 
 test "an old notification undoes a payment only where the last one wins" (on_news: OnNews) {
   var shop = after_click(Behavior { on_news })
-  shop.hear_news(charge_of(a1, :paid))
-  shop.hear_news(charge_of(a1, :pending))
+  _ = shop.hear_news(charge_of(a1, :paid))
+  _ = shop.hear_news(charge_of(a1, :pending))
   expect shop.belief() == if on_news == :last_wins { Belief.pending } else { Belief.paid }
 }
 
 test "a shop that knows it was paid sends nothing more" (behavior: Behavior) {
   var shop = after_click(behavior)
-  shop.hear_news(charge_of(a1, :paid))
+  _ = shop.hear_news(charge_of(a1, :paid))
   expect shop.time_out(a1).is_empty() and shop.take_click(64.00).is_empty()
   expect shop.total == 49.00
 }
@@ -92,4 +93,80 @@ test "so is the one that follows a lookup, whenever the cart changed" {
   _ = shop.time_out(a1)
   if not is_change_early { _ = shop.take_click(64.00) }
   expect shop.hear_not_found(a2) == [Message { tag: a3, body: :charge_request(none, 49.00) }]
+}
+
+const refunder = Behavior { on_extra: :refund }
+
+fn news_of(number: Size, status: Status, amount: Amount = 49.00) -> Charge {
+  Charge {
+    number,
+    origin: Tag { click: 1, attempt: number + 1 },
+    idempotency_key: none,
+    amount,
+    status,
+  }
+}
+
+fn asking(tag: Tag, number: Size) -> List<Message> {
+  [Message { tag, body: :refund_request(number) }]
+}
+
+// It has heard that two charges are paid, and has sent R1 for the second.
+fn after_asking(behavior: Behavior) -> Shop {
+  var shop = after_click(Behavior { ..behavior, on_extra: :refund })
+  expect shop.hear_news(news_of(0, :paid)).is_empty()
+  expect shop.hear_news(news_of(1, :paid)) == asking(r1, 1)
+  shop
+}
+
+fn refunded_of(lower: Amount, higher: Amount) -> Size {
+  news = [news_of(0, :paid, amount: lower), news_of(1, :paid, amount: higher)]
+  var in_order = after_click(refunder), reversed = after_click(refunder)
+  for charge in news { _ = in_order.hear_news(charge) }
+  for charge in reverse news { _ = reversed.hear_news(charge) }
+  expect in_order.refunds.size == 1 and in_order.refunds == reversed.refunds
+  in_order.refunds[0].number
+}
+
+test "it keeps the payment for the total, or else the lower number, whichever it hears of first" {
+  expect refunded_of(49.00, 64.00) == 1 and refunded_of(64.00, 49.00) == 0
+  expect refunded_of(49.00, 49.00) == 1 and refunded_of(20.00, 64.00) == 1
+}
+
+test "a refund is asked for at most four times, and each charge has its own count" (
+  on_timeout: OnTimeout,
+) {
+  var shop = after_asking(Behavior { on_timeout })
+  expect shop.hear_news(news_of(2, :paid)) == asking(r2, 2)
+  for count in 1..=9 { _ = shop.time_out_refund(refund_tag(count)) }
+  expect shop.refunds.map(refund => refund.number)
+    == if on_timeout == :wait { [1, 2] } else { [1, 2, 1, 2, 1, 2, 1, 2] }
+  expect shop.refunds.all(refund => refund.progress == :timed_out) and shop.belief() == :paid
+}
+
+test "a shop asks again for a refund that's under way, but not for one that it has as made" {
+  var shop = after_asking(Behavior { on_timeout: each(OnTimeout.retry, :ask) })
+  _ = shop.hear_news(news_of(1, :refunding))
+  expect shop.time_out_refund(r1) == asking(r2, 1)
+  _ = shop.hear_news(news_of(1, :refunded))
+  expect shop.time_out_refund(r2).is_empty()
+}
+
+test "old news undoes a refund only where the last one wins, and never asks for it again" (
+  on_news: OnNews,
+) {
+  stages = [Status.pending, :paid, :refunding, :refunded]
+  (first, second) = (each(0..4), each(0..4))
+  var shop = after_asking(Behavior { on_news })
+  for stage in [first, second] { expect shop.hear_news(news_of(1, stages[stage])).is_empty() }
+  expect shop.copy_of(1)?.status
+    == stages[if on_news == :last_wins { second } else { max(1, max(first, second)) }]
+}
+
+test "a click isn't tried again once a try is being refunded, though old news reopens the order" {
+  var shop = after_asking(Behavior {})
+  _ = shop.hear_news(news_of(1, each(Status.refunding, :refunded)))
+  _ = shop.hear_news(news_of(0, :pending))
+  expect shop.belief() == :pending and shop.time_out(a1).is_empty()
+  expect shop.reason_to_stop(a1) == some(:one_try_paid)
 }

@@ -5,7 +5,7 @@ import ./gateway { Gateway, Repeat }
 import ./messages { Body, Charge, Entry, IdempotencyKey, Message, Status, Tag }
 import ./money { Amount }
 import ./moves { Label, Move, label_of }
-import ./shop { Progress, Request, Shop, accounts_for, tries_left }
+import ./shop { Progress, Request, Shop, accounts_for, is_kept_or_advanced, tries_left }
 
 part promises
 part ending
@@ -189,9 +189,9 @@ pub fn World.play(edit self, move: Move) -> Effect? {
 
   claim every entry in old @bank.ledger { @bank.ledger.has(entry) }
 
-  // Nor does a shop that keeps final results lose one, whichever message brings it older news.
+  // Nor does a shop that keeps final results go back, whichever message brings it older news.
   claim if @shop.behavior.on_news == :keep_result {
-    every charge in old @shop.charges { charge.status == :pending or @shop.charges.has(charge) }
+    every charge in old @shop.charges { is_kept_or_advanced(charge, @shop.charges) }
   }
 
   // Only a click on Pay counts as one or changes the cart, and a click's requests keep its total.
@@ -261,8 +261,9 @@ spec fn label_in(move: Move) -> Label? {
 pub spec fn World.is_over(self) -> Bool {
   @shop.clicks > 0
     and @in_flight.is_empty()
-    and (every charge in @gateway.charges { charge.status != :pending })
-    and every request in @shop.requests { request.progress != :waiting }
+    and (every charge in @gateway.charges { charge.status is not (:pending | :refunding) })
+    and (every request in @shop.requests { request.progress != :waiting })
+    and every refund in @shop.refunds { refund.progress != :waiting }
 }
 
 // What happens next if nothing more goes wrong. The oldest message arrives, and a party times out
@@ -272,12 +273,16 @@ pub fn World.next_by_itself(self) -> Move? {
 
   if @shop.clicks == 0 { return some(:pay) }
   if @in_flight.first() is some(message) { return some(:deliver(label_of(message))) }
-  if @gateway.charges.first_where(charge => charge.status == :pending) is some(charge) {
-    return some(:gateway_timeout(charge.origin))
+  if @gateway.charges.first_where(charge => charge.status.awaits_bank) is some(charge) {
+    return some(:gateway_timeout(charge.latest_request()))
   }
 
-  request = try @shop.requests.first_where(request => request.progress == :waiting)
-  some(:shop_timeout(request.tag))
+  if @shop.requests.first_where(request => request.progress == :waiting) is some(request) {
+    return some(:shop_timeout(request.tag))
+  }
+
+  refund = try @shop.refunds.first_where(refund => refund.progress == :waiting)
+  some(:shop_timeout(refund.tag))
 }
 
 fn World.click(edit self, total: Amount) -> Effect? {
@@ -315,10 +320,10 @@ fn World.deliver(edit self, label: Label, bank_approves: Bool) -> Effect? {
     :refund_request(number) => sent = [@gateway.refund(tag, number)]
     :credit(number, _) => sent = [@bank.credit(tag, number)]
     :credit_answer(number) => sent = @gateway.hear_of_credit(number)
-    :reply(charge) => @shop.hear_reply(tag, charge)
+    :reply(charge) => sent = @shop.hear_reply(tag, charge)
     :refusal(_) => @shop.hear_refusal(tag)
     :not_found => sent = @shop.hear_not_found(tag)
-    :notification(charge) => @shop.hear_news(charge)
+    :notification(charge) => sent = @shop.hear_news(charge)
   }
 
   // Each of the shop's records still answers for the same requests.
@@ -341,16 +346,21 @@ fn World.time_out_shop(edit self, tag: Tag) -> Effect? {
   }
 
   if not @shop.is_waiting_for(tag) { return none }
-  Effect { taken: none, sent: @shop.time_out(tag) }
+  sent = if tag.is_refund() { @shop.time_out_refund(tag) } else { @shop.time_out(tag) }
+  Effect { taken: none, sent }
 }
 
-// The bank may have taken the money, so the charge stays pending and the gateway asks again.
-fn World.time_out_gateway(self, origin: Tag) -> Effect? {
-  charge = try @gateway.charge_from(origin)
-  if charge.status != :pending { return none }
-  Effect { taken: none, sent: [gateway.debit(charge)] }
+// The bank may have moved the money, so the charge stays as it is and the gateway asks again.
+fn World.time_out_gateway(self, tag: Tag) -> Effect? {
+  charge = try @gateway.charge_from(tag)
+
+  match charge.status {
+    :pending => Effect { taken: none, sent: [gateway.debit(charge)] }
+    :refunding if charge.refund == tag => Effect { taken: none, sent: [gateway.credit(charge)] }
+    else => none
+  }
 }
 
-fn World.notify_again(self, origin: Tag) -> Effect? {
-  Effect { taken: none, sent: [gateway.notification(try @gateway.charge_from(origin))] }
+fn World.notify_again(self, tag: Tag) -> Effect? {
+  Effect { taken: none, sent: [gateway.notification(try @gateway.charge_from(tag))] }
 }

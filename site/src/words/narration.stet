@@ -20,12 +20,9 @@ pub fn tell(run: Run, number: Int) -> Line {
   match step.move {
     :pay | :pay_for(_) => click(before, step)
     :shop_timeout(tag) => shop_timeout(tag, step)
-    :gateway_timeout(origin) => Line {
-      sentence: "The gateway gets no answer about {charge_name(charge_from(before, origin).number)} in time. That isn’t a failure, so it keeps the charge pending and asks the bank again.",
-      badge: Badge { text: "timed out", tone: :doubt },
-    }
-    :notify_again(origin) => Line {
-      sentence: "The gateway notifies the shop again that {state_of(charge_from(before, origin))}.",
+    :gateway_timeout(tag) => gateway_timeout(charge_from(before, tag))
+    :notify_again(tag) => Line {
+      sentence: "The gateway notifies the shop again that {state_of(charge_from(before, tag))}.",
       badge: Badge { text: "notifies again", tone: :plain },
     }
     :lose(_) => loss(message_of(step))
@@ -35,8 +32,8 @@ pub fn tell(run: Run, number: Int) -> Line {
 
 fn message_of(step: Step) -> Message { step.taken else panic("this move takes a message") }
 
-fn charge_from(world: World, origin: Tag) -> Charge {
-  world.gateway.charge_from(origin) else panic("this request created a charge")
+fn charge_from(world: World, tag: Tag) -> Charge {
+  world.gateway.charge_from(tag) else panic("this request created a charge or started its refund")
 }
 
 fn click(before: World, step: Step) -> Line {
@@ -56,18 +53,30 @@ fn click(before: World, step: Step) -> Line {
 }
 
 fn request_in_full(request: Message) -> Text {
-  :charge_request(idempotency_key, amount) =
-    request.body else return "lookup {tag_name(request.tag)} to ask the gateway what happened"
-  "request {tag_name(request.tag)} for {price(amount)}, with {key_name(idempotency_key)}"
+  tag = tag_name(request.tag)
+
+  match request.body {
+    :charge_request(idempotency_key, amount) =>
+      "request {tag} for {price(amount)}, with {key_name(idempotency_key)}"
+    :refund_request(number) => "request {tag} to refund {charge_name(number)}"
+    else => "lookup {tag} to ask the gateway what happened"
+  }
 }
 
 fn shop_timeout(tag: Tag, step: Step) -> Line {
-  response = match (step.sent.first(), step.after.shop.reason_to_stop(tag)) {
+  shop = step.after.shop
+  stop = match shop.refund(tag) {
+    some(refund) => shop.reason_to_stop_asking(refund)
+    none => shop.reason_to_stop(tag)
+  }
+
+  response = match (step.sent.first(), stop) {
     (some(request), _) =>
       "That doesn’t show that it failed. The shop sends {request_in_full(request)}."
     (none, some(:order_paid)) => "It already knows that the order is paid, so it sends nothing."
     (none, some(:has_result)) => "It has heard the result by another message, so it sends nothing."
     (none, some(:one_try_declined)) => "It has heard that one try for this click was declined, so it sends nothing, though it doesn’t know how they all ended."
+    (none, some(:one_try_paid)) => "It has asked to refund one try for this click, so it sends nothing, though it doesn’t know how they all ended."
     (none, some(:out_of_attempts)) => "It stops trying, but doesn’t count that as a failure."
     (none, none) => "That doesn’t show that it failed, so the shop waits for news."
   }
@@ -75,6 +84,13 @@ fn shop_timeout(tag: Tag, step: Step) -> Line {
   Line {
     sentence: "The shop gets no reply to {tag_name(tag)} in time. {response}",
     badge: Badge { text: "{tag_name(tag)} timed out", tone: :doubt },
+  }
+}
+
+fn gateway_timeout(charge: Charge) -> Line {
+  Line {
+    sentence: "The gateway gets no answer about {charge_name(charge.number)} in time. That isn’t a failure, so it keeps the charge {charge.status.name} and asks the bank again.",
+    badge: Badge { text: "timed out", tone: :doubt },
   }
 }
 

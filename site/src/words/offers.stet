@@ -12,12 +12,13 @@ pub fn offer(world: World, move: Move) -> Text {
     :pay => if world.shop.clicks == 0 { "Customer clicks Pay" } else { "Customer clicks Pay again" }
     :pay_for(_) => "Customer changes the cart"
     :shop_timeout(tag) => "Shop times out on {tag_name(tag)}"
-    :gateway_timeout(origin) => "Gateway times out on {name_of_charge(world, origin)}"
-    :notify_again(origin) => "Notify again about {name_of_charge(world, origin)}"
+    :gateway_timeout(tag) => "Gateway times out on {name_of_charge(world, tag)}"
+    :notify_again(tag) => "Notify again about {name_of_charge(world, tag)}"
   }
 }
 
-fn name_of_charge(world: World, origin: Tag) -> Text {
-  charge = world.gateway.charge_from(origin) else panic("this request created a charge")
+fn name_of_charge(world: World, tag: Tag) -> Text {
+  charge =
+    world.gateway.charge_from(tag) else panic("this request created a charge or started its refund")
   charge_name(charge.number)
 }
