@@ -1,7 +1,7 @@
 import ./behavior { Keys, OnTimeout }
 import ./messages { Status }
 import ./moves { label_of }
-import ./scripts { a1, a2, b1, deliver, lose, script_from }
+import ./scripts { a1, a2, b1, deliver, lose, script_from, with_steps }
 import ./world { World, after, max_clicks }
 
 // The first request is lost, and the shop's second try gets through.
@@ -96,15 +96,8 @@ test "a change to the shop loses what never arrived, and nothing that wasn't los
   expect_the_same_losses(case_from(behavior, picks))
 }
 
-// Builds a case as the page does, with each move as the step that has its number.
 fn built(behavior: Behavior, moves: [(Int, Move)]) -> Scenario {
-  var case = Scenario { title: "", behavior }
-  for (number, move) in moves {
-    case.script = case.run_with(behavior).branch(number - 1, move)
-  }
-
-  expect case.run_with(behavior).skipped == 0
-  case
+  with_steps(Scenario { title: "", behavior }, moves)
 }
 
 fn move_at(run: Run, number: Int) -> Move { run.steps[number - 1].move }

@@ -5,6 +5,7 @@ import ./choices
 import ./messages { Tag, refund_tag }
 import ./moves { Kind, Label, Move }
 import ./run { Run }
+import ./scenario { Scenario }
 import ./world { World }
 
 pub const a1 = Tag { click: 1, attempt: 1 }
@@ -32,6 +33,16 @@ pub fn world_after(behavior: Behavior, script: [Move]) -> World {
   var world = World(behavior, 49.00)
   for move in script { expect world.play(move) is not none }
   world
+}
+
+// Builds on a case as the page does, with each move as the step that has its number.
+pub fn with_steps(take case: Scenario, moves: [(Int, Move)]) -> Scenario {
+  for (number, move) in moves {
+    case.script = case.run_with(case.behavior).branch(number - 1, move)
+  }
+
+  expect case.run_with(case.behavior).skipped == 0
+  case
 }
 
 pub fn offered(world: World) -> List<Move> {

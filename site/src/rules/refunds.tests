@@ -1,0 +1,125 @@
+import ./behavior { Behavior, OnTimeout }
+import ./messages { Message, Status }
+import ./moves { Move }
+import ./refund_cases {
+  lost_answer, lost_new_total, lost_request, overtaken_notice, played, slow_retry, unheard_payment,
+  with_refunds,
+}
+import ./run { Run }
+import ./scenario { Scenario }
+import ./scripts { a2, deliver, lose, r1, r2, refund_run, refund_script, refunding, with_steps }
+import ./world { after }
+
+// Each refund request's step, and its charge's number.
+fn asked(run: Run) -> List<(Int, Int)> {
+  var found = List<(Int, Int)>()
+  for index, step in run.steps {
+    if step.sent is [Message { body: :refund_request(number), .. }] {
+      found.push((index + 1, number))
+    }
+  }
+
+  found
+}
+
+test "a refund goes from the shop to the gateway to the bank, and back" {
+  run = played(with_refunds(:lost_reply))
+  expect asked(run) == [(13, 1)] and run.steps.size == 19
+  expect run.steps[13..17].map(step => step.after.gateway.charges[1].status)
+    == [:paid, :refunding, :refunding, :refunded]
+  expect run.at(15).bank.given_back() == 0.0 and run.at(16).bank.given_back() == 49.00
+  expect not run.at(17).shop.has_as_refunded(1) and run.at(18).shop.has_as_refunded(1)
+  expect after(run.at(15), :decline(r1)) is none and after(run.at(15), :decline(a2)) is none
+}
+
+test "the shop chooses among the payments that it has heard of, by the order's total" {
+  expect asked(played(with_refunds(:changed_cart))) is [(_, 0)]
+  expect asked(played(lost_new_total())) == [(15, 1)]
+  expect asked(played(unheard_payment())).is_empty()
+}
+
+test "a lost refund request is lost again for a shop that then sends another" {
+  case = lost_request()
+  expect played(case).steps[15..].map(step => step.move) == [:shop_timeout(r1)]
+  run = case.run_with(Behavior { ..case.behavior, on_timeout: each(OnTimeout.retry, :ask) })
+  expect run.steps[14..17].map(step => step.move)
+    == [lose(:request, r1), :shop_timeout(r1), deliver(:request, r2)]
+  expect run.steps.size == 21
+}
+
+test "when the bank's answer is lost, both ask again and the money moves once" {
+  run = played(lost_answer())
+  expect asked(run) == [(13, 1), (18, 1)]
+    and run.at(19).gateway.repeats.map(repeat => repeat.tag) == [r2]
+  expect run.steps[20..22].map(step => step.move) == [:gateway_timeout(r1), deliver(:credit, r1)]
+  expect run.end().bank == run.at(16).bank and run.steps.size == 25
+}
+
+test "old news that a refunded charge is paid starts no other refund" {
+  run = played(overtaken_notice())
+  expect run.steps[18..].map(step => step.move) == [deliver(:final_notice, a2)]
+  expect run.end().shop.copy_of(1)?.status == some(:paid) and asked(run) == [(13, 1)]
+}
+
+test "a retry that comes after its charge's refund opens no charge" {
+  run = played(slow_retry())
+  expect run.end().gateway.charges.map(charge => charge.status) == [:paid, :refunded]
+  expect run.steps[20].sent.map(message => message.body) == [:reply(run.end().gateway.charges[1])]
+}
+
+test "the gateway's timeout on a charge isn't taken for one on its refund" {
+  world = copy played(with_refunds(:lost_reply)).at(15)
+  expect after(world, :gateway_timeout(a2)) is none
+    and after(world, :gateway_timeout(r1)) is not none
+}
+
+test "a customer who clicks while only a refund is awaited has waited" {
+  run = played(with_steps(with_refunds(:lost_reply), [(14, :pay)]))
+  expect run.at(13).shop.is_waiting_for(r1) and run.waits().map(wait => wait.click) == [2]
+}
+
+fn is_about_a_refund(message: Message) -> Bool {
+  match message.body {
+    :refund_request(_) | :credit(_, _) | :credit_answer(_) => true
+    :notification(charge) => charge.status is :refunding | :refunded
+    else => false
+  }
+}
+
+test "no mishap of a shop that never refunded befalls a refund" (
+  behavior: Behavior,
+  picks: [u8; 16],
+) {
+  original = Behavior { ..refunding(behavior), on_extra: :nothing }
+  case = Scenario { title: "", behavior: original, script: refund_script(original, picks) }
+  expect asked(played(case)).is_empty()
+  run = case.run_with(refunding(behavior))
+  for step in run.steps {
+    if step.taken is some(message) and is_about_a_refund(message) {
+      expect step.move is :deliver(_)
+    }
+  }
+
+  expect run.end().bank.refunded.size == asked(run).size and asked(run).size > 0
+}
+
+test "the bank gives back no more than was asked for, and nobody has heard so sooner" (
+  behavior: Behavior,
+  picks: [u8; 30],
+) {
+  run = refund_run(behavior, picks)
+  requests = asked(run)
+  for index, step in run.steps {
+    bank = step.after.bank
+    expect bank.given_back() == 0.0 or bank.given_back() < bank.taken()
+    for number in bank.refunded {
+      expect requests.any(((at, charge)) => at <= index and charge == number)
+    }
+
+    for charge in step.after.shop.charges + step.after.gateway.charges {
+      expect charge.status != :refunded or bank.refunded.has(charge.number)
+    }
+  }
+
+  for (_, number) in requests { expect requests.count(request => request.1 == number) <= 4 }
+}
