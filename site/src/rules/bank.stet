@@ -1,6 +1,6 @@
 // The bank moves the money, so its ledger is what really happened. It has never heard of orders or
 // idempotency keys.
-import ./messages { Entry, Message, Tag }
+import ./messages { Entry, Message, Status, Tag }
 import ./money { Amount, Dollars }
 
 // A refund leaves its payment in the ledger, and adds the charge's number to `refunded`.
@@ -35,6 +35,10 @@ pub fn Bank.credit(edit self, tag: Tag, number: Size) -> Message {
 
 pub fn Bank.entry_for(self, number: Size) -> Entry? {
   @ledger.first_where(entry => entry.number == number)
+}
+
+pub fn Bank.status_of(self, entry: Entry) -> Status {
+  if @refunded.has(entry.number) { :refunded } else { entry.status() }
 }
 
 pub fn Bank.times_charged(self) -> Int { @ledger.count(entry => entry.is_paid) }

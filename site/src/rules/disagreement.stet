@@ -5,7 +5,8 @@ import ./run { Run }
 import ./world { World }
 
 pub type Disagreement =
-  // The shop has one order, and the gateway has this many charges that are paid or pending.
+  // The shop has one order, and the gateway has this many charges that are pending, paid or
+  // refunding.
   | extra_charges(count: Int)
   // This charge isn't for what the order now costs.
   | wrong_amount(Charge)
@@ -28,9 +29,9 @@ pub fn find(world: World) -> Disagreement? {
   // What it reports is so.
   claim match result {
     some(:extra_charges(count)) =>
-      count > 1 and count == world.gateway.charges.count(charge => charge.status != :declined)
+      count > 1 and count == world.gateway.charges.count(charge => not is_void(charge))
     some(:wrong_amount(charge)) => world.gateway.charges.has(charge)
-      and charge.status != :declined
+      and not is_void(charge)
       and charge.amount != world.shop.total
     some(:gateway_behind(entry)) =>
       world.bank.ledger.has(entry) and world.gateway.charges[entry.number].status == :pending
@@ -39,7 +40,7 @@ pub fn find(world: World) -> Disagreement? {
     none => true
   }
 
-  standing = world.gateway.charges.filter(charge => charge.status != :declined)
+  standing = world.gateway.charges.filter(charge => charge.status.is_standing)
   if standing.size > 1 { return some(:extra_charges(standing.size)) }
   if standing.first_where(charge => charge.amount != world.shop.total) is some(charge) {
     return some(:wrong_amount(charge))
@@ -69,7 +70,8 @@ pub fn do_records_match(world: World) -> Bool {
   claim result == is_all_known(world)
 
   world.gateway.charges.all(charge => {
-    at_bank = world.bank.entry_for(charge.number).map(entry => entry.status()) else :pending
+    at_bank =
+      world.bank.entry_for(charge.number).map(entry => world.bank.status_of(entry)) else :pending
     charge.status == at_bank and world.shop.copy_of(charge.number) == charge
   })
 }
@@ -87,16 +89,22 @@ fn is_shop_behind(world: World, charge: Charge) -> Bool {
   world.shop.copy_of(charge.number) != charge and not is_reply_owed and not is_reply_coming
 }
 
-// The shop has each of the gateway's records, and the gateway has heard each of the bank's.
+// The shop has each of the gateway's records, and the gateway has heard each of the bank's, with
+// no refund under way.
 spec fn is_all_known(world: World) -> Bool {
   (every charge in world.gateway.charges { world.shop.charges.has(charge) })
-    and every entry in world.bank.ledger { world.gateway.charges[entry.number].status != :pending }
-}
-
-// Apart from those that were declined, there's at most one charge, and it's for the order's total.
-spec fn is_one_right_charge(world: World) -> Bool {
-  world.gateway.charges.count(charge => charge.status != :declined) <= 1
-    and every charge in world.gateway.charges {
-      charge.status == :declined or charge.amount == world.shop.total
+    and every entry in world.bank.ledger {
+      world.gateway.charges[entry.number].status is not (:pending | :refunding)
     }
 }
+
+// Apart from those that were declined or refunded, there's at most one charge, and it's for the
+// order's total.
+spec fn is_one_right_charge(world: World) -> Bool {
+  world.gateway.charges.count(charge => not is_void(charge)) <= 1
+    and every charge in world.gateway.charges {
+      is_void(charge) or charge.amount == world.shop.total
+    }
+}
+
+spec fn is_void(charge: Charge) -> Bool { charge.status is :declined | :refunded }

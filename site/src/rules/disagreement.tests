@@ -1,7 +1,10 @@
 import ./behavior { Behavior }
 import ./examples { Example }
 import ./moves { Move }
-import ./scripts { a1, a2, b1, deliver, lose, run_from, taking, world_after }
+import ./refund_cases { overtaken_notice, played, with_refunds }
+import ./scripts {
+  a1, a2, b1, deliver, lose, r1, refund_run, run_from, taking, with_steps, world_after,
+}
 
 fn first_of(example: Example) -> (Int, Disagreement)? {
   case = example.scenario()
@@ -76,9 +79,35 @@ test "at the end, agreement means that the shop knows just what the bank took" (
   behavior: Behavior,
   picks: [u8; 16],
 ) {
-  end = copy run_from(behavior, picks).end()
-  is_paid = end.shop.belief() == :paid
-  is_right = end.bank.taken() == (if is_paid { end.shop.total } else { 0.0 })
-    and end.bank.times_charged() <= 1
-  expect (find(end) is none) == (is_right and do_records_match(end))
+  for run in [run_from(behavior, picks), refund_run(behavior, picks)] {
+    end = run.end()
+    is_paid = end.shop.belief() == :paid
+    is_right = end.bank.taken() - end.bank.given_back()
+        == (if is_paid { end.shop.total } else { 0.0 })
+      and end.bank.times_charged() - end.bank.refunded.size <= 1
+    expect (find(end) is none) == (is_right and do_records_match(end))
+  }
+}
+
+test "a second charge counts until the gateway has it as refunded" {
+  run = played(with_refunds(:lost_reply))
+  expect first_in(run) == 5
+  for step in 15..=16 { expect find(run.at(step)) == some(:extra_charges(2)) }
+  for step in 17..=19 { expect find(run.at(step)) is none }
+  expect not do_records_match(run.at(17)) and do_records_match(run.at(18))
+}
+
+test "a refunded charge for the old total is no disagreement" {
+  expect find(played(with_refunds(:changed_cart)).end()) is none
+}
+
+test "the reply about a refund excuses the shop only while it's coming and awaited" {
+  mishap = each(lose(:reply, r1), Move.shop_timeout(r1))
+  run = played(with_steps(with_refunds(:lost_reply), [(18, mishap)]))
+  expect find(run.at(18)) is some(:shop_behind(Charge { status: :refunded, .. }))
+  expect find(run.end()) is none
+}
+
+test "a shop that has a refunded charge as paid again is behind" {
+  expect find(played(overtaken_notice()).end()) is some(:shop_behind(Charge { number: 1, .. }))
 }
