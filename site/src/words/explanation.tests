@@ -1,7 +1,7 @@
 import ../rules/examples { Example }
 import ../rules/messages { Tag }
 import ../rules/moves { Label, Move }
-import ../rules/scripts { offered, run_from }
+import ../rules/scripts { offered, refund_run, run_from }
 import ../rules/world { World }
 import ./names { charge_name, tag_name }
 
@@ -24,11 +24,7 @@ test "an explanation is written out with its points numbered" {
     """
 }
 
-test "no step that's left out sends a request, opens a charge, moves money or undoes a result" (
-  behavior: Behavior,
-  picks: [u8; 30],
-) {
-  run = run_from(behavior, picks)
+fn expect_only_routine_left_out(run: Run) {
   points = explain(run).points
   for step in 1..=run.steps.size {
     if points.any(point => point.step == step) { continue }
@@ -36,10 +32,19 @@ test "no step that's left out sends a request, opens a charge, moves money or un
     after = run.at(step)
     expect after.bank == before.bank and after.gateway.charges.size == before.gateway.charges.size
     expect after.shop.requests.size == before.shop.requests.size
+    expect after.shop.refunds.size == before.shop.refunds.size
     expect before.shop.charges.all(
       known => known.status == :pending or after.shop.charges.has(known)
     )
   }
+}
+
+test "no step that's left out sends a request, opens a charge, moves money or undoes a result" (
+  behavior: Behavior,
+  picks: [u8; 30],
+) {
+  expect_only_routine_left_out(run_from(behavior, picks))
+  expect_only_routine_left_out(refund_run(behavior, picks))
 }
 
 test "two outcomes are compared by all that happens in them, listed or not" (

@@ -113,11 +113,11 @@ fn arrival(before: World, step: Step, message: Message) -> Line {
       refund_request(message.tag, before.gateway.charges[number], step.sent[0])
     :credit(number, amount) => credit(before, number, amount)
     :credit_answer(number) => bank_answer(step, number, :refunded)
-    :reply(charge) => news(before.shop, shop, subject(message), charge)
+    :reply(charge) => with_response(news(before.shop, shop, subject(message), charge), step)
     :notification(charge) => {
       line = news(before.shop, shop, "A notification", charge)
       is_first_word = charge.status == :pending and before.shop.copy_of(charge.number) is none
-      Line { ..line, is_routine: line.is_routine or is_first_word }
+      with_response(Line { ..line, is_routine: line.is_routine or is_first_word }, step)
     }
     :refusal(_) => at_shop(shop, "The shop learns that {tag_name(message.tag)} was refused.")
     :not_found => {
@@ -187,7 +187,18 @@ fn debit(before: World, after: World, number: Size) -> Line {
   }
 
   is_extra = before.bank.times_charged() > 0
-  in_all = if is_extra { " The customer has now paid {price(after.bank.taken())}." } else { "" }
+  back = if after.bank.refunded.is_empty() {
+    ""
+  } else {
+    ", and had {price(after.bank.given_back())} back"
+  }
+
+  in_all = if is_extra {
+    " The customer has now paid {price(after.bank.taken())}{back}."
+  } else {
+    ""
+  }
+
   Line {
     sentence: "The bank takes {price(entry.amount)} for {name}.{in_all}",
     badge: Badge { text: "takes {price(entry.amount)}", tone: if is_extra { :bad } else { :good } },
@@ -250,12 +261,10 @@ fn news(before: Shop, after: Shop, source: Str, charge: Charge) -> Line {
     return Line { ..at_shop(after, "{told}, which it already knew."), is_routine: true }
   }
 
-  if known is some(result) and charge.status == :pending {
+  if known is some(result) and charge.status.stage < result.stage {
     if after.copy_of(charge.number) != charge {
-      return at_shop(
-        after,
-        "{told}, which is old news. The shop has a final result, and keeps “{result.name}”.",
-      )
+      why = if result == :refunding { "moves only forward" } else { "has a final result" }
+      return at_shop(after, "{told}, which is old news. The shop {why}, and keeps “{result.name}”.")
     }
 
     return Line {
@@ -271,6 +280,16 @@ fn news(before: Shop, after: Shop, source: Str, charge: Charge) -> Line {
   }
 
   at_shop(after, "{told}. {change}")
+}
+
+// All that news can make the shop send is a request for a refund.
+fn with_response(line: Line, step: Step) -> Line {
+  request = step.sent.first() else return line
+
+  Line {
+    sentence: "{line.sentence} That’s one payment too many, so the shop sends {request_in_full(request)}.",
+    badge: Badge { text: "asks for a refund", tone: :busy },
+  }
 }
 
 fn at_shop(shop: Shop, sentence: Str) -> Line {

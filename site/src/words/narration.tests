@@ -1,7 +1,14 @@
 import ../rules/behavior { Behavior, Keys }
 import ../rules/examples { Example }
 import ../rules/moves { Move }
-import ../rules/scripts { a1, a2, b1, declining, deliver, lose, run_from, script_from, taking }
+import ../rules/messages { refund_tag }
+import ../rules/refund_cases {
+  lost_answer, lost_request, overtaken_notice, played, slow_retry, with_refunds,
+}
+import ../rules/scripts {
+  a1, a2, b1, declining, deliver, lose, r1, r2, refund_run, refund_script, run_from, script_from,
+  taking,
+}
 import ./agreement { agreement_at }
 import ./names { caption }
 
@@ -179,11 +186,7 @@ const denials: List<Text> = [
   "doesn’t count that as a failure",
 ]
 
-test "nothing is called failed, or declined or paid before the bank has said so" (
-  behavior: Behavior,
-  picks: [u8; 20],
-) {
-  run = run_from(behavior, picks)
+fn expect_nothing_said_too_soon(run: Run) {
   for index, step in run.steps {
     line = tell(run, index + 1)
     var words = "{line.sentence} {line.badge.text} {agreement_at(step.after).text}"
@@ -192,7 +195,16 @@ test "nothing is called failed, or declined or paid before the bank has said so"
     expect not words.contains("fail")
     expect not words.contains("decline") or step.after.bank.ledger.any(entry => not entry.is_paid)
     expect not words.replace("unpaid", "").contains("paid") or step.after.bank.times_charged() > 0
+    expect not words.contains("refunded") or step.after.bank.given_back() > 0.0
   }
+}
+
+test "nothing is called failed, or declined, paid or refunded before the bank has said so" (
+  behavior: Behavior,
+  picks: [u8; 20],
+) {
+  expect_nothing_said_too_soon(run_from(behavior, picks))
+  expect_nothing_said_too_soon(refund_run(behavior, picks))
 }
 
 test "the gateway is said to have no charge only so far as that's true" (
@@ -233,4 +245,86 @@ test "requests that are still awaited are in doubt too, and are named in the ord
     == "The reply to A1 tells the shop that ch_1 is declined. It still doesn’t know how B1 ended."
   expect said(opening, [:shop_timeout(a1), :shop_timeout(b1), deliver(:reply, a1)])
     .ends_with("It still doesn’t know how B1, A2 and B2 ended.")
+}
+
+test "a refund is told step by step" {
+  expect sentences(played(with_refunds(:lost_reply)))[12..] == [
+    "The reply to A2 tells the shop that ch_2 is paid. That’s one payment too many, so the shop sends request R1 to refund ch_2.",
+    "A notification tells the shop that ch_2 is paid, which it already knew.",
+    "The gateway receives R1, marks ch_2 refunding and sends the bank a credit for $49.00.",
+    "The bank gives back $49.00 for ch_2.",
+    "The gateway learns that ch_2 is refunded. It sends the shop a reply and a notification.",
+    "The reply to R1 tells the shop that ch_2 is refunded.",
+    "A notification tells the shop that ch_2 is refunded, which it already knew.",
+  ]
+}
+
+test "so are its losses, timeouts and repeats" {
+  expect sentences(played(lost_answer()))[16..22] == [
+    "The bank’s answer to the credit for ch_2 is lost on its way to the gateway. Nobody is told.",
+    "The shop gets no reply to R1 in time. That doesn’t show that it failed. The shop sends request R2 to refund ch_2.",
+    "The gateway receives R2, and has already been asked to refund ch_2. It starts no new refund, and replies that ch_2 is refunding.",
+    "The reply to R2 tells the shop that ch_2 is refunding.",
+    "The gateway gets no answer about ch_2 in time. That isn’t a failure, so it keeps the charge refunding and asks the bank again.",
+    "The bank has already refunded ch_2. It repeats its answer, and gives nothing more.",
+  ]
+  expect sentences(played(lost_request()))[14..] == [
+    "Request R1 is lost on its way to the gateway. Nobody is told.",
+    "The shop gets no reply to R1 in time. That doesn’t show that it failed, so the shop waits for news.",
+  ]
+  expect tell(played(slow_retry()), 21).sentence
+    == "The gateway receives B2 and recognizes key_B. It opens no new charge, and replies that ch_2 is refunded."
+}
+
+// The last of these moves, which come after R1 has reached the gateway.
+fn said_of_a_refund(rest: [Move]) -> Text {
+  behavior = Behavior { on_news: :keep_result, on_extra: :refund }
+  line_after(behavior, refund_script(behavior, []) + [deliver(:request, r1)], rest).sentence
+}
+
+test "a refund's timeout says why nothing is sent" {
+  expect said_of_a_refund(List.filled_by(4, index => Move.shop_timeout(refund_tag(index + 1))))
+    == "The shop gets no reply to R4 in time. It stops trying, but doesn’t count that as a failure."
+  expect said_of_a_refund([
+    deliver(:credit, r1),
+    deliver(:bank_answer, r1),
+    deliver(:final_notice, r1),
+    :shop_timeout(r1),
+  ])
+    == "The shop gets no reply to R1 in time. It has heard the result by another message, so it sends nothing."
+}
+
+test "old news about a refund is told as each shop treats it" {
+  opening = "A notification tells the shop that ch_2 is paid, which is old news. The shop"
+  case = overtaken_notice()
+  expect tell(played(case), 19).sentence
+    == "{opening} believes whatever came last, and overwrites “refunded”."
+  expect tell(case.run_with(Behavior { ..case.behavior, on_news: :keep_result }), 19).sentence
+    == "{opening} has a final result, and keeps “refunded”."
+  expect said_of_a_refund([
+    :shop_timeout(r1),
+    deliver(:request, r2),
+    deliver(:reply, r2),
+    deliver(:final_notice, b1),
+  ]) == "{opening} moves only forward, and keeps “refunding”."
+}
+
+test "a payment that comes after a refund is added up with it" {
+  c1 = Tag { click: 3, attempt: 1 }
+  expect said_of_a_refund([deliver(:credit, r1), deliver(:request, c1), deliver(:debit, c1)])
+    == "The bank takes $49.00 for ch_3. The customer has now paid $147.00, and had $49.00 back."
+}
+
+test "a slow debit's answer isn't told as the credit's" {
+  opening = taking(a1) + taking(b1)[..2] + [Move.gateway_timeout(b1)] + taking(b1)[2..]
+  rest = [
+    deliver(:reply, a1),
+    deliver(:reply, b1),
+    deliver(:request, r1),
+    deliver(:credit, r1),
+    deliver(:debit, b1),
+    deliver(:bank_answer, b1),
+  ]
+  expect line_after(Behavior { on_extra: :refund }, opening, rest).sentence
+    == "The gateway hears again that ch_2 was paid, which is old news. It keeps “refunding”."
 }

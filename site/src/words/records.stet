@@ -3,7 +3,7 @@ import ../rules/bank { Bank }
 import ../rules/gateway { Gateway, Repeat }
 import ../rules/messages { Party }
 import ../rules/money { price }
-import ../rules/shop { Progress, Request, Shop }
+import ../rules/shop { Progress, Refund, Request, Shop }
 import ../rules/world { World }
 import ./names { Badge, belief_badge, charge_name, key_name, status_badge, tag_name }
 
@@ -33,7 +33,9 @@ fn shop_column(shop: Shop) -> Column {
 
   Column {
     summary: Badge { ..belief, text: "{price(shop.total)}, {belief.text}" },
-    records: shop.requests.map(request => request_record(request)) + charges,
+    records: shop.requests.map(request => request_record(request))
+      + shop.refunds.map(refund => refund_record(refund))
+      + charges,
   }
 }
 
@@ -49,6 +51,14 @@ fn request_record(request: Request) -> Record {
   }
 }
 
+fn refund_record(refund: Refund) -> Record {
+  Record {
+    name: tag_name(refund.tag),
+    detail: "refund {charge_name(refund.number)}",
+    badge: progress_badge(refund.progress),
+  }
+}
+
 table progress_badge(progress: Progress) -> Badge {
   :waiting   => Badge { text: "waiting", tone: :busy }
   :timed_out => Badge { text: "timed out", tone: :doubt }
@@ -58,7 +68,7 @@ table progress_badge(progress: Progress) -> Badge {
 }
 
 fn gateway_column(gateway: Gateway) -> Column {
-  standing = gateway.charges.count(charge => charge.status != :declined)
+  standing = gateway.charges.count(charge => charge.status.is_standing)
   charges = gateway.charges.map(charge => Record {
     name: charge_name(charge.number),
     detail: "{price(charge.amount)}, {key_name(charge.idempotency_key)}",
@@ -75,9 +85,11 @@ fn gateway_column(gateway: Gateway) -> Column {
 }
 
 fn repeat_record(repeat: Repeat) -> Record {
+  charge = charge_name(repeat.number)
+
   Record {
     name: tag_name(repeat.tag),
-    detail: "same key as {charge_name(repeat.number)}",
+    detail: if repeat.tag.is_refund() { "refund {charge}" } else { "same key as {charge}" },
     badge: if repeat.is_refused {
       progress_badge(:refused)
     } else {
@@ -87,9 +99,11 @@ fn repeat_record(repeat: Repeat) -> Record {
 }
 
 fn bank_column(bank: Bank) -> Column {
+  back = if bank.refunded.is_empty() { "" } else { ", {price(bank.given_back())} refunded" }
+
   Column {
     summary: Badge {
-      text: "{price(bank.taken())} taken",
+      text: "{price(bank.taken())} taken{back}",
       tone: match bank.times_charged() {
         0 => :plain
         1 => :good
@@ -99,7 +113,7 @@ fn bank_column(bank: Bank) -> Column {
     records: bank.ledger.map(entry => Record {
       name: charge_name(entry.number),
       detail: price(entry.amount),
-      badge: status_badge(entry.status()),
+      badge: status_badge(bank.status_of(entry)),
     }),
   }
 }

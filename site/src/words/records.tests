@@ -1,7 +1,10 @@
 import ../rules/behavior { Behavior }
 import ../rules/messages { Tag }
 import ../rules/moves { Move }
-import ../rules/scripts { a1, a2, b1, declining, deliver, run_from, taking, world_after }
+import ../rules/refund_cases { lost_answer, played, with_refunds }
+import ../rules/scripts {
+  a1, a2, b1, declining, deliver, refund_run, run_from, taking, world_after,
+}
 
 fn lines(world: World, party: Party) -> List<Text> {
   column = column_of(world, party)
@@ -53,9 +56,36 @@ test "the shop is still waiting, though the others know that it's paid" {
 
 // The page keeps a column's rows apart by their names.
 test "no two records in a column have the same name" (behavior: Behavior, picks: [u8; 30]) {
-  end = copy run_from(behavior, picks).end()
-  for party in Party.all {
-    names = column_of(end, party).records.map(record => record.name)
-    expect Set.of(names).size == names.size
+  for run in [run_from(behavior, picks), refund_run(behavior, picks)] {
+    for party in Party.all {
+      names = column_of(run.end(), party).records.map(record => record.name)
+      expect Set.of(names).size == names.size
+    }
   }
+}
+
+test "only the bank has a refund as made while its answer is lost" {
+  world = copy played(lost_answer()).at(19)
+  expect lines(world, :shop) == [
+    "$49.00, order paid",
+    "A1 $49.00, no key timed out",
+    "A2 $49.00, no key answered",
+    "R1 refund ch_2 timed out",
+    "R2 refund ch_2 waiting",
+    "ch_1 $49.00 paid",
+    "ch_2 $49.00 paid",
+  ]
+  expect lines(world, :gateway) == [
+    "2 charges",
+    "ch_1 $49.00, no key paid",
+    "ch_2 $49.00, no key refunding",
+    "R2 refund ch_2 repeat",
+  ]
+  expect lines(world, :bank)
+    == ["$98.00 taken, $49.00 refunded", "ch_1 $49.00 paid", "ch_2 $49.00 refunded"]
+}
+
+test "the bank adds up what it took and what it gave back, and not what's left" {
+  expect lines(played(with_refunds(:changed_cart)).end(), :bank)
+    == ["$113.00 taken, $49.00 refunded", "ch_1 $49.00 refunded", "ch_2 $64.00 paid"]
 }
