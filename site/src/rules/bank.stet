@@ -47,6 +47,11 @@ pub fn Bank.taken(self) -> Dollars {
   @ledger.filter(entry => entry.is_paid).sum(entry => Dollars(entry.amount))
 }
 
+// The payments that haven't been given back.
+pub fn Bank.held(self) -> List<Entry> {
+  @ledger.filter(entry => entry.is_paid and not @refunded.has(entry.number))
+}
+
 pub fn Bank.given_back(self) -> Dollars {
   @ledger.filter(entry => @refunded.has(entry.number)).sum(entry => Dollars(entry.amount))
 }

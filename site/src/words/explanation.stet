@@ -56,7 +56,13 @@ pub fn Explanation.written(self, heading: Str) -> Text {
 }
 
 fn describe(behavior: Behavior) -> Text {
-  "The shop {keys_habit(behavior.keys)}, {timeout_habit(behavior.on_timeout)} and {news_habit(behavior.on_news)}."
+  refunds = if behavior.on_extra == :refund {
+    " It refunds an extra payment when it hears of one."
+  } else {
+    ""
+  }
+
+  "The shop {keys_habit(behavior.keys)}, {timeout_habit(behavior.on_timeout)} and {news_habit(behavior.on_news)}.{refunds}"
 }
 
 table keys_habit(keys: Keys) -> Str {

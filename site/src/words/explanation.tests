@@ -65,6 +65,7 @@ test describe {
   Behavior {}                                       => "The shop sends no idempotency key, retries after a timeout and believes whatever news came last."
   Behavior { keys: :per_request, on_timeout: :ask } => "The shop makes a new idempotency key for every request, asks the gateway after a timeout and believes whatever news came last."
   Behavior { keys: :per_order, on_timeout: :wait, on_news: :keep_result } => "The shop uses one idempotency key for the whole order, waits after a timeout and keeps a final result when older news arrives."
+  Behavior { on_extra: :refund }                    => "The shop sends no idempotency key, retries after a timeout and believes whatever news came last. It refunds an extra payment when it hears of one."
 }
 
 // Every card is declined, so that news of a payment never settles what the shop is in doubt about.

@@ -1,6 +1,7 @@
 // How a run ended, and why.
 import ../rules/messages { Charge }
 import ../rules/money { price }
+import ../rules/shop { Shop }
 import ../rules/world { World }
 import ./names { Badge, charge_name, doubts_of, key_name, listed, tag_name }
 
@@ -8,11 +9,16 @@ pub data Outcome { verdict: Badge, money: Text, belief: Text, reason: Text }
 
 pub fn outcome_of(end: World) -> Outcome {
   taken = if end.bank.times_charged() == 0 { "nothing" } else { price(end.bank.taken()) }
+  back = if end.bank.refunded.is_empty() {
+    ""
+  } else {
+    ", and gave back {price(end.bank.given_back())}"
+  }
 
   Outcome {
     verdict: verdict(end),
-    money: "The bank took {taken} for an order of {price(end.shop.total)}.",
-    belief: belief(end),
+    money: "The bank took {taken} for an order of {price(end.shop.total)}{back}.",
+    belief: ([belief(end)] + refunds(end.shop)).join(" "),
     reason: reason(end),
   }
 }
@@ -20,8 +26,10 @@ pub fn outcome_of(end: World) -> Outcome {
 // One charge is good news only if it's for the right amount and the shop knows of it.
 pub fn verdict(end: World) -> Badge {
   spec payments = end.bank.ledger.filter(entry => entry.is_paid)
-  claim (result.tone == :bad) == (payments.size > 1)
-  claim if payments.size == 2 { result.text == "Charged twice" }
+  spec held =
+    end.bank.ledger.filter(entry => entry.is_paid and not end.bank.refunded.has(entry.number))
+  claim (result.tone == :bad) == (held.size > 1)
+  claim if payments.size == 2 and end.bank.refunded.is_empty() { result.text == "Charged twice" }
   claim (result.text == "Not charged" or result.text == "Not charged, shop unsure")
     == payments.is_empty()
   claim (result.tone == :good)
@@ -38,13 +46,30 @@ pub fn verdict(end: World) -> Badge {
     1 if end.bank.taken() != shop.total => Badge { text: "Charged once, wrong total", tone: :doubt }
     1 if shop.belief() != :paid => Badge { text: "Charged once, shop unsure", tone: :doubt }
     1 => Badge { text: "Charged once", tone: :good }
-    2 => Badge { text: "Charged twice", tone: :bad }
-    times => Badge { text: "Charged {times} times", tone: :bad }
+    2 => with_ending("Charged twice", end)
+    times => with_ending("Charged {times} times", end)
   }
 }
 
+// A refund adds to the verdict, and never takes its place.
+fn with_ending(charged: Str, end: World) -> Badge {
+  if end.bank.refunded.is_empty() { return Badge { text: charged, tone: :bad } }
+  [kept] = end.bank.held() else return Badge { text: "{charged}, partly refunded", tone: :bad }
+  caveat = if kept.amount != end.shop.total {
+    ", wrong total"
+  } else if end.gateway.charges.any(
+    charge => charge.status.was_paid and not end.shop.charges.has(charge)
+  ) {
+    ", shop unsure"
+  } else {
+    ""
+  }
+
+  Badge { text: "{charged}, refunded{caveat}", tone: :doubt }
+}
+
 fn belief(end: World) -> Text {
-  known = end.shop.charges.count(charge => charge.status == :paid)
+  known = end.shop.charges.count(charge => charge.status.was_paid)
   declined =
     end.shop.charges.filter(charge => charge.status == :declined).map(charge => charge.number)
 
@@ -54,18 +79,38 @@ fn belief(end: World) -> Text {
     :paid => "The shop has it as paid."
     :declined => "The shop knows that the payment was declined."
     :pending => "The shop still has it as pending."
-    :unknown if not declined.is_empty() => {
-      names = listed(declined.sorted().map(number => charge_name(number)))
-      verb = if declined.size == 1 { "was" } else { "were" }
-      "The shop knows that {names} {verb} declined, but never finds out how {doubts_of(end.shop)} ended."
-    }
+    :unknown if not declined.is_empty() => "The shop knows that {with_verb(declined)} declined, but never finds out how {doubts_of(end.shop)} ended."
     :unknown | :waiting | :unpaid => "The shop never finds out what happened."
   }
 }
 
+// What the shop knows of the refunds that it asked for, from its own records.
+fn refunds(shop: Shop) -> List<Text> {
+  asked = shop.refunds.filter(refund => refund.attempt == 1).map(refund => refund.number)
+  made = asked.filter(number => shop.has_as_refunded(number))
+  open = asked.filter(number => not shop.has_as_refunded(number))
+  var sentences = List<Text>()
+  if not made.is_empty() { sentences.push("It knows that {with_verb(made)} refunded.") }
+  if not open.is_empty() {
+    noun = if open.size == 1 { "refund" } else { "refunds" }
+    sentences.push("It doesn’t know how its {noun} of {by_number(open)} ended.")
+  }
+
+  sentences
+}
+
+fn by_number(charges: [Size]) -> Text {
+  listed(charges.sorted().map(number => charge_name(number)))
+}
+
+fn with_verb(charges: [Size]) -> Text {
+  verb = if charges.size == 1 { "was" } else { "were" }
+  "{by_number(charges)} {verb}"
+}
+
 fn reason(end: World) -> Text {
   charges = end.gateway.charges
-  paid = charges.filter(charge => charge.status == :paid)
+  paid = charges.filter(charge => charge.status.was_paid)
   if paid is [first, second, ..] { return why_another(first, second) }
   if charges.size > 1 {
     return "The gateway opened {charges.size} charges, and the bank declined {charges.size - paid.size}."

@@ -1,9 +1,15 @@
-import ../rules/behavior { Behavior }
+import ../rules/behavior { Behavior, OnTimeout }
 import ../rules/examples { Example }
 import ../rules/messages { Tag }
 import ../rules/moves { Label, Move }
+import ../rules/refund_cases {
+  lost_answer, lost_new_total, lost_request, one_of_two_lost, overtaken_notice, played, slow_retry,
+  third_click, unheard_payment, with_refunds,
+}
 import ../rules/run { Run }
-import ../rules/scripts { a1, a2, b1, declining, deliver, lose, script_from, taking }
+import ../rules/scripts {
+  a1, a2, b1, declining, deliver, lose, r1, r2, script_from, taking, with_steps,
+}
 
 fn told(run: Run) -> List<Text> {
   outcome = outcome_of(run.end())
@@ -158,4 +164,92 @@ test "when one request of several gets through, the count comes first and then i
   } else {
     expect not reason.contains("and only")
   }
+}
+
+// The verdict, and how many steps it took.
+fn ending(run: Run) -> (Text, Int) { (verdict(run.end()).text, run.steps.size) }
+
+test "a refund is added to the outcome, which still says why there were two payments" {
+  run = Example.lost_reply.scenario().run_with(Behavior { on_extra: :refund })
+  expect told(run) == [
+    "Charged twice, refunded",
+    "The bank took $98.00 for an order of $49.00, and gave back $49.00.",
+    "The shop has it as paid. It knows that ch_2 was refunded.",
+    "A1 and A2 came from one click on Pay, and neither had a key. So the gateway took them for two payments.",
+  ]
+  expect verdict(run.end()).tone == :doubt and run.steps.size == 19
+  expect ending(played(lost_answer())) == ("Charged twice, refunded", 25)
+  expect told(played(lost_answer())) == told(run)
+  expect ending(played(slow_retry())) == ("Charged twice, refunded", 22)
+}
+
+test "the payment that's left is judged against the order's total" {
+  run = played(with_refunds(:changed_cart))
+  expect ending(run) == ("Charged twice, refunded", 20)
+  expect told(run)[1] == "The bank took $113.00 for an order of $64.00, and gave back $49.00."
+  expect ending(played(lost_new_total())) == ("Charged twice, refunded, wrong total", 22)
+
+  // That comes before the shop's doubt.
+  unheard = with_steps(lost_new_total(), [(20, lose(:reply, r1)), (21, lose(:final_notice, r1))])
+  expect told(played(unheard))[0] == "Charged twice, refunded, wrong total"
+}
+
+test "a refund that the bank never made adds nothing to the verdict" {
+  case = lost_request()
+  expect ending(played(case)) == ("Charged twice", 16)
+  expect told(played(case))[1..3] == [
+    "The bank took $98.00 for an order of $49.00.",
+    "The shop has it as paid. It doesn’t know how its refund of ch_2 ended.",
+  ]
+  for on_timeout in [OnTimeout.retry, :ask] {
+    expect ending(case.run_with(Behavior { ..case.behavior, on_timeout }))
+      == ("Charged twice, refunded", 21)
+  }
+
+  expect ending(played(unheard_payment())) == ("Charged twice", 15)
+  expect told(played(unheard_payment()))[2]
+    == "The shop has it as paid, but knows of only 1 of the payments."
+}
+
+test "old news leaves a shop unsure of its refund, unless it keeps final results" {
+  case = overtaken_notice()
+  expect ending(played(case)) == ("Charged twice, refunded, shop unsure", 19)
+  expect told(played(case))[2].ends_with("paid. It doesn’t know how its refund of ch_2 ended.")
+  expect ending(case.run_with(Behavior { ..case.behavior, on_news: :keep_result }))
+    == ("Charged twice, refunded", 19)
+  expect ending(case.run_with(Behavior { ..case.behavior, on_extra: :nothing }))
+    == ("Charged twice", 14)
+}
+
+test "the shop's record of the payment that it kept counts too, and a declined charge's doesn't" {
+  behavior = Behavior { on_timeout: :wait, on_extra: :refund }
+  stale =
+    taking(a1) + taking(b1) + [deliver(:reply, a1), deliver(:reply, b1), lose(:final_notice, a1)]
+  expect after(behavior, stale)[0] == "Charged twice, refunded, shop unsure"
+  expect after(behavior, stale)[2]
+    == "The shop still has it as pending. It knows that ch_2 was refunded."
+
+  unheard = declining(a1) + [lose(:reply, a1), lose(:final_notice, a1), :pay, :pay]
+  expect after(behavior, unheard)[0] == "Charged twice, refunded"
+}
+
+test "of several refunds, those that were made are named first" {
+  run = played(third_click())
+  expect ending(run) == ("Charged 3 times, refunded", 31)
+  expect told(run)[2] == "The shop has it as paid. It knows that ch_2 and ch_3 were refunded."
+
+  partly = played(one_of_two_lost())
+  expect ending(partly) == ("Charged 3 times, partly refunded", 28)
+    and verdict(partly.end()).tone == :bad
+  expect told(partly)[2]
+    == "The shop has it as paid. It knows that ch_3 was refunded. It doesn’t know how its refund of ch_2 ended."
+}
+
+test "refunds are named by their charges' numbers, and not in the order asked" {
+  script: List<Move> = [:pay, :pay, :pay_for(64.00)]
+  behavior = Behavior { on_timeout: :wait, on_extra: :refund }
+  expect Run(behavior, 49.00, script).end().shop.refunds.map(refund => refund.number) == [1, 0]
+  expect after(behavior, script)[2].ends_with("It knows that ch_1 and ch_2 were refunded.")
+  expect after(behavior, script + [lose(:request, r1), lose(:request, r2)])[2]
+    .ends_with("It doesn’t know how its refunds of ch_1 and ch_2 ended.")
 }
