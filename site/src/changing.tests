@@ -26,15 +26,19 @@ test "she rewinds, gives the shop a key, and the retry is recognized" {
 test "each choice says how it would end, along with the others that are chosen" {
   tab = open_tab("/")
   tab.click("With a change")
-  expect previews(tab)
-    == ["twice", "twice", "once", "once", "twice", "once", "once", "twice", "twice"]
+  expect previews(tab) == [
+    "twice", "twice", "once", "once", "twice", "once", "once", "twice", "twice", "twice",
+    "twice, refunded",
+  ]
   tab.click("Wait for news")
   expect tab.texts(css(".changes .words")).filter(words => words.ends_with("(as it was)")) == [
     "No key (as it was)",
     "Send the charge again (as it was)",
     "Believe whatever came last (as it was)",
+    "Do nothing (as it was)",
   ]
-  expect previews(tab) == ["once", "once", "once", "once", "twice", "once", "once", "once", "once"]
+  expect previews(tab)
+    == ["once", "once", "once", "once", "twice", "once", "once", "once", "once", "once", "once"]
 }
 
 test "Undo takes back a change, and shows where it was made" {
@@ -81,7 +85,7 @@ fn with_a_late_click() -> BrowserTab {
 test "asking first isn't blamed for a click that came after the shop's answer" {
   tab = with_a_late_click()
   tab.click("With a change")
-  expect previews(tab) == List.filled(9, Text("once"))
+  expect previews(tab) == List.filled(11, Text("once"))
   tab.click("Ask the gateway first")
   expect step(tab) == "Step 12 of 12" and verdict(tab) == "Charged once"
   expect tab.has_text(css(".changes .hint"), "A customer who waited for the shop waits here too")

@@ -1,5 +1,6 @@
 import json
 import ./money { Dollars }
+import ./refund_cases { lost_request }
 import ./run { Run }
 
 fn taken(example: Example, behavior: Behavior) -> Dollars {
@@ -62,4 +63,8 @@ test "a shop that never retried keeps no moves about a retry" {
   before = copy case.script
   expect case.set_behavior(Behavior { on_timeout: :wait })
   expect case.script == before[..6]
+}
+
+test "the lost refund is the double click, with R1 lost at step 15" {
+  expect Example.lost_refund.scenario() == Scenario { ..lost_request(), title: "The lost refund" }
 }

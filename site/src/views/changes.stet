@@ -1,6 +1,6 @@
 // Lets someone change the shop's behavior, and shows beside each choice how it would end.
 import ../desk
-import ../rules/behavior { Behavior, Keys, OnNews, OnTimeout }
+import ../rules/behavior { Behavior, Keys, OnExtra, OnNews, OnTimeout }
 import ../words/outcome { verdict }
 import ./chip { Chip }
 
@@ -45,6 +45,17 @@ pub view Changes() {
           label={on_news.label}
           behavior={Behavior { ..@chosen, on_news }}
           is_original={on_news == @was.on_news}
+        />
+      }
+    </fieldset>
+    <fieldset>
+      <legend>"When it hears of an extra payment"</legend>
+      for on_extra in OnExtra.all key on_extra {
+        <Choice
+          group="extra"
+          label={on_extra.label}
+          behavior={Behavior { ..@chosen, on_extra }}
+          is_original={on_extra == @was.on_extra}
         />
       }
     </fieldset>

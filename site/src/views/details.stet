@@ -1,7 +1,7 @@
 // The form for what a case is called, what the order cost and how the shop really behaved.
 import widgets/dialog
 import ../desk
-import ../rules/behavior { Behavior, Keys, OnNews, OnTimeout }
+import ../rules/behavior { Behavior, Keys, OnExtra, OnNews, OnTimeout }
 import ../rules/money { Amount }
 import ../rules/scenario { Title, max_moves }
 
@@ -44,6 +44,14 @@ pub view DetailsDialog(on.close) {
         "What it did with news that was out of order"
         <select value={edit @behavior.on_news}>
           for choice in OnNews.all key choice {
+            <option value={choice.name}>{choice.label}</option>
+          }
+        </select>
+      </label>
+      <label>
+        "When it hears of an extra payment"
+        <select value={edit @behavior.on_extra}>
+          for choice in OnExtra.all key choice {
             <option value={choice.name}>{choice.label}</option>
           }
         </select>

@@ -17,7 +17,10 @@ pub view HelpDialog(on.close) {
           <b>"A2"</b>
           " is its next try. A second click starts "
           <b>"B1"</b>
-          ". The gateway names its charges "
+          ". Requests for a refund are "
+          <b>"R1"</b> ", "
+          <b>"R2"</b>
+          " and so on. The gateway names its charges "
           <b>"ch_1"</b> ", "
           <b>"ch_2"</b>
           " and so on."
@@ -33,7 +36,7 @@ pub view HelpDialog(on.close) {
         <li>
           "A "
           <b>"disagreement"</b>
-          " is two records of a charge that differ, with no reply still awaited and coming to set them right. So is a second charge for the order, or one for the wrong total."
+          " is two records of a charge that differ, with no reply still awaited and coming to set them right. So is a second charge for the order, or one for the wrong total, until it’s refunded."
         </li>
       </ul>
       <h3>"What always holds"</h3>
@@ -43,6 +46,7 @@ pub view HelpDialog(on.close) {
         </li>
         <li>"A party knows only what it has done and what has reached it."</li>
         <li>"A timeout is never proof of failure."</li>
+        <li>"The bank gives a payment back at most once, and never the last one that it holds."</li>
       </ul>
       <h3>"On the keyboard"</h3>
       <shortcuts.Sheet commands={commands}/>
