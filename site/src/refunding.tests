@@ -88,3 +88,12 @@ test "the longest verdict and the largest refund fit a phone" {
 
   expect not tab.overflows_horizontally(css(".changes"))
 }
+
+test "the diagram stays still when the bank's column gains its refund" {
+  tab = open_tab("/#{link.write(lost_new_total())}")
+  tab.resize(each(390, 1100), 800)
+  at_the_end = tab.bounding_box(css(".parties")).height
+  tab.type("Step", "17")
+  expect summaries(tab)[2] == "$98.00 taken"
+  expect tab.bounding_box(css(".parties")).height == at_the_end
+}

@@ -19,3 +19,4 @@ label {
 label:hover { background: var(--muted); }
 .words { flex: 1; }
 .words small { display: inline-block; }
+label :global(.chip) { max-width: 11rem; text-align: center; white-space: normal; }

@@ -27,6 +27,9 @@ h2 { display: flex; align-items: center; gap: 0.4rem; margin: 0; font: 650 1rem 
   text-align: right;
 }
 
+/* With a refund, the bank's sums need a line of their own. It's there at every step, to keep the diagram still. */
+:where(.refunds) .summary { flex-basis: 100%; min-height: 2em; text-align: left; }
+
 ul {
   height: clamp(3.25rem, var(--records) * 1.625rem, 26svh);
   margin: 0 -0.4rem;

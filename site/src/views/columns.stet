@@ -9,7 +9,11 @@ pub view Columns(run: Run, position: Int, edit viewpoint: Party?) {
   // Records are never removed, so leaving room for the last step's keeps the diagram still.
   live most_records = Party.all.map(party => column_of(run.end(), party).records.size).max() else 0
 
-  <div class="parties" style.--records={@most_records}>
+  <div
+    class="parties"
+    class.refunds={not run.end().bank.refunded.is_empty()}
+    style.--records={@most_records}
+  >
     for party in Party.all key party {
       <PartyColumn party={party} run={run} position={position} viewpoint={edit @viewpoint}/>
     }
