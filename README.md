@@ -7,9 +7,9 @@ A web page for showing a merchant how one order became two charges. It steps thr
 
 ## Using it
 
-1. **Build the exchange.** Open one of six examples, or a new exchange. At any step, choose what happens next: deliver or lose a message, time out, decline the card, click Pay again or change the cart. The rest plays out with nothing more going wrong. *Case details* sets the total and how the shop behaved. It refuses a shop with which a built step, a loss or a decline would come after step 150.
+1. **Build the exchange.** Open one of seven examples, or a new exchange. At any step, choose what happens next: deliver or lose a message, time out, decline the card, click Pay again or change the cart. The rest plays out with nothing more going wrong. *Case details* sets the total and how the shop behaved. It refuses a shop with which a built step, a loss or a decline would come after step 150.
 2. **Step through it,** with the buttons, the slider or the arrow keys. The eye beside a party hides, in the columns and the diagram, what that party can't see.
-3. **Rewind to the first disagreement, and change the shop:** its idempotency keys, what it does after a timeout, and how it treats old news. Each choice shows how it would end.
+3. **Rewind to the first disagreement, and change the shop:** its idempotency keys, what it does after a timeout, how it treats old news, and whether it refunds an extra payment. Each choice shows how it would end.
 4. **Read both outcomes** as numbered points, and copy or print them. *Copy link* gives an address that holds the whole case.
 
 ## The rules, and what's proved
@@ -22,24 +22,29 @@ These are proved for every order of deliveries, losses, timeouts and clicks, and
   - Every retry, after a timeout or after a lookup that finds nothing, is for the total that the cart had at its click. So is any charge that it opens.
 - **A party knows only its own actions and the messages that reach it.** Given the same records and the same message, it ends up with the same records and sends the same messages, whatever the others know.
   - The network alters no message and makes none up. A lost message changes nobody's records.
-  - Nobody records a charge as paid or declined unless that's what the bank did, and the shop never has a result before the gateway does.
+  - Nobody records a charge as paid, declined or refunded unless that's what the bank did, and the shop never has a result before the gateway does.
   - Each message that arrives is acted on, and any answer to it is sent. A refusal that reaches the shop is recorded as one.
-  - A shop that keeps final results never loses one to older news.
+  - A shop that keeps final results moves only forward, whatever older news arrives.
 - **A timeout never counts as proof of failure.** It changes nobody's record of a charge, and can't make the shop call its order declined or unpaid.
   - If the shop calls its order declined, no money has been taken, no charge is pending, and no request on its way can open one. That lasts until another click, or until the shop lets old news overwrite the decline.
-  - The shop tries again just when its behavior says to, with that behavior's key, unless it has heard that the order is paid or that a try for that click was declined. It sends at most four requests for a click.
+  - The shop tries again just when its behavior says to, with that behavior's key, unless it has heard that the order is paid or that a try for that click was declined, or is refunding or refunded. It sends at most four requests for a click.
   - The shop counts a click's result as known only when it has heard how every try for that click ended.
-- Every exchange comes to an end, with nothing in flight, pending at the gateway or awaited.
+- **The bank gives back only a payment that it took, at most once, and never the last one that it holds.**
+  - It gives back only what the shop asked for, so nothing if the shop has "Do nothing".
+  - A shop with "Refund it" asks just when it records news of a payment and already has another, neither of which it has asked to refund. News makes it ask only for a refund that it has never asked for, and it keeps the payment that [the rule](#refunds) says to.
+  - A refund's timeout changes nobody's record of a charge. The shop asks again just when the rule says to, and the gateway sends the credit again.
+  - Refund requests, credits, their answers and notifications of a refund have a refund request's name, and a charge's own messages never do.
+- Every exchange comes to an end, with nothing in flight or awaited, and nothing pending or refunding at the gateway.
 - When a replay waits before a click, it plays only messages that aren't held, adds no timeout, and leaves only held ones in flight. Finding those clicks and the held messages is only tested.
-- The verdict is "Charged twice" when the bank has taken two payments. It's a plain "Charged once" just when there's one, for the order's total, and the shop has it as paid.
-- A disagreement that's reported is a real difference, and the step that's found for the rewind is the first that has one. Leaving out declined charges, a second charge or one for the wrong total always counts. So does any difference that's left at the end.
+- The verdict is "Charged twice" when the bank has taken two payments and given nothing back. **A refund never hides that:** the verdict still says how often the customer was charged, and adds the first ending that fits. It's red just when the bank holds several payments. It's a plain "Charged once" just when the bank took one, for the order's total, and the shop has it as paid.
+- A disagreement that's reported is a real difference, and the step that's found for the rewind is the first that has one. Leaving out declined and refunded charges, a second charge or one for the wrong total always counts. So does any difference that's left at the end.
 - Each column is made from its own party's records alone.
 
 The proofs stop at plain values, and say nothing of a call that panics. The rest is only tested:
 
 - Which differences in the middle of an exchange are excused as lag, and which disagreement is named when there are several.
 - That a replay has the case's total, plays its script's moves in order, waits just where the customer did and keeps its losses and declines, and that the page offers every move that can happen. Generated exchanges check these.
-- The shop's word for an order that's still open (waiting, unknown or pending), the other verdicts' wording, the sums of money, and every sentence and label.
+- The shop's word for an order that's still open (waiting, unknown or pending), the other verdicts' wording, the sums of money taken and given back, and every sentence and label.
 - All that's drawn, including what the eye hides, and undo, saving and links. Page tests read these back and compare them with answers worked out by hand.
 
 No rule relies on a check at run time. A case from a link or from storage is checked against the limits on its total, title and length as it's read.
@@ -48,7 +53,7 @@ No rule relies on a check at run time. A case from a link or from storage is che
 
 The owner has settled all of these.
 
-- **A disagreement** is two records of a charge that differ, when no awaited reply is on its way to set them right. One party always hears first, so ordinary lag doesn't count. A second charge for the order counts too, and so does one for the wrong total.
+- **A disagreement** is two records of a charge that differ, when no awaited reply is on its way to set them right. One party always hears first, so ordinary lag doesn't count. A second charge for the order counts too, and so does one for the wrong total, until it's refunded.
 - **A change applies from step 1,** and not from the step that was rewound to, since a key helps only if the first request has it.
 - **A replay matches messages by name.** If the reply to A2, the second try after the first click, was lost, it's lost again whether A2 is now a retry or a lookup. A step with nothing to act on is skipped, but a loss or a decline still happens if its message turns up later. A message that the original never had at that point waits until the steps that were built have all played, or until a click that the customer waited to make.
 - **A customer who waited for the shop waits in a replay too.** That's each click after the first, with or without a changed cart, that came while none of the shop's requests or lookups was "waiting", as it happened.
@@ -79,11 +84,14 @@ A shop's fourth behavior is what it does when it hears of an extra payment: "Do 
 - **A replay names a refund's messages after refund requests,** so it never takes one for a charge's message. A waiting refund request doesn't count in deciding whether the customer waited.
 - **Once the bank has given something back, the verdict gains the first ending that fits:** ", partly refunded" if the bank still holds several payments; ", refunded, wrong total" if the one that it holds isn't for the order's total; ", refunded, shop unsure" if the shop's record of any payment is missing or differs from the gateway's; and otherwise ", refunded". The first is red, and the others have the color of doubt. The outcome says how much was given back, and names the charges that the shop has as refunded and then its other refunds, by number.
 
-These must always hold:
+What must always hold of a refund is under [The rules, and what's proved](#the-rules-and-whats-proved). The ticket left these open, and the owner has yet to check them:
 
-- The bank gives back only a payment that it took, at most once, and never the last one that it holds for the order.
-- Nobody has a charge as refunded before the bank has given the money back, and a timeout never counts as a failed refund.
-- A refund never hides that the customer was charged twice.
+- **A timeout goes by the shop's record as it stands.** If old news has overwritten "refunded" while the request is still waiting, its timeout makes the shop ask again. The gateway takes that as a repeat.
+- **Only a charge recorded as paid makes the order paid.** If old news turns the kept one back to pending, the order is pending again. The shop still sends nothing more for a click whose charge it has as refunding or refunded.
+- **A late debit for a refunded charge gets its first answer,** "paid", which the gateway passes over. Only the answer to a credit ends a refund.
+- **The gateway's timeout on a refund, and its notifying again of one, are named after the refund request too.** So a replay with no refund skips them.
+- When nothing is left to answer them, requests to charge and lookups time out before refund requests.
+- The bank's sums stay red after a refund, since it did take several payments. The gateway's count is red only while there's a second charge that isn't declined or refunded.
 
 ## The code
 

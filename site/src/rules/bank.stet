@@ -9,6 +9,15 @@ pub type Bank { pub readonly ledger: List<Entry>, pub readonly refunded: List<Si
   claim every i, a in @ledger {
     every j, b in @ledger { i == j or a.number != b.number }
   }
+  // It gives back only a payment that it took, and that at most once.
+  claim every number in @refunded { is_payment(number, @ledger) }
+  claim every i, a in @refunded {
+    every j, b in @refunded { i == j or a != b }
+  }
+
+spec fn is_payment(number: Size, ledger: [Entry]) -> Bool {
+  any entry in ledger { entry.number == number and entry.is_paid }
+}
 
 pub fn Bank.new() -> Bank { Bank { ledger: [], refunded: [] } }
 
@@ -29,6 +38,8 @@ pub fn Bank.debit(edit self, tag: Tag, number: Size, amount: Amount, approves: B
 // A credit can't be declined. One that has been seen before gets the same answer, and no more
 // money.
 pub fn Bank.credit(edit self, tag: Tag, number: Size) -> Message {
+  proved require is_payment(number, @ledger)
+
   if not @refunded.has(number) { @refunded.push(number) }
   Message { tag, body: :credit_answer(number) }
 }

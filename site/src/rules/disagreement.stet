@@ -23,7 +23,12 @@ pub fn find(world: World) -> Disagreement? {
   // A second charge, or one for the wrong total, is never put down to lag.
   claim if result is none { is_one_right_charge(world) }
 
-  // Nor is a disagreement ever made up.
+  // Until the gateway has heard that a refund is made, its charge is still a second one.
+  claim if world.gateway.charges.any(charge => charge.status == :refunding) {
+    result is some(:extra_charges(_))
+  }
+
+  // A disagreement is never made up.
   claim if is_one_right_charge(world) and is_all_known(world) { result is none }
 
   // What it reports is so.

@@ -30,14 +30,24 @@ pub proof fn the_next_move_leaves_less_to_do(world: World) {
       prove on_the_way(next.in_flight) == 2
       prove work_left(next) < work_left(world)
     }
-    :shop_timeout(_) => {
+    :shop_timeout(tag) => {
+      if tag.is_refund() {
+        prove refund_tries_left(next.shop.refunds) < refund_tries_left(world.shop.refunds)
+        prove next.shop.requests == world.shop.requests and on_the_way(effect.sent) <= 20
+      } else {
+        prove tries_left(next.shop.requests) < tries_left(world.shop.requests)
+        prove next.shop.refunds == world.shop.refunds and on_the_way(effect.sent) <= 320
+      }
+
       prove awaited(next.shop) + on_the_way(effect.sent) < awaited(world.shop)
       prove work_left(next) < work_left(world)
     }
     else => {
       prove world.shop.requests.is_empty()
+      prove world.gateway.charges.is_empty()
+      prove world.shop.refunds.is_empty()
       prove world.in_flight.is_empty()
-      prove awaited(next.shop) + on_the_way(next.in_flight) <= 140
+      prove awaited(next.shop) + on_the_way(next.in_flight) <= 1640
       prove work_left(next) < work_left(world)
     }
   }
@@ -83,11 +93,15 @@ proof fn a_delivery_weighs_more_than_its_answer(
     :charge_request(_, _) => prove saved > 0
     :lookup => prove saved > 0
     :debit(_, _) => prove saved > 0
-    :bank_answer(entry) => {
+    :refund_request(_) => prove saved > 0
+    :credit(_, _) => prove saved > 0
+    :bank_answer(_) | :credit_answer(_) => {
       prove next.shop == world.shop
       if will_settle(message, world.gateway.charges) {
-        prove unsettled(next.gateway.charges) == unsettled(world.gateway.charges) - 10
-        prove on_the_way(effect.sent) == 2
+        prove unsettled(next.gateway.charges)
+          == unsettled(world.gateway.charges)
+            - if message.body is :bank_answer(_) { 310 } else { 10 }
+        prove on_the_way(effect.sent) <= if message.body is :bank_answer(_) { 300 } else { 2 }
       } else {
         prove next.gateway == world.gateway
       }
@@ -99,8 +113,13 @@ proof fn a_delivery_weighs_more_than_its_answer(
       prove awaited(next.shop) + on_the_way(effect.sent) <= awaited(world.shop)
     }
     else => {
-      prove next.gateway == world.gateway and effect.sent.is_empty()
-      prove awaited(next.shop) <= awaited(world.shop)
+      prove next.gateway == world.gateway
+      prove tries_left(next.shop.requests) <= tries_left(world.shop.requests)
+      prove refund_tries_left(next.shop.refunds)
+        <= refund_tries_left(world.shop.refunds) + 4 * effect.sent.size
+      prove effect.sent.is_empty()
+        or (effect.sent.size == 1 and weight(effect.sent[0]) == 20 and weight(message) == 150)
+      prove awaited(next.shop) + on_the_way(effect.sent) < awaited(world.shop) + weight(message)
     }
   }
 }
@@ -115,7 +134,7 @@ pub spec fn work_left(world: World) -> Int {
     not will_settle(message, world.gateway.charges)
   }
 
-  (if world.shop.clicks == 0 { 200 } else { 0 })
+  (if world.shop.clicks == 0 { 2000 } else { 0 })
     + awaited(world.shop)
     + on_the_way(world.in_flight)
     + unsettled(world.gateway.charges)
@@ -128,27 +147,36 @@ pub spec fn left_to_deliver(world: World) -> Int {
   awaited(world.shop) + on_the_way(world.in_flight) + unsettled(world.gateway.charges)
 }
 
-spec fn awaited(shop: Shop) -> Int { 30 * tries_left(shop.requests) }
+spec fn awaited(shop: Shop) -> Int {
+  330 * tries_left(shop.requests) + 30 * refund_tries_left(shop.refunds)
+}
 
 spec fn unsettled(charges: [Charge]) -> Int {
-  10 * charges.count(charge => charge.status == :pending)
+  310 * charges.count(charge => charge.status == :pending)
+    + 10 * charges.count(charge => charge.status == :refunding)
 }
 
 spec fn on_the_way(messages: [Message]) -> Int { messages.sum(weight) }
 
 spec fn weight(message: Message) -> Int {
   match message.body {
-    :charge_request(_, _) => 20
-    :lookup | :debit(_, _) => 2
+    :charge_request(_, _) => 320
+    :lookup => 160
+    // News of a payment can lead to all four tries at a refund.
+    :reply(charge) | :notification(charge) => if charge.status == :paid { 150 } else { 1 }
+    :refund_request(_) => 20
+    :debit(_, _) | :credit(_, _) => 2
     else => 1
   }
 }
 
-// Whether it's part of asking the bank about a charge that's still pending.
+// Whether it's part of asking the bank about a charge that's still pending, or still refunding.
 spec fn will_settle(message: Message, charges: [Charge]) -> Bool {
   match message.body {
     :debit(number, _) | :bank_answer(Entry { number, .. }) =>
       number < charges.size and charges[number].status == :pending
+    :credit(number, _) | :credit_answer(number) =>
+      number < charges.size and charges[number].status == :refunding
     else => false
   }
 }

@@ -9,6 +9,9 @@ pub data Repeat { tag: Tag, number: Size, is_refused: Bool }
 
 pub type Gateway { pub readonly charges: List<Charge>, pub readonly repeats: List<Repeat> }
   claim every i, charge in @charges { charge.number == i }
+  claim every charge in @charges {
+    (charge.refund is not none) == (charge.status is :refunding | :refunded)
+  }
   // No two charges have the same key.
   claim every i, a in @charges {
     every j, b in @charges {

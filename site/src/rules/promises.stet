@@ -2,10 +2,26 @@
 // is built into the page.
 part of world
 
-// Nobody records a charge as paid, or as declined, unless that's what the bank did.
+// Nobody records a charge as paid, declined or refunded unless that's what the bank did.
 pub proof fn no_record_contradicts_the_bank(world: World) {
-  claim every charge in world.shop.charges { is_borne_out(charge, world.bank.ledger) }
-  claim every charge in world.gateway.charges { is_borne_out(charge, world.bank.ledger) }
+  claim every charge in world.shop.charges { is_borne_out(charge, world.bank) }
+  claim every charge in world.gateway.charges { is_borne_out(charge, world.bank) }
+}
+
+// The harm in a refund is an order that ends up with nothing paid for it.
+pub proof fn the_last_payment_is_never_given_back(world: World) {
+  claim if not world.bank.refunded.is_empty() {
+    any entry in world.bank.ledger { entry.is_paid and not world.bank.refunded.has(entry.number) }
+  }
+
+  claim if not world.bank.refunded.is_empty() { world.bank.times_charged() >= 2 }
+}
+
+pub proof fn a_shop_that_does_nothing_gets_no_refund(world: World) {
+  require world.shop.behavior.on_extra == :nothing
+
+  claim world.bank.refunded.is_empty()
+  claim every charge in world.gateway.charges { charge.status is :pending | :paid | :declined }
 }
 
 // If the shop has one key for the whole order, the customer is never charged twice.
@@ -135,8 +151,7 @@ pub proof fn nobody_sees_past_their_messages(a: World, b: World, move: Move) {
   }
 }
 
-// A timeout can happen only to a party that's waiting. The shop records it as just that, and the
-// gateway asks the bank again.
+// A timeout can happen only to a party that's waiting. The shop records it as just that.
 pub proof fn a_timeout_is_only_a_timeout(world: World, tag: Tag) {
   claim match after(world, :shop_timeout(tag)) {
     some((next, _)) => is_marked(world.shop, tag, :waiting)
@@ -149,6 +164,36 @@ pub proof fn a_timeout_is_only_a_timeout(world: World, tag: Tag) {
     }
   }
 
+  claim every refund in world.shop.refunds {
+    match after(world, :shop_timeout(tag)) {
+      some((next, _)) => refund.tag == tag or next.shop.refunds.has(refund)
+      none => refund.tag != tag or refund.progress != :waiting
+    }
+  }
+
+  (next, _) = after(world, :shop_timeout(tag)) else return
+  if tag.is_refund() {
+    prove every request in next.shop.requests { request.tag != tag }
+    prove 1 <= tag.attempt <= world.shop.refunds.size
+    prove next.shop.refunds[tag.attempt - 1].progress == :timed_out
+  } else {
+    prove every refund in next.shop.refunds { refund.tag != tag }
+    prove every request in next.shop.requests {
+      request.tag != tag or request.progress == :timed_out
+    }
+  }
+}
+
+// The gateway's timeout asks the bank again, about a refund or a charge as its request's name says.
+pub proof fn a_gateway_that_times_out_asks_again(world: World, tag: Tag) {
+  claim every charge in world.gateway.charges {
+    charge.refund != tag or match after(world, :gateway_timeout(tag)) {
+      some((_, effect)) => charge.status == :refunding
+        and effect.sent == [Message { tag, body: :credit(charge.number, charge.amount) }]
+      none => charge.status != :refunding
+    }
+  }
+
   claim every charge in world.gateway.charges {
     match after(world, :gateway_timeout(charge.origin)) {
       some((_, effect)) => charge.status == :pending
@@ -157,6 +202,17 @@ pub proof fn a_timeout_is_only_a_timeout(world: World, tag: Tag) {
       none => charge.status != :pending
     }
   }
+
+  a_request_names_one_charge(world)
+}
+
+proof fn a_request_names_one_charge(world: World) {
+  claim every charge in world.gateway.charges { world.gateway.charge_from(charge.origin) == charge }
+  claim every charge in world.gateway.charges {
+    if charge.refund is some(tag) { world.gateway.charge_from(tag) == charge }
+  }
+
+  prove every charge in world.gateway.charges { charge.origin.click > 0 }
 }
 
 // So what the shop's own claims say about its retries is true of the network too.
@@ -164,18 +220,24 @@ pub proof fn the_shop_sends_just_the_requests_that_it_records(world: World, move
   require move.actor() == some(:shop)
 
   claim if after(world, move) is some((next, effect)) {
-    next.shop.requests.size == world.shop.requests.size + effect.sent.size
+    (requests, refunds) = (world.shop.requests.size, world.shop.refunds.size)
+    next.shop.requests.size + next.shop.refunds.size == requests + refunds + effect.sent.size
       and every i, message in effect.sent {
-        message.tag == next.shop.requests[world.shop.requests.size + i].tag
+        if message.body is :refund_request(_) {
+          message.tag == next.shop.refunds[refunds + i].tag
+        } else {
+          message.tag == next.shop.requests[requests + i].tag
+        }
       }
   }
 }
 
 pub proof fn notifying_again_sends_the_record_as_it_stands(world: World) {
   claim every charge in world.gateway.charges {
+    tag = charge.refund else charge.origin
     after(world, :notify_again(charge.origin)) is some((next, effect))
       and next.gateway == world.gateway
-      and effect.sent == [Message { tag: charge.origin, body: :notification(charge) }]
+      and effect.sent == [Message { tag, body: :notification(charge) }]
   }
 }
 
@@ -208,8 +270,10 @@ pub proof fn every_message_is_acted_on(world: World, move: Move) {
       }
       :bank_answer(entry) => {
         charge = next.gateway.charges[entry.number]
-        charge.status == (if entry.is_paid { Status.paid } else { Status.declined })
-          and if world.gateway.charges[entry.number].status == :pending {
+        before = world.gateway.charges[entry.number]
+        answer = if entry.is_paid { Status.paid } else { Status.declined }
+        charge.status == (if before.refund is none { answer } else { before.status })
+          and if before.status == :pending {
             effect.sent == [
               Message { tag: charge.origin, body: :reply(charge) },
               Message { tag: charge.origin, body: :notification(charge) },
@@ -277,12 +341,15 @@ spec fn is_charged_once_by_key(
 }
 
 spec fn is_marked(shop: Shop, tag: Tag, progress: Progress) -> Bool {
-  every request in shop.requests { request.tag != tag or request.progress == progress }
+  (every request in shop.requests { request.tag != tag or request.progress == progress })
+    and every refund in shop.refunds { refund.tag != tag or refund.progress == progress }
 }
 
-// The only news that a shop may pass over is about a charge whose final result it's keeping.
+// The only news that a shop may pass over is older than the result that it's keeping.
 spec fn has_learned(shop: Shop, news: Charge) -> Bool {
   shop.charges.has(news)
     or (shop.behavior.on_news == :keep_result
-      and shop.charges.any(known => known.number == news.number and known.status != :pending))
+      and shop.charges.any(
+        known => known.number == news.number and comes_after(known.status, news.status)
+      ))
 }

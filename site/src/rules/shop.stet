@@ -65,6 +65,18 @@ pub type Shop {
       }
     }
   }
+  claim @behavior.on_extra == :refund or @refunds.is_empty()
+  claim every i, refund in @refunds {
+    refund.tag.click == 0 and refund.tag.attempt == i + 1 and 1 <= refund.attempt <= 4
+  }
+  // A refund's tries are made one at a time too, and it's never started over.
+  claim every i, earlier in @refunds {
+    every j, later in @refunds {
+      if i < j and earlier.number == later.number {
+        earlier.attempt < later.attempt and earlier.progress != :waiting
+      }
+    }
+  }
 
 pub fn Shop.new(behavior: Behavior, total: Amount) -> Shop {
   Shop { behavior, total, clicks: 0, requests: [], refunds: [], charges: [] }
@@ -111,6 +123,12 @@ pub fn Shop.request(self, tag: Tag) -> Request? {
 pub fn Shop.refund(self, tag: Tag) -> Refund? { @refunds.first_where(refund => refund.tag == tag) }
 
 pub fn Shop.is_waiting_for(self, tag: Tag) -> Bool {
+  claim every request in @requests {
+    request.tag != tag or result == (request.progress == :waiting)
+  }
+
+  claim every refund in @refunds { refund.tag != tag or result == (refund.progress == :waiting) }
+
   @request(tag)?.progress == some(:waiting) or @refund(tag)?.progress == some(:waiting)
 }
 
@@ -145,7 +163,9 @@ pub fn Shop.time_out(edit self, tag: Tag) -> List<Message> {
   // A timeout teaches the shop nothing about any charge, and can't make the order count as failed.
   claim @charges == old @charges
   claim if @belief() == :declined { old @belief() == :declined }
-  claim if old @is_waiting_for(tag) { tries_left(@requests) < tries_left(old @requests) }
+  claim if (old @request(tag))?.progress == some(:waiting) {
+    tries_left(@requests) < tries_left(old @requests)
+  }
 
   // The next try is for the amount of the one that timed out.
   claim if old @request(tag) is some(tried) and tried.progress == :waiting and old @may_go_on(tag) {
@@ -171,6 +191,31 @@ pub fn Shop.time_out(edit self, tag: Tag) -> List<Message> {
 }
 
 pub fn Shop.time_out_refund(edit self, tag: Tag) -> List<Message> {
+  claim @charges == old @charges
+  claim every i, refund in old @refunds {
+    i < @refunds.size
+      and @refunds[i]
+        == if refund.tag == tag and refund.progress == :waiting {
+          Refund { ..refund, progress: :timed_out }
+        } else {
+          refund
+        }
+  }
+
+  claim if (old @refund(tag))?.progress == some(:waiting) {
+    refund_tries_left(@refunds) < refund_tries_left(old @refunds)
+  }
+
+  claim if old @refund(tag) is some(tried)
+      and tried.progress == :waiting
+      and tried.attempt < 4
+      and @behavior.on_timeout != :wait
+      and @copy_of(tried.number)?.status != some(:refunded) {
+    result is [request] and request.body == :refund_request(tried.number)
+  } else {
+    result.is_empty()
+  }
+
   refund = @refund(tag) else return []
   if refund.progress != :waiting { return [] }
   @mark_refund(tag, :timed_out)
@@ -193,7 +238,11 @@ pub fn Shop.reason_to_stop(self, tag: Tag) -> Stop? {
   spec has_heard_all = @charges.all(
     charge => charge.origin.click != tag.click or charge.status != :pending
   ) and @requests.all(request => request.tag.click != tag.click or not @is_in_doubt(request))
-  claim (result == some(:has_result)) == (@belief() != :paid and has_a_decline and has_heard_all)
+  spec has_a_refund = @charges.any(
+    charge => charge.origin.click == tag.click and charge.status is :refunding | :refunded
+  )
+  claim (result == some(:has_result))
+    == (@belief() != :paid and (has_a_decline or has_a_refund) and has_heard_all)
   claim (result == some(:one_try_declined))
     == (@belief() != :paid and has_a_decline and not has_heard_all)
 
@@ -241,6 +290,28 @@ pub fn Shop.hear_not_found(edit self, tag: Tag) -> List<Message> {
 }
 
 pub fn Shop.hear_news(edit self, news: Charge) -> List<Message> {
+  // News leads only to a refund that has never been asked for, and leaves a better payment to keep.
+  claim if result is [Message { tag, body: :refund_request(number) }] {
+    news.status == :paid
+      and @refunds == old @refunds + [Refund { tag, number, attempt: 1, progress: :waiting }]
+      and any extra in @charges {
+        extra.number == number
+          and is_kept(extra, old @refunds)
+          and any kept in @charges { is_kept(kept, @refunds) and is_better(kept, extra, @total) }
+      }
+  } else {
+    result.is_empty() and @refunds == old @refunds
+  }
+
+  // It asks just when it has recorded the news as a payment to keep, and already has another.
+  claim (not result.is_empty())
+    == (@behavior.on_extra == :refund
+      and @charges.has(news)
+      and is_kept(news, old @refunds)
+      and any other in @charges { other.number != news.number and is_kept(other, old @refunds) })
+
+  claim refund_tries_left(@refunds) == refund_tries_left(old @refunds) + 4 * result.size
+
   @record(news)
   extra = @extra_payment(news) else return []
   [@send_refund(extra, 1)]
@@ -285,7 +356,11 @@ fn Shop.mark(edit self, tag: Tag, progress: Progress) {
   claim every request in @requests { request.tag != tag or request.progress == progress }
   claim tries_left(@requests)
     == tries_left(old @requests)
-      - if old @is_waiting_for(tag) { max_attempts + 1 - tag.attempt } else { 0 }
+      - if (old @request(tag))?.progress == some(:waiting) {
+        max_attempts + 1 - tag.attempt
+      } else {
+        0
+      }
 
   if @requests.find_where(request => request.tag == tag) is some(at) {
     @requests[at].progress = progress
@@ -293,12 +368,27 @@ fn Shop.mark(edit self, tag: Tag, progress: Progress) {
 }
 
 fn Shop.mark_refund(edit self, tag: Tag, progress: Progress) {
+  proved require progress != :waiting
+  claim every refund in @refunds { refund.tag != tag or refund.progress == progress }
+  claim refund_tries_left(@refunds)
+    == refund_tries_left(old @refunds)
+      - if old @refund(tag) is some(tried) and tried.progress == :waiting {
+        max_attempts + 1 - tried.attempt
+      } else {
+        0
+      }
+
   if @refunds.find_where(refund => refund.tag == tag) is some(at) {
     @refunds[at].progress = progress
   }
 }
 
 fn Shop.send_refund(edit self, number: Size, attempt: Int) -> Message {
+  proved require @behavior.on_extra == :refund and 1 <= attempt <= max_attempts
+  proved require every earlier in @refunds {
+    earlier.number != number or (earlier.attempt < attempt and earlier.progress != :waiting)
+  }
+
   tag = refund_tag(@refunds.size + 1)
   @refunds.push(Refund { tag, number, attempt, progress: :waiting })
   Message { tag, body: :refund_request(number) }
@@ -339,7 +429,21 @@ spec fn try_after(tag: Tag) -> Tag { Tag { ..tag, attempt: tag.attempt + 1 } }
 // It has tries left, and has heard neither that the order is paid nor how this click ended.
 spec fn Shop.may_go_on(self, tag: Tag) -> Bool {
   tag.attempt < 4 and every charge in @charges {
-    charge.status == :pending or (charge.status == :declined and charge.origin.click != tag.click)
+    charge.status == :pending or (charge.status != :paid and charge.origin.click != tag.click)
+  }
+}
+
+// It's paid, and the shop hasn't asked to refund it.
+pub spec fn is_kept(charge: Charge, refunds: [Refund]) -> Bool {
+  charge.status == :paid and every refund in refunds { refund.number != charge.number }
+}
+
+// The one to keep is the one for the order's total, or the lower number if both or neither are.
+spec fn is_better(kept: Charge, extra: Charge, total: Amount) -> Bool {
+  if (kept.amount == total) == (extra.amount == total) {
+    kept.number < extra.number
+  } else {
+    kept.amount == total
   }
 }
 
@@ -375,6 +479,16 @@ pub spec fn tries_left(requests: [Request]) -> Int {
 
   requests.sum(request => if request.progress == :waiting {
     max(max_attempts + 1 - request.tag.attempt, 0)
+  } else {
+    0
+  })
+}
+
+pub spec fn refund_tries_left(refunds: [Refund]) -> Int {
+  claim result >= 0
+
+  refunds.sum(refund => if refund.progress == :waiting {
+    max(max_attempts + 1 - refund.attempt, 0)
   } else {
     0
   })

@@ -5,7 +5,10 @@ import ./gateway { Gateway, Repeat }
 import ./messages { Body, Charge, Entry, IdempotencyKey, Message, Status, Tag }
 import ./money { Amount }
 import ./moves { Label, Move, label_of }
-import ./shop { Progress, Request, Shop, accounts_for, is_kept_or_advanced, tries_left }
+import ./shop {
+  Progress, Refund, Request, Shop, accounts_for, comes_after, is_kept, is_kept_or_advanced,
+  refund_tries_left, tries_left,
+}
 
 part promises
 part ending
@@ -22,8 +25,9 @@ pub type World {
   pub readonly in_flight: List<Message>,
 }
   claim @shop.clicks <= max_clicks
-  // The gateway never records a charge as paid, or as declined, unless that's what the bank did.
-  claim every charge in @gateway.charges { is_borne_out(charge, @bank.ledger) }
+  // The gateway never records a charge as paid, declined or refunded unless that's what the bank
+  // did.
+  claim every charge in @gateway.charges { is_borne_out(charge, @bank) }
   // The shop is never ahead of the gateway, from which it has all its news.
   claim every charge in @shop.charges { is_copy(charge, @gateway.charges) }
   // The bank handles only the gateway's charges, each for its own amount.
@@ -42,13 +46,23 @@ pub type World {
   claim every request in @shop.requests {
     is_rightly_marked(request, @shop.charges, @gateway.charges)
   }
-  // The rest are what keep the others true from one move to the next.
-  claim every message in @in_flight { is_faithful(message, @gateway.charges, @bank.ledger) }
-  claim every message in @in_flight {
-    any request in @shop.requests {
-      request.tag == message.tag and fits(message.body, request, @gateway.charges)
-    }
+  // The bank refunds only what the gateway asked it to, the gateway only what the shop did, and the
+  // shop asks only about payments.
+  claim every number in @bank.refunded {
+    number < @gateway.charges.size and @gateway.charges[number].refund is not none
   }
+  claim every charge in @gateway.charges {
+    if charge.refund is some(tag) { was_asked(tag, charge.number, @shop.refunds) }
+  }
+  claim every refund in @shop.refunds {
+    refund.number < @gateway.charges.size and is_payment(@gateway.charges[refund.number].status)
+  }
+  // There's always a payment that the shop hasn't asked to refund.
+  claim @shop.refunds.is_empty()
+    or any charge in @gateway.charges { is_kept(charge, @shop.refunds) }
+  // The rest are what keep the others true from one move to the next.
+  claim every message in @in_flight { is_faithful(message, @gateway.charges, @bank) }
+  claim every message in @in_flight { has_a_cause(message, @shop, @gateway.charges) }
   claim every i, a in @in_flight {
     every j, b in @in_flight {
       if a.body is :charge_request(_, _) and b.body is :charge_request(_, _) {
@@ -57,19 +71,27 @@ pub type World {
     }
   }
 
-spec fn is_borne_out(charge: Charge, ledger: [Entry]) -> Bool {
-  charge.status == :pending or ledger.has(Entry {
-    number: charge.number,
-    amount: charge.amount,
-    is_paid: charge.status == :paid,
-  })
+spec fn is_payment(status: Status) -> Bool { status is :paid | :refunding | :refunded }
+
+spec fn is_borne_out(charge: Charge, bank: Bank) -> Bool {
+  entry = Entry { number: charge.number, amount: charge.amount, is_paid: is_payment(charge.status) }
+  (charge.status == :pending or bank.ledger.has(entry))
+    and (charge.status != :refunded or bank.refunded.has(charge.number))
 }
 
-// It's the gateway's record, either as that stands or as it was while it was pending.
+// The shop has sent this refund request, for this charge.
+spec fn was_asked(tag: Tag, number: Size, refunds: [Refund]) -> Bool {
+  tag.click == 0 and 1 <= tag.attempt <= refunds.size and refunds[tag.attempt - 1].number == number
+}
+
+// It's the gateway's record, either as that stands or as it was at an earlier stage.
 spec fn is_copy(charge: Charge, charges: [Charge]) -> Bool {
-  charge.number < charges.size
-    and (charge == charges[charge.number]
-      or charge == Charge { ..charges[charge.number], status: :pending })
+  if charge.number >= charges.size { return false }
+  now = charges[charge.number]
+  charge == now
+    or charge == Charge { ..now, status: :pending, refund: none }
+    or (now.refund is not none and charge == Charge { ..now, status: :paid, refund: none })
+    or (now.status == :refunded and charge == Charge { ..now, status: :refunding })
 }
 
 spec fn is_on_record(number: Size, amount: Amount, charges: [Charge]) -> Bool {
@@ -106,15 +128,33 @@ spec fn clashes(request: Request, charges: [Charge]) -> Bool {
   }
 }
 
-spec fn is_faithful(message: Message, charges: [Charge], ledger: [Entry]) -> Bool {
+spec fn is_faithful(message: Message, charges: [Charge], bank: Bank) -> Bool {
   match message.body {
     :charge_request(_, _) => every charge in charges { charge.origin != message.tag }
     :reply(charge) | :notification(charge) => is_copy(charge, charges)
     :debit(number, amount) => is_on_record(number, amount, charges)
-    :bank_answer(entry) => ledger.has(entry)
-    :credit(number, amount) => is_on_record(number, amount, charges)
-    :refund_request(number) | :credit_answer(number) => number < charges.size
-    :lookup | :refusal(_) | :not_found => true
+    :bank_answer(entry) => bank.ledger.has(entry)
+    :credit(number, amount) =>
+      is_on_record(number, amount, charges) and charges[number].refund == message.tag
+    :credit_answer(number) =>
+      bank.refunded.has(number) and number < charges.size and charges[number].refund == message.tag
+    :lookup | :refusal(_) | :not_found | :refund_request(_) => true
+  }
+}
+
+// A refund's messages are named after refund requests, and no others are.
+spec fn has_a_cause(message: Message, shop: Shop, charges: [Charge]) -> Bool {
+  if message.tag.click != 0 {
+    return any request in shop.requests {
+      request.tag == message.tag and fits(message.body, request, charges)
+    }
+  }
+
+  match message.body {
+    :refund_request(number) => was_asked(message.tag, number, shop.refunds)
+    :reply(charge) | :notification(charge) => charge.refund is not none
+    :credit(_, _) | :credit_answer(_) => true
+    else => false
   }
 }
 
@@ -127,7 +167,8 @@ spec fn fits(body: Body, request: Request, charges: [Charge]) -> Bool {
     :lookup | :not_found => request.is_lookup
     :reply(charge) => request.is_lookup or accounts_for(charge, request)
     :refusal(_) => clashes(request, charges)
-    :notification(_) | :debit(_, _) | :bank_answer(_) => true
+    :notification(charge) => charge.refund is none
+    :debit(_, _) | :bank_answer(_) => true
     :refund_request(_) | :credit(_, _) | :credit_answer(_) => false
   }
 }
@@ -184,10 +225,15 @@ pub fn World.play(edit self, move: Move) -> Effect? {
   // The gateway never forgets a charge or its key, and the bank never takes back an entry.
   claim every i, charge in old @gateway.charges {
     i < @gateway.charges.size
-      and @gateway.charges[i] == Charge { ..charge, status: @gateway.charges[i].status }
+      and @gateway.charges[i] == Charge {
+        ..charge,
+        status: @gateway.charges[i].status,
+        refund: @gateway.charges[i].refund,
+      }
   }
 
   claim every entry in old @bank.ledger { @bank.ledger.has(entry) }
+  claim every number in old @bank.refunded { @bank.refunded.has(number) }
 
   // Nor does a shop that keeps final results go back, whichever message brings it older news.
   claim if @shop.behavior.on_news == :keep_result {
@@ -234,10 +280,8 @@ pub fn World.play(edit self, move: Move) -> Effect? {
 // Whether the world's claims would still hold with this message in flight. The helpers below claim
 // it of what they send, which keeps the proof of `play` short.
 spec fn World.can_carry(self, message: Message) -> Bool {
-  is_faithful(message, @gateway.charges, @bank.ledger)
-    and (any request in @shop.requests {
-      request.tag == message.tag and fits(message.body, request, @gateway.charges)
-    })
+  is_faithful(message, @gateway.charges, @bank)
+    and has_a_cause(message, @shop, @gateway.charges)
     and (message.body is not :charge_request(_, _)
       or every other in @in_flight { other.tag != message.tag })
 }
@@ -326,15 +370,94 @@ fn World.deliver(edit self, label: Label, bank_approves: Bool) -> Effect? {
     :notification(charge) => sent = @shop.hear_news(charge)
   }
 
+  prove every charge in @shop.charges { is_copy(charge, @gateway.charges) } by {
+    cases message.body
+  }
+
+  prove every charge in @gateway.charges {
+    if charge.refund is some(refund) { was_asked(refund, charge.number, @shop.refunds) }
+  } by {
+    cases message.body
+  }
+
+  // If the shop has just asked for a refund, it chose a payment to keep. Otherwise the old one will
+  // do.
+  prove every charge in @shop.charges {
+    not is_kept(charge, @shop.refunds) or is_kept(@gateway.charges[charge.number], @shop.refunds)
+  }
+
+  prove @shop.refunds.size == old @shop.refunds.size
+      or (any charge in @shop.charges { is_kept(charge, @shop.refunds) }) by {
+    cases message.body
+  }
+
+  prove @shop.refunds.size != old @shop.refunds.size
+      or (every i, charge in old @gateway.charges {
+        not is_kept(charge, old @shop.refunds) or @gateway.charges[i] == charge
+      }) by {
+    cases message.body
+  }
+
   // Each of the shop's records still answers for the same requests.
   prove every charge in old @shop.charges {
     any kept in @shop.charges {
       kept.origin == charge.origin and kept.idempotency_key == charge.idempotency_key
     }
+  } by {
+    cases message.body
+  }
+
+  prove every request in old @shop.requests {
+    not clashes(request, old @gateway.charges) or clashes(request, @gateway.charges)
+  } by {
+    cases message.body
+  }
+
+  prove every request in old @shop.requests {
+    is_rightly_marked(request, @shop.charges, @gateway.charges)
+  }
+
+  prove if message.body is :reply(news) {
+    any kept in @shop.charges {
+      kept.origin == news.origin and kept.idempotency_key == news.idempotency_key
+    }
+  }
+
+  prove every request in @shop.requests {
+    request.tag == tag or request.progress == :waiting or (old @shop.requests).has(request)
+  } by {
+    cases message.body
+  }
+
+  prove every request in @shop.requests {
+    request.tag != tag or is_rightly_marked(request, @shop.charges, @gateway.charges)
+  } by {
+    cases message.body
   }
 
   prove every request in @shop.requests {
     is_rightly_marked(request, @shop.charges, @gateway.charges)
+  }
+
+  prove every answer in sent { is_faithful(answer, @gateway.charges, @bank) } by {
+    cases message.body
+  }
+
+  prove every answer in sent { has_a_cause(answer, @shop, @gateway.charges) } by {
+    cases message.body
+  }
+
+  // A request to charge is new, so nothing in flight has its tag.
+  prove every answer in sent {
+    answer.body is not :charge_request(_, _)
+      or (answer.tag.click != 0
+        and every request in old @shop.requests { request.tag != answer.tag })
+  } by {
+    cases message.body
+  }
+
+  prove every other in @in_flight {
+    other.tag.click == 0 or any request in old @shop.requests { request.tag == other.tag }
   }
 
   Effect { taken: message, sent }

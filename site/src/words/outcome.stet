@@ -2,7 +2,7 @@
 import ../rules/messages { Charge }
 import ../rules/money { price }
 import ../rules/shop { Shop }
-import ../rules/world { World }
+import ../rules/world { World, the_last_payment_is_never_given_back }
 import ./names { Badge, charge_name, doubts_of, key_name, listed, tag_name }
 
 pub data Outcome { verdict: Badge, money: Text, belief: Text, reason: Text }
@@ -38,6 +38,28 @@ pub fn verdict(end: World) -> Badge {
       and end.shop.charges.any(charge => charge.status == :paid))
   claim (result.text == "Charged once") == (result.tone == :good)
 
+  // A refund never hides that the customer was charged more than once.
+  spec charged = if payments.size == 2 { "Charged twice" } else { "Charged {payments.size} times" }
+  spec is_sure = every charge in end.gateway.charges {
+    charge.status is :pending | :declined or end.shop.charges.has(charge)
+  }
+
+  claim if not end.bank.refunded.is_empty() {
+    payments.size > 1
+      and result.tone is :bad | :doubt
+      and result.text
+        == if held.size > 1 {
+          "{charged}, partly refunded"
+        } else if held[0].amount != end.shop.total {
+          "{charged}, refunded, wrong total"
+        } else if not is_sure {
+          "{charged}, refunded, shop unsure"
+        } else {
+          "{charged}, refunded"
+        }
+  }
+
+  proof the_last_payment_is_never_given_back(end)
   shop = end.shop
 
   match end.bank.times_charged() {
