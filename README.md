@@ -84,7 +84,7 @@ A shop's fourth behavior is what it does when it hears of an extra payment: "Do 
 - **A replay names a refund's messages after refund requests,** so it never takes one for a charge's message. A waiting refund request doesn't count in deciding whether the customer waited.
 - **Once the bank has given something back, the verdict gains the first ending that fits:** ", partly refunded" if the bank still holds several payments; ", refunded, wrong total" if the one that it holds isn't for the order's total; ", refunded, shop unsure" if the shop's record of any payment is missing or differs from the gateway's; and otherwise ", refunded". The first is red, and the others have the color of doubt. The outcome says how much was given back, and names the charges that the shop has as refunded and then its other refunds, by number.
 
-What must always hold of a refund is under [The rules, and what's proved](#the-rules-and-whats-proved). The ticket left these open, and the owner has yet to check them:
+What must always hold of a refund is under [The rules, and what's proved](#the-rules-and-whats-proved). The ticket left these open, and the owner has settled them:
 
 - **A timeout goes by the shop's record as it stands.** If old news has overwritten "refunded" while the request is still waiting, its timeout makes the shop ask again. The gateway takes that as a repeat.
 - **Only a charge recorded as paid makes the order paid.** If old news turns the kept one back to pending, the order is pending again. The shop still sends nothing more for a click whose charge it has as refunding or refunded.
