@@ -7,7 +7,7 @@ A web page for showing a merchant how one order became two charges. It steps thr
 
 ## Using it
 
-1. **Build the exchange.** Open one of seven examples, or a new exchange. At any step, choose what happens next: deliver or lose a message, time out, decline the card, click Pay again or change the cart. The rest plays out with nothing more going wrong. *Case details* sets the total and how the shop behaved. It refuses a shop with which a built step, a loss or a decline would come after step 150.
+1. **Build the exchange.** Open one of seven examples, or a new exchange. At any step, choose what happens next: deliver or lose a message, time out, decline the card, click Pay again, change the cart or let the merchant refund a payment. The rest plays out with nothing more going wrong. *Case details* sets the total and how the shop behaved. It refuses a shop with which a built step, a loss or a decline would come after step 150.
 2. **Step through it,** with the buttons, the slider or the arrow keys. The eye beside a party hides, in the columns and the diagram, what that party can't see.
 3. **Rewind to the first disagreement, and change the shop:** its idempotency keys, what it does after a timeout, how it treats old news, and whether it refunds an extra payment. Each choice shows how it would end.
 4. **Read both outcomes** as numbered points, and copy or print them. *Copy link* gives an address that holds the whole case.
@@ -92,6 +92,20 @@ What must always hold of a refund is under [The rules, and what's proved](#the-r
 - **The gateway's timeout on a refund, and its notifying again of one, are named after the refund request too.** So a replay with no refund skips them.
 - When nothing is left to answer them, requests to charge and lookups time out before refund requests.
 - The bank's sums stay red after a refund, since it did take several payments. The gateway's count is red only while there's a second charge that isn't declined or refunded.
+
+## Refunds by hand
+
+"Merchant refunds ch_2" is a step under *What happens next?*, whatever the shop's behavior.
+
+- **The merchant chooses** any charge that the shop has as paid and hasn't asked to refund, as long as the shop has another such charge to keep.
+- **The shop sends its next refund request in that step.** The step moves no money, and changes nobody's record of a charge. From there it's like any other refund, so even a shop with "Do nothing" asks again after a timeout, unless it waits for news.
+- **A replay knows the charge by the request that opened it,** and not by its number.
+- **Its limit is that a replay skips the step if it can't be taken at that point, and doesn't make up for it later.** So a shop that hears of the payment later, or whose charge is opened by another try, can end as "Charged twice" where the merchant would really have refunded it. The refund requests that are sent are still counted from R1, and a loss that was built for R1 befalls whichever has that name.
+
+**One question is open for the owner: should the merchant be able to refund the only payment that the shop has left?** The ticket doesn't ask for another to keep. But the bank never gives back the last payment that it holds, and the shop acts only on what it knows, so the step isn't offered then, and a replay skips it.
+
+- That's so even if the bank holds a second payment that the shop hasn't heard of, or one whose refund request was lost. The shop can't tell that from there being none.
+- A shop with "Refund it" never has two to choose from, since it asks as soon as it hears of the second. So it's never offered the step.
 
 ## The code
 
