@@ -28,8 +28,8 @@ pub fn label_of(message: Message) -> Label {
   Label { kind, tag: message.tag }
 }
 
-// The gateway's moves and the bank's name a charge by the request that created it, and its refund
-// by the request that started that.
+// The merchant's moves, the gateway's and the bank's name a charge by the request that created it,
+// and its refund by the request that started that.
 pub type Move =
   | pay
   | pay_for(Amount)
@@ -39,11 +39,12 @@ pub type Move =
   | shop_timeout(Tag)
   | gateway_timeout(Tag)
   | notify_again(Tag)
+  | refund_by_hand(Tag)
 
 // The party that acts or receives a message. A message that's lost reaches nobody.
 pub fn Move.actor(self) -> Party? {
   match self {
-    :pay | :pay_for(_) | :shop_timeout(_) => some(:shop)
+    :pay | :pay_for(_) | :shop_timeout(_) | :refund_by_hand(_) => some(:shop)
     :gateway_timeout(_) | :notify_again(_) => some(:gateway)
     :decline(_) => some(:bank)
     :deliver(label) => some(label.kind.to)

@@ -5,7 +5,7 @@ import ./messages { Tag }
 import ./moves { Label, label_of }
 import ./run { Run }
 import ./scenario { Scenario }
-import ./scripts { b1, deliver, lose, r1, with_steps }
+import ./scripts { a1, a2, b1, deliver, lose, r1, with_steps }
 
 pub fn played(case: Scenario) -> Run { case.run_with(case.behavior) }
 
@@ -71,4 +71,33 @@ pub fn slow_retry() -> Scenario {
     next = labels.first_where(label => label != retry) else return case
     case = with_steps(copy case, [(case.script.size + 1, :deliver(next))])
   }
+}
+
+// In the rest, the shop has "Do nothing" and the merchant refunds by hand.
+pub fn retry_by_hand() -> Scenario {
+  with_steps(Example.lost_reply.scenario(), [(15, :refund_by_hand(a2))])
+}
+
+pub fn cart_by_hand(origin: Tag) -> Scenario {
+  with_steps(Example.changed_cart.scenario(), [(16, :refund_by_hand(origin))])
+}
+
+pub fn lost_by_hand() -> Scenario {
+  with_steps(Example.double_click.scenario(), [(15, :refund_by_hand(a1)), (16, lose(:request, r1))])
+}
+
+pub fn third_by_hand() -> Scenario {
+  c1 = Tag { click: 3, attempt: 1 }
+  with_steps(Example.double_click.scenario(), [(3, :pay), (22, :refund_by_hand(c1))])
+}
+
+pub fn two_by_hand() -> Scenario { with_steps(third_by_hand(), [(28, :refund_by_hand(b1))]) }
+
+pub fn late_by_hand() -> Scenario {
+  with_steps(Example.double_click.scenario(), [
+    (13, lose(:reply, b1)),
+    (14, lose(:final_notice, b1)),
+    (16, :notify_again(b1)),
+    (18, :refund_by_hand(b1)),
+  ])
 }

@@ -11,7 +11,7 @@ import ./scripts { a2, deliver, lose, r1, r2, refund_run, refund_script, refundi
 import ./world { after }
 
 // Each refund request's step, and its charge's number.
-fn asked(run: Run) -> List<(Int, Int)> {
+pub fn asked(run: Run) -> List<(Int, Int)> {
   var found = List<(Int, Int)>()
   for index, step in run.steps {
     if step.sent is [Message { body: :refund_request(number), .. }] {

@@ -65,7 +65,6 @@ pub type Shop {
       }
     }
   }
-  claim @behavior.on_extra == :refund or @refunds.is_empty()
   claim every i, refund in @refunds {
     refund.tag.click == 0 and refund.tag.attempt == i + 1 and 1 <= refund.attempt <= 4
   }
@@ -329,6 +328,20 @@ fn Shop.extra_payment(self, news: Charge) -> Size? {
   if higher.amount == @total and lower.amount != @total { lower.number } else { higher.number }
 }
 
+// The merchant asks to refund the charge that this request opened. Returns none if that can't be
+// done.
+pub fn Shop.refund_by_hand(edit self, origin: Tag) -> Message? {
+  chosen = try @refundable().first_where(charge => charge.origin == origin)
+  @send_refund(chosen.number, 1)
+}
+
+// The payments that the merchant can choose from. The last one is never given back, and the shop
+// has only its own records to tell it that there's another.
+pub fn Shop.refundable(self) -> List<Charge> {
+  payments = @charges.filter(charge => @means_to_keep(charge))
+  if payments.size > 1 { payments } else { [] }
+}
+
 fn Shop.means_to_keep(self, charge: Charge) -> Bool {
   charge.status == :paid and not @has_asked_to_refund(charge.number)
 }
@@ -384,7 +397,7 @@ fn Shop.mark_refund(edit self, tag: Tag, progress: Progress) {
 }
 
 fn Shop.send_refund(edit self, number: Size, attempt: Int) -> Message {
-  proved require @behavior.on_extra == :refund and 1 <= attempt <= max_attempts
+  proved require 1 <= attempt <= max_attempts
   proved require every earlier in @refunds {
     earlier.number != number or (earlier.attempt < attempt and earlier.progress != :waiting)
   }

@@ -271,6 +271,7 @@ pub fn World.play(edit self, move: Move) -> Effect? {
     :shop_timeout(tag) => @time_out_shop(tag)
     :gateway_timeout(tag) => @time_out_gateway(tag)
     :notify_again(tag) => @notify_again(tag)
+    :refund_by_hand(origin) => @refund_by_hand(origin)
   }
 
   @in_flight += effect.sent
@@ -471,6 +472,10 @@ fn World.time_out_shop(edit self, tag: Tag) -> Effect? {
   if not @shop.is_waiting_for(tag) { return none }
   sent = if tag.is_refund() { @shop.time_out_refund(tag) } else { @shop.time_out(tag) }
   Effect { taken: none, sent }
+}
+
+fn World.refund_by_hand(edit self, origin: Tag) -> Effect? {
+  Effect { taken: none, sent: [try @shop.refund_by_hand(origin)] }
 }
 
 // The bank may have moved the money, so the charge stays as it is and the gateway asks again.

@@ -25,6 +25,10 @@ pub fn tell(run: Run, number: Int) -> Line {
       sentence: "The gateway notifies the shop again that {state_of(charge_from(before, tag))}.",
       badge: Badge { text: "notifies again", tone: :plain },
     }
+    :refund_by_hand(_) => Line {
+      sentence: "The merchant asks for a refund by hand. The shop sends {request_in_full(step.sent[0])}.",
+      badge: Badge { text: "refund by hand", tone: :busy },
+    }
     :lose(_) => loss(message_of(step))
     :deliver(_) | :decline(_) => arrival(before, step, message_of(step))
   }

@@ -14,6 +14,7 @@ pub fn offer(world: World, move: Move) -> Text {
     :shop_timeout(tag) => "Shop times out on {tag_name(tag)}"
     :gateway_timeout(tag) => "Gateway times out on {name_of_charge(world, tag)}"
     :notify_again(tag) => "Notify again about {name_of_charge(world, tag)}"
+    :refund_by_hand(origin) => "Merchant refunds {name_of_charge(world, origin)}"
   }
 }
 

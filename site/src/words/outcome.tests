@@ -3,8 +3,9 @@ import ../rules/examples { Example }
 import ../rules/messages { Tag }
 import ../rules/moves { Label, Move }
 import ../rules/refund_cases {
-  lost_answer, lost_new_total, lost_request, one_of_two_lost, overtaken_notice, played, slow_retry,
-  third_click, unheard_payment, with_refunds,
+  cart_by_hand, late_by_hand, lost_by_hand, retry_by_hand, third_by_hand, two_by_hand, lost_answer,
+  lost_new_total, lost_request, one_of_two_lost, overtaken_notice, played, slow_retry, third_click,
+  unheard_payment, with_refunds,
 }
 import ../rules/run { Run }
 import ../rules/scripts {
@@ -252,4 +253,39 @@ test "refunds are named by their charges' numbers, and not in the order asked" {
   expect after(behavior, script)[2].ends_with("It knows that ch_1 and ch_2 were refunded.")
   expect after(behavior, script + [lose(:request, r1), lose(:request, r2)])[2]
     .ends_with("It doesn’t know how its refunds of ch_1 and ch_2 ended.")
+}
+
+test "a refund by hand ends like any other, with each shop that it's replayed for" {
+  case = retry_by_hand()
+  expect ending(played(case)) == ("Charged twice, refunded", 20)
+  expect told(played(case))[1..3] == [
+    "The bank took $98.00 for an order of $49.00, and gave back $49.00.",
+    "The shop has it as paid. It knows that ch_2 was refunded.",
+  ]
+  expect ending(case.run_with(Behavior { keys: :per_request })) == ("Charged twice, refunded", 20)
+  expect ending(case.run_with(Behavior { keys: :per_click })) == ("Charged once", 10)
+  expect ending(case.run_with(Behavior { on_extra: :refund })) == ("Charged twice, refunded", 19)
+  expect ending(played(late_by_hand())) == ("Charged twice, refunded", 23)
+}
+
+test "a merchant who refunds the wrong payment leaves the wrong total" {
+  (right, wrong) = (played(cart_by_hand(a1)), played(cart_by_hand(b1)))
+  expect ending(right) == ("Charged twice, refunded", 21)
+  expect told(right)[1].ends_with("and gave back $49.00.")
+  expect ending(wrong) == ("Charged twice, refunded, wrong total", 21)
+  expect told(wrong)[1].ends_with("and gave back $64.00.")
+}
+
+test "a merchant's lost request is mended only by a shop that asks again" {
+  case = lost_by_hand()
+  expect ending(played(case)) == ("Charged twice, refunded", 22)
+  waiting = case.run_with(Behavior { ..case.behavior, on_timeout: :wait })
+  expect ending(waiting) == ("Charged twice", 17)
+  expect told(waiting)[2].ends_with("It doesn’t know how its refund of ch_1 ended.")
+}
+
+test "three payments take two refunds by hand" {
+  expect ending(played(third_by_hand())) == ("Charged 3 times, partly refunded", 27)
+  expect ending(played(two_by_hand())) == ("Charged 3 times, refunded", 33)
+  expect told(played(two_by_hand()))[2].ends_with("It knows that ch_2 and ch_3 were refunded.")
 }
