@@ -9,7 +9,7 @@ import ./refund_cases {
 import ./refunds { asked }
 import ./run { Run }
 import ./scenario { Scenario }
-import ./scripts { a1, a2, b1, deliver, lose, r1, r2, with_steps }
+import ./scripts { a1, a2, b1, by_hand_case, r1, r2, with_steps }
 import ./world { after }
 
 fn has_a_merchant(run: Run) -> Bool { run.steps.any(step => step.move is :refund_by_hand(_)) }
@@ -93,4 +93,25 @@ test "a corrected shop keeps the step if it can take it, and otherwise drops it"
   expect case.set_behavior(Behavior { keys: :per_request }) and has_a_merchant(played(case))
   expect case.set_behavior(Behavior { keys: :per_click })
   expect not has_a_merchant(case.run_with(Behavior {}))
+}
+
+test "in any replay, a payment is kept, and a shop that does nothing asks only as it was told" (
+  behavior: Behavior,
+  changed: Behavior,
+  picks: [u8; 30],
+) {
+  case = by_hand_case(behavior, picks)
+  for run in [played(case), case.run_with(changed)] {
+    end = run.end()
+    expect end.bank.refunded.is_empty() or not end.bank.held().is_empty()
+    if end.shop.behavior.on_extra == :refund {
+      expect not has_a_merchant(run)
+      continue
+    }
+
+    for (step, number) in asked(run) {
+      chosen = Move.refund_by_hand(end.gateway.charges[number].origin)
+      expect run.steps[..step].count(earlier => earlier.move == chosen) == 1
+    }
+  }
 }

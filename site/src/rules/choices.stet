@@ -39,6 +39,10 @@ pub fn actions(world: World) -> List<Move> {
     found.push(if charge.status.awaits_bank { :gateway_timeout(tag) } else { :notify_again(tag) })
   }
 
+  for charge in world.shop.refundable().sorted_by(charge => charge.number) {
+    found.push(:refund_by_hand(charge.origin))
+  }
+
   if can_click(world) { found.push(:pay) }
   found
 }

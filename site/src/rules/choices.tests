@@ -1,6 +1,6 @@
 import ./behavior { Behavior }
 import ./moves { Kind, Label }
-import ./scripts { offered, refund_run, run_from }
+import ./scripts { by_hand_run, offered, refund_run, run_from }
 
 // Every move that can be played, found by trying them all. Three are left out for being no
 // different from another choice: declining what the bank has decided, notifying that nothing has
@@ -13,7 +13,7 @@ fn possible(world: World) -> List<Move> {
       moves += [:deliver(Label { kind, tag }), :lose(Label { kind, tag })]
     }
 
-    moves += [:shop_timeout(tag), :gateway_timeout(tag)]
+    moves += [:shop_timeout(tag), :gateway_timeout(tag), :refund_by_hand(tag)]
   }
 
   for charge in world.gateway.charges {
@@ -32,7 +32,8 @@ test "whatever can happen next is offered once, and nothing else is" (
   behavior: Behavior,
   picks: [u8; 20],
 ) {
-  for step in run_from(behavior, picks).steps + refund_run(behavior, picks).steps {
+  runs = [run_from(behavior, picks), refund_run(behavior, picks), by_hand_run(behavior, picks)]
+  for step in runs.flat_map(run => run.steps) {
     (shown, expected) = (offered(step.after), possible(step.after))
     expect shown.size == expected.size and expected.all(move => shown.has(move))
   }

@@ -3,7 +3,7 @@ import ./examples { Example }
 import ./moves { Move }
 import ./refund_cases { overtaken_notice, played, with_refunds }
 import ./scripts {
-  a1, a2, b1, deliver, lose, r1, refund_run, run_from, taking, with_steps, world_after,
+  a1, a2, b1, by_hand_run, deliver, lose, r1, refund_run, run_from, taking, with_steps, world_after,
 }
 
 fn first_of(example: Example) -> (Int, Disagreement)? {
@@ -79,7 +79,11 @@ test "at the end, agreement means that the shop knows just what the bank took" (
   behavior: Behavior,
   picks: [u8; 16],
 ) {
-  for run in [run_from(behavior, picks), refund_run(behavior, picks)] {
+  for run in [
+    run_from(behavior, picks),
+    refund_run(behavior, picks),
+    by_hand_run(behavior, picks),
+  ] {
     end = run.end()
     is_paid = end.shop.belief() == :paid
     is_right = end.bank.taken() - end.bank.given_back()

@@ -53,10 +53,15 @@ pub fn offered(world: World) -> List<Move> {
 }
 
 // Generated numbers tend to be small, so each one is stirred by its place.
-pub fn script_from(behavior: Behavior, picks: [u8], opening: [Move] = []) -> List<Move> {
+pub fn script_from(
+  behavior: Behavior,
+  picks: [u8],
+  opening: [Move] = [],
+  has_merchant: Bool = true,
+) -> List<Move> {
   var world = world_after(behavior, opening), script: List<Move> = copy opening
   for at, pick in picks {
-    moves = offered(world)
+    moves = offered(world).filter(move => has_merchant or move is not :refund_by_hand(_))
     if moves.is_empty() { break }
     move = moves[(Int(pick) + at * at) % moves.size]
     expect world.play(move) is not none
@@ -69,9 +74,25 @@ pub fn script_from(behavior: Behavior, picks: [u8], opening: [Move] = []) -> Lis
 // Few generated exchanges get as far as a refund. These have just sent R1, and a third request to
 // charge and all the notifications are still on their way.
 pub fn refund_script(behavior: Behavior, picks: [u8]) -> List<Move> {
+  script_from(behavior, picks, opening: two_payments(picks), has_merchant: false)
+}
+
+fn two_payments(picks: [u8]) -> List<Move> {
   third = Move.pay_for(if picks.size > 0 and picks[0] % 2 == 1 { 64.00 } else { 49.00 })
-  opening = taking(a1) + taking(b1) + [third, deliver(:reply, a1), deliver(:reply, b1)]
-  script_from(behavior, picks, opening: opening)
+  taking(a1) + taking(b1) + [third, deliver(:reply, a1), deliver(:reply, b1)]
+}
+
+// The same for a shop that does nothing by itself, where it's the merchant who has sent R1.
+pub fn by_hand_case(behavior: Behavior, picks: [u8]) -> Scenario {
+  idle = Behavior { ..refunding(behavior), on_extra: :nothing }
+  chosen = if picks.size > 1 and picks[1] % 2 == 1 { a1 } else { b1 }
+  opening = two_payments(picks) + [Move.refund_by_hand(chosen)]
+  Scenario { title: "", behavior: idle, script: script_from(idle, picks, opening: opening) }
+}
+
+pub fn by_hand_run(behavior: Behavior, picks: [u8]) -> Run {
+  case = by_hand_case(behavior, picks)
+  case.run_with(case.behavior)
 }
 
 // The nearest shop that can be paid twice, and refunds.

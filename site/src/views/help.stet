@@ -38,6 +38,11 @@ pub view HelpDialog(on.close) {
           <b>"disagreement"</b>
           " is two records of a charge that differ, with no reply still awaited and coming to set them right. So is a second charge for the order, or one for the wrong total, until it’s refunded."
         </li>
+        <li>
+          "The merchant can "
+          <b>"refund by hand"</b>
+          " a charge that the shop has as paid, as long as the shop has another payment to keep."
+        </li>
       </ul>
       <h3>"What always holds"</h3>
       <ul>

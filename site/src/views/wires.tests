@@ -1,6 +1,6 @@
 import ../rules/behavior { Behavior }
 import ../rules/examples { Example }
-import ../rules/scripts { refund_run, run_from }
+import ../rules/scripts { by_hand_run, refund_run, run_from }
 
 test "messages that wait side by side get tracks of their own" {
   wires = wires_of(Example.lost_reply.scenario().run_with(Behavior {}))
@@ -10,7 +10,11 @@ test "messages that wait side by side get tracks of their own" {
 }
 
 test "the wires that pass a step are the messages in flight" (behavior: Behavior, picks: [u8; 30]) {
-  for run in [run_from(behavior, picks), refund_run(behavior, picks)] {
+  for run in [
+    run_from(behavior, picks),
+    refund_run(behavior, picks),
+    by_hand_run(behavior, picks),
+  ] {
     wires = wires_of(run)
     for position in 0..=run.steps.size {
       passing = wires.filter(wire => wire.sent_at <= position < wire.ends_at)

@@ -1,7 +1,7 @@
 import ../rules/examples { Example }
 import ../rules/messages { Tag }
 import ../rules/moves { Label, Move }
-import ../rules/scripts { offered, refund_run, run_from }
+import ../rules/scripts { by_hand_run, offered, refund_run, run_from }
 import ../rules/world { World }
 import ./names { charge_name, tag_name }
 
@@ -45,6 +45,7 @@ test "no step that's left out sends a request, opens a charge, moves money or un
 ) {
   expect_only_routine_left_out(run_from(behavior, picks))
   expect_only_routine_left_out(refund_run(behavior, picks))
+  expect_only_routine_left_out(by_hand_run(behavior, picks))
 }
 
 test "two outcomes are compared by all that happens in them, listed or not" (

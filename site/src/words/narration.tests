@@ -6,8 +6,8 @@ import ../rules/refund_cases {
   lost_answer, lost_request, overtaken_notice, played, slow_retry, with_refunds,
 }
 import ../rules/scripts {
-  a1, a2, b1, declining, deliver, lose, r1, r2, refund_run, refund_script, run_from, script_from,
-  taking,
+  a1, a2, b1, by_hand_run, declining, deliver, lose, r1, r2, refund_run, refund_script, run_from,
+  script_from, taking,
 }
 import ./agreement { agreement_at }
 import ./names { caption }
@@ -205,6 +205,7 @@ test "nothing is called failed, or declined, paid or refunded before the bank ha
 ) {
   expect_nothing_said_too_soon(run_from(behavior, picks))
   expect_nothing_said_too_soon(refund_run(behavior, picks))
+  expect_nothing_said_too_soon(by_hand_run(behavior, picks))
 }
 
 test "the gateway is said to have no charge only so far as that's true" (

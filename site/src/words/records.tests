@@ -3,7 +3,7 @@ import ../rules/messages { Tag }
 import ../rules/moves { Move }
 import ../rules/refund_cases { lost_answer, played, with_refunds }
 import ../rules/scripts {
-  a1, a2, b1, declining, deliver, refund_run, run_from, taking, world_after,
+  a1, a2, b1, by_hand_run, declining, deliver, refund_run, run_from, taking, world_after,
 }
 
 fn lines(world: World, party: Party) -> List<Text> {
@@ -56,7 +56,11 @@ test "the shop is still waiting, though the others know that it's paid" {
 
 // The page keeps a column's rows apart by their names.
 test "no two records in a column have the same name" (behavior: Behavior, picks: [u8; 30]) {
-  for run in [run_from(behavior, picks), refund_run(behavior, picks)] {
+  for run in [
+    run_from(behavior, picks),
+    refund_run(behavior, picks),
+    by_hand_run(behavior, picks),
+  ] {
     for party in Party.all {
       names = column_of(run.end(), party).records.map(record => record.name)
       expect Set.of(names).size == names.size

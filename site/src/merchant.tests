@@ -1,0 +1,76 @@
+import test_tabs { BrowserTab, css, open_tab }
+import ./reading { open_case, records, sentence, step, summaries, verdict }
+
+with test_tabs
+
+const by_hand = "The merchant asks for a refund by hand. The shop sends request R1 to refund ch_2."
+
+fn refunds_offered(tab: BrowserTab) -> List<Text> {
+  tab.texts(css(".builder button")).filter(words => words.starts_with("Merchant"))
+}
+
+fn ending(tab: BrowserTab) -> (Text, Text) { (verdict(tab), step(tab).cut_text(" of ").1 else "") }
+
+test "the merchant refunds the lost reply's second payment, which is drawn and explained" {
+  tab = open_tab("/")
+  expect refunds_offered(tab) == ["Merchant refunds ch_1", "Merchant refunds ch_2"]
+  tab.click("Merchant refunds ch_2")
+  expect step(tab) == "Step 15 of 20" and sentence(tab) == by_hand
+  expect records(tab, "shop")[2..]
+    == ["R1 refund ch_2 waiting", "ch_1 $49.00 paid", "ch_2 $49.00 paid"]
+  expect tab.texts(css("[aria-current=step] .deed[data-lane=shop]")) == ["refund by hand"]
+  expect refunds_offered(tab).is_empty() and summaries(tab)[2] == "$98.00 taken"
+
+  tab.type("Step", "17")
+  expect summaries(tab)[2] == "$98.00 taken, $49.00 refunded"
+  tab.click("Both outcomes")
+  expect tab.texts(css(".point")).has(by_hand)
+  expect tab.texts(css(".conclusion"))[0].ends_with(
+    "The bank took $98.00 for an order of $49.00, and gave back $49.00. The shop has it as paid. It knows that ch_2 was refunded."
+  )
+}
+
+test "a link, the saved case and undo keep the merchant's step" {
+  tab = open_tab("/")
+  tab.click("Merchant refunds ch_2")
+  tab.click("Copy link")
+  linked = open_tab("/#{(tab.copied() else "").cut('#').1 else ""}", browser: "merchant")
+  for other in [linked, open_tab("/")] {
+    expect ending(other) == ("Charged twice, refunded", "20")
+    other.type("Step", "15")
+    expect sentence(other) == by_hand
+  }
+
+  tab.click("Undo")
+  expect ending(tab) == ("Charged twice", "14")
+  tab.click("Redo")
+  expect step(tab) == "Step 15 of 20" and sentence(tab) == by_hand
+}
+
+test "a changed shop takes the merchant's step if it can" {
+  tab = open_tab("/")
+  tab.click("Merchant refunds ch_2")
+  tab.click("With a change")
+  tab.click("A new key for every request")
+  expect ending(tab) == ("Charged twice, refunded", "20") and sentence(tab) == by_hand
+  tab.click("One key for each click on Pay")
+  expect ending(tab) == ("Charged once", "10")
+  tab.click("No key")
+  tab.click("Refund it")
+  expect ending(tab) == ("Charged twice, refunded", "19")
+}
+
+test "the step is offered only once the shop has heard of both payments" {
+  tab = open_tab("/")
+  open_case(tab, "The double click")
+  tab.type("Step", "12")
+  tab.click("Lose: Reply to B1, ch_2 paid")
+  tab.click("Lose: Notification, ch_2 paid")
+  tab.type("Step", "15")
+  expect records(tab, "shop").has("ch_2 $49.00 pending") and refunds_offered(tab).is_empty()
+  tab.click("Notify again about ch_2")
+  expect refunds_offered(tab).is_empty()
+  tab.type("Step", "17")
+  tab.click("Merchant refunds ch_2")
+  expect step(tab) == "Step 18 of 23" and verdict(tab) == "Charged twice, refunded"
+}
