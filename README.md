@@ -30,8 +30,9 @@ These are proved for every order of deliveries, losses, timeouts and clicks, and
   - The shop tries again just when its behavior says to, with that behavior's key, unless it has heard that the order is paid or that a try for that click was declined, or is refunding or refunded. It sends at most four requests for a click.
   - The shop counts a click's result as known only when it has heard how every try for that click ended.
 - **The bank gives back only a payment that it took, at most once, and never the last one that it holds.**
-  - It gives back only what the shop asked for, so nothing if the shop has "Do nothing".
-  - A shop with "Refund it" asks just when it records news of a payment and already has another, neither of which it has asked to refund. News makes it ask only for a refund that it has never asked for, and it keeps the payment that [the rule](#refunds) says to.
+  - It gives back only what the shop asked for. A shop with "Do nothing" asks to refund only the charges that the merchant has chosen, so without the merchant nothing is given back.
+  - The merchant's step can be taken just when the shop has that charge and another as paid, and has asked to refund neither. It sends the next refund request, for that charge. It moves no money, and changes nobody's record of a charge.
+  - News makes a shop with "Refund it" ask just when it records a payment and already has another, neither of which it has asked to refund. News makes it ask only for a refund that it has never asked for, and it keeps the payment that [the rule](#refunds) says to.
   - A refund's timeout changes nobody's record of a charge. The shop asks again just when the rule says to, and the gateway sends the credit again.
   - Refund requests, credits, their answers and notifications of a refund have a refund request's name, and a charge's own messages never do.
 - Every exchange comes to an end, with nothing in flight or awaited, and nothing pending or refunding at the gateway.
@@ -44,6 +45,7 @@ The proofs stop at plain values, and say nothing of a call that panics. The rest
 
 - Which differences in the middle of an exchange are excused as lag, and which disagreement is named when there are several.
 - That a replay has the case's total, plays its script's moves in order, waits just where the customer did and keeps its losses and declines, and that the page offers every move that can happen. Generated exchanges check these.
+- That a replay doesn't make up for a merchant's step that it skipped, and that a shop with "Refund it" is never offered one.
 - The shop's word for an order that's still open (waiting, unknown or pending), the other verdicts' wording, the sums of money taken and given back, and every sentence and label.
 - All that's drawn, including what the eye hides, and undo, saving and links. Page tests read these back and compare them with answers worked out by hand.
 

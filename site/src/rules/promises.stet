@@ -17,11 +17,44 @@ pub proof fn the_last_payment_is_never_given_back(world: World) {
   claim if not world.bank.refunded.is_empty() { world.bank.times_charged() >= 2 }
 }
 
-pub proof fn a_shop_that_does_nothing_gets_no_refund(world: World) {
+pub proof fn nothing_is_refunded_unless_the_shop_asked(world: World) {
+  claim every number in world.bank.refunded { world.shop.has_asked_to_refund(number) }
+  claim every charge in world.gateway.charges {
+    charge.status is :pending | :paid | :declined or world.shop.has_asked_to_refund(charge.number)
+  }
+}
+
+// Its other refund requests only ask again. run.stet has what follows for a whole exchange.
+pub proof fn only_the_merchant_starts_a_refund_for_a_shop_that_does_nothing(
+  world: World,
+  move: Move,
+) {
   require world.shop.behavior.on_extra == :nothing
 
-  claim world.bank.refunded.is_empty()
-  claim every charge in world.gateway.charges { charge.status is :pending | :paid | :declined }
+  claim if after(world, move) is some((next, _)) {
+    every refund in next.shop.refunds {
+      world.shop.has_asked_to_refund(refund.number)
+        or move == :refund_by_hand(next.gateway.charges[refund.number].origin)
+    }
+  }
+}
+
+// The merchant's step sends the next refund request, for the charge that was chosen, and does
+// nothing else. It can be taken just when the shop can spare that payment, whatever its behavior.
+pub proof fn the_merchant_only_asks(world: World, origin: Tag) {
+  claim (after(world, :refund_by_hand(origin)) is not none)
+    == any chosen in world.shop.charges { chosen.origin == origin and world.shop.can_spare(chosen) }
+  claim if after(world, :refund_by_hand(origin)) is some((next, _)) {
+    next.bank == world.bank
+      and next.gateway == world.gateway
+      and next.shop.charges == world.shop.charges
+  }
+
+  claim if after(world, :refund_by_hand(origin)) is some((_, effect)) {
+    effect.sent is [Message { tag, body: :refund_request(number) }]
+      and tag == Tag { click: 0, attempt: world.shop.refunds.size + 1 }
+      and world.gateway.charges[number].origin == origin
+  }
 }
 
 // If the shop has one key for the whole order, the customer is never charged twice.

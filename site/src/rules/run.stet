@@ -5,7 +5,8 @@ import ./money { Amount }
 import ./moves { Label, Move, label_of }
 import ./world {
   Effect, World, after, any_delivery_leaves_less_to_deliver, left_to_deliver,
-  the_next_move_leaves_less_to_do, work_left,
+  only_the_merchant_starts_a_refund_for_a_shop_that_does_nothing, the_next_move_leaves_less_to_do,
+  work_left,
 }
 
 pub data Step { move: Move, taken: Message?, sent: List<Message>, after: World }
@@ -128,6 +129,26 @@ pub fn Run.waits(self) -> List<Wait> {
   }
 
   found
+}
+
+// A shop with "Do nothing" asks to refund only the charges that the merchant has chosen so far.
+pub proof fn a_shop_that_does_nothing_asks_only_for_the_merchant(run: Run, position: Int) {
+  require run.at(0).shop.behavior.on_extra == :nothing and run.at(0).shop.refunds.is_empty()
+  require 0 <= position <= run.steps.size
+
+  claim run.at(position).shop.behavior.on_extra == :nothing
+  claim every refund in run.at(position).shop.refunds {
+    any step in run.steps[..position] {
+      step.move == :refund_by_hand(run.at(position).gateway.charges[refund.number].origin)
+    }
+  }
+
+  if position == 0 { return }
+  a_shop_that_does_nothing_asks_only_for_the_merchant(run, position - 1)
+  only_the_merchant_starts_a_refund_for_a_shop_that_does_nothing(
+    run.at(position - 1),
+    run.steps[position - 1].move,
+  )
 }
 
 // The script that keeps the steps up to `position`, and then goes on with `move`.

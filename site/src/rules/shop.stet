@@ -331,6 +331,21 @@ fn Shop.extra_payment(self, news: Charge) -> Size? {
 // The merchant asks to refund the charge that this request opened. Returns none if that can't be
 // done.
 pub fn Shop.refund_by_hand(edit self, origin: Tag) -> Message? {
+  claim (result is not none)
+    == any chosen in old @charges { chosen.origin == origin and old @can_spare(chosen) }
+  claim if result is some(request) {
+    tag = Tag { click: 0, attempt: old @refunds.size + 1 }
+    any chosen in @charges {
+      chosen.origin == origin
+        and old @can_spare(chosen)
+        and request == Message { tag, body: :refund_request(chosen.number) }
+        and @refunds
+          == old @refunds + [Refund { tag, number: chosen.number, attempt: 1, progress: :waiting }]
+    }
+  } else {
+    identical(self, old self)
+  }
+
   chosen = try @refundable().first_where(charge => charge.origin == origin)
   @send_refund(chosen.number, 1)
 }
@@ -338,6 +353,9 @@ pub fn Shop.refund_by_hand(edit self, origin: Tag) -> Message? {
 // The payments that the merchant can choose from. The last one is never given back, and the shop
 // has only its own records to tell it that there's another.
 pub fn Shop.refundable(self) -> List<Charge> {
+  claim every charge in result { @charges.has(charge) and @can_spare(charge) }
+  claim every charge in @charges { not @can_spare(charge) or result.has(charge) }
+
   payments = @charges.filter(charge => @means_to_keep(charge))
   if payments.size > 1 { payments } else { [] }
 }
@@ -449,6 +467,12 @@ spec fn Shop.may_go_on(self, tag: Tag) -> Bool {
 // It's paid, and the shop hasn't asked to refund it.
 pub spec fn is_kept(charge: Charge, refunds: [Refund]) -> Bool {
   charge.status == :paid and every refund in refunds { refund.number != charge.number }
+}
+
+// It's a payment that the shop hasn't asked to refund, and it has another.
+pub spec fn Shop.can_spare(self, charge: Charge) -> Bool {
+  is_kept(charge, @refunds)
+    and any other in @charges { other.number != charge.number and is_kept(other, @refunds) }
 }
 
 // The one to keep is the one for the order's total, or the lower number if both or neither are.

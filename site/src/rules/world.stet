@@ -179,7 +179,7 @@ pub data Effect { taken: Message?, sent: List<Message> }
 pub fn World.new(behavior: Behavior, total: Amount) -> World {
   claim result.shop.behavior == behavior and result.shop.total == total and result.shop.clicks == 0
   claim result.shop.requests.is_empty() and result.gateway.charges.is_empty()
-  claim result.in_flight.is_empty()
+  claim result.in_flight.is_empty() and result.shop.refunds.is_empty()
 
   World { shop: Shop(behavior, total), gateway: Gateway(), bank: Bank(), in_flight: [] }
 }
@@ -475,6 +475,10 @@ fn World.time_out_shop(edit self, tag: Tag) -> Effect? {
 }
 
 fn World.refund_by_hand(edit self, origin: Tag) -> Effect? {
+  claim if result is some(effect) {
+    every message in effect.sent { @can_carry(message) }
+  }
+
   Effect { taken: none, sent: [try @shop.refund_by_hand(origin)] }
 }
 
