@@ -24,6 +24,7 @@ These are proved for every order of deliveries, losses, timeouts and clicks, and
   - The network alters no message and makes none up. A lost message changes nobody's records.
   - Nobody records a charge as paid, declined or refunded unless that's what the bank did, and the shop never has a result before the gateway does.
   - Each message that arrives is acted on, and any answer to it is sent. A refusal that reaches the shop is recorded as one.
+  - News changes only the shop's record of the charge that it's about, and none of its other charges. That covers all that the shop does in the step where a reply or a notification arrives.
   - A shop that keeps final results moves only forward, whatever older news arrives.
 - **A timeout never counts as proof of failure.** It changes nobody's record of a charge, and can't make the shop call its order declined or unpaid.
   - If the shop calls its order declined, no money has been taken, no charge is pending, and no request on its way can open one. That lasts until another click, or until the shop lets old news overwrite the decline.

@@ -184,6 +184,15 @@ pub proof fn nobody_sees_past_their_messages(a: World, b: World, move: Move) {
   }
 }
 
+// This covers the whole step in which a reply or a notification reaches the shop, and so whatever
+// the shop does before or after it records the news.
+pub proof fn news_changes_only_the_record_that_it_is_about(world: World, move: Move) {
+  claim if after(world, move) is some((next, effect))
+      and effect.taken?.body is some(:reply(news) | :notification(news)) {
+    differ_only_by(news, world.shop.charges, next.shop.charges)
+  }
+}
+
 // A timeout can happen only to a party that's waiting. The shop records it as just that.
 pub proof fn a_timeout_is_only_a_timeout(world: World, tag: Tag) {
   claim match after(world, :shop_timeout(tag)) {

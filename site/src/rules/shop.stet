@@ -289,6 +289,9 @@ pub fn Shop.hear_not_found(edit self, tag: Tag) -> List<Message> {
 }
 
 pub fn Shop.hear_news(edit self, news: Charge) -> List<Message> {
+  // News changes only the record of the charge that it's about.
+  claim differ_only_by(news, old @charges, @charges)
+
   // News leads only to a refund that has never been asked for, and leaves a better payment to keep.
   claim if result is [Message { tag, body: :refund_request(number) }] {
     news.status == :paid
@@ -365,11 +368,7 @@ fn Shop.means_to_keep(self, charge: Charge) -> Bool {
 }
 
 fn Shop.record(edit self, news: Charge) {
-  // News changes only the record of the charge that it's about.
-  claim every charge in @charges { charge == news or (old @charges).has(charge) }
-  claim every charge in old @charges {
-    @charges.has(charge) or (charge.number == news.number and @charges.has(news))
-  }
+  claim differ_only_by(news, old @charges, @charges)
 
   // A shop that keeps final results moves only forward, in whatever order its news arrives.
   claim if @behavior.on_news == :keep_result {
@@ -481,6 +480,13 @@ spec fn is_better(kept: Charge, extra: Charge, total: Amount) -> Bool {
     kept.number < extra.number
   } else {
     kept.amount == total
+  }
+}
+
+// Nothing but the news has been added, and only its own charge's record has given way to it.
+pub spec fn differ_only_by(news: Charge, before: [Charge], charges: [Charge]) -> Bool {
+  (every charge in charges { charge == news or before.has(charge) }) and every charge in before {
+    charges.has(charge) or (charge.number == news.number and charges.has(news))
   }
 }
 

@@ -6,8 +6,8 @@ import ./messages { Body, Charge, Entry, IdempotencyKey, Message, Status, Tag }
 import ./money { Amount }
 import ./moves { Label, Move, label_of }
 import ./shop {
-  Progress, Refund, Request, Shop, accounts_for, comes_after, is_kept, is_kept_or_advanced,
-  refund_tries_left, tries_left,
+  Progress, Refund, Request, Shop, accounts_for, comes_after, differ_only_by, is_kept,
+  is_kept_or_advanced, refund_tries_left, tries_left,
 }
 
 part promises
