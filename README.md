@@ -28,18 +28,19 @@ These are proved for every order of deliveries, losses, timeouts and clicks, and
   - A shop that keeps final results moves only forward, whatever older news arrives.
 - **A timeout never counts as proof of failure.** It changes nobody's record of a charge, and can't make the shop call its order declined or unpaid.
   - If the shop calls its order declined, no money has been taken, no charge is pending, and no request on its way can open one. That lasts until another click, or until the shop lets old news overwrite the decline.
-  - The shop tries again just when its behavior says to, with that behavior's key, unless it has heard that the order is paid or that a try for that click was declined, or is refunding or refunded. It sends at most four requests for a click.
+  - The shop tries again just when its behavior says to, with that behavior's key. It stops after four requests for a click, or while its records show the order as paid, or a try for that click as declined, refunding or refunded. If old news overwrites that record, it can try again.
   - The shop counts a click's result as known only when it has heard how every try for that click ended.
 - **The bank gives back only a payment that it took, at most once, and never the last one that it holds.**
   - It gives back only what the shop asked for. A shop with "Do nothing" asks to refund only the charges that the merchant has chosen, so without the merchant nothing is given back.
-  - The merchant's step can be taken just when the shop has that charge and another as paid, and has asked to refund neither. It sends the next refund request, for that charge. It moves no money, and changes nobody's record of a charge.
-  - News makes a shop with "Refund it" ask just when it records a payment and already has another, neither of which it has asked to refund. News makes it ask only for a refund that it has never asked for, and it keeps the payment that [the rule](#refunds) says to.
-  - A refund's timeout changes nobody's record of a charge. The shop asks again just when the rule says to, and the gateway sends the credit again.
-  - Refund requests, credits, their answers and notifications of a refund have a refund request's name, and a charge's own messages never do.
+  - The merchant can refund a charge just when the shop has it and another as paid, and has asked to refund neither. That step sends the next refund request, for that charge. It moves no money, and changes nobody's record of a charge.
+  - A shop with "Refund it" starts a refund by itself just when news leaves it with two payments that it hasn't asked to refund. It keeps the one for the order's total, or the lower number if both or neither are. That's proved of news in a notification, and only tested of news in a reply.
+  - A refund's timeout changes nobody's record of a charge. When the gateway times out, it sends the credit again.
+  - When the shop times out on a refund, it asks again, unless it waits for news, has the charge as refunded or has run out of tries. It sends at most four requests for a charge. That it uses all four is only tested.
+  - A refund's messages are named after a refund request, such as R1, and a charge's own messages never are.
 - Every exchange comes to an end, with nothing in flight or awaited, and nothing pending or refunding at the gateway.
-- When a replay waits before a click, it plays only messages that aren't held, adds no timeout, and leaves only held ones in flight. Finding those clicks and the held messages is only tested.
+- When a replay's customer waits before a click, every message plays out except the *held* ones, which really came after that click. No timeout is added. Finding those clicks and the held messages is only tested.
 - The verdict is "Charged twice" when the bank has taken two payments and given nothing back. **A refund never hides that:** the verdict still says how often the customer was charged, and adds the first ending that fits. It's red just when the bank holds several payments. It's a plain "Charged once" just when the bank took one, for the order's total, and the shop has it as paid.
-- A disagreement that's reported is a real difference, and the step that's found for the rewind is the first that has one. Leaving out declined and refunded charges, a second charge or one for the wrong total always counts. So does any difference that's left at the end.
+- A disagreement that's reported is a real difference, and the rewind finds the first step at which one is reported. Leaving out declined and refunded charges, a second charge or one for the wrong total always counts. So does any difference that's left at the end.
 - Each column is made from its own party's records alone.
 
 The proofs stop at plain values, and say nothing of a call that panics. The rest is only tested:
