@@ -74,3 +74,16 @@ test "the step is offered only once the shop has heard of both payments" {
   tab.click("Merchant refunds ch_2")
   expect step(tab) == "Step 18 of 23" and verdict(tab) == "Charged twice, refunded"
 }
+
+test "a refund that's added at the end leaves the right cure as it was" {
+  tab = open_tab("/")
+  open_case(tab, "The double click")
+  tab.click("Merchant refunds ch_2")
+  tab.click("With a change")
+  expect tab.texts(css(".changes .chip"))[3] == "Charged once"
+  tab.click("One key for the whole order")
+  expect ending(tab) == ("Charged once", "10")
+  expect tab.is_visible("The records never disagree in this exchange.")
+  tab.click("Both outcomes")
+  expect tab.texts(css(".account h3")) == ["Charged twice, refunded", "Charged once"]
+}

@@ -152,11 +152,12 @@ test "a slow request stays slow while the customer waits" {
   }
 }
 
-test "a reply is lost while the customer waits" {
+test "a reply that's lost before the end is timed out on before a click that came after it" {
   case = built(asking, [(2, lose(:request, a1)), (5, lose(:reply, a2)), (15, :pay)])
   expect payments(case.run_with(asking)) == 1 and case.run_with(asking).steps.size == 15
   for run in replays(case, Behavior {}) {
-    expect move_at(run, 13) == lose(:reply, a2) and is_idle_click(run, 17) and payments(run) == 2
+    expect move_at(run, 8) == lose(:reply, a2) and move_at(run, 10) == :shop_timeout(a2)
+    expect is_idle_click(run, 11) and run.steps.size == 11 and payments(run) == 1
   }
 }
 
