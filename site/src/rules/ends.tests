@@ -1,5 +1,5 @@
 // What came after the end comes after the end in a replay too.
-import ./behavior { Behavior }
+import ./behavior { Behavior, Keys, OnExtra, OnNews, OnTimeout }
 import ./disagreement
 import ./examples { Example }
 import ./messages { Tag }
@@ -7,7 +7,7 @@ import ./moves { Move }
 import ./refund_cases { played }
 import ./run { Run }
 import ./scenario { Scenario }
-import ./scripts { a1, a2, b1, lose, with_steps }
+import ./scripts { a1, a2, b1, is_an_end, lose, offered, resumed_case, script_from, with_steps }
 import ../words/outcome { verdict }
 
 fn ending(run: Run) -> (Text, Int) { (verdict(run.end()).text, run.steps.size) }
@@ -48,4 +48,47 @@ test "a click after the end doesn't get a shop with a key paid twice" {
   expect ending(run) == ("Charged once", 11)
   expect run.steps[10].move == :pay and run.steps[10].sent.is_empty()
   expect case.set_behavior(cure) and played(case).steps == run.steps
+}
+
+test "up to each end, a replay plays as it would if the case stopped there" (
+  behavior: Behavior,
+  changed: Behavior,
+  picks: [u8; 12],
+) {
+  case = resumed_case(behavior, picks)
+  (happened, whole) = (played(case), case.run_with(changed))
+  for position in 1..case.script.size {
+    if not is_an_end(happened.at(position)) { continue }
+    stopped = Scenario { ..case, script: case.script[..position] }
+    expect starts_with(whole, stopped.run_with(changed))
+  }
+}
+
+test "adding a step after the end never changes a replay's earlier steps" (
+  behavior: Behavior,
+  changed: Behavior,
+  picks: [u8; 8],
+) {
+  script = script_from(behavior, picks, opening: [:pay, :shop_timeout(a1)])
+  case = Scenario { title: "", behavior, script }
+  (happened, before) = (played(case), case.run_with(changed))
+  for move in offered(happened.end()) {
+    extended = with_steps(case, [(happened.steps.size + 1, move)])
+    expect starts_with(extended.run_with(changed), before)
+  }
+}
+
+fn starts_with(run: Run, earlier: Run) -> Bool {
+  earlier.steps.size <= run.steps.size and run.steps[..earlier.steps.size] == earlier.steps
+}
+
+test "with every shop, an example plays just as its script is written" {
+  case = each(Example.all).scenario()
+  (on_news, on_extra) = (each(OnNews.all), each(OnExtra.all))
+  for keys in Keys.all {
+    for on_timeout in OnTimeout.all {
+      shop = Behavior { keys, on_timeout, on_news, on_extra }
+      expect case.run_with(shop).steps == Run(shop, case.total, case.script).steps
+    }
+  }
 }

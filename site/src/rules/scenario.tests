@@ -1,7 +1,7 @@
 import ./behavior { Keys, OnTimeout }
 import ./messages { Status }
 import ./moves { label_of }
-import ./scripts { a1, a2, b1, deliver, lose, script_from, with_steps }
+import ./scripts { a1, a2, b1, deliver, is_an_end, lose, resumed_case, script_from, with_steps }
 import ./world { World, after, max_clicks }
 
 // The first request is lost, and the shop's second try gets through.
@@ -187,14 +187,19 @@ fn patient_case(behavior: Behavior, picks: [u8; 9]) -> Scenario {
   Scenario { title: "", behavior, script: patient_script(behavior, opening, picks) }
 }
 
-// The case's script has to play as it's written, so that each of its moves is a step as it
-// happened.
+// Goes through the steps as they happened, and expects of the replay what the README says of each.
 fn expect_a_fair_replay(case: Scenario, run: Run) {
   happened = case.run_with(case.behavior)
   var position = 0
-  for index, move in case.script {
-    if index > 0 and move is :pay | :pay_for(_) and not is_awaiting(happened.at(index)) {
-      held = happened.steps[index..].filter_map(step => step.taken.map(label_of))
+  for index, step in happened.steps {
+    var end = index + 1, is_built = happened.at(index).next_by_itself() != step.move
+    while not is_an_end(happened.at(end)) {
+      if happened.at(end).next_by_itself() != happened.steps[end].move { is_built = true }
+      end += 1
+    }
+
+    if index > 0 and step.move is :pay | :pay_for(_) and not is_awaiting(happened.at(index)) {
+      held = happened.steps[index..end].filter_map(later => later.taken.map(label_of))
       while run.at(position).in_flight.map(label_of).first_where(label => not held.has(label))
           is some(oldest) {
         expect run.steps[position].taken.map(label_of) == oldest
@@ -202,18 +207,30 @@ fn expect_a_fair_replay(case: Scenario, run: Run) {
       }
     }
 
-    if after(run.at(position), move) is none { continue }
-    expect run.steps[position].move == move
-    position += 1
+    if is_built and after(run.at(position), step.move) is not none {
+      expect run.steps[position].move == step.move
+      position += 1
+    }
+
+    while end == index + 1 and run.at(position).next_by_itself() is some(usual) {
+      move = run.steps[position].move
+      expect move == usual or move.spoils() == usual
+      position += 1
+    }
   }
+
+  expect position == run.steps.size
 }
 
-test "a replay has its built steps in order, and before a patient click just what isn't held" (
+test "a replay has its built steps in order, waits where the customer did, and plays out at an end" (
   behavior: Behavior,
+  changed: Behavior,
   picks: [u8; 9],
+  more_picks: [u8; 12],
 ) {
-  case = patient_case(behavior, picks)
-  for run in with_every_shop(case) { expect_a_fair_replay(case, run) }
+  for case in [patient_case(behavior, picks), resumed_case(behavior, more_picks)] {
+    for run in with_every_shop(case) + replays(case, changed) { expect_a_fair_replay(case, run) }
+  }
 }
 
 test "a click that came when all was over overtakes nothing, whatever the shop" (
@@ -239,13 +256,22 @@ test "waiting undoes no loss and no decline" (behavior: Behavior, picks: [u8; 9]
   expect_the_same_losses(case)
 }
 
+test "nor does playing out at an end" (behavior: Behavior, picks: [u8; 12]) {
+  case = resumed_case(behavior, picks)
+  expect_the_same_card(case)
+  expect_the_same_losses(case)
+}
+
 test "a corrected shop has the steps that the change showed" (
   behavior: Behavior,
   corrected: Behavior,
   picks: [u8; 9],
+  more_picks: [u8; 12],
 ) {
-  runs = replays(patient_case(behavior, picks), corrected)
-  expect runs[0].steps == runs[1].steps
+  for case in [patient_case(behavior, picks), resumed_case(behavior, more_picks)] {
+    runs = replays(case, corrected)
+    expect runs[0].steps == runs[1].steps
+  }
 }
 
 test "near the limit, a correction is made in full or, if it has no room, not at all" (

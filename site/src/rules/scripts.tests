@@ -71,6 +71,27 @@ pub fn script_from(
   script
 }
 
+// Few generated exchanges are built on once they're over. This one is, twice.
+pub fn resumed_case(behavior: Behavior, picks: [u8; 12]) -> Scenario {
+  var opening: List<Move> = [:pay, :shop_timeout(a1)]
+  if picks[0] % 2 == 1 { opening.push(:pay) }
+  var script = script_from(behavior, picks[1..6], opening: opening)
+  for later in picks[6..].chunks(3) {
+    to_the_end = Run(behavior, 49.00, script).steps.map(step => step.move)
+    script = script_from(behavior, later, opening: to_the_end)
+  }
+
+  Scenario { title: "", behavior, script }
+}
+
+// Nothing is in flight or awaited.
+pub fn is_an_end(world: World) -> Bool {
+  world.in_flight.is_empty()
+    and world.shop.requests.all(request => request.progress != :waiting)
+    and world.shop.refunds.all(refund => refund.progress != :waiting)
+    and world.gateway.charges.all(charge => charge.status is not (:pending | :refunding))
+}
+
 // Few generated exchanges get as far as a refund. These have just sent R1, and a third request to
 // charge and all the notifications are still on their way.
 pub fn refund_script(behavior: Behavior, picks: [u8]) -> List<Move> {
