@@ -46,7 +46,7 @@ These are proved for every order of deliveries, losses, timeouts and clicks, and
 The proofs stop at plain values, and say nothing of a call that panics. The rest is only tested:
 
 - Which differences in the middle of an exchange are excused as lag, and which disagreement is named when there are several.
-- That a replay has the case's total, plays its script's moves in order, waits just where the customer did and keeps its losses and declines, and that the page offers every move that can happen. Generated exchanges check these.
+- That a replay has the case's total, plays its built steps in order, waits just where the customer did, plays up to each end as if the case stopped there and keeps its losses and declines, and that the page offers every move that can happen. Generated exchanges check these.
 - That a replay doesn't make up for a merchant's step that it skipped, and that a shop with "Refund it" is never offered one.
 - The shop's word for an order that's still open (waiting, unknown or pending), the other verdicts' wording, the sums of money taken and given back, and every sentence and label.
 - All that's drawn, including what the eye hides, and undo, saving and links. Page tests read these back and compare them with answers worked out by hand.
@@ -59,10 +59,15 @@ The owner has settled all of these.
 
 - **A disagreement** is two records of a charge that differ, when no awaited reply is on its way to set them right. One party always hears first, so ordinary lag doesn't count. A second charge for the order counts too, and so does one for the wrong total, until it's refunded.
 - **A change applies from step 1,** and not from the step that was rewound to, since a key helps only if the first request has it.
-- **A replay matches messages by name.** If the reply to A2, the second try after the first click, was lost, it's lost again whether A2 is now a retry or a lookup. A step with nothing to act on is skipped, but a loss or a decline still happens if its message turns up later. A message that the original never had at that point waits until the steps that were built have all played, or until a click that the customer waited to make.
+- **A replay matches messages by name.** If the reply to A2, the second try after the first click, was lost, it's lost again whether A2 is now a retry or a lookup. A step with nothing to act on is skipped, but a loss or a decline still happens if its message turns up later. A message that the original never had at that point waits until the steps that were built before the next end have all played, or until a click that the customer waited to make.
+- **What came after the end comes after the end in a replay too.** An end is any point where, as it happened, nothing was in flight or awaited.
+  - Up to each end, a replay plays just as it would if the case stopped there. It takes the steps up to the last one that wouldn't have happened by itself, which are the *built* ones, and then plays out by itself, timeouts included. Later steps hold back none of its messages, and lose none.
+  - It then goes on with the later steps, and skips any that it can't take. So adding a step after the end never changes a replay's earlier steps.
+  - The previews, both outcomes and a shop that's corrected in *Case details* all follow this rule.
+  - **Its limit is that any step built before an end, and not only a click, can delay a changed shop's messages and make it look worse.** Even a timeout that comes one step sooner than it would by itself can do that.
 - **A customer who waited for the shop waits in a replay too.** That's each click after the first, with or without a changed cart, that came while none of the shop's requests or lookups was "waiting", as it happened.
   - Just before that click, the replay delivers the messages in flight, oldest first, and those that they cause, until only held ones are left. Losses and declines apply as they do at a replay's end, and no timeout is added.
-  - A message is held if, as it happened, any step after that click, built or not, delivers, declines or loses one of the same name. So a slow message stays slow.
+  - A message is held if, as it happened, any step between that click and the next end, built or not, delivers, declines or loses one of the same name. So a slow message stays slow.
   - The previews, both outcomes and a shop that's corrected in *Case details* all follow this rule.
   - **Its limit is that a case has no clock.** A customer who waited is taken to wait for any number of new messages, but never for a timeout. One who clicked while the shop was waiting is taken to wait for none, so a shop that needs more messages can still look worse there.
 - **A change to the shop doesn't change the card.** A request gets the same answer from the bank in both versions. One that opens a charge only after the change is declined if the bank had nothing but declines for its click, and is paid otherwise.
@@ -104,7 +109,7 @@ What must always hold of a refund is under [The rules, and what's proved](#the-r
 - **The merchant chooses** any charge that the shop has as paid and hasn't asked to refund, as long as the shop has another such charge to keep.
 - **The shop sends its next refund request in that step.** The step moves no money, and changes nobody's record of a charge. From there it's like any other refund, so even a shop with "Do nothing" asks again after a timeout, unless it waits for news.
 - **A replay knows the charge by the request that opened it,** and not by its number.
-- **Its limit is that a replay skips the step if it can't be taken at that point, and doesn't make up for it later.** So a shop that hears of the payment later, or whose charge is opened by another try, can end as "Charged twice" where the merchant would really have refunded it. The refund requests that are sent are still counted from R1, and a loss that was built for R1 befalls whichever has that name.
+- **Its limit is that a replay skips the step if it can't be taken at that point, and doesn't make up for it later.** So a shop that hears of the payment later, or whose charge is opened by another try, can end as "Charged twice" where the merchant would really have refunded it. The refund requests that are sent are still counted from R1, and a loss that was built for R1 befalls whichever has that name, unless that one has already arrived.
 
 **One question is open for the owner: should the merchant be able to refund the only payment that the shop has left?** The ticket doesn't ask for another to keep. But the bank never gives back the last payment that it holds, and the shop acts only on what it knows, so the step isn't offered then, and a replay skips it.
 

@@ -75,9 +75,12 @@ test "a replay knows the charge by its request, though its number changes" {
   expect played(case).end().bank.refunded == [2]
   end = copy case.run_with(Behavior { keys: :per_click, on_news: :keep_result }).end()
   expect end.bank.refunded == [1] and end.gateway.charges[1].origin == b1
+  expect case.run_with(Behavior { keys: :per_click }).end().bank.refunded == [1]
 
-  // Here the late reply to A2 turns ch_1 back to pending, so the shop knows of no payment to keep.
-  forgetful = case.run_with(Behavior { keys: :per_click })
+  // Before the end, the step holds up the reply to A2. That turns ch_1 back to pending, so the shop
+  // knows of no payment to keep.
+  sooner = with_steps(Scenario { title: "", script }, [(21, :refund_by_hand(b1))])
+  forgetful = sooner.run_with(Behavior { keys: :per_click })
   expect forgetful.end().shop.copy_of(0)?.status == some(:pending) and not has_a_merchant(forgetful)
 }
 

@@ -75,7 +75,8 @@ test "the gateway's timeout on a charge isn't taken for one on its refund" {
 
 test "a customer who clicks while only a refund is awaited has waited" {
   run = played(with_steps(with_refunds(:lost_reply), [(14, :pay)]))
-  expect run.at(13).shop.is_waiting_for(r1) and run.waits().map(wait => wait.click) == [2]
+  expect run.at(13).shop.is_waiting_for(r1)
+  expect run.stretches().flat_map(stretch => stretch.waits.map(wait => wait.click)) == [2]
 }
 
 fn is_about_a_refund(message: Message) -> Bool {

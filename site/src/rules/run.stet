@@ -12,13 +12,8 @@ import ./world {
 pub data Step { move: Move, taken: Message?, sent: List<Message>, after: World }
 
 // `skipped` counts the script's moves that had nothing to act on, as when this shop never sent the
-// request that another did. `added` counts the steps that were played while the customer waited.
-pub type Run {
-  start: World,
-  pub readonly steps: List<Step>,
-  pub readonly skipped: Int,
-  pub readonly added: Int,
-}
+// request that another did.
+pub type Run { start: World, pub readonly steps: List<Step>, pub readonly skipped: Int }
   // Each step is one move from the step before, so the rules for a move hold of all that's shown.
   claim every i, step in @steps {
     after(if i == 0 { @start } else { @steps[i - 1].after }, step.move)
@@ -28,47 +23,65 @@ pub type Run {
 // The customer waited for the shop before this click. The messages in `held` were slower still.
 pub data Wait { click: Int, held: List<Label> }
 
+// What was built on the way to an end, which is a point where nothing is in flight or awaited.
+pub data Stretch { script: List<Move>, waits: List<Wait> = [] }
+
 // The losses and declines that happen if their messages turn up: the script's that had nothing to
 // act on, and then the declines that the card is due.
 data Owed { from_script: List<Move>, from_card: List<Move> }
 
-// After the script, the exchange goes on to its end with nothing more going wrong than is owed. So
-// every run has an outcome, however little of it has been written. Each request in `declined` is
-// owed a decline.
-pub fn Run.new(
-  behavior: Behavior,
-  total: Amount,
-  script: [Move],
-  declined: [Tag] = [],
-  waits: [Wait] = [],
-) -> Run {
+pub fn Run.new(behavior: Behavior, total: Amount, script: [Move], declined: [Tag] = []) -> Run {
   claim result.at(0) == World(behavior, total)
   claim result.end().is_over()
   claim terminates
 
-  var run = Run { start: World(behavior, total), steps: [], skipped: 0, added: 0 }
+  Run.through(behavior, total, [Stretch { script }], declined)
+}
+
+// Plays one stretch after another. Each request in `declined` is owed a decline.
+pub fn Run.through(
+  behavior: Behavior,
+  total: Amount,
+  stretches: [Stretch],
+  declined: [Tag],
+) -> Run {
+  claim result.at(0) == World(behavior, total)
+  claim stretches.is_empty() or result.end().is_over()
+  claim terminates
+
+  var run = Run { start: World(behavior, total), steps: [], skipped: 0 }
   var owed = Owed { from_script: [], from_card: declined.map(tag => Move.decline(tag)) }
-  for move in script {
+  for stretch in stretches { run.play(stretch, edit owed) }
+
+  run
+}
+
+// After the script, the exchange goes on to its end with nothing more going wrong than is owed. So
+// every run has an outcome, however little of it has been written.
+fn Run.play(edit self, stretch: Stretch, edit owed: Owed) {
+  // What comes after an end can neither change the steps before it, nor overtake their messages.
+  claim @steps.size >= old @steps.size and @steps[..old @steps.size] == old @steps
+  claim @end().is_over()
+
+  for move in stretch.script {
     if move is :pay | :pay_for(_)
-        and waits.first_where(wait => wait.click == run.end().shop.clicks + 1) is some(wait) {
-      run.deliver_all_but(wait.held, edit owed)
+        and stretch.waits.first_where(wait => wait.click == @end().shop.clicks + 1) is some(wait) {
+      @deliver_all_but(wait.held, edit owed)
     }
 
-    if run.add(move) { continue }
-    run.skipped += 1
+    if @add(move) { continue }
+    @skipped += 1
     if move.spoils() is not none { owed.from_script.push(move) }
   }
 
-  while run.end().next_by_itself() is some(usual) {
-    decreases (owed.from_script.size + owed.from_card.size, work_left(run.end()))
+  while @end().next_by_itself() is some(usual) {
+    decreases (owed.from_script.size + owed.from_card.size, work_left(@end()))
 
-    proof the_next_move_leaves_less_to_do(run.end())
-    if not run.add(owed.in_place_of(usual) else usual) {
+    proof the_next_move_leaves_less_to_do(@end())
+    if not @add(owed.in_place_of(usual) else usual) {
       panic("the next move by itself can be played, or spoiled")
     }
   }
-
-  run
 }
 
 fn Run.deliver_all_but(edit self, held: [Label], edit owed: Owed) {
@@ -88,8 +101,6 @@ fn Run.deliver_all_but(edit self, held: [Label], edit owed: Owed) {
     if not @add(owed.in_place_of(usual) else usual) {
       panic("a message in flight can be delivered, or spoiled")
     }
-
-    @added += 1
   }
 }
 
@@ -116,15 +127,34 @@ pub fn Run.at(self, position: Int) -> read World {
 
 pub fn Run.end(self) -> read World { @at(@steps.size) }
 
+// What a replay takes from this run. Each stretch is made from its own steps alone.
+pub fn Run.stretches(self) -> List<Stretch> {
+  var found = List<Stretch>(), from = 0
+  for to in 1..=@steps.size {
+    if @at(to).next_by_itself() is not none { continue }
+    found.push(Stretch { script: @built_between(from, to), waits: @waits_between(from, to) })
+    from = to
+  }
+
+  found
+}
+
+// The moves from one position to another, up to the last that wouldn't have happened by itself.
+pub fn Run.built_between(self, from: Int, to: Int) -> List<Move> {
+  var last = to
+  while last > from and @at(last - 1).next_by_itself() == @steps[last - 1].move { last -= 1 }
+  @steps[from..last].map(step => step.move)
+}
+
 // Each click after the first that came while the shop wasn't waiting for any reply, other than one
 // about a refund.
-pub fn Run.waits(self) -> List<Wait> {
+fn Run.waits_between(self, from: Int, to: Int) -> List<Wait> {
   var found = List<Wait>()
-  for index, step in @steps {
+  for index in from..to {
     shop = @at(index).shop
-    if step.move is not (:pay | :pay_for(_)) or shop.clicks == 0 { continue }
+    if @steps[index].move is not (:pay | :pay_for(_)) or shop.clicks == 0 { continue }
     if shop.requests.any(request => request.progress == :waiting) { continue }
-    held = @steps[index + 1..].filter_map(later => later.taken.map(label_of))
+    held = @steps[index + 1..to].filter_map(later => later.taken.map(label_of))
     found.push(Wait { click: shop.clicks + 1, held })
   }
 

@@ -25,13 +25,13 @@ pub data Scenario {
 
 pub Scenario is Json
 
-// Plays the same script against a shop that behaves in this way from the very first request. A
-// customer who waited for the shop waits for this one too.
+// Plays the same steps against a shop that behaves in this way from the very first request. A
+// customer who waited for the shop waits for this one too, and what came after an end still does.
 pub fn Scenario.run_with(self, behavior: Behavior) -> Run {
   original = Run(@behavior, @total, @script)
   if behavior == @behavior { return original }
   declined = hopeless_tries(original.end().gateway.charges)
-  Run(behavior, @total, @script, declined: declined, waits: original.waits())
+  Run.through(behavior, @total, original.stretches(), declined)
 }
 
 // If the bank had nothing but declines for a click, it would have declined any other try for it.
@@ -50,19 +50,15 @@ pub fn Scenario.change_to(edit self, behavior: Behavior) {
   @changed = if behavior == @behavior { none } else { behavior }
 }
 
-// The moves that this shop gives no cause for are dropped. Otherwise they'd be out of sight in the
-// exchange as it happened, and still turn up in the changed one. The steps that the customer now
-// waits for are written into the script, and so is a loss or a decline that now comes after its
-// end. Returns false if they don't all fit, since cutting them off could undo a loss or a decline.
+// The script becomes the replay's steps, up to the last that wouldn't happen by itself, so the
+// moves that this shop gives no cause for are dropped. Returns false if the steps don't all fit,
+// since cutting them off could undo a loss or a decline.
 pub fn Scenario.set_behavior(edit self, behavior: Behavior) -> Bool {
   claim if result { @behavior == behavior } else { identical(self, old self) }
 
+  if behavior == @behavior { return true }
   run = @run_with(behavior)
-  last_mishap = run.steps.find_last_where(step => step.move.spoils() is not none) else -1
-  kept = max(@script.size - run.skipped + run.added, last_mishap + 1)
-
-  // If the shop is the same, the script that it has will do.
-  @script = Script.of(run.steps[..kept].map(step => step.move)) else return behavior == @behavior
+  @script = Script.of(run.built_between(0, run.steps.size)) else return false
   @behavior = behavior
   if @changed == behavior { @changed = none }
   true

@@ -60,7 +60,7 @@ pub view Changes() {
       }
     </fieldset>
     <p class="hint">
-      "The same clicks, delays, losses and declines replay from step 1, since the first request needs the key too. A customer who waited for the shop waits here too: messages play out before that click, except those that really came after it. Otherwise, a new message waits until the built steps have played."
+      "The same clicks, delays, losses and declines replay from step 1, since the first request needs the key too. A customer who waited for the shop waits here too: messages play out before that click, except those that really came after it. Otherwise, a new message waits until the built steps have played. What came after the exchange was over comes after it here too."
     </p>
   </section>
 }
