@@ -1,5 +1,5 @@
 #!/usr/bin/env python3
-"""Prints "Both outcomes" to PDF in Chromium, and reads the sheets back.
+"""Prints "Both outcomes" to PDF in Chromium, and expects the sheets to say all that the screen does.
 
 A page test can apply the print styles, but can't split the page into sheets.
 """
@@ -158,27 +158,58 @@ def columns_of(pdf):
 
 
 def squeezed(text):
-    return "".join(text.split()).replace("ﬁ", "fi").replace("ﬂ", "fl")
+    return "".join(text.split())
 
 
-def open_with_refunds(browser, address, example, clicks):
+# What each outcome says on the screen. Chromium draws a point's number after its words.
+ON_SCREEN = """[...document.querySelectorAll(".account")].map(account => {
+  const texts = (parent, selector) => [...parent.querySelectorAll(selector)].map(part => part.textContent);
+  const points = [...account.querySelectorAll("li")].map(point => texts(point, ".point, .parting").join(""));
+  return { heading: texts(account, "header, .habits").join(""), points };
+})"""
+
+EXAMPLES = [
+    "The lost reply",
+    "The double click",
+    "Notifications out of order",
+    "The slow request",
+    "The silent bank",
+    "The changed cart",
+    "The lost refund",
+]
+
+# Where the sheets break depends on the length, so these run from one sheet to several. With a key
+# it's the left column that's longer, and with refunds the right.
+CASES = [(example, 0, "Do nothing" if example == "The lost refund" else "Refund it") for example in EXAMPLES] + [
+    ("A new exchange", clicks, change) for clicks in range(1, 6) for change in ["Refund it", "One key for the whole order"]
+]
+
+LAST_POINTS = {
+    ("The slow request", 0, "Refund it"): (13, "The reply to R1 tells the shop that ch_2 is refunded."),
+    ("A new exchange", 5, "Refund it"): (39, "The reply to R5 tells the shop that ch_6 is refunded."),
+}
+
+
+def explain(browser, address, example, more_clicks, change):
     browser.visit("about:blank")
     browser.visit(address)
-    for label in ["Open a case", example, *clicks, "With a change", "Refund it", "Both outcomes"]:
+    clicks = ["Customer clicks Pay again"] * more_clicks
+    for label in ["Open a case", example, *clicks, "With a change", change, "Both outcomes"]:
         browser.click(label)
+    return browser.evaluate(ON_SCREEN)
 
 
 def faults(browser, address):
-    for example, clicks, last in [
-        ("The slow request", [], "The reply to R1 tells the shop that ch_2 is refunded."),
-        ("A new exchange", ["Customer clicks Pay again"] * 5, "The reply to R5 tells the shop that ch_6 is refunded."),
-    ]:
-        open_with_refunds(browser, address, example, clicks)
-        count = browser.evaluate("document.querySelectorAll('.changed li').length")
-        assert count == (39 if clicks else 13), count
+    for case in CASES:
+        accounts = explain(browser, address, *case)
+        if case in LAST_POINTS:
+            points = accounts[1]["points"]
+            assert (len(points), points[-1]) == LAST_POINTS[case], points
         for paper in PAPERS:
-            if squeezed(last) not in columns_of(browser.print(paper))[1]:
-                yield f"{example}, on {paper}, doesn't have point {count} in full: {last}"
+            for account, column in zip(accounts, columns_of(browser.print(paper)), strict=True):
+                points = [f"{point}{number}" for number, point in enumerate(account["points"], 1)]
+                if not column.endswith(squeezed(account["heading"] + "".join(points))):
+                    yield f"{case} on {paper} isn't printed as it's shown. A column ends: {column[-50:]}"
 
 
 class QuietHandler(http.server.SimpleHTTPRequestHandler):
