@@ -50,6 +50,7 @@ The proofs stop at plain values, and say nothing of a call that panics. The rest
 - That a replay doesn't make up for a merchant's step that it skipped, and that a shop with "Refund it" is never offered one.
 - The shop's word for an order that's still open (waiting, unknown or pending), the other verdicts' wording, the sums of money taken and given back, and every sentence and label.
 - All that's drawn, including what the eye hides, and undo, saving and links. Page tests read these back and compare them with answers worked out by hand.
+- That every point of both outcomes prints in full, on Letter and A4. site/test/print.py prints them to PDF and reads them back, and needs Python 3.10 or later and Chromium.
 
 No rule relies on a check at run time. A case from a link or from storage is checked against the limits on its total, title and length as it's read.
 

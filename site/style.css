@@ -79,6 +79,7 @@ h1, h2, h3 { font-family: var(--font-heading); }
 @media print {
   body { background: none; }
   main { display: block; }
-  .stage { border: 0; }
+  /* A point that's moved to the next sheet pushes the last ones past the stage's end. */
+  .stage { border: 0; overflow: visible; }
   aside, .toolbar, .masthead > p, [role="tablist"] { display: none; }
 }
