@@ -38,16 +38,16 @@ test "a key that's reused for a changed cart is refused" {
   expect agreement(tab) == "The shop’s order is for $64.00, but ch_1 is for $49.00."
 }
 
-test "opening a case stops the playing, and can be undone" {
+test "opening a case stops the playing, and is no edit to undo" {
   tab = open_tab("/")
   tab.click("Play")
   open_case(tab, "The silent bank")
+  expect tab.is_visible("Play")
   tab.click("Rewind to the first disagreement")
   wait(10s)
   expect agreement(tab)
     == "First disagreement. The bank has ch_1 as paid, but the gateway has it as pending."
-  tab.click("Undo")
-  expect title(tab) == "The lost reply" and step(tab) == "Step 1 of 14"
+  expect tab.is_disabled("Undo")
 }
 
 test "the details set the title, the total and how the shop behaved" {

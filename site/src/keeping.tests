@@ -6,7 +6,7 @@ with test_tabs
 test "a case outlasts a reload and a closed tab, and so does an Undo" {
   tab = open_tab("/")
   open_case(tab, "The double click")
-  open_case(tab, "The silent bank")
+  rename(tab, "Order 1042")
   tab.click("Undo")
   tab.reload()
   expect title(tab) == "The double click"
@@ -37,11 +37,11 @@ test "a copied link opens the case and its change in another browser" {
   expect merchant.texts(css(".account h3")) == ["Charged twice", "Charged once"]
 }
 
-test "a link that's pasted into an open tab can be undone" {
+test "a link that's pasted into an open tab is taken back by Back, and not by Undo" {
   tab = open_tab("/")
   tab.visit("/#{link.write(Example.double_click.scenario())}")
-  expect title(tab) == "The double click"
-  tab.click("Undo")
+  expect title(tab) == "The double click" and tab.is_disabled("Undo")
+  tab.back()
   expect title(tab) == "The lost reply"
 }
 
