@@ -1,6 +1,11 @@
 // What Undo, Back and the bare address bring up.
+import random
 import test_tabs { BrowserTab, css, open_tab }
 import ./reading { open_case, records, rename, title }
+import ./rules/behavior { Keys }
+import ./rules/examples { Example }
+import ./rules/link
+import ./rules/scenario { Scenario }
 
 with test_tabs
 
@@ -30,4 +35,108 @@ test "Undo after Back takes back only an edit, and leaves both cases in the hist
   expect title(tab) == "Ticket 7" and records(tab, "shop")[0] == "A1 $49.00, no key timed out"
   tab.forward()
   expect title(tab) == "The silent bank"
+}
+
+type Deed =
+  | build
+  | rename
+  | change_shop
+  | undo
+  | redo
+  | open_example
+  | paste_link
+  | back
+  | forward
+  | reload
+
+// A tab's history, in which the case at `at` is open, and that case's other versions.
+data Model {
+  entries: List<Scenario>,
+  at: Int = 0,
+  undone: List<Scenario> = [],
+  earlier: List<Scenario> = [],
+}
+
+fn Model.edited(edit self, case: Scenario) {
+  if case == @entries[@at] { return }
+  @earlier.push(replace(edit @entries[@at], case))
+  @undone = []
+}
+
+fn Model.opened(edit self, case: Scenario) {
+  if case == @entries[@at] { return }
+  @entries = @entries[..@at + 1] + [case]
+  @go_to(@at + 1)
+}
+
+fn Model.go_to(edit self, at: Int) {
+  if @entries[at] != @entries[@at] { (@earlier, @undone) = ([], []) }
+  @at = at
+}
+
+fn case_in(tab: BrowserTab) -> Scenario {
+  link.parse(tab.address().cut('#').1 else "") else panic("the address holds a case")
+}
+
+fn Model.carry_out(edit self, tab: BrowserTab, deed: Deed, pick: Int) {
+  example = Example.all[pick % Example.all.size]
+  match deed {
+    :build => {
+      tab.click("As it happened")
+      if tab.is_visible("Customer clicks Pay again") { tab.click("Customer clicks Pay again") }
+    }
+    :rename => rename(tab, "Order {pick}")
+    :change_shop => {
+      tab.click("With a change")
+      tab.click(Keys.all[pick % Keys.all.size].label)
+    }
+    :undo => {
+      tab.press("control+z")
+      if @earlier.pop() is some(case) { @undone.push(replace(edit @entries[@at], case)) }
+    }
+    :redo => {
+      tab.press("control+shift+z")
+      if @undone.pop() is some(case) { @earlier.push(replace(edit @entries[@at], case)) }
+    }
+    :open_example => open_case(tab, example.title)
+    :paste_link => tab.visit("/#{link.write(example.scenario())}")
+    :back => if @at > 0 {
+      tab.back()
+      @go_to(@at - 1)
+    }
+    :forward => if @at + 1 < @entries.size {
+      tab.forward()
+      @go_to(@at + 1)
+    }
+    :reload => {
+      tab.reload()
+      (@earlier, @undone) = ([], [])
+    }
+  }
+
+  if deed is :build | :rename | :change_shop { @edited(case_in(tab)) }
+  if deed is :open_example | :paste_link { @opened(example.scenario()) }
+}
+
+test "whatever is done in a tab, Undo and Redo act only on the open case's edits" {
+  set_time_limit(120s)
+  var dice = random.new(each(1..=4))
+  tab = open_tab("/")
+  var model = Model { entries: [case_in(tab)] }
+  for _ in 0..40 {
+    // Undo and Redo are drawn more often, or they'd seldom have anything to act on.
+    deeds = Deed.all[..] + [Deed.undo, :undo, :redo]
+    model.carry_out(tab, deeds[dice.below(deeds.size)], dice.below(1000))
+    shown = model.entries[model.at]
+    expect case_in(tab) == shown and title(tab) == shown.title
+    expect tab.is_disabled("Undo") == model.earlier.is_empty()
+    expect tab.is_disabled("Redo") == model.undone.is_empty()
+  }
+
+  tab.reload()
+  for _ in 0..model.at { tab.back() }
+  for index, case in model.entries {
+    if index > 0 { tab.forward() }
+    expect case_in(tab) == case and title(tab) == case.title
+  }
 }
