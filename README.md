@@ -80,6 +80,7 @@ The owner has settled all of these.
 - The bank knows a repeated debit by the charge's number, so the gateway's own retries are safe. Amounts are in dollars.
 - A shop sends at most four requests for a click, and sends nothing more for it once it believes that the order is paid, or hears that one of the click's tries was declined. An exchange can have six clicks, and can be edited up to step 150.
 - The eye leaves the side panel alone. The panel tells every step and the outcome, as the engineer's own notes.
+- **Undo and Redo act only on edits to the case that's open.** An edit is a built step, a change saved in *Case details*, or a change to the shop. Opening an example, a new exchange or a link isn't one, and neither is Back or Forward. After any of those has brought up another case, there's nothing to undo or redo, so they never take another case out of the browser's history.
 - Each tab keeps its case in its address, and Back returns to the one that was open before an example or a link. The bare address opens the case that was last edited in that browser. Just that one case is remembered, so any other survives only as a link or in the browser's history.
 
 ## Refunds

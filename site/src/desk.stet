@@ -107,7 +107,14 @@ pub fn open(opened: Scenario) {
 
 // An exchange opens at its end, to show how it came out, unless it has yet to be built.
 fn switch_to(opened: Scenario) {
-  revise(opened)
+  pause()
+  if opened != @case {
+    // The edits were to another case, and undoing one would put that in this one's place.
+    @history.clear()
+    @case = opened
+    keeping.keep(opened)
+  }
+
   @sheet = :original
   @chosen_position = if opened.script.is_empty() { 1 } else { none }
 }
