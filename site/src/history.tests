@@ -37,6 +37,22 @@ test "Undo after Back takes back only an edit, and leaves both cases in the hist
   expect title(tab) == "The silent bank"
 }
 
+test "the bare address opens the case that was last edited, and not one that was only looked at" {
+  with_ticket_7().close()
+  tab = open_tab("/")
+  open_case(tab, "The silent bank")
+  tab.click("Step back")
+  tab.visit("/#{link.write(Example.double_click.scenario())}")
+  tab.reload()
+  expect title(tab) == "The double click" and title(open_tab("/")) == "Ticket 7"
+
+  tab.click("With a change")
+  tab.click("One key for the whole order")
+  later = open_tab("/")
+  later.click("With a change")
+  expect title(later) == "The double click" and later.is_checked("One key for the whole order")
+}
+
 type Deed =
   | build
   | rename

@@ -54,19 +54,19 @@ test "a damaged link says so, and damaged storage is passed over" {
 
 test "a tab that was opened at the bare address keeps its case when another tab is edited" {
   yesterday = open_tab("/")
-  open_case(yesterday, "The double click")
+  rename(yesterday, "Order 1042")
   yesterday.close()
   first = open_tab("/")
-  open_case(open_tab("/"), "The silent bank")
+  rename(open_tab("/"), "Order 1043")
   first.reload()
-  expect title(first) == "The double click"
+  expect title(first) == "Order 1042"
 }
 
 test "so does a tab that a damaged link was pasted into" {
   first = open_tab("/")
   open_case(first, "The double click")
   first.visit("/#eyJ0aXRsZ")
-  open_case(open_tab("/"), "The silent bank")
+  rename(open_tab("/"), "Order 1043")
   first.reload()
   expect title(first) == "The double click"
 }
