@@ -15,6 +15,15 @@ import ./views/toolbar { Toolbar }
 import ./views/transport { Transport }
 import ./views/verdict { Verdict }
 
+// Only an edit, or undoing or redoing one, can replace the case that the browser remembers.
+claim never uses Storage.set except [
+  desk.choose,
+  desk.change_shop,
+  desk.set_details,
+  desk.undo_edit,
+  desk.redo_edit,
+]
+
 view Page() {
   <div class="app" on.keydown={commands.press(event)}>
     <header class="masthead">

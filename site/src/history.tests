@@ -1,4 +1,5 @@
 // What Undo, Back and the bare address bring up.
+import json
 import random
 import test_tabs { BrowserTab, css, open_tab }
 import ./reading { open_case, records, rename, title }
@@ -66,17 +67,25 @@ type Deed =
   | reload
 
 // A tab's history, in which the case at `at` is open, and that case's other versions.
+// `last_edited` is what the bare address should open.
 data Model {
   entries: List<Scenario>,
   at: Int = 0,
   undone: List<Scenario> = [],
   earlier: List<Scenario> = [],
+  last_edited: Scenario? = none,
 }
 
 fn Model.edited(edit self, case: Scenario) {
   if case == @entries[@at] { return }
-  @earlier.push(replace(edit @entries[@at], case))
+  @earlier.push(@put(case))
   @undone = []
+}
+
+// Returns the version that gives way.
+fn Model.put(edit self, case: Scenario) -> Scenario {
+  @last_edited = case
+  replace(edit @entries[@at], case)
 }
 
 fn Model.opened(edit self, case: Scenario) {
@@ -108,11 +117,11 @@ fn Model.carry_out(edit self, tab: BrowserTab, deed: Deed, pick: Int) {
     }
     :undo => {
       tab.press("control+z")
-      if @earlier.pop() is some(case) { @undone.push(replace(edit @entries[@at], case)) }
+      if @earlier.pop() is some(case) { @undone.push(@put(case)) }
     }
     :redo => {
       tab.press("control+shift+z")
-      if @undone.pop() is some(case) { @earlier.push(replace(edit @entries[@at], case)) }
+      if @undone.pop() is some(case) { @earlier.push(@put(case)) }
     }
     :open_example => open_case(tab, example.title)
     :paste_link => tab.visit("/#{link.write(example.scenario())}")
@@ -134,7 +143,7 @@ fn Model.carry_out(edit self, tab: BrowserTab, deed: Deed, pick: Int) {
   if deed is :open_example | :paste_link { @opened(example.scenario()) }
 }
 
-test "whatever is done in a tab, Undo and Redo act only on the open case's edits" {
+test "whatever is done in a tab, just its edits are undone, redone and remembered" {
   set_time_limit(120s)
   var dice = random.new(each(1..=4))
   tab = open_tab("/")
@@ -147,6 +156,7 @@ test "whatever is done in a tab, Undo and Redo act only on the open case's edits
     expect case_in(tab) == shown and title(tab) == shown.title
     expect tab.is_disabled("Undo") == model.earlier.is_empty()
     expect tab.is_disabled("Redo") == model.undone.is_empty()
+    expect json.try_decode<Scenario>(tab.stored(:local, "case") else "") == model.last_edited
   }
 
   tab.reload()
@@ -155,4 +165,6 @@ test "whatever is done in a tab, Undo and Redo act only on the open case's edits
     if index > 0 { tab.forward() }
     expect case_in(tab) == case and title(tab) == case.title
   }
+
+  expect case_in(open_tab("/")) == model.last_edited
 }
