@@ -42,6 +42,7 @@ These are proved for every order of deliveries, losses, timeouts and clicks, and
 - The verdict is "Charged twice" when the bank has taken two payments and given nothing back. **A refund never hides that:** the verdict still says how often the customer was charged, and adds the first ending that fits. It's red just when the bank holds several payments. It's a plain "Charged once" just when the bank took one, for the order's total, and the shop has it as paid.
 - A disagreement that's reported is a real difference, and the rewind finds the first step at which one is reported. Leaving out declined and refunded charges, a second charge or one for the wrong total always counts. So does any difference that's left at the end.
 - Each column is made from its own party's records alone.
+- Nothing but an edit, Undo or Redo writes to the browser's storage. That each of them stores the right case is only tested.
 
 The proofs stop at plain values, and say nothing of a call that panics. The rest is only tested:
 
@@ -81,7 +82,7 @@ The owner has settled all of these.
 - A shop sends at most four requests for a click, and sends nothing more for it once it believes that the order is paid, or hears that one of the click's tries was declined. An exchange can have six clicks, and can be edited up to step 150.
 - The eye leaves the side panel alone. The panel tells every step and the outcome, as the engineer's own notes.
 - **Undo and Redo act only on edits to the case that's open.** An edit is a built step, a change saved in *Case details*, or a change to the shop. Opening an example, a new exchange or a link isn't one, and neither is Back or Forward. After any of those has brought up another case, there's nothing to undo or redo, so they never take another case out of the browser's history.
-- Each tab keeps its case in its address, and Back returns to the one that was open before an example or a link. The bare address opens the case that was last edited in that browser. Just that one case is remembered, so any other survives only as a link or in the browser's history.
+- Each tab keeps its case in its address, and Back returns to the one that was open before an example or a link. The bare address opens the case that was last edited in that browser. Undoing or redoing an edit counts as editing, and opening a case or stepping through it doesn't. Just that one case is remembered, so any other survives only as a link or in the browser's history.
 
 ## Refunds
 

@@ -112,7 +112,6 @@ fn switch_to(opened: Scenario) {
     // The edits were to another case, and undoing one would put that in this one's place.
     @history.clear()
     @case = opened
-    keeping.keep(opened)
   }
 
   @sheet = :original
