@@ -1,6 +1,11 @@
 // Case details warns before it removes a step that was built.
+import random
 import test_tabs { BrowserTab, css, open_tab }
 import ./reading { open_case, step, verdict }
+import ./rules/behavior { Behavior, Keys, OnExtra, OnTimeout }
+import ./rules/link
+import ./rules/scenario { expect_a_fair_replay }
+import ./rules/scripts { resumed_case }
 
 with test_tabs
 
@@ -58,4 +63,28 @@ test "it doesn't warn of steps that only played by themselves on the way to an e
   )
   tab.type(keys, "One key for each click on Pay")
   expect not warns(tab)
+}
+
+test "for any case and any shop, it warns just when a built step would be left out" {
+  set_time_limit(120s)
+  var dice = random.new(each(1..=6)), picks: [u8; 12] = [0; 12]
+  for edit pick in picks { pick = u8(dice.below(256)) }
+  case = resumed_case(shop_from(edit dice), picks)
+  tab = open_tab("/#{link.write(case)}")
+  tab.click("Case details")
+  for _ in 0..8 {
+    shop = shop_from(edit dice)
+    tab.type(keys, shop.keys.label)
+    tab.type(on_timeout, shop.on_timeout.label)
+    tab.type(on_extra, shop.on_extra.label)
+    expect warns(tab) == not expect_a_fair_replay(case, case.run_with(shop)).is_empty()
+  }
+}
+
+fn shop_from(edit dice: random.Rng) -> Behavior {
+  Behavior {
+    keys: Keys.all[dice.below(Keys.all.size)],
+    on_timeout: OnTimeout.all[dice.below(OnTimeout.all.size)],
+    on_extra: OnExtra.all[dice.below(OnExtra.all.size)],
+  }
 }

@@ -188,9 +188,10 @@ fn patient_case(behavior: Behavior, picks: [u8; 9]) -> Scenario {
 }
 
 // Goes through the steps as they happened, and expects of the replay what the README says of each.
-fn expect_a_fair_replay(case: Scenario, run: Run) {
+// Returns the built steps that it skips, but for the losses and declines that happen later.
+pub fn expect_a_fair_replay(case: Scenario, run: Run) -> ignorable List<Move> {
   happened = case.run_with(case.behavior)
-  var position = 0
+  var position = 0, missed = List<Move>()
   for index, step in happened.steps {
     var end = index + 1, is_built = happened.at(index).next_by_itself() != step.move
     while not is_an_end(happened.at(end)) {
@@ -203,6 +204,7 @@ fn expect_a_fair_replay(case: Scenario, run: Run) {
       while run.at(position).in_flight.map(label_of).first_where(label => not held.has(label))
           is some(oldest) {
         expect run.steps[position].taken.map(label_of) == oldest
+        strike_off(edit missed, run.steps[position].move)
         position += 1
       }
     }
@@ -210,16 +212,24 @@ fn expect_a_fair_replay(case: Scenario, run: Run) {
     if is_built and after(run.at(position), step.move) is not none {
       expect run.steps[position].move == step.move
       position += 1
+    } else if is_built {
+      missed.push(step.move)
     }
 
     while end == index + 1 and run.at(position).next_by_itself() is some(usual) {
       move = run.steps[position].move
       expect move == usual or move.spoils() == usual
+      strike_off(edit missed, move)
       position += 1
     }
   }
 
   expect position == run.steps.size
+  missed
+}
+
+fn strike_off(edit missed: List<Move>, move: Move) {
+  if move is :lose(_) | :decline(_) and missed.find(move) is some(at) { missed.remove(at) }
 }
 
 test "a replay has its built steps in order, waits where the customer did, and plays out at an end" (
