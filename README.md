@@ -5,9 +5,16 @@ A web page for showing a merchant how one order became two charges. It steps thr
     stet run    # serves it at http://127.0.0.1:8080
     stet prove --thorough && stet test --thorough --scripts
 
+## Open questions for the owner
+
+Both are about the warning in *Case details* that saving removes built steps.
+
+- **Should it show when just the total is changed, if that removes a step?** The ticket asks for it whenever a step would be removed, and also says that it doesn't show for a new total. Those clash only when the new total starts or stops matching a changed cart's, so that another request is refused or another payment refunded. It shows then, so that nothing goes without a word.
+- **Which steps count as built?** The page counts those that a replay takes: each one up to the last before an end that wouldn't have happened by itself. So an ordinary delivery counts if a chosen step follows it, since it sets that step's timing. A step is removed if it can't be taken at its point, even if its message arrives later by itself. A loss or a decline isn't, if it still befalls the message with that name.
+
 ## Using it
 
-1. **Build the exchange.** Open one of seven examples, or a new exchange. At any step, choose what happens next: deliver or lose a message, time out, decline the card, click Pay again, change the cart or let the merchant refund a payment. The rest plays out with nothing more going wrong. *Case details* sets the total and how the shop behaved. It refuses a shop with which a built step, a loss or a decline would come after step 150.
+1. **Build the exchange.** Open one of seven examples, or a new exchange. At any step, choose what happens next: deliver or lose a message, time out, decline the card, click Pay again, change the cart or let the merchant refund a payment. The rest plays out with nothing more going wrong. *Case details* sets the total and how the shop behaved. Whenever saving would remove a built step, it says so first, and Undo brings the step back. It refuses a shop with which a built step, a loss or a decline would come after step 150.
 2. **Step through it,** with the buttons, the slider or the arrow keys. The eye beside a party hides, in the columns and the diagram, what that party can't see.
 3. **Rewind to the first disagreement, and change the shop:** its idempotency keys, what it does after a timeout, how it treats old news, and whether it refunds an extra payment. Each choice shows how it would end.
 4. **Read both outcomes** as numbered points, and copy or print them. *Copy link* gives an address that holds the whole case.
@@ -48,6 +55,7 @@ The proofs stop at plain values, and say nothing of a call that panics. The rest
 
 - Which differences in the middle of an exchange are excused as lag, and which disagreement is named when there are several.
 - That a replay has the case's total, plays its built steps in order, waits just where the customer did, plays up to each end as if the case stopped there and keeps its losses and declines, and that the page offers every move that can happen. Generated exchanges check these.
+- That *Case details* warns just when saving would remove a built step.
 - That a replay doesn't make up for a merchant's step that it skipped, and that a shop with "Refund it" is never offered one.
 - The shop's word for an order that's still open (waiting, unknown or pending), the other verdicts' wording, the sums of money taken and given back, and every sentence and label.
 - All that's drawn, including what the eye hides, and undo, saving and links. Page tests read these back and compare them with answers worked out by hand.

@@ -92,10 +92,9 @@ pub fn set_details(title: Title, total: Amount, behavior: Behavior) -> Bool {
   var revised = Scenario {
     ..@case,
     title: if title.is_blank() { "Untitled case" } else { title.trim() },
-    total,
   }
 
-  if not revised.set_behavior(behavior) { return false }
+  if not revised.correct(total, behavior) { return false }
   revise(revised)
   true
 }

@@ -93,8 +93,8 @@ test "a skipped step isn't made up for when the shop hears of the payment later"
 
 test "a corrected shop keeps the step if it can take it, and otherwise drops it" {
   var case = retry_by_hand()
-  expect case.set_behavior(Behavior { keys: :per_request }) and has_a_merchant(played(case))
-  expect case.set_behavior(Behavior { keys: :per_click })
+  expect case.correct(case.total, Behavior { keys: :per_request }) and has_a_merchant(played(case))
+  expect case.correct(case.total, Behavior { keys: :per_click })
   expect not has_a_merchant(case.run_with(Behavior {}))
 }
 

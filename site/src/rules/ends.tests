@@ -31,7 +31,7 @@ test "a shop that has the charge still takes the merchant's step" {
 test "a refund after the end doesn't get a shop that asks first paid twice" {
   var case =
     with_steps(Example.double_click.scenario(), [(3, lose(:request, a1)), (4, :shop_timeout(b1))])
-  expect case.set_behavior(Behavior { keys: :no_key })
+  expect case.correct(case.total, Behavior { keys: :no_key })
   asking = Behavior { on_timeout: :ask }
   expect ending(case.run_with(asking)) == ("Charged once", 13)
 
@@ -47,7 +47,7 @@ test "a click after the end doesn't get a shop with a key paid twice" {
   run = case.run_with(cure)
   expect ending(run) == ("Charged once", 11)
   expect run.steps[10].move == :pay and run.steps[10].sent.is_empty()
-  expect case.set_behavior(cure) and played(case).steps == run.steps
+  expect case.correct(case.total, cure) and played(case).steps == run.steps
 }
 
 test "up to each end, a replay plays as it would if the case stopped there" (

@@ -54,14 +54,14 @@ test "a change back to how the shop already behaves is no change" {
   case.change_to(Behavior {})
   expect case.changed is none
   case.change_to(Behavior { keys: :per_order })
-  expect case.set_behavior(Behavior { keys: :per_order })
+  expect case.correct(case.total, Behavior { keys: :per_order })
   expect case.changed is none
 }
 
 test "a shop that never retried keeps no moves about a retry" {
   var case = Example.lost_reply.scenario()
   before = copy case.script
-  expect case.set_behavior(Behavior { on_timeout: :wait })
+  expect case.correct(case.total, Behavior { on_timeout: :wait })
   expect case.script == before[..6]
 }
 

@@ -17,7 +17,7 @@ pub fn with_refunds(
 ) -> Scenario {
   var case = example.scenario()
   corrected = Behavior { ..case.behavior, on_timeout, on_news, on_extra: :refund }
-  expect case.set_behavior(corrected)
+  expect case.correct(case.total, corrected)
   case
 }
 

@@ -12,8 +12,13 @@ import ./world {
 pub data Step { move: Move, taken: Message?, sent: List<Message>, after: World }
 
 // `skipped` counts the script's moves that had nothing to act on, as when this shop never sent the
-// request that another did.
-pub type Run { start: World, pub readonly steps: List<Step>, pub readonly skipped: Int }
+// request that another did. `dropped` is the same, less the losses and declines that came later.
+pub type Run {
+  start: World,
+  pub readonly steps: List<Step>,
+  pub readonly skipped: Int = 0,
+  pub readonly dropped: Int = 0,
+}
   // Each step is one move from the step before, so the rules for a move hold of all that's shown.
   claim every i, step in @steps {
     after(if i == 0 { @start } else { @steps[i - 1].after }, step.move)
@@ -49,10 +54,10 @@ pub fn Run.through(
   claim stretches.is_empty() or result.end().is_over()
   claim terminates
 
-  var run = Run { start: World(behavior, total), steps: [], skipped: 0 }
+  var run = Run { start: World(behavior, total), steps: [] }
   var owed = Owed { from_script: [], from_card: declined.map(tag => Move.decline(tag)) }
   for stretch in stretches { run.play(stretch, edit owed) }
-
+  run.dropped += owed.from_script.size
   run
 }
 
@@ -71,7 +76,7 @@ fn Run.play(edit self, stretch: Stretch, edit owed: Owed) {
 
     if @add(move) { continue }
     @skipped += 1
-    if move.spoils() is not none { owed.from_script.push(move) }
+    if move.spoils() is none { @dropped += 1 } else { owed.from_script.push(move) }
   }
 
   while @end().next_by_itself() is some(usual) {

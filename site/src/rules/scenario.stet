@@ -25,13 +25,23 @@ pub data Scenario {
 
 pub Scenario is Json
 
+pub fn Scenario.run_with(self, behavior: Behavior) -> Run {
+  if behavior == @behavior { Run(@behavior, @total, @script) } else { @replay(@total, behavior) }
+}
+
 // Plays the same steps against a shop that behaves in this way from the very first request. A
 // customer who waited for the shop waits for this one too, and what came after an end still does.
-pub fn Scenario.run_with(self, behavior: Behavior) -> Run {
+fn Scenario.replay(self, total: Amount, behavior: Behavior) -> Run {
   original = Run(@behavior, @total, @script)
-  if behavior == @behavior { return original }
-  declined = hopeless_tries(original.end().gateway.charges)
-  Run.through(behavior, @total, original.stretches(), declined)
+
+  // The same shop has all its declines in the steps.
+  declined: List<Tag> = if behavior == @behavior {
+    []
+  } else {
+    hopeless_tries(original.end().gateway.charges)
+  }
+
+  Run.through(behavior, total, original.stretches(), declined)
 }
 
 // If the bank had nothing but declines for a click, it would have declined any other try for it.
@@ -50,16 +60,22 @@ pub fn Scenario.change_to(edit self, behavior: Behavior) {
   @changed = if behavior == @behavior { none } else { behavior }
 }
 
-// The script becomes the replay's steps, up to the last that wouldn't happen by itself, so the
-// moves that this shop gives no cause for are dropped. Returns false if the steps don't all fit,
-// since cutting them off could undo a loss or a decline.
-pub fn Scenario.set_behavior(edit self, behavior: Behavior) -> Bool {
-  claim if result { @behavior == behavior } else { identical(self, old self) }
+// The script becomes the replay's steps, so the moves that there's now no cause for are dropped.
+// Returns false if the steps don't all fit, since cutting them off could undo a loss or a decline.
+pub fn Scenario.correct(edit self, total: Amount, behavior: Behavior) -> Bool {
+  claim if result { @total == total and @behavior == behavior } else { identical(self, old self) }
 
-  if behavior == @behavior { return true }
-  run = @run_with(behavior)
-  @script = Script.of(run.built_between(0, run.steps.size)) else return false
-  @behavior = behavior
+  if total == @total and behavior == @behavior { return true }
+  @script = script_of(@replay(total, behavior)) else return false
+  (@total, @behavior) = (total, behavior)
   if @changed == behavior { @changed = none }
   true
 }
+
+// Whether this correction would be made, and would remove a step that was built.
+pub fn Scenario.would_lose_steps(self, total: Amount, behavior: Behavior) -> Bool {
+  run = @replay(total, behavior)
+  run.dropped > 0 and script_of(run) is not none
+}
+
+fn script_of(run: Run) -> Script? { Script.of(run.built_between(0, run.steps.size)) }

@@ -1,7 +1,10 @@
 import ./behavior { Keys, OnTimeout }
+import ./examples { Example }
 import ./messages { Status }
 import ./moves { label_of }
-import ./scripts { a1, a2, b1, deliver, is_an_end, lose, resumed_case, script_from, with_steps }
+import ./scripts {
+  a1, a2, b1, deliver, is_an_end, lose, resumed_case, script_from, taking, with_steps,
+}
 import ./world { World, after, max_clicks }
 
 // The first request is lost, and the shop's second try gets through.
@@ -12,7 +15,7 @@ fn second_try() -> List<Move> {
 // There are two ways to give a case another shop: as a change, and by correcting its details.
 fn replays(case: Scenario, behavior: Behavior) -> List<Run> {
   var corrected = copy case
-  expect corrected.set_behavior(behavior)
+  expect corrected.correct(case.total, behavior)
   [case.run_with(behavior), corrected.run_with(behavior)]
 }
 
@@ -284,6 +287,43 @@ test "a corrected shop has the steps that the change showed" (
   }
 }
 
+test "a correction is said to lose steps just when its replay misses one that was built" (
+  behavior: Behavior,
+  corrected: Behavior,
+  picks: [u8; 9],
+  more_picks: [u8; 12],
+) {
+  for case in [patient_case(behavior, picks), resumed_case(behavior, more_picks)] {
+    missed = expect_a_fair_replay(case, case.run_with(corrected))
+    expect case.would_lose_steps(case.total, corrected) == not missed.is_empty()
+  }
+}
+
+test "a loss that only comes later isn't removed, but a delivery that can't come so soon is" {
+  script = second_try() + [lose(:reply, a2)]
+  expect not Scenario { title: "", behavior: asking, script }.would_lose_steps(49.00, Behavior {})
+  expect Example.slow_request.scenario().would_lose_steps(49.00, Behavior {})
+}
+
+test "a new total that matches no changed cart leaves the steps as they were" (
+  behavior: Behavior,
+  picks: [u8; 12],
+) {
+  case = resumed_case(behavior, picks)
+  var revised = copy case
+  expect not case.would_lose_steps(19.99, behavior) and revised.correct(19.99, behavior)
+  expect revised.run_with(behavior).steps.map(step => step.move)
+    == case.run_with(behavior).steps.map(step => step.move)
+}
+
+test "a total that gets the changed cart accepted removes the retry that followed its refusal" {
+  script = [Move.pay, :pay_for(64.00)][..]
+    + taking(a1)[1..]
+    + [deliver(:request, b1), deliver(:reply, b1), :shop_timeout(a1), lose(:request, a2)]
+  case = Scenario { title: "", behavior: Behavior { keys: :per_order }, script }
+  expect case.run_with(case.behavior).skipped == 0 and case.would_lose_steps(64.00, case.behavior)
+}
+
 test "near the limit, a correction is made in full or, if it has no room, not at all" (
   behavior: Behavior,
   corrected: Behavior,
@@ -296,10 +336,11 @@ test "near the limit, a correction is made in full or, if it has no room, not at
   case = Scenario { title: "", behavior, script: script[..min(script.size, max_moves)] }
   shown = case.run_with(corrected)
   var revised = copy case
-  if revised.set_behavior(corrected) {
+  if revised.correct(case.total, corrected) {
     expect revised.run_with(corrected).steps.map(step => step.move)
       == shown.steps.map(step => step.move)
   } else {
     expect revised == case and shown.steps.size > max_moves
+    expect not case.would_lose_steps(case.total, corrected)
   }
 }

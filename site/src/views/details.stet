@@ -10,6 +10,7 @@ pub view DetailsDialog(on.close) {
   var total: Amount? = desk.case.total
   var behavior: Behavior = desk.case.behavior
   var refused: Behavior? = none
+  live loses_steps = @total is some(total) and desk.case.would_lose_steps(total, @behavior)
 
   fn save() {
     if desk.set_details(@title, @total else return, @behavior) {
@@ -56,6 +57,11 @@ pub view DetailsDialog(on.close) {
           }
         </select>
       </label>
+      if @loses_steps {
+        <p class="alert warning" role="alert">
+          "With this shop, some of the steps that were built can’t happen. Saving removes them."
+        </p>
+      }
       if @refused == @behavior {
         <p class="alert danger" role="alert">
           "With this shop, the steps that were built would run past step {max_moves}, so nothing was saved. Shorten the exchange first."
