@@ -122,7 +122,7 @@ What must always hold of a refund is under [The rules, and what's proved](#the-r
 - **A replay knows the charge by the request that opened it,** and not by its number.
 - **Its limit is that a replay skips the step if it can't be taken at that point, and doesn't make up for it later.** So a shop that hears of the payment later, or whose charge is opened by another try, can end as "Charged twice" where the merchant would really have refunded it. The refund requests that are sent are still counted from R1, and a loss that was built for R1 befalls whichever has that name, unless that one has already arrived.
 
-**One question is open for the owner: should the merchant be able to refund the only payment that the shop has left?** The ticket doesn't ask for another to keep. But the bank never gives back the last payment that it holds, and the shop acts only on what it knows, so the step isn't offered then, and a replay skips it.
+**The merchant can't refund the only payment that the shop has left,** and the owner has settled that. The bank never gives back the last payment that it holds, and the shop acts only on what it knows, so the step isn't offered then, and a replay skips it.
 
 - That's so even if the bank holds a second payment that the shop hasn't heard of, or one whose refund request was lost. The shop can't tell that from there being none.
 - A shop with "Refund it" never has two to choose from, since it asks as soon as it hears of the second. So it's never offered the step.
