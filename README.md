@@ -45,6 +45,7 @@ These are proved for every order of deliveries, losses, timeouts and clicks, and
   - When the shop times out on a refund, it asks again, unless it waits for news, has the charge as refunded or has run out of tries. It sends at most four requests for a charge. That it uses all four is only tested.
   - A refund's messages are named after a refund request, such as R1, and a charge's own messages never are.
 - Every exchange comes to an end, with nothing in flight or awaited, and nothing pending or refunding at the gateway.
+- At each end that a replay is given, it plays out until nothing is in flight or awaited, and what it plays next only adds steps. Finding the ends, and which steps come before each, is only tested.
 - When a replay's customer waits before a click, every message plays out except the *held* ones, which really came after that click. No timeout is added. Finding those clicks and the held messages is only tested.
 - The verdict is "Charged twice" when the bank has taken two payments and given nothing back. **A refund never hides that:** the verdict still says how often the customer was charged, and adds the first ending that fits. It's red just when the bank holds several payments. It's a plain "Charged once" just when the bank took one, for the order's total, and the shop has it as paid.
 - A disagreement that's reported is a real difference, and the rewind finds the first step at which one is reported. Leaving out declined and refunded charges, a second charge or one for the wrong total always counts. So does any difference that's left at the end.
