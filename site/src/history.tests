@@ -124,7 +124,10 @@ fn Model.carry_out(edit self, tab: BrowserTab, deed: Deed, pick: Int) {
       if @undone.pop() is some(case) { @earlier.push(@put(case)) }
     }
     :open_example => open_case(tab, example.title)
-    :paste_link => tab.visit("/#{link.write(example.scenario())}")
+    // Browsers differ on whether the address that's already open makes a new entry.
+    :paste_link => if example.scenario() != @entries[@at] {
+      tab.visit("/#{link.write(example.scenario())}")
+    }
     :back => if @at > 0 {
       tab.back()
       @go_to(@at - 1)
