@@ -44,6 +44,7 @@ These are proved for every order of deliveries, losses, timeouts and clicks, and
   - A refund's timeout changes nobody's record of a charge. When the gateway times out, it sends the credit again.
   - When the shop times out on a refund, it asks again, unless it waits for news, has the charge as refunded or has run out of tries. It sends at most four requests for a charge. That it uses all four is only tested.
   - A refund's messages are named after a refund request, such as R1, and a charge's own messages never are.
+- A replay starts from the case's total and the changed shop.
 - Every exchange comes to an end, with nothing in flight or awaited, and nothing pending or refunding at the gateway.
 - At each end that a replay is given, it plays out until nothing is in flight or awaited, and what it plays next only adds steps. Finding the ends, and which steps come before each, is only tested.
 - When a replay's customer waits before a click, every message plays out except the *held* ones, which really came after that click. No timeout is added. Finding those clicks and the held messages is only tested.
@@ -55,7 +56,7 @@ These are proved for every order of deliveries, losses, timeouts and clicks, and
 The proofs stop at plain values, and say nothing of a call that panics. The rest is only tested:
 
 - Which differences in the middle of an exchange are excused as lag, and which disagreement is named when there are several.
-- That a replay has the case's total, plays its built steps in order, waits just where the customer did, plays up to each end as if the case stopped there and keeps its losses and declines, and that the page offers every move that can happen. Generated exchanges check these.
+- That a replay plays its built steps in order, waits just where the customer did, plays up to each end as if the case stopped there and keeps its losses and declines, and that the page offers every move that can happen. Generated exchanges check these.
 - That *Case details* warns just when saving would remove a built step.
 - That a replay doesn't make up for a merchant's step that it skipped, and that a shop with "Refund it" is never offered one.
 - The shop's word for an order that's still open (waiting, unknown or pending), the other verdicts' wording, the sums of money taken and given back, and every sentence and label.

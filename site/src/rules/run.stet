@@ -134,8 +134,12 @@ pub fn Run.end(self) -> read World { @at(@steps.size) }
 
 // What a replay takes from this run. Each stretch is made from its own steps alone.
 pub fn Run.stretches(self) -> List<Stretch> {
+  claim if @steps.size > 0 and @end().is_over() { not result.is_empty() }
+
   var found = List<Stretch>(), from = 0
   for to in 1..=@steps.size {
+    invariant if to > 1 and @at(to - 1).is_over() { not found.is_empty() }
+
     if @at(to).next_by_itself() is not none { continue }
     found.push(Stretch { script: @built_between(from, to), waits: @waits_between(from, to) })
     from = to

@@ -6,6 +6,7 @@ import ./money { Amount }
 import ./moves { Move }
 import ./run { Run }
 import ./shop { max_attempts }
+import ./world { World }
 
 // A script comes from a link too, so this keeps a made-up one from freezing the page.
 pub const max_moves = 150
@@ -26,6 +27,10 @@ pub data Scenario {
 pub Scenario is Json
 
 pub fn Scenario.run_with(self, behavior: Behavior) -> Run {
+  claim result.at(0) == World(behavior, @total)
+  claim result.end().is_over()
+  claim terminates
+
   if behavior == @behavior { Run(@behavior, @total, @script) } else { @replay(@total, behavior) }
 }
 
