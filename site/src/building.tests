@@ -1,5 +1,5 @@
 import test_tabs { BrowserTab, css, open_tab }
-import ./reading { records, sentence, step, summaries, verdict }
+import ./reading { open_case, records, sentence, step, summaries, verdict }
 
 with test_tabs
 
@@ -72,4 +72,41 @@ test "a changed cart needs a real total, and a canceled one changes nothing" {
   expect records(tab, "shop") == ["A1 $49.00, no key waiting", "B1 $1,250.50, no key waiting"]
   tab.click("Go to the end")
   expect summaries(tab) == ["$1,250.50, order paid", "2 charges", "$1,299.50 taken"]
+}
+
+test "before step 1, the only choice is the first click" {
+  tab = open_tab("/")
+  open_case(tab, "The lost reply")
+  tab.click("Go to the start")
+  expect step(tab) == "Before step 1"
+  expect sentence(tab) == "The customer is at the checkout. Nothing has been sent yet."
+  expect tab.texts(css(".builder button")) == ["Customer clicks Pay"]
+}
+
+fn clicks_offered(tab: BrowserTab) -> List<Text> {
+  tab.texts(css(".builder button")).filter(words => words.starts_with("Customer"))
+}
+
+test "the customer can click six times, and no more" {
+  tab = open_tab("/")
+  open_case(tab, "A new exchange")
+  for _ in 2..=5 { tab.click("Customer clicks Pay again") }
+  expect step(tab) == "Step 5 of 35"
+  expect clicks_offered(tab) == ["Customer clicks Pay again", "Customer changes the cart…"]
+  tab.click("Customer clicks Pay again")
+  expect step(tab) == "Step 6 of 42" and clicks_offered(tab).is_empty()
+  tab.click("Go to the end")
+  expect step(tab) == "Step 42 of 42" and clicks_offered(tab).is_empty()
+  expect verdict(tab) == "Charged 6 times" and summaries(tab)[2] == "$294.00 taken"
+}
+
+test "a lookup that's answered after its timeout leads to no other request" {
+  tab = open_tab("/")
+  open_case(tab, "The slow request")
+  tab.type("Step", "3")
+  tab.click("Shop times out on A2")
+  tab.click("Deliver: Reply to A2, nothing found")
+  expect step(tab) == "Step 5 of 13" and verdict(tab) == "Charged once"
+  expect sentence(tab)
+    == "The shop hears that the gateway had no charge for that click when it asked, and sends nothing more."
 }

@@ -50,3 +50,13 @@ test "the help lists the keys, which do nothing while it's open" {
   tab.click("Close")
   expect step(tab) == "Step 14 of 14"
 }
+
+test "the keys that move through the steps do nothing in Both outcomes" {
+  tab = open_tab("/")
+  tab.type("Step", "9")
+  tab.click("Both outcomes")
+  for key in ["left", "d", "p"] { tab.press_in("Copy as text", key) }
+  wait(3s)
+  tab.click("As it happened")
+  expect step(tab) == "Step 9 of 14" and tab.is_visible("Play")
+}

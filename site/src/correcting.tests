@@ -1,7 +1,7 @@
 // Case details warns before it removes a step that was built.
 import random
 import test_tabs { BrowserTab, css, open_tab }
-import ./reading { open_case, step, verdict }
+import ./reading { open_case, sentence, step, verdict }
 import ./rules/behavior { Behavior, Keys, OnExtra, OnTimeout }
 import ./rules/link
 import ./rules/scenario { expect_a_fair_replay }
@@ -87,4 +87,56 @@ fn shop_from(edit dice: random.Rng) -> Behavior {
     on_timeout: OnTimeout.all[dice.below(OnTimeout.all.size)],
     on_extra: OnExtra.all[dice.below(OnExtra.all.size)],
   }
+}
+
+test "a new total is warned of if another payment is then refunded, which removes a step" {
+  tab = details_of("The changed cart")
+  tab.type(on_extra, "Refund it")
+  tab.click("Save")
+  tab.click("Notify again about ch_2")
+  tab.click("Lose: Notification, ch_2 paid")
+  expect step(tab) == "Step 22 of 22"
+  expect sentence(tab)
+    == "The notification that ch_2 is paid is lost on its way to the shop. Nobody is told."
+
+  tab.click("Case details")
+  tab.type("Order total in dollars", "19.99")
+  expect not warns(tab)
+  tab.type("Order total in dollars", "64")
+  expect warns(tab)
+  tab.click("Save")
+  expect tab.is_visible(
+    "The bank took $128.00 for an order of $64.00, and gave back $64.00. The shop has it as paid. It knows that ch_2 was refunded."
+  )
+}
+
+test "an ordinary delivery counts as built just when a chosen step follows it" {
+  is_click_after_it = each(true, false)
+  tab = open_tab("/")
+  open_case(tab, "A new exchange")
+  tab.click("Lose: Request A1, $49.00, no key")
+  tab.type("Step", "5")
+  expect sentence(tab).starts_with("A notification tells the shop that ch_1 is pending.")
+  if not is_click_after_it { tab.click("Step back") }
+  tab.click("Customer clicks Pay again")
+  tab.click("Case details")
+  tab.type(on_timeout, "Ask the gateway first")
+  expect warns(tab) == is_click_after_it
+  tab.click("Save")
+  tab.click("Go to the end")
+  expect verdict(tab) == "Charged twice" and step(tab) == "Step 18 of 18"
+}
+
+test "a change that's saved as how the shop behaved is no longer a change, until that's undone" {
+  tab = open_tab("/")
+  tab.click("With a change")
+  tab.click("One key for the whole order")
+  tab.click("Case details")
+  tab.type(keys, "One key for the whole order")
+  tab.click("Save")
+  tab.click("Both outcomes")
+  expect tab.texts(css(".account h3")) == ["Charged once"] and tab.is_visible(css(".no-change"))
+  tab.click("Undo")
+  tab.click("Both outcomes")
+  expect tab.texts(css(".account h3")) == ["Charged twice", "Charged once"]
 }

@@ -87,3 +87,14 @@ test "a refund that's added at the end leaves the right cure as it was" {
   tab.click("Both outcomes")
   expect tab.texts(css(".account h3")) == ["Charged twice, refunded", "Charged once"]
 }
+
+test "a lost credit is sent again when the gateway times out" {
+  tab = open_tab("/")
+  tab.click("Merchant refunds ch_2")
+  tab.type("Step", "16")
+  tab.click("Lose: Credit, ch_2, $49.00")
+  expect step(tab) == "Step 17 of 22" and verdict(tab) == "Charged twice, refunded"
+  expect sentence(tab) == "The credit for ch_2 is lost on its way to the bank. Nobody is told."
+  tab.click("Step forward")
+  expect sentence(tab).starts_with("The gateway gets no answer about ch_2 in time.")
+}
