@@ -1,6 +1,7 @@
 // Case details warns before it removes a step that was built.
 import random
 import test_tabs { BrowserTab, css, open_tab }
+import ./rules/replay { replay }
 import ./reading { open_case, sentence, step, verdict }
 import ./rules/behavior { Behavior, Keys, OnExtra, OnTimeout }
 import ./rules/link
@@ -77,7 +78,7 @@ test "for any case and any shop, it warns just when a built step would be left o
     tab.type(keys, shop.keys.label)
     tab.type(on_timeout, shop.on_timeout.label)
     tab.type(on_extra, shop.on_extra.label)
-    expect warns(tab) == not expect_a_fair_replay(case, case.run_with(shop)).is_empty()
+    expect warns(tab) == not expect_a_fair_replay(case, replay(case.played(), shop)).is_empty()
   }
 }
 

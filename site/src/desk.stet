@@ -8,6 +8,7 @@ import ./rules/disagreement
 import ./rules/link
 import ./rules/money { Amount }
 import ./rules/moves { Move }
+import ./rules/replay { replay }
 import ./rules/scenario { Scenario, Title, max_moves }
 
 pub table Sheet | title: Str {
@@ -29,8 +30,8 @@ var chosen_position: Int? = none
 pub var is_playing = false
 
 pub live changed_behavior = @case.changed else @case.behavior
-pub live original_run = @case.run_with(@case.behavior)
-pub live changed_run = @case.run_with(@changed_behavior)
+pub live original_run = @case.played()
+pub live changed_run = replay(@original_run, @changed_behavior)
 pub live run = if @sheet == :original { @original_run } else { @changed_run }
 pub live last = @run.steps.size
 pub live position = min(@chosen_position else @last, @last)

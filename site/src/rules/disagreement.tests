@@ -1,14 +1,15 @@
+import ./replay { replay }
 import ./behavior { Behavior }
 import ./examples { Example }
 import ./moves { Move }
-import ./refund_cases { overtaken_notice, played, with_refunds }
+import ./refund_cases { overtaken_notice, with_refunds }
 import ./scripts {
   a1, a2, b1, by_hand_run, deliver, lose, r1, refund_run, run_from, taking, with_steps, world_after,
 }
 
 fn first_of(example: Example) -> (Int, Disagreement)? {
   case = example.scenario()
-  run = case.run_with(case.behavior)
+  run = case.played()
   position = try first_in(run)
   (position, try find(run.at(position)))
 }
@@ -23,7 +24,7 @@ test "each example's first disagreement is where it was meant to be" {
 }
 
 test "a charge for the old total disagrees with the new one" {
-  run = Example.changed_cart.scenario().run_with(Behavior { keys: :per_order })
+  run = replay(Example.changed_cart.scenario().played(), Behavior { keys: :per_order })
   expect find(run.end()) is some(:wrong_amount(Charge { number: 0, .. }))
 }
 
@@ -94,7 +95,7 @@ test "at the end, agreement means that the shop knows just what the bank took" (
 }
 
 test "a second charge counts until the gateway has it as refunded" {
-  run = played(with_refunds(:lost_reply))
+  run = with_refunds(:lost_reply).played()
   expect first_in(run) == 5
   for step in 15..=16 { expect find(run.at(step)) == some(:extra_charges(2)) }
   for step in 17..=19 { expect find(run.at(step)) is none }
@@ -102,16 +103,16 @@ test "a second charge counts until the gateway has it as refunded" {
 }
 
 test "a refunded charge for the old total is no disagreement" {
-  expect find(played(with_refunds(:changed_cart)).end()) is none
+  expect find(with_refunds(:changed_cart).played().end()) is none
 }
 
 test "the reply about a refund excuses the shop only while it's coming and awaited" {
   mishap = each(lose(:reply, r1), Move.shop_timeout(r1))
-  run = played(with_steps(with_refunds(:lost_reply), [(18, mishap)]))
+  run = with_steps(with_refunds(:lost_reply), [(18, mishap)]).played()
   expect find(run.at(18)) is some(:shop_behind(Charge { status: :refunded, .. }))
   expect find(run.end()) is none
 }
 
 test "a shop that has a refunded charge as paid again is behind" {
-  expect find(played(overtaken_notice()).end()) is some(:shop_behind(Charge { number: 1, .. }))
+  expect find(overtaken_notice().played().end()) is some(:shop_behind(Charge { number: 1, .. }))
 }

@@ -1,10 +1,10 @@
 // What came after the end comes after the end in a replay too.
+import ./replay { replay }
 import ./behavior { Behavior, Keys, OnExtra, OnNews, OnTimeout }
 import ./disagreement
 import ./examples { Example }
 import ./messages { Tag }
 import ./moves { Move }
-import ./refund_cases { played }
 import ./run { Run }
 import ./scenario { Scenario }
 import ./scripts { a1, a2, b1, is_an_end, lose, offered, resumed_case, script_from, with_steps }
@@ -16,14 +16,14 @@ test "a step about a charge that the changed shop never has doesn't spoil its cu
   example = Example.double_click.scenario()
   case = with_steps(example, [(15, each(Move.refund_by_hand(b1), :notify_again(b1)))])
   cure = Behavior { keys: :per_order }
-  run = case.run_with(cure)
+  run = replay(case.played(), cure)
   expect ending(run) == ("Charged once", 10) and disagreement.first_in(run) is none
-  expect run.steps == example.run_with(cure).steps
+  expect run.steps == replay(example.played(), cure).steps
 }
 
 test "a shop that has the charge still takes the merchant's step" {
   case = with_steps(Example.double_click.scenario(), [(15, :refund_by_hand(b1))])
-  run = case.run_with(Behavior { keys: :no_key })
+  run = replay(case.played(), Behavior { keys: :no_key })
   expect ending(run) == ("Charged twice, refunded", 20)
     and run.steps[14].move == :refund_by_hand(b1)
 }
@@ -33,21 +33,21 @@ test "a refund after the end doesn't get a shop that asks first paid twice" {
     with_steps(Example.double_click.scenario(), [(3, lose(:request, a1)), (4, :shop_timeout(b1))])
   expect case.correct(case.total, Behavior { keys: :no_key })
   asking = Behavior { on_timeout: :ask }
-  expect ending(case.run_with(asking)) == ("Charged once", 13)
+  expect ending(replay(case.played(), asking)) == ("Charged once", 13)
 
   refunded = with_steps(case, [(18, :refund_by_hand(Tag { click: 2, attempt: 2 }))])
-  expect ending(played(refunded)) == ("Charged twice, refunded", 23)
-  expect refunded.run_with(asking).steps == case.run_with(asking).steps
+  expect ending(refunded.played()) == ("Charged twice, refunded", 23)
+  expect replay(refunded.played(), asking).steps == replay(case.played(), asking).steps
 }
 
 test "a click after the end doesn't get a shop with a key paid twice" {
   var case =
     with_steps(Example.clean.scenario(), [(2, :shop_timeout(a1)), (8, :decline(a2)), (15, :pay)])
   cure = Behavior { keys: :per_click }
-  run = case.run_with(cure)
+  run = replay(case.played(), cure)
   expect ending(run) == ("Charged once", 11)
   expect run.steps[10].move == :pay and run.steps[10].sent.is_empty()
-  expect case.correct(case.total, cure) and played(case).steps == run.steps
+  expect case.correct(case.total, cure) and case.played().steps == run.steps
 }
 
 test "up to each end, a replay plays as it would if the case stopped there" (
@@ -56,11 +56,11 @@ test "up to each end, a replay plays as it would if the case stopped there" (
   picks: [u8; 12],
 ) {
   case = resumed_case(behavior, picks)
-  (happened, whole) = (played(case), case.run_with(changed))
+  (happened, whole) = (case.played(), replay(case.played(), changed))
   for position in 1..case.script.size {
     if not is_an_end(happened.at(position)) { continue }
     stopped = Scenario { ..case, script: case.script[..position] }
-    expect starts_with(whole, stopped.run_with(changed))
+    expect starts_with(whole, replay(stopped.played(), changed))
   }
 }
 
@@ -71,10 +71,10 @@ test "adding a step after the end never changes a replay's earlier steps" (
 ) {
   script = script_from(behavior, picks, opening: [:pay, :shop_timeout(a1)])
   case = Scenario { title: "", behavior, script }
-  (happened, before) = (played(case), case.run_with(changed))
+  (happened, before) = (case.played(), replay(case.played(), changed))
   for move in offered(happened.end()) {
     extended = with_steps(case, [(happened.steps.size + 1, move)])
-    expect starts_with(extended.run_with(changed), before)
+    expect starts_with(replay(extended.played(), changed), before)
   }
 }
 
@@ -88,7 +88,7 @@ test "with every shop, an example plays just as its script is written" {
   for keys in Keys.all {
     for on_timeout in OnTimeout.all {
       shop = Behavior { keys, on_timeout, on_news, on_extra }
-      expect case.run_with(shop).steps == Run(shop, case.total, case.script).steps
+      expect replay(case.played(), shop).steps == Run(shop, case.total, case.script).steps
     }
   }
 }

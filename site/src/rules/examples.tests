@@ -1,16 +1,18 @@
 import json
+import ./replay { replay }
 import ./money { Dollars }
 import ./refund_cases { lost_request }
 import ./run { Run }
+import ./scripts { plays_as_written }
 
 fn taken(example: Example, behavior: Behavior) -> Dollars {
-  example.scenario().run_with(behavior).end().bank.taken()
+  replay(example.scenario().played(), behavior).end().bank.taken()
 }
 
 test "each example plays as it's written, and goes wrong" (example: Example) {
   case = example.scenario()
-  run = case.run_with(case.behavior)
-  expect run.skipped == 0
+  run = case.played()
+  expect plays_as_written(run, case.script)
   expect run.end().bank.times_charged() == if example == :clean { 1 } else { 2 }
 }
 

@@ -24,7 +24,8 @@ pub proof fn nothing_is_refunded_unless_the_shop_asked(world: World) {
   }
 }
 
-// Its other refund requests only ask again. run.stet has what follows for a whole exchange.
+// Its other refund requests only ask again. run_promises.stet has what follows for a whole
+// exchange.
 pub proof fn only_the_merchant_starts_a_refund_for_a_shop_that_does_nothing(
   world: World,
   move: Move,

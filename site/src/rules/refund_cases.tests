@@ -3,11 +3,8 @@ import ./behavior { Behavior, OnNews, OnTimeout }
 import ./examples { Example }
 import ./messages { Tag }
 import ./moves { Label, label_of }
-import ./run { Run }
 import ./scenario { Scenario }
 import ./scripts { a1, a2, b1, deliver, lose, r1, with_steps }
-
-pub fn played(case: Scenario) -> Run { case.run_with(case.behavior) }
 
 // An example whose shop has been corrected, as Case details does it.
 pub fn with_refunds(
@@ -67,7 +64,7 @@ pub fn slow_retry() -> Scenario {
   retry = Label { kind: :request, tag: Tag { click: 2, attempt: 2 } }
   var case = with_steps(with_refunds(:double_click), [(3, :shop_timeout(b1))])
   loop {
-    labels = played(case).at(case.script.size).in_flight.map(label_of)
+    labels = case.played().at(case.script.size).in_flight.map(label_of)
     next = labels.first_where(label => label != retry) else return case
     case = with_steps(copy case, [(case.script.size + 1, :deliver(next))])
   }

@@ -1,8 +1,9 @@
+import ./replay { replay }
 import ./behavior { Behavior, OnTimeout }
 import ./messages { Message, Status }
 import ./moves { Move }
 import ./refund_cases {
-  lost_answer, lost_new_total, lost_request, overtaken_notice, played, slow_retry, unheard_payment,
+  lost_answer, lost_new_total, lost_request, overtaken_notice, slow_retry, unheard_payment,
   with_refunds,
 }
 import ./run { Run }
@@ -23,7 +24,7 @@ pub fn asked(run: Run) -> List<(Int, Int)> {
 }
 
 test "a refund goes from the shop to the gateway to the bank, and back" {
-  run = played(with_refunds(:lost_reply))
+  run = with_refunds(:lost_reply).played()
   expect asked(run) == [(13, 1)] and run.steps.size == 19
   expect run.steps[13..17].map(step => step.after.gateway.charges[1].status)
     == [:paid, :refunding, :refunding, :refunded]
@@ -33,22 +34,22 @@ test "a refund goes from the shop to the gateway to the bank, and back" {
 }
 
 test "the shop chooses among the payments that it has heard of, by the order's total" {
-  expect asked(played(with_refunds(:changed_cart))) is [(_, 0)]
-  expect asked(played(lost_new_total())) == [(15, 1)]
-  expect asked(played(unheard_payment())).is_empty()
+  expect asked(with_refunds(:changed_cart).played()) is [(_, 0)]
+  expect asked(lost_new_total().played()) == [(15, 1)]
+  expect asked(unheard_payment().played()).is_empty()
 }
 
 test "a lost refund request is lost again for a shop that then sends another" {
   case = lost_request()
-  expect played(case).steps[15..].map(step => step.move) == [:shop_timeout(r1)]
-  run = case.run_with(Behavior { ..case.behavior, on_timeout: each(OnTimeout.retry, :ask) })
+  expect case.played().steps[15..].map(step => step.move) == [:shop_timeout(r1)]
+  run = replay(case.played(), Behavior { ..case.behavior, on_timeout: each(OnTimeout.retry, :ask) })
   expect run.steps[14..17].map(step => step.move)
     == [lose(:request, r1), :shop_timeout(r1), deliver(:request, r2)]
   expect run.steps.size == 21
 }
 
 test "when the bank's answer is lost, both ask again and the money moves once" {
-  run = played(lost_answer())
+  run = lost_answer().played()
   expect asked(run) == [(13, 1), (18, 1)]
     and run.at(19).gateway.repeats.map(repeat => repeat.tag) == [r2]
   expect run.steps[20..22].map(step => step.move) == [:gateway_timeout(r1), deliver(:credit, r1)]
@@ -56,27 +57,21 @@ test "when the bank's answer is lost, both ask again and the money moves once" {
 }
 
 test "old news that a refunded charge is paid starts no other refund" {
-  run = played(overtaken_notice())
+  run = overtaken_notice().played()
   expect run.steps[18..].map(step => step.move) == [deliver(:final_notice, a2)]
   expect run.end().shop.copy_of(1)?.status == some(:paid) and asked(run) == [(13, 1)]
 }
 
 test "a retry that comes after its charge's refund opens no charge" {
-  run = played(slow_retry())
+  run = slow_retry().played()
   expect run.end().gateway.charges.map(charge => charge.status) == [:paid, :refunded]
   expect run.steps[20].sent.map(message => message.body) == [:reply(run.end().gateway.charges[1])]
 }
 
 test "the gateway's timeout on a charge isn't taken for one on its refund" {
-  world = copy played(with_refunds(:lost_reply)).at(15)
+  world = copy with_refunds(:lost_reply).played().at(15)
   expect after(world, :gateway_timeout(a2)) is none
     and after(world, :gateway_timeout(r1)) is not none
-}
-
-test "a customer who clicks while only a refund is awaited has waited" {
-  run = played(with_steps(with_refunds(:lost_reply), [(14, :pay)]))
-  expect run.at(13).shop.is_waiting_for(r1)
-  expect run.stretches().flat_map(stretch => stretch.waits.map(wait => wait.click)) == [2]
 }
 
 fn is_about_a_refund(message: Message) -> Bool {
@@ -93,8 +88,8 @@ test "no mishap of a shop that never refunded befalls a refund" (
 ) {
   original = Behavior { ..refunding(behavior), on_extra: :nothing }
   case = Scenario { title: "", behavior: original, script: refund_script(original, picks) }
-  expect asked(played(case)).is_empty()
-  run = case.run_with(refunding(behavior))
+  expect asked(case.played()).is_empty()
+  run = replay(case.played(), refunding(behavior))
   for step in run.steps {
     if step.taken is some(message) and is_about_a_refund(message) {
       expect step.move is :deliver(_)

@@ -9,16 +9,14 @@ import ./world {
   work_left,
 }
 
+part run_promises
+
 pub data Step { move: Move, taken: Message?, sent: List<Message>, after: World }
 
-// `skipped` counts the script's moves that had nothing to act on, as when this shop never sent the
-// request that another did. `dropped` is the same, less the losses and declines that came later.
-pub type Run {
-  start: World,
-  pub readonly steps: List<Step>,
-  pub readonly skipped: Int = 0,
-  pub readonly dropped: Int = 0,
-}
+// `dropped` counts the script's moves that never happened, as when this shop never sent the request
+// that another did. A loss or a decline that only came later isn't one of them.
+pub type Run { start: World, pub readonly steps: List<Step>, pub readonly dropped: Int = 0 }
+  claim @start.shop.clicks == 0
   // Each step is one move from the step before, so the rules for a move hold of all that's shown.
   claim every i, step in @steps {
     after(if i == 0 { @start } else { @steps[i - 1].after }, step.move)
@@ -35,12 +33,12 @@ pub data Stretch { script: List<Move>, waits: List<Wait> = [] }
 // act on, and then the declines that the card is due.
 data Owed { from_script: List<Move>, from_card: List<Move> }
 
-pub fn Run.new(behavior: Behavior, total: Amount, script: [Move], declined: [Tag] = []) -> Run {
+pub fn Run.new(behavior: Behavior, total: Amount, script: [Move]) -> Run {
   claim result.at(0) == World(behavior, total)
   claim result.end().is_over()
   claim terminates
 
-  Run.through(behavior, total, [Stretch { script }], declined)
+  Run.through(behavior, total, [Stretch { script }], [])
 }
 
 // Plays one stretch after another. Each request in `declined` is owed a decline.
@@ -75,7 +73,6 @@ fn Run.play(edit self, stretch: Stretch, edit owed: Owed) {
     }
 
     if @add(move) { continue }
-    @skipped += 1
     if move.spoils() is none { @dropped += 1 } else { owed.from_script.push(move) }
   }
 
@@ -131,64 +128,6 @@ pub fn Run.at(self, position: Int) -> read World {
 }
 
 pub fn Run.end(self) -> read World { @at(@steps.size) }
-
-// What a replay takes from this run. Each stretch is made from its own steps alone.
-pub fn Run.stretches(self) -> List<Stretch> {
-  claim if @steps.size > 0 and @end().is_over() { not result.is_empty() }
-
-  var found = List<Stretch>(), from = 0
-  for to in 1..=@steps.size {
-    invariant if to > 1 and @at(to - 1).is_over() { not found.is_empty() }
-
-    if @at(to).next_by_itself() is not none { continue }
-    found.push(Stretch { script: @built_between(from, to), waits: @waits_between(from, to) })
-    from = to
-  }
-
-  found
-}
-
-// The moves from one position to another, up to the last that wouldn't have happened by itself.
-pub fn Run.built_between(self, from: Int, to: Int) -> List<Move> {
-  var last = to
-  while last > from and @at(last - 1).next_by_itself() == @steps[last - 1].move { last -= 1 }
-  @steps[from..last].map(step => step.move)
-}
-
-// Each click after the first that came while the shop wasn't waiting for any reply, other than one
-// about a refund.
-fn Run.waits_between(self, from: Int, to: Int) -> List<Wait> {
-  var found = List<Wait>()
-  for index in from..to {
-    shop = @at(index).shop
-    if @steps[index].move is not (:pay | :pay_for(_)) or shop.clicks == 0 { continue }
-    if shop.requests.any(request => request.progress == :waiting) { continue }
-    held = @steps[index + 1..to].filter_map(later => later.taken.map(label_of))
-    found.push(Wait { click: shop.clicks + 1, held })
-  }
-
-  found
-}
-
-// A shop with "Do nothing" asks to refund only the charges that the merchant has chosen so far.
-pub proof fn a_shop_that_does_nothing_asks_only_for_the_merchant(run: Run, position: Int) {
-  require run.at(0).shop.behavior.on_extra == :nothing and run.at(0).shop.refunds.is_empty()
-  require 0 <= position <= run.steps.size
-
-  claim run.at(position).shop.behavior.on_extra == :nothing
-  claim every refund in run.at(position).shop.refunds {
-    any step in run.steps[..position] {
-      step.move == :refund_by_hand(run.at(position).gateway.charges[refund.number].origin)
-    }
-  }
-
-  if position == 0 { return }
-  a_shop_that_does_nothing_asks_only_for_the_merchant(run, position - 1)
-  only_the_merchant_starts_a_refund_for_a_shop_that_does_nothing(
-    run.at(position - 1),
-    run.steps[position - 1].move,
-  )
-}
 
 // The script that keeps the steps up to `position`, and then goes on with `move`.
 pub fn Run.branch(self, position: Int, move: Move) -> List<Move> {

@@ -7,7 +7,7 @@ const a1 = Tag { click: 1, attempt: 1 }
 
 test "an empty script is a checkout in which nothing goes wrong" {
   run = Run(Behavior {}, 49.00, [])
-  expect run.steps.size == 7 and run.skipped == 0
+  expect run.steps.size == 7 and run.dropped == 0
   expect run.at(3).bank.taken() == 0.0 and run.at(4).bank.taken() == 49.00
 }
 
@@ -23,8 +23,8 @@ test "a branch keeps the steps before it, and the rest follows from the new move
 test "a move that another shop gives no cause for is skipped" {
   retry = Label { kind: :request, tag: Tag { click: 1, attempt: 2 } }
   script: List<Move> = [:pay, :shop_timeout(a1), :deliver(retry)]
-  expect Run(Behavior {}, 49.00, script).skipped == 0
-  expect Run(Behavior { on_timeout: :wait }, 49.00, script).skipped == 1
+  expect Run(Behavior {}, 49.00, script).dropped == 0
+  expect Run(Behavior { on_timeout: :wait }, 49.00, script).dropped == 1
 }
 
 test "a replay has every move of the script that it can play, in order, before any other" (
@@ -40,7 +40,11 @@ test "a replay has every move of the script that it can play, in order, before a
 
   run = Run(second, 49.00, script)
   expect run.steps[..played.size].map(step => step.move) == played
-  expect run.at(played.size) == world and run.skipped == script.size - played.size
+  expect run.at(played.size) == world
+
+  // The others are dropped, but for the losses and declines that happen once the script is over.
+  late = run.steps[played.size..].count(step => step.move is :lose(_) | :decline(_))
+  expect run.dropped == script.size - played.size - late
 }
 
 test "any script ends, with any shop" (first: Behavior, second: Behavior, picks: [u8; 30]) {

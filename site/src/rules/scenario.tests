@@ -1,9 +1,10 @@
 import ./behavior { Keys, OnTimeout }
 import ./examples { Example }
-import ./messages { Status }
+import ./messages { Status, Tag }
 import ./moves { label_of }
 import ./scripts {
-  a1, a2, b1, deliver, is_an_end, lose, resumed_case, script_from, taking, with_steps,
+  a1, a2, b1, deliver, is_an_end, lose, plays_as_written, resumed_case, script_from, taking,
+  with_steps,
 }
 import ./world { World, after, max_clicks }
 
@@ -16,12 +17,12 @@ fn second_try() -> List<Move> {
 fn replays(case: Scenario, behavior: Behavior) -> List<Run> {
   var corrected = copy case
   expect corrected.correct(case.total, behavior)
-  [case.run_with(behavior), corrected.run_with(behavior)]
+  [replay(case.played(), behavior), corrected.played()]
 }
 
 test "a card that was declined is declined for a shop that asks first too" {
   case = Scenario { title: "", script: second_try() + [Move.decline(a2)] }
-  expect case.run_with(case.behavior).end().bank.ledger.map(entry => entry.is_paid) == [false]
+  expect case.played().end().bank.ledger.map(entry => entry.is_paid) == [false]
   for run in replays(case, Behavior { on_timeout: :ask }) {
     expect run.end().bank.ledger.map(entry => entry.is_paid) == [false]
   }
@@ -54,7 +55,7 @@ fn with_every_shop(case: Scenario) -> List<Run> {
 // A charge gets the answer that its request got. If that request opened no charge as it happened,
 // it's declined just when the bank had nothing but declines for its click.
 fn expect_the_same_card(case: Scenario) {
-  happened = copy case.run_with(case.behavior).end().gateway.charges
+  happened = copy case.played().end().gateway.charges
   for run in with_every_shop(case) {
     for charge in run.end().gateway.charges {
       of_click = happened.filter(other => other.origin.click == charge.origin.click)
@@ -76,7 +77,7 @@ test "no change to the shop changes what the bank says of the card" (
 }
 
 fn expect_the_same_losses(case: Scenario) {
-  happened = case.run_with(case.behavior).steps.map(step => step.move)
+  happened = case.played().steps.map(step => step.move)
   for run in with_every_shop(case) {
     for step in run.steps {
       if step.move is :deliver(label) and happened.has(:lose(label)) {
@@ -117,7 +118,7 @@ const asking = Behavior { on_timeout: :ask }
 test "a customer who waited for the retry's answer waits for a shop that asks first too" {
   case =
     built(Behavior {}, [(2, lose(:request, a1)), (each(9, 10), each(Move.pay, :pay_for(64.00)))])
-  expect payments(case.run_with(case.behavior)) == 1
+  expect payments(case.played()) == 1
   for run in replays(case, asking) {
     expect payments(run) == 1 and run.steps.size == 12
     expect move_at(run, 6) == deliver(:request, a3) and is_idle_click(run, 12)
@@ -126,7 +127,7 @@ test "a customer who waited for the retry's answer waits for a shop that asks fi
 
 test "a customer who didn't wait clicks as early in a replay" {
   case = built(Behavior {}, [(2, lose(:request, a1)), (5, :pay)])
-  expect payments(case.run_with(case.behavior)) == 2
+  expect payments(case.played()) == 2
   for run in replays(case, asking) {
     expect payments(run) == 2 and run.steps.size == 18 and move_at(run, 5) == :pay
   }
@@ -143,7 +144,7 @@ test "a card is declined while the customer waits" {
 
 test "a slow request stays slow while the customer waits" {
   case = built(Behavior { on_timeout: :wait }, [(2, :shop_timeout(a1)), (3, :pay)])
-  expect payments(case.run_with(case.behavior)) == 2
+  expect payments(case.played()) == 2
   for run in replays(case, Behavior {}) {
     expect run.at(8).shop.belief() == :paid and is_idle_click(run, 9)
     expect move_at(run, 10) == deliver(:request, a1) and payments(run) == 2
@@ -157,7 +158,8 @@ test "a slow request stays slow while the customer waits" {
 
 test "a reply that's lost before the end is timed out on before a click that came after it" {
   case = built(asking, [(2, lose(:request, a1)), (5, lose(:reply, a2)), (15, :pay)])
-  expect payments(case.run_with(asking)) == 1 and case.run_with(asking).steps.size == 15
+  expect payments(replay(case.played(), asking)) == 1
+    and replay(case.played(), asking).steps.size == 15
   for run in replays(case, Behavior {}) {
     expect move_at(run, 8) == lose(:reply, a2) and move_at(run, 10) == :shop_timeout(a2)
     expect is_idle_click(run, 11) and run.steps.size == 11 and payments(run) == 1
@@ -193,7 +195,7 @@ fn patient_case(behavior: Behavior, picks: [u8; 9]) -> Scenario {
 // Goes through the steps as they happened, and expects of the replay what the README says of each.
 // Returns the built steps that it skips, but for the losses and declines that happen later.
 pub fn expect_a_fair_replay(case: Scenario, run: Run) -> ignorable List<Move> {
-  happened = case.run_with(case.behavior)
+  happened = case.played()
   var position = 0, missed = List<Move>()
   for index, step in happened.steps {
     var end = index + 1, is_built = happened.at(index).next_by_itself() != step.move
@@ -294,7 +296,7 @@ test "a correction is said to lose steps just when its replay misses one that wa
   more_picks: [u8; 12],
 ) {
   for case in [patient_case(behavior, picks), resumed_case(behavior, more_picks)] {
-    missed = expect_a_fair_replay(case, case.run_with(corrected))
+    missed = expect_a_fair_replay(case, replay(case.played(), corrected))
     expect case.would_lose_steps(case.total, corrected) == not missed.is_empty()
   }
 }
@@ -312,8 +314,8 @@ test "a new total that matches no changed cart leaves the steps as they were" (
   case = resumed_case(behavior, picks)
   var revised = copy case
   expect not case.would_lose_steps(19.99, behavior) and revised.correct(19.99, behavior)
-  expect revised.run_with(behavior).steps.map(step => step.move)
-    == case.run_with(behavior).steps.map(step => step.move)
+  expect revised.played().steps.map(step => step.move)
+    == replay(case.played(), behavior).steps.map(step => step.move)
 }
 
 test "a total that gets the changed cart accepted removes the retry that followed its refusal" {
@@ -321,7 +323,8 @@ test "a total that gets the changed cart accepted removes the retry that followe
     + taking(a1)[1..]
     + [deliver(:request, b1), deliver(:reply, b1), :shop_timeout(a1), lose(:request, a2)]
   case = Scenario { title: "", behavior: Behavior { keys: :per_order }, script }
-  expect case.run_with(case.behavior).skipped == 0 and case.would_lose_steps(64.00, case.behavior)
+  expect plays_as_written(case.played(), script)
+  expect case.would_lose_steps(64.00, case.behavior)
 }
 
 test "near the limit, a correction is made in full or, if it has no room, not at all" (
@@ -334,11 +337,10 @@ test "near the limit, a correction is made in full or, if it has no room, not at
   for _ in 0..(70 - slack % 12) { opening += [lose(:debit, a1), :gateway_timeout(a1)] }
   script = patient_script(behavior, opening + [Move.shop_timeout(a1)], picks)
   case = Scenario { title: "", behavior, script: script[..min(script.size, max_moves)] }
-  shown = case.run_with(corrected)
+  shown = replay(case.played(), corrected)
   var revised = copy case
   if revised.correct(case.total, corrected) {
-    expect revised.run_with(corrected).steps.map(step => step.move)
-      == shown.steps.map(step => step.move)
+    expect revised.played().steps.map(step => step.move) == shown.steps.map(step => step.move)
   } else {
     expect revised == case and shown.steps.size > max_moves
     expect not case.would_lose_steps(case.total, corrected)

@@ -37,12 +37,15 @@ pub fn world_after(behavior: Behavior, script: [Move]) -> World {
 
 // Builds on a case as the page does, with each move as the step that has its number.
 pub fn with_steps(take case: Scenario, moves: [(Int, Move)]) -> Scenario {
-  for (number, move) in moves {
-    case.script = case.run_with(case.behavior).branch(number - 1, move)
-  }
+  for (number, move) in moves { case.script = case.played().branch(number - 1, move) }
 
-  expect case.run_with(case.behavior).skipped == 0
+  expect plays_as_written(case.played(), case.script)
   case
+}
+
+// None of the script's moves was skipped.
+pub fn plays_as_written(run: Run, script: [Move]) -> Bool {
+  script.size <= run.steps.size and run.steps[..script.size].map(step => step.move) == script
 }
 
 pub fn offered(world: World) -> List<Move> {
@@ -113,7 +116,7 @@ pub fn by_hand_case(behavior: Behavior, picks: [u8]) -> Scenario {
 
 pub fn by_hand_run(behavior: Behavior, picks: [u8]) -> Run {
   case = by_hand_case(behavior, picks)
-  case.run_with(case.behavior)
+  case.played()
 }
 
 // The nearest shop that can be paid twice, and refunds.

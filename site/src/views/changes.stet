@@ -1,6 +1,7 @@
 // Lets someone change the shop's behavior, and shows beside each choice how it would end.
 import ../desk
 import ../rules/behavior { Behavior, Keys, OnExtra, OnNews, OnTimeout }
+import ../rules/replay { replay }
 import ../words/outcome { verdict }
 import ./chip { Chip }
 
@@ -77,6 +78,6 @@ view Choice(group: HtmlName, label: Str, behavior: Behavior, is_original: Bool) 
     <span class="words">
       {label} if is_original { " " <small>"(as it was)"</small> }
     </span>
-    <Chip badge={verdict(desk.case.run_with(behavior).end())}/>
+    <Chip badge={verdict(replay(desk.original_run, behavior).end())}/>
   </label>
 }

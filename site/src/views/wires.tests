@@ -1,9 +1,10 @@
+import ../rules/replay { replay }
 import ../rules/behavior { Behavior }
 import ../rules/examples { Example }
 import ../rules/scripts { by_hand_run, refund_run, run_from }
 
 test "messages that wait side by side get tracks of their own" {
-  wires = wires_of(Example.lost_reply.scenario().run_with(Behavior {}))
+  wires = wires_of(replay(Example.lost_reply.scenario().played(), Behavior {}))
   to_shop = wires.filter(wire => wire.kind().to == :shop)
   expect to_shop[..4].map(wire => (wire.sent_at, wire.ends_at, wire.is_lost, wire.track))
     == [(2, 8, false, 0), (4, 5, true, 1), (4, 9, false, 2), (7, 10, false, 1)]

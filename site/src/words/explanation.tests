@@ -1,12 +1,14 @@
+import ../rules/replay { replay }
 import ../rules/examples { Example }
 import ../rules/messages { Tag }
 import ../rules/moves { Label, Move }
+import ../rules/run { Stretch }
 import ../rules/scripts { by_hand_run, offered, refund_run, run_from }
 import ../rules/world { World }
 import ./names { charge_name, tag_name }
 
 test "an explanation is written out with its points numbered" {
-  run = Example.lost_reply.scenario().run_with(Behavior { keys: :per_click })
+  run = replay(Example.lost_reply.scenario().played(), Behavior { keys: :per_click })
   expect explain(run).written("With a change") == """
     With a change: Charged once
     The shop uses one idempotency key for each click on Pay, retries after a timeout and believes whatever news came last.
@@ -81,7 +83,7 @@ fn unlucky_run(behavior: Behavior, picks: [u8]) -> Run {
   }
 
   every_try = List.filled_by(24, index => Tag { click: index / 4 + 1, attempt: index % 4 + 1 })
-  Run(behavior, 49.00, script, declined: every_try)
+  Run.through(behavior, 49.00, [Stretch { script }], every_try)
 }
 
 // The requests to charge that the shop has sent by this step, and that nothing has told it about.

@@ -1,13 +1,14 @@
+import ../rules/replay { replay }
 import ../rules/behavior { Behavior, Keys }
 import ../rules/examples { Example }
 import ../rules/moves { Move }
 import ../rules/messages { refund_tag }
 import ../rules/refund_cases {
-  lost_answer, lost_request, overtaken_notice, played, slow_retry, with_refunds,
+  lost_answer, lost_request, overtaken_notice, slow_retry, with_refunds,
 }
 import ../rules/scripts {
-  a1, a2, b1, by_hand_run, declining, deliver, lose, r1, r2, refund_run, refund_script, run_from,
-  script_from, taking,
+  a1, a2, b1, by_hand_run, declining, deliver, lose, plays_as_written, r1, r2, refund_run,
+  refund_script, run_from, script_from, taking,
 }
 import ./agreement { agreement_at }
 import ./names { caption }
@@ -17,7 +18,7 @@ fn sentences(run: Run) -> List<Text> {
 }
 
 fn story(example: Example, behavior: Behavior) -> List<Text> {
-  sentences(example.scenario().run_with(behavior))
+  sentences(replay(example.scenario().played(), behavior))
 }
 
 test "the lost reply is told step by step" {
@@ -89,7 +90,7 @@ test "no timeout is told as a failure" {
 // The line for the last move of `opening` and then `rest`.
 fn line_after(behavior: Behavior, opening: [Move], rest: [Move]) -> Line {
   run = Run(behavior, 49.00, opening + rest)
-  expect run.skipped == 0
+  expect plays_as_written(run, opening + rest)
   tell(run, opening.size + rest.size)
 }
 
@@ -249,7 +250,7 @@ test "requests that are still awaited are in doubt too, and are named in the ord
 }
 
 test "a refund is told step by step" {
-  expect sentences(played(with_refunds(:lost_reply)))[12..] == [
+  expect sentences(with_refunds(:lost_reply).played())[12..] == [
     "The reply to A2 tells the shop that ch_2 is paid. That’s one payment too many, so the shop sends request R1 to refund ch_2.",
     "A notification tells the shop that ch_2 is paid, which it already knew.",
     "The gateway receives R1, marks ch_2 refunding and sends the bank a credit for $49.00.",
@@ -261,7 +262,7 @@ test "a refund is told step by step" {
 }
 
 test "so are its losses, timeouts and repeats" {
-  expect sentences(played(lost_answer()))[16..22] == [
+  expect sentences(lost_answer().played())[16..22] == [
     "The bank’s answer to the credit for ch_2 is lost on its way to the gateway. Nobody is told.",
     "The shop gets no reply to R1 in time. That doesn’t show that it failed. The shop sends request R2 to refund ch_2.",
     "The gateway receives R2, and has already been asked to refund ch_2. It starts no new refund, and replies that ch_2 is refunding.",
@@ -269,11 +270,11 @@ test "so are its losses, timeouts and repeats" {
     "The gateway gets no answer about ch_2 in time. That isn’t a failure, so it keeps the charge refunding and asks the bank again.",
     "The bank has already refunded ch_2. It repeats its answer, and gives nothing more.",
   ]
-  expect sentences(played(lost_request()))[14..] == [
+  expect sentences(lost_request().played())[14..] == [
     "Request R1 is lost on its way to the gateway. Nobody is told.",
     "The shop gets no reply to R1 in time. That doesn’t show that it failed, so the shop waits for news.",
   ]
-  expect tell(played(slow_retry()), 21).sentence
+  expect tell(slow_retry().played(), 21).sentence
     == "The gateway receives B2 and recognizes key_B. It opens no new charge, and replies that ch_2 is refunded."
 }
 
@@ -298,10 +299,12 @@ test "a refund's timeout says why nothing is sent" {
 test "old news about a refund is told as each shop treats it" {
   opening = "A notification tells the shop that ch_2 is paid, which is old news. The shop"
   case = overtaken_notice()
-  expect tell(played(case), 19).sentence
+  expect tell(case.played(), 19).sentence
     == "{opening} believes whatever came last, and overwrites “refunded”."
-  expect tell(case.run_with(Behavior { ..case.behavior, on_news: :keep_result }), 19).sentence
-    == "{opening} has a final result, and keeps “refunded”."
+  expect tell(
+    replay(case.played(), Behavior { ..case.behavior, on_news: :keep_result }),
+    19,
+  ).sentence == "{opening} has a final result, and keeps “refunded”."
   expect said_of_a_refund([
     :shop_timeout(r1),
     deliver(:request, r2),

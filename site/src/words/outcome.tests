@@ -1,10 +1,11 @@
+import ../rules/replay { replay }
 import ../rules/behavior { Behavior, OnTimeout }
 import ../rules/examples { Example }
 import ../rules/messages { Tag }
 import ../rules/moves { Label, Move }
 import ../rules/refund_cases {
   cart_by_hand, late_by_hand, lost_by_hand, retry_by_hand, third_by_hand, two_by_hand, lost_answer,
-  lost_new_total, lost_request, one_of_two_lost, overtaken_notice, played, slow_retry, third_click,
+  lost_new_total, lost_request, one_of_two_lost, overtaken_notice, slow_retry, third_click,
   unheard_payment, with_refunds,
 }
 import ../rules/run { Run }
@@ -20,7 +21,7 @@ fn told(run: Run) -> List<Text> {
 fn after(behavior: Behavior, script: [Move]) -> List<Text> { told(Run(behavior, 49.00, script)) }
 
 test "two charges are put down to the keys that let them through" {
-  expect told(Example.changed_cart.scenario().run_with(Behavior { keys: :per_click })) == [
+  expect told(replay(Example.changed_cart.scenario().played(), Behavior { keys: :per_click })) == [
     "Charged twice",
     "The bank took $113.00 for an order of $64.00.",
     "The shop has it as paid.",
@@ -30,7 +31,7 @@ test "two charges are put down to the keys that let them through" {
 }
 
 test "a refusal leaves one charge, but that isn't called a success" {
-  expect told(Example.changed_cart.scenario().run_with(Behavior { keys: :per_order })) == [
+  expect told(replay(Example.changed_cart.scenario().played(), Behavior { keys: :per_order })) == [
     "Charged once, wrong total",
     "The bank took $49.00 for an order of $64.00.",
     "The shop has it as paid.",
@@ -171,7 +172,7 @@ test "when one request of several gets through, the count comes first and then i
 fn ending(run: Run) -> (Text, Int) { (verdict(run.end()).text, run.steps.size) }
 
 test "a refund is added to the outcome, which still says why there were two payments" {
-  run = Example.lost_reply.scenario().run_with(Behavior { on_extra: :refund })
+  run = replay(Example.lost_reply.scenario().played(), Behavior { on_extra: :refund })
   expect told(run) == [
     "Charged twice, refunded",
     "The bank took $98.00 for an order of $49.00, and gave back $49.00.",
@@ -179,46 +180,46 @@ test "a refund is added to the outcome, which still says why there were two paym
     "A1 and A2 came from one click on Pay, and neither had a key. So the gateway took them for two payments.",
   ]
   expect verdict(run.end()).tone == :doubt and run.steps.size == 19
-  expect ending(played(lost_answer())) == ("Charged twice, refunded", 25)
-  expect told(played(lost_answer())) == told(run)
-  expect ending(played(slow_retry())) == ("Charged twice, refunded", 22)
+  expect ending(lost_answer().played()) == ("Charged twice, refunded", 25)
+  expect told(lost_answer().played()) == told(run)
+  expect ending(slow_retry().played()) == ("Charged twice, refunded", 22)
 }
 
 test "the payment that's left is judged against the order's total" {
-  run = played(with_refunds(:changed_cart))
+  run = with_refunds(:changed_cart).played()
   expect ending(run) == ("Charged twice, refunded", 20)
   expect told(run)[1] == "The bank took $113.00 for an order of $64.00, and gave back $49.00."
-  expect ending(played(lost_new_total())) == ("Charged twice, refunded, wrong total", 22)
+  expect ending(lost_new_total().played()) == ("Charged twice, refunded, wrong total", 22)
 
   // That comes before the shop's doubt.
   unheard = with_steps(lost_new_total(), [(20, lose(:reply, r1)), (21, lose(:final_notice, r1))])
-  expect told(played(unheard))[0] == "Charged twice, refunded, wrong total"
+  expect told(unheard.played())[0] == "Charged twice, refunded, wrong total"
 }
 
 test "a refund that the bank never made adds nothing to the verdict" {
   case = lost_request()
-  expect ending(played(case)) == ("Charged twice", 16)
-  expect told(played(case))[1..3] == [
+  expect ending(case.played()) == ("Charged twice", 16)
+  expect told(case.played())[1..3] == [
     "The bank took $98.00 for an order of $49.00.",
     "The shop has it as paid. It doesn’t know how its refund of ch_2 ended.",
   ]
   for on_timeout in [OnTimeout.retry, :ask] {
-    expect ending(case.run_with(Behavior { ..case.behavior, on_timeout }))
+    expect ending(replay(case.played(), Behavior { ..case.behavior, on_timeout }))
       == ("Charged twice, refunded", 21)
   }
 
-  expect ending(played(unheard_payment())) == ("Charged twice", 15)
-  expect told(played(unheard_payment()))[2]
+  expect ending(unheard_payment().played()) == ("Charged twice", 15)
+  expect told(unheard_payment().played())[2]
     == "The shop has it as paid, but knows of only 1 of the payments."
 }
 
 test "old news leaves a shop unsure of its refund, unless it keeps final results" {
   case = overtaken_notice()
-  expect ending(played(case)) == ("Charged twice, refunded, shop unsure", 19)
-  expect told(played(case))[2].ends_with("paid. It doesn’t know how its refund of ch_2 ended.")
-  expect ending(case.run_with(Behavior { ..case.behavior, on_news: :keep_result }))
+  expect ending(case.played()) == ("Charged twice, refunded, shop unsure", 19)
+  expect told(case.played())[2].ends_with("paid. It doesn’t know how its refund of ch_2 ended.")
+  expect ending(replay(case.played(), Behavior { ..case.behavior, on_news: :keep_result }))
     == ("Charged twice, refunded", 19)
-  expect ending(case.run_with(Behavior { ..case.behavior, on_extra: :nothing }))
+  expect ending(replay(case.played(), Behavior { ..case.behavior, on_extra: :nothing }))
     == ("Charged twice", 14)
 }
 
@@ -235,11 +236,11 @@ test "the shop's record of the payment that it kept counts too, and a declined c
 }
 
 test "of several refunds, those that were made are named first" {
-  run = played(third_click())
+  run = third_click().played()
   expect ending(run) == ("Charged 3 times, refunded", 31)
   expect told(run)[2] == "The shop has it as paid. It knows that ch_2 and ch_3 were refunded."
 
-  partly = played(one_of_two_lost())
+  partly = one_of_two_lost().played()
   expect ending(partly) == ("Charged 3 times, partly refunded", 28)
     and verdict(partly.end()).tone == :bad
   expect told(partly)[2]
@@ -257,19 +258,21 @@ test "refunds are named by their charges' numbers, and not in the order asked" {
 
 test "a refund by hand ends like any other, with each shop that it's replayed for" {
   case = retry_by_hand()
-  expect ending(played(case)) == ("Charged twice, refunded", 20)
-  expect told(played(case))[1..3] == [
+  expect ending(case.played()) == ("Charged twice, refunded", 20)
+  expect told(case.played())[1..3] == [
     "The bank took $98.00 for an order of $49.00, and gave back $49.00.",
     "The shop has it as paid. It knows that ch_2 was refunded.",
   ]
-  expect ending(case.run_with(Behavior { keys: :per_request })) == ("Charged twice, refunded", 20)
-  expect ending(case.run_with(Behavior { keys: :per_click })) == ("Charged once", 10)
-  expect ending(case.run_with(Behavior { on_extra: :refund })) == ("Charged twice, refunded", 19)
-  expect ending(played(late_by_hand())) == ("Charged twice, refunded", 23)
+  expect ending(replay(case.played(), Behavior { keys: :per_request }))
+    == ("Charged twice, refunded", 20)
+  expect ending(replay(case.played(), Behavior { keys: :per_click })) == ("Charged once", 10)
+  expect ending(replay(case.played(), Behavior { on_extra: :refund }))
+    == ("Charged twice, refunded", 19)
+  expect ending(late_by_hand().played()) == ("Charged twice, refunded", 23)
 }
 
 test "a merchant who refunds the wrong payment leaves the wrong total" {
-  (right, wrong) = (played(cart_by_hand(a1)), played(cart_by_hand(b1)))
+  (right, wrong) = (cart_by_hand(a1).played(), cart_by_hand(b1).played())
   expect ending(right) == ("Charged twice, refunded", 21)
   expect told(right)[1].ends_with("and gave back $49.00.")
   expect ending(wrong) == ("Charged twice, refunded, wrong total", 21)
@@ -278,14 +281,14 @@ test "a merchant who refunds the wrong payment leaves the wrong total" {
 
 test "a merchant's lost request is mended only by a shop that asks again" {
   case = lost_by_hand()
-  expect ending(played(case)) == ("Charged twice, refunded", 22)
-  waiting = case.run_with(Behavior { ..case.behavior, on_timeout: :wait })
+  expect ending(case.played()) == ("Charged twice, refunded", 22)
+  waiting = replay(case.played(), Behavior { ..case.behavior, on_timeout: :wait })
   expect ending(waiting) == ("Charged twice", 17)
   expect told(waiting)[2].ends_with("It doesn’t know how its refund of ch_1 ended.")
 }
 
 test "three payments take two refunds by hand" {
-  expect ending(played(third_by_hand())) == ("Charged 3 times, partly refunded", 27)
-  expect ending(played(two_by_hand())) == ("Charged 3 times, refunded", 33)
-  expect told(played(two_by_hand()))[2].ends_with("It knows that ch_2 and ch_3 were refunded.")
+  expect ending(third_by_hand().played()) == ("Charged 3 times, partly refunded", 27)
+  expect ending(two_by_hand().played()) == ("Charged 3 times, refunded", 33)
+  expect told(two_by_hand().played())[2].ends_with("It knows that ch_2 and ch_3 were refunded.")
 }

@@ -1,7 +1,7 @@
 import ../rules/behavior { Behavior }
 import ../rules/messages { Tag }
 import ../rules/moves { Move }
-import ../rules/refund_cases { lost_answer, played, with_refunds }
+import ../rules/refund_cases { lost_answer, with_refunds }
 import ../rules/scripts {
   a1, a2, b1, by_hand_run, declining, deliver, refund_run, run_from, taking, world_after,
 }
@@ -69,7 +69,7 @@ test "no two records in a column have the same name" (behavior: Behavior, picks:
 }
 
 test "only the bank has a refund as made while its answer is lost" {
-  world = copy played(lost_answer()).at(19)
+  world = copy lost_answer().played().at(19)
   expect lines(world, :shop) == [
     "$49.00, order paid",
     "A1 $49.00, no key timed out",
@@ -90,6 +90,6 @@ test "only the bank has a refund as made while its answer is lost" {
 }
 
 test "the bank adds up what it took and what it gave back, and not what's left" {
-  expect lines(played(with_refunds(:changed_cart)).end(), :bank)
+  expect lines(with_refunds(:changed_cart).played().end(), :bank)
     == ["$113.00 taken, $49.00 refunded", "ch_1 $49.00 refunded", "ch_2 $64.00 paid"]
 }
