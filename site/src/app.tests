@@ -1,5 +1,5 @@
 import test_tabs { css, open_tab, wait }
-import ./reading { agreement, records, sentence, step, summaries, verdict }
+import ./fixtures/page { agreement, records, sentence, step, summaries, verdict }
 
 with test_tabs
 

@@ -1,5 +1,5 @@
 import test_tabs { BrowserTab, css, open_tab }
-import ./reading { open_case, records, sentence, step, summaries, verdict }
+import ./fixtures/page { open_case, records, sentence, step, summaries, verdict }
 
 with test_tabs
 

@@ -1,5 +1,5 @@
 import test_tabs { css, open_tab, wait }
-import ./reading { agreement, open_case, records, step, summaries, title, verdict }
+import ./fixtures/page { agreement, open_case, records, step, summaries, title, verdict }
 import ./rules/examples { Example }
 import ./rules/link
 

@@ -1,5 +1,5 @@
 import test_tabs { BrowserTab, css, open_tab, role }
-import ./reading { agreement, open_case, records, sentence, step, summaries, verdict }
+import ./fixtures/page { agreement, open_case, records, sentence, step, summaries, verdict }
 
 with test_tabs
 

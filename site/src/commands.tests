@@ -1,5 +1,5 @@
 import test_tabs { css, open_tab, role, wait }
-import ./reading { step }
+import ./fixtures/page { step }
 
 with test_tabs
 

@@ -1,12 +1,12 @@
 // Case details warns before it removes a step that was built.
 import random
 import test_tabs { BrowserTab, css, open_tab }
-import ./rules/replay { replay }
-import ./reading { open_case, sentence, step, verdict }
+import ./fixtures/generated { resumed_case }
+import ./fixtures/page { open_case, sentence, step, verdict }
+import ./fixtures/replay_model { expect_a_fair_replay }
 import ./rules/behavior { Behavior, Keys, OnExtra, OnTimeout }
 import ./rules/link
-import ./rules/scenario { expect_a_fair_replay }
-import ./rules/scripts { resumed_case }
+import ./rules/replay { replay }
 
 with test_tabs
 

@@ -1,9 +1,9 @@
 import test_tabs { BrowserTab, css, open_tab }
-import ./reading { open_case, sentence, step, verdict }
+import ./fixtures/page { open_case, sentence, step, verdict }
+import ./fixtures/scripts { a1, deliver }
 import ./rules/behavior { Behavior }
 import ./rules/link
 import ./rules/scenario { Scenario }
-import ./rules/scripts { a1, deliver }
 
 with test_tabs
 

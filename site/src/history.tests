@@ -2,7 +2,7 @@
 import json
 import random
 import test_tabs { BrowserTab, css, open_tab }
-import ./reading { open_case, records, rename, title }
+import ./fixtures/page { open_case, records, rename, title }
 import ./rules/behavior { Keys }
 import ./rules/examples { Example }
 import ./rules/link

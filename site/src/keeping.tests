@@ -1,5 +1,5 @@
 import test_tabs { css, open_tab, role }
-import ./reading { open_case, rename, title, verdict }
+import ./fixtures/page { open_case, rename, title, verdict }
 
 with test_tabs
 

@@ -1,10 +1,10 @@
 import test_tabs { css, open_tab }
-import ./reading { records, step }
+import ./fixtures/page { records, step }
+import ./fixtures/scripts { a1, b1, declining, deliver }
 import ./rules/behavior { Behavior }
 import ./rules/link
-import ./rules/moves { Label, Move }
+import ./rules/moves { Move }
 import ./rules/scenario { Scenario, max_moves }
-import ./rules/scripts { a1, b1, declining }
 
 with test_tabs
 
@@ -20,7 +20,7 @@ test "every version fits a phone, with the largest total and a long title" {
 }
 
 fn long_script(size: Int) -> List<Move> {
-  opening: List<Move> = [:pay, :deliver(Label { kind: :request, tag: a1 })]
+  opening: List<Move> = [:pay, deliver(:request, a1)]
   opening + List.filled(size - 2, Move.gateway_timeout(a1))
 }
 

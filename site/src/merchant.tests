@@ -1,5 +1,5 @@
 import test_tabs { BrowserTab, css, open_tab }
-import ./reading { open_case, records, sentence, step, summaries, verdict }
+import ./fixtures/page { last_step, open_case, records, sentence, step, summaries, verdict }
 
 with test_tabs
 
@@ -8,8 +8,6 @@ const by_hand = "The merchant asks for a refund by hand. The shop sends request 
 fn refunds_offered(tab: BrowserTab) -> List<Text> {
   tab.texts(css(".builder button")).filter(words => words.starts_with("Merchant"))
 }
-
-fn ending(tab: BrowserTab) -> (Text, Text) { (verdict(tab), step(tab).cut_text(" of ").1 else "") }
 
 test "the merchant refunds the lost reply's second payment, which is drawn and explained" {
   tab = open_tab("/")
@@ -36,13 +34,13 @@ test "a link, the saved case and undo keep the merchant's step" {
   tab.click("Copy link")
   linked = open_tab("/#{(tab.copied() else "").cut('#').1 else ""}", browser: "merchant")
   for other in [linked, open_tab("/")] {
-    expect ending(other) == ("Charged twice, refunded", "20")
+    expect verdict(other) == "Charged twice, refunded" and last_step(other) == 20
     other.type("Step", "15")
     expect sentence(other) == by_hand
   }
 
   tab.click("Undo")
-  expect ending(tab) == ("Charged twice", "14")
+  expect verdict(tab) == "Charged twice" and last_step(tab) == 14
   tab.click("Redo")
   expect step(tab) == "Step 15 of 20" and sentence(tab) == by_hand
 }
@@ -52,12 +50,14 @@ test "a changed shop takes the merchant's step if it can" {
   tab.click("Merchant refunds ch_2")
   tab.click("With a change")
   tab.click("A new key for every request")
-  expect ending(tab) == ("Charged twice, refunded", "20") and sentence(tab) == by_hand
+  expect verdict(tab) == "Charged twice, refunded"
+    and last_step(tab) == 20
+    and sentence(tab) == by_hand
   tab.click("One key for each click on Pay")
-  expect ending(tab) == ("Charged once", "10")
+  expect verdict(tab) == "Charged once" and last_step(tab) == 10
   tab.click("No key")
   tab.click("Refund it")
-  expect ending(tab) == ("Charged twice, refunded", "19")
+  expect verdict(tab) == "Charged twice, refunded" and last_step(tab) == 19
 }
 
 test "the step is offered only once the shop has heard of both payments" {
@@ -82,7 +82,7 @@ test "a refund that's added at the end leaves the right cure as it was" {
   tab.click("With a change")
   expect tab.texts(css(".changes .chip"))[3] == "Charged once"
   tab.click("One key for the whole order")
-  expect ending(tab) == ("Charged once", "10")
+  expect verdict(tab) == "Charged once" and last_step(tab) == 10
   expect tab.is_visible("The records never disagree in this exchange.")
   tab.click("Both outcomes")
   expect tab.texts(css(".account h3")) == ["Charged twice, refunded", "Charged once"]

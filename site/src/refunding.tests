@@ -1,9 +1,9 @@
 import codec
 import test_tabs { css, open_tab }
-import ./reading { agreement, open_case, records, sentence, step, summaries, title, verdict }
+import ./fixtures/cases { lost_new_total }
+import ./fixtures/page { agreement, open_case, records, sentence, step, summaries, title, verdict }
 import ./rules/link
 import ./rules/scenario { Scenario }
-import ./rules/refund_cases { lost_new_total }
 
 with test_tabs
 

@@ -1,5 +1,5 @@
 import test_tabs { BrowserTab, css, open_tab, wait }
-import ./reading { step, summaries }
+import ./fixtures/page { step, summaries }
 
 with test_tabs
 

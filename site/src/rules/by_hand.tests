@@ -1,17 +1,17 @@
 // The merchant's refunds, and their replays.
-import ./replay { replay }
 import ./behavior { Behavior }
 import ./examples { Example }
-import ./messages { Tag }
 import ./moves { Move }
-import ./refund_cases {
-  cart_by_hand, late_by_hand, lost_by_hand, lost_request, retry_by_hand, two_by_hand,
-}
-import ./refunds { asked }
+import ./replay { replay }
 import ./run { Run }
 import ./scenario { Scenario }
-import ./scripts { a1, a2, b1, by_hand_case, r1, r2, with_steps }
 import ./world { after }
+import ../fixtures/cases {
+  cart_by_hand, late_by_hand, lost_by_hand, lost_request, retry_by_hand, two_by_hand,
+}
+import ../fixtures/generated { by_hand_case }
+import ../fixtures/runs { asked }
+import ../fixtures/scripts { a1, b1, c1, r1, r2, with_steps }
 
 fn has_a_merchant(run: Run) -> Bool { run.steps.any(step => step.move is :refund_by_hand(_)) }
 
@@ -42,7 +42,6 @@ test "the merchant can't refund a charge that the shop has as pending, or has as
   expect after(run.at(each(15, 16)), :refund_by_hand(b1)) is none and asked(run) == [(18, 1)]
 
   // There are two other payments here, so it isn't for lack of one to keep.
-  c1 = Tag { click: 3, attempt: 1 }
   expect after(two_by_hand().played().at(22), :refund_by_hand(c1)) is none
 }
 

@@ -1,6 +1,6 @@
 import ./behavior { Behavior }
 import ./moves { Kind, Label }
-import ./scripts { by_hand_run, offered, refund_run, run_from }
+import ../fixtures/generated { offered, runs_of_each_kind }
 
 // Every move that can be played, found by trying them all. Three are left out for being no
 // different from another choice: declining what the bank has decided, notifying that nothing has
@@ -32,8 +32,7 @@ test "whatever can happen next is offered once, and nothing else is" (
   behavior: Behavior,
   picks: [u8; 20],
 ) {
-  runs = [run_from(behavior, picks), refund_run(behavior, picks), by_hand_run(behavior, picks)]
-  for step in runs.flat_map(run => run.steps) {
+  for step in runs_of_each_kind(behavior, picks).flat_map(run => run.steps) {
     (shown, expected) = (offered(step.after), possible(step.after))
     expect shown.size == expected.size and expected.all(move => shown.has(move))
   }

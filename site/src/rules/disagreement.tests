@@ -1,11 +1,10 @@
-import ./replay { replay }
 import ./behavior { Behavior }
 import ./examples { Example }
 import ./moves { Move }
-import ./refund_cases { overtaken_notice, with_refunds }
-import ./scripts {
-  a1, a2, b1, by_hand_run, deliver, lose, r1, refund_run, run_from, taking, with_steps, world_after,
-}
+import ./replay { replay }
+import ../fixtures/cases { overtaken_notice, with_refunds }
+import ../fixtures/generated { runs_of_each_kind }
+import ../fixtures/scripts { a1, a2, b1, deliver, lose, r1, taking, with_steps, world_after }
 
 fn first_of(example: Example) -> (Int, Disagreement)? {
   case = example.scenario()
@@ -80,11 +79,7 @@ test "at the end, agreement means that the shop knows just what the bank took" (
   behavior: Behavior,
   picks: [u8; 16],
 ) {
-  for run in [
-    run_from(behavior, picks),
-    refund_run(behavior, picks),
-    by_hand_run(behavior, picks),
-  ] {
+  for run in runs_of_each_kind(behavior, picks) {
     end = run.end()
     is_paid = end.shop.belief() == :paid
     is_right = end.bank.taken() - end.bank.given_back()

@@ -1,16 +1,14 @@
 // What came after the end comes after the end in a replay too.
-import ./replay { replay }
 import ./behavior { Behavior, Keys, OnExtra, OnNews, OnTimeout }
 import ./disagreement
 import ./examples { Example }
-import ./messages { Tag }
 import ./moves { Move }
+import ./replay { replay }
 import ./run { Run }
 import ./scenario { Scenario }
-import ./scripts { a1, a2, b1, is_an_end, lose, offered, resumed_case, script_from, with_steps }
-import ../words/outcome { verdict }
-
-fn ending(run: Run) -> (Text, Int) { (verdict(run.end()).text, run.steps.size) }
+import ../fixtures/generated { offered, resumed_case, script_from }
+import ../fixtures/runs { ending, is_an_end }
+import ../fixtures/scripts { a1, a2, b1, b2, lose, with_steps }
 
 test "a step about a charge that the changed shop never has doesn't spoil its cure" {
   example = Example.double_click.scenario()
@@ -35,7 +33,7 @@ test "a refund after the end doesn't get a shop that asks first paid twice" {
   asking = Behavior { on_timeout: :ask }
   expect ending(replay(case.played(), asking)) == ("Charged once", 13)
 
-  refunded = with_steps(case, [(18, :refund_by_hand(Tag { click: 2, attempt: 2 }))])
+  refunded = with_steps(case, [(18, :refund_by_hand(b2))])
   expect ending(refunded.played()) == ("Charged twice, refunded", 23)
   expect replay(refunded.played(), asking).steps == replay(case.played(), asking).steps
 }

@@ -1,9 +1,9 @@
 import json
-import ./replay { replay }
 import ./money { Dollars }
-import ./refund_cases { lost_request }
+import ./replay { replay }
 import ./run { Run }
-import ./scripts { plays_as_written }
+import ../fixtures/cases { lost_request }
+import ../fixtures/runs { plays_as_written }
 
 fn taken(example: Example, behavior: Behavior) -> Dollars {
   replay(example.scenario().played(), behavior).end().bank.taken()
@@ -21,7 +21,6 @@ test "one key for the order mends them all" (example: Example, behavior: Behavio
 }
 
 test "with one key for each click, retries that all arrive add no charge to either click" {
-  b1 = Tag { click: 2, attempt: 1 }
   script: List<Move> = [
     :pay,
     :pay_for(64.00),

@@ -1,8 +1,4 @@
-import ./scripts { r1, r2 }
-
-const a1 = Tag { click: 1, attempt: 1 }
-const a2 = Tag { click: 1, attempt: 2 }
-const b1 = Tag { click: 2, attempt: 1 }
+import ../fixtures/scripts { a1, a2, b1, b2, r1, r2 }
 
 test "requests with no key, or with different keys, each create a charge" {
   var gateway = Gateway()
@@ -46,7 +42,7 @@ test "a lookup finds only a charge from its own click" {
   var gateway = Gateway()
   _ = gateway.charge(a1, none, 49.00)
   expect gateway.look_up(a2).body == :reply(gateway.charges[0])
-  expect gateway.look_up(Tag { click: 2, attempt: 2 }).body == :not_found
+  expect gateway.look_up(b2).body == :not_found
 }
 
 const payment = Entry { number: 0, amount: 49.00, is_paid: true }

@@ -1,27 +1,15 @@
-import ./replay { replay }
 import ./behavior { Behavior, OnTimeout }
-import ./messages { Message, Status }
-import ./moves { Move }
-import ./refund_cases {
+import ./messages { Message }
+import ./replay { replay }
+import ./scenario { Scenario }
+import ./world { after }
+import ../fixtures/cases {
   lost_answer, lost_new_total, lost_request, overtaken_notice, slow_retry, unheard_payment,
   with_refunds,
 }
-import ./run { Run }
-import ./scenario { Scenario }
-import ./scripts { a2, deliver, lose, r1, r2, refund_run, refund_script, refunding, with_steps }
-import ./world { after }
-
-// Each refund request's step, and its charge's number.
-pub fn asked(run: Run) -> List<(Int, Int)> {
-  var found = List<(Int, Int)>()
-  for index, step in run.steps {
-    if step.sent is [Message { body: :refund_request(number), .. }] {
-      found.push((index + 1, number))
-    }
-  }
-
-  found
-}
+import ../fixtures/generated { refund_run, refund_script, refunding }
+import ../fixtures/runs { asked }
+import ../fixtures/scripts { a2, deliver, lose, r1, r2 }
 
 test "a refund goes from the shop to the gateway to the bank, and back" {
   run = with_refunds(:lost_reply).played()

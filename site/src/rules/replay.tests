@@ -1,7 +1,7 @@
-import ./behavior { Behavior }
-import ./refund_cases { with_refunds }
 import ./scenario { Scenario }
-import ./scripts { by_hand_case, r1, resumed_case, script_from, with_steps }
+import ../fixtures/cases { with_refunds }
+import ../fixtures/generated { by_hand_case, resumed_case, script_from }
+import ../fixtures/scripts { r1, with_steps }
 
 test "a replay with the same shop is the exchange as it happened, whatever the script skipped" (
   behavior: Behavior,

@@ -1,9 +1,7 @@
 import ./behavior { Keys, OnNews }
-import ./messages { Status, Tag }
-import ./moves { Label }
-import ./scripts { offered, run_from, script_from }
-
-const a1 = Tag { click: 1, attempt: 1 }
+import ./messages { Status }
+import ../fixtures/generated { offered, run_from, script_from }
+import ../fixtures/scripts { a1, a2, deliver, lose, world_after }
 
 test "an empty script is a checkout in which nothing goes wrong" {
   run = Run(Behavior {}, 49.00, [])
@@ -16,12 +14,12 @@ test "a branch keeps the steps before it, and the rest follows from the new move
   script = Run(Behavior {}, 49.00, []).branch(5, :lose(reply))
   expect script.size == 6
   run = Run(Behavior {}, 49.00, script)
-  expect run.steps[6].move == :deliver(Label { kind: :final_notice, tag: a1 })
+  expect run.steps[6].move == deliver(:final_notice, a1)
   expect run.steps[7].move == :shop_timeout(a1) and run.steps.size == 8
 }
 
 test "a move that another shop gives no cause for is skipped" {
-  retry = Label { kind: :request, tag: Tag { click: 1, attempt: 2 } }
+  retry = Label { kind: :request, tag: a2 }
   script: List<Move> = [:pay, :shop_timeout(a1), :deliver(retry)]
   expect Run(Behavior {}, 49.00, script).dropped == 0
   expect Run(Behavior { on_timeout: :wait }, 49.00, script).dropped == 1
@@ -81,11 +79,11 @@ fn expect_no_false_failure(world: World) {
 test "old news can undo a decline, and then a retry is charged" (on_news: OnNews) {
   script: List<Move> = [
     :pay,
-    :deliver(Label { kind: :request, tag: a1 }),
+    deliver(:request, a1),
     :decline(a1),
-    :deliver(Label { kind: :bank_answer, tag: a1 }),
-    :lose(Label { kind: :reply, tag: a1 }),
-    :deliver(Label { kind: :final_notice, tag: a1 }),
+    deliver(:bank_answer, a1),
+    lose(:reply, a1),
+    deliver(:final_notice, a1),
   ]
   run = Run(Behavior { on_news }, 49.00, script)
   expect run.at(6).shop.belief() == :declined
@@ -113,14 +111,6 @@ fn explore(world: World, depth: Int) {
 }
 
 test "nor is it in any four moves after a retry has been declined" (keys: Keys, on_news: OnNews) {
-  a2 = Tag { click: 1, attempt: 2 }
-  opening: List<Move> = [
-    :pay,
-    :shop_timeout(a1),
-    :deliver(Label { kind: :request, tag: a2 }),
-    :decline(a2),
-  ]
-  var world = World(Behavior { keys, on_news }, 49.00)
-  for move in opening { expect world.play(move) is not none }
-  explore(world, 4)
+  opening: List<Move> = [:pay, :shop_timeout(a1), deliver(:request, a2), :decline(a2)]
+  explore(world_after(Behavior { keys, on_news }, opening), 4)
 }

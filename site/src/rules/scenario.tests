@@ -1,17 +1,12 @@
 import ./behavior { Keys, OnTimeout }
 import ./examples { Example }
-import ./messages { Status, Tag }
-import ./moves { label_of }
-import ./scripts {
-  a1, a2, b1, deliver, is_an_end, lose, plays_as_written, resumed_case, script_from, taking,
-  with_steps,
+import ./messages { Status }
+import ../fixtures/generated {
+  patient_case, patient_script, resumed_case, script_from, timed_out_case,
 }
-import ./world { World, after, max_clicks }
-
-// The first request is lost, and the shop's second try gets through.
-fn second_try() -> List<Move> {
-  [:pay, lose(:request, a1), :shop_timeout(a1), deliver(:request, a2)]
-}
+import ../fixtures/replay_model { expect_a_fair_replay }
+import ../fixtures/runs { plays_as_written }
+import ../fixtures/scripts { a1, a2, a3, b1, deliver, lose, second_try, taking, with_steps }
 
 // There are two ways to give a case another shop: as a change, and by correcting its details.
 fn replays(case: Scenario, behavior: Behavior) -> List<Run> {
@@ -35,13 +30,6 @@ test "the lost reply to a lookup is lost again when the lookup becomes a retry" 
     moves = run.steps.map(step => step.move)
     expect moves.has(lose(:reply, a2)) and not moves.has(deliver(:reply, a2))
   }
-}
-
-// Shops differ most after a timeout, so every generated case has one.
-fn case_from(behavior: Behavior, picks: [u8; 10]) -> Scenario {
-  var opening: List<Move> = [:pay, :shop_timeout(a1)]
-  if behavior.on_timeout != :wait { opening.push(deliver(:request, a2)) }
-  Scenario { title: "", behavior, script: script_from(behavior, picks, opening: opening) }
 }
 
 fn with_every_shop(case: Scenario) -> List<Run> {
@@ -73,7 +61,7 @@ test "no change to the shop changes what the bank says of the card" (
   behavior: Behavior,
   picks: [u8; 10],
 ) {
-  expect_the_same_card(case_from(behavior, picks))
+  expect_the_same_card(timed_out_case(behavior, picks))
 }
 
 fn expect_the_same_losses(case: Scenario) {
@@ -97,7 +85,7 @@ test "a change to the shop loses what never arrived, and nothing that wasn't los
   behavior: Behavior,
   picks: [u8; 10],
 ) {
-  expect_the_same_losses(case_from(behavior, picks))
+  expect_the_same_losses(timed_out_case(behavior, picks))
 }
 
 fn built(behavior: Behavior, moves: [(Int, Move)]) -> Scenario {
@@ -112,7 +100,6 @@ fn is_idle_click(run: Run, number: Int) -> Bool {
   move_at(run, number) is :pay | :pay_for(_) and run.steps[number - 1].sent.is_empty()
 }
 
-const a3 = Tag { click: 1, attempt: 3 }
 const asking = Behavior { on_timeout: :ask }
 
 test "a customer who waited for the retry's answer waits for a shop that asks first too" {
@@ -164,77 +151,6 @@ test "a reply that's lost before the end is timed out on before a click that cam
     expect move_at(run, 8) == lose(:reply, a2) and move_at(run, 10) == :shop_timeout(a2)
     expect is_idle_click(run, 11) and run.steps.size == 11 and payments(run) == 1
   }
-}
-
-fn is_awaiting(world: World) -> Bool {
-  world.shop.requests.any(request => request.progress == :waiting)
-}
-
-// Few of case_from's customers wait. Here one does, twice, with anything happening before and
-// after.
-fn patient_script(behavior: Behavior, opening: [Move], picks: [u8; 9]) -> List<Move> {
-  var script: List<Move> = copy opening
-  for click in [Move.pay, :pay_for(64.00)] {
-    some_picks = if click == :pay { picks[..3] } else { picks[3..6] }
-    script = script_from(behavior, some_picks, opening: script)
-    run = Run(behavior, 49.00, script)
-    var position = script.size
-    while is_awaiting(run.at(position)) { position += 1 }
-    if run.end().shop.clicks < max_clicks { script = run.branch(position, click) }
-  }
-
-  script_from(behavior, picks[6..], opening: script)
-}
-
-fn patient_case(behavior: Behavior, picks: [u8; 9]) -> Scenario {
-  var opening: List<Move> = [:pay, :shop_timeout(a1)]
-  if picks[0] % 2 == 0 { opening.insert(1, lose(:request, a1)) }
-  Scenario { title: "", behavior, script: patient_script(behavior, opening, picks) }
-}
-
-// Goes through the steps as they happened, and expects of the replay what the README says of each.
-// Returns the built steps that it skips, but for the losses and declines that happen later.
-pub fn expect_a_fair_replay(case: Scenario, run: Run) -> ignorable List<Move> {
-  happened = case.played()
-  var position = 0, missed = List<Move>()
-  for index, step in happened.steps {
-    var end = index + 1, is_built = happened.at(index).next_by_itself() != step.move
-    while not is_an_end(happened.at(end)) {
-      if happened.at(end).next_by_itself() != happened.steps[end].move { is_built = true }
-      end += 1
-    }
-
-    if index > 0 and step.move is :pay | :pay_for(_) and not is_awaiting(happened.at(index)) {
-      held = happened.steps[index..end].filter_map(later => later.taken.map(label_of))
-      while run.at(position).in_flight.map(label_of).first_where(label => not held.has(label))
-          is some(oldest) {
-        expect run.steps[position].taken.map(label_of) == oldest
-        strike_off(edit missed, run.steps[position].move)
-        position += 1
-      }
-    }
-
-    if is_built and after(run.at(position), step.move) is not none {
-      expect run.steps[position].move == step.move
-      position += 1
-    } else if is_built {
-      missed.push(step.move)
-    }
-
-    while end == index + 1 and run.at(position).next_by_itself() is some(usual) {
-      move = run.steps[position].move
-      expect move == usual or move.spoils() == usual
-      strike_off(edit missed, move)
-      position += 1
-    }
-  }
-
-  expect position == run.steps.size
-  missed
-}
-
-fn strike_off(edit missed: List<Move>, move: Move) {
-  if move is :lose(_) | :decline(_) and missed.find(move) is some(at) { missed.remove(at) }
 }
 
 test "a replay has its built steps in order, waits where the customer did, and plays out at an end" (

@@ -1,9 +1,5 @@
 import ./behavior { Keys, OnNews, OnTimeout }
-import ./scripts { r1, r2 }
-
-const a1 = Tag { click: 1, attempt: 1 }
-const a2 = Tag { click: 1, attempt: 2 }
-const a3 = Tag { click: 1, attempt: 3 }
+import ../fixtures/scripts { a1, a2, a3, r1, r2 }
 
 fn after_click(behavior: Behavior) -> Shop {
   var shop = Shop(behavior, 49.00)

@@ -1,8 +1,4 @@
-import ./messages { Body }
-
-const a1 = Tag { click: 1, attempt: 1 }
-const a2 = Tag { click: 1, attempt: 2 }
-const b1 = Tag { click: 2, attempt: 1 }
+import ../fixtures/scripts { a1, a2, b1, deliver, lose, world_after }
 
 fn play_all(edit world: World, moves: [Move]) {
   for move in moves { expect world.play(move) is not none }
@@ -12,11 +8,7 @@ fn finish(edit world: World) {
   while world.next_by_itself() is some(move) { play_all(edit world, [move]) }
 }
 
-fn at_the_bank(behavior: Behavior) -> World {
-  var world = World(behavior, 49.00)
-  play_all(edit world, [:pay, :deliver(Label { kind: :request, tag: a1 })])
-  world
-}
+fn at_the_bank(behavior: Behavior) -> World { world_after(behavior, [:pay, deliver(:request, a1)]) }
 
 test "when nothing goes wrong, every shop is paid once and knows it" (behavior: Behavior) {
   var world = World(behavior, 49.00)
@@ -34,11 +26,7 @@ test "a declined card takes nothing, and the shop hears of it" (behavior: Behavi
 
 test "a gateway that misses the bank's answer asks again, and the money moves once" {
   var world = at_the_bank(Behavior {})
-  play_all(edit world, [
-    :deliver(Label { kind: :debit, tag: a1 }),
-    :lose(Label { kind: :bank_answer, tag: a1 }),
-    :gateway_timeout(a1),
-  ])
+  play_all(edit world, [deliver(:debit, a1), lose(:bank_answer, a1), :gateway_timeout(a1)])
   expect world.gateway.charges[0].status == :pending
   finish(edit world)
   expect world.bank.taken() == 49.00 and world.gateway.charges[0].status == :paid
@@ -46,7 +34,7 @@ test "a gateway that misses the bank's answer asks again, and the money moves on
 
 test "a move that has nothing to act on can't be played" {
   var world = World(Behavior {}, 49.00)
-  expect world.play(:deliver(Label { kind: :reply, tag: a1 })) is none
+  expect world.play(deliver(:reply, a1)) is none
   expect world.play(:shop_timeout(a1)) is none
   expect world.play(:notify_again(a1)) is none
   for _ in 0..max_clicks { play_all(edit world, [:pay]) }
@@ -59,14 +47,14 @@ fn answer_to(edit world: World, move: Move) -> List<Body> {
 }
 
 test "until the bank's answer reaches the gateway, all that it can say is pending" {
-  decision = each(Move.deliver(Label { kind: :debit, tag: a1 }), Move.decline(a1))
+  decision = each(deliver(:debit, a1), Move.decline(a1))
   var world = at_the_bank(Behavior { keys: :per_order, on_timeout: :ask })
   play_all(edit world, [decision, :shop_timeout(a1), :pay])
   pending = copy world.gateway.charges[0]
   expect pending.status == :pending and world.bank.ledger.size == 1
 
-  expect answer_to(edit world, :deliver(Label { kind: :request, tag: a2 })) == [:reply(pending)]
-  expect answer_to(edit world, :deliver(Label { kind: :request, tag: b1 })) == [:reply(pending)]
+  expect answer_to(edit world, deliver(:request, a2)) == [:reply(pending)]
+  expect answer_to(edit world, deliver(:request, b1)) == [:reply(pending)]
   expect answer_to(edit world, :notify_again(a1)) == [:notification(pending)]
   expect answer_to(edit world, :gateway_timeout(a1)) == [:debit(0, 49.00)]
 }
@@ -74,7 +62,7 @@ test "until the bank's answer reaches the gateway, all that it can say is pendin
 test "a refusal gets to the shop, and the bank never hears of the request" {
   var world = at_the_bank(Behavior { keys: :per_order })
   play_all(edit world, [:pay_for(64.00)])
-  expect answer_to(edit world, :deliver(Label { kind: :request, tag: b1 })) == [:refusal(49.00)]
+  expect answer_to(edit world, deliver(:request, b1)) == [:refusal(49.00)]
   finish(edit world)
   expect world.shop.requests.map(request => request.progress) == [:answered, :refused]
   expect world.bank.ledger == [Entry { number: 0, amount: 49.00, is_paid: true }]

@@ -1,7 +1,7 @@
-import ../rules/replay { replay }
+import ../fixtures/generated { runs_of_each_kind }
 import ../rules/behavior { Behavior }
 import ../rules/examples { Example }
-import ../rules/scripts { by_hand_run, refund_run, run_from }
+import ../rules/replay { replay }
 
 test "messages that wait side by side get tracks of their own" {
   wires = wires_of(replay(Example.lost_reply.scenario().played(), Behavior {}))
@@ -11,11 +11,7 @@ test "messages that wait side by side get tracks of their own" {
 }
 
 test "the wires that pass a step are the messages in flight" (behavior: Behavior, picks: [u8; 30]) {
-  for run in [
-    run_from(behavior, picks),
-    refund_run(behavior, picks),
-    by_hand_run(behavior, picks),
-  ] {
+  for run in runs_of_each_kind(behavior, picks) {
     wires = wires_of(run)
     for position in 0..=run.steps.size {
       passing = wires.filter(wire => wire.sent_at <= position < wire.ends_at)

@@ -1,11 +1,10 @@
-import ../rules/replay { replay }
+import ./names { charge_name, tag_name }
+import ../fixtures/generated { run_from, runs_of_each_kind, script_from }
 import ../rules/examples { Example }
 import ../rules/messages { Tag }
-import ../rules/moves { Label, Move }
+import ../rules/moves { Label }
+import ../rules/replay { replay }
 import ../rules/run { Stretch }
-import ../rules/scripts { by_hand_run, offered, refund_run, run_from }
-import ../rules/world { World }
-import ./names { charge_name, tag_name }
 
 test "an explanation is written out with its points numbered" {
   run = replay(Example.lost_reply.scenario().played(), Behavior { keys: :per_click })
@@ -45,9 +44,7 @@ test "no step that's left out sends a request, opens a charge, moves money or un
   behavior: Behavior,
   picks: [u8; 30],
 ) {
-  expect_only_routine_left_out(run_from(behavior, picks))
-  expect_only_routine_left_out(refund_run(behavior, picks))
-  expect_only_routine_left_out(by_hand_run(behavior, picks))
+  for run in runs_of_each_kind(behavior, picks) { expect_only_routine_left_out(run) }
 }
 
 test "two outcomes are compared by all that happens in them, listed or not" (
@@ -73,15 +70,11 @@ test describe {
 
 // Every card is declined, so that news of a payment never settles what the shop is in doubt about.
 fn unlucky_run(behavior: Behavior, picks: [u8]) -> Run {
-  var world = World(behavior, 49.00), script = List<Move>()
-  for at, pick in picks {
-    moves = offered(world).filter(move => move is not :deliver(Label { kind: :debit, .. }))
-    if moves.is_empty() { break }
-    move = moves[(Int(pick) + at * at) % moves.size]
-    expect world.play(move) is not none
-    script.push(move)
-  }
-
+  script = script_from(
+    behavior,
+    picks,
+    is_allowed: move => move is not :deliver(Label { kind: :debit, .. }),
+  )
   every_try = List.filled_by(24, index => Tag { click: index / 4 + 1, attempt: index % 4 + 1 })
   Run.through(behavior, 49.00, [Stretch { script }], every_try)
 }

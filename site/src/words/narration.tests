@@ -1,17 +1,14 @@
-import ../rules/replay { replay }
-import ../rules/behavior { Behavior, Keys }
-import ../rules/examples { Example }
-import ../rules/moves { Move }
-import ../rules/messages { refund_tag }
-import ../rules/refund_cases {
-  lost_answer, lost_request, overtaken_notice, slow_retry, with_refunds,
-}
-import ../rules/scripts {
-  a1, a2, b1, by_hand_run, declining, deliver, lose, plays_as_written, r1, r2, refund_run,
-  refund_script, run_from, script_from, taking,
-}
 import ./agreement { agreement_at }
 import ./names { caption }
+import ../fixtures/cases { lost_answer, lost_request, overtaken_notice, slow_retry, with_refunds }
+import ../fixtures/generated { refund_script, run_from, runs_of_each_kind, script_from }
+import ../fixtures/runs { plays_as_written }
+import ../fixtures/scripts { a1, a2, b1, b2, c1, declining, deliver, lose, r1, r2, taking }
+import ../rules/behavior { Behavior, Keys }
+import ../rules/examples { Example }
+import ../rules/messages { refund_tag }
+import ../rules/moves { Move }
+import ../rules/replay { replay }
 
 fn sentences(run: Run) -> List<Text> {
   List.filled_by(run.steps.size, index => tell(run, index + 1).sentence)
@@ -151,7 +148,6 @@ test "the gateway is told as saying only what it knows" {
 }
 
 test "a lookup that finds nothing doesn't deny the charge from an earlier click" {
-  b2 = Tag { click: 2, attempt: 2 }
   asking: List<Move> = [:pay, :shop_timeout(b1), deliver(:request, b2), deliver(:reply, b2)]
   expect line_after(Behavior { on_timeout: :ask }, taking(a1), asking).sentence
     == "The shop hears that the gateway had no charge for that click when it asked, and sends request B3 for $49.00, with no key."
@@ -204,9 +200,7 @@ test "nothing is called failed, or declined, paid or refunded before the bank ha
   behavior: Behavior,
   picks: [u8; 20],
 ) {
-  expect_nothing_said_too_soon(run_from(behavior, picks))
-  expect_nothing_said_too_soon(refund_run(behavior, picks))
-  expect_nothing_said_too_soon(by_hand_run(behavior, picks))
+  for run in runs_of_each_kind(behavior, picks) { expect_nothing_said_too_soon(run) }
 }
 
 test "the gateway is said to have no charge only so far as that's true" (
@@ -314,7 +308,6 @@ test "old news about a refund is told as each shop treats it" {
 }
 
 test "a payment that comes after a refund is added up with it" {
-  c1 = Tag { click: 3, attempt: 1 }
   expect said_of_a_refund([deliver(:credit, r1), deliver(:request, c1), deliver(:debit, c1)])
     == "The bank takes $49.00 for ch_3. The customer has now paid $147.00, and had $49.00 back."
 }

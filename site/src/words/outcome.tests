@@ -1,17 +1,18 @@
-import ../rules/replay { replay }
+import ../fixtures/cases {
+  cart_by_hand, late_by_hand, lost_answer, lost_by_hand, lost_new_total, lost_request,
+  one_of_two_lost, overtaken_notice, retry_by_hand, slow_retry, third_by_hand, third_click,
+  two_by_hand, unheard_payment, with_refunds,
+}
+import ../fixtures/generated { script_from }
+import ../fixtures/runs { ending }
+import ../fixtures/scripts {
+  a1, a2, a3, b1, c1, d1, declining, deliver, lose, r1, r2, taking, with_steps,
+}
 import ../rules/behavior { Behavior, OnTimeout }
 import ../rules/examples { Example }
-import ../rules/messages { Tag }
-import ../rules/moves { Label, Move }
-import ../rules/refund_cases {
-  cart_by_hand, late_by_hand, lost_by_hand, retry_by_hand, third_by_hand, two_by_hand, lost_answer,
-  lost_new_total, lost_request, one_of_two_lost, overtaken_notice, slow_retry, third_click,
-  unheard_payment, with_refunds,
-}
+import ../rules/moves { Move }
+import ../rules/replay { replay }
 import ../rules/run { Run }
-import ../rules/scripts {
-  a1, a2, b1, declining, deliver, lose, r1, r2, script_from, taking, with_steps,
-}
 
 fn told(run: Run) -> List<Text> {
   outcome = outcome_of(run.end())
@@ -40,7 +41,7 @@ test "a refusal leaves one charge, but that isn't called a success" {
 }
 
 test "a lost request leaves a shop that waits unsure, and one that retries paid" {
-  script: List<Move> = [:pay, :lose(Label { kind: :request, tag: a1 })]
+  script: List<Move> = [:pay, lose(:request, a1)]
   expect after(Behavior { on_timeout: :wait }, script) == [
     "Not charged, shop unsure",
     "The bank took nothing for an order of $49.00.",
@@ -53,11 +54,11 @@ test "a lost request leaves a shop that waits unsure, and one that retries paid"
 
 test "a shop can miss a payment, or the second of two" {
   paid: List<Move> = [
-    :deliver(Label { kind: :request, tag: a1 }),
-    :deliver(Label { kind: :debit, tag: a1 }),
-    :deliver(Label { kind: :bank_answer, tag: a1 }),
-    :lose(Label { kind: :reply, tag: a1 }),
-    :lose(Label { kind: :final_notice, tag: a1 }),
+    deliver(:request, a1),
+    deliver(:debit, a1),
+    deliver(:bank_answer, a1),
+    lose(:reply, a1),
+    lose(:final_notice, a1),
   ]
   unheard = after(Behavior { on_timeout: :wait }, [Move.pay] + paid)
   expect unheard[0] == "Charged once, shop unsure"
@@ -67,7 +68,7 @@ test "a shop can miss a payment, or the second of two" {
 }
 
 test "a declined charge isn't counted as money taken" {
-  opening: List<Move> = [:pay, :deliver(Label { kind: :request, tag: a1 })]
+  opening: List<Move> = [:pay, deliver(:request, a1)]
   expect after(Behavior {}, opening + [Move.decline(a1)])[0] == "Not charged"
   retried = after(Behavior {}, opening + [Move.shop_timeout(a1), :decline(a1)])
   expect retried[0] == "Charged once"
@@ -75,13 +76,7 @@ test "a declined charge isn't counted as money taken" {
 }
 
 test "a key gets no credit when it was the bank that stopped a second payment" {
-  script: List<Move> = [
-    :pay,
-    :deliver(Label { kind: :request, tag: a1 }),
-    :shop_timeout(a1),
-    :pay,
-    :decline(a1),
-  ]
+  script: List<Move> = [:pay, deliver(:request, a1), :shop_timeout(a1), :pay, :decline(a1)]
   expect after(Behavior { keys: :per_click }, script)[3]
     == "The gateway opened 2 charges, and the bank declined 1."
 }
@@ -100,7 +95,6 @@ test "a decline is the verdict only if the shop has heard of it" {
 }
 
 test "a declined charge is neither blamed for two payments nor counted as one of them" {
-  c1 = Tag { click: 3, attempt: 1 }
   script = declining(a1) + taking(b1) + taking(c1) + [lose(:reply, c1), lose(:final_notice, c1)]
   expect after(Behavior { on_timeout: :wait }, script) == [
     "Charged twice",
@@ -121,7 +115,6 @@ test "a lookup isn't counted as a request to charge" {
 }
 
 test "a shop that heard of a decline is said to know it, and to doubt the rest" {
-  a3 = Tag { click: 1, attempt: 3 }
   lost: List<Move> = [
     :pay,
     lose(:request, a1),
@@ -142,7 +135,6 @@ test "a shop that heard of a decline is said to know it, and to doubt the rest" 
 }
 
 test "declines are named by number, and only those that the shop has heard of" {
-  (c1, d1) = (Tag { click: 3, attempt: 1 }, Tag { click: 4, attempt: 1 })
   unheard = [lose(:early_notice, c1), lose(:reply, c1), lose(:final_notice, c1)]
   script = declining(a1) + declining(b1) + [deliver(:early_notice, b1)] + declining(c1) + unheard
   expect after(Behavior { on_timeout: :wait }, script + [Move.pay, lose(:request, d1)])[2]
@@ -167,9 +159,6 @@ test "when one request of several gets through, the count comes first and then i
     expect not reason.contains("and only")
   }
 }
-
-// The verdict, and how many steps it took.
-fn ending(run: Run) -> (Text, Int) { (verdict(run.end()).text, run.steps.size) }
 
 test "a refund is added to the outcome, which still says why there were two payments" {
   run = replay(Example.lost_reply.scenario().played(), Behavior { on_extra: :refund })

@@ -1,10 +1,8 @@
+import ../fixtures/cases { lost_answer, with_refunds }
+import ../fixtures/generated { runs_of_each_kind }
+import ../fixtures/scripts { a1, a2, b1, b2, declining, deliver, taking, world_after }
 import ../rules/behavior { Behavior }
-import ../rules/messages { Tag }
 import ../rules/moves { Move }
-import ../rules/refund_cases { lost_answer, with_refunds }
-import ../rules/scripts {
-  a1, a2, b1, by_hand_run, declining, deliver, refund_run, run_from, taking, world_after,
-}
 
 fn lines(world: World, party: Party) -> List<Text> {
   column = column_of(world, party)
@@ -19,7 +17,7 @@ test "each record has its own amount and result, after a decline and a changed c
     deliver(:request, b1),
     deliver(:debit, b1),
     :shop_timeout(b1),
-    deliver(:request, Tag { click: 2, attempt: 2 }),
+    deliver(:request, b2),
   ]
   world = world_after(Behavior { keys: :per_click }, declining(a1) + second)
   expect lines(world, :shop) == [
@@ -56,11 +54,7 @@ test "the shop is still waiting, though the others know that it's paid" {
 
 // The page keeps a column's rows apart by their names.
 test "no two records in a column have the same name" (behavior: Behavior, picks: [u8; 30]) {
-  for run in [
-    run_from(behavior, picks),
-    refund_run(behavior, picks),
-    by_hand_run(behavior, picks),
-  ] {
+  for run in runs_of_each_kind(behavior, picks) {
     for party in Party.all {
       names = column_of(run.end(), party).records.map(record => record.name)
       expect Set.of(names).size == names.size
