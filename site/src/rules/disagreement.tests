@@ -57,7 +57,7 @@ test "a reply that's out of date excuses nothing" {
     is some(:shop_behind(Charge { status: :paid, .. }))
 }
 
-test "nor does the bank's answer about another charge" {
+test "the bank's answer about another charge doesn't excuse the gateway" {
   script: List<Move> = [
     :pay,
     deliver(:request, a1),

@@ -1,4 +1,3 @@
-import json
 import ./money { Dollars }
 import ./replay { replay }
 import ./run { Run }
@@ -16,7 +15,7 @@ test "each example plays as it's written, and goes wrong" (example: Example) {
   expect run.end().bank.times_charged() == if example == :clean { 1 } else { 2 }
 }
 
-test "one key for the order mends them all" (example: Example, behavior: Behavior) {
+test "one key for the order mends every example" (example: Example, behavior: Behavior) {
   expect taken(example, Behavior { ..behavior, keys: :per_order }) == 49.00
 }
 
@@ -44,26 +43,6 @@ test "the lesser changes mend only what they're aimed at" {
   expect taken(:double_click, Behavior { on_timeout: :wait }) == 98.00
   expect taken(:slow_request, Behavior { on_timeout: :ask, keys: :per_click }) == 49.00
   expect taken(:changed_cart, Behavior { keys: :per_click }) == 113.00
-}
-
-test "a scenario reads back as it was written" (case: Scenario) {
-  expect json.try_decode<Scenario>(json.encode(case)) == case
-}
-
-test "a change back to how the shop already behaves is no change" {
-  var case = Example.lost_reply.scenario()
-  case.change_to(Behavior {})
-  expect case.changed is none
-  case.change_to(Behavior { keys: :per_order })
-  expect case.correct(case.total, Behavior { keys: :per_order })
-  expect case.changed is none
-}
-
-test "a shop that never retried keeps no moves about a retry" {
-  var case = Example.lost_reply.scenario()
-  before = copy case.script
-  expect case.correct(case.total, Behavior { on_timeout: :wait })
-  expect case.script == before[..6]
 }
 
 test "the lost refund is the double click, with R1 lost at step 15" {

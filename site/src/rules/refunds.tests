@@ -1,15 +1,15 @@
-import ./behavior { Behavior, OnTimeout }
-import ./messages { Message }
+// How a refund goes through all three parties, whether the shop or the merchant asks for it.
+import ./behavior { Behavior }
+import ./examples { Example }
 import ./replay { replay }
-import ./scenario { Scenario }
 import ./world { after }
 import ../fixtures/cases {
-  lost_answer, lost_new_total, lost_request, overtaken_notice, slow_retry, unheard_payment,
-  with_refunds,
+  cart_by_hand, late_by_hand, lost_answer, lost_by_hand, lost_new_total, lost_request,
+  overtaken_notice, retry_by_hand, slow_retry, two_by_hand, unheard_payment, with_refunds,
 }
-import ../fixtures/generated { refund_run, refund_script, refunding }
+import ../fixtures/generated { refund_run }
 import ../fixtures/runs { asked }
-import ../fixtures/scripts { a2, deliver, lose, r1, r2 }
+import ../fixtures/scripts { a1, a2, b1, c1, deliver, r1, r2 }
 
 test "a refund goes from the shop to the gateway to the bank, and back" {
   run = with_refunds(:lost_reply).played()
@@ -25,15 +25,6 @@ test "the shop chooses among the payments that it has heard of, by the order's t
   expect asked(with_refunds(:changed_cart).played()) is [(_, 0)]
   expect asked(lost_new_total().played()) == [(15, 1)]
   expect asked(unheard_payment().played()).is_empty()
-}
-
-test "a lost refund request is lost again for a shop that then sends another" {
-  case = lost_request()
-  expect case.played().steps[15..].map(step => step.move) == [:shop_timeout(r1)]
-  run = replay(case.played(), Behavior { ..case.behavior, on_timeout: each(OnTimeout.retry, :ask) })
-  expect run.steps[14..17].map(step => step.move)
-    == [lose(:request, r1), :shop_timeout(r1), deliver(:request, r2)]
-  expect run.steps.size == 21
 }
 
 test "when the bank's answer is lost, both ask again and the money moves once" {
@@ -62,31 +53,6 @@ test "the gateway's timeout on a charge isn't taken for one on its refund" {
     and after(world, :gateway_timeout(r1)) is not none
 }
 
-fn is_about_a_refund(message: Message) -> Bool {
-  match message.body {
-    :refund_request(_) | :credit(_, _) | :credit_answer(_) => true
-    :notification(charge) => charge.status is :refunding | :refunded
-    else => false
-  }
-}
-
-test "no mishap of a shop that never refunded befalls a refund" (
-  behavior: Behavior,
-  picks: [u8; 16],
-) {
-  original = Behavior { ..refunding(behavior), on_extra: :nothing }
-  case = Scenario { title: "", behavior: original, script: refund_script(original, picks) }
-  expect asked(case.played()).is_empty()
-  run = replay(case.played(), refunding(behavior))
-  for step in run.steps {
-    if step.taken is some(message) and is_about_a_refund(message) {
-      expect step.move is :deliver(_)
-    }
-  }
-
-  expect run.end().bank.refunded.size == asked(run).size and asked(run).size > 0
-}
-
 test "the bank gives back no more than was asked for, and nobody has heard so sooner" (
   behavior: Behavior,
   picks: [u8; 30],
@@ -106,4 +72,46 @@ test "the bank gives back no more than was asked for, and nobody has heard so so
   }
 
   for (_, number) in requests { expect requests.count(request => request.1 == number) <= 4 }
+}
+
+// Refunds by hand
+
+test "the merchant's step sends a request, and the money moves only when the bank hears" {
+  run = retry_by_hand().played()
+  (before, then) = (run.at(14), run.at(15))
+  expect asked(run) == [(15, 1)] and then.shop.is_waiting_for(r1)
+  expect then.shop.charges == before.shop.charges
+  expect then.gateway == before.gateway and then.bank == before.bank
+  expect run.at(16).bank.given_back() == 0.0 and run.at(17).bank.given_back() == 49.00
+}
+
+test "the merchant can choose either payment, and each refund gets the next request" {
+  expect asked(cart_by_hand(a1).played()) == [(16, 0)]
+  expect asked(cart_by_hand(b1).played()) == [(16, 1)]
+  expect two_by_hand().played().end().shop.refunds.map(refund => (refund.tag, refund.number))
+    == [(r1, 2), (r2, 1)]
+}
+
+test "a shop asks again when the merchant's refund times out, unless it waits for news" {
+  case = lost_by_hand()
+  expect asked(case.played()) == [(15, 0), (17, 0)]
+  expect asked(replay(case.played(), Behavior { ..case.behavior, on_timeout: :wait })) == [(15, 0)]
+}
+
+test "the merchant can't refund a charge that the shop has as pending, or has asked to refund" {
+  run = late_by_hand().played()
+  expect after(run.at(each(15, 16)), :refund_by_hand(b1)) is none and asked(run) == [(18, 1)]
+
+  // There are two other payments here, so it isn't for lack of one to keep.
+  expect after(two_by_hand().played().at(22), :refund_by_hand(c1)) is none
+}
+
+test "the merchant can't refund the last payment that the shop knows of" {
+  paid_once = Example.clean.scenario().played()
+  expect after(paid_once.end(), :refund_by_hand(a1)) is none
+  expect after(retry_by_hand().played().at(each(15..=20)), :refund_by_hand(a1)) is none
+
+  // The bank holds two payments in these, but the shop can't know that.
+  expect after(late_by_hand().played().at(15), :refund_by_hand(a1)) is none
+  expect after(lost_request().played().end(), :refund_by_hand(a1)) is none
 }

@@ -1,7 +1,6 @@
-import ./behavior { Keys, OnNews }
-import ./messages { Status }
-import ../fixtures/generated { offered, run_from, script_from }
-import ../fixtures/scripts { a1, a2, deliver, lose, world_after }
+import ../fixtures/generated { script_from }
+import ../fixtures/runs { asked }
+import ../fixtures/scripts { a1, a2, b1, deliver }
 
 test "an empty script is a checkout in which nothing goes wrong" {
   run = Run(Behavior {}, 49.00, [])
@@ -25,7 +24,7 @@ test "a move that another shop gives no cause for is skipped" {
   expect Run(Behavior { on_timeout: :wait }, 49.00, script).dropped == 1
 }
 
-test "a replay has every move of the script that it can play, in order, before any other" (
+test "a run has every move of its script that it can play, in order, before any other" (
   first: Behavior,
   second: Behavior,
   picks: [u8; 30],
@@ -57,60 +56,9 @@ test "even a script of nonsense ends" (behavior: Behavior, script: List<Move>) {
   expect Run(behavior, 49.00, script).end().in_flight.is_empty()
 }
 
-// The harm in calling an order failed is that its customer has paid, or is still about to. Only a
-// shop that lets old news overwrite the decline can go on to charge, and only by a new request.
-fn expect_no_false_failure(world: World) {
-  if world.shop.belief() is not (:declined | :unpaid) { return }
-  var rest = copy world, has_forgotten = false
-  while rest.next_by_itself() is some(move) {
-    _ = rest.play(move)
-    has_forgotten =
-      has_forgotten or world.shop.charges.any(known => not rest.shop.charges.has(known))
-    if not has_forgotten { expect rest.gateway.charges == world.gateway.charges }
-  }
-
-  expect rest.bank.times_charged() == 0
-    or (has_forgotten and world.shop.behavior.on_news == :last_wins)
-  expect rest.gateway.charges.all(
-    charge => charge.status != :paid or world.shop.request(charge.origin) is none
-  )
-}
-
-test "old news can undo a decline, and then a retry is charged" (on_news: OnNews) {
-  script: List<Move> = [
-    :pay,
-    deliver(:request, a1),
-    :decline(a1),
-    deliver(:bank_answer, a1),
-    lose(:reply, a1),
-    deliver(:final_notice, a1),
-  ]
-  run = Run(Behavior { on_news }, 49.00, script)
-  expect run.at(6).shop.belief() == :declined
-  expect_no_false_failure(run.at(6))
-  expect run.end().gateway.charges.map(charge => (charge.origin.attempt, charge.status))
-    == if on_news == :last_wins {
-      [(1, Status.declined), (2, Status.paid)]
-    } else {
-      [(1, Status.declined)]
-    }
-}
-
-test "an order that looks failed isn't charged" (behavior: Behavior, picks: [u8; 30]) {
-  for step in run_from(behavior, picks).steps { expect_no_false_failure(step.after) }
-}
-
-fn explore(world: World, depth: Int) {
-  expect_no_false_failure(world)
-  if depth == 0 { return }
-  for move in offered(world) {
-    var next = copy world
-    expect next.play(move) is not none
-    explore(next, depth - 1)
-  }
-}
-
-test "nor is it in any four moves after a retry has been declined" (keys: Keys, on_news: OnNews) {
-  opening: List<Move> = [:pay, :shop_timeout(a1), deliver(:request, a2), :decline(a2)]
-  explore(world_after(Behavior { keys, on_news }, opening), 4)
+test "a skipped refund by hand isn't made up for when the shop hears of the payment later" {
+  script: List<Move> = [:pay, :pay, :refund_by_hand(b1)]
+  run = Run(Behavior {}, 49.00, script)
+  expect run.dropped == 1 and asked(run).is_empty()
+  expect after(run.end(), :refund_by_hand(b1)) is not none
 }

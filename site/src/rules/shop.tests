@@ -82,7 +82,7 @@ test "a retry is for the amount that timed out, though the cart has changed sinc
   expect shop.total == 64.00
 }
 
-test "so is the one that follows a lookup, whenever the cart changed" {
+test "the request that follows a lookup is for its click's amount, whenever the cart changed" {
   var shop = after_click(Behavior { on_timeout: :ask })
   is_change_early = each(true, false)
   if is_change_early { _ = shop.take_click(64.00) }
@@ -124,7 +124,7 @@ fn refunded_of(lower: Amount, higher: Amount) -> Size {
   in_order.refunds[0].number
 }
 
-test "it keeps the payment for the total, or else the lower number, whichever it hears of first" {
+test "a shop keeps the payment for the total, or else the lower number, in any order of news" {
   expect refunded_of(49.00, 64.00) == 1 and refunded_of(64.00, 49.00) == 0
   expect refunded_of(49.00, 49.00) == 1 and refunded_of(20.00, 64.00) == 1
 }

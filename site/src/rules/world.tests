@@ -1,3 +1,6 @@
+import ./behavior { Keys, OnNews }
+import ./run { Run }
+import ../fixtures/generated { offered, run_from }
 import ../fixtures/scripts { a1, a2, b1, deliver, lose, world_after }
 
 fn play_all(edit world: World, moves: [Move]) {
@@ -66,4 +69,65 @@ test "a refusal gets to the shop, and the bank never hears of the request" {
   finish(edit world)
   expect world.shop.requests.map(request => request.progress) == [:answered, :refused]
   expect world.bank.ledger == [Entry { number: 0, amount: 49.00, is_paid: true }]
+}
+
+// The harm in calling an order failed is that its customer has paid, or is still about to. Only a
+// shop that lets old news overwrite the decline can go on to charge, and only by a new request.
+fn expect_no_false_failure(world: World) {
+  if world.shop.belief() is not (:declined | :unpaid) { return }
+  var rest = copy world, has_forgotten = false
+  while rest.next_by_itself() is some(move) {
+    _ = rest.play(move)
+    has_forgotten =
+      has_forgotten or world.shop.charges.any(known => not rest.shop.charges.has(known))
+    if not has_forgotten { expect rest.gateway.charges == world.gateway.charges }
+  }
+
+  expect rest.bank.times_charged() == 0
+    or (has_forgotten and world.shop.behavior.on_news == :last_wins)
+  expect rest.gateway.charges.all(
+    charge => charge.status != :paid or world.shop.request(charge.origin) is none
+  )
+}
+
+test "old news can undo a decline, and then a retry is charged" (on_news: OnNews) {
+  script: List<Move> = [
+    :pay,
+    deliver(:request, a1),
+    :decline(a1),
+    deliver(:bank_answer, a1),
+    lose(:reply, a1),
+    deliver(:final_notice, a1),
+  ]
+  run = Run(Behavior { on_news }, 49.00, script)
+  expect run.at(6).shop.belief() == :declined
+  expect_no_false_failure(run.at(6))
+  expect run.end().gateway.charges.map(charge => (charge.origin.attempt, charge.status))
+    == if on_news == :last_wins {
+      [(1, Status.declined), (2, Status.paid)]
+    } else {
+      [(1, Status.declined)]
+    }
+}
+
+test "an order that looks failed isn't charged" (behavior: Behavior, picks: [u8; 30]) {
+  for step in run_from(behavior, picks).steps { expect_no_false_failure(step.after) }
+}
+
+fn explore(world: World, depth: Int) {
+  expect_no_false_failure(world)
+  if depth == 0 { return }
+  for move in offered(world) {
+    var next = copy world
+    expect next.play(move) is not none
+    explore(next, depth - 1)
+  }
+}
+
+test "an order that looks failed isn't charged in any four moves after a declined retry" (
+  keys: Keys,
+  on_news: OnNews,
+) {
+  opening: List<Move> = [:pay, :shop_timeout(a1), deliver(:request, a2), :decline(a2)]
+  explore(world_after(Behavior { keys, on_news }, opening), 4)
 }

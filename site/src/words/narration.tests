@@ -255,7 +255,7 @@ test "a refund is told step by step" {
   ]
 }
 
-test "so are its losses, timeouts and repeats" {
+test "a refund's losses, timeouts and repeats are told step by step" {
   expect sentences(lost_answer().played())[16..22] == [
     "The bank’s answer to the credit for ch_2 is lost on its way to the gateway. Nobody is told.",
     "The shop gets no reply to R1 in time. That doesn’t show that it failed. The shop sends request R2 to refund ch_2.",
