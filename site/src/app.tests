@@ -1,5 +1,6 @@
+// The page as it opens, and the buttons that move through an exchange.
 import test_tabs { css, open_tab, wait }
-import ./fixtures/page { agreement, records, sentence, step, summaries, verdict }
+import ./fixtures/page { agreement, open_case, records, sentence, step, summaries, verdict }
 
 with test_tabs
 
@@ -57,4 +58,16 @@ test "rewinding goes to the step where the records part, and says how they diffe
   expect agreement(tab) == "The records differ for now, while an answer is awaited."
   tab.click("Go to the start")
   expect agreement(tab) == "The records agree."
+}
+
+test "opening a case stops the playing, and is no edit to undo" {
+  tab = open_tab("/")
+  tab.click("Play")
+  open_case(tab, "The silent bank")
+  expect tab.is_visible("Play")
+  tab.click("Rewind to the first disagreement")
+  wait(10s)
+  expect agreement(tab)
+    == "First disagreement. The bank has ch_1 as paid, but the gateway has it as pending."
+  expect tab.is_disabled("Undo")
 }

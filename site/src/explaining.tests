@@ -1,3 +1,4 @@
+// The numbered explanations, under Both outcomes.
 import test_tabs { BrowserTab, css, open_tab }
 import ./fixtures/page { open_case, sentence, step, verdict }
 import ./fixtures/scripts { a1, deliver }

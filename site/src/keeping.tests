@@ -1,5 +1,8 @@
+import codec
 import test_tabs { css, open_tab, role }
-import ./fixtures/page { open_case, rename, title, verdict }
+import ./fixtures/page {
+  last_step, open_case, refund_by_hand_sentence, rename, sentence, step, title, verdict,
+}
 
 with test_tabs
 
@@ -62,7 +65,7 @@ test "a tab that was opened at the bare address keeps its case when another tab 
   expect title(first) == "Order 1042"
 }
 
-test "so does a tab that a damaged link was pasted into" {
+test "a tab that a damaged link was pasted into keeps its case when another tab is edited" {
   first = open_tab("/")
   open_case(first, "The double click")
   first.visit("/#eyJ0aXRsZ")
@@ -119,4 +122,31 @@ test "examples that are opened one after another from the keyboard are each a st
     tab.back()
     expect title(tab) == name
   }
+}
+
+test "a link, the saved case and undo keep the merchant's step" {
+  tab = open_tab("/")
+  tab.click("Merchant refunds ch_2")
+  tab.click("Copy link")
+  linked = open_tab("/#{(tab.copied() else "").cut('#').1 else ""}", browser: "merchant")
+  for other in [linked, open_tab("/")] {
+    expect verdict(other) == "Charged twice, refunded" and last_step(other) == 20
+    other.type("Step", "15")
+    expect sentence(other) == refund_by_hand_sentence
+  }
+
+  tab.click("Undo")
+  expect verdict(tab) == "Charged twice" and last_step(tab) == 14
+  tab.click("Redo")
+  expect step(tab) == "Step 15 of 20" and sentence(tab) == refund_by_hand_sentence
+}
+
+test "a link or a saved case from before there were refunds has a shop that does nothing" {
+  saved = `{"title":"Old","total":49.00,"behavior":{"keys":"per_click","on_timeout":"retry","on_news":"last_wins"},"script":["pay","pay"]}`
+  is_link = each(true, false)
+  if not is_link { open_tab("/").store(:local, "case", saved) }
+  tab = open_tab(if is_link { "/#{codec.base64_url(saved)}" } else { "/" })
+  expect title(tab) == "Old" and step(tab) == "Step 14 of 14" and verdict(tab) == "Charged twice"
+  tab.click("With a change")
+  expect tab.is_checked("Do nothing")
 }

@@ -1,4 +1,6 @@
+// The longest exchanges, the largest totals and the smallest screens.
 import test_tabs { css, open_tab }
+import ./fixtures/cases { lost_new_total }
 import ./fixtures/page { records, step }
 import ./fixtures/scripts { a1, b1, declining, deliver }
 import ./rules/behavior { Behavior }
@@ -65,4 +67,15 @@ test "correcting the shop in a full exchange doesn't undo its last decline" {
   expect not tab.is_visible(css("dialog [role=alert]"))
   tab.click("Save")
   expect not tab.is_visible(css("dialog")) and tab.is_disabled("Undo")
+}
+
+test "the longest verdict and the largest refund fit a phone" {
+  tab = open_tab("/#{link.write(Scenario { ..lost_new_total(), total: 999_999.99 })}")
+  tab.resize(360, 740)
+  for version in ["As it happened", "With a change", "Both outcomes"] {
+    tab.click(version)
+    expect not tab.overflows_horizontally(css("html"))
+  }
+
+  expect not tab.overflows_horizontally(css(".changes"))
 }

@@ -1,10 +1,11 @@
-// Case details warns before it removes a step that was built.
+// Case details, and its warning that saving would remove a step that was built.
 import random
 import test_tabs { BrowserTab, css, open_tab }
 import ./fixtures/generated { resumed_case }
-import ./fixtures/page { open_case, sentence, step, verdict }
+import ./fixtures/page { open_case, records, sentence, step, summaries, title, verdict }
 import ./fixtures/replay_model { expect_a_fair_replay }
 import ./rules/behavior { Behavior, Keys, OnExtra, OnTimeout }
+import ./rules/examples { Example }
 import ./rules/link
 import ./rules/replay { replay }
 
@@ -28,6 +29,58 @@ fn details_of(example: Str, added: [Str] = []) -> BrowserTab {
   tab
 }
 
+test "the details set the title, the total and how the shop behaved" {
+  tab = open_tab("/")
+  tab.click("Case details")
+  tab.type("Title", " Order 1042 ")
+  tab.type("Order total in dollars", "19.99")
+  tab.type("The key that the shop sent", "A new key for every request")
+  tab.click("Save")
+  expect title(tab) == "Order 1042" and summaries(tab)[2] == "$39.98 taken"
+  expect records(tab, "gateway") == ["ch_1 $19.99, key_A1 paid", "ch_2 $19.99, key_A2 paid"]
+}
+
+test "details that are unfinished or canceled change nothing" {
+  tab = open_tab("/")
+  tab.click("Case details")
+  tab.type("Title", "Half done")
+  tab.type("Order total in dollars", "0")
+  tab.click("Save")
+  expect tab.is_visible(css("dialog"))
+  tab.press("escape")
+  expect title(tab) == "The lost reply" and tab.is_disabled("Undo")
+  tab.click("Case details")
+  expect tab.value("Title") == "The lost reply"
+  tab.type("Title", "  ")
+  tab.click("Save")
+  expect title(tab) == "Untitled case"
+}
+
+test "one case's details aren't saved over another that Back has brought up" {
+  tab = open_tab("/")
+  open_case(tab, "The double click")
+  tab.click("Case details")
+  tab.back()
+  if tab.is_visible("Save") { tab.click("Save") }
+  expect title(tab) == "The lost reply"
+  expect records(tab, "gateway") == ["ch_1 $49.00, no key paid", "ch_2 $49.00, no key paid"]
+}
+
+test "a form stays open just as long as the case that it was opened for" {
+  tab = open_tab("/")
+  for name in ["The double click", "The silent bank"] { open_case(tab, name) }
+  tab.back()
+  tab.click(each("Case details", "Customer changes the cart…"))
+  match each(0..4) {
+    0 => tab.back()
+    1 => tab.forward()
+    2 => tab.visit("/#{link.write(Example.slow_request.scenario())}")
+    else => tab.visit("/#damaged")
+  }
+
+  expect tab.is_visible(css("dialog form")) == (title(tab) == "The double click")
+}
+
 test "the warning follows the form, Save still works, and Undo brings the steps back" {
   tab = details_of("The slow request")
   tab.type(on_timeout, "Wait for news")
@@ -42,13 +95,13 @@ test "the warning follows the form, Save still works, and Undo brings the steps 
   expect verdict(tab) == "Charged twice" and step(tab) == "Step 16 of 16"
 }
 
-test "it warns of a loss that can't happen" {
+test "Case details warns of a loss that can't happen" {
   tab = details_of("The lost refund")
   tab.type(on_extra, "Do nothing")
   expect warns(tab)
 }
 
-test "it warns of a merchant's step that can't happen" {
+test "Case details warns of a merchant's step that can't happen" {
   tab = details_of("The lost reply", added: ["Merchant refunds ch_2"])
   tab.type("Title", "Order 1042")
   tab.type("Order total in dollars", "19.99")
@@ -57,7 +110,7 @@ test "it warns of a merchant's step that can't happen" {
   expect warns(tab)
 }
 
-test "it doesn't warn of steps that only played by themselves on the way to an end" {
+test "Case details doesn't warn of steps that only played by themselves on the way to an end" {
   tab = details_of(
     "The lost reply",
     added: if each(false, true) { ["Customer clicks Pay again"] } else { [] },
@@ -66,7 +119,7 @@ test "it doesn't warn of steps that only played by themselves on the way to an e
   expect not warns(tab)
 }
 
-test "for any case and any shop, it warns just when a built step would be left out" {
+test "for any case and shop, Case details warns just when a built step would be left out" {
   set_time_limit(120s)
   var dice = random.new(each(1..=6)), picks: [u8; 12] = [0; 12]
   for edit pick in picks { pick = u8(dice.below(256)) }

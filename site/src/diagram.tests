@@ -1,5 +1,8 @@
+// The diagram, and what the eye hides in it.
 import test_tabs { BrowserTab, css, open_tab, wait }
+import ./fixtures/cases { lost_new_total }
 import ./fixtures/page { step, summaries }
+import ./rules/link
 
 with test_tabs
 
@@ -82,4 +85,13 @@ test "the gateway can't see that its reply was lost, or what it has yet to send"
   for number in [3, 5, 7] {
     expect tab.name_of(css("#diagram li:nth-child({number}) button")) == "Step {number}"
   }
+}
+
+test "the diagram stays still when the bank's column gains its refund" {
+  tab = open_tab("/#{link.write(lost_new_total())}")
+  tab.resize(each(390, 1100), 800)
+  at_the_end = tab.bounding_box(css(".parties")).height
+  tab.type("Step", "17")
+  expect summaries(tab)[2] == "$98.00 taken"
+  expect tab.bounding_box(css(".parties")).height == at_the_end
 }
