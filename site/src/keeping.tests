@@ -1,8 +1,11 @@
+// What a link, a reload, Undo, Back and the bare address bring up.
 import codec
-import test_tabs { css, open_tab, role }
+import random
+import test_tabs { BrowserTab, css, open_tab, role }
 import ./fixtures/page {
-  last_step, open_case, refund_by_hand_sentence, rename, sentence, step, title, verdict,
+  last_step, open_case, records, refund_by_hand_sentence, rename, sentence, step, title, verdict,
 }
+import ./fixtures/tab_model { Deed, walk }
 
 with test_tabs
 
@@ -83,34 +86,6 @@ test "a case that's replaced by an example can be got back, even after a reload"
   expect title(tab) == "Order 1042"
 }
 
-type Deed = rename | open_example | paste_link | paste_damaged_link | edit_elsewhere | reload
-
-test "a tab's address always holds its case, and Back reaches each one that it has left" {
-  deeds = [Deed.all[each(0..Deed.all.size)], Deed.all[each(0..Deed.all.size)]]
-  (tab, other) = (open_tab("/"), open_tab("/"))
-  var shown = "The lost reply", left = List<Text>()
-  for index, deed in deeds {
-    example = Example.all[index + 1]
-    match deed {
-      :rename => rename(tab, "Order {index}")
-      :open_example => open_case(tab, example.title)
-      :paste_link => tab.visit("/#{link.write(example.scenario())}")
-      :paste_damaged_link => tab.visit("/#eyJ0aXRsZ")
-      :edit_elsewhere => rename(other, "Another order {index}")
-      :reload => tab.reload()
-    }
-
-    if deed == :rename { shown = "Order {index}" }
-    if deed is :open_example | :paste_link { left.push(replace(edit shown, example.title)) }
-    expect title(tab) == shown
-    expect link.parse(tab.address().cut('#').1 else "")?.title == shown
-  }
-
-  for earlier in reverse left {
-    while title(tab) != earlier { tab.back() }
-  }
-}
-
 test "examples that are opened one after another from the keyboard are each a step back" {
   tab = open_tab("/")
   for name in ["The double click", "The silent bank"] {
@@ -149,4 +124,64 @@ test "a link or a saved case from before there were refunds has a shop that does
   expect title(tab) == "Old" and step(tab) == "Step 14 of 14" and verdict(tab) == "Charged twice"
   tab.click("With a change")
   expect tab.is_checked("Do nothing")
+}
+
+fn with_ticket_7() -> BrowserTab {
+  tab = open_tab("/")
+  open_case(tab, "A new exchange")
+  tab.click("Lose: Request A1, $49.00, no key")
+  rename(tab, "Ticket 7")
+  tab
+}
+
+test "Undo after Back takes back only an edit, and leaves both cases in the history" {
+  tab = with_ticket_7()
+  open_case(tab, "The silent bank")
+  expect tab.is_disabled("Undo")
+  tab.back()
+  expect title(tab) == "Ticket 7" and tab.is_disabled("Undo") and tab.is_disabled("Redo")
+  for keys in ["control+z", "control+shift+z"] {
+    tab.press(keys)
+    expect title(tab) == "Ticket 7"
+  }
+
+  rename(tab, "Ticket 8")
+  tab.click("Undo")
+  expect title(tab) == "Ticket 7"
+  tab.reload()
+  expect title(tab) == "Ticket 7" and records(tab, "shop")[0] == "A1 $49.00, no key timed out"
+  tab.forward()
+  expect title(tab) == "The silent bank"
+}
+
+test "the bare address opens the case that was last edited, and not one that was only looked at" {
+  with_ticket_7().close()
+  tab = open_tab("/")
+  open_case(tab, "The silent bank")
+  tab.click("Step back")
+  tab.visit("/#{link.write(Example.double_click.scenario())}")
+  tab.reload()
+  expect title(tab) == "The double click" and title(open_tab("/")) == "Ticket 7"
+
+  tab.click("With a change")
+  tab.click("One key for the whole order")
+  later = open_tab("/")
+  later.click("With a change")
+  expect title(later) == "The double click" and later.is_checked("One key for the whole order")
+}
+
+test "after any two deeds, a tab's address holds its case, and Back reaches each that it has left" {
+  set_time_limit(120s)
+  deeds = [Deed.rename, :open_example, :paste_link, :paste_damaged_link, :edit_elsewhere, :reload]
+  walk([(each(deeds), 1), (each(deeds), 2)])
+}
+
+test "whatever is done in a tab, just its edits are undone, redone and remembered" {
+  set_time_limit(120s)
+  var dice = random.new(each(1..=4)), deeds = List<(Deed, Int)>()
+
+  // Undo and Redo are drawn more often, or they'd seldom have anything to act on.
+  pool = Deed.all[..] + [Deed.undo, :undo, :redo]
+  for _ in 0..48 { deeds.push((pool[dice.below(pool.size)], dice.below(1000))) }
+  walk(deeds + [(Deed.reload, 0)])
 }
