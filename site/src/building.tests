@@ -1,6 +1,8 @@
 // Building an exchange, under What happens next?
 import test_tabs { BrowserTab, css, open_tab }
-import ./fixtures/page { agreement, open_case, records, refund_by_hand_sentence, sentence, step, summaries, verdict }
+import ./fixtures/page {
+  agreement, open_case, records, refund_by_hand_sentence, sentence, step, summaries, verdict,
+}
 
 with test_tabs
 

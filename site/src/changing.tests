@@ -1,6 +1,9 @@
 // Changing the shop's behavior, under With a change.
 import test_tabs { BrowserTab, css, open_tab, role }
-import ./fixtures/page { agreement, last_step, open_case, records, refund_by_hand_sentence, sentence, step, summaries, verdict }
+import ./fixtures/page {
+  agreement, last_step, open_case, records, refund_by_hand_sentence, sentence, step, summaries,
+  verdict,
+}
 
 with test_tabs
 

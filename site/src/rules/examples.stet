@@ -24,7 +24,7 @@ fn deliver(kind: Kind, tag: Tag) -> Move { :deliver(Label { kind, tag }) }
 fn lose(kind: Kind, tag: Tag) -> Move { :lose(Label { kind, tag }) }
 
 pub fn Example.scenario(self) -> Scenario {
-  Scenario { title: @title, behavior: behavior_in(self), script: script_of(self) }
+  Scenario { title: @title, behavior: behavior_in(self), script: script_in(self) }
 }
 
 table behavior_in(example: Example) -> Behavior {
@@ -35,7 +35,7 @@ table behavior_in(example: Example) -> Behavior {
   :lost_refund                                    => Behavior { keys: :per_click, on_timeout: :wait, on_news: :keep_result, on_extra: :refund }
 }
 
-fn script_of(example: Example) -> List<Move> {
+fn script_in(example: Example) -> List<Move> {
   to_the_bank: List<Move> = [:pay, deliver(:request, a1), deliver(:debit, a1)]
   to_the_gateway = to_the_bank + [deliver(:bank_answer, a1)]
 

@@ -3,7 +3,10 @@ import ./behavior { Behavior }
 import ./examples { Example }
 import ./replay { replay }
 import ./world { after }
-import ../fixtures/cases { cart_by_hand, late_by_hand, lost_answer, lost_by_hand, lost_new_total, lost_request, overtaken_notice, retry_by_hand, slow_retry, two_by_hand, unheard_payment, with_refunds }
+import ../fixtures/cases {
+  cart_by_hand, late_by_hand, lost_answer, lost_by_hand, lost_new_total, lost_request,
+  overtaken_notice, retry_by_hand, slow_retry, two_by_hand, unheard_payment, with_refunds,
+}
 import ../fixtures/generated { refund_run }
 import ../fixtures/runs { asked }
 import ../fixtures/scripts { a1, a2, b1, c1, deliver, r1, r2 }

@@ -5,7 +5,10 @@ import ./examples { Example }
 import ./messages { Message, Status }
 import ./scenario { Scenario }
 import ../fixtures/cases { cart_by_hand, lost_request, retry_by_hand, with_refunds }
-import ../fixtures/generated { by_hand_case, offered, patient_case, refund_script, refunding, resumed_case, script_from, timed_out_case }
+import ../fixtures/generated {
+  by_hand_case, offered, patient_case, refund_script, refunding, resumed_case, script_from,
+  timed_out_case,
+}
 import ../fixtures/replay_model { expect_a_fair_replay }
 import ../fixtures/runs { asked, ending, has_a_merchant, is_an_end }
 import ../fixtures/scripts { a1, a2, a3, b1, b2, deliver, lose, r1, r2, second_try, with_steps }

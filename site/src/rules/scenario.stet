@@ -44,7 +44,7 @@ pub fn Scenario.correct(edit self, total: Amount, behavior: Behavior) -> Bool {
   claim if result { @total == total and @behavior == behavior } else { identical(self, old self) }
 
   if total == @total and behavior == @behavior { return true }
-  @script = script_of(replay(@played(), behavior, total: total)) else return false
+  @script = built_script(replay(@played(), behavior, total: total)) else return false
   (@total, @behavior) = (total, behavior)
   if @changed == behavior { @changed = none }
   true
@@ -53,7 +53,8 @@ pub fn Scenario.correct(edit self, total: Amount, behavior: Behavior) -> Bool {
 // Whether this correction would be made, and would remove a step that was built.
 pub fn Scenario.would_lose_steps(self, total: Amount, behavior: Behavior) -> Bool {
   run = replay(@played(), behavior, total: total)
-  run.dropped > 0 and script_of(run) is not none
+  run.dropped > 0 and built_script(run) is not none
 }
 
-fn script_of(run: Run) -> Script? { Script.of(built_between(run, 0, run.steps.size)) }
+// The script that plays as this run did, if it's short enough.
+fn built_script(run: Run) -> Script? { Script.of(built_between(run, 0, run.steps.size)) }

@@ -25,8 +25,9 @@ pub data Refund { tag: Tag, number: Size, attempt: Int, progress: Progress }
 // What the shop believes about its order.
 pub type Belief = unpaid | waiting | unknown | pending | paid | declined
 
-// Why the shop sends nothing more for a click or a refund.
-pub type Stop = order_paid | has_result | one_try_declined | one_try_paid | out_of_attempts
+// Why the shop sends nothing more for a click or a refund. A try has a refund if its charge is
+// refunding or refunded.
+pub type Stop = order_paid | has_result | one_try_declined | one_try_has_a_refund | out_of_attempts
 
 pub type Shop {
   pub readonly behavior: Behavior,
@@ -252,7 +253,7 @@ pub fn Shop.reason_to_stop(self, tag: Tag) -> Stop? {
     if not is_open { return some(:has_result) }
     is_declined =
       @charges.any(charge => charge.origin.click == tag.click and charge.status == :declined)
-    return some(if is_declined { :one_try_declined } else { :one_try_paid })
+    return some(if is_declined { :one_try_declined } else { :one_try_has_a_refund })
   }
 
   if tag.attempt >= max_attempts { some(:out_of_attempts) } else { none }
@@ -298,8 +299,10 @@ pub fn Shop.hear_news(edit self, news: Charge) -> List<Message> {
       and @refunds == old @refunds + [Refund { tag, number, attempt: 1, progress: :waiting }]
       and any extra in @charges {
         extra.number == number
-          and is_kept(extra, old @refunds)
-          and any kept in @charges { is_kept(kept, @refunds) and is_better(kept, extra, @total) }
+          and is_payment_to_keep(extra, old @refunds)
+          and any kept in @charges {
+            is_payment_to_keep(kept, @refunds) and is_better(kept, extra, @total)
+          }
       }
   } else {
     result.is_empty() and @refunds == old @refunds
@@ -309,8 +312,10 @@ pub fn Shop.hear_news(edit self, news: Charge) -> List<Message> {
   claim (not result.is_empty())
     == (@behavior.on_extra == :refund
       and @charges.has(news)
-      and is_kept(news, old @refunds)
-      and any other in @charges { other.number != news.number and is_kept(other, old @refunds) })
+      and is_payment_to_keep(news, old @refunds)
+      and any other in @charges {
+        other.number != news.number and is_payment_to_keep(other, old @refunds)
+      })
 
   claim refund_tries_left(@refunds) == refund_tries_left(old @refunds) + 4 * result.size
 
@@ -372,7 +377,7 @@ fn Shop.record(edit self, news: Charge) {
 
   // A shop that keeps final results moves only forward, in whatever order its news arrives.
   claim if @behavior.on_news == :keep_result {
-    every charge in old @charges { is_kept_or_advanced(charge, @charges) }
+    every charge in old @charges { is_same_or_advanced(charge, @charges) }
   }
 
   at = @charges.find_where(charge => charge.number == news.number) else return @charges.push(news)
@@ -464,14 +469,15 @@ spec fn Shop.may_go_on(self, tag: Tag) -> Bool {
 }
 
 // It's paid, and the shop hasn't asked to refund it.
-pub spec fn is_kept(charge: Charge, refunds: [Refund]) -> Bool {
+pub spec fn is_payment_to_keep(charge: Charge, refunds: [Refund]) -> Bool {
   charge.status == :paid and every refund in refunds { refund.number != charge.number }
 }
 
 // It's a payment that the shop hasn't asked to refund, and it has another.
 pub spec fn Shop.can_spare(self, charge: Charge) -> Bool {
-  is_kept(charge, @refunds)
-    and any other in @charges { other.number != charge.number and is_kept(other, @refunds) }
+  is_payment_to_keep(charge, @refunds) and any other in @charges {
+    other.number != charge.number and is_payment_to_keep(other, @refunds)
+  }
 }
 
 // The one to keep is the one for the order's total, or the lower number if both or neither are.
@@ -491,7 +497,7 @@ pub spec fn differ_only_by(news: Charge, before: [Charge], charges: [Charge]) ->
 }
 
 // The record is still there, or has given way to a later one: pending, paid, refunding, refunded.
-pub spec fn is_kept_or_advanced(charge: Charge, charges: [Charge]) -> Bool {
+pub spec fn is_same_or_advanced(charge: Charge, charges: [Charge]) -> Bool {
   any now in charges {
     now == charge or (now.number == charge.number and comes_after(now.status, charge.status))
   }

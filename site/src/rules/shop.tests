@@ -164,5 +164,5 @@ test "a click isn't tried again once a try is being refunded, though old news re
   _ = shop.hear_news(news_of(1, each(Status.refunding, :refunded)))
   _ = shop.hear_news(news_of(0, :pending))
   expect shop.belief() == :pending and shop.time_out(a1).is_empty()
-  expect shop.reason_to_stop(a1) == some(:one_try_paid)
+  expect shop.reason_to_stop(a1) == some(:one_try_has_a_refund)
 }

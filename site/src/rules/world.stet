@@ -6,8 +6,8 @@ import ./messages { Body, Charge, Entry, IdempotencyKey, Message, Status, Tag }
 import ./money { Amount }
 import ./moves { Label, Move, label_of }
 import ./shop {
-  Progress, Refund, Request, Shop, accounts_for, comes_after, differ_only_by, is_kept,
-  is_kept_or_advanced, refund_tries_left, tries_left,
+  Progress, Refund, Request, Shop, accounts_for, comes_after, differ_only_by, is_payment_to_keep,
+  is_same_or_advanced, refund_tries_left, tries_left,
 }
 
 part promises
@@ -59,7 +59,7 @@ pub type World {
   }
   // There's always a payment that the shop hasn't asked to refund.
   claim @shop.refunds.is_empty()
-    or any charge in @gateway.charges { is_kept(charge, @shop.refunds) }
+    or any charge in @gateway.charges { is_payment_to_keep(charge, @shop.refunds) }
   // The rest are what keep the others true from one move to the next.
   claim every message in @in_flight { is_faithful(message, @gateway.charges, @bank) }
   claim every message in @in_flight { has_a_cause(message, @shop, @gateway.charges) }
@@ -237,7 +237,7 @@ pub fn World.play(edit self, move: Move) -> Effect? {
 
   // Nor does a shop that keeps final results go back, whichever message brings it older news.
   claim if @shop.behavior.on_news == :keep_result {
-    every charge in old @shop.charges { is_kept_or_advanced(charge, @shop.charges) }
+    every charge in old @shop.charges { is_same_or_advanced(charge, @shop.charges) }
   }
 
   // Only a click on Pay counts as one or changes the cart, and a click's requests keep its total.
@@ -384,17 +384,18 @@ fn World.deliver(edit self, label: Label, bank_approves: Bool) -> Effect? {
   // If the shop has just asked for a refund, it chose a payment to keep. Otherwise the old one will
   // do.
   prove every charge in @shop.charges {
-    not is_kept(charge, @shop.refunds) or is_kept(@gateway.charges[charge.number], @shop.refunds)
+    not is_payment_to_keep(charge, @shop.refunds)
+      or is_payment_to_keep(@gateway.charges[charge.number], @shop.refunds)
   }
 
   prove @shop.refunds.size == old @shop.refunds.size
-      or (any charge in @shop.charges { is_kept(charge, @shop.refunds) }) by {
+      or (any charge in @shop.charges { is_payment_to_keep(charge, @shop.refunds) }) by {
     cases message.body
   }
 
   prove @shop.refunds.size != old @shop.refunds.size
       or (every i, charge in old @gateway.charges {
-        not is_kept(charge, old @shop.refunds) or @gateway.charges[i] == charge
+        not is_payment_to_keep(charge, old @shop.refunds) or @gateway.charges[i] == charge
       }) by {
     cases message.body
   }

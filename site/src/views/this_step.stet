@@ -17,7 +17,7 @@ pub view ThisStep() {
       }
       <p class="agreement" data-tone={@agreement.tone}>
         if desk.first_disagreement == desk.position { <b>"First disagreement. "</b> }
-        {@agreement.text}
+        {@agreement.sentence}
       </p>
     </div>
   </section>

@@ -2,18 +2,20 @@
 import ../rules/disagreement { Disagreement }
 import ../rules/money { price }
 import ../rules/world { World }
-import ./names { Badge, charge_name }
+import ./names { Tone, charge_name }
 
-pub fn agreement_at(world: World) -> Badge {
+pub data Agreement { sentence: Text, tone: Tone }
+
+pub fn agreement_at(world: World) -> Agreement {
   if disagreement.find(world) is some(found) {
-    return Badge { text: describe(world, found), tone: :bad }
+    return Agreement { sentence: describe(world, found), tone: :bad }
   }
 
   if disagreement.do_records_match(world) {
-    return Badge { text: "The records agree.", tone: :good }
+    return Agreement { sentence: "The records agree.", tone: :good }
   }
 
-  Badge { text: "The records differ for now, while an answer is awaited.", tone: :busy }
+  Agreement { sentence: "The records differ for now, while an answer is awaited.", tone: :busy }
 }
 
 fn describe(world: World, found: Disagreement) -> Text {

@@ -21,7 +21,7 @@ pub fn explain(run: Run) -> Explanation {
       points.push(Point {
         step,
         sentence: line.sentence,
-        disagreement: agreement_at(run.at(step)).text,
+        disagreement: agreement_at(run.at(step)).sentence,
       })
     } else if line.is_routine {
       routine.push(line.sentence)

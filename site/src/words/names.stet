@@ -6,6 +6,7 @@ import ../rules/shop { Belief, Shop }
 // The style sheet gives each tone a color.
 pub type Tone = plain | busy | good | doubt | bad
 
+// A few words in a color, such as "paid".
 pub data Badge { text: Text, tone: Tone }
 
 // "B2" is the second request that came of the second click on Pay, and "R2" the second for a

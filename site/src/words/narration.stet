@@ -80,7 +80,7 @@ fn shop_timeout(tag: Tag, step: Step) -> Line {
     (none, some(:order_paid)) => "It already knows that the order is paid, so it sends nothing."
     (none, some(:has_result)) => "It has heard the result by another message, so it sends nothing."
     (none, some(:one_try_declined)) => "It has heard that one try for this click was declined, so it sends nothing, though it doesn’t know how they all ended."
-    (none, some(:one_try_paid)) => "It has asked to refund one try for this click, so it sends nothing, though it doesn’t know how they all ended."
+    (none, some(:one_try_has_a_refund)) => "It has asked to refund one try for this click, so it sends nothing, though it doesn’t know how they all ended."
     (none, some(:out_of_attempts)) => "It stops trying, but doesn’t count that as a failure."
     (none, none) => "That doesn’t show that it failed, so the shop waits for news."
   }

@@ -171,7 +171,7 @@ test "a loss names where it was going, and a refusal isn't a decline" {
 
 test "a decline that the gateway has missed is told as a decline" {
   run = Run(Behavior {}, 49.00, declining(a1)[..3] + [lose(:bank_answer, a1)])
-  expect agreement_at(run.at(4)).text
+  expect agreement_at(run.at(4)).sentence
     == "The bank has ch_1 as declined, but the gateway has it as pending."
   expect caption(run.steps[2].sent[0]).detail == "ch_1 declined"
 }
@@ -186,7 +186,7 @@ const denials: List<Text> = [
 fn expect_nothing_said_too_soon(run: Run) {
   for index, step in run.steps {
     line = tell(run, index + 1)
-    var words = "{line.sentence} {line.badge.text} {agreement_at(step.after).text}"
+    var words = "{line.sentence} {line.badge.text} {agreement_at(step.after).sentence}"
     for message in step.sent { words.add(" {caption(message).detail}") }
     for denial in denials { words = words.replace(denial, "") }
     expect not words.contains("fail")

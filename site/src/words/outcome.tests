@@ -1,7 +1,13 @@
-import ../fixtures/cases { cart_by_hand, late_by_hand, lost_answer, lost_by_hand, lost_new_total, lost_request, one_of_two_lost, overtaken_notice, retry_by_hand, slow_retry, third_by_hand, third_click, two_by_hand, unheard_payment, with_refunds }
+import ../fixtures/cases {
+  cart_by_hand, late_by_hand, lost_answer, lost_by_hand, lost_new_total, lost_request,
+  one_of_two_lost, overtaken_notice, retry_by_hand, slow_retry, third_by_hand, third_click,
+  two_by_hand, unheard_payment, with_refunds,
+}
 import ../fixtures/generated { script_from }
 import ../fixtures/runs { ending }
-import ../fixtures/scripts { a1, a2, a3, b1, c1, d1, declining, deliver, lose, r1, r2, taking, with_steps }
+import ../fixtures/scripts {
+  a1, a2, a3, b1, c1, d1, declining, deliver, lose, r1, r2, taking, with_steps,
+}
 import ../rules/behavior { Behavior, OnTimeout }
 import ../rules/examples { Example }
 import ../rules/moves { Move }
