@@ -68,7 +68,7 @@ pub fn Bank.given_back(self) -> Dollars {
 }
 
 test "a repeated debit takes nothing more, and a declined one takes nothing" {
-  tag = Tag { click: 1, attempt: 1 }
+  tag = messages.click_tag(1, 1)
   var bank = Bank()
   first = bank.debit(tag, 0, 49.00, true)
   expect bank.debit(tag, 0, 49.00, false) == first
@@ -78,7 +78,7 @@ test "a repeated debit takes nothing more, and a declined one takes nothing" {
 }
 
 test "a repeated credit gives nothing more, and a late debit doesn't take the money again" {
-  (tag, refund) = (Tag { click: 1, attempt: 1 }, messages.refund_tag(1))
+  (tag, refund) = (messages.click_tag(1, 1), messages.refund_tag(1))
   var bank = Bank()
   _ = bank.debit(tag, 0, 49.00, true)
   paid = bank.debit(tag, 1, 15.50, true)

@@ -32,19 +32,26 @@ pub data Behavior {
   on_extra: OnExtra = :nothing,
 }
 
+// A refund request has no key.
 pub fn Keys.key_for(self, tag: Tag) -> IdempotencyKey? {
+  click = try tag.click()
+
   match self {
     :no_key => none
     :per_request => some(:request(tag))
-    :per_click => some(:click(tag.click))
+    :per_click => some(:click(click))
     :per_order => some(:order)
   }
 }
 
 // The gateway only compares keys, so this is all that each choice means.
 pub proof fn which_requests_share_a_key(keys: Keys, a: Tag, b: Tag) {
-  claim (keys.key_for(a) is none) == (keys == :no_key)
-  claim if keys == :per_request { (keys.key_for(a) == keys.key_for(b)) == (a == b) }
-  claim if keys == :per_click { (keys.key_for(a) == keys.key_for(b)) == (a.click == b.click) }
-  claim if keys == :per_order { keys.key_for(a) == keys.key_for(b) }
+  claim (keys.key_for(a) is none) == (keys == :no_key or a.is_refund())
+  claim if keys.key_for(a) is some(first) and keys.key_for(b) is some(second) {
+    (first == second) == match keys {
+      :per_request => a == b
+      :per_click => a.click() == b.click()
+      :per_order | :no_key => true
+    }
+  }
 }

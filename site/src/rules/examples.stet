@@ -1,6 +1,6 @@
 // Ready-made cases. Each script stops once the damage is done, and the run plays out the rest.
 import ./behavior { Behavior }
-import ./messages { Tag, refund_tag }
+import ./messages { Tag, click_tag, refund_tag }
 import ./moves { Kind, Label, Move }
 import ./scenario { Scenario }
 
@@ -15,9 +15,9 @@ pub table Example | title: Str                   | hint: Str {
   clean           | "A new exchange"             | "Nothing goes wrong until you make it."
 }
 
-const a1 = Tag { click: 1, attempt: 1 }
-const a2 = Tag { click: 1, attempt: 2 }
-const b1 = Tag { click: 2, attempt: 1 }
+const a1 = click_tag(1, 1)
+const a2 = click_tag(1, 2)
+const b1 = click_tag(2, 1)
 
 fn deliver(kind: Kind, tag: Tag) -> Move { :deliver(Label { kind, tag }) }
 

@@ -105,7 +105,7 @@ pub fn Gateway.hear_of_credit(edit self, number: Size) -> List<Message> {
 
 // Tells the shop about the latest charge that came from the same click as its lookup.
 pub fn Gateway.look_up(self, tag: Tag) -> Message {
-  match @charges.last_where(charge => charge.origin.click == tag.click) {
+  match @charges.last_where(charge => charge.origin.click() == tag.click()) {
     some(charge) => Message { tag, body: :reply(charge) }
     none => Message { tag, body: :not_found }
   }

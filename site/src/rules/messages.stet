@@ -1,4 +1,5 @@
 // What the shop, the gateway and the bank can say to each other. It's all that they share.
+import json { Json }
 import ./money { Amount }
 
 pub table Party | title: Str {
@@ -7,14 +8,37 @@ pub table Party | title: Str {
   bank          | "Bank"
 }
 
-// Names one of the shop's requests, by the click on Pay that led to it and by which try it is for
-// that click. Both count from 1. The gateway sends it back, but never uses it to spot a repeat.
-pub data Tag { click: Int, attempt: Int }
+// Names one of the shop's requests. Each click on Pay starts a series of requests, and the refund
+// requests have one of their own. `serial` is a request's place in its series, from 1. The gateway
+// sends a tag back, but never uses it to spot a repeat.
+pub type Tag { series: Int, pub readonly serial: Int }
 
-// No click leads to a refund request, so those are counted together under click 0.
-pub fn refund_tag(count: Int) -> Tag { Tag { click: 0, attempt: count } }
+// This is how links and saved cases have always written a tag.
+pub Tag is Json {
+  series as "click"
+  serial as "attempt"
+}
 
-pub fn Tag.is_refund(self) -> Bool { @click == 0 }
+// A click's series has that click's number, and those count from 1.
+const refund_series = 0
+
+pub fn click_tag(click: Int, serial: Int) -> Tag {
+  require click >= 1
+
+  Tag { series: click, serial }
+}
+
+pub fn refund_tag(serial: Int) -> Tag { Tag { series: refund_series, serial } }
+
+// The next request in the same series.
+pub fn Tag.next(self) -> Tag { Tag { series: @series, serial: @serial + 1 } }
+
+pub fn Tag.is_refund(self) -> Bool { @series == refund_series }
+
+// The click on Pay that led to this request. None led to a refund request.
+pub fn Tag.click(self) -> Int? {
+  if @is_refund() { none } else { @series }
+}
 
 // An idempotency key. Its case says what the shop made it from.
 pub type IdempotencyKey = order | click(Int) | request(Tag)

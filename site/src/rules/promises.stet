@@ -53,7 +53,7 @@ pub proof fn the_merchant_only_asks(world: World, origin: Tag) {
 
   claim if after(world, :refund_by_hand(origin)) is some((_, effect)) {
     effect.sent is [Message { tag, body: :refund_request(number) }]
-      and tag == Tag { click: 0, attempt: world.shop.refunds.size + 1 }
+      and tag == refund_tag(world.shop.refunds.size + 1)
       and world.gateway.charges[number].origin == origin
   }
 }
@@ -71,13 +71,15 @@ pub proof fn a_click_is_paid_for_at_most_once(world: World) {
   require world.shop.behavior.keys == :per_click
 
   claim every a in world.gateway.charges {
-    every b in world.gateway.charges { a.origin.click != b.origin.click or a.number == b.number }
+    every b in world.gateway.charges {
+      a.origin.click() != b.origin.click() or a.number == b.number
+    }
   }
 
   claim world.bank.times_charged() <= world.shop.clicks
 
   charges = world.gateway.charges
-  pigeonhole_in_range(charges, charge => charge.origin.click, 1, world.shop.clicks + 1)
+  pigeonhole_in_range(charges, charge => charge.origin.click() else 0, 1, world.shop.clicks + 1)
   pigeonhole_in_range(world.bank.ledger, entry => entry.number, 0, charges.size)
 }
 
@@ -123,7 +125,7 @@ pub proof fn a_declined_order_stays_declined(world: World, move: Move) {
   // The shop has heard how each click ended, unless they all share a key.
   prove every request in world.shop.requests {
     world.shop.behavior.keys == :per_order
-      or any charge in world.shop.charges { charge.origin.click == request.tag.click }
+      or any charge in world.shop.charges { charge.origin.click() == request.tag.click() }
   }
 
   prove every charge in world.gateway.charges { world.shop.charges.has(charge) }
@@ -217,8 +219,8 @@ pub proof fn a_timeout_is_only_a_timeout(world: World, tag: Tag) {
   (next, _) = after(world, :shop_timeout(tag)) else return
   if tag.is_refund() {
     prove every request in next.shop.requests { request.tag != tag }
-    prove 1 <= tag.attempt <= world.shop.refunds.size
-    prove next.shop.refunds[tag.attempt - 1].progress == :timed_out
+    prove 1 <= tag.serial <= world.shop.refunds.size
+    prove next.shop.refunds[tag.serial - 1].progress == :timed_out
   } else {
     prove every refund in next.shop.refunds { refund.tag != tag }
     prove every request in next.shop.requests {
@@ -255,7 +257,7 @@ proof fn a_request_names_one_charge(world: World) {
     if charge.refund is some(tag) { world.gateway.charge_from(tag) == charge }
   }
 
-  prove every charge in world.gateway.charges { charge.origin.click > 0 }
+  prove every charge in world.gateway.charges { not charge.origin.is_refund() }
 }
 
 // So what the shop's own claims say about its retries is true of the network too.
@@ -301,7 +303,7 @@ pub proof fn every_message_is_acted_on(world: World, move: Move) {
         world.gateway.charges, next.gateway.charges, tag, idempotency_key, amount, effect.sent,
       )
       :lookup => match world.gateway.charges.last_where(
-        charge => charge.origin.click == tag.click
+        charge => charge.origin.click() == tag.click()
       ) {
         some(charge) => effect.sent == [Message { tag, body: :reply(charge) }]
         none => effect.sent == [Message { tag, body: :not_found }]

@@ -1,7 +1,7 @@
 // Works out what a replay takes from the run that really happened: the steps that were built, the
 // clicks that the customer waited to make, and what the bank says of the card.
 import ./behavior { Behavior }
-import ./messages { Charge, Tag }
+import ./messages { Charge, Tag, click_tag }
 import ./money { Amount }
 import ./moves { Move, label_of }
 import ./run { Run, Stretch, Wait }
@@ -73,9 +73,9 @@ fn waits_between(run: Run, from: Int, to: Int) -> List<Wait> {
 // If the bank had nothing but declines for a click, it would have declined any other try for it.
 fn hopeless_tries(charges: [Charge]) -> List<Tag> {
   var tries = List<Tag>()
-  for click in Set.of(charges.map(charge => charge.origin.click)) {
-    if charges.all(charge => charge.origin.click != click or charge.status == :declined) {
-      for attempt in 1..=max_attempts { tries.push(Tag { click, attempt }) }
+  for click in Set.of(charges.filter_map(charge => charge.origin.click())) {
+    if charges.all(charge => charge.origin.click() != click or charge.status == :declined) {
+      for serial in 1..=max_attempts { tries.push(click_tag(click, serial)) }
     }
   }
 

@@ -89,7 +89,7 @@ fn expect_the_same_card(case: Scenario) {
   happened = copy case.played().end().gateway.charges
   for run in with_every_shop(case) {
     for charge in run.end().gateway.charges {
-      of_click = happened.filter(other => other.origin.click == charge.origin.click)
+      of_click = happened.filter(other => other.origin.click() == charge.origin.click())
       is_declined = match of_click.first_where(other => other.origin == charge.origin) {
         some(same) => same.status == :declined
         none => not of_click.is_empty() and of_click.all(other => other.status == :declined)

@@ -1,7 +1,7 @@
 // The shop has one order to be paid for. Each function here sees only the shop's own records and
 // one message, and returns what it sends.
 import ./behavior { Behavior }
-import ./messages { Charge, IdempotencyKey, Message, Status, Tag, refund_tag }
+import ./messages { Charge, IdempotencyKey, Message, Status, Tag, click_tag, refund_tag }
 import ./money { Amount }
 
 // How many requests the shop sends for one click, or one refund, before it leaves the outcome
@@ -43,7 +43,9 @@ pub type Shop {
   }
   claim @clicks >= 0
   claim every request in @requests {
-    1 <= request.tag.click <= @clicks and 1 <= request.tag.attempt <= max_attempts
+    request.tag.click() is some(click)
+      and 1 <= click <= @clicks
+      and 1 <= request.tag.serial <= max_attempts
   }
   claim every request in @requests {
     request.is_lookup or request.idempotency_key == @behavior.keys.key_for(request.tag)
@@ -51,23 +53,23 @@ pub type Shop {
   // A lookup asks about a request to charge.
   claim every lookup in @requests {
     any request in @requests {
-      request.tag.click == lookup.tag.click and not request.is_lookup
+      request.tag.click() == lookup.tag.click() and not request.is_lookup
     }
   }
   // Every try for a click is for the same amount, whatever has happened to the cart since.
   claim every a in @requests {
-    every b in @requests { a.tag.click != b.tag.click or a.amount == b.amount }
+    every b in @requests { a.tag.click() != b.tag.click() or a.amount == b.amount }
   }
   // A click's tries are made one at a time, so no two have the same tag.
   claim every i, earlier in @requests {
     every j, later in @requests {
-      if i < j and earlier.tag.click == later.tag.click {
-        earlier.tag.attempt < later.tag.attempt and earlier.progress != :waiting
+      if i < j and earlier.tag.click() == later.tag.click() {
+        earlier.tag.serial < later.tag.serial and earlier.progress != :waiting
       }
     }
   }
   claim every i, refund in @refunds {
-    refund.tag.click == 0 and refund.tag.attempt == i + 1 and 1 <= refund.attempt <= 4
+    refund.tag.is_refund() and refund.tag.serial == i + 1 and 1 <= refund.attempt <= 4
   }
   // A refund's tries are made one at a time too, and it's never started over.
   claim every i, earlier in @refunds {
@@ -146,7 +148,7 @@ pub fn Shop.copy_of(self, number: Size) -> Charge? {
 
 // The customer clicks Pay, with a cart worth `total`. An order that's known to be paid is closed.
 pub fn Shop.take_click(edit self, total: Amount) -> List<Message> {
-  spec first = Tag { click: old @clicks + 1, attempt: 1 }
+  spec first = click_tag(old @clicks + 1, 1)
   claim if old @belief() == :paid {
     result.is_empty() and @total == old @total
   } else {
@@ -156,7 +158,7 @@ pub fn Shop.take_click(edit self, total: Amount) -> List<Message> {
   @clicks += 1
   if @belief() == :paid { return [] }
   @total = total
-  [@send_charge(Tag { click: @clicks, attempt: 1 }, total)]
+  [@send_charge(click_tag(@clicks, 1), total)]
 }
 
 pub fn Shop.time_out(edit self, tag: Tag) -> List<Message> {
@@ -184,8 +186,8 @@ pub fn Shop.time_out(edit self, tag: Tag) -> List<Message> {
   if @reason_to_stop(tag) is not none { return [] }
 
   match @behavior.on_timeout {
-    :retry => [@send_charge(next_attempt(tag), request.amount)]
-    :ask => [@send_lookup(next_attempt(tag), request.amount)]
+    :retry => [@send_charge(tag.next(), request.amount)]
+    :ask => [@send_lookup(tag.next(), request.amount)]
     :wait => []
   }
 }
@@ -234,12 +236,12 @@ pub fn Shop.reason_to_stop(self, tag: Tag) -> Stop? {
 
   // The shop has a click's result only when messages have told it how every try ended.
   spec has_a_decline =
-    @charges.any(charge => charge.origin.click == tag.click and charge.status == :declined)
+    @charges.any(charge => charge.origin.click() == tag.click() and charge.status == :declined)
   spec has_heard_all = @charges.all(
-    charge => charge.origin.click != tag.click or charge.status != :pending
-  ) and @requests.all(request => request.tag.click != tag.click or not @is_in_doubt(request))
+    charge => charge.origin.click() != tag.click() or charge.status != :pending
+  ) and @requests.all(request => request.tag.click() != tag.click() or not @is_in_doubt(request))
   spec has_a_refund = @charges.any(
-    charge => charge.origin.click == tag.click and charge.status is :refunding | :refunded
+    charge => charge.origin.click() == tag.click() and charge.status is :refunding | :refunded
   )
   claim (result == some(:has_result))
     == (@belief() != :paid and (has_a_decline or has_a_refund) and has_heard_all)
@@ -247,16 +249,17 @@ pub fn Shop.reason_to_stop(self, tag: Tag) -> Stop? {
     == (@belief() != :paid and has_a_decline and not has_heard_all)
 
   if @belief() == :paid { return some(:order_paid) }
-  if @charges.any(charge => charge.origin.click == tag.click and charge.status != :pending) {
-    is_open = @charges.any(charge => charge.origin.click == tag.click and charge.status == :pending)
-      or @requests.any(request => request.tag.click == tag.click and @is_in_doubt(request))
+  if @charges.any(charge => charge.origin.click() == tag.click() and charge.status != :pending) {
+    is_open = @charges.any(
+      charge => charge.origin.click() == tag.click() and charge.status == :pending
+    ) or @requests.any(request => request.tag.click() == tag.click() and @is_in_doubt(request))
     if not is_open { return some(:has_result) }
     is_declined =
-      @charges.any(charge => charge.origin.click == tag.click and charge.status == :declined)
+      @charges.any(charge => charge.origin.click() == tag.click() and charge.status == :declined)
     return some(if is_declined { :one_try_declined } else { :one_try_has_a_refund })
   }
 
-  if tag.attempt >= max_attempts { some(:out_of_attempts) } else { none }
+  if tag.serial >= max_attempts { some(:out_of_attempts) } else { none }
 }
 
 // A reply counts even if it comes after its request has timed out.
@@ -275,7 +278,7 @@ pub fn Shop.hear_not_found(edit self, tag: Tag) -> List<Message> {
   claim if old @request(tag) is some(tried)
       and tried.progress == :waiting
       and old @may_go_on(tag)
-      and @charges.all(charge => charge.origin.click != tag.click) {
+      and @charges.all(charge => charge.origin.click() != tag.click()) {
     result == [request_for(try_after(tag), tried.amount, @behavior)]
   } else {
     result.is_empty()
@@ -284,9 +287,9 @@ pub fn Shop.hear_not_found(edit self, tag: Tag) -> List<Message> {
   lookup = @request(tag) else return []
   was_waiting = lookup.progress == :waiting
   @mark(tag, :not_found)
-  knows_better = @charges.any(charge => charge.origin.click == tag.click)
+  knows_better = @charges.any(charge => charge.origin.click() == tag.click())
   if not was_waiting or knows_better or @reason_to_stop(tag) is not none { return [] }
-  [@send_charge(next_attempt(tag), lookup.amount)]
+  [@send_charge(tag.next(), lookup.amount)]
 }
 
 pub fn Shop.hear_news(edit self, news: Charge) -> List<Message> {
@@ -342,7 +345,7 @@ pub fn Shop.refund_by_hand(edit self, origin: Tag) -> Message? {
   claim (result is not none)
     == any chosen in old @charges { chosen.origin == origin and old @can_spare(chosen) }
   claim if result is some(request) {
-    tag = Tag { click: 0, attempt: old @refunds.size + 1 }
+    tag = refund_tag(old @refunds.size + 1)
     any chosen in @charges {
       chosen.origin == origin
         and old @can_spare(chosen)
@@ -392,7 +395,7 @@ fn Shop.mark(edit self, tag: Tag, progress: Progress) {
   claim tries_left(@requests)
     == tries_left(old @requests)
       - if (old @request(tag))?.progress == some(:waiting) {
-        max_attempts + 1 - tag.attempt
+        max_attempts + 1 - tag.serial
       } else {
         0
       }
@@ -439,7 +442,7 @@ fn Shop.send_charge(edit self, tag: Tag, amount: Amount) -> Message {
 
 fn Shop.send_lookup(edit self, tag: Tag, amount: Amount) -> Message {
   proved require @is_next_try(tag, amount)
-  proved require any request in @requests { request.tag.click == tag.click }
+  proved require any request in @requests { request.tag.click() == tag.click() }
 
   @requests.push(Request {
     tag,
@@ -452,19 +455,21 @@ fn Shop.send_lookup(edit self, tag: Tag, amount: Amount) -> Message {
   Message { tag, body: :lookup }
 }
 
-fn next_attempt(tag: Tag) -> Tag { Tag { click: tag.click, attempt: tag.attempt + 1 } }
-
 // The claims have their own words for what the shop should do, so that a slip can't change both.
 spec fn request_for(tag: Tag, amount: Amount, behavior: Behavior) -> Message {
   Message { tag, body: :charge_request(behavior.keys.key_for(tag), amount) }
 }
 
-spec fn try_after(tag: Tag) -> Tag { Tag { ..tag, attempt: tag.attempt + 1 } }
+spec fn try_after(tag: Tag) -> Tag {
+  claim result.click() == tag.click() and result.serial == tag.serial + 1
+
+  tag.next()
+}
 
 // It has tries left, and has heard neither that the order is paid nor how this click ended.
 spec fn Shop.may_go_on(self, tag: Tag) -> Bool {
-  tag.attempt < 4 and every charge in @charges {
-    charge.status == :pending or (charge.status != :paid and charge.origin.click != tag.click)
+  tag.serial < 4 and every charge in @charges {
+    charge.status == :pending or (charge.status != :paid and charge.origin.click() != tag.click())
   }
 }
 
@@ -513,13 +518,16 @@ pub spec fn comes_after(later: Status, earlier: Status) -> Bool {
 }
 
 spec fn Shop.is_next_try(self, tag: Tag, amount: Amount) -> Bool {
-  1 <= tag.click <= @clicks and 1 <= tag.attempt <= max_attempts and every earlier in @requests {
-    if earlier.tag.click == tag.click {
-      earlier.tag.attempt < tag.attempt
-        and earlier.progress != :waiting
-        and earlier.amount == amount
+  tag.click() is some(click)
+    and 1 <= click <= @clicks
+    and 1 <= tag.serial <= max_attempts
+    and every earlier in @requests {
+      if earlier.tag.click() == tag.click() {
+        earlier.tag.serial < tag.serial
+          and earlier.progress != :waiting
+          and earlier.amount == amount
+      }
     }
-  }
 }
 
 // The requests that are awaited, and the tries that could still follow them.
@@ -527,7 +535,7 @@ pub spec fn tries_left(requests: [Request]) -> Int {
   claim result >= 0
 
   requests.sum(request => if request.progress == :waiting {
-    max(max_attempts + 1 - request.tag.attempt, 0)
+    max(max_attempts + 1 - request.tag.serial, 0)
   } else {
     0
   })

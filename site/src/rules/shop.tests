@@ -24,8 +24,8 @@ expect Keys.all.map(keys_used) == [0, 3, 2, 1]
 test "a shop that runs out of attempts still doesn't call the order failed" (behavior: Behavior) {
   var shop = after_click(behavior)
   expect shop.belief() == :waiting
-  for attempt in 1..=max_attempts + 1 {
-    _ = shop.time_out(Tag { click: 1, attempt })
+  for serial in 1..=max_attempts + 1 {
+    _ = shop.time_out(click_tag(1, serial))
     expect shop.belief() == :unknown
   }
 
@@ -94,13 +94,7 @@ test "the request that follows a lookup is for its click's amount, whenever the 
 const refunder = Behavior { on_extra: :refund }
 
 fn news_of(number: Size, status: Status, amount: Amount = 49.00) -> Charge {
-  Charge {
-    number,
-    origin: Tag { click: 1, attempt: number + 1 },
-    idempotency_key: none,
-    amount,
-    status,
-  }
+  Charge { number, origin: click_tag(1, number + 1), idempotency_key: none, amount, status }
 }
 
 fn asking(tag: Tag, number: Size) -> List<Message> {

@@ -2,7 +2,7 @@
 import ./bank { Bank }
 import ./behavior { Behavior }
 import ./gateway { Gateway, Repeat }
-import ./messages { Body, Charge, Entry, IdempotencyKey, Message, Status, Tag }
+import ./messages { Body, Charge, Entry, IdempotencyKey, Message, Status, Tag, refund_tag }
 import ./money { Amount }
 import ./moves { Label, Move, label_of }
 import ./shop {
@@ -81,7 +81,7 @@ spec fn is_borne_out(charge: Charge, bank: Bank) -> Bool {
 
 // The shop has sent this refund request, for this charge.
 spec fn was_asked(tag: Tag, number: Size, refunds: [Refund]) -> Bool {
-  tag.click == 0 and 1 <= tag.attempt <= refunds.size and refunds[tag.attempt - 1].number == number
+  tag.is_refund() and 1 <= tag.serial <= refunds.size and refunds[tag.serial - 1].number == number
 }
 
 // It's the gateway's record, either as that stands or as it was at an earlier stage.
@@ -144,7 +144,7 @@ spec fn is_faithful(message: Message, charges: [Charge], bank: Bank) -> Bool {
 
 // A refund's messages are named after refund requests, and no others are.
 spec fn has_a_cause(message: Message, shop: Shop, charges: [Charge]) -> Bool {
-  if message.tag.click != 0 {
+  if not message.tag.is_refund() {
     return any request in shop.requests {
       request.tag == message.tag and fits(message.body, request, charges)
     }
@@ -243,7 +243,7 @@ pub fn World.play(edit self, move: Move) -> Effect? {
   // Only a click on Pay counts as one or changes the cart, and a click's requests keep its total.
   claim if move is :pay | :pay_for(_) and result is not none {
     @shop.clicks == old @shop.clicks + 1 and every request in @shop.requests {
-      if request.tag.click == @shop.clicks {
+      if request.tag.click() == @shop.clicks {
         request.amount == if move is :pay_for(total) { total } else { old @shop.total }
       }
     }
@@ -452,14 +452,14 @@ fn World.deliver(edit self, label: Label, bank_approves: Bool) -> Effect? {
   // A request to charge is new, so nothing in flight has its tag.
   prove every answer in sent {
     answer.body is not :charge_request(_, _)
-      or (answer.tag.click != 0
+      or (not answer.tag.is_refund()
         and every request in old @shop.requests { request.tag != answer.tag })
   } by {
     cases message.body
   }
 
   prove every other in @in_flight {
-    other.tag.click == 0 or any request in old @shop.requests { request.tag == other.tag }
+    other.tag.is_refund() or any request in old @shop.requests { request.tag == other.tag }
   }
 
   Effect { taken: message, sent }

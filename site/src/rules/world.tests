@@ -102,7 +102,7 @@ test "old news can undo a decline, and then a retry is charged" (on_news: OnNews
   run = Run(Behavior { on_news }, 49.00, script)
   expect run.at(6).shop.belief() == :declined
   expect_no_false_failure(run.at(6))
-  expect run.end().gateway.charges.map(charge => (charge.origin.attempt, charge.status))
+  expect run.end().gateway.charges.map(charge => (charge.origin.serial, charge.status))
     == if on_news == :last_wins {
       [(1, Status.declined), (2, Status.paid)]
     } else {

@@ -1,7 +1,7 @@
 import ./names { charge_name, tag_name }
 import ../fixtures/generated { run_from, runs_of_each_kind, script_from }
 import ../rules/examples { Example }
-import ../rules/messages { Tag }
+import ../rules/messages { click_tag }
 import ../rules/moves { Label }
 import ../rules/replay { replay }
 import ../rules/run { Stretch }
@@ -75,7 +75,7 @@ fn unlucky_run(behavior: Behavior, picks: [u8]) -> Run {
     picks,
     is_allowed: move => move is not :deliver(Label { kind: :debit, .. }),
   )
-  every_try = List.filled_by(24, index => Tag { click: index / 4 + 1, attempt: index % 4 + 1 })
+  every_try = List.filled_by(24, index => click_tag(index / 4 + 1, index % 4 + 1))
   Run.through(behavior, 49.00, [Stretch { script }], every_try)
 }
 

@@ -12,7 +12,8 @@ pub data Badge { text: Text, tone: Tone }
 // "B2" is the second request that came of the second click on Pay, and "R2" the second for a
 // refund.
 pub fn tag_name(tag: Tag) -> Text {
-  if tag.is_refund() { "R{tag.attempt}" } else { "{click_name(tag.click)}{tag.attempt}" }
+  letter = tag.click().map(click_name) else "R"
+  "{letter}{tag.serial}"
 }
 
 fn click_name(click: Int) -> Text { "{Char(u8('A') + u8(click - 1))}" }
@@ -98,6 +99,6 @@ pub fn doubts_of(shop: Shop) -> Text {
 }
 
 expect listed(["A1", "A2", "B1"]) == "A1, A2 and B1"
-expect tag_name(Tag { click: 2, attempt: 3 }) == "B3"
+expect tag_name(messages.click_tag(2, 3)) == "B3"
 expect tag_name(messages.refund_tag(12)) == "R12"
 expect key_name(some(:click(6))) == "key_F"

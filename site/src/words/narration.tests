@@ -6,7 +6,7 @@ import ../fixtures/runs { plays_as_written }
 import ../fixtures/scripts { a1, a2, b1, b2, c1, declining, deliver, lose, r1, r2, taking }
 import ../rules/behavior { Behavior, Keys }
 import ../rules/examples { Example }
-import ../rules/messages { refund_tag }
+import ../rules/messages { click_tag, refund_tag }
 import ../rules/moves { Move }
 import ../rules/replay { replay }
 
@@ -71,7 +71,7 @@ test "a lookup that overtakes its request is told as that, and a new key is name
 }
 
 test "no timeout is told as a failure" {
-  tags = List.filled_by(4, index => Tag { click: 1, attempt: index + 1 })
+  tags = List.filled_by(4, index => click_tag(1, index + 1))
   script = [Move.pay] + tags.map(tag => Move.shop_timeout(tag))
   expect sentences(Run(Behavior {}, 49.00, script))[4]
     == "The shop gets no reply to A4 in time. It stops trying, but doesn’t count that as a failure."
@@ -217,7 +217,8 @@ test "the gateway is said to have no charge only so far as that's true" (
     asked = run.steps.first_where(other => other.move == deliver(:request, tag))
       else panic("the gateway was asked")
     expect asked.after.gateway.charges.all(
-      charge => sentence.contains("no charge for that click") and charge.origin.click != tag.click
+      charge => sentence.contains("no charge for that click")
+        and charge.origin.click() != tag.click()
     )
   }
 }

@@ -156,7 +156,7 @@ fn reason(end: World) -> Text {
 }
 
 fn why_another(first: Charge, second: Charge) -> Text {
-  source = if first.origin.click == second.origin.click {
+  source = if first.origin.click() == second.origin.click() {
     "one click on Pay"
   } else {
     "separate clicks on Pay"
