@@ -25,15 +25,7 @@ pub fn fates_of(world: World, message: Message) -> List<Move> {
 
 // The moves that don't need a message to arrive. A changed cart needs an amount, so it isn't here.
 pub fn actions(world: World) -> List<Move> {
-  var found = List<Move>()
-  for request in world.shop.requests {
-    if request.progress == :waiting { found.push(:shop_timeout(request.tag)) }
-  }
-
-  for refund in world.shop.refunds {
-    if refund.progress == :waiting { found.push(:shop_timeout(refund.tag)) }
-  }
-
+  var found = world.shop.awaited().map(request => Move.shop_timeout(request.tag))
   for charge in world.gateway.charges {
     tag = charge.latest_request()
     found.push(if charge.status.awaits_bank { :gateway_timeout(tag) } else { :notify_again(tag) })

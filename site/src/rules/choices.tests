@@ -7,8 +7,7 @@ import ../fixtures/generated { offered, runs_of_each_kind }
 // happened, and notifying of a refund by the name of its charge.
 fn possible(world: World) -> List<Move> {
   var moves: List<Move> = [:pay, :pay_for(64.00)]
-  for tag in world.shop.requests.map(request => request.tag)
-      + world.shop.refunds.map(refund => refund.tag) {
+  for tag in world.shop.requests.map(request => request.tag) {
     for kind in Kind.all {
       moves += [:deliver(Label { kind, tag }), :lose(Label { kind, tag })]
     }

@@ -30,22 +30,13 @@ pub proof fn the_next_move_leaves_less_to_do(world: World) {
       prove on_the_way(next.in_flight) == 2
       prove work_left(next) < work_left(world)
     }
-    :shop_timeout(tag) => {
-      if tag.is_refund() {
-        prove refund_tries_left(next.shop.refunds) < refund_tries_left(world.shop.refunds)
-        prove next.shop.requests == world.shop.requests and on_the_way(effect.sent) <= 20
-      } else {
-        prove tries_left(next.shop.requests) < tries_left(world.shop.requests)
-        prove next.shop.refunds == world.shop.refunds and on_the_way(effect.sent) <= 320
-      }
-
+    :shop_timeout(_) => {
       prove awaited(next.shop) + on_the_way(effect.sent) < awaited(world.shop)
       prove work_left(next) < work_left(world)
     }
     else => {
       prove world.shop.requests.is_empty()
       prove world.gateway.charges.is_empty()
-      prove world.shop.refunds.is_empty()
       prove world.in_flight.is_empty()
       prove awaited(next.shop) + on_the_way(next.in_flight) <= 1640
       prove work_left(next) < work_left(world)
@@ -114,9 +105,6 @@ proof fn a_delivery_weighs_more_than_its_answer(
     }
     else => {
       prove next.gateway == world.gateway
-      prove tries_left(next.shop.requests) <= tries_left(world.shop.requests)
-      prove refund_tries_left(next.shop.refunds)
-        <= refund_tries_left(world.shop.refunds) + 4 * effect.sent.size
       prove effect.sent.is_empty()
         or (effect.sent.size == 1 and weight(effect.sent[0]) == 20 and weight(message) == 150)
       prove awaited(next.shop) + on_the_way(effect.sent) < awaited(world.shop) + weight(message)
@@ -148,7 +136,16 @@ pub spec fn left_to_deliver(world: World) -> Int {
 }
 
 spec fn awaited(shop: Shop) -> Int {
-  330 * tries_left(shop.requests) + 30 * refund_tries_left(shop.refunds)
+  shop.requests.sum(request => if request.tag.is_refund() {
+    30 * tries_left(request)
+  } else {
+    330 * tries_left(request)
+  })
+}
+
+// The request itself, if it's awaited, and the tries that could still follow it.
+spec fn tries_left(request: Request) -> Int {
+  if request.progress == :waiting { max(max_attempts + 1 - request.attempt, 0) } else { 0 }
 }
 
 spec fn unsettled(charges: [Charge]) -> Int {

@@ -33,9 +33,11 @@ pub proof fn only_the_merchant_starts_a_refund_for_a_shop_that_does_nothing(
   require world.shop.behavior.on_extra == :nothing
 
   claim if after(world, move) is some((next, _)) {
-    every refund in next.shop.refunds {
-      world.shop.has_asked_to_refund(refund.number)
-        or move == :refund_by_hand(next.gateway.charges[refund.number].origin)
+    every request in next.shop.requests {
+      if request.purpose is :refund(number) {
+        world.shop.has_asked_to_refund(number)
+          or move == :refund_by_hand(next.gateway.charges[number].origin)
+      }
     }
   }
 }
@@ -53,7 +55,8 @@ pub proof fn the_merchant_only_asks(world: World, origin: Tag) {
 
   claim if after(world, :refund_by_hand(origin)) is some((_, effect)) {
     effect.sent is [Message { tag, body: :refund_request(number) }]
-      and tag == refund_tag(world.shop.refunds.size + 1)
+      and tag.is_refund()
+      and tag.serial == refunds_among(world.shop.requests) + 1
       and world.gateway.charges[number].origin == origin
   }
 }
@@ -208,25 +211,6 @@ pub proof fn a_timeout_is_only_a_timeout(world: World, tag: Tag) {
       request.tag != tag or request.progress != :waiting
     }
   }
-
-  claim every refund in world.shop.refunds {
-    match after(world, :shop_timeout(tag)) {
-      some((next, _)) => refund.tag == tag or next.shop.refunds.has(refund)
-      none => refund.tag != tag or refund.progress != :waiting
-    }
-  }
-
-  (next, _) = after(world, :shop_timeout(tag)) else return
-  if tag.is_refund() {
-    prove every request in next.shop.requests { request.tag != tag }
-    prove 1 <= tag.serial <= world.shop.refunds.size
-    prove next.shop.refunds[tag.serial - 1].progress == :timed_out
-  } else {
-    prove every refund in next.shop.refunds { refund.tag != tag }
-    prove every request in next.shop.requests {
-      request.tag != tag or request.progress == :timed_out
-    }
-  }
 }
 
 // The gateway's timeout asks the bank again, about a refund or a charge as its request's name says.
@@ -265,15 +249,11 @@ pub proof fn the_shop_sends_just_the_requests_that_it_records(world: World, move
   require move.actor() == some(:shop)
 
   claim if after(world, move) is some((next, effect)) {
-    (requests, refunds) = (world.shop.requests.size, world.shop.refunds.size)
-    next.shop.requests.size + next.shop.refunds.size == requests + refunds + effect.sent.size
-      and every i, message in effect.sent {
-        if message.body is :refund_request(_) {
-          message.tag == next.shop.refunds[refunds + i].tag
-        } else {
-          message.tag == next.shop.requests[requests + i].tag
-        }
-      }
+    earlier = world.shop.requests.size
+    next.shop.requests.size == earlier + effect.sent.size and every i, message in effect.sent {
+      message.tag == next.shop.requests[earlier + i].tag
+        and (message.body is :refund_request(_)) == message.tag.is_refund()
+    }
   }
 }
 
@@ -386,8 +366,7 @@ spec fn is_charged_once_by_key(
 }
 
 spec fn is_marked(shop: Shop, tag: Tag, progress: Progress) -> Bool {
-  (every request in shop.requests { request.tag != tag or request.progress == progress })
-    and every refund in shop.refunds { refund.tag != tag or refund.progress == progress }
+  every request in shop.requests { request.tag != tag or request.progress == progress }
 }
 
 // The only news that a shop may pass over is older than the result that it's keeping.

@@ -88,8 +88,9 @@ test "the merchant's step sends a request, and the money moves only when the ban
 test "the merchant can choose either payment, and each refund gets the next request" {
   expect asked(cart_by_hand(a1).played()) == [(16, 0)]
   expect asked(cart_by_hand(b1).played()) == [(16, 1)]
-  expect two_by_hand().played().end().shop.refunds.map(refund => (refund.tag, refund.number))
-    == [(r1, 2), (r2, 1)]
+  requests = copy two_by_hand().played().end().shop.requests
+  expect requests[3..].map(request => (request.tag, request.purpose))
+    == [(r1, :refund(2)), (r2, :refund(1))]
 }
 
 test "a shop asks again when the merchant's refund times out, unless it waits for news" {

@@ -62,7 +62,10 @@ fn waits_between(run: Run, from: Int, to: Int) -> List<Wait> {
   for index in from..to {
     shop = run.at(index).shop
     if run.steps[index].move is not (:pay | :pay_for(_)) or shop.clicks == 0 { continue }
-    if shop.requests.any(request => request.progress == :waiting) { continue }
+    if shop.requests.any(request => request.progress == :waiting and not request.tag.is_refund()) {
+      continue
+    }
+
     held = run.steps[index + 1..to].filter_map(later => later.taken.map(label_of))
     found.push(Wait { click: shop.clicks + 1, held })
   }

@@ -3,13 +3,15 @@ part of run
 
 // A shop with "Do nothing" asks to refund only the charges that the merchant has chosen so far.
 pub proof fn a_shop_that_does_nothing_asks_only_for_the_merchant(run: Run, position: Int) {
-  require run.at(0).shop.behavior.on_extra == :nothing and run.at(0).shop.refunds.is_empty()
+  require run.at(0).shop.behavior.on_extra == :nothing and run.at(0).shop.requests.is_empty()
   require 0 <= position <= run.steps.size
 
   claim run.at(position).shop.behavior.on_extra == :nothing
-  claim every refund in run.at(position).shop.refunds {
-    any step in run.steps[..position] {
-      step.move == :refund_by_hand(run.at(position).gateway.charges[refund.number].origin)
+  claim every request in run.at(position).shop.requests {
+    if request.purpose is :refund(number) {
+      any step in run.steps[..position] {
+        step.move == :refund_by_hand(run.at(position).gateway.charges[number].origin)
+      }
     }
   }
 

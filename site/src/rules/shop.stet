@@ -1,26 +1,32 @@
 // The shop has one order to be paid for. Each function here sees only the shop's own records and
 // one message, and returns what it sends.
 import ./behavior { Behavior }
-import ./messages { Charge, IdempotencyKey, Message, Status, Tag, click_tag, refund_tag }
+import ./messages { Body, Charge, IdempotencyKey, Message, Status, Tag, click_tag, refund_tag }
 import ./money { Amount }
 
 // How many requests the shop sends for one click, or one refund, before it leaves the outcome
 // unknown.
 pub const max_attempts = 4
 
+// What a request asks of the gateway. A lookup has the amount of the request that it asks about, in
+// case that has to be sent again.
+pub type Purpose = charge(Amount) | lookup(Amount) | refund(number: Size)
+
 pub type Progress = waiting | timed_out | answered | refused | not_found
 
-// A lookup has the amount of the request that it asks about, in case that has to be sent again.
+// `attempt` counts the tries for one click, or for one charge's refund, from 1.
 pub data Request {
   tag: Tag,
-  is_lookup: Bool,
+  purpose: Purpose,
   idempotency_key: IdempotencyKey?,
-  amount: Amount,
+  attempt: Int,
   progress: Progress,
 }
 
-// A request to refund the charge with this number. `attempt` counts the requests for that charge.
-pub data Refund { tag: Tag, number: Size, attempt: Int, progress: Progress }
+// A refund request has no amount, since it's for all of its charge.
+pub fn Request.amount(self) -> Amount? {
+  if @purpose is :charge(amount) | :lookup(amount) { amount } else { none }
+}
 
 // What the shop believes about its order.
 pub type Belief = unpaid | waiting | unknown | pending | paid | declined
@@ -33,8 +39,8 @@ pub type Shop {
   pub readonly behavior: Behavior,
   pub readonly total: Amount,
   pub readonly clicks: Int,
+  // These are in the order sent.
   pub readonly requests: List<Request>,
-  pub readonly refunds: List<Refund>,
   // These are copies of the gateway's records, as messages gave them.
   pub readonly charges: List<Charge>,
 }
@@ -42,46 +48,41 @@ pub type Shop {
     every j, b in @charges { i == j or a.number != b.number }
   }
   claim @clicks >= 0
-  claim every request in @requests {
-    request.tag.click() is some(click)
-      and 1 <= click <= @clicks
-      and 1 <= request.tag.serial <= max_attempts
+  claim every request in @requests { 1 <= request.attempt <= 4 }
+  claim every request in @requests { is_well_named(request, @clicks, refunds_among(@requests)) }
+  // Each series is numbered in the order sent, so no two requests have the same tag.
+  claim every i, earlier in @requests {
+    every j, later in @requests {
+      if i < j and earlier.tag.click() == later.tag.click() {
+        earlier.tag.serial < later.tag.serial
+      }
+    }
   }
   claim every request in @requests {
-    request.is_lookup or request.idempotency_key == @behavior.keys.key_for(request.tag)
+    request.idempotency_key
+      == if request.purpose is :charge(_) { @behavior.keys.key_for(request.tag) } else { none }
   }
   // A lookup asks about a request to charge.
   claim every lookup in @requests {
-    any request in @requests {
-      request.tag.click() == lookup.tag.click() and not request.is_lookup
+    lookup.purpose is not :lookup(_) or any request in @requests {
+      request.tag.click() == lookup.tag.click() and request.purpose is :charge(_)
     }
   }
   // Every try for a click is for the same amount, whatever has happened to the cart since.
   claim every a in @requests {
-    every b in @requests { a.tag.click() != b.tag.click() or a.amount == b.amount }
+    every b in @requests { a.tag.click() != b.tag.click() or a.amount() == b.amount() }
   }
-  // A click's tries are made one at a time, so no two have the same tag.
+  // The tries for a click, or for a refund, are made one at a time, and are never started over.
   claim every i, earlier in @requests {
     every j, later in @requests {
-      if i < j and earlier.tag.click() == later.tag.click() {
-        earlier.tag.serial < later.tag.serial and earlier.progress != :waiting
-      }
-    }
-  }
-  claim every i, refund in @refunds {
-    refund.tag.is_refund() and refund.tag.serial == i + 1 and 1 <= refund.attempt <= 4
-  }
-  // A refund's tries are made one at a time too, and it's never started over.
-  claim every i, earlier in @refunds {
-    every j, later in @refunds {
-      if i < j and earlier.number == later.number {
+      if i < j and is_try_for(earlier, later.tag, later.purpose) {
         earlier.attempt < later.attempt and earlier.progress != :waiting
       }
     }
   }
 
 pub fn Shop.new(behavior: Behavior, total: Amount) -> Shop {
-  Shop { behavior, total, clicks: 0, requests: [], refunds: [], charges: [] }
+  Shop { behavior, total, clicks: 0, requests: [], charges: [] }
 }
 
 pub fn Shop.belief(self) -> Belief {
@@ -107,7 +108,7 @@ fn Shop.has_heard(self, status: Status) -> Bool { @charges.any(charge => charge.
 
 // Whether a request may have created a charge that the shop hasn't heard of.
 pub fn Shop.is_in_doubt(self, request: Request) -> Bool {
-  not request.is_lookup
+  request.purpose is :charge(_)
     and request.progress is :waiting | :timed_out
     and not @charges.any(charge => accounts_for(charge, request))
 }
@@ -122,20 +123,25 @@ pub fn Shop.request(self, tag: Tag) -> Request? {
   @requests.first_where(request => request.tag == tag)
 }
 
-pub fn Shop.refund(self, tag: Tag) -> Refund? { @refunds.first_where(refund => refund.tag == tag) }
-
 pub fn Shop.is_waiting_for(self, tag: Tag) -> Bool {
   claim every request in @requests {
     request.tag != tag or result == (request.progress == :waiting)
   }
 
-  claim every refund in @refunds { refund.tag != tag or result == (refund.progress == :waiting) }
+  @request(tag)?.progress == some(:waiting)
+}
 
-  @request(tag)?.progress == some(:waiting) or @refund(tag)?.progress == some(:waiting)
+// The requests in the order in which they're listed, and in which they time out by themselves.
+pub fn Shop.refunds_last(self) -> List<Request> {
+  @requests.sorted_by(request => request.tag.is_refund())
+}
+
+pub fn Shop.awaited(self) -> List<Request> {
+  @refunds_last().filter(request => request.progress == :waiting)
 }
 
 pub fn Shop.has_asked_to_refund(self, number: Size) -> Bool {
-  @refunds.any(refund => refund.number == number)
+  @requests.any(request => request.purpose == :refund(number))
 }
 
 pub fn Shop.has_as_refunded(self, number: Size) -> Bool {
@@ -158,80 +164,68 @@ pub fn Shop.take_click(edit self, total: Amount) -> List<Message> {
   @clicks += 1
   if @belief() == :paid { return [] }
   @total = total
-  [@send_charge(click_tag(@clicks, 1), total)]
+  [@send(click_tag(@clicks, 1), :charge(total), 1)]
 }
 
 pub fn Shop.time_out(edit self, tag: Tag) -> List<Message> {
   // A timeout teaches the shop nothing about any charge, and can't make the order count as failed.
   claim @charges == old @charges
   claim if @belief() == :declined { old @belief() == :declined }
-  claim if (old @request(tag))?.progress == some(:waiting) {
-    tries_left(@requests) < tries_left(old @requests)
+  claim every i, request in old @requests {
+    i < @requests.size
+      and @requests[i]
+        == if request.tag == tag and request.progress == :waiting {
+          Request { ..request, progress: :timed_out }
+        } else {
+          request
+        }
   }
 
-  // The next try is for the amount of the one that timed out.
-  claim if old @request(tag) is some(tried) and tried.progress == :waiting and old @may_go_on(tag) {
-    match @behavior.on_timeout {
-      :retry => result == [request_for(try_after(tag), tried.amount, @behavior)]
-      :ask => result == [Message { tag: try_after(tag), body: :lookup }]
-      :wait => result.is_empty()
+  // The next try is for the amount, or the refund, of the one that timed out.
+  claim if old @request(tag) is some(tried)
+      and tried.progress == :waiting
+      and old @may_go_on(tried) {
+    match (@behavior.on_timeout, tried.purpose) {
+      (:wait, _) => result.is_empty()
+      (_, :refund(number)) => result is [request] and request.body == :refund_request(number)
+      (:retry, :charge(amount) | :lookup(amount)) =>
+        result == [request_for(try_after(tag), amount, @behavior)]
+      (:ask, _) => result == [Message { tag: try_after(tag), body: :lookup }]
     }
   } else {
     result.is_empty()
   }
 
-  request = @request(tag) else return []
-  if request.progress != :waiting { return [] }
+  tried = @request(tag) else return []
+  if tried.progress != :waiting { return [] }
   @mark(tag, :timed_out)
-  if @reason_to_stop(tag) is not none { return [] }
-
-  match @behavior.on_timeout {
-    :retry => [@send_charge(tag.next(), request.amount)]
-    :ask => [@send_lookup(tag.next(), request.amount)]
-    :wait => []
+  if @behavior.on_timeout == :wait or @reason_to_stop(tried) is not none { return [] }
+  purpose: Purpose = match tried.purpose {
+    :charge(amount) | :lookup(amount) => if @behavior.on_timeout == :ask {
+      :lookup(amount)
+    } else {
+      :charge(amount)
+    }
+    :refund(number) => :refund(number)
   }
+
+  [@try_again(tried, purpose)]
 }
 
-pub fn Shop.time_out_refund(edit self, tag: Tag) -> List<Message> {
-  claim @charges == old @charges
-  claim every i, refund in old @refunds {
-    i < @refunds.size
-      and @refunds[i]
-        == if refund.tag == tag and refund.progress == :waiting {
-          Refund { ..refund, progress: :timed_out }
-        } else {
-          refund
-        }
+pub fn Shop.reason_to_stop(self, tried: Request) -> Stop? {
+  claim (result is none) == @may_go_on(tried)
+
+  heard: Stop? = match tried.purpose {
+    :refund(number) => if @has_as_refunded(number) { some(:has_result) } else { none }
+    :charge(_) | :lookup(_) => @news_that_ends_click(tried.tag)
   }
 
-  claim if (old @refund(tag))?.progress == some(:waiting) {
-    refund_tries_left(@refunds) < refund_tries_left(old @refunds)
-  }
-
-  claim if old @refund(tag) is some(tried)
-      and tried.progress == :waiting
-      and tried.attempt < 4
-      and @behavior.on_timeout != :wait
-      and @copy_of(tried.number)?.status != some(:refunded) {
-    result is [request] and request.body == :refund_request(tried.number)
-  } else {
-    result.is_empty()
-  }
-
-  refund = @refund(tag) else return []
-  if refund.progress != :waiting { return [] }
-  @mark_refund(tag, :timed_out)
-  if @behavior.on_timeout == :wait or @reason_to_stop_asking(refund) is not none { return [] }
-  [@send_refund(refund.number, refund.attempt + 1)]
+  if heard is none and tried.attempt >= max_attempts { some(:out_of_attempts) } else { heard }
 }
 
-pub fn Shop.reason_to_stop_asking(self, refund: Refund) -> Stop? {
-  if @has_as_refunded(refund.number) { return some(:has_result) }
-  if refund.attempt >= max_attempts { some(:out_of_attempts) } else { none }
-}
-
-pub fn Shop.reason_to_stop(self, tag: Tag) -> Stop? {
-  claim (result is none) == @may_go_on(tag)
+// What the shop has heard, if anything, that ends its tries for the click that this tag is from.
+fn Shop.news_that_ends_click(self, tag: Tag) -> Stop? {
+  claim (result is none) == @is_click_open(tag)
   claim (result == some(:order_paid)) == @charges.any(charge => charge.status == :paid)
 
   // The shop has a click's result only when messages have told it how every try ended.
@@ -259,12 +253,12 @@ pub fn Shop.reason_to_stop(self, tag: Tag) -> Stop? {
     return some(if is_declined { :one_try_declined } else { :one_try_has_a_refund })
   }
 
-  if tag.serial >= max_attempts { some(:out_of_attempts) } else { none }
+  none
 }
 
 // A reply counts even if it comes after its request has timed out.
 pub fn Shop.hear_reply(edit self, tag: Tag, charge: Charge) -> List<Message> {
-  if tag.is_refund() { @mark_refund(tag, :answered) } else { @mark(tag, :answered) }
+  @mark(tag, :answered)
   @hear_news(charge)
 }
 
@@ -274,12 +268,12 @@ pub fn Shop.hear_refusal(edit self, tag: Tag) { @mark(tag, :refused) }
 // so that stays in doubt, but the shop takes this as its cue to send the charge again.
 pub fn Shop.hear_not_found(edit self, tag: Tag) -> List<Message> {
   claim every request in @requests { request.tag != tag or request.progress == :not_found }
-  claim tries_left(@requests) + result.size <= tries_left(old @requests)
   claim if old @request(tag) is some(tried)
+      and tried.amount() is some(amount)
       and tried.progress == :waiting
-      and old @may_go_on(tag)
+      and old @may_go_on(tried)
       and @charges.all(charge => charge.origin.click() != tag.click()) {
-    result == [request_for(try_after(tag), tried.amount, @behavior)]
+    result == [request_for(try_after(tag), amount, @behavior)]
   } else {
     result.is_empty()
   }
@@ -288,8 +282,9 @@ pub fn Shop.hear_not_found(edit self, tag: Tag) -> List<Message> {
   was_waiting = lookup.progress == :waiting
   @mark(tag, :not_found)
   knows_better = @charges.any(charge => charge.origin.click() == tag.click())
-  if not was_waiting or knows_better or @reason_to_stop(tag) is not none { return [] }
-  [@send_charge(tag.next(), lookup.amount)]
+  if not was_waiting or knows_better or @reason_to_stop(lookup) is not none { return [] }
+  amount = lookup.amount() else panic("a refund request isn't a lookup")
+  [@try_again(lookup, :charge(amount))]
 }
 
 pub fn Shop.hear_news(edit self, news: Charge) -> List<Message> {
@@ -299,32 +294,30 @@ pub fn Shop.hear_news(edit self, news: Charge) -> List<Message> {
   // News leads only to a refund that has never been asked for, and leaves a better payment to keep.
   claim if result is [Message { tag, body: :refund_request(number) }] {
     news.status == :paid
-      and @refunds == old @refunds + [Refund { tag, number, attempt: 1, progress: :waiting }]
+      and @requests == old @requests + [first_try_to_refund(tag, number)]
       and any extra in @charges {
         extra.number == number
-          and is_payment_to_keep(extra, old @refunds)
+          and is_payment_to_keep(extra, old @requests)
           and any kept in @charges {
-            is_payment_to_keep(kept, @refunds) and is_better(kept, extra, @total)
+            is_payment_to_keep(kept, @requests) and is_better(kept, extra, @total)
           }
       }
   } else {
-    result.is_empty() and @refunds == old @refunds
+    result.is_empty() and @requests == old @requests
   }
 
   // It asks just when it has recorded the news as a payment to keep, and already has another.
   claim (not result.is_empty())
     == (@behavior.on_extra == :refund
       and @charges.has(news)
-      and is_payment_to_keep(news, old @refunds)
+      and is_payment_to_keep(news, old @requests)
       and any other in @charges {
-        other.number != news.number and is_payment_to_keep(other, old @refunds)
+        other.number != news.number and is_payment_to_keep(other, old @requests)
       })
-
-  claim refund_tries_left(@refunds) == refund_tries_left(old @refunds) + 4 * result.size
 
   @record(news)
   extra = @extra_payment(news) else return []
-  [@send_refund(extra, 1)]
+  [@send(@next_refund_tag(), :refund(extra), 1)]
 }
 
 // If this news has left the shop with two payments to choose from, the number of the one to refund.
@@ -345,20 +338,20 @@ pub fn Shop.refund_by_hand(edit self, origin: Tag) -> Message? {
   claim (result is not none)
     == any chosen in old @charges { chosen.origin == origin and old @can_spare(chosen) }
   claim if result is some(request) {
-    tag = refund_tag(old @refunds.size + 1)
-    any chosen in @charges {
-      chosen.origin == origin
-        and old @can_spare(chosen)
-        and request == Message { tag, body: :refund_request(chosen.number) }
-        and @refunds
-          == old @refunds + [Refund { tag, number: chosen.number, attempt: 1, progress: :waiting }]
-    }
+    request.tag.is_refund()
+      and request.tag.serial == refunds_among(old @requests) + 1
+      and any chosen in @charges {
+        chosen.origin == origin
+          and old @can_spare(chosen)
+          and request.body == :refund_request(chosen.number)
+          and @requests == old @requests + [first_try_to_refund(request.tag, chosen.number)]
+      }
   } else {
     identical(self, old self)
   }
 
   chosen = try @refundable().first_where(charge => charge.origin == origin)
-  @send_refund(chosen.number, 1)
+  @send(@next_refund_tag(), :refund(chosen.number), 1)
 }
 
 // The payments that the merchant can choose from. The last one is never given back, and the shop
@@ -392,67 +385,36 @@ fn Shop.record(edit self, news: Charge) {
 fn Shop.mark(edit self, tag: Tag, progress: Progress) {
   proved require progress != :waiting
   claim every request in @requests { request.tag != tag or request.progress == progress }
-  claim tries_left(@requests)
-    == tries_left(old @requests)
-      - if (old @request(tag))?.progress == some(:waiting) {
-        max_attempts + 1 - tag.serial
-      } else {
-        0
-      }
 
   if @requests.find_where(request => request.tag == tag) is some(at) {
     @requests[at].progress = progress
   }
 }
 
-fn Shop.mark_refund(edit self, tag: Tag, progress: Progress) {
-  proved require progress != :waiting
-  claim every refund in @refunds { refund.tag != tag or refund.progress == progress }
-  claim refund_tries_left(@refunds)
-    == refund_tries_left(old @refunds)
-      - if old @refund(tag) is some(tried) and tried.progress == :waiting {
-        max_attempts + 1 - tried.attempt
-      } else {
-        0
-      }
+fn Shop.try_again(edit self, tried: Request, purpose: Purpose) -> Message {
+  proved require @is_next_try(tried.tag, purpose, tried.attempt + 1)
 
-  if @refunds.find_where(refund => refund.tag == tag) is some(at) {
-    @refunds[at].progress = progress
+  tag = if tried.tag.is_refund() { @next_refund_tag() } else { tried.tag.next() }
+  @send(tag, purpose, tried.attempt + 1)
+}
+
+fn Shop.next_refund_tag(self) -> Tag {
+  refund_tag(@requests.count(request => request.tag.is_refund()) + 1)
+}
+
+fn Shop.send(edit self, tag: Tag, purpose: Purpose, attempt: Int) -> Message {
+  proved require @is_next_try(tag, purpose, attempt)
+  proved require tag.serial == if tag.is_refund() { refunds_among(@requests) + 1 } else { attempt }
+
+  idempotency_key = if purpose is :charge(_) { @behavior.keys.key_for(tag) } else { none }
+  @requests.push(Request { tag, purpose, idempotency_key, attempt, progress: :waiting })
+  body: Body = match purpose {
+    :charge(amount) => :charge_request(idempotency_key, amount)
+    :lookup(_) => :lookup
+    :refund(number) => :refund_request(number)
   }
-}
 
-fn Shop.send_refund(edit self, number: Size, attempt: Int) -> Message {
-  proved require 1 <= attempt <= max_attempts
-  proved require every earlier in @refunds {
-    earlier.number != number or (earlier.attempt < attempt and earlier.progress != :waiting)
-  }
-
-  tag = refund_tag(@refunds.size + 1)
-  @refunds.push(Refund { tag, number, attempt, progress: :waiting })
-  Message { tag, body: :refund_request(number) }
-}
-
-fn Shop.send_charge(edit self, tag: Tag, amount: Amount) -> Message {
-  proved require @is_next_try(tag, amount)
-
-  idempotency_key = @behavior.keys.key_for(tag)
-  @requests.push(Request { tag, is_lookup: false, idempotency_key, amount, progress: :waiting })
-  Message { tag, body: :charge_request(idempotency_key, amount) }
-}
-
-fn Shop.send_lookup(edit self, tag: Tag, amount: Amount) -> Message {
-  proved require @is_next_try(tag, amount)
-  proved require any request in @requests { request.tag.click() == tag.click() }
-
-  @requests.push(Request {
-    tag,
-    is_lookup: true,
-    idempotency_key: none,
-    amount,
-    progress: :waiting,
-  })
-
-  Message { tag, body: :lookup }
+  Message { tag, body }
 }
 
 // The claims have their own words for what the shop should do, so that a slip can't change both.
@@ -466,22 +428,77 @@ spec fn try_after(tag: Tag) -> Tag {
   tag.next()
 }
 
-// It has tries left, and has heard neither that the order is paid nor how this click ended.
-spec fn Shop.may_go_on(self, tag: Tag) -> Bool {
-  tag.serial < 4 and every charge in @charges {
+spec fn first_try_to_refund(tag: Tag, number: Size) -> Request {
+  Request { tag, purpose: :refund(number), idempotency_key: none, attempt: 1, progress: :waiting }
+}
+
+pub spec fn refunds_among(requests: [Request]) -> Int {
+  requests.count(request => request.tag.is_refund())
+}
+
+// A click's tries are named after that click, and refund requests are counted together.
+spec fn is_well_named(request: Request, clicks: Int, refunds: Int) -> Bool {
+  match request.tag.click() {
+    some(click) => request.purpose is not :refund(_)
+      and 1 <= click <= clicks
+      and request.tag.serial == request.attempt
+    none => request.purpose is :refund(_) and 1 <= request.tag.serial <= refunds
+  }
+}
+
+// It's a try for this tag's click, or for the refund of the same charge.
+spec fn is_try_for(request: Request, tag: Tag, purpose: Purpose) -> Bool {
+  if purpose is :refund(_) {
+    request.purpose == purpose
+  } else {
+    request.tag.click() == tag.click()
+  }
+}
+
+// What the shop's claims ask of a try that's about to be sent, in this tag's series.
+spec fn Shop.is_next_try(self, tag: Tag, purpose: Purpose, attempt: Int) -> Bool {
+  is_in_its_series = match tag.click() {
+    some(click) => purpose is not :refund(_) and 1 <= click <= @clicks
+    none => purpose is :refund(_)
+  }
+
+  is_in_its_series
+    and 1 <= attempt <= max_attempts
+    and (purpose is not :lookup(_)
+      or any earlier in @requests { earlier.tag.click() == tag.click() })
+    and every earlier in @requests {
+      if is_try_for(earlier, tag, purpose) {
+        earlier.attempt < attempt
+          and earlier.progress != :waiting
+          and if purpose is :charge(amount) | :lookup(amount) { earlier.amount() == amount }
+      }
+    }
+}
+
+// It has tries left, and hasn't heard how this refund, or this click, ended.
+spec fn Shop.may_go_on(self, tried: Request) -> Bool {
+  tried.attempt < 4 and match tried.purpose {
+    :refund(number) => @copy_of(number)?.status != some(:refunded)
+    :charge(_) | :lookup(_) => @is_click_open(tried.tag)
+  }
+}
+
+// It has heard neither that the order is paid nor how a try for this tag's click ended.
+spec fn Shop.is_click_open(self, tag: Tag) -> Bool {
+  every charge in @charges {
     charge.status == :pending or (charge.status != :paid and charge.origin.click() != tag.click())
   }
 }
 
 // It's paid, and the shop hasn't asked to refund it.
-pub spec fn is_payment_to_keep(charge: Charge, refunds: [Refund]) -> Bool {
-  charge.status == :paid and every refund in refunds { refund.number != charge.number }
+pub spec fn is_payment_to_keep(charge: Charge, requests: [Request]) -> Bool {
+  charge.status == :paid and every request in requests { request.purpose != :refund(charge.number) }
 }
 
 // It's a payment that the shop hasn't asked to refund, and it has another.
 pub spec fn Shop.can_spare(self, charge: Charge) -> Bool {
-  is_payment_to_keep(charge, @refunds) and any other in @charges {
-    other.number != charge.number and is_payment_to_keep(other, @refunds)
+  is_payment_to_keep(charge, @requests) and any other in @charges {
+    other.number != charge.number and is_payment_to_keep(other, @requests)
   }
 }
 
@@ -515,38 +532,4 @@ pub spec fn comes_after(later: Status, earlier: Status) -> Bool {
     :refunding => later == :refunded
     :refunded => false
   }
-}
-
-spec fn Shop.is_next_try(self, tag: Tag, amount: Amount) -> Bool {
-  tag.click() is some(click)
-    and 1 <= click <= @clicks
-    and 1 <= tag.serial <= max_attempts
-    and every earlier in @requests {
-      if earlier.tag.click() == tag.click() {
-        earlier.tag.serial < tag.serial
-          and earlier.progress != :waiting
-          and earlier.amount == amount
-      }
-    }
-}
-
-// The requests that are awaited, and the tries that could still follow them.
-pub spec fn tries_left(requests: [Request]) -> Int {
-  claim result >= 0
-
-  requests.sum(request => if request.progress == :waiting {
-    max(max_attempts + 1 - request.tag.serial, 0)
-  } else {
-    0
-  })
-}
-
-pub spec fn refund_tries_left(refunds: [Refund]) -> Int {
-  claim result >= 0
-
-  refunds.sum(refund => if refund.progress == :waiting {
-    max(max_attempts + 1 - refund.attempt, 0)
-  } else {
-    0
-  })
 }

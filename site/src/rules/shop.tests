@@ -1,5 +1,6 @@
 import ./behavior { Keys, OnNews, OnTimeout }
-import ../fixtures/scripts { a1, a2, a3, r1, r2 }
+import ../fixtures/runs { refunds_asked_by }
+import ../fixtures/scripts { a1, a2, a3, b1, r1, r2 }
 
 fn after_click(behavior: Behavior) -> Shop {
   var shop = Shop(behavior, 49.00)
@@ -114,8 +115,8 @@ fn refunded_of(lower: Amount, higher: Amount) -> Size {
   var in_order = after_click(refunder), reversed = after_click(refunder)
   for charge in news { _ = in_order.hear_news(charge) }
   for charge in reverse news { _ = reversed.hear_news(charge) }
-  expect in_order.refunds.size == 1 and in_order.refunds == reversed.refunds
-  in_order.refunds[0].number
+  expect refunds_asked_by(in_order).size == 1 and in_order.requests == reversed.requests
+  refunds_asked_by(in_order)[0]
 }
 
 test "a shop keeps the payment for the total, or else the lower number, in any order of news" {
@@ -128,18 +129,18 @@ test "a refund is asked for at most four times, and each charge has its own coun
 ) {
   var shop = after_asking(Behavior { on_timeout })
   expect shop.hear_news(news_of(2, :paid)) == asking(r2, 2)
-  for count in 1..=9 { _ = shop.time_out_refund(refund_tag(count)) }
-  expect shop.refunds.map(refund => refund.number)
+  for count in 1..=9 { _ = shop.time_out(refund_tag(count)) }
+  expect refunds_asked_by(shop)
     == if on_timeout == :wait { [1, 2] } else { [1, 2, 1, 2, 1, 2, 1, 2] }
-  expect shop.refunds.all(refund => refund.progress == :timed_out) and shop.belief() == :paid
+  expect shop.requests[1..].all(refund => refund.progress == :timed_out) and shop.belief() == :paid
 }
 
 test "a shop asks again for a refund that's under way, but not for one that it has as made" {
   var shop = after_asking(Behavior { on_timeout: each(OnTimeout.retry, :ask) })
   _ = shop.hear_news(news_of(1, :refunding))
-  expect shop.time_out_refund(r1) == asking(r2, 1)
+  expect shop.time_out(r1) == asking(r2, 1)
   _ = shop.hear_news(news_of(1, :refunded))
-  expect shop.time_out_refund(r2).is_empty()
+  expect shop.time_out(r2).is_empty()
 }
 
 test "old news undoes a refund only where the last one wins, and never asks for it again" (
@@ -158,5 +159,16 @@ test "a click isn't tried again once a try is being refunded, though old news re
   _ = shop.hear_news(news_of(1, each(Status.refunding, :refunded)))
   _ = shop.hear_news(news_of(0, :pending))
   expect shop.belief() == :pending and shop.time_out(a1).is_empty()
-  expect shop.reason_to_stop(a1) == some(:one_try_has_a_refund)
+  expect shop.reason_to_stop(shop.requests[0]) == some(:one_try_has_a_refund)
+}
+
+test "refund requests are listed last and time out last, whenever they were sent" {
+  var shop = after_asking(Behavior {})
+  _ = shop.hear_news(news_of(0, :pending))
+  _ = shop.hear_news(news_of(1, :pending))
+  _ = shop.take_click(49.00)
+  _ = shop.time_out(a1)
+  expect shop.requests.map(request => request.tag) == [a1, r1, b1, a2]
+  expect shop.refunds_last().map(request => request.tag) == [a1, b1, a2, r1]
+  expect shop.awaited().map(request => request.tag) == [b1, a2, r1]
 }

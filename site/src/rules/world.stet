@@ -2,12 +2,12 @@
 import ./bank { Bank }
 import ./behavior { Behavior }
 import ./gateway { Gateway, Repeat }
-import ./messages { Body, Charge, Entry, IdempotencyKey, Message, Status, Tag, refund_tag }
+import ./messages { Body, Charge, Entry, IdempotencyKey, Message, Status, Tag }
 import ./money { Amount }
 import ./moves { Label, Move, label_of }
 import ./shop {
-  Progress, Refund, Request, Shop, accounts_for, comes_after, differ_only_by, is_payment_to_keep,
-  is_same_or_advanced, refund_tries_left, tries_left,
+  Progress, Request, Shop, accounts_for, comes_after, differ_only_by, is_payment_to_keep,
+  is_same_or_advanced, max_attempts, refunds_among,
 }
 
 part promises
@@ -52,14 +52,16 @@ pub type World {
     number < @gateway.charges.size and @gateway.charges[number].refund is not none
   }
   claim every charge in @gateway.charges {
-    if charge.refund is some(tag) { was_asked(tag, charge.number, @shop.refunds) }
+    if charge.refund is some(tag) { was_asked(tag, charge.number, @shop.requests) }
   }
-  claim every refund in @shop.refunds {
-    refund.number < @gateway.charges.size and is_payment(@gateway.charges[refund.number].status)
+  claim every request in @shop.requests {
+    if request.purpose is :refund(number) {
+      number < @gateway.charges.size and is_payment(@gateway.charges[number].status)
+    }
   }
   // There's always a payment that the shop hasn't asked to refund.
-  claim @shop.refunds.is_empty()
-    or any charge in @gateway.charges { is_payment_to_keep(charge, @shop.refunds) }
+  claim (every request in @shop.requests { request.purpose is not :refund(_) })
+    or any charge in @gateway.charges { is_payment_to_keep(charge, @shop.requests) }
   // The rest are what keep the others true from one move to the next.
   claim every message in @in_flight { is_faithful(message, @gateway.charges, @bank) }
   claim every message in @in_flight { has_a_cause(message, @shop, @gateway.charges) }
@@ -80,8 +82,8 @@ spec fn is_borne_out(charge: Charge, bank: Bank) -> Bool {
 }
 
 // The shop has sent this refund request, for this charge.
-spec fn was_asked(tag: Tag, number: Size, refunds: [Refund]) -> Bool {
-  tag.is_refund() and 1 <= tag.serial <= refunds.size and refunds[tag.serial - 1].number == number
+spec fn was_asked(tag: Tag, number: Size, requests: [Request]) -> Bool {
+  any request in requests { request.tag == tag and request.purpose == :refund(number) }
 }
 
 // It's the gateway's record, either as that stands or as it was at an earlier stage.
@@ -106,14 +108,13 @@ spec fn was_requested(
 ) -> Bool {
   any request in requests {
     request.tag == tag
-      and not request.is_lookup
+      and request.purpose == :charge(amount)
       and request.idempotency_key == idempotency_key
-      and request.amount == amount
   }
 }
 
 spec fn is_rightly_marked(request: Request, known: [Charge], charges: [Charge]) -> Bool {
-  request.is_lookup or match request.progress {
+  request.purpose is not :charge(_) or match request.progress {
     :waiting | :timed_out => true
     :answered => any charge in known { accounts_for(charge, request) }
     :refused => clashes(request, charges)
@@ -124,7 +125,7 @@ spec fn is_rightly_marked(request: Request, known: [Charge], charges: [Charge]) 
 // Its key has been used for another amount.
 spec fn clashes(request: Request, charges: [Charge]) -> Bool {
   request.idempotency_key is not none and any charge in charges {
-    charge.idempotency_key == request.idempotency_key and charge.amount != request.amount
+    charge.idempotency_key == request.idempotency_key and request.amount() != charge.amount
   }
 }
 
@@ -142,34 +143,29 @@ spec fn is_faithful(message: Message, charges: [Charge], bank: Bank) -> Bool {
   }
 }
 
-// A refund's messages are named after refund requests, and no others are.
 spec fn has_a_cause(message: Message, shop: Shop, charges: [Charge]) -> Bool {
-  if not message.tag.is_refund() {
-    return any request in shop.requests {
-      request.tag == message.tag and fits(message.body, request, charges)
-    }
-  }
-
-  match message.body {
-    :refund_request(number) => was_asked(message.tag, number, shop.refunds)
-    :reply(charge) | :notification(charge) => charge.refund is not none
-    :credit(_, _) | :credit_answer(_) => true
-    else => false
+  any request in shop.requests {
+    request.tag == message.tag and fits(message.body, request, charges)
   }
 }
 
-// Whether a message could be this request, or follow from it.
+// Whether a message could be this request, or follow from it. A refund's messages are named after
+// refund requests, and no others are.
 spec fn fits(body: Body, request: Request, charges: [Charge]) -> Bool {
   match body {
-    :charge_request(idempotency_key, amount) => not request.is_lookup
-      and request.idempotency_key == idempotency_key
-      and request.amount == amount
-    :lookup | :not_found => request.is_lookup
-    :reply(charge) => request.is_lookup or accounts_for(charge, request)
+    :charge_request(idempotency_key, amount) =>
+      request.purpose == :charge(amount) and request.idempotency_key == idempotency_key
+    :lookup | :not_found => request.purpose is :lookup(_)
+    :refund_request(number) => request.purpose == :refund(number)
+    :reply(charge) => match request.purpose {
+      :charge(_) => accounts_for(charge, request)
+      :lookup(_) => true
+      :refund(_) => charge.refund is not none
+    }
     :refusal(_) => clashes(request, charges)
-    :notification(charge) => charge.refund is none
-    :debit(_, _) | :bank_answer(_) => true
-    :refund_request(_) | :credit(_, _) | :credit_answer(_) => false
+    :notification(charge) => request.tag.is_refund() == (charge.refund is not none)
+    :debit(_, _) | :bank_answer(_) => not request.tag.is_refund()
+    :credit(_, _) | :credit_answer(_) => request.tag.is_refund()
   }
 }
 
@@ -179,7 +175,7 @@ pub data Effect { taken: Message?, sent: List<Message> }
 pub fn World.new(behavior: Behavior, total: Amount) -> World {
   claim result.shop.behavior == behavior and result.shop.total == total and result.shop.clicks == 0
   claim result.shop.requests.is_empty() and result.gateway.charges.is_empty()
-  claim result.in_flight.is_empty() and result.shop.refunds.is_empty()
+  claim result.in_flight.is_empty()
 
   World { shop: Shop(behavior, total), gateway: Gateway(), bank: Bank(), in_flight: [] }
 }
@@ -244,7 +240,7 @@ pub fn World.play(edit self, move: Move) -> Effect? {
   claim if move is :pay | :pay_for(_) and result is not none {
     @shop.clicks == old @shop.clicks + 1 and every request in @shop.requests {
       if request.tag.click() == @shop.clicks {
-        request.amount == if move is :pay_for(total) { total } else { old @shop.total }
+        request.amount() == if move is :pay_for(total) { total } else { old @shop.total }
       }
     }
   } else {
@@ -307,8 +303,7 @@ pub spec fn World.is_over(self) -> Bool {
   @shop.clicks > 0
     and @in_flight.is_empty()
     and (every charge in @gateway.charges { charge.status is not (:pending | :refunding) })
-    and (every request in @shop.requests { request.progress != :waiting })
-    and every refund in @shop.refunds { refund.progress != :waiting }
+    and every request in @shop.requests { request.progress != :waiting }
 }
 
 // What happens next if nothing more goes wrong. The oldest message arrives, and a party times out
@@ -322,12 +317,8 @@ pub fn World.next_by_itself(self) -> Move? {
     return some(:gateway_timeout(charge.latest_request()))
   }
 
-  if @shop.requests.first_where(request => request.progress == :waiting) is some(request) {
-    return some(:shop_timeout(request.tag))
-  }
-
-  refund = try @shop.refunds.first_where(refund => refund.progress == :waiting)
-  some(:shop_timeout(refund.tag))
+  request = try @shop.awaited().first()
+  some(:shop_timeout(request.tag))
 }
 
 fn World.click(edit self, total: Amount) -> Effect? {
@@ -376,7 +367,7 @@ fn World.deliver(edit self, label: Label, bank_approves: Bool) -> Effect? {
   }
 
   prove every charge in @gateway.charges {
-    if charge.refund is some(refund) { was_asked(refund, charge.number, @shop.refunds) }
+    if charge.refund is some(refund) { was_asked(refund, charge.number, @shop.requests) }
   } by {
     cases message.body
   }
@@ -384,18 +375,18 @@ fn World.deliver(edit self, label: Label, bank_approves: Bool) -> Effect? {
   // If the shop has just asked for a refund, it chose a payment to keep. Otherwise the old one will
   // do.
   prove every charge in @shop.charges {
-    not is_payment_to_keep(charge, @shop.refunds)
-      or is_payment_to_keep(@gateway.charges[charge.number], @shop.refunds)
+    not is_payment_to_keep(charge, @shop.requests)
+      or is_payment_to_keep(@gateway.charges[charge.number], @shop.requests)
   }
 
-  prove @shop.refunds.size == old @shop.refunds.size
-      or (any charge in @shop.charges { is_payment_to_keep(charge, @shop.refunds) }) by {
+  prove refunds_among(@shop.requests) == refunds_among(old @shop.requests)
+      or (any charge in @shop.charges { is_payment_to_keep(charge, @shop.requests) }) by {
     cases message.body
   }
 
-  prove @shop.refunds.size != old @shop.refunds.size
+  prove refunds_among(@shop.requests) != refunds_among(old @shop.requests)
       or (every i, charge in old @gateway.charges {
-        not is_payment_to_keep(charge, old @shop.refunds) or @gateway.charges[i] == charge
+        not is_payment_to_keep(charge, old @shop.requests) or @gateway.charges[i] == charge
       }) by {
     cases message.body
   }
@@ -471,8 +462,7 @@ fn World.time_out_shop(edit self, tag: Tag) -> Effect? {
   }
 
   if not @shop.is_waiting_for(tag) { return none }
-  sent = if tag.is_refund() { @shop.time_out_refund(tag) } else { @shop.time_out(tag) }
-  Effect { taken: none, sent }
+  Effect { taken: none, sent: @shop.time_out(tag) }
 }
 
 fn World.refund_by_hand(edit self, origin: Tag) -> Effect? {

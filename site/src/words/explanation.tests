@@ -33,7 +33,6 @@ fn expect_only_routine_left_out(run: Run) {
     after = run.at(step)
     expect after.bank == before.bank and after.gateway.charges.size == before.gateway.charges.size
     expect after.shop.requests.size == before.shop.requests.size
-    expect after.shop.refunds.size == before.shop.refunds.size
     expect before.shop.charges.all(
       known => known.status == :pending or after.shop.charges.has(known)
     )

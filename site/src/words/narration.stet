@@ -69,12 +69,8 @@ fn request_in_full(request: Message) -> Text {
 
 fn shop_timeout(tag: Tag, step: Step) -> Line {
   shop = step.after.shop
-  stop = match shop.refund(tag) {
-    some(refund) => shop.reason_to_stop_asking(refund)
-    none => shop.reason_to_stop(tag)
-  }
-
-  response = match (step.sent.first(), stop) {
+  tried = shop.request(tag) else panic("the shop times out on a request that it sent")
+  response = match (step.sent.first(), shop.reason_to_stop(tried)) {
     (some(request), _) =>
       "That doesn’t show that it failed. The shop sends {request_in_full(request)}."
     (none, some(:order_paid)) => "It already knows that the order is paid, so it sends nothing."

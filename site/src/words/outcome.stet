@@ -1,7 +1,7 @@
 // How a run ended, and why.
 import ../rules/messages { Charge }
 import ../rules/money { price }
-import ../rules/shop { Shop }
+import ../rules/shop { Request, Shop }
 import ../rules/world { World, the_last_payment_is_never_given_back }
 import ./names { Badge, charge_name, doubts_of, key_name, listed, tag_name }
 
@@ -108,7 +108,13 @@ fn belief(end: World) -> Text {
 
 // What the shop knows of the refunds that it asked for, from its own records.
 fn refunds(shop: Shop) -> List<Text> {
-  asked = shop.refunds.filter(refund => refund.attempt == 1).map(refund => refund.number)
+  asked = shop.requests.filter_map(
+    request => if request is Request { purpose: :refund(number), attempt: 1, .. } {
+      number
+    } else {
+      none
+    }
+  )
   made = asked.filter(number => shop.has_as_refunded(number))
   open = asked.filter(number => not shop.has_as_refunded(number))
   var sentences = List<Text>()
@@ -150,7 +156,7 @@ fn reason(end: World) -> Text {
   }
 
   only = charges.first() else return "No request to charge ever reached the gateway."
-  sent = end.shop.requests.count(request => not request.is_lookup)
+  sent = end.shop.requests.count(request => request.purpose is :charge(_))
   if sent == 1 { return "The shop sent only one request to charge." }
   "The shop sent {sent} requests to charge, and only {tag_name(only.origin)} reached the gateway."
 }

@@ -4,7 +4,7 @@ import ../fixtures/cases {
   two_by_hand, unheard_payment, with_refunds,
 }
 import ../fixtures/generated { script_from }
-import ../fixtures/runs { ending }
+import ../fixtures/runs { ending, refunds_asked_by }
 import ../fixtures/scripts {
   a1, a2, a3, b1, c1, d1, declining, deliver, lose, r1, r2, taking, with_steps,
 }
@@ -239,7 +239,7 @@ test "of several refunds, those that were made are named first" {
 test "refunds are named by their charges' numbers, and not in the order asked" {
   script: List<Move> = [:pay, :pay, :pay_for(64.00)]
   behavior = Behavior { on_timeout: :wait, on_extra: :refund }
-  expect Run(behavior, 49.00, script).end().shop.refunds.map(refund => refund.number) == [1, 0]
+  expect refunds_asked_by(Run(behavior, 49.00, script).end().shop) == [1, 0]
   expect after(behavior, script)[2].ends_with("It knows that ch_1 and ch_2 were refunded.")
   expect after(behavior, script + [lose(:request, r1), lose(:request, r2)])[2]
     .ends_with("It doesn’t know how its refunds of ch_1 and ch_2 ended.")

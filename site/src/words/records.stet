@@ -3,7 +3,7 @@ import ../rules/bank { Bank }
 import ../rules/gateway { Gateway, Repeat }
 import ../rules/messages { Party }
 import ../rules/money { price }
-import ../rules/shop { Progress, Refund, Request, Shop }
+import ../rules/shop { Progress, Request, Shop }
 import ../rules/world { World }
 import ./names { Badge, belief_badge, charge_name, key_name, status_badge, tag_name }
 
@@ -33,29 +33,19 @@ fn shop_column(shop: Shop) -> Column {
 
   Column {
     summary: Badge { ..belief, text: "{price(shop.total)}, {belief.text}" },
-    records: shop.requests.map(request => request_record(request))
-      + shop.refunds.map(refund => refund_record(refund))
-      + charges,
+    records: shop.refunds_last().map(request => request_record(request)) + charges,
   }
 }
 
 fn request_record(request: Request) -> Record {
   Record {
     name: tag_name(request.tag),
-    detail: if request.is_lookup {
-      "lookup"
-    } else {
-      "{price(request.amount)}, {key_name(request.idempotency_key)}"
+    detail: match request.purpose {
+      :charge(amount) => "{price(amount)}, {key_name(request.idempotency_key)}"
+      :lookup(_) => "lookup"
+      :refund(number) => "refund {charge_name(number)}"
     },
     badge: progress_badge(request.progress),
-  }
-}
-
-fn refund_record(refund: Refund) -> Record {
-  Record {
-    name: tag_name(refund.tag),
-    detail: "refund {charge_name(refund.number)}",
-    badge: progress_badge(refund.progress),
   }
 }
 
