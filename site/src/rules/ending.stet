@@ -1,6 +1,61 @@
 // Why every exchange comes to an end. None of this is built into the page.
 part of world
 
+// Everything that's under way has a weight: a message in flight, a charge that awaits the bank, and
+// a try that the shop has left. Each weighs one more than the most that it can lead to, so every
+// step lowers the total, which can't go below 0.
+//
+// To add a message, give it one more than all that its arrival can send or start, and add its
+// weight to whatever can send it.
+
+// A message that leads to nothing, or to what a waiting charge or a try has already paid for.
+const plain_weight = 1
+
+// A debit or a credit gets the bank's answer, and the gateway's timeout sends one again.
+const bank_request_weight = plain_weight + 1
+const gateway_timeout_weight = bank_request_weight + 1
+
+// A refund ends in a reply and a notification, after which the gateway may time out on another
+// charge.
+const refunding_weight = 2 * plain_weight + gateway_timeout_weight + 1
+
+// A refund request starts the refund and sends a credit, and each further try sends another
+// request.
+const refund_request_weight = refunding_weight + bank_request_weight + 1
+const refund_try_weight = refund_request_weight + 1
+
+// News of a payment can make the shop send a refund request, with all of its tries left.
+const payment_news_weight = refund_request_weight + max_attempts * refund_try_weight + 1
+
+// The reply to a lookup can be such news.
+const lookup_weight = payment_news_weight + 1
+
+// A pending charge ends as a refund does, but its reply and its notification can be such news too.
+const pending_weight = 2 * payment_news_weight + gateway_timeout_weight + 1
+
+// A request to charge opens a pending charge, notifies the shop and sends a debit. Each further try
+// for its click sends another, or a lookup.
+const charge_request_weight = pending_weight + plain_weight + bank_request_weight + 1
+const click_try_weight = max(charge_request_weight, lookup_weight) + 1
+
+// The first click sends a request to charge, with all of its tries left.
+const first_click_weight = charge_request_weight + max_attempts * click_try_weight + 1
+
+spec fn weight(message: Message) -> Int {
+  match message.body {
+    :charge_request(_, _) => charge_request_weight
+    :lookup => lookup_weight
+    :reply(charge) | :notification(charge) => if charge.status == :paid {
+      payment_news_weight
+    } else {
+      plain_weight
+    }
+    :refund_request(_) => refund_request_weight
+    :debit(_, _) | :credit(_, _) => bank_request_weight
+    :refusal(_) | :not_found | :bank_answer(_) | :credit_answer(_) => plain_weight
+  }
+}
+
 // Each move that happens by itself leaves less to do.
 pub proof fn the_next_move_leaves_less_to_do(world: World) {
   claim if world.next_by_itself() is some(move) and after(world, move) is some((next, _)) {
@@ -27,10 +82,16 @@ pub proof fn the_next_move_leaves_less_to_do(world: World) {
     }
     :gateway_timeout(_) => {
       prove next.in_flight.size == 1 and will_settle(next.in_flight[0], next.gateway.charges)
-      prove on_the_way(next.in_flight) == 2
+      prove on_the_way(next.in_flight) == bank_request_weight
       prove work_left(next) < work_left(world)
     }
-    :shop_timeout(_) => {
+    :shop_timeout(tag) => {
+      prove tries_left(next.shop.requests, tag.is_refund())
+        < tries_left(world.shop.requests, tag.is_refund())
+      prove tries_left(next.shop.requests, not tag.is_refund())
+        == tries_left(world.shop.requests, not tag.is_refund())
+      prove on_the_way(effect.sent)
+        < if tag.is_refund() { refund_try_weight } else { click_try_weight }
       prove awaited(next.shop) + on_the_way(effect.sent) < awaited(world.shop)
       prove work_left(next) < work_left(world)
     }
@@ -38,7 +99,7 @@ pub proof fn the_next_move_leaves_less_to_do(world: World) {
       prove world.shop.requests.is_empty()
       prove world.gateway.charges.is_empty()
       prove world.in_flight.is_empty()
-      prove awaited(next.shop) + on_the_way(next.in_flight) <= 1640
+      prove awaited(next.shop) + on_the_way(next.in_flight) < first_click_weight
       prove work_left(next) < work_left(world)
     }
   }
@@ -76,10 +137,13 @@ proof fn a_delivery_weighs_more_than_its_answer(
 
   // If a charge was counting on this message, then it's settled, or the next one is on its way.
   claim if will_settle(message, world.gateway.charges) {
-    saved > 3 or (effect.sent.size == 1 and will_settle(effect.sent[0], next.gateway.charges))
+    saved > gateway_timeout_weight
+      or (effect.sent.size == 1 and will_settle(effect.sent[0], next.gateway.charges))
   }
 
-  every_message_is_acted_on(world, move)
+  the_gateway_acts_on_every_message(world, move)
+  the_bank_acts_on_every_message(world, move)
+  the_shop_acts_on_every_message(world, move)
   match message.body {
     :charge_request(_, _) => prove saved > 0
     :lookup => prove saved > 0
@@ -91,8 +155,13 @@ proof fn a_delivery_weighs_more_than_its_answer(
       if will_settle(message, world.gateway.charges) {
         prove unsettled(next.gateway.charges)
           == unsettled(world.gateway.charges)
-            - if message.body is :bank_answer(_) { 310 } else { 10 }
-        prove on_the_way(effect.sent) <= if message.body is :bank_answer(_) { 300 } else { 2 }
+            - if message.body is :bank_answer(_) { pending_weight } else { refunding_weight }
+        prove on_the_way(effect.sent)
+          <= if message.body is :bank_answer(_) {
+            2 * payment_news_weight
+          } else {
+            2 * plain_weight
+          }
       } else {
         prove next.gateway == world.gateway
       }
@@ -105,14 +174,19 @@ proof fn a_delivery_weighs_more_than_its_answer(
     }
     else => {
       prove next.gateway == world.gateway
+      prove tries_left(next.shop.requests, false) <= tries_left(world.shop.requests, false)
+      prove tries_left(next.shop.requests, true)
+        <= tries_left(world.shop.requests, true) + max_attempts * effect.sent.size
       prove effect.sent.is_empty()
-        or (effect.sent.size == 1 and weight(effect.sent[0]) == 20 and weight(message) == 150)
+        or (effect.sent.size == 1
+          and weight(effect.sent[0]) == refund_request_weight
+          and weight(message) == payment_news_weight)
       prove awaited(next.shop) + on_the_way(effect.sent) < awaited(world.shop) + weight(message)
     }
   }
 }
 
-// Each thing weighs more than all that it can lead to.
+// The total weight of all that can still happen by itself.
 pub spec fn work_left(world: World) -> Int {
   claim result >= 0
 
@@ -122,11 +196,11 @@ pub spec fn work_left(world: World) -> Int {
     not will_settle(message, world.gateway.charges)
   }
 
-  (if world.shop.clicks == 0 { 2000 } else { 0 })
+  (if world.shop.clicks == 0 { first_click_weight } else { 0 })
     + awaited(world.shop)
     + on_the_way(world.in_flight)
     + unsettled(world.gateway.charges)
-    + if will_time_out { 3 } else { 0 }
+    + if will_time_out { gateway_timeout_weight } else { 0 }
 }
 
 pub spec fn left_to_deliver(world: World) -> Int {
@@ -136,36 +210,16 @@ pub spec fn left_to_deliver(world: World) -> Int {
 }
 
 spec fn awaited(shop: Shop) -> Int {
-  shop.requests.sum(request => if request.tag.is_refund() {
-    30 * tries_left(request)
-  } else {
-    330 * tries_left(request)
-  })
-}
-
-// The request itself, if it's awaited, and the tries that could still follow it.
-spec fn tries_left(request: Request) -> Int {
-  if request.progress == :waiting { max(max_attempts + 1 - request.attempt, 0) } else { 0 }
+  click_try_weight * tries_left(shop.requests, false)
+    + refund_try_weight * tries_left(shop.requests, true)
 }
 
 spec fn unsettled(charges: [Charge]) -> Int {
-  310 * charges.count(charge => charge.status == :pending)
-    + 10 * charges.count(charge => charge.status == :refunding)
+  pending_weight * charges.count(charge => charge.status == :pending)
+    + refunding_weight * charges.count(charge => charge.status == :refunding)
 }
 
 spec fn on_the_way(messages: [Message]) -> Int { messages.sum(weight) }
-
-spec fn weight(message: Message) -> Int {
-  match message.body {
-    :charge_request(_, _) => 320
-    :lookup => 160
-    // News of a payment can lead to all four tries at a refund.
-    :reply(charge) | :notification(charge) => if charge.status == :paid { 150 } else { 1 }
-    :refund_request(_) => 20
-    :debit(_, _) | :credit(_, _) => 2
-    else => 1
-  }
-}
 
 // Whether it's part of asking the bank about a charge that's still pending, or still refunding.
 spec fn will_settle(message: Message, charges: [Charge]) -> Bool {

@@ -249,12 +249,12 @@ pub proof fn the_shop_sends_just_the_requests_that_it_records(world: World, move
   require move.actor() == some(:shop)
 
   claim if after(world, move) is some((next, effect)) {
-    earlier = world.shop.requests.size
-    next.shop.requests.size == earlier + effect.sent.size and every i, message in effect.sent {
-      message.tag == next.shop.requests[earlier + i].tag
-        and (message.body is :refund_request(_)) == message.tag.is_refund()
-    }
+    has_recorded(effect.sent, world.shop.requests, next.shop.requests)
   }
+
+  (next, effect) = after(world, move) else return
+  message = effect.taken else return
+  prove has_recorded(effect.sent, world.shop.requests, next.shop.requests) by { cases message.body }
 }
 
 pub proof fn notifying_again_sends_the_record_as_it_stands(world: World) {
@@ -269,12 +269,14 @@ pub proof fn notifying_again_sends_the_record_as_it_stands(world: World) {
 // An exchange that isn't over is never stuck.
 pub proof fn the_next_move_can_be_played(world: World) {
   claim if world.next_by_itself() is some(move) { after(world, move) is not none }
+
+  if world.next_by_itself() is some(:shop_timeout(tag)) { prove world.shop.is_waiting_for(tag) }
 }
 
-// Parties that ignored their messages would keep most of the claims above. These say that each one
-// is acted on, and what's sent in answer.
-pub proof fn every_message_is_acted_on(world: World, move: Move) {
-  claim if move.actor() is not none
+// Parties that ignored their messages would keep most of the claims above. These three say that
+// each one is acted on, and what's sent in answer.
+pub proof fn the_gateway_acts_on_every_message(world: World, move: Move) {
+  claim if move.actor() == some(:gateway)
       and after(world, move) is some((next, effect))
       and effect.taken is some(message) {
     tag = message.tag
@@ -287,11 +289,6 @@ pub proof fn every_message_is_acted_on(world: World, move: Move) {
       ) {
         some(charge) => effect.sent == [Message { tag, body: :reply(charge) }]
         none => effect.sent == [Message { tag, body: :not_found }]
-      }
-      :debit(number, amount) => {
-        decision = Entry { number, amount, is_paid: move is :deliver(_) }
-        entry = world.bank.ledger.first_where(known => known.number == number) else decision
-        next.bank.ledger.has(entry) and effect.sent == [Message { tag, body: :bank_answer(entry) }]
       }
       :bank_answer(entry) => {
         charge = next.gateway.charges[entry.number]
@@ -319,8 +316,6 @@ pub proof fn every_message_is_acted_on(world: World, move: Move) {
             and effect.sent == [Message { tag, body: :reply(charge) }]
         }
       }
-      :credit(number, _) => next.bank.refunded.has(number)
-        and effect.sent == [Message { tag, body: :credit_answer(number) }]
       :credit_answer(number) => {
         charge = next.gateway.charges[number]
         charge.status == :refunded
@@ -334,11 +329,41 @@ pub proof fn every_message_is_acted_on(world: World, move: Move) {
             effect.sent.is_empty()
           }
       }
+      else => false
+    }
+  }
+}
+
+pub proof fn the_bank_acts_on_every_message(world: World, move: Move) {
+  claim if move.actor() == some(:bank)
+      and after(world, move) is some((next, effect))
+      and effect.taken is some(message) {
+    tag = message.tag
+    match message.body {
+      :debit(number, amount) => {
+        decision = Entry { number, amount, is_paid: move is :deliver(_) }
+        entry = world.bank.ledger.first_where(known => known.number == number) else decision
+        next.bank.ledger.has(entry) and effect.sent == [Message { tag, body: :bank_answer(entry) }]
+      }
+      :credit(number, _) => next.bank.refunded.has(number)
+        and effect.sent == [Message { tag, body: :credit_answer(number) }]
+      else => false
+    }
+  }
+}
+
+pub proof fn the_shop_acts_on_every_message(world: World, move: Move) {
+  claim if move.actor() == some(:shop)
+      and after(world, move) is some((next, effect))
+      and effect.taken is some(message) {
+    tag = message.tag
+    match message.body {
       :reply(charge) => is_marked(next.shop, tag, :answered) and has_learned(next.shop, charge)
       :notification(charge) => has_learned(next.shop, charge)
       :refusal(_) => is_marked(next.shop, tag, :refused) and next.shop.charges == world.shop.charges
       :not_found =>
         is_marked(next.shop, tag, :not_found) and next.shop.charges == world.shop.charges
+      else => false
     }
   }
 }

@@ -137,6 +137,9 @@ pub fn Shop.refunds_last(self) -> List<Request> {
 }
 
 pub fn Shop.awaited(self) -> List<Request> {
+  claim every request in result { @requests.has(request) and request.progress == :waiting }
+  claim every request in @requests { request.progress != :waiting or result.has(request) }
+
   @refunds_last().filter(request => request.progress == :waiting)
 }
 
@@ -181,16 +184,27 @@ pub fn Shop.time_out(edit self, tag: Tag) -> List<Message> {
         }
   }
 
+  claim if (old @request(tag))?.progress == some(:waiting) {
+    tries_left(@requests, tag.is_refund()) < tries_left(old @requests, tag.is_refund())
+      and tries_left(@requests, not tag.is_refund())
+        == tries_left(old @requests, not tag.is_refund())
+  }
+
+  claim has_recorded(result, old @requests, @requests)
+
   // The next try is for the amount, or the refund, of the one that timed out.
   claim if old @request(tag) is some(tried)
       and tried.progress == :waiting
-      and old @may_go_on(tried) {
-    match (@behavior.on_timeout, tried.purpose) {
-      (:wait, _) => result.is_empty()
-      (_, :refund(number)) => result is [request] and request.body == :refund_request(number)
-      (:retry, :charge(amount) | :lookup(amount)) =>
-        result == [request_for(try_after(tag), amount, @behavior)]
-      (:ask, _) => result == [Message { tag: try_after(tag), body: :lookup }]
+      and old @may_go_on(tried)
+      and @behavior.on_timeout != :wait {
+    result is [next] and match tried.purpose {
+      :refund(number) => next.body == :refund_request(number)
+      :charge(amount) | :lookup(amount) => follows(next.tag, tag)
+        and if @behavior.on_timeout == :retry {
+          next == request_for(next.tag, amount, @behavior)
+        } else {
+          next.body == :lookup
+        }
     }
   } else {
     result.is_empty()
@@ -258,6 +272,9 @@ fn Shop.news_that_ends_click(self, tag: Tag) -> Stop? {
 
 // A reply counts even if it comes after its request has timed out.
 pub fn Shop.hear_reply(edit self, tag: Tag, charge: Charge) -> List<Message> {
+  claim tries_left(@requests, false) <= tries_left(old @requests, false)
+  claim tries_left(@requests, true) <= tries_left(old @requests, true) + 4 * result.size
+
   @mark(tag, :answered)
   @hear_news(charge)
 }
@@ -267,13 +284,17 @@ pub fn Shop.hear_refusal(edit self, tag: Tag) { @mark(tag, :refused) }
 // The gateway had no charge when the lookup reached it. The first request may still be on its way,
 // so that stays in doubt, but the shop takes this as its cue to send the charge again.
 pub fn Shop.hear_not_found(edit self, tag: Tag) -> List<Message> {
+  proved require every request in @requests { request.tag != tag or request.purpose is :lookup(_) }
   claim every request in @requests { request.tag != tag or request.progress == :not_found }
+  claim has_recorded(result, old @requests, @requests)
+  claim tries_left(@requests, false) + result.size <= tries_left(old @requests, false)
+  claim tries_left(@requests, true) == tries_left(old @requests, true)
   claim if old @request(tag) is some(tried)
       and tried.amount() is some(amount)
       and tried.progress == :waiting
       and old @may_go_on(tried)
       and @charges.all(charge => charge.origin.click() != tag.click()) {
-    result == [request_for(try_after(tag), amount, @behavior)]
+    result is [next] and follows(next.tag, tag) and next == request_for(next.tag, amount, @behavior)
   } else {
     result.is_empty()
   }
@@ -283,7 +304,7 @@ pub fn Shop.hear_not_found(edit self, tag: Tag) -> List<Message> {
   @mark(tag, :not_found)
   knows_better = @charges.any(charge => charge.origin.click() == tag.click())
   if not was_waiting or knows_better or @reason_to_stop(lookup) is not none { return [] }
-  amount = lookup.amount() else panic("a refund request isn't a lookup")
+  amount = lookup.amount() else panic("a lookup has an amount")
   [@try_again(lookup, :charge(amount))]
 }
 
@@ -314,6 +335,10 @@ pub fn Shop.hear_news(edit self, news: Charge) -> List<Message> {
       and any other in @charges {
         other.number != news.number and is_payment_to_keep(other, old @requests)
       })
+
+  claim has_recorded(result, old @requests, @requests)
+  claim tries_left(@requests, true) == tries_left(old @requests, true) + 4 * result.size
+  claim tries_left(@requests, false) == tries_left(old @requests, false)
 
   @record(news)
   extra = @extra_payment(news) else return []
@@ -385,6 +410,15 @@ fn Shop.record(edit self, news: Charge) {
 fn Shop.mark(edit self, tag: Tag, progress: Progress) {
   proved require progress != :waiting
   claim every request in @requests { request.tag != tag or request.progress == progress }
+  claim @requests.size == old @requests.size and every i, request in old @requests {
+    @requests[i] == if request.tag == tag { Request { ..request, progress } } else { request }
+  }
+
+  claim every for_refunds: Bool {
+    tries_left(@requests, for_refunds)
+      == tries_left(old @requests, for_refunds)
+        - if old @request(tag) is some(tried) { tries_left([tried], for_refunds) } else { 0 }
+  }
 
   if @requests.find_where(request => request.tag == tag) is some(at) {
     @requests[at].progress = progress
@@ -393,6 +427,7 @@ fn Shop.mark(edit self, tag: Tag, progress: Progress) {
 
 fn Shop.try_again(edit self, tried: Request, purpose: Purpose) -> Message {
   proved require @is_next_try(tried.tag, purpose, tried.attempt + 1)
+  proved require tried.tag.is_refund() or tried.tag.serial == tried.attempt
 
   tag = if tried.tag.is_refund() { @next_refund_tag() } else { tried.tag.next() }
   @send(tag, purpose, tried.attempt + 1)
@@ -422,10 +457,17 @@ spec fn request_for(tag: Tag, amount: Amount, behavior: Behavior) -> Message {
   Message { tag, body: :charge_request(behavior.keys.key_for(tag), amount) }
 }
 
-spec fn try_after(tag: Tag) -> Tag {
-  claim result.click() == tag.click() and result.serial == tag.serial + 1
+// The requests have grown by just these messages.
+pub spec fn has_recorded(sent: [Message], before: [Request], requests: [Request]) -> Bool {
+  requests.size == before.size + sent.size and every i, message in sent {
+    message.tag == requests[before.size + i].tag
+      and (message.body is :refund_request(_)) == message.tag.is_refund()
+  }
+}
 
-  tag.next()
+// It's the next try for the same click.
+spec fn follows(tag: Tag, tried: Tag) -> Bool {
+  tag.click() == tried.click() and tag.serial == tried.serial + 1
 }
 
 spec fn first_try_to_refund(tag: Tag, number: Size) -> Request {
@@ -532,4 +574,18 @@ pub spec fn comes_after(later: Status, earlier: Status) -> Bool {
     :refunding => later == :refunded
     :refunded => false
   }
+}
+
+// The requests that are awaited, and the tries that could still follow them, either for refunds or
+// for clicks. The proof that an exchange ends counts these down.
+pub spec fn tries_left(requests: [Request], for_refunds: Bool) -> Int {
+  claim result >= 0
+
+  requests.sum(
+    request => if request.progress == :waiting and request.tag.is_refund() == for_refunds {
+      max(max_attempts + 1 - request.attempt, 0)
+    } else {
+      0
+    }
+  )
 }

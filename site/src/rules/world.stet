@@ -6,8 +6,8 @@ import ./messages { Body, Charge, Entry, IdempotencyKey, Message, Status, Tag }
 import ./money { Amount }
 import ./moves { Label, Move, label_of }
 import ./shop {
-  Progress, Request, Shop, accounts_for, comes_after, differ_only_by, is_payment_to_keep,
-  is_same_or_advanced, max_attempts, refunds_among,
+  Progress, Request, Shop, accounts_for, comes_after, differ_only_by, has_recorded,
+  is_payment_to_keep, is_same_or_advanced, max_attempts, refunds_among, tries_left,
 }
 
 part promises
