@@ -66,11 +66,15 @@ pub proof fn the_next_move_leaves_less_to_do(world: World) {
   (next, effect) = after(world, move) else return
   match move {
     :deliver(_) => {
+      // The oldest message gives way to what it leads to.
       prove effect.taken == world.in_flight[0]
       prove next.in_flight == world.in_flight[1..] + effect.sent
       prove on_the_way(next.in_flight)
         == on_the_way(world.in_flight) - weight(world.in_flight[0]) + on_the_way(effect.sent)
       a_delivery_weighs_more_than_its_answer(world, move, next, effect, world.in_flight[0])
+
+      // Unless it was part of settling a charge, the messages that were still are, so the gateway
+      // has no new cause to time out.
       prove will_settle(world.in_flight[0], world.gateway.charges)
         or every i, message in world.in_flight {
           if will_settle(message, world.gateway.charges) {
@@ -81,11 +85,13 @@ pub proof fn the_next_move_leaves_less_to_do(world: World) {
       prove work_left(next) < work_left(world)
     }
     :gateway_timeout(_) => {
+      // The gateway asks the bank again, so it has no cause to time out now.
       prove next.in_flight.size == 1 and will_settle(next.in_flight[0], next.gateway.charges)
       prove on_the_way(next.in_flight) == bank_request_weight
       prove work_left(next) < work_left(world)
     }
     :shop_timeout(tag) => {
+      // The shop uses up a try, which weighs more than the request that it sends.
       prove tries_left(next.shop.requests, tag.is_refund())
         < tries_left(world.shop.requests, tag.is_refund())
       prove tries_left(next.shop.requests, not tag.is_refund())
@@ -96,6 +102,7 @@ pub proof fn the_next_move_leaves_less_to_do(world: World) {
       prove work_left(next) < work_left(world)
     }
     else => {
+      // This is the first click, before which nothing is under way.
       prove world.shop.requests.is_empty()
       prove world.gateway.charges.is_empty()
       prove world.in_flight.is_empty()
@@ -116,6 +123,7 @@ pub proof fn any_delivery_leaves_less_to_deliver(world: World, label: Label) {
   a_delivery_weighs_more_than_its_answer(world, :deliver(label), next, effect, world.in_flight[at])
 }
 
+// A message weighs more than all that its arrival sends or starts.
 proof fn a_delivery_weighs_more_than_its_answer(
   world: World,
   move: Move,
@@ -141,47 +149,69 @@ proof fn a_delivery_weighs_more_than_its_answer(
       or (effect.sent.size == 1 and will_settle(effect.sent[0], next.gateway.charges))
   }
 
-  the_gateway_acts_on_every_message(world, move)
-  the_bank_acts_on_every_message(world, move)
-  the_shop_acts_on_every_message(world, move)
-  match message.body {
-    :charge_request(_, _) => prove saved > 0
-    :lookup => prove saved > 0
-    :debit(_, _) => prove saved > 0
-    :refund_request(_) => prove saved > 0
-    :credit(_, _) => prove saved > 0
-    :bank_answer(_) | :credit_answer(_) => {
+  match label_of(message).kind.to {
+    :gateway => {
+      the_gateway_acts_on_every_message(world, move)
       prove next.shop == world.shop
-      if will_settle(message, world.gateway.charges) {
-        prove unsettled(next.gateway.charges)
-          == unsettled(world.gateway.charges)
-            - if message.body is :bank_answer(_) { pending_weight } else { refunding_weight }
-        prove on_the_way(effect.sent)
-          <= if message.body is :bank_answer(_) {
-            2 * payment_news_weight
-          } else {
-            2 * plain_weight
-          }
+
+      // A charge that opens or starts its refund is paid for by the request, and one that ends pays
+      // for its reply and its notification.
+      (before, now) = (unsettled(world.gateway.charges), unsettled(next.gateway.charges))
+      settles = will_settle(message, world.gateway.charges)
+      match message.body {
+        :charge_request(_, _) => prove saved > 0
+        :refund_request(_) => {
+          prove now <= before + refunding_weight
+          prove saved > 0
+        }
+        :bank_answer(_) if settles => {
+          prove now == before - pending_weight
+          prove on_the_way(effect.sent) <= 2 * payment_news_weight
+        }
+        :credit_answer(_) if settles => {
+          prove now == before - refunding_weight
+          prove on_the_way(effect.sent) <= 2 * plain_weight
+        }
+        else => {
+          prove next.gateway == world.gateway
+          prove saved > 0
+        }
+      }
+    }
+    :bank => {
+      the_bank_acts_on_every_message(world, move)
+      prove next.shop == world.shop and next.gateway == world.gateway
+      prove saved > 0
+    }
+    :shop => {
+      prove next.gateway == world.gateway
+      (before, now) = (world.shop.requests, next.shop.requests)
+      if message.body is :not_found {
+        // The request that follows a lookup uses up one of its click's tries.
+        prove tries_left(now, for_refunds: false) + effect.sent.size
+            <= tries_left(before, for_refunds: false)
+          and tries_left(now, for_refunds: true) == tries_left(before, for_refunds: true)
+        prove on_the_way(effect.sent) <= charge_request_weight * effect.sent.size
       } else {
-        prove next.gateway == world.gateway
+        // Otherwise the shop sends only a refund's first request, and only on news of a payment.
+        prove effect.sent.is_empty()
+            or (effect.sent.size == 1
+              and weight(effect.sent[0]) == refund_request_weight
+              and weight(message) == payment_news_weight) by {
+          cases message.body
+        }
+
+        prove tries_left(now, for_refunds: false) <= tries_left(before, for_refunds: false) by {
+          cases message.body
+        }
+
+        prove tries_left(now, for_refunds: true)
+            <= tries_left(before, for_refunds: true) + max_attempts * effect.sent.size by {
+          cases message.body
+        }
       }
 
       prove saved > 0
-    }
-    :not_found => {
-      prove next.gateway == world.gateway
-      prove awaited(next.shop) + on_the_way(effect.sent) <= awaited(world.shop)
-    }
-    else => {
-      prove next.gateway == world.gateway
-      prove tries_left(next.shop.requests, false) <= tries_left(world.shop.requests, false)
-      prove tries_left(next.shop.requests, true)
-        <= tries_left(world.shop.requests, true) + max_attempts * effect.sent.size
-      prove effect.sent.is_empty()
-        or (effect.sent.size == 1
-          and weight(effect.sent[0]) == refund_request_weight
-          and weight(message) == payment_news_weight)
-      prove awaited(next.shop) + on_the_way(effect.sent) < awaited(world.shop) + weight(message)
     }
   }
 }
@@ -210,8 +240,8 @@ pub spec fn left_to_deliver(world: World) -> Int {
 }
 
 spec fn awaited(shop: Shop) -> Int {
-  click_try_weight * tries_left(shop.requests, false)
-    + refund_try_weight * tries_left(shop.requests, true)
+  click_try_weight * tries_left(shop.requests, for_refunds: false)
+    + refund_try_weight * tries_left(shop.requests, for_refunds: true)
 }
 
 spec fn unsettled(charges: [Charge]) -> Int {

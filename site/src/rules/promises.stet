@@ -81,6 +81,7 @@ pub proof fn a_click_is_paid_for_at_most_once(world: World) {
 
   claim world.bank.times_charged() <= world.shop.clicks
 
+  // Each charge has a click of its own, and each payment a charge of its own.
   charges = world.gateway.charges
   pigeonhole_in_range(charges, charge => charge.origin.click() else 0, 1, world.shop.clicks + 1)
   pigeonhole_in_range(world.bank.ledger, entry => entry.number, 0, charges.size)
@@ -131,6 +132,7 @@ pub proof fn a_declined_order_stays_declined(world: World, move: Move) {
       or any charge in world.shop.charges { charge.origin.click() == request.tag.click() }
   }
 
+  // So it has all of the gateway's records, and no move can open a charge or get one paid.
   prove every charge in world.gateway.charges { world.shop.charges.has(charge) }
   prove every charge in world.shop.charges { charge == world.gateway.charges[charge.number] }
   (next, effect) = after(world, move) else return
@@ -142,6 +144,7 @@ pub proof fn a_declined_order_stays_declined(world: World, move: Move) {
     return
   }
 
+  // Any other news is a decline that it already has, or is old and is passed over.
   prove if effect.taken?.body is some(:reply(news) | :notification(news)) {
     is_copy(news, world.gateway.charges)
       and world.shop.charges.has(world.gateway.charges[news.number])
@@ -154,6 +157,8 @@ pub proof fn a_declined_order_stays_declined(world: World, move: Move) {
   }
 
   prove next.shop.charges == world.shop.charges
+
+  // Only a shop with one key for the order can still send a request, and the decline answers that.
   prove if world.shop.behavior.keys == :per_order {
     any charge in next.shop.charges { charge.idempotency_key == some(:order) }
   }
@@ -240,8 +245,6 @@ proof fn a_request_names_one_charge(world: World) {
   claim every charge in world.gateway.charges {
     if charge.refund is some(tag) { world.gateway.charge_from(tag) == charge }
   }
-
-  prove every charge in world.gateway.charges { not charge.origin.is_refund() }
 }
 
 // So what the shop's own claims say about its retries is true of the network too.
@@ -365,6 +368,12 @@ pub proof fn the_shop_acts_on_every_message(world: World, move: Move) {
         is_marked(next.shop, tag, :not_found) and next.shop.charges == world.shop.charges
       else => false
     }
+  }
+
+  (next, effect) = after(world, move) else return
+  if effect.taken?.body is some(:reply(news) | :notification(news))
+      and move.actor() == some(:shop) {
+    prove has_learned(next.shop, news)
   }
 }
 

@@ -34,8 +34,6 @@ fn stretches_of(run: Run) -> List<Stretch> {
 
   var found = List<Stretch>(), from = 0
   for to in 1..=run.steps.size {
-    invariant if to > 1 and run.at(to - 1).is_over() { not found.is_empty() }
-
     if run.at(to).next_by_itself() is not none { continue }
     found.push(Stretch {
       script: built_between(run, from, to),

@@ -272,8 +272,9 @@ fn Shop.news_that_ends_click(self, tag: Tag) -> Stop? {
 
 // A reply counts even if it comes after its request has timed out.
 pub fn Shop.hear_reply(edit self, tag: Tag, charge: Charge) -> List<Message> {
-  claim tries_left(@requests, false) <= tries_left(old @requests, false)
-  claim tries_left(@requests, true) <= tries_left(old @requests, true) + 4 * result.size
+  claim tries_left(@requests, for_refunds: false) <= tries_left(old @requests, for_refunds: false)
+  claim tries_left(@requests, for_refunds: true)
+    <= tries_left(old @requests, for_refunds: true) + 4 * result.size
 
   @mark(tag, :answered)
   @hear_news(charge)
@@ -287,8 +288,9 @@ pub fn Shop.hear_not_found(edit self, tag: Tag) -> List<Message> {
   proved require every request in @requests { request.tag != tag or request.purpose is :lookup(_) }
   claim every request in @requests { request.tag != tag or request.progress == :not_found }
   claim has_recorded(result, old @requests, @requests)
-  claim tries_left(@requests, false) + result.size <= tries_left(old @requests, false)
-  claim tries_left(@requests, true) == tries_left(old @requests, true)
+  claim tries_left(@requests, for_refunds: false) + result.size
+    <= tries_left(old @requests, for_refunds: false)
+  claim tries_left(@requests, for_refunds: true) == tries_left(old @requests, for_refunds: true)
   claim if old @request(tag) is some(tried)
       and tried.amount() is some(amount)
       and tried.progress == :waiting
@@ -337,8 +339,9 @@ pub fn Shop.hear_news(edit self, news: Charge) -> List<Message> {
       })
 
   claim has_recorded(result, old @requests, @requests)
-  claim tries_left(@requests, true) == tries_left(old @requests, true) + 4 * result.size
-  claim tries_left(@requests, false) == tries_left(old @requests, false)
+  claim tries_left(@requests, for_refunds: true)
+    == tries_left(old @requests, for_refunds: true) + 4 * result.size
+  claim tries_left(@requests, for_refunds: false) == tries_left(old @requests, for_refunds: false)
 
   @record(news)
   extra = @extra_payment(news) else return []

@@ -60,8 +60,7 @@ pub type World {
     }
   }
   // There's always a payment that the shop hasn't asked to refund.
-  claim (every request in @shop.requests { request.purpose is not :refund(_) })
-    or any charge in @gateway.charges { is_payment_to_keep(charge, @shop.requests) }
+  claim keeps_a_payment(@gateway.charges, @shop.requests)
   // The rest are what keep the others true from one move to the next.
   claim every message in @in_flight { is_faithful(message, @gateway.charges, @bank) }
   claim every message in @in_flight { has_a_cause(message, @shop, @gateway.charges) }
@@ -84,6 +83,11 @@ spec fn is_borne_out(charge: Charge, bank: Bank) -> Bool {
 // The shop has sent this refund request, for this charge.
 spec fn was_asked(tag: Tag, number: Size, requests: [Request]) -> Bool {
   any request in requests { request.tag == tag and request.purpose == :refund(number) }
+}
+
+spec fn keeps_a_payment(charges: [Charge], requests: [Request]) -> Bool {
+  (every request in requests { request.purpose is not :refund(_) })
+    or any charge in charges { is_payment_to_keep(charge, requests) }
 }
 
 // It's the gateway's record, either as that stands or as it was at an earlier stage.
@@ -119,6 +123,12 @@ spec fn is_rightly_marked(request: Request, known: [Charge], charges: [Charge]) 
     :answered => any charge in known { accounts_for(charge, request) }
     :refused => clashes(request, charges)
     :not_found => false
+  }
+}
+
+spec fn has_record_of(charge: Charge, known: [Charge]) -> Bool {
+  any record in known {
+    record.origin == charge.origin and record.idempotency_key == charge.idempotency_key
   }
 }
 
@@ -279,8 +289,16 @@ pub fn World.play(edit self, move: Move) -> Effect? {
 spec fn World.can_carry(self, message: Message) -> Bool {
   is_faithful(message, @gateway.charges, @bank)
     and has_a_cause(message, @shop, @gateway.charges)
-    and (message.body is not :charge_request(_, _)
-      or every other in @in_flight { other.tag != message.tag })
+    and (message.body is not :charge_request(_, _) or every other in @in_flight {
+      other.body is not :charge_request(_, _) or other.tag != message.tag
+    })
+}
+
+// A request to charge is sent alone, so two of these can't have the same tag either.
+spec fn World.can_carry_all(self, messages: [Message]) -> Bool {
+  every message in messages {
+    @can_carry(message) and (messages.size == 1 or message.body is not :charge_request(_, _))
+  }
 }
 
 // The world after a move, and what the move took from the network and sent. It's for
@@ -322,153 +340,85 @@ pub fn World.next_by_itself(self) -> Move? {
 }
 
 fn World.click(edit self, total: Amount) -> Effect? {
-  claim if result is some(effect) {
-    every message in effect.sent { @can_carry(message) }
-  }
+  claim if result is some(effect) { @can_carry_all(effect.sent) }
 
   if @shop.clicks >= max_clicks { return none }
   Effect { taken: none, sent: @shop.take_click(total) }
 }
 
 fn World.take_from_network(edit self, label: Label) -> Message? {
+  claim if result is some(message) { @can_carry(message) }
+
   at = try @in_flight.find_where(message => label_of(message) == label)
   @in_flight.remove(at)
 }
 
 // Hands a message to the party that it's for, which is shown nothing else.
 fn World.deliver(edit self, label: Label, bank_approves: Bool) -> Effect? {
-  claim if result is some(effect) {
-    every message in effect.sent { @can_carry(message) }
-  }
+  claim if result is some(effect) { @can_carry_all(effect.sent) }
 
   message = try @take_from_network(label)
   tag = message.tag
-  prove every request in @shop.requests {
-    request.tag != tag or fits(message.body, request, @gateway.charges)
-  }
-
   var sent = List<Message>()
   match message.body {
     :charge_request(idempotency_key, amount) => sent = @gateway.charge(tag, idempotency_key, amount)
     :lookup => sent = [@gateway.look_up(tag)]
-    :bank_answer(entry) => sent = @gateway.hear_from_bank(entry)
-    :debit(number, amount) => sent = [@bank.debit(tag, number, amount, bank_approves)]
     :refund_request(number) => sent = [@gateway.refund(tag, number)]
-    :credit(number, _) => sent = [@bank.credit(tag, number)]
+    :bank_answer(entry) => sent = @gateway.hear_from_bank(entry)
     :credit_answer(number) => sent = @gateway.hear_of_credit(number)
+    :debit(number, amount) => sent = [@bank.debit(tag, number, amount, bank_approves)]
+    :credit(number, _) => sent = [@bank.credit(tag, number)]
     :reply(charge) => sent = @shop.hear_reply(tag, charge)
+    :notification(charge) => sent = @shop.hear_news(charge)
     :refusal(_) => @shop.hear_refusal(tag)
     :not_found => sent = @shop.hear_not_found(tag)
-    :notification(charge) => sent = @shop.hear_news(charge)
   }
 
+  // The rest shows that the world's claims hold again, for one kind of message at a time. First,
+  // the shop's records are still copies of the gateway's.
   prove every charge in @shop.charges { is_copy(charge, @gateway.charges) } by {
     cases message.body
   }
 
-  prove every charge in @gateway.charges {
-    if charge.refund is some(refund) { was_asked(refund, charge.number, @shop.requests) }
-  } by {
-    cases message.body
-  }
-
-  // If the shop has just asked for a refund, it chose a payment to keep. Otherwise the old one will
-  // do.
+  // A payment is still kept. If the shop has just asked for a refund, it's the one that it chose.
   prove every charge in @shop.charges {
     not is_payment_to_keep(charge, @shop.requests)
       or is_payment_to_keep(@gateway.charges[charge.number], @shop.requests)
   }
 
-  prove refunds_among(@shop.requests) == refunds_among(old @shop.requests)
-      or (any charge in @shop.charges { is_payment_to_keep(charge, @shop.requests) }) by {
+  prove keeps_a_payment(@gateway.charges, @shop.requests) by { cases message.body }
+
+  // An answered request still has a record to show for it, and so has the one just answered.
+  prove every charge in old @shop.charges { has_record_of(charge, @shop.charges) } by {
     cases message.body
   }
 
-  prove refunds_among(@shop.requests) != refunds_among(old @shop.requests)
-      or (every i, charge in old @gateway.charges {
-        not is_payment_to_keep(charge, old @shop.requests) or @gateway.charges[i] == charge
-      }) by {
-    cases message.body
-  }
-
-  // Each of the shop's records still answers for the same requests.
-  prove every charge in old @shop.charges {
-    any kept in @shop.charges {
-      kept.origin == charge.origin and kept.idempotency_key == charge.idempotency_key
-    }
-  } by {
-    cases message.body
-  }
-
-  prove every request in old @shop.requests {
-    not clashes(request, old @gateway.charges) or clashes(request, @gateway.charges)
-  } by {
-    cases message.body
-  }
-
-  prove every request in old @shop.requests {
-    is_rightly_marked(request, @shop.charges, @gateway.charges)
-  }
-
-  prove if message.body is :reply(news) {
-    any kept in @shop.charges {
-      kept.origin == news.origin and kept.idempotency_key == news.idempotency_key
-    }
-  }
-
-  prove every request in @shop.requests {
-    request.tag == tag or request.progress == :waiting or (old @shop.requests).has(request)
-  } by {
-    cases message.body
-  }
-
-  prove every request in @shop.requests {
-    request.tag != tag or is_rightly_marked(request, @shop.charges, @gateway.charges)
-  } by {
-    cases message.body
-  }
-
+  prove if message.body is :reply(news) { has_record_of(news, @shop.charges) }
   prove every request in @shop.requests {
     is_rightly_marked(request, @shop.charges, @gateway.charges)
-  }
-
-  prove every answer in sent { is_faithful(answer, @gateway.charges, @bank) } by {
+  } by {
     cases message.body
   }
 
-  prove every answer in sent { has_a_cause(answer, @shop, @gateway.charges) } by {
-    cases message.body
-  }
-
-  // A request to charge is new, so nothing in flight has its tag.
+  // What's sent in answer is true, and follows from one of the shop's requests.
   prove every answer in sent {
-    answer.body is not :charge_request(_, _)
-      or (not answer.tag.is_refund()
-        and every request in old @shop.requests { request.tag != answer.tag })
+    is_faithful(answer, @gateway.charges, @bank) and has_a_cause(answer, @shop, @gateway.charges)
   } by {
     cases message.body
-  }
-
-  prove every other in @in_flight {
-    other.tag.is_refund() or any request in old @shop.requests { request.tag == other.tag }
   }
 
   Effect { taken: message, sent }
 }
 
 fn World.time_out_shop(edit self, tag: Tag) -> Effect? {
-  claim if result is some(effect) {
-    every message in effect.sent { @can_carry(message) }
-  }
+  claim if result is some(effect) { @can_carry_all(effect.sent) }
 
   if not @shop.is_waiting_for(tag) { return none }
   Effect { taken: none, sent: @shop.time_out(tag) }
 }
 
 fn World.refund_by_hand(edit self, origin: Tag) -> Effect? {
-  claim if result is some(effect) {
-    every message in effect.sent { @can_carry(message) }
-  }
+  claim if result is some(effect) { @can_carry_all(effect.sent) }
 
   Effect { taken: none, sent: [try @shop.refund_by_hand(origin)] }
 }
