@@ -12,6 +12,7 @@ import ./rules/replay { replay }
 with test_tabs
 
 const on_timeout = "What it did after a timeout"
+const on_news = "What it did with news that was out of order"
 const on_extra = "When it hears of an extra payment"
 const keys = "The key that the shop sent"
 
@@ -193,4 +194,14 @@ test "a change that's saved as how the shop behaved is no longer a change, until
   tab.click("Undo")
   tab.click("Both outcomes")
   expect tab.texts(css(".account h3")) == ["Charged twice", "Charged once"]
+}
+
+test "Case details opens with the shop's four choices, and saves each by itself" {
+  tab = details_of("The lost refund")
+  fields = [keys, on_timeout, on_news, on_extra]
+  expect fields.map(field => tab.value(field)) == ["per_click", "wait", "keep_result", "refund"]
+  tab.type(on_news, "Believe whatever came last")
+  tab.click("Save")
+  tab.click("Case details")
+  expect fields.map(field => tab.value(field)) == ["per_click", "wait", "last_wins", "refund"]
 }

@@ -32,6 +32,48 @@ pub data Behavior {
   on_extra: OnExtra = :nothing,
 }
 
+// The four parts of a behavior, for the forms that treat them all alike.
+pub type Habit = keys | timeout | news | extra
+
+// One way to settle a habit, and the whole behavior that comes of choosing it.
+pub data Option { name: Text, label: Text, behavior: Behavior }
+
+// This behavior with each choice for one habit, and the other habits as they are.
+pub fn Behavior.options(self, habit: Habit) -> List<Option> {
+  match habit {
+    :keys => Keys.all.map(keys => Option {
+      name: keys.name,
+      label: keys.label,
+      behavior: Behavior { ..self, keys },
+    })
+    :timeout => OnTimeout.all.map(on_timeout => Option {
+      name: on_timeout.name,
+      label: on_timeout.label,
+      behavior: Behavior { ..self, on_timeout },
+    })
+    :news => OnNews.all.map(on_news => Option {
+      name: on_news.name,
+      label: on_news.label,
+      behavior: Behavior { ..self, on_news },
+    })
+    :extra => OnExtra.all.map(on_extra => Option {
+      name: on_extra.name,
+      label: on_extra.label,
+      behavior: Behavior { ..self, on_extra },
+    })
+  }
+}
+
+// The name of this behavior's own choice for one habit.
+pub fn Behavior.choice(self, habit: Habit) -> Text {
+  match habit {
+    :keys => @keys.name
+    :timeout => @on_timeout.name
+    :news => @on_news.name
+    :extra => @on_extra.name
+  }
+}
+
 // A refund request has no key.
 pub fn Keys.key_for(self, tag: Tag) -> IdempotencyKey? {
   click = try tag.click()

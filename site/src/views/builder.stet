@@ -7,16 +7,10 @@ import ../rules/money { Amount }
 import ../rules/moves { Move, label_of }
 import ../words/names { caption }
 import ../words/offers { offer }
+import ./forms { case_form }
 
 pub view Builder() {
-  var is_changing_cart = false
-
-  // Back or a pasted link can change the case, even under a dialog.
-  task close_with_the_case {
-    restart on desk.case
-
-    @is_changing_cart = false
-  }
+  live cart_form = case_form()
 
   <section class="panel builder" aria-label="What happens next" tabindex="-1">
     <h2>"What happens next?"</h2>
@@ -29,15 +23,7 @@ pub view Builder() {
       <div class="actions">
         for move in choices.actions(desk.now) key offer(desk.now, move) { <Offer move={move}/> }
         if choices.can_click(desk.now) and desk.now.shop.clicks > 0 {
-          <button
-            class="small"
-            on.click={
-              desk.pause()
-              @is_changing_cart = true
-            }
-          >
-            "Customer changes the cart…"
-          </button>
+          <button class="small" on.click={@cart_form.open()}>"Customer changes the cart…"</button>
         }
       </div>
       <p class="hint">
@@ -53,7 +39,7 @@ pub view Builder() {
       </p>
     }
   </section>
-  if @is_changing_cart { <CartDialog on.close={@is_changing_cart = false}/> }
+  if @cart_form.is_open { <CartDialog on.close={@cart_form.close()}/> }
 }
 
 view InFlight(message: Message) {

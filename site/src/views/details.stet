@@ -1,7 +1,7 @@
 // The form for what a case is called, what the order cost and how the shop really behaved.
 import widgets/dialog
 import ../desk
-import ../rules/behavior { Behavior, Keys, OnExtra, OnNews, OnTimeout }
+import ../rules/behavior { Behavior, Habit }
 import ../rules/money { Amount }
 import ../rules/scenario { Title, max_moves }
 
@@ -27,36 +27,18 @@ pub view DetailsDialog(on.close) {
       <label>
         "Order total in dollars" <input inputmode="decimal" required value={edit @total}/>
       </label>
-      <label>
-        "The key that the shop sent"
-        <select value={edit @behavior.keys}>
-          for keys in Keys.all key keys { <option value={keys.name}>{keys.label}</option> }
-        </select>
-      </label>
-      <label>
-        "What it did after a timeout"
-        <select value={edit @behavior.on_timeout}>
-          for choice in OnTimeout.all key choice {
-            <option value={choice.name}>{choice.label}</option>
-          }
-        </select>
-      </label>
-      <label>
-        "What it did with news that was out of order"
-        <select value={edit @behavior.on_news}>
-          for choice in OnNews.all key choice {
-            <option value={choice.name}>{choice.label}</option>
-          }
-        </select>
-      </label>
-      <label>
-        "When it hears of an extra payment"
-        <select value={edit @behavior.on_extra}>
-          for choice in OnExtra.all key choice {
-            <option value={choice.name}>{choice.label}</option>
-          }
-        </select>
-      </label>
+      <HabitField habit={:keys} label="The key that the shop sent" behavior={edit @behavior}/>
+      <HabitField habit={:timeout} label="What it did after a timeout" behavior={edit @behavior}/>
+      <HabitField
+        habit={:news}
+        label="What it did with news that was out of order"
+        behavior={edit @behavior}
+      />
+      <HabitField
+        habit={:extra}
+        label="When it hears of an extra payment"
+        behavior={edit @behavior}
+      />
       if @loses_steps {
         <p class="alert warning" role="alert">
           "With this shop, some of the steps that were built can’t happen. Saving removes them."
@@ -73,4 +55,21 @@ pub view DetailsDialog(on.close) {
       </footer>
     </form>
   </dialog.Dialog>
+}
+
+view HabitField(habit: Habit, label: Str, edit behavior: Behavior) {
+  live options = @behavior.options(habit)
+
+  fn choose(name: Str) {
+    chosen = @options.first_where(option => option.name == name)
+      else panic("the list has just these options")
+    @behavior = chosen.behavior
+  }
+
+  <label>
+    {label}
+    <select value={@behavior.choice(habit)} on.change={choose(value)}>
+      for option in @options key option.name { <option value={option.name}>{option.label}</option> }
+    </select>
+  </label>
 }

@@ -3,26 +3,14 @@ import icons { Icon }
 import widgets/tabs
 import ../desk { Sheet }
 import ./details { DetailsDialog }
+import ./forms { case_form }
 
 pub view Sheets() {
-  var is_editing = false
-
-  // Back or a pasted link can change the case, even under a dialog.
-  task close_with_the_case {
-    restart on desk.case
-
-    @is_editing = false
-  }
+  live details_form = case_form()
 
   <header class="sheets">
     <h2>{desk.case.title}</h2>
-    <button
-      class="ghost small"
-      on.click={
-        desk.pause()
-        @is_editing = true
-      }
-    >
+    <button class="ghost small" on.click={@details_form.open()}>
       <Icon name={icons.pencil}/>"Case details"
     </button>
     <tabs.Tabs
@@ -35,5 +23,5 @@ pub view Sheets() {
       view label(sheet) { {sheet.title} }
     </tabs.Tabs>
   </header>
-  if @is_editing { <DetailsDialog on.close={@is_editing = false}/> }
+  if @details_form.is_open { <DetailsDialog on.close={@details_form.close()}/> }
 }

@@ -2,6 +2,7 @@
 import ../rules/messages { Charge, IdempotencyKey, Message, Status, Tag }
 import ../rules/money { price }
 import ../rules/shop { Belief, Shop }
+import ../rules/world { World }
 
 // The style sheet gives each tone a color.
 pub type Tone = plain | busy | good | doubt | bad
@@ -19,6 +20,11 @@ pub fn tag_name(tag: Tag) -> Text {
 fn click_name(click: Int) -> Text { "{Char(u8('A') + u8(click - 1))}" }
 
 pub fn charge_name(number: Int) -> Text { "ch_{number + 1}" }
+
+// The charge that a move of the gateway's or the merchant's names by this tag.
+pub fn charge_behind(world: World, tag: Tag) -> Charge {
+  world.gateway.charge_from(tag) else panic("this request created a charge or started its refund")
+}
 
 pub fn key_name(idempotency_key: IdempotencyKey?) -> Text {
   match idempotency_key {

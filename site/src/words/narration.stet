@@ -7,7 +7,8 @@ import ../rules/run { Run, Step }
 import ../rules/shop { Shop }
 import ../rules/world { World }
 import ./names {
-  Badge, belief_badge, charge_name, doubts_of, key_name, state_of, status_badge, subject, tag_name,
+  Badge, belief_badge, charge_behind, charge_name, doubts_of, key_name, state_of, status_badge,
+  subject, tag_name,
 }
 
 // `badge` goes on the actor's line in the diagram. A routine step is left out of an explanation.
@@ -20,9 +21,9 @@ pub fn tell(run: Run, number: Int) -> Line {
   match step.move {
     :pay | :pay_for(_) => click(before, step)
     :shop_timeout(tag) => shop_timeout(tag, step)
-    :gateway_timeout(tag) => gateway_timeout(charge_from(before, tag))
+    :gateway_timeout(tag) => gateway_timeout(charge_behind(before, tag))
     :notify_again(tag) => Line {
-      sentence: "The gateway notifies the shop again that {state_of(charge_from(before, tag))}.",
+      sentence: "The gateway notifies the shop again that {state_of(charge_behind(before, tag))}.",
       badge: Badge { text: "notifies again", tone: :plain },
     }
     :refund_by_hand(_) => Line {
@@ -35,10 +36,6 @@ pub fn tell(run: Run, number: Int) -> Line {
 }
 
 fn message_of(step: Step) -> Message { step.taken else panic("this move takes a message") }
-
-fn charge_from(world: World, tag: Tag) -> Charge {
-  world.gateway.charge_from(tag) else panic("this request created a charge or started its refund")
-}
 
 fn click(before: World, step: Step) -> Line {
   again = if before.shop.clicks == 0 { "" } else { " again" }

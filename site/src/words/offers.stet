@@ -1,8 +1,7 @@
 // The words on the buttons that build an exchange.
-import ../rules/messages { Tag }
 import ../rules/moves { Move }
 import ../rules/world { World }
-import ./names { charge_name, tag_name }
+import ./names { charge_behind, charge_name, tag_name }
 
 pub fn offer(world: World, move: Move) -> Text {
   match move {
@@ -12,14 +11,8 @@ pub fn offer(world: World, move: Move) -> Text {
     :pay => if world.shop.clicks == 0 { "Customer clicks Pay" } else { "Customer clicks Pay again" }
     :pay_for(_) => "Customer changes the cart"
     :shop_timeout(tag) => "Shop times out on {tag_name(tag)}"
-    :gateway_timeout(tag) => "Gateway times out on {name_of_charge(world, tag)}"
-    :notify_again(tag) => "Notify again about {name_of_charge(world, tag)}"
-    :refund_by_hand(origin) => "Merchant refunds {name_of_charge(world, origin)}"
+    :gateway_timeout(tag) => "Gateway times out on {charge_name(charge_behind(world, tag).number)}"
+    :notify_again(tag) => "Notify again about {charge_name(charge_behind(world, tag).number)}"
+    :refund_by_hand(origin) => "Merchant refunds {charge_name(charge_behind(world, origin).number)}"
   }
-}
-
-fn name_of_charge(world: World, tag: Tag) -> Text {
-  charge =
-    world.gateway.charge_from(tag) else panic("this request created a charge or started its refund")
-  charge_name(charge.number)
 }
