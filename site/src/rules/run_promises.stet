@@ -3,7 +3,7 @@ part of run
 
 // A shop with "Do nothing" asks to refund only the charges that the merchant has chosen so far.
 pub proof fn a_shop_that_does_nothing_asks_only_for_the_merchant(run: Run, position: Int) {
-  require run.at(0).shop.behavior.on_extra == :nothing and run.at(0).shop.requests.is_empty()
+  require run.at(0).shop.behavior.on_extra == :nothing
   require 0 <= position <= run.steps.size
 
   claim run.at(position).shop.behavior.on_extra == :nothing
