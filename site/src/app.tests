@@ -1,5 +1,5 @@
 // The page as it opens, and the buttons that move through an exchange.
-import test_tabs { css, open_tab, wait }
+import test_tabs { css, open_tab, role, wait }
 import ./fixtures/page { agreement, open_case, records, sentence, step, summaries, verdict }
 
 with test_tabs
@@ -70,4 +70,22 @@ test "opening a case stops the playing, and is no edit to undo" {
   expect agreement(tab)
     == "First disagreement. The bank has ch_1 as paid, but the gateway has it as pending."
   expect tab.is_disabled("Undo")
+}
+
+test "the README's example runs as it's shown" {
+  tab = open_tab("/")
+  open_case(tab, "The lost reply")
+  expect verdict(tab) == "Charged twice" and step(tab) == "Step 14 of 14"
+  tab.click("Rewind to the first disagreement")
+  expect step(tab) == "Step 5 of 14" and sentence(tab).starts_with("The reply to A1 is lost")
+  expect agreement(tab)
+    .ends_with("The gateway has ch_1 as paid, but the shop has never heard of it.")
+  tab.click(role(:button, "Change the shop’s behavior"))
+  tab.click("One key for each click on Pay")
+  tab.click("Explain both outcomes")
+  expect tab.texts(css(".account h3")) == ["Charged twice", "Charged once"]
+  expect tab.texts(css(".conclusion")) == [
+    "A1 and A2 came from one click on Pay, and neither had a key. So the gateway took them for two payments. The bank took $98.00 for an order of $49.00. The shop has it as paid.",
+    "A2 had the same key as A1, so the gateway answered with ch_1 and opened no other charge. The bank took $49.00 for an order of $49.00. The shop has it as paid.",
+  ]
 }
