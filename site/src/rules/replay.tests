@@ -110,10 +110,13 @@ test "no change to the shop changes what the bank says of the card" (
 fn expect_the_same_losses(case: Scenario) {
   happened = case.played().steps.map(step => step.move)
   for run in with_every_shop(case) {
-    for step in run.steps {
+    for index, step in run.steps {
       if step.move is :deliver(label) and happened.has(:lose(label)) {
+        // Another shop can use a refund request's name sooner, before an end that the loss follows.
         expect happened.has(step.move)
           or (label.kind == :debit and happened.has(:decline(label.tag)))
+          or (label.tag.is_refund()
+            and index < steps_out_of_reach(:lose(label), case, run.end().shop.behavior))
       }
 
       if step.move is :lose(_) {
@@ -122,6 +125,15 @@ fn expect_the_same_losses(case: Scenario) {
       }
     }
   }
+}
+
+// How many steps a replay takes up to the last end before this loss, which can change none of them.
+fn steps_out_of_reach(loss: Move, case: Scenario, behavior: Behavior) -> Int {
+  happened = case.played()
+  var end = case.script.find(loss) else panic("a loss is a built step")
+  while not is_an_end(happened.at(end)) { end -= 1 }
+  if end == 0 { return 0 }
+  replay(Scenario { ..case, script: case.script[..end] }.played(), behavior).steps.size
 }
 
 test "a change to the shop loses what never arrived, and nothing that wasn't lost" (
@@ -306,6 +318,16 @@ test "a lost refund request is lost again for a shop that then sends another" {
   expect run.steps[14..17].map(step => step.move)
     == [lose(:request, r1), :shop_timeout(r1), deliver(:request, r2)]
   expect run.steps.size == 21
+}
+
+test "a loss of R1 that comes after an end doesn't befall an R1 that arrived before it" {
+  behavior = Behavior { keys: :per_click, on_timeout: :ask, on_extra: :refund }
+  case = patient_case(behavior, [12, 10, 5, 0, 3, 0, 0, 0, 0])
+  expect is_an_end(case.played().at(11)) and move_at(case.played(), 29) == lose(:request, r1)
+  run = replay(case.played(), Behavior { on_extra: :refund })
+  expect move_at(run, 24) == deliver(:request, r1) and is_an_end(run.at(33))
+  expect run.steps.all(step => step.move != lose(:request, r1))
+  expect_the_same_losses(case)
 }
 
 fn is_about_a_refund(message: Message) -> Bool {
