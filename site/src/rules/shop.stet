@@ -226,8 +226,27 @@ pub fn Shop.time_out(edit self, tag: Tag) -> List<Message> {
   [@try_again(tried, purpose)]
 }
 
+// The panel is given this answer, so the claims belong here and not on a helper.
 pub fn Shop.reason_to_stop(self, tried: Request) -> Stop? {
   claim (result is none) == @may_go_on(tried)
+
+  spec is_for_a_click = tried.purpose is :charge(_) | :lookup(_)
+  spec is_paid = @charges.any(charge => charge.status == :paid)
+  spec has_a_decline = @has_a_try_as(:declined, tried.tag)
+  spec has_a_refund = @has_a_try_as(:refunding, tried.tag) or @has_a_try_as(:refunded, tried.tag)
+  spec has_heard_all = @has_heard_every_try(tried.tag)
+  claim (result == some(:order_paid)) == (is_for_a_click and is_paid)
+
+  // The shop has a click's result only when messages have told it how every try ended.
+  claim (result == some(:has_result)) == match tried.purpose {
+    :refund(number) => @copy_of(number)?.status == some(:refunded)
+    :charge(_) | :lookup(_) => not is_paid and (has_a_decline or has_a_refund) and has_heard_all
+  }
+
+  spec is_unsure = is_for_a_click and not is_paid and not has_heard_all
+  claim (result == some(:one_try_declined)) == (is_unsure and has_a_decline)
+  claim (result == some(:one_try_has_a_refund))
+    == (is_unsure and has_a_refund and not has_a_decline)
 
   heard: Stop? = match tried.purpose {
     :refund(number) => if @has_as_refunded(number) { some(:has_result) } else { none }
@@ -239,23 +258,6 @@ pub fn Shop.reason_to_stop(self, tried: Request) -> Stop? {
 
 // What the shop has heard, if anything, that ends its tries for the click that this tag is from.
 fn Shop.news_that_ends_click(self, tag: Tag) -> Stop? {
-  claim (result is none) == @is_click_open(tag)
-  claim (result == some(:order_paid)) == @charges.any(charge => charge.status == :paid)
-
-  // The shop has a click's result only when messages have told it how every try ended.
-  spec has_a_decline =
-    @charges.any(charge => charge.origin.click() == tag.click() and charge.status == :declined)
-  spec has_heard_all = @charges.all(
-    charge => charge.origin.click() != tag.click() or charge.status != :pending
-  ) and @requests.all(request => request.tag.click() != tag.click() or not @is_in_doubt(request))
-  spec has_a_refund = @charges.any(
-    charge => charge.origin.click() == tag.click() and charge.status is :refunding | :refunded
-  )
-  claim (result == some(:has_result))
-    == (@belief() != :paid and (has_a_decline or has_a_refund) and has_heard_all)
-  claim (result == some(:one_try_declined))
-    == (@belief() != :paid and has_a_decline and not has_heard_all)
-
   if @belief() == :paid { return some(:order_paid) }
   if @charges.any(charge => charge.origin.click() == tag.click() and charge.status != :pending) {
     is_open = @charges.any(
@@ -532,6 +534,20 @@ spec fn Shop.may_go_on(self, tried: Request) -> Bool {
 spec fn Shop.is_click_open(self, tag: Tag) -> Bool {
   every charge in @charges {
     charge.status == :pending or (charge.status != :paid and charge.origin.click() != tag.click())
+  }
+}
+
+// A try for this tag's click opened a charge, which the shop has with this status.
+spec fn Shop.has_a_try_as(self, status: Status, tag: Tag) -> Bool {
+  any charge in @charges {
+    charge.origin.click() == tag.click() and charge.status == status
+  }
+}
+
+// Messages have told it how every try for this tag's click ended.
+spec fn Shop.has_heard_every_try(self, tag: Tag) -> Bool {
+  not @has_a_try_as(:pending, tag) and every request in @requests {
+    request.tag.click() != tag.click() or not @is_in_doubt(request)
   }
 }
 
