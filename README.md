@@ -72,7 +72,9 @@ These are proved:
 
 - A timeout never counts as proof of failure. It changes nobody's record of a charge, and can't make the shop call its order declined or unpaid.
 - After a timeout, the shop sends the charge again, asks the gateway first or waits for news, as its behavior says. A lookup that finds nothing leads to a retry, unless it has timed out or the shop has heard of a charge for that click. Every retry has the behavior's key. It's for the total that the cart had at its click, and so is any charge that it opens.
-- The shop stops after four requests for a click. It also sends nothing more for a click while it has the order as paid, or one of that click's tries as declined, refunding or refunded. It counts the click's result as known only when it has heard how every try ended.
+- The shop stops after four requests for a click. It also sends nothing more for a click while it has the order as paid, or one of that click's tries as declined, refunding or refunded.
+- On any try of a request to charge or a lookup, the panel is given the first of these reasons for stopping that holds: the shop has a charge as paid; it has the click's result, which means that it has heard how every try ended and has one as declined, refunding or refunded; it has one try as declined; it has one as refunding or refunded; it's out of tries. A refund's result is known just when the shop has that charge as refunded.
+- When the shop has a click's result, it has every charge that the click opened as declined, refunding or refunded, and no request for that click that's on its way can open another.
 - When the gateway times out, it sends the bank its debit or its credit again.
 - Every exchange comes to an *end*, which is a point where nothing is in flight or awaited, and the gateway has nothing pending or refunding.
 

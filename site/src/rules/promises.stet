@@ -104,6 +104,28 @@ pub proof fn an_order_that_looks_failed_has_failed(world: World) {
   }
 }
 
+// The harm in saying that the shop has a click's result is that another try for that click has been
+// paid without its knowing, or still could be.
+pub proof fn a_click_whose_result_is_known_has_ended(world: World, tried: Request) {
+  require not tried.tag.is_refund() and tried.purpose is not :refund(_)
+  require world.shop.reason_to_stop(tried) == some(:has_result)
+
+  claim every charge in world.gateway.charges {
+    charge.origin.click() != tried.tag.click() or any known in world.shop.charges {
+      known.number == charge.number and known.status is :declined | :refunding | :refunded
+    }
+  }
+
+  // A request that's still on its way will be taken for a repeat.
+  claim every message in world.in_flight {
+    if message.tag.click() == tried.tag.click()
+        and message.body is :charge_request(idempotency_key, _) {
+      idempotency_key is not none
+        and any charge in world.gateway.charges { charge.idempotency_key == idempotency_key }
+    }
+  }
+}
+
 // "Unpaid" could pass for a failure too, so no timeout or refusal leads back to it.
 pub proof fn only_an_order_that_was_never_sent_is_unpaid(world: World) {
   claim (world.shop.belief() == :unpaid) == world.shop.requests.is_empty()
