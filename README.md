@@ -31,7 +31,7 @@ The eye beside a party hides what that party can't see, in the columns and the d
 
 The compiler proves how keys, messages, timeouts and refunds work, for every order of events and every step of a replay. It also proves that every exchange ends, and the core of the verdict and of the first disagreement. The proofs cover plain values and not what is drawn, and they say nothing of a call that panics. No proved rule relies on a check at run time.
 
-Most of how a replay follows the original is only tested, on generated cases and against a plain model. So is all that the page draws and says, including the sums of money, the eye, Undo and links. Page tests read those back, and compare them with answers that were worked out by hand. A script prints both outcomes on Letter and A4, and checks that every point is there in full.
+Most of how a replay follows the original is only tested, on generated cases and against a plain model. So is nearly all that the page draws and says, including the sums of money, the eye, Undo and links. Page tests read those back, and compare them with answers that were worked out by hand. A script prints both outcomes on Letter and A4, and checks that every point is there in full.
 
 Each rule below is listed as one or the other. This command checks them all, and needs Chromium and Python 3.10 or later:
 
@@ -74,6 +74,7 @@ These are proved:
 - After a timeout, the shop sends the charge again, asks the gateway first or waits for news, as its behavior says. A lookup that finds nothing leads to a retry, unless it has timed out or the shop has heard of a charge for that click. Every retry has the behavior's key. It's for the total that the cart had at its click, and so is any charge that it opens.
 - The shop stops after four requests for a click. It also sends nothing more for a click while it has the order as paid, or one of that click's tries as declined, refunding or refunded.
 - On any try of a request to charge or a lookup, the panel is given the first of these reasons for stopping that holds: the shop has a charge as paid; it has the click's result, which means that it has heard how every try ended and has one as declined, refunding or refunded; it has one try as declined; it has one as refunding or refunded; it's out of tries. A refund's result is known just when the shop has that charge as refunded.
+- A timeout reads "It has heard the result by another message" just when the shop sends nothing and that's its reason, so never while one of the click's tries is in doubt. The words for the other reasons are only tested.
 - When the shop has a click's result, it has every charge that the click opened as declined, refunding or refunded, and no request for that click that's on its way can open another.
 - When the gateway times out, it sends the bank its debit or its credit again.
 - Every exchange comes to an *end*, which is a point where nothing is in flight or awaited, and the gateway has nothing pending or refunding.

@@ -545,7 +545,7 @@ spec fn Shop.has_a_try_as(self, status: Status, tag: Tag) -> Bool {
 }
 
 // Messages have told it how every try for this tag's click ended.
-spec fn Shop.has_heard_every_try(self, tag: Tag) -> Bool {
+pub spec fn Shop.has_heard_every_try(self, tag: Tag) -> Bool {
   not @has_a_try_as(:pending, tag) and every request in @requests {
     request.tag.click() != tag.click() or not @is_in_doubt(request)
   }

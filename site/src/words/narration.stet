@@ -15,6 +15,19 @@ import ./names {
 pub data Line { sentence: Text, badge: Badge, is_routine: Bool = false }
 
 pub fn tell(run: Run, number: Int) -> Line {
+  spec told = run.steps[number - 1]
+
+  // The panel says that the shop has heard the result just when that's why it sends nothing.
+  claim if told.move is :shop_timeout(tag) and told.after.shop.request(tag) is some(tried) {
+    says_it_has_the_result(result, tag)
+      == (told.sent.is_empty() and told.after.shop.reason_to_stop(tried) == some(:has_result))
+  }
+
+  // It never says so of a click while one of its tries is in doubt.
+  claim if told.move is :shop_timeout(tag) and says_it_has_the_result(result, tag) {
+    tag.is_refund() or told.after.shop.has_heard_every_try(tag)
+  }
+
   before = run.at(number - 1)
   step = run.steps[number - 1]
 
@@ -33,6 +46,11 @@ pub fn tell(run: Run, number: Int) -> Line {
     :lose(_) => loss(message_of(step))
     :deliver(_) | :decline(_) => arrival(before, step, message_of(step))
   }
+}
+
+spec fn says_it_has_the_result(line: Line, tag: Tag) -> Bool {
+  line.sentence
+    == "The shop gets no reply to {tag_name(tag)} in time. It has heard the result by another message, so it sends nothing."
 }
 
 fn message_of(step: Step) -> Message { step.taken else panic("this move takes a message") }
